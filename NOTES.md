@@ -1,0 +1,14 @@
+# Notes
+
+## Open questions about the spec
+- Do roads have a direction? The spec doesn't say. Here each road can be ridden both ways, in the same time.
+- Can a road take no time? Here it can't: a riding time is a whole number of seconds, from 1 up.
+
+## Rules that must always hold
+1. Two depots that start from the same map and options get the same bytes, however many threads they use and however those are timed.
+2. A route takes exactly as long as the quickest one that plain Dijkstra finds on the original map, and there's no route only if Dijkstra finds none.
+3. A route is made of real roads, which join up from its start to its end, and whose times add up to its total.
+4. A witness search that gives up early may add a spare shortcut, but never changes how long a route takes.
+5. No two junctions that are contracted in the same round are neighbors, and no witness passes through any of them.
+6. A damaged file is refused, and never crashes the tool.
+7. A hundred thousand junctions build in seconds, faster with more cores, and a query visits only a small part of the map.
