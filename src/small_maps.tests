@@ -1,0 +1,28 @@
+// Maps for other modules' tests.
+import ./road_map { Road, RoadMap, Seconds }
+
+// With so few junctions and times, generated maps are full of ties, loops, doubled roads and
+// islands. The longest time is there to catch sums that don't fit in 32 bits.
+pub table Pace | seconds: Seconds {
+  one          | 1
+  two          | 2
+  three        | 3
+  ten          | 10
+  longest      | 0xffff_ffff
+}
+
+pub type Place = Int where 0 <= it < 12
+pub data Sketch { last: Place, roads: List<(u8, u8, Pace)> }
+
+pub fn Sketch.road_map(self) -> RoadMap {
+  count = @last + 1
+  map_of(count, @roads.map(((a, b, pace)) => (Int(a) % count, Int(b) % count, Int(pace.seconds))))
+}
+
+// Each road is its two ends and its time.
+pub fn map_of(junction_count: Int, roads: [(Int, Int, Int)]) -> RoadMap {
+  RoadMap {
+    junction_count,
+    roads: roads.map(((a, b, time)) => Road { from: u32(a), to: u32(b), seconds: u32(time) }),
+  }
+}
