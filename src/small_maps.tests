@@ -26,3 +26,23 @@ pub fn map_of(junction_count: Int, roads: [(Int, Int, Int)]) -> RoadMap {
     roads: roads.map(((a, b, time)) => Road { from: u32(a), to: u32(b), seconds: u32(time) }),
   }
 }
+
+// Returns the quickest time from one junction to each of the others, by trying every road until
+// nothing improves. It shares no code with the searches that it checks.
+pub fn plain_times(map: RoadMap, from: Int) -> List<Int?> {
+  var times = List<Int?>.filled(map.junction_count, none), has_improved = true
+  times[from] = 0
+  while has_improved {
+    has_improved = false
+    for road in map.roads {
+      for (near, far) in [(road.from, road.to), (road.to, road.from)] {
+        arrival = (times[near] else continue) + road.seconds
+        if times[far] is some(best) and best <= arrival { continue }
+        times[far] = arrival
+        has_improved = true
+      }
+    }
+  }
+
+  times
+}

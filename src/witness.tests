@@ -1,0 +1,90 @@
+import ./road_map { RoadMap }
+import ./small_maps { Sketch, map_of, plain_times }
+
+const no_limit = 1_000_000
+
+fn Searcher.pairs(edit self, overlay: Overlay, node: Int, avoided: [u32]) -> List<(u32, u32)> {
+  var pairs = List<(u32, u32)>()
+  @each_shortcut(
+    overlay,
+    node,
+    other => avoided.has(other),
+    (a, b) => { pairs.push((min(a.to, b.to), max(a.to, b.to))) },
+  )
+
+  pairs.sorted()
+}
+
+fn pairs_at(map: RoadMap, node: Int, avoided: [u32], limit: Size) -> List<(u32, u32)> {
+  overlay = Overlay.of(map)
+  var searcher = Searcher.new(overlay, limit)
+  searcher.pairs(overlay, node, avoided)
+}
+
+// The spec's rule: a shortcut is needed where there's no detour at least as quick.
+fn needed_pairs(map: RoadMap, node: Int, avoided: [u32]) -> List<(u32, u32)> {
+  open_roads = map.roads.filter(road => not avoided.has(road.from) and not avoided.has(road.to))
+  links = Overlay.of(map).links_of(node).list()
+  var pairs = List<(u32, u32)>()
+  for a in links {
+    detours = plain_times(RoadMap { ..map, roads: open_roads }, a.to)
+    for b in links {
+      has_detour = detours[b.to] is some(time) and time <= a.seconds + b.seconds
+      if a.to < b.to and not has_detour { pairs.push((a.to, b.to)) }
+    }
+  }
+
+  pairs.sorted()
+}
+
+test "a full search proposes just the needed shortcuts, and a short one at least those" (
+  sketch: Sketch,
+  avoided_bits: u16,
+  limit: u8,
+) {
+  map = sketch.road_map()
+  overlay = Overlay.of(map)
+  var full = Searcher.new(overlay, no_limit), short = Searcher.new(overlay, limit % 8)
+  for node in 0..map.junction_count {
+    var avoided: List<u32> = [u32(node)]
+    for other in 0..map.junction_count {
+      is_neighbor = overlay.links_of(node).any(link => link.to == other)
+      if (Int(avoided_bits) >> other) & 1 == 1 and not is_neighbor { avoided.push(u32(other)) }
+    }
+
+    needed = needed_pairs(map, node, avoided)
+    expect full.pairs(overlay, node, avoided) == needed
+
+    proposed = short.pairs(overlay, node, avoided)
+    expect needed.all(pair => proposed.has(pair))
+    expect proposed == pairs_at(map, node, avoided, limit % 8)  // A new searcher agrees.
+  }
+}
+
+fn square(last_side: Int) -> RoadMap {
+  map_of(4, [(0, 1, 5), (1, 2, 5), (2, 3, 5), (3, 0, last_side)])
+}
+
+test "a detour that ties is a witness, and a slower one isn't" {
+  expect pairs_at(square(5), 1, [1], no_limit).is_empty()
+  expect pairs_at(square(6), 1, [1], no_limit) == [(0, 2)]
+}
+
+test "opposite corners of a square can't be each other's witness" {
+  expect pairs_at(square(5), 1, [1, 3], no_limit) == [(0, 2)]
+}
+
+test "a search gives up at its limit" {
+  expect pairs_at(square(5), 1, [1], 3).is_empty()
+  expect pairs_at(square(5), 1, [1], 2) == [(0, 2)]
+}
+
+test "labels start again when they run out of room" {
+  overlay = Overlay.of(square(5))
+  var searcher = Searcher.new(overlay, no_limit)
+  searcher.origin = Int.min_value() + each(0..30)
+  for _ in 0..2 {
+    expect searcher.pairs(overlay, 1, [1]).is_empty()
+    expect searcher.pairs(overlay, 1, [1, 3]) == [(0, 2)]
+  }
+}
