@@ -1,5 +1,6 @@
 // Divides work into batches for threads to share. The division depends only on the amount of work,
 // and never on the number of threads.
+import parallel
 
 const max_batches = 64
 
@@ -12,3 +13,16 @@ pub fn bounds(item_count: Size) -> List<Int> {
 expect bounds(0) == [0, 0]
 expect bounds(3) == [0, 1, 2, 3]
 expect bounds(1000).size == max_batches + 1 and bounds(1000).last() == 1000
+
+// Calls `work` on each batch of the items, in parallel, and joins the results in the items' order.
+pub inline fn flat_map<T: Plain, U: Plain>(items: [T], work: pure fn([T]) -> List<U>) -> List<U> {
+  starts = bounds(items.size)
+  parallel
+    .filled_by(starts.size - 1, batch => work(items[starts[batch]..starts[batch + 1]]))
+    .flatten()
+}
+
+test "each item is worked on once, in order" (items: List<u8>) {
+  many = items.repeat(9)
+  expect flat_map(many, batch => batch.list()) == many
+}
