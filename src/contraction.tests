@@ -1,0 +1,57 @@
+import ./continent
+import ./small_maps { Sketch, map_of }
+
+// Returns the quickest time between every two nodes, by Floyd and Warshall's algorithm.
+fn all_times(overlay: Overlay) -> Map<(u32, u32), Int> {
+  var times = Map<(u32, u32), Int>()
+  for node, a in overlay.junctions {
+    times[(a, a)] = 0
+    for link in overlay.links_of(node) { times[(a, overlay.junctions[link.to])] = link.seconds }
+  }
+
+  for middle in overlay.junctions {
+    for a in overlay.junctions {
+      for b in overlay.junctions {
+        time = (times.get((a, middle)) else continue) + (times.get((middle, b)) else continue)
+        times[(a, b)] = min(time, times.get((a, b)) else time)
+      }
+    }
+  }
+
+  times
+}
+
+test "no round changes the time between two junctions that are left" (sketch: Sketch, limit: u8) {
+  var builder = Builder.new(sketch.road_map(), limit % 16)
+  var expected = all_times(builder.overlay)
+  while builder.overlay.node_count() > 0 {
+    count_before = builder.overlay.node_count()
+    builder.run_round()
+    left = builder.overlay.junctions
+    expect left.size < count_before
+    expected.retain(((a, b), _) => left.has(a) and left.has(b))
+    expect all_times(builder.overlay) == expected
+  }
+}
+
+test "opposite corners of a square both propose the diagonal" {
+  square = Overlay.of(map_of(4, [(0, 1, 5), (1, 2, 5), (2, 3, 5), (3, 0, 5)]))
+  proposals = propose(square, [1, 3], [false, true, false, true], default_witness_limit)
+  expect proposals.map(proposal => (proposal.link.via, proposal.link.seconds)) == [(1, 10), (3, 10)]
+}
+
+test "every junction gets a rank, and every link leads up" (sketch: Sketch) {
+  built = build(sketch.road_map(), default_witness_limit).hierarchy
+  expect built.junctions.sorted() == List.filled_by(sketch.last + 1, junction => u32(junction))
+  for rank in 0..built.junction_count() {
+    expect built.links_of(rank).all(link => link.to > rank)
+    expect built.links_of(rank).all(link => link.via == no_junction or link.via < rank)
+  }
+}
+
+test "witnesses save shortcuts, and a round contracts many junctions" {
+  map = continent.generate(600, 1)
+  (careful, hasty) = (build(map, default_witness_limit), build(map, 0))
+  expect careful.hierarchy.shortcut_count() < hasty.hierarchy.shortcut_count()
+  expect careful.rounds < 60
+}
