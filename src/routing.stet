@@ -1,0 +1,135 @@
+// Finds quickest routes in a hierarchy.
+//
+// One search climbs from each end of the route, along links that lead up, and the quickest route
+// passes through a junction that both reach. Its shortcuts are then unpacked into roads.
+import ./hierarchy { Hierarchy, ranks_of }
+import ./overlay { no_junction }
+import ./road_map { Road, max_junctions }
+
+// No quickest route takes this long, since it passes each junction at most once.
+const too_long = max_junctions << 32
+
+// The roads are in the order that they're ridden, and each is turned to face that way.
+pub data Route { seconds: Int, roads: List<Road> }
+
+// `visited` counts the junctions that each of the two searches reached.
+pub data Answer { route: Route?, visited: Int }
+
+// The hierarchy's best route passes some junction twice, so `contraction.build` didn't make it.
+pub type Circuitous {}
+
+data Stop { seconds: Int, rank: u32 }
+
+// One of the two searches. `times` and `parents` are indexed by rank.
+type Climb { times: List<Int>, parents: List<u32>, reached: List<u32>, queue: Heap<Stop> }
+
+// Scratch space for any number of queries on one hierarchy.
+pub type Router { hierarchy: read Hierarchy, ranks: List<u32>, outward: Climb, inward: Climb }
+
+pub fn Router.new(hierarchy: Hierarchy) -> Router {
+  Router {
+    hierarchy,
+    ranks: ranks_of(hierarchy.junctions),
+    outward: Climb.new(hierarchy.junction_count()),
+    inward: Climb.new(hierarchy.junction_count()),
+  }
+}
+
+pub fn Router.find(edit self, from: Int, to: Int) -> Answer fails Circuitous {
+  @outward.start(@ranks[from])
+  @inward.start(@ranks[to])
+
+  var best = Stop { seconds: too_long, rank: no_junction }
+  while min(@outward.next_time(), @inward.next_time()) < best.seconds {
+    if @outward.next_time() <= @inward.next_time() {
+      @outward.step(@hierarchy, @inward, edit best)
+    } else {
+      @inward.step(@hierarchy, @outward, edit best)
+    }
+  }
+
+  visited = @outward.reached.size + @inward.reached.size
+  if best.rank == no_junction { return Answer { route: none, visited } }
+
+  ranks = @outward.way_down(best.rank).reversed() + @inward.way_down(best.rank)[1..]
+  Answer { route: Route { seconds: best.seconds, roads: unpack(@hierarchy, ranks) }, visited }
+}
+
+// Returns the roads along a list of ranks, each of which has a link with the next.
+fn unpack(hierarchy: Hierarchy, ranks: [u32]) -> List<Road> fails Circuitous {
+  var roads = List<Road>(), here = ranks[0], ahead = ranks[1..].reversed()
+  while ahead.last() is some(next) {
+    link = hierarchy.link_between(min(here, next), max(here, next))
+      else panic("a search follows links, and a shortcut has both of its halves")
+    if link.via != no_junction {
+      ahead.push(link.via)
+      continue
+    }
+
+    // Shortcuts nest, so a small forged file could otherwise unpack into more roads than memory
+    // holds.
+    if roads.size == hierarchy.junction_count() - 1 { fail Circuitous {} }
+    (from, to) = (hierarchy.junctions[here], hierarchy.junctions[next])
+    roads.push(Road { from, to, seconds: u32(link.seconds) })
+    here = next
+    ahead.pop()
+  }
+
+  roads
+}
+
+fn Climb.new(junction_count: Size) -> Climb {
+  Climb {
+    times: List.filled(junction_count, too_long),
+    parents: List.filled(junction_count, u32(0)),
+    reached: [],
+    queue: Heap(),
+  }
+}
+
+fn Climb.start(edit self, rank: u32) {
+  for earlier in @reached { @times[earlier] = too_long }
+  @reached.clear()
+  @queue.clear()
+  @reach(rank, 0, no_junction)
+}
+
+fn Climb.reach(edit self, rank: u32, seconds: Int, parent: u32) {
+  if @times[rank] == too_long { @reached.push(rank) }
+  @times[rank] = seconds
+  @parents[rank] = parent
+  @queue.push(Stop { seconds, rank }, is_sooner)
+}
+
+fn Climb.next_time(self) -> Int { @queue.peek()?.seconds else too_long }
+
+// Settles the nearest junction. `best` is the quickest meeting with the other search so far.
+fn Climb.step(edit self, hierarchy: Hierarchy, other: Climb, edit best: Stop) {
+  Stop { seconds, rank } = @queue.pop(is_sooner) else panic("a search that has ended isn't stepped")
+  if seconds > @times[rank] { return }
+  total = seconds + other.times[rank]
+  if total < best.seconds { best = Stop { seconds: total, rank } }
+
+  // If it's quicker to come down to this junction from a higher one, no quickest route climbs
+  // through it. This is known as stall-on-demand.
+  links = hierarchy.links_of(rank)
+  if links.any(link => @times[link.to] < seconds - link.seconds) { return }
+
+  for link in links {
+    arrival = seconds + link.seconds
+    if arrival < min(@times[link.to], best.seconds) { @reach(link.to, arrival, rank) }
+  }
+}
+
+// Returns the ranks from one that the search has reached back to where it started.
+fn Climb.way_down(self, top: u32) -> List<u32> {
+  var ranks = List<u32>(), rank = top
+  while rank != no_junction {
+    ranks.push(rank)
+    rank = @parents[rank]
+  }
+
+  ranks
+}
+
+inline fn is_sooner(a: Stop, b: Stop) -> Bool { a.seconds < b.seconds }

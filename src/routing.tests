@@ -1,0 +1,82 @@
+import ./continent
+import ./contraction { default_witness_limit }
+import ./overlay { Link }
+import ./road_map { RoadMap }
+import ./small_maps { Sketch, map_of, plain_times }
+
+// Checks the routes from every `step`th junction to every junction against the original map.
+fn expect_exact_routes(map: RoadMap, witness_limit: Size, step: Int) {
+  built = contraction.build(map, witness_limit).hierarchy
+  real_roads =
+    Set.of(map.roads + map.roads.map(road => Road { ..road, from: road.to, to: road.from }))
+  var router = Router.new(built)
+  for from in 0..map.junction_count by step {
+    for to, expected in plain_times(map, from) {
+      answer = router.find(from, to)
+      expect answer.route?.seconds == expected
+      route = answer.route else continue
+
+      var here = from
+      for road in route.roads {
+        expect road.from == here and real_roads.has(road)
+        here = road.to
+      }
+
+      expect here == to and route.roads.sum(road => Int(road.seconds)) == route.seconds
+    }
+  }
+}
+
+test "routes are exact and made of real roads, however soon the searches give up" (sketch: Sketch) {
+  for limit in [0, 1, 2, 5, default_witness_limit] {
+    expect_exact_routes(sketch.road_map(), limit, 1)
+  }
+}
+
+test "routes across a continent are exact" {
+  expect_exact_routes(continent.generate(500, 3), each(0, 10, default_witness_limit), 61)
+}
+
+test "routes on a grid where everything ties are exact" {
+  var roads = List<(Int, Int, Int)>()
+  for junction in 0..100 {
+    if junction % 10 < 9 { roads.push((junction, junction + 1, 1)) }
+    if junction < 90 { roads.push((junction, junction + 10, 1)) }
+  }
+
+  expect_exact_routes(map_of(100, roads), each(0, 10, default_witness_limit), 7)
+}
+
+test "a route may pass every junction, on the longest roads" {
+  map = map_of(40, List.filled_by(39, i => (i, i + 1, 0xffff_ffff)))
+  expect_exact_routes(map, default_witness_limit, 13)
+}
+
+test "an answer doesn't depend on earlier queries" {
+  built = contraction.build(continent.generate(200, 1), default_witness_limit).hierarchy
+  var used = Router.new(built)
+  for from in 0..200 by 9 {
+    var fresh = Router.new(built)
+    expect used.find(from, 199 - from) == fresh.find(from, 199 - from)
+  }
+}
+
+// Rank 0 is the hub of a star. The shortcut from 2 to 3 goes in and out of the spoke at 1.
+test "a forged hierarchy whose route doubles back is refused" {
+  links = [
+    (1, no_junction, 1),
+    (2, no_junction, 1),
+    (3, no_junction, 1),
+    (2, 0, 2),
+    (3, 0, 2),
+    (3, 1, 4),
+  ]
+  forged = Hierarchy {
+    junctions: [0, 1, 2, 3],
+    starts: [0, 3, 5, 6, 6],
+    links: links.map(((to, via, seconds)) => Link { to: u32(to), via: u32(via), seconds }),
+  }
+
+  var router = Router.new(forged)
+  expect router.find(2, 3) fails Circuitous {}
+}
