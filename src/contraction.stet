@@ -3,6 +3,7 @@
 // Nothing here knows how many threads there are. Each parallel step only reads the round's overlay,
 // and its batches' results are joined in the order of the nodes, so timing can't show in the
 // result.
+import parallel
 import ./batches
 import ./hierarchy { Hierarchy }
 import ./importance
@@ -113,10 +114,14 @@ fn Builder.retire(edit self, node: u32) {
 fn Builder.finish(take self) -> Hierarchy {
   var finished = take @contracted
   ranks = hierarchy.ranks_of(finished.junctions)
-  for edit link in finished.links {
-    link.to = ranks[link.to]
-    if link.via != no_junction { link.via = ranks[link.via] }
-  }
+  parallel.parts(edit finished.links, finished.starts, (_, edit links) => {
+    for edit link in links {
+      link.to = ranks[link.to]
+      if link.via != no_junction { link.via = ranks[link.via] }
+    }
+
+    links.sort_by(link => link.to)
+  })
 
   finished
 }

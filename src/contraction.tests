@@ -43,6 +43,7 @@ test "opposite corners of a square both propose the diagonal" {
 test "every junction gets a rank, and every link leads up" (sketch: Sketch) {
   built = build(sketch.road_map(), default_witness_limit).hierarchy
   expect built.junctions.sorted() == List.filled_by(sketch.last + 1, junction => u32(junction))
+  expect built.is_sound()
   for rank in 0..built.junction_count() {
     expect built.links_of(rank).all(link => link.to > rank)
     expect built.links_of(rank).all(link => link.via == no_junction or link.via < rank)

@@ -1,6 +1,10 @@
 // A finished contraction hierarchy. A junction's rank is its place in the order of contraction, and
-// it keeps the links that it had then, which all lead up to higher ranks.
+// it keeps the links that it had then, which all lead up to higher ranks, and are in their order.
 import ./overlay { Link, no_junction }
+import ./road_map { Seconds, max_junctions }
+
+// No quickest route takes this long, since it passes each junction at most once.
+pub const too_long = max_junctions << 32
 
 // `junctions` is indexed by rank, and so is `starts`, which says where each one's links begin, and
 // then where the last one's end. A link's `to` and `via` are ranks too, so the few junctions at the
@@ -14,7 +18,46 @@ pub inline fn Hierarchy.links_of(self, rank: Int) -> [Link] {
 }
 
 pub fn Hierarchy.link_between(self, low: Int, high: Int) -> Link? {
-  @links_of(low).first_where(link => link.to == high)
+  links = @links_of(low)
+  link = try links.get(links.partition_point(link => link.to < high))
+  if link.to == high { link } else { none }
+}
+
+// Whether it has all the structure that a query relies on.
+pub fn Hierarchy.is_sound(self) -> Bool {
+  count = @junction_count()
+  if not is_an_ordering(@junctions) or @starts.size != count + 1 { return false }
+  if @starts[0] != 0 or @starts[count] != @links.size or not @starts.is_sorted() { return false }
+
+  for rank in 0..count {
+    var previous = rank
+    for link in @links_of(rank) {
+      if not (previous < link.to < count and @adds_up(rank, link)) { return false }
+      previous = link.to
+    }
+  }
+
+  true
+}
+
+// Whether a link is a road, or else takes as long as two links from a lower rank to its ends.
+fn Hierarchy.adds_up(self, rank: Int, link: Link) -> Bool {
+  if link.via == no_junction { return Seconds.of(link.seconds) is not none }
+  if link.via >= rank or not 0 < link.seconds < too_long { return false }
+  first = @link_between(link.via, rank) else return false
+  second = @link_between(link.via, link.to) else return false
+  first.seconds.checked_add(second.seconds) == link.seconds
+}
+
+// Whether each number below the list's size is in it once.
+fn is_an_ordering(junctions: [u32]) -> Bool {
+  var is_seen = List.filled(junctions.size, false)
+  for junction in junctions {
+    if junction >= junctions.size or is_seen[junction] { return false }
+    is_seen[junction] = true
+  }
+
+  true
 }
 
 pub fn Hierarchy.shortcut_count(self) -> Int { @links.count(link => link.via != no_junction) }

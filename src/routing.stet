@@ -2,12 +2,9 @@
 //
 // One search climbs from each end of the route, along links that lead up, and the quickest route
 // passes through a junction that both reach. Its shortcuts are then unpacked into roads.
-import ./hierarchy { Hierarchy, ranks_of }
+import ./hierarchy { Hierarchy, ranks_of, too_long }
 import ./overlay { no_junction }
-import ./road_map { Road, max_junctions }
-
-// No quickest route takes this long, since it passes each junction at most once.
-const too_long = max_junctions << 32
+import ./road_map { Road }
 
 // The roads are in the order that they're ridden, and each is turned to face that way.
 pub data Route { seconds: Int, roads: List<Road> }
@@ -23,7 +20,7 @@ data Stop { seconds: Int, rank: u32 }
 // One of the two searches. `times` and `parents` are indexed by rank.
 type Climb { times: List<Int>, parents: List<u32>, reached: List<u32>, queue: Heap<Stop> }
 
-// Scratch space for any number of queries on one hierarchy.
+// Scratch space for any number of queries on one hierarchy, which has to be sound.
 pub type Router { hierarchy: read Hierarchy, ranks: List<u32>, outward: Climb, inward: Climb }
 
 pub fn Router.new(hierarchy: Hierarchy) -> Router {

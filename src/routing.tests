@@ -77,6 +77,7 @@ test "a forged hierarchy whose route doubles back is refused" {
     links: links.map(((to, via, seconds)) => Link { to: u32(to), via: u32(via), seconds }),
   }
 
+  expect forged.is_sound()
   var router = Router.new(forged)
   expect router.find(2, 3) fails Circuitous {}
 }

@@ -1,0 +1,78 @@
+import codec
+import ./continent
+import ./contraction { default_witness_limit }
+import ./overlay { no_junction }
+import ./routing { Router }
+import ./small_maps { Sketch }
+
+fn sample() -> List<u8> {
+  encode(contraction.build(continent.generate(12, 1), 0).hierarchy)
+}
+
+test "the format, worked by hand" {
+  pair = Hierarchy {
+    junctions: [1, 0],
+    starts: [0, 1, 1],
+    links: [Link { to: 1, via: no_junction, seconds: 0x0102 }],
+  }
+
+  expected = [
+    "4359434c45434831 02000000 0100000000000000",
+    "01000000 01000000 00000000 00000000",
+    "01000000 ffffffff 0201000000000000",
+    "5f8a2f75",
+  ]
+
+  expect codec.hex(encode(pair)) == expected.join("").replace(" ", "")
+}
+
+test "a hierarchy reads back the same" (sketch: Sketch) {
+  built = contraction.build(sketch.road_map(), default_witness_limit).hierarchy
+  expect decode(encode(built)) == built
+}
+
+test "a file that's cut short, extended or changed in any byte is refused" {
+  file = sample()
+  for size in 0..file.size {
+    if size < 8 {
+      expect decode(file[..size]) fails :wrong_kind
+    } else {
+      expect decode(file[..size]) fails :wrong_size
+    }
+  }
+
+  expect decode(file + [0]) fails :wrong_size
+  for at in 0..file.size {
+    var changed = copy file
+    changed[at] ^= 0x10
+    if at < 8 {
+      expect decode(changed) fails :wrong_kind
+    } else if at < header_size {
+      expect decode(changed) fails :wrong_size
+    } else {
+      expect decode(changed) fails :wrong_checksum
+    }
+  }
+}
+
+test "a forgery with a good checksum is refused, or else is safe to query" (
+  changes: List<(u16, u8)>,
+) {
+  var body = sample()
+  body.truncate(body.size - checksum_size)
+  for (at, byte) in changes.first_items(2) {
+    body[header_size + Int(at) % (body.size - header_size)] = byte
+  }
+
+  body.put_le32(crc.crc32(0, body))
+  forged = decode(body) catch :unsound { return }
+  var router = Router.new(forged)
+  for from in 0..12 {
+    for to in 0..12 {
+      answer = router.find(from, to) catch routing.Circuitous {} { continue }
+      if answer.route is some(route) {
+        expect route.roads.sum(road => Int(road.seconds)) == route.seconds
+      }
+    }
+  }
+}
