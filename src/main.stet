@@ -1,23 +1,38 @@
 // The command line. Only this module touches files or prints.
 import cli
+import cores
 import io
 import system
 import ./continent
-import ./road_map { JunctionCount }
+import ./contraction
+import ./hierarchy { Hierarchy }
+import ./hierarchy_file
+import ./road_map { JunctionCount, RoadMap }
+import ./routing { Router }
 
 // Prepares routing data for cycle couriers, with the same bytes on any number of cores.
 type Command =
-  | generate(map: cli.File, Generate)  // make up a continent, and write its road map
+  | generate(map: cli.File, Generate)                 // make up a continent, and write its road map
+  | build(map: cli.File, hierarchy: cli.File, Build)  // contract a map, and write its hierarchy
+  // print the quickest route between two junctions
+  | route(hierarchy: cli.File, from: Int, to: Int)
+
+type Positive = Int where it >= 1
 
 data Generate {
   junctions: JunctionCount = 100_000,  // how many junctions it has
   seed: u64 = 1,                       // which continent to make
 }
 
+data Build {
+  threads: Positive?,  // use at most N threads, and not one for each core
+  witness_limit: u32 = contraction.default_witness_limit,  // how many links a search may look at
+}
+
 Command is cli.Cli
 
 // Each case holds the message for the user.
-type Failure = write_failed(Text)
+type Failure = no_route(Text) | bad_input(Text) | write_failed(Text)
 
 fn generate(map_file: Path, options: Generate) {
   map = continent.generate(options.junctions, options.seed)
@@ -25,13 +40,70 @@ fn generate(map_file: Path, options: Generate) {
   Log.line("{map.junction_count} junctions, {map.roads.size} roads")
 }
 
+fn build(map_file: Path, out: Path, options: Build) {
+  if options.threads is some(threads) { cores.at_most(threads) }
+  map = load_map(map_file)
+  is_same = io.is_same_file(map_file, out) catch e { fail Failure.write_failed("{e}") }
+  if is_same {
+    fail Failure.bad_input("the hierarchy would overwrite its own map")
+  }
+
+  built = contraction.build(map, options.witness_limit)
+  save(out, hierarchy_file.encode(built.hierarchy))
+  shortcuts = built.hierarchy.shortcut_count()
+  Log.line("{map.junction_count} junctions, {shortcuts} shortcuts, {built.rounds} rounds")
+}
+
+fn route(file: Path, from: Int, to: Int) {
+  loaded = load_hierarchy(file)
+  count = loaded.junction_count()
+  for junction in [from, to] {
+    if not 0 <= junction < count {
+      fail Failure.bad_input("there's no junction {junction}: they go from 0 to {count - 1}")
+    }
+  }
+
+  var router = Router.new(loaded)
+  answer = router.find(from, to) catch _ {
+    fail Failure.bad_input("{file}: its route doubles back")
+  }
+
+  found = answer.route else fail Failure.no_route("there's no route from {from} to {to}")
+  var text =
+    "{found.seconds} seconds, {found.roads.size} roads, {answer.visited} junctions visited\n"
+  for road in found.roads { text.add("{road.from} {road.to} {road.seconds}\n") }
+  print(text)
+}
+
+fn load_map(file: Path) -> RoadMap {
+  RoadMap.parse(load(file)) catch road_map.Malformed { line_number, problem } {
+    fail Failure.bad_input("{file}: line {line_number}: {problem.message}")
+  }
+}
+
+fn load_hierarchy(file: Path) -> Hierarchy {
+  hierarchy_file.decode(load(file)) catch hierarchy_file.Damage(damage) {
+    fail Failure.bad_input("{file}: {damage.message}")
+  }
+}
+
+fn load(file: Path) -> List<u8> {
+  io.read(file) catch e { fail Failure.bad_input("{e}") }
+}
+
 fn save(file: Path, contents: [u8]) {
   io.save_or_print(file, add => add(contents)) catch e { fail Failure.write_failed("{e}") }
+}
+
+fn print(text: Str) {
+  io.with_stdout(add => add(text)) catch e { fail Failure.write_failed("{e}") }
 }
 
 fn run(command: Command) {
   match command {
     :generate(map, options) => generate(map.path(), options)
+    :build(map, out, options) => build(map.path(), out.path(), options)
+    :route(file, from, to) => route(file.path(), from, to)
   }
 }
 
@@ -39,6 +111,8 @@ fn main() -> u8 {
   command = cli.read<Command>("shortcuts") catch e { return cli.report(e) }
   run(command) catch failure {
     return match failure {
+      :no_route(message) => report_error(1, message)
+      :bad_input(message) => report_error(2, message)
       :write_failed(message) => report_error(3, message)
     }
   }

@@ -1,5 +1,8 @@
 // These tests run the real main on a simulated machine.
-import server/scenarios { CommandResult, check_all_or_nothing, read_file, run_command }
+import server/scenarios {
+  CommandResult, check_all_or_nothing, check_concurrent, read_file, read_file_bytes, run_command,
+  write_file,
+}
 
 // A triangle whose long side is slower than the way round, a spur, and an island.
 const village = "junctions 5\n0: 1/40 2/95\n1: 2/30\n2: 3/5\n3:\n4:\n"
@@ -28,4 +31,74 @@ test "generate refuses a bad count, and reports a file that it can't write" with
 
 test "whatever fails, a map is the old one or the new one" with scenarios {
   with_tool(() => check_all_or_nothing("generate village.map --junctions 5"))
+}
+
+fn refusal(exit_code: u8, message: Str) -> CommandResult {
+  CommandResult { exit_code, stderr: "shortcuts: {message}\n" }
+}
+
+test "build, and then route" with scenarios {
+  with_tool(() => {
+    expect run_command("build village.map v.ch")
+      == CommandResult { stderr: "5 junctions, 0 shortcuts, 3 rounds\n" }
+    expect run_command("route v.ch 3 0") == CommandResult {
+      stdout: "75 seconds, 3 roads, 5 junctions visited\n3 2 5\n2 1 30\n1 0 40\n",
+    }
+
+    expect run_command("route v.ch 4 4")
+      == CommandResult { stdout: "0 seconds, 0 roads, 2 junctions visited\n" }
+    expect run_command("route v.ch 0 4") == refusal(1, "there's no route from 0 to 4")
+    expect run_command("route v.ch 0 5") == refusal(2, "there's no junction 5: they go from 0 to 4")
+    expect run_command("route v.ch -1 0")
+      == refusal(2, "there's no junction -1: they go from 0 to 4")
+  })
+}
+
+test "build passes its witness limit on" with scenarios {
+  with_tool(() => {
+    map = continent.generate(60, 1)
+    write_file("a.map", map.to_text())
+    for limit in [0, 100] {
+      expect run_command("build a.map a.ch --threads 2 --witness-limit {limit}").exit_code == 0
+      expect read_file_bytes("a.ch")
+        == hierarchy_file.encode(contraction.build(map, limit).hierarchy)
+    }
+  })
+}
+
+test "bad files are refused, and a map is never overwritten by its hierarchy" with scenarios {
+  with_tool(() => {
+    write_file("short.map", "junctions 2\n0: 1/5\n")
+    expect run_command("build short.map a.ch")
+      == refusal(2, "short.map: line 3: the map ends before its last junction")
+    expect run_command("build no.map a.ch") == refusal(2, "\"no.map\": no such file or folder")
+    expect run_command("build village.map a.ch --threads 0").exit_code == 2
+    expect read_file("a.ch") is none
+
+    expect run_command("route village.map 0 1")
+      == refusal(2, "village.map: it isn't a hierarchy file")
+    expect run_command("build village.map ./village.map")
+      == refusal(2, "the hierarchy would overwrite its own map")
+    expect read_file("village.map") == village
+  })
+}
+
+test "whatever fails, a hierarchy is the old one or the new one" with scenarios {
+  with_tool(() => {
+    write_file("a.ch", "an older file")
+    check_all_or_nothing("build village.map a.ch")
+  })
+}
+
+table Concurrent | arguments: Str {
+  generate       | "generate village.map --junctions 5"
+  build          | "build village.map a.ch"
+  route          | "route a.ch 0 3"
+}
+
+test "two commands at once act as if one ran after the other" (
+  first: Concurrent,
+  second: Concurrent,
+) with scenarios {
+  with_tool(() => check_concurrent(first.arguments, second.arguments))
 }
