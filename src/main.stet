@@ -3,6 +3,7 @@ import cli
 import cores
 import io
 import system
+import ./audit
 import ./continent
 import ./contraction
 import ./hierarchy { Hierarchy }
@@ -16,8 +17,10 @@ type Command =
   | build(map: cli.File, hierarchy: cli.File, Build)  // contract a map, and write its hierarchy
   // print the quickest route between two junctions
   | route(hierarchy: cli.File, from: Int, to: Int)
+  | check(map: cli.File, hierarchy: cli.File, Check)  // compare random routes with plain Dijkstra's
 
 type Positive = Int where it >= 1
+type RouteCount = u32 where it >= 1
 
 data Generate {
   junctions: JunctionCount = 100_000,  // how many junctions it has
@@ -29,10 +32,15 @@ data Build {
   witness_limit: u32 = contraction.default_witness_limit,  // how many links a search may look at
 }
 
+data Check {
+  routes: RouteCount = 100,  // how many routes to try
+  seed: u64 = 1,             // which routes to try
+}
+
 Command is cli.Cli
 
 // Each case holds the message for the user.
-type Failure = no_route(Text) | bad_input(Text) | write_failed(Text)
+type Failure = no_route(Text) | mismatch(Text) | bad_input(Text) | write_failed(Text)
 
 fn generate(map_file: Path, options: Generate) {
   map = continent.generate(options.junctions, options.seed)
@@ -75,6 +83,25 @@ fn route(file: Path, from: Int, to: Int) {
   print(text)
 }
 
+fn check(map_file: Path, file: Path, options: Check) {
+  map = load_map(map_file)
+  loaded = load_hierarchy(file)
+  trips = audit.random_trips(map.junction_count, options.routes, options.seed)
+  visits = audit.check(map, loaded, trips) catch e {
+    fail match e {
+      audit.Mismatch(:junction_count) =>
+        Failure.mismatch("the files have different numbers of junctions")
+      audit.Mismatch(:route(trip, fault)) =>
+        Failure.mismatch("from {trip.from} to {trip.to}: {fault.message}")
+      audit.TooManyRoads(_) => Failure.bad_input("{map_file}: it has too many roads to check")
+    }
+  }
+
+  most = visits.max() else panic("there's at least one route")
+  print("{visits.size} routes match plain Dijkstra\n")
+  print("junctions visited: {visits.sum() / visits.size} on average, {most} at most\n")
+}
+
 fn load_map(file: Path) -> RoadMap {
   RoadMap.parse(load(file)) catch road_map.Malformed { line_number, problem } {
     fail Failure.bad_input("{file}: line {line_number}: {problem.message}")
@@ -104,6 +131,7 @@ fn run(command: Command) {
     :generate(map, options) => generate(map.path(), options)
     :build(map, out, options) => build(map.path(), out.path(), options)
     :route(file, from, to) => route(file.path(), from, to)
+    :check(map, file, options) => check(map.path(), file.path(), options)
   }
 }
 
@@ -111,7 +139,7 @@ fn main() -> u8 {
   command = cli.read<Command>("shortcuts") catch e { return cli.report(e) }
   run(command) catch failure {
     return match failure {
-      :no_route(message) => report_error(1, message)
+      :no_route(message) | :mismatch(message) => report_error(1, message)
       :bad_input(message) => report_error(2, message)
       :write_failed(message) => report_error(3, message)
     }

@@ -54,6 +54,27 @@ test "build, and then route" with scenarios {
   })
 }
 
+test "check passes a map's own hierarchy, and no other" with scenarios {
+  with_tool(() => {
+    write_file("one.map", "junctions 1\n0:\n")
+    expect run_command("build one.map one.ch").exit_code == 0
+    expect run_command("check one.map one.ch --routes 7") == CommandResult {
+      stdout: "7 routes match plain Dijkstra\njunctions visited: 2 on average, 2 at most\n",
+    }
+
+    expect run_command("check one.map one.ch --routes 0").exit_code == 2
+    expect run_command("check village.map one.ch")
+      == refusal(1, "the files have different numbers of junctions")
+
+    expect run_command("build village.map v.ch").exit_code == 0
+    expect run_command("check village.map v.ch").exit_code == 0
+    write_file("village.map", village.replace("3/5", "3/6"))
+    changed = run_command("check village.map v.ch")
+    expect changed.exit_code == 1
+      and changed.stderr.ends_with(": its time isn't what Dijkstra finds\n")
+  })
+}
+
 test "build passes its witness limit on" with scenarios {
   with_tool(() => {
     map = continent.generate(60, 1)

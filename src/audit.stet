@@ -1,0 +1,73 @@
+// Checks a hierarchy's routes against the original map, with the graph library's plain Dijkstra.
+import graph { Network }
+import random
+import ./batches
+import ./hierarchy { Hierarchy }
+import ./road_map { Road, RoadMap }
+import ./routing { Route, Router }
+
+pub data Trip { from: Int, to: Int }
+
+pub table Fault | message: Str {
+  wrong_time    | "its time isn't what Dijkstra finds"
+  not_a_ride    | "it doesn't unpack into roads of the map that join up and add up"
+}
+
+pub type Mismatch = junction_count | route(Trip, Fault)
+
+// The library's graphs hold no more than 2^30 edges.
+pub type TooManyRoads {}
+
+data Finding { fault: Fault?, visited: Int }
+
+pub fn random_trips(junction_count: Size, trip_count: Size, seed: u64) -> List<Trip> {
+  var rng = random.new(seed)
+  List.filled_by(trip_count, _ => {
+    Trip { from: rng.below(junction_count), to: rng.below(junction_count) }
+  })
+}
+
+// Returns how many junctions each trip's query visited, or fails with the first wrong route.
+pub fn check(map: RoadMap, hierarchy: Hierarchy, trips: [Trip]) -> List<Int> {
+  if hierarchy.junction_count() != map.junction_count { fail Mismatch.junction_count }
+  ends = map.roads.map(road => (Int(road.from), Int(road.to)))
+  network = Network.undirected(map.junction_count, ends) else fail TooManyRoads {}
+  costs = map.roads.map(road => u32(road.seconds))
+  real_roads = Set.of(map.roads)
+
+  findings = batches.flat_map(trips, batch => {
+    var router = Router.new(hierarchy)
+    batch.map(trip => {
+      answer = router.find(trip.from, trip.to) catch _ {
+        return Finding { fault: :not_a_ride, visited: 0 }
+      }
+
+      quickest = network.shortest_path(trip.from, trip.to, costs)?.cost
+      Finding { fault: fault_in(answer.route, trip, quickest, real_roads), visited: answer.visited }
+    })
+  })
+
+  for i, finding in findings {
+    if finding.fault is some(fault) { fail Mismatch.route(trips[i], fault) }
+  }
+
+  findings.map(finding => finding.visited)
+}
+
+fn fault_in(found: Route?, trip: Trip, quickest: Int?, real_roads: Set<Road>) -> Fault? {
+  if found?.seconds != quickest { return :wrong_time }
+  if found is some(route) and not is_ride(route, trip, real_roads) { return :not_a_ride }
+  none
+}
+
+fn is_ride(route: Route, trip: Trip, real_roads: Set<Road>) -> Bool {
+  var here = trip.from, total = 0
+  for road in route.roads {
+    turned = Road { ..road, from: road.to, to: road.from }
+    if road.from != here or not (real_roads.has(road) or real_roads.has(turned)) { return false }
+    here = road.to
+    total += road.seconds
+  }
+
+  here == trip.to and total == route.seconds
+}
