@@ -1,8 +1,37 @@
 #!/bin/sh
-# Runs the built program, $PROGRAM, at the size that the spec speaks of.
+# Runs the built program, $PROGRAM, on real threads and at the size that the spec speaks of.
 set -eu
 
-"$PROGRAM" generate a.map
-"$PROGRAM" generate b.map --junctions 100000 --seed 1
-cmp a.map b.map
-test "$(head -n 1 a.map)" = "junctions 100000"
+fail() { echo "$1"; exit 1; }
+
+"$PROGRAM" generate a.map --junctions 100000 --seed 1
+
+# It takes well under a second on an idle machine.
+timeout 20 "$PROGRAM" build a.map alone.ch --threads 1
+
+# These run at once, so that their threads are interrupted at different points. STET_CORES lets a
+# build have more threads than the machine has cores.
+builds=
+for threads in 2 3 4 7 16; do
+  STET_CORES=$threads "$PROGRAM" build a.map $threads.ch --threads $threads &
+  builds="$builds $!"
+done
+for build in $builds; do wait "$build"; done
+for threads in 2 3 4 7 16; do cmp alone.ch $threads.ch; done
+
+# Every machine has to get these bytes. A change that alters them means that depots on the old and
+# the new version no longer match, so make one only on purpose.
+cksum a.map alone.ch > sums
+diff - sums <<END
+2050530687 1902318 a.map
+3659061116 4695864 alone.ch
+END
+
+"$PROGRAM" check a.map alone.ch --routes 300 > report
+most=$(sed -n 's/.*, \([0-9]*\) at most$/\1/p' report)
+[ "$most" -lt 500 ] || fail "a query visited $most junctions, which is over 0.5% of the map"
+
+# Searches that give up early cost space, and nothing else.
+"$PROGRAM" build a.map hasty.ch --witness-limit 20
+[ "$(wc -c < hasty.ch)" -gt "$(wc -c < alone.ch)" ] || fail "the low limit added no shortcuts"
+"$PROGRAM" check a.map hasty.ch
