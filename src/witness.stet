@@ -7,19 +7,27 @@ import ./overlay { Link, Overlay }
 
 data Stop { label: Int, node: u32 }
 
+const blank_stop = Stop { label: 0, node: 0 }
+
 // Scratch space for searches on one overlay. No search's answer depends on the ones before it.
 //
 // A node's label is the time to reach it, plus its search's `origin`. Each search takes an origin
 // so far below the last one that all the old labels look too slow, so they needn't be cleared.
-pub type Searcher { labels: List<Int>, origin: Int, queue: Heap<Stop>, link_limit: Size }
+pub type Searcher { labels: List<Int>, origin: Int, queue: List<Stop>, link_limit: Size }
 
 // Each search will look at no more than `link_limit` links.
 pub fn Searcher.new(overlay: Overlay, link_limit: Size) -> Searcher {
-  Searcher { labels: List.filled(overlay.node_count(), 0), origin: 0, queue: Heap(), link_limit }
+  Searcher {
+    labels: List.filled(overlay.node_count(), 0),
+    origin: 0,
+    queue: [blank_stop],
+    link_limit,
+  }
 }
 
 // Calls `propose` with each pair of the node's links whose far ends have no witness that it could
-// find. Witnesses keep off the nodes that `avoids` accepts, which have to include this one.
+// find. Witnesses keep off the nodes that `avoids` accepts, which have to include this one,
+// and none of its neighbors.
 pub inline fn Searcher.each_shortcut(
   edit self,
   overlay: Overlay,
@@ -42,7 +50,10 @@ inline fn Searcher.has_witness(self, source: Link, target: Link) -> Bool {
   @labels[target.to] <= @origin + source.seconds + target.seconds
 }
 
-// Dijkstra's algorithm from the far end of `source`. The targets are in order of time.
+// Labels the nodes around the far end of `source`. The targets are in order of time.
+//
+// Nodes are taken first come, first served, and again whenever their label improves. Searches are
+// so small that the few repeats cost less than Dijkstra's heap would.
 inline fn Searcher.search(
   edit self,
   overlay: Overlay,
@@ -52,25 +63,31 @@ inline fn Searcher.search(
 ) {
   var farthest = targets.size - 1, links_left = @link_limit
   @lower_origin(source.seconds + targets[farthest].seconds)
-  @queue.clear()
   @labels[source.to] = @origin
-  @queue.push(Stop { label: @origin, node: source.to }, is_sooner)
+  @queue[0] = Stop { label: @origin, node: source.to }
 
-  while @queue.pop(is_sooner) is some(Stop { label, node }) {
+  var head = 0, tail = 1
+  while head < tail and links_left > 0 {
+    Stop { label, node } = @queue[head]
+    head += 1
     if label > @labels[node] { continue }
+
+    links = overlay.links_of(node).first_items(links_left)
+    links_left -= links.size
+    if @queue.size < tail + links.size { @queue.grow_to(2 * (tail + links.size), blank_stop) }
 
     // Nothing matters beyond the farthest target that still has no witness.
     horizon = @origin + source.seconds + targets[farthest].seconds
-    if label >= horizon { return }
-    for link in overlay.links_of(node) {
+    for link in links {
       arrival = label + link.seconds
       if arrival > horizon { break }
-      if links_left == 0 { return }
-      links_left -= 1
-      if arrival < @labels[link.to] and not avoids(link.to) {
-        @labels[link.to] = arrival
-        @queue.push(Stop { label: arrival, node: link.to }, is_sooner)
-      }
+
+      // Whether a label improves is hard to predict, so this doesn't branch on it. An avoided node
+      // gets a label too, but the search never goes on from it.
+      known = @labels[link.to]
+      @labels[link.to] = min(known, arrival)
+      @queue[tail] = Stop { label: arrival, node: link.to }
+      tail += Int((arrival < known) & (not avoids(link.to)))
     }
 
     while @has_witness(source, targets[farthest]) {
@@ -89,5 +106,3 @@ fn Searcher.lower_origin(edit self, reach: Int) {
 
   @origin -= reach + 1
 }
-
-inline fn is_sooner(a: Stop, b: Stop) -> Bool { a.label < b.label }
