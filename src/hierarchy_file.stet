@@ -47,6 +47,9 @@ pub fn encode(hierarchy: Hierarchy) -> List<u8> {
 }
 
 pub fn decode(file: [u8]) -> Hierarchy fails Damage {
+  claim never panics
+  claim if succeeds { result.is_sound() }
+
   if not file.starts_with(magic) { fail :wrong_kind }
   if file.size < header_size + checksum_size { fail :wrong_size }
   junction_count = JunctionCount.of(file.load_le32(8)) else fail :wrong_size

@@ -32,12 +32,16 @@ pub table Problem | message: Str {
 pub data Malformed { line_number: Int, problem: Problem }
 
 pub fn RoadMap.parse(text: [u8]) -> RoadMap fails Malformed {
+  claim never panics
+
   lines = text.trim_end().lines()
   junction_count = parse_header(lines.first() else [])
     else fail Malformed { line_number: 1, problem: :bad_header }
 
   var roads = List<Road>()
   for from in 0..junction_count {
+    invariant every road in roads { road.from < junction_count and road.to < junction_count }
+
     line_number = from + 2
     line = lines.get(from + 1) else fail Malformed { line_number, problem: :missing_lines }
     parse_junction(line, u32(from), junction_count, edit roads) catch problem {
