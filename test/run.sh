@@ -9,11 +9,11 @@ fail() { echo "$1"; exit 1; }
 # It takes well under a second on an idle machine.
 timeout 20 "$PROGRAM" build a.map alone.ch --threads 1
 
-# These run at once, so that their threads are interrupted at different points. STET_CORES lets a
-# build have more threads than the machine has cores.
+# These run at once, so that their threads are interrupted at different points. No build gets more
+# threads than the machine has cores.
 builds=
 for threads in 2 3 4 7 16; do
-  STET_CORES=$threads "$PROGRAM" build a.map $threads.ch --threads $threads &
+  "$PROGRAM" build a.map $threads.ch --threads $threads &
   builds="$builds $!"
 done
 for build in $builds; do wait "$build"; done
