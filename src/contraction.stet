@@ -28,8 +28,6 @@ type Builder {
 
 // Each witness search looks at no more than `witness_limit` links.
 pub fn build(map: RoadMap, witness_limit: Size) -> Outcome {
-  tested claim result.hierarchy.is_sound()
-
   var builder = Builder.new(map, witness_limit), rounds = 0
   while builder.overlay.node_count() > 0 {
     builder.run_round()

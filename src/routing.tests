@@ -1,12 +1,13 @@
 import ./continent
 import ./contraction { default_witness_limit }
 import ./overlay { Link }
-import ./road_map { RoadMap }
+import ./road_map { RoadMap, Seconds }
 import ./small_maps { Sketch, map_of, plain_times }
 
 // Checks the routes from every `step`th junction to every junction against the original map.
 fn expect_exact_routes(map: RoadMap, witness_limit: Size, step: Int) {
   built = contraction.build(map, witness_limit).hierarchy
+  expect built.is_sound()
   real_roads =
     Set.of(map.roads + map.roads.map(road => Road { ..road, from: road.to, to: road.from }))
   var router = Router.new(built)
@@ -80,4 +81,18 @@ test "a forged hierarchy whose route doubles back is refused" {
   expect forged.is_sound()
   var router = Router.new(forged)
   expect router.find(2, 3) fails Circuitous {}
+}
+
+test "routes are exact for any riding times and any witness limit" (
+  roads: List<(u8, u8, Seconds)>,
+  limit: Size,
+) {
+  map = map_of(16, roads.map(((a, b, seconds)) => (Int(a) % 16, Int(b) % 16, Int(seconds))))
+  expect_exact_routes(map, limit, 5)
+}
+
+test "routes through a hub with hundreds of roads are exact" {
+  spokes = List.filled_by(300, i => (0, i + 1, 20 + i % 7))
+  rim = List.filled_by(300, i => (i + 1, (i + 1) % 300 + 1, 1 + i % 5))
+  expect_exact_routes(map_of(301, spokes + rim), default_witness_limit, 150)
 }
