@@ -10,5 +10,15 @@
 3. A route is made of real roads, which join up from its start to its end, and whose times add up to its total.
 4. A witness search that gives up early may add a spare shortcut, but never changes how long a route takes.
 5. No two junctions that are contracted in the same round are neighbors, and no witness passes through any of them.
-6. A damaged file is refused, and never crashes the tool.
+6. A damaged hierarchy or a malformed map is refused, and never crashes the tool.
 7. A hundred thousand junctions build in seconds, faster with more cores, and a query visits only a small part of the map.
+
+## Other rules
+- The same seed and junction count give the same map on every machine, and it's all in one piece.
+- The witness limit, 4,000 by default, affects the bytes, so depots have to agree on it. `--threads` doesn't, and gives no more threads than there are cores.
+- The formats hold up to 2^30 junctions, and roads of up to 2^32 - 1 seconds. Memory runs out long before the first of those.
+- A map that's written by hand may have islands, loops and doubled roads. Loops are ignored, and the quickest of doubled roads is used.
+- A map has no checksum, so a change that leaves it well formed just makes it another map.
+- Of equally quick links between two junctions, the older one stays, or else the one that was proposed first.
+- "Junctions visited" counts each junction that a query's two searches reach, twice if both do.
+- `generate` and `build` replace an existing file, but `build` refuses to replace its own map. Both print a summary on standard error.
