@@ -1,4 +1,7 @@
+import random
 import ./continent
+import ./hierarchy_file
+import ./plain_contraction
 import ./small_maps { Sketch, map_of }
 
 // Returns the quickest time between every two nodes, by Floyd and Warshall's algorithm.
@@ -55,4 +58,27 @@ test "witnesses save shortcuts, and a round contracts many junctions" {
   (careful, hasty) = (build(map, default_witness_limit), build(map, 0))
   expect careful.hierarchy.shortcut_count() < hasty.hierarchy.shortcut_count()
   expect careful.rounds < 60
+}
+
+fn expect_plain_bytes(map: RoadMap, limit: Size) {
+  (plain, rounds) = plain_contraction.build(map, limit)
+  built = build(map, limit)
+  expect hierarchy_file.encode(built.hierarchy) == plain.file() and built.rounds == rounds
+}
+
+test "a small map has the plain version's bytes" (sketch: Sketch, limit: u8) {
+  for each_limit in [Int(limit) % 32, default_witness_limit] {
+    expect_plain_bytes(sketch.road_map(), each_limit)
+  }
+}
+
+test "so has a tangle, whatever the size of its times" (seed: u64, limit: u8) {
+  var rng = random.new(seed)
+  longest = (2 << rng.below(32)) - 1
+  roads = List.filled_by(90, _ => (rng.below(40), rng.below(40), 1 + rng.below(longest)))
+  expect_plain_bytes(map_of(40, roads), limit)
+}
+
+test "so has a continent" {
+  expect_plain_bytes(continent.generate(1500, 2), each(30, 200, default_witness_limit))
 }
