@@ -1,10 +1,10 @@
 // Checks a hierarchy's routes against the original map, with the graph library's plain Dijkstra.
 import graph { Network }
+import parallel
 import random
-import ./batches
 import ./hierarchy { Hierarchy }
 import ./road_map { Road, RoadMap }
-import ./routing { Route, Router }
+import ./routing { Route }
 
 pub data Trip { from: Int, to: Int }
 
@@ -35,16 +35,13 @@ pub fn check(map: RoadMap, hierarchy: Hierarchy, trips: [Trip]) -> List<Int> {
   costs = map.roads.map(road => u32(road.seconds))
   real_roads = Set.of(map.roads)
 
-  findings = batches.flat_map(trips, batch => {
-    var router = Router.new(hierarchy)
-    batch.map(trip => {
-      answer = router.find(trip.from, trip.to) catch _ {
-        return Finding { fault: :not_a_ride, visited: 0 }
-      }
+  findings = parallel.map(trips, trip => {
+    answer = routing.find(hierarchy, trip.from, trip.to) catch _ {
+      return Finding { fault: :not_a_ride, visited: 0 }
+    }
 
-      quickest = network.shortest_path(trip.from, trip.to, costs)?.cost
-      Finding { fault: fault_in(answer.route, trip, quickest, real_roads), visited: answer.visited }
-    })
+    quickest = network.shortest_path(trip.from, trip.to, costs)?.cost
+    Finding { fault: fault_in(answer.route, trip, quickest, real_roads), visited: answer.visited }
   })
 
   for i, finding in findings {

@@ -17,6 +17,10 @@ pub inline fn Hierarchy.links_of(self, rank: Int) -> [Link] {
   @links[@starts[rank]..@starts[rank + 1]]
 }
 
+pub fn Hierarchy.rank_of(self, junction: Int) -> u32 {
+  u32(@junctions.find(u32(junction)) else panic("every junction has a rank"))
+}
+
 pub fn Hierarchy.link_between(self, low: Int, high: Int) -> Link? {
   links = @links_of(low)
   link = try links.get(links.partition_point(link => link.to < high))

@@ -2,7 +2,7 @@ import codec
 import ./continent
 import ./contraction { default_witness_limit }
 import ./overlay { no_junction }
-import ./routing { Router }
+import ./routing
 import ./small_maps { Sketch }
 
 fn sample() -> List<u8> {
@@ -66,10 +66,9 @@ test "a forgery with a good checksum is refused, or else is safe to query" (
 
   body.put_le32(crc.crc32(0, body))
   forged = decode(body) catch :unsound { return }
-  var router = Router.new(forged)
   for from in 0..12 {
     for to in 0..12 {
-      answer = router.find(from, to) catch routing.Circuitous {} { continue }
+      answer = routing.find(forged, from, to) catch routing.Circuitous {} { continue }
       if answer.route is some(route) {
         expect route.roads.sum(road => Int(road.seconds)) == route.seconds
       }

@@ -9,7 +9,7 @@ import ./contraction
 import ./hierarchy { Hierarchy }
 import ./hierarchy_file
 import ./road_map { JunctionCount, RoadMap }
-import ./routing { Router }
+import ./routing
 
 // Prepares routing data for cycle couriers, with the same bytes on any number of cores.
 type Command =
@@ -71,8 +71,7 @@ fn route(file: Path, from: Int, to: Int) {
     }
   }
 
-  var router = Router.new(loaded)
-  answer = router.find(from, to) catch _ {
+  answer = routing.find(loaded, from, to) catch _ {
     fail Failure.bad_input("{file}: its route doubles back")
   }
 

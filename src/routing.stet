@@ -2,7 +2,7 @@
 //
 // One search climbs from each end of the route, along links that lead up, and the quickest route
 // passes through a junction that both reach. Its shortcuts are then unpacked into roads.
-import ./hierarchy { Hierarchy, ranks_of, too_long }
+import ./hierarchy { Hierarchy, too_long }
 import ./overlay { no_junction }
 import ./road_map { Road }
 
@@ -17,39 +17,29 @@ pub type Circuitous {}
 
 data Stop { seconds: Int, rank: u32 }
 
-// One of the two searches. `times` and `parents` are indexed by rank.
-type Climb { times: List<Int>, parents: List<u32>, reached: List<u32>, queue: Heap<Stop> }
+// The quickest way that a search has found to a junction.
+data Arrival { seconds: Int, parent: u32 }
 
-// Scratch space for any number of queries on one hierarchy, which has to be sound.
-pub type Router { hierarchy: read Hierarchy, ranks: List<u32>, outward: Climb, inward: Climb }
+// One of the two searches. It reaches so few ranks that a table of them all would be wasted.
+type Climb { reached: Map<u32, Arrival>, queue: Heap<Stop> }
 
-pub fn Router.new(hierarchy: Hierarchy) -> Router {
-  Router {
-    hierarchy,
-    ranks: ranks_of(hierarchy.junctions),
-    outward: Climb.new(hierarchy.junction_count()),
-    inward: Climb.new(hierarchy.junction_count()),
-  }
-}
-
-pub fn Router.find(edit self, from: Int, to: Int) -> Answer fails Circuitous {
-  @outward.start(@ranks[from])
-  @inward.start(@ranks[to])
-
+// The hierarchy has to be sound.
+pub fn find(hierarchy: Hierarchy, from: Int, to: Int) -> Answer fails Circuitous {
+  var outward = Climb.new(hierarchy.rank_of(from)), inward = Climb.new(hierarchy.rank_of(to))
   var best = Stop { seconds: too_long, rank: no_junction }
-  while min(@outward.next_time(), @inward.next_time()) < best.seconds {
-    if @outward.next_time() <= @inward.next_time() {
-      @outward.step(@hierarchy, @inward, edit best)
+  while min(outward.next_time(), inward.next_time()) < best.seconds {
+    if outward.next_time() <= inward.next_time() {
+      outward.step(hierarchy, inward, edit best)
     } else {
-      @inward.step(@hierarchy, @outward, edit best)
+      inward.step(hierarchy, outward, edit best)
     }
   }
 
-  visited = @outward.reached.size + @inward.reached.size
+  visited = outward.reached.size + inward.reached.size
   if best.rank == no_junction { return Answer { route: none, visited } }
 
-  ranks = @outward.way_down(best.rank).reversed() + @inward.way_down(best.rank)[1..]
-  Answer { route: Route { seconds: best.seconds, roads: unpack(@hierarchy, ranks) }, visited }
+  ranks = outward.way_down(best.rank).reversed() + inward.way_down(best.rank)[1..]
+  Answer { route: Route { seconds: best.seconds, roads: unpack(hierarchy, ranks) }, visited }
 }
 
 // Returns the roads along a list of ranks, each of which has a link with the next.
@@ -75,46 +65,36 @@ fn unpack(hierarchy: Hierarchy, ranks: [u32]) -> List<Road> fails Circuitous {
   roads
 }
 
-fn Climb.new(junction_count: Size) -> Climb {
-  Climb {
-    times: List.filled(junction_count, too_long),
-    parents: List.filled(junction_count, u32(0)),
-    reached: [],
-    queue: Heap(),
-  }
-}
-
-fn Climb.start(edit self, rank: u32) {
-  for earlier in @reached { @times[earlier] = too_long }
-  @reached.clear()
-  @queue.clear()
-  @reach(rank, 0, no_junction)
+fn Climb.new(start: u32) -> Climb {
+  var climb = Climb { reached: Map(), queue: Heap() }
+  climb.reach(start, 0, no_junction)
+  climb
 }
 
 fn Climb.reach(edit self, rank: u32, seconds: Int, parent: u32) {
-  if @times[rank] == too_long { @reached.push(rank) }
-  @times[rank] = seconds
-  @parents[rank] = parent
+  @reached[rank] = Arrival { seconds, parent }
   @queue.push(Stop { seconds, rank }, is_sooner)
 }
+
+fn Climb.time_to(self, rank: u32) -> Int { @reached.get(rank)?.seconds else too_long }
 
 fn Climb.next_time(self) -> Int { @queue.peek()?.seconds else too_long }
 
 // Settles the nearest junction. `best` is the quickest meeting with the other search so far.
 fn Climb.step(edit self, hierarchy: Hierarchy, other: Climb, edit best: Stop) {
   Stop { seconds, rank } = @queue.pop(is_sooner) else panic("a search that has ended isn't stepped")
-  if seconds > @times[rank] { return }
-  total = seconds + other.times[rank]
+  if seconds > @time_to(rank) { return }
+  total = seconds + other.time_to(rank)
   if total < best.seconds { best = Stop { seconds: total, rank } }
 
   // If it's quicker to come down to this junction from a higher one, no quickest route climbs
   // through it. This is known as stall-on-demand.
   links = hierarchy.links_of(rank)
-  if links.any(link => @times[link.to] < seconds - link.seconds) { return }
+  if links.any(link => @time_to(link.to) < seconds - link.seconds) { return }
 
   for link in links {
     arrival = seconds + link.seconds
-    if arrival < min(@times[link.to], best.seconds) { @reach(link.to, arrival, rank) }
+    if arrival < min(@time_to(link.to), best.seconds) { @reach(link.to, arrival, rank) }
   }
 }
 
@@ -123,7 +103,7 @@ fn Climb.way_down(self, top: u32) -> List<u32> {
   var ranks = List<u32>(), rank = top
   while rank != no_junction {
     ranks.push(rank)
-    rank = @parents[rank]
+    rank = @reached[rank].parent
   }
 
   ranks

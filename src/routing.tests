@@ -10,10 +10,9 @@ fn expect_exact_routes(map: RoadMap, witness_limit: Size, step: Int) {
   expect built.is_sound()
   real_roads =
     Set.of(map.roads + map.roads.map(road => Road { ..road, from: road.to, to: road.from }))
-  var router = Router.new(built)
   for from in 0..map.junction_count by step {
     for to, expected in plain_times(map, from) {
-      answer = router.find(from, to)
+      answer = find(built, from, to)
       expect answer.route?.seconds == expected
       route = answer.route else continue
 
@@ -53,15 +52,6 @@ test "a route may pass every junction, on the longest roads" {
   expect_exact_routes(map, default_witness_limit, 13)
 }
 
-test "an answer doesn't depend on earlier queries" {
-  built = contraction.build(continent.generate(200, 1), default_witness_limit).hierarchy
-  var used = Router.new(built)
-  for from in 0..200 by 9 {
-    var fresh = Router.new(built)
-    expect used.find(from, 199 - from) == fresh.find(from, 199 - from)
-  }
-}
-
 // Rank 0 is the hub of a star. The shortcut from 2 to 3 goes in and out of the spoke at 1.
 test "a forged hierarchy whose route doubles back is refused" {
   links = [
@@ -79,8 +69,7 @@ test "a forged hierarchy whose route doubles back is refused" {
   }
 
   expect forged.is_sound()
-  var router = Router.new(forged)
-  expect router.find(2, 3) fails Circuitous {}
+  expect find(forged, 2, 3) fails Circuitous {}
 }
 
 test "routes are exact for any riding times and any witness limit" (
