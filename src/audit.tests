@@ -1,8 +1,8 @@
 import ./contraction { default_witness_limit }
-import ./small_maps { Sketch, map_of }
+import ./small_maps { Sketch, hierarchy_of, map_of }
 
 fn check_against(map: RoadMap, built_from: RoadMap, trips: [Trip]) -> List<Int> {
-  check(map, contraction.build(built_from, default_witness_limit).hierarchy, trips)
+  check(map, hierarchy_of(built_from, default_witness_limit), trips)
 }
 
 test "a map's own hierarchy passes" (sketch: Sketch, seed: u64) {

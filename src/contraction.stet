@@ -3,17 +3,20 @@
 // Nothing here knows how many threads there are. Each parallel step only reads the round's overlay,
 // and its batches' results are joined in the order of the nodes, so timing can't show in the
 // result.
-import parallel
 import ./batches
-import ./hierarchy { Hierarchy }
 import ./importance
-import ./overlay { Link, Overlay, Proposal, no_junction }
+import ./overlay { Link, Overlay, Proposal }
+import ./page { Page }
 import ./road_map { RoadMap }
 import ./witness { Searcher }
 
 pub const default_witness_limit = 4000
 
-pub data Outcome { hierarchy: Hierarchy, rounds: Int }
+// The pages have a row for each junction, in the order of contraction, with the links that it had
+// then. Those lead to junctions, and not to nodes or ranks.
+pub data Outcome { pages: List<Page>, rounds: Int }
+
+pub fn Outcome.shortcut_count(self) -> Int { @pages.sum(page => page.shortcut_count()) }
 
 // The lists are indexed by the overlay's nodes. A node is stale if its links have changed since its
 // importance was estimated.
@@ -23,7 +26,7 @@ type Builder {
   depths: List<Int>,
   importances: List<Int>,
   is_stale: List<Bool>,
-  contracted: Hierarchy,  // Until the end, its links name junctions and not ranks.
+  contracted: List<Page>,
 }
 
 // Each witness search looks at no more than `witness_limit` links.
@@ -34,7 +37,7 @@ pub fn build(map: RoadMap, witness_limit: Size) -> Outcome {
     rounds += 1
   }
 
-  Outcome { hierarchy: builder.finish(), rounds }
+  Outcome { pages: take builder.contracted, rounds }
 }
 
 fn Builder.new(map: RoadMap, witness_limit: Size) -> Builder {
@@ -44,7 +47,7 @@ fn Builder.new(map: RoadMap, witness_limit: Size) -> Builder {
     depths: List.filled(map.junction_count, 0),
     importances: List.filled(map.junction_count, 0),
     is_stale: List.filled(map.junction_count, true),
-    contracted: Hierarchy { junctions: [], starts: [0], links: [] },
+    contracted: [],
   }
 }
 
@@ -54,7 +57,7 @@ fn Builder.run_round(edit self) {
   chosen = nodes_where(is_chosen)
   proposals = propose(@overlay, chosen, is_chosen, @witness_limit)
 
-  for node in chosen { @retire(node) }
+  for nodes in chosen.chunks(2048) { @retire(nodes) }
   @overlay = @overlay.merge(is_chosen, proposals)
   remove_chosen(edit @depths, is_chosen)
   remove_chosen(edit @importances, is_chosen)
@@ -99,31 +102,22 @@ fn propose(
   })
 }
 
-// Gives a chosen node the next rank.
-fn Builder.retire(edit self, node: u32) {
-  for link in @overlay.links_of(node) {
-    @contracted.links.push(Link { ..link, to: @overlay.junctions[link.to] })
-    @depths[link.to] = max(@depths[link.to], @depths[node] + 1)
-    @is_stale[link.to] = true
-  }
-
-  @contracted.junctions.push(@overlay.junctions[node])
-  @contracted.starts.push(@contracted.links.size)
-}
-
-fn Builder.finish(take self) -> Hierarchy {
-  var finished = take @contracted
-  ranks = hierarchy.ranks_of(finished.junctions)
-  parallel.parts(edit finished.links, finished.starts, (_, edit links) => {
-    for edit link in links {
-      link.to = ranks[link.to]
-      if link.via != no_junction { link.via = ranks[link.via] }
+// Gives some chosen nodes the next ranks.
+fn Builder.retire(edit self, nodes: [u32]) {
+  var retired = Page { junctions: [], starts: [0], links: [], vias: [] }
+  for node in nodes {
+    for link in @overlay.links_of(node) {
+      retired.links.push(page.Link { to: @overlay.junctions[link.to], seconds: link.seconds })
+      retired.vias.push(link.via)
+      @depths[link.to] = max(@depths[link.to], @depths[node] + 1)
+      @is_stale[link.to] = true
     }
 
-    links.sort_by(link => link.to)
-  })
+    retired.junctions.push(@overlay.junctions[node])
+    retired.starts.push(retired.links.size)
+  }
 
-  finished
+  @contracted.push(retired)
 }
 
 fn nodes_where(flags: [Bool]) -> List<u32> {

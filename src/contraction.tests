@@ -1,8 +1,8 @@
 import random
 import ./continent
-import ./hierarchy_file
+import ./page { no_junction }
 import ./plain_contraction
-import ./small_maps { Sketch, map_of }
+import ./small_maps { Sketch, encode, hierarchy_of, map_of }
 
 // Returns the quickest time between every two nodes, by Floyd and Warshall's algorithm.
 fn all_times(overlay: Overlay) -> Map<(u32, u32), Int> {
@@ -44,7 +44,7 @@ test "opposite corners of a square both propose the diagonal" {
 }
 
 test "every junction gets a rank, and every link leads up" (sketch: Sketch) {
-  built = build(sketch.road_map(), default_witness_limit).hierarchy
+  built = hierarchy_of(sketch.road_map(), default_witness_limit)
   expect built.junctions.sorted() == List.filled_by(sketch.last + 1, junction => u32(junction))
   expect built.is_sound()
   for rank in 0..built.junction_count() {
@@ -56,14 +56,15 @@ test "every junction gets a rank, and every link leads up" (sketch: Sketch) {
 test "witnesses save shortcuts, and a round contracts many junctions" {
   map = continent.generate(600, 1)
   (careful, hasty) = (build(map, default_witness_limit), build(map, 0))
-  expect careful.hierarchy.shortcut_count() < hasty.hierarchy.shortcut_count()
+  expect careful.shortcut_count() < hasty.shortcut_count()
   expect careful.rounds < 60
 }
 
 fn expect_plain_bytes(map: RoadMap, limit: Size) {
   (plain, rounds) = plain_contraction.build(map, limit)
   built = build(map, limit)
-  expect hierarchy_file.encode(built.hierarchy) == plain.file() and built.rounds == rounds
+  expect encode(built.pages) == plain.file() and built.rounds == rounds
+  expect built.shortcut_count() == plain.rows.flatten().count(link => link.via != no_junction)
 }
 
 test "a small map has the plain version's bytes" (sketch: Sketch, limit: u8) {

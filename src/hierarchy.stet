@@ -63,12 +63,3 @@ fn is_an_ordering(junctions: [u32]) -> Bool {
 
   true
 }
-
-pub fn Hierarchy.shortcut_count(self) -> Int { @links.count(link => link.via != no_junction) }
-
-// Returns each junction's rank, given each rank's junction.
-pub fn ranks_of(junctions: [u32]) -> List<u32> {
-  var ranks = List.filled(junctions.size, u32(0))
-  for rank, junction in junctions { ranks[junction] = u32(rank) }
-  ranks
-}

@@ -20,7 +20,7 @@ fn is_sound_after(change: fn(edit Hierarchy)) -> Bool {
 test "links are found by their ends" {
   expect bend().link_between(0, 2)?.seconds == 5
   expect bend().link_between(1, 1) is none and bend().link_between(2, 3) is none
-  expect bend().shortcut_count() == 1 and ranks_of([2, 0, 1]) == [1, 2, 0]
+  expect [0, 1, 2].map(junction => bend().rank_of(junction)) == [1, 0, 2]
 }
 
 test "each kind of flaw makes a hierarchy unsound" {

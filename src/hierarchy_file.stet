@@ -8,8 +8,10 @@
 //              of, or all ones for a road (4), and its time in seconds (8)
 //   4 bytes    the CRC-32 of all that comes before
 import crc
+import parallel
 import ./hierarchy { Hierarchy }
 import ./overlay { Link }
+import ./page { Page, no_junction }
 import ./road_map { JunctionCount }
 
 const magic = "CYCLECH1"
@@ -18,6 +20,12 @@ const rank_size = 8
 const link_size = 16
 const checksum_size = 4
 
+// How many pages are encoded before they're written, which keeps the whole file out of memory.
+const pages_at_once = 32
+
+// Rows of up to this many links are sorted with one vector.
+const lanes = 8
+
 pub table Damage | message: Str {
   wrong_kind     | "it isn't a hierarchy file"
   wrong_size     | "its size doesn't match its header"
@@ -25,25 +33,94 @@ pub table Damage | message: Str {
   unsound        | "its junctions and links don't form a hierarchy"
 }
 
-pub fn encode(hierarchy: Hierarchy) -> List<u8> {
-  var file = List<u8>()
-  file.reserve(file_size(hierarchy.junction_count(), hierarchy.links.size))
-  file.extend(magic)
-  file.put_le32(u32(hierarchy.junction_count()))
-  file.put_le64(u64(hierarchy.links.size))
-  for rank, junction in hierarchy.junctions {
-    file.put_le32(junction)
-    file.put_le32(u32(hierarchy.links_of(rank).size))
+// Passes the file to `add`, a piece at a time. The pages have a row for each junction, in order of
+// rank, and their links lead to junctions, in any order.
+pub fn write<E>(pages: [Page], add: fn([u8]) fails E) fails E {
+  ranks = ranks_of(pages)
+  var header = copy magic.bytes
+  header.put_le32(u32(ranks.size))
+  header.put_le64(u64(pages.sum(page => page.links.size)))
+  add(header)
+
+  var checksum = crc.crc32(0, header)
+  write_pages(pages, encode_ranks, add, edit checksum)
+  write_pages(pages, page => encode_links(page, ranks), add, edit checksum)
+  add(checksum.le_bytes())
+}
+
+fn write_pages<E>(
+  pages: [Page],
+  encode: pure fn(Page) -> List<u8>,
+  add: fn([u8]) fails E,
+  edit checksum: u32,
+) fails E {
+  for batch in pages.chunks(pages_at_once) {
+    for piece in parallel.map(batch, encode) {
+      checksum = crc.crc32(checksum, piece)
+      add(piece)
+    }
+  }
+}
+
+// Returns each junction's rank.
+fn ranks_of(pages: [Page]) -> List<u32> {
+  var ranks = List.filled(pages.sum(page => page.row_count()), u32(0)), rank = u32(0)
+  for page in pages {
+    for junction in page.junctions {
+      ranks[junction] = rank
+      rank += 1
+    }
   }
 
-  for link in hierarchy.links {
-    file.put_le32(link.to)
-    file.put_le32(link.via)
-    file.put_le64(u64(link.seconds))
+  ranks
+}
+
+fn encode_ranks(page: Page) -> List<u8> {
+  var piece = List.filled(page.row_count() * rank_size, u8(0))
+  for row, junction in page.junctions {
+    piece.store_le32(row * rank_size, junction)
+    piece.store_le32(row * rank_size + 4, u32(page.links_of(row).size))
   }
 
-  file.put_le32(crc.crc32(0, file))
-  file
+  piece
+}
+
+simd fn encode_links(page: Page, ranks: [u32]) -> List<u8> {
+  // These lookups miss the cache, so they have loops of their own, in which many can overlap.
+  var tos = List.filled(page.links.size + lanes, u32(0))
+  for index, link in page.links { tos[index] = ranks[link.to] }
+  vias = List.filled_by(page.links.size, index => {
+    via = page.via_at(index)
+    road_mask = if via == no_junction { no_junction } else { 0 }
+    ranks[via & ~road_mask] | road_mask
+  })
+
+  var piece = List.filled(page.links.size * link_size, u8(0))
+  for row in 0..page.row_count() {
+    (start, end) = (page.starts[row], page.starts[row + 1])
+    for index in start..end {
+      place = start + count_below(tos[start..], end - start, tos[index])
+      edit entry = piece.chunk(place, link_size)
+      entry.store_le32(0, tos[index])
+      entry.store_le32(4, vias[index])
+      entry.store_le64(8, u64(page.links[index].seconds))
+    }
+  }
+
+  piece
+}
+
+// Returns how many of the first `size` ranks are below `limit`.
+inline fn count_below(ranks: [u32], size: Int, limit: u32) -> Int {
+  require ranks.size >= lanes
+
+  if size > lanes { return ranks[..size].count(rank => rank < limit) }
+  var below: u32 = 0
+  for k in 0..lanes {
+    below |= if ranks[k] < limit { u32(1) << k } else { 0 }
+  }
+
+  (below & ((u32(1) << size) - 1)).count_ones()
 }
 
 pub fn decode(file: [u8]) -> Hierarchy fails Damage {

@@ -1,19 +1,18 @@
 import codec
 import ./continent
 import ./contraction { default_witness_limit }
-import ./overlay { no_junction }
+import ./plain_contraction
 import ./routing
-import ./small_maps { Sketch }
+import ./small_maps { Sketch, encode, file_of }
 
-fn sample() -> List<u8> {
-  encode(contraction.build(continent.generate(12, 1), 0).hierarchy)
-}
+fn sample() -> List<u8> { file_of(continent.generate(12, 1), 0) }
 
 test "the format, worked by hand" {
-  pair = Hierarchy {
+  pair = Page {
     junctions: [1, 0],
     starts: [0, 1, 1],
-    links: [Link { to: 1, via: no_junction, seconds: 0x0102 }],
+    links: [page.Link { to: 0, seconds: 0x0102 }],
+    vias: [no_junction],
   }
 
   expected = [
@@ -23,12 +22,17 @@ test "the format, worked by hand" {
     "5f8a2f75",
   ]
 
-  expect codec.hex(encode(pair)) == expected.join("").replace(" ", "")
+  expect codec.hex(encode([pair])) == expected.join("").replace(" ", "")
 }
 
 test "a hierarchy reads back the same" (sketch: Sketch) {
-  built = contraction.build(sketch.road_map(), default_witness_limit).hierarchy
-  expect decode(encode(built)) == built
+  (plain, _) = plain_contraction.build(sketch.road_map(), default_witness_limit)
+  read_back = decode(plain.file())
+  expect read_back.junctions == plain.junctions
+  for rank, row in plain.rows {
+    expect read_back.links_of(rank).map(link => (link.to, link.via, link.seconds))
+      == row.map(link => (link.to, link.via, link.seconds))
+  }
 }
 
 test "a file that's cut short, extended or changed in any byte is refused" {

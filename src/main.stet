@@ -44,7 +44,7 @@ type Failure = no_route(Text) | mismatch(Text) | bad_input(Text) | write_failed(
 
 fn generate(map_file: Path, options: Generate) {
   map = continent.generate(options.junctions, options.seed)
-  save(map_file, map.to_text())
+  save(map_file, add => add(map.to_text()))
   Log.line("{map.junction_count} junctions, {map.roads.size} roads")
 }
 
@@ -57,8 +57,8 @@ fn build(map_file: Path, out: Path, options: Build) {
   }
 
   built = contraction.build(map, options.witness_limit)
-  save(out, hierarchy_file.encode(built.hierarchy))
-  shortcuts = built.hierarchy.shortcut_count()
+  save(out, add => hierarchy_file.write(built.pages, add))
+  shortcuts = built.shortcut_count()
   Log.line("{map.junction_count} junctions, {shortcuts} shortcuts, {built.rounds} rounds")
 }
 
@@ -117,8 +117,8 @@ fn load(file: Path) -> List<u8> {
   io.read(file) catch e { fail Failure.bad_input("{e}") }
 }
 
-fn save(file: Path, contents: [u8]) {
-  io.save_or_print(file, add => add(contents)) catch e { fail Failure.write_failed("{e}") }
+fn save(file: Path, fill: fn(fn([u8]) fails io.Error) fails io.Error) {
+  io.save_or_print(file, fill) catch e { fail Failure.write_failed("{e}") }
 }
 
 fn print(text: Str) {

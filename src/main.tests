@@ -3,6 +3,7 @@ import server/scenarios {
   CommandResult, check_all_or_nothing, check_concurrent, read_file, read_file_bytes, run_command,
   write_file,
 }
+import ./small_maps { file_of }
 
 // A triangle whose long side is slower than the way round, a spur, and an island.
 const village = "junctions 5\n0: 1/40 2/95\n1: 2/30\n2: 3/5\n3:\n4:\n"
@@ -81,8 +82,7 @@ test "build passes its witness limit on" with scenarios {
     write_file("a.map", map.to_text())
     for limit in [0, 100] {
       expect run_command("build a.map a.ch --threads 2 --witness-limit {limit}").exit_code == 0
-      expect read_file_bytes("a.ch")
-        == hierarchy_file.encode(contraction.build(map, limit).hierarchy)
+      expect read_file_bytes("a.ch") == file_of(map, limit)
     }
   })
 }

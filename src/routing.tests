@@ -2,11 +2,11 @@ import ./continent
 import ./contraction { default_witness_limit }
 import ./overlay { Link }
 import ./road_map { RoadMap, Seconds }
-import ./small_maps { Sketch, map_of, plain_times }
+import ./small_maps { Sketch, hierarchy_of, map_of, plain_times }
 
 // Checks the routes from every `step`th junction to every junction against the original map.
 fn expect_exact_routes(map: RoadMap, witness_limit: Size, step: Int) {
-  built = contraction.build(map, witness_limit).hierarchy
+  built = hierarchy_of(map, witness_limit)
   expect built.is_sound()
   real_roads =
     Set.of(map.roads + map.roads.map(road => Road { ..road, from: road.to, to: road.from }))

@@ -1,4 +1,8 @@
 // Maps for other modules' tests.
+import ./contraction
+import ./hierarchy { Hierarchy }
+import ./hierarchy_file
+import ./page { Page }
 import ./road_map { Road, RoadMap, Seconds }
 
 // With so few junctions and times, generated maps are full of ties, loops, doubled roads and
@@ -45,4 +49,18 @@ pub fn plain_times(map: RoadMap, from: Int) -> List<Int?> {
   }
 
   times
+}
+
+pub fn encode(pages: [Page]) -> List<u8> {
+  var file = List<u8>()
+  hierarchy_file.write(pages, piece => file.extend(piece))
+  file
+}
+
+pub fn file_of(map: RoadMap, witness_limit: Size) -> List<u8> {
+  encode(contraction.build(map, witness_limit).pages)
+}
+
+pub fn hierarchy_of(map: RoadMap, witness_limit: Size) -> Hierarchy {
+  hierarchy_file.decode(file_of(map, witness_limit)) catch _ { panic("a built file is refused") }
 }
