@@ -5,8 +5,8 @@
 // result.
 import ./batches
 import ./importance
-import ./overlay { Link, Overlay, Proposal }
-import ./page { Page }
+import ./overlay { Overlay, Proposal, Proposals }
+import ./page { Link, Page }
 import ./road_map { RoadMap }
 import ./witness { Searcher }
 
@@ -30,9 +30,9 @@ type Builder {
 }
 
 // Each witness search looks at no more than `witness_limit` links.
-pub fn build(map: RoadMap, witness_limit: Size) -> Outcome {
+pub fn build(take map: RoadMap, witness_limit: Size) -> Outcome {
   var builder = Builder.new(map, witness_limit), rounds = 0
-  while builder.overlay.node_count() > 0 {
+  while builder.overlay.node_count > 0 {
     builder.run_round()
     rounds += 1
   }
@@ -40,13 +40,14 @@ pub fn build(map: RoadMap, witness_limit: Size) -> Outcome {
   Outcome { pages: take builder.contracted, rounds }
 }
 
-fn Builder.new(map: RoadMap, witness_limit: Size) -> Builder {
+fn Builder.new(take map: RoadMap, witness_limit: Size) -> Builder {
+  count = map.junction_count
   Builder {
     overlay: Overlay.of(map),
     witness_limit,
-    depths: List.filled(map.junction_count, 0),
-    importances: List.filled(map.junction_count, 0),
-    is_stale: List.filled(map.junction_count, true),
+    depths: List.filled(count, 0),
+    importances: List.filled(count, 0),
+    is_stale: List.filled(count, true),
     contracted: [],
   }
 }
@@ -57,8 +58,8 @@ fn Builder.run_round(edit self) {
   chosen = nodes_where(is_chosen)
   proposals = propose(@overlay, chosen, is_chosen, @witness_limit)
 
-  for nodes in chosen.chunks(2048) { @retire(nodes) }
-  @overlay = @overlay.merge(is_chosen, proposals)
+  for node in chosen { @deepen_neighbors(node) }
+  @overlay.merge(is_chosen, proposals, edit @contracted)
   remove_chosen(edit @depths, is_chosen)
   remove_chosen(edit @importances, is_chosen)
   remove_chosen(edit @is_stale, is_chosen)
@@ -66,10 +67,14 @@ fn Builder.run_round(edit self) {
 
 fn Builder.update_importances(edit self) {
   stale = nodes_where(@is_stale)
-  estimates = batches.flat_map(stale, batch => {
-    var searcher = Searcher.new(@overlay, @witness_limit)
-    batch.map(node => importance.estimate(@overlay, node, @depths[node], edit searcher))
-  })
+  estimates = batches
+    .map(stale.size, (first, end) => {
+      var searcher = Searcher.new(@overlay, @witness_limit)
+      stale[first..end].map(
+        node => importance.estimate(@overlay, node, @depths[node], edit searcher)
+      )
+    })
+    .flatten()
 
   for i, node in stale { @importances[node] = estimates[i] }
   @is_stale.fill(false)
@@ -82,18 +87,19 @@ fn propose(
   chosen: [u32],
   is_chosen: [Bool],
   witness_limit: Size,
-) -> List<Proposal> {
-  batches.flat_map(chosen, batch => {
-    var searcher = Searcher.new(overlay, witness_limit), proposals = List<Proposal>()
-    for node in batch {
-      via = overlay.junctions[node]
+) -> List<Proposals> {
+  batches.map(chosen.size, (first, end) => {
+    var searcher = Searcher.new(overlay, witness_limit)
+    var proposals = Proposals.new(overlay.node_count)
+    for node in chosen[first..end] {
+      via = overlay.junction_of(node)
       searcher.each_shortcut(
         overlay,
         node,
         other => is_chosen[other],
         (a, b) => {
-          link = Link { to: b.to, via, seconds: a.seconds + b.seconds }
-          proposals.push(Proposal { from: a.to, link })
+          link = Link { to: b.to, seconds: a.seconds + b.seconds }
+          proposals.add(Proposal { from: a.to, via, link })
         },
       )
     }
@@ -102,31 +108,15 @@ fn propose(
   })
 }
 
-// Gives some chosen nodes the next ranks.
-fn Builder.retire(edit self, nodes: [u32]) {
-  var retired = Page { junctions: [], starts: [0], links: [], vias: [] }
-  for node in nodes {
-    for link in @overlay.links_of(node) {
-      retired.links.push(page.Link { to: @overlay.junctions[link.to], seconds: link.seconds })
-      retired.vias.push(link.via)
-      @depths[link.to] = max(@depths[link.to], @depths[node] + 1)
-      @is_stale[link.to] = true
-    }
-
-    retired.junctions.push(@overlay.junctions[node])
-    retired.starts.push(retired.links.size)
+fn Builder.deepen_neighbors(edit self, node: u32) {
+  for link in @overlay.links_of(node) {
+    @depths[link.to] = max(@depths[link.to], @depths[node] + 1)
+    @is_stale[link.to] = true
   }
-
-  @contracted.push(retired)
 }
 
 fn nodes_where(flags: [Bool]) -> List<u32> {
-  var nodes = List<u32>()
-  for node, flag in flags {
-    if flag { nodes.push(u32(node)) }
-  }
-
-  nodes
+  batches.nodes_where(0, flags.size, node => flags[node])
 }
 
 fn remove_chosen<T: Plain>(edit items: List<T>, is_chosen: [Bool]) {

@@ -4,17 +4,21 @@ import ./page { no_junction }
 import ./plain_contraction
 import ./small_maps { Sketch, encode, hierarchy_of, map_of }
 
+fn junctions_of(overlay: Overlay) -> List<u32> {
+  List.filled_by(overlay.node_count, node => overlay.junction_of(node))
+}
+
 // Returns the quickest time between every two nodes, by Floyd and Warshall's algorithm.
 fn all_times(overlay: Overlay) -> Map<(u32, u32), Int> {
   var times = Map<(u32, u32), Int>()
-  for node, a in overlay.junctions {
+  for node, a in junctions_of(overlay) {
     times[(a, a)] = 0
-    for link in overlay.links_of(node) { times[(a, overlay.junctions[link.to])] = link.seconds }
+    for link in overlay.links_of(node) { times[(a, overlay.junction_of(link.to))] = link.seconds }
   }
 
-  for middle in overlay.junctions {
-    for a in overlay.junctions {
-      for b in overlay.junctions {
+  for middle in junctions_of(overlay) {
+    for a in junctions_of(overlay) {
+      for b in junctions_of(overlay) {
         time = (times.get((a, middle)) else continue) + (times.get((middle, b)) else continue)
         times[(a, b)] = min(time, times.get((a, b)) else time)
       }
@@ -27,10 +31,10 @@ fn all_times(overlay: Overlay) -> Map<(u32, u32), Int> {
 test "no round changes the time between two junctions that are left" (sketch: Sketch, limit: u8) {
   var builder = Builder.new(sketch.road_map(), limit % 16)
   var expected = all_times(builder.overlay)
-  while builder.overlay.node_count() > 0 {
-    count_before = builder.overlay.node_count()
+  while builder.overlay.node_count > 0 {
+    count_before = builder.overlay.node_count
     builder.run_round()
-    left = builder.overlay.junctions
+    left = junctions_of(builder.overlay)
     expect left.size < count_before
     expected.retain(((a, b), _) => left.has(a) and left.has(b))
     expect all_times(builder.overlay) == expected
@@ -40,7 +44,10 @@ test "no round changes the time between two junctions that are left" (sketch: Sk
 test "opposite corners of a square both propose the diagonal" {
   square = Overlay.of(map_of(4, [(0, 1, 5), (1, 2, 5), (2, 3, 5), (3, 0, 5)]))
   proposals = propose(square, [1, 3], [false, true, false, true], default_witness_limit)
-  expect proposals.map(proposal => (proposal.link.via, proposal.link.seconds)) == [(1, 10), (3, 10)]
+  expect proposals
+      .flat_map(batch => batch.by_page[0])
+      .map(proposal => (proposal.via, proposal.link.seconds))
+    == [(1, 10), (3, 10)]
 }
 
 test "every junction gets a rank, and every link leads up" (sketch: Sketch) {

@@ -1,10 +1,13 @@
 // A finished contraction hierarchy. A junction's rank is its place in the order of contraction, and
 // it keeps the links that it had then, which all lead up to higher ranks, and are in their order.
-import ./overlay { Link, no_junction }
+import ./page { no_junction }
 import ./road_map { Seconds, max_junctions }
 
 // No quickest route takes this long, since it passes each junction at most once.
 pub const too_long = max_junctions << 32
+
+// A road, or a shortcut that stands for two links that meet at `via`.
+pub data Link { to: u32, via: u32, seconds: Int }
 
 // `junctions` is indexed by rank, and so is `starts`, which says where each one's links begin, and
 // then where the last one's end. A link's `to` and `via` are ranks too, so the few junctions at the

@@ -9,8 +9,7 @@
 //   4 bytes    the CRC-32 of all that comes before
 import crc
 import parallel
-import ./hierarchy { Hierarchy }
-import ./overlay { Link }
+import ./hierarchy { Hierarchy, Link }
 import ./page { Page, no_junction }
 import ./road_map { JunctionCount }
 

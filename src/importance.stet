@@ -27,7 +27,7 @@ pub fn estimate(overlay: Overlay, node: u32, depth: Int, edit searcher: Searcher
 
 // Returns whether each node is chosen, which it is if it goes before all of its neighbors.
 pub fn choose(overlay: Overlay, importances: [Int]) -> List<Bool> {
-  claim result.size == overlay.node_count()
+  claim result.size == overlay.node_count
 
   // No two neighbors are both chosen, whatever their importances are.
   claim every a in 0..result.size {
@@ -36,17 +36,17 @@ pub fn choose(overlay: Overlay, importances: [Int]) -> List<Bool> {
     }
   }
 
-  parallel.filled_by(overlay.node_count(), node => {
-    overlay.links_of(node).all(link => goes_before(overlay.junctions, importances, node, link.to))
+  parallel.filled_by(overlay.node_count, node => {
+    overlay.links_of(node).all(link => goes_before(overlay, importances, node, link.to))
   })
 }
 
 // Ties go by a scrambled junction number. By the plain number, a road of equal junctions would lose
 // only the one at its end in each round. No two numbers scramble alike, so a round always has a
 // node that goes before all the others.
-inline fn goes_before(junctions: [u32], importances: [Int], a: Int, b: Int) -> Bool {
+inline fn goes_before(overlay: Overlay, importances: [Int], a: Int, b: Int) -> Bool {
   if importances[a] != importances[b] { return importances[a] < importances[b] }
-  splitmix.mix(junctions[a]) < splitmix.mix(junctions[b])
+  splitmix.mix(overlay.junction_of(a)) < splitmix.mix(overlay.junction_of(b))
 }
 
 spec fn has_link(overlay: Overlay, from: Int, to: Int) -> Bool {

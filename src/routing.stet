@@ -3,7 +3,7 @@
 // One search climbs from each end of the route, along links that lead up, and the quickest route
 // passes through a junction that both reach. Its shortcuts are then unpacked into roads.
 import ./hierarchy { Hierarchy, too_long }
-import ./overlay { no_junction }
+import ./page { no_junction }
 import ./road_map { Road }
 
 // The roads are in the order that they're ridden, and each is turned to face that way.

@@ -1,6 +1,6 @@
 import ./continent
 import ./contraction { default_witness_limit }
-import ./overlay { Link }
+import ./hierarchy { Link }
 import ./road_map { RoadMap, Seconds }
 import ./small_maps { Sketch, hierarchy_of, map_of, plain_times }
 

@@ -3,7 +3,8 @@
 // Two of its neighbors need a shortcut unless they have a witness, which is a detour that's at
 // least as quick as the way through the node. Every time that a search records is that of a real
 // detour, so a search that stops early can miss a witness, but can't invent one.
-import ./overlay { Link, Overlay }
+import ./overlay { Overlay }
+import ./page { Link }
 
 data Stop { label: Int, node: u32 }
 
@@ -18,7 +19,7 @@ pub type Searcher { labels: List<Int>, origin: Int, queue: List<Stop>, link_limi
 // Each search will look at no more than `link_limit` links.
 pub fn Searcher.new(overlay: Overlay, link_limit: Size) -> Searcher {
   Searcher {
-    labels: List.filled(overlay.node_count(), 0),
+    labels: List.filled(overlay.node_count, 0),
     origin: 0,
     queue: [blank_stop],
     link_limit,

@@ -1,0 +1,120 @@
+// Makes a page of the next round's graph from the links that stay and those that were proposed.
+import ./page { Link, Page }
+
+// Longer rows are sorted once, instead of having each link inserted.
+const max_inserted = 32
+
+// A link that's proposed for one row of a page.
+pub data Offer { row: u32, via: u32, link: Link }
+
+// A page that's being made, whose last row runs from `start` to `end`. `seen` has a bit for the low
+// six bits of each node that this row leads to, which saves most searches for a doubled link.
+pub type Draft { links: List<Link>, vias: List<u32>, start: Size, end: Size, seen: u64 }
+
+// `keep_old` adds a row's old links in order, of which there are at most `old_count` in all. Of
+// several links to one node, the quickest stays. In a tie, that's the old one, or else the first
+// offered. Each row comes out in order of time, and then of where its links lead.
+pub inline fn make_page(
+  take junctions: List<u32>,
+  offers: [Offer],
+  old_count: Size,
+  keep_old: fn(Int, edit Draft),
+) -> Page {
+  // Each row's offers are chained together, in order.
+  var firsts = List.filled(junctions.size, offers.size), nexts = List.filled(offers.size, 0)
+  for index in reverse 0..offers.size {
+    nexts[index] = replace(edit firsts[offers[index].row], index)
+  }
+
+  room = old_count + offers.size
+  var starts = List.filled(junctions.size + 1, 0)
+  var draft = Draft {
+    links: List.filled(room, Link { to: 0, seconds: 0 }),
+    vias: List.filled(room, u32(0)),
+    start: 0,
+    end: 0,
+    seen: 0,
+  }
+
+  for row, first in firsts {
+    (draft.start, draft.seen) = (draft.end, 0)
+    keep_old(row, edit draft)
+
+    var next = first
+    while next < offers.size and draft.end - draft.start < max_inserted {
+      draft.insert(offers[next])
+      next = nexts[next]
+    }
+
+    if next < offers.size {
+      draft.end = draft.start + merge_long_row(
+        edit draft.links[draft.start..],
+        edit draft.vias[draft.start..],
+        draft.end - draft.start,
+        chain(offers, nexts, next),
+      )
+    }
+
+    starts[row + 1] = draft.end
+  }
+
+  Page { junctions, starts, links: draft.links[..draft.end], vias: draft.vias[..draft.end] }
+}
+
+// Adds an old link if it stays. That's hard to predict, so this doesn't branch on it.
+pub inline fn Draft.keep(edit self, link: Link, via: u32, stays: Bool) {
+  @put(@end, link, via)
+  @seen |= bit_for(link)
+  @end += Int(stays)
+}
+
+inline fn Draft.insert(edit self, offer: Offer) {
+  link = offer.link
+  var at: Int = @end
+  if @seen & bit_for(link) != 0 {
+    at = @start
+    while at < @end and @links[at].to != link.to { at += 1 }
+    if at < @end and @links[at].seconds <= link.seconds { return }
+  }
+
+  @end += Int(at == @end)
+  @seen |= bit_for(link)
+  while at > @start and goes_before(link, @links[at - 1]) {
+    @put(at, @links[at - 1], @vias[at - 1])
+    at -= 1
+  }
+
+  @put(at, link, offer.via)
+}
+
+inline fn Draft.put(edit self, at: Int, link: Link, via: u32) {
+  @links[at] = link
+  @vias[at] = via
+}
+
+inline fn bit_for(link: Link) -> u64 { u64(1) << Int(link.to & 63) }
+
+inline fn goes_before(a: Link, b: Link) -> Bool {
+  a.seconds < b.seconds or (a.seconds == b.seconds and a.to < b.to)
+}
+
+fn chain(offers: [Offer], nexts: [Int], first: Int) -> List<Offer> {
+  var chained = List<Offer>(), next = first
+  while next < offers.size {
+    chained.push(offers[next])
+    next = nexts[next]
+  }
+
+  chained
+}
+
+// Merges the offers into the first `size` links, and returns how many links that makes.
+fn merge_long_row(edit links: [Link], edit vias: [u32], size: Int, offers: [Offer]) -> Size {
+  var row = List.filled_by(size, at => Offer { row: 0, via: vias[at], link: links[at] })
+  row.extend(offers)
+  row.sort_by(offer => (offer.link.to, offer.link.seconds))
+  row.dedup_by(offer => offer.link.to)
+  row.sort_by(offer => offer.link.seconds)
+  for at, offer in row { (links[at], vias[at]) = (offer.link, offer.via) }
+  row.size
+}
