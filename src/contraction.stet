@@ -69,7 +69,7 @@ fn Builder.update_importances(edit self) {
   stale = nodes_where(@is_stale)
   estimates = batches
     .map(stale.size, (first, end) => {
-      var searcher = Searcher.new(@overlay, @witness_limit)
+      var searcher = Searcher.new(@witness_limit)
       stale[first..end].map(
         node => importance.estimate(@overlay, node, @depths[node], edit searcher)
       )
@@ -89,7 +89,7 @@ fn propose(
   witness_limit: Size,
 ) -> List<Proposals> {
   batches.map(chosen.size, (first, end) => {
-    var searcher = Searcher.new(overlay, witness_limit)
+    var searcher = Searcher.new(witness_limit)
     var proposals = Proposals.new(overlay.node_count)
     for node in chosen[first..end] {
       via = overlay.junction_of(node)

@@ -19,7 +19,7 @@ pub fn estimate(overlay: Overlay, node: u32, depth: Int, edit searcher: Searcher
   if removed > max_tried_links {
     added = removed * (removed - 1) / 2
   } else {
-    searcher.each_shortcut(overlay, node, other => other == node, (_, _) => { added += 1 })
+    searcher.each_shortcut(overlay, node, _ => false, (_, _) => { added += 1 })
   }
 
   unit * depth + unit * added / max(removed, 1)

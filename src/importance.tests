@@ -3,7 +3,7 @@ import ./small_maps { Sketch, map_of }
 
 fn estimate_at(map: RoadMap, node: u32, depth: Int) -> Int {
   overlay = Overlay.of(map)
-  var searcher = Searcher.new(overlay, 100)
+  var searcher = Searcher.new(100)
   estimate(overlay, node, depth, edit searcher)
 }
 

@@ -17,7 +17,18 @@ const pages_at_once = 32
 
 // A node has at most one link to each other node, and its links are in order of time, and then of
 // where they lead. Every page but the last is full.
-pub type Overlay { pub readonly node_count: Size, pages: List<Page> }
+pub type Overlay {
+  pub readonly node_count: Size,
+  pub readonly most_links: Size,  // at any one node
+  pages: List<Page>,
+  exits: List<Exits>,
+}
+
+// The times of a node's two quickest links. They're only lower bounds, so one that's too long for
+// 16 bits, or is missing, is kept as `long_exit`.
+data Exits { first: u16, second: u16 }
+
+const long_exit = 0xffff
 
 // A link to add, from both of its ends. Its `via` is a junction of the map, and its ends are nodes.
 pub data Proposal { from: u32, via: u32, link: Link }
@@ -48,7 +59,33 @@ pub fn Overlay.of(take map: RoadMap) -> Overlay {
     for index in pages.size - count..pages.size { free_page(edit roads, index) }
   }
 
-  Overlay { node_count, pages }
+  Overlay.of_pages(node_count, pages)
+}
+
+fn Overlay.of_pages(node_count: Size, take pages: List<Page>) -> Overlay {
+  var exits = List.filled(node_count, Exits { first: 0, second: 0 })
+  var most_links = List.filled(pages.size, 0)
+  parallel.each_index(pages.size, index => {
+    most_links[index] = find_exits(pages[index], edit exits.chunk_up_to(index, page_size))
+  })
+
+  Overlay { node_count, most_links: most_links.max() else 0, pages, exits }
+}
+
+// Also returns the size of the page's longest row.
+fn find_exits(page: Page, edit exits: [Exits]) -> Int {
+  var most_links = 0
+  for row in 0..exits.size {
+    links = page.links_of(row)
+    exits[row] = Exits { first: exit_time(links, 0), second: exit_time(links, 1) }
+    most_links = max(most_links, links.size)
+  }
+
+  most_links
+}
+
+inline fn exit_time(links: [Link], at: Size) -> u16 {
+  if at < links.size { u16(min(links[at].seconds, long_exit)) } else { long_exit }
 }
 
 fn propose_roads(take map: RoadMap) -> List<Proposals> {
@@ -73,6 +110,12 @@ fn page_of_roads(roads: [Proposals], first: Int, end: Int) -> Page {
 
 pub inline fn Overlay.links_of(self, node: Int) -> [Link] {
   @pages[node >> page_bits].links_of(node & (page_size - 1))
+}
+
+// After a link, every link but the one straight back takes at least this long.
+pub inline fn Overlay.least_time_after(self, link: Link) -> Int {
+  (first, second) = (Int(@exits[link.to].first), Int(@exits[link.to].second))
+  if link.seconds == first { second } else { first }
 }
 
 pub inline fn Overlay.junction_of(self, node: Int) -> u32 {
@@ -113,7 +156,7 @@ pub fn Overlay.merge(
     }
   }
 
-  self = Overlay { node_count, pages }
+  self = Overlay.of_pages(node_count, pages)
 }
 
 // `bounds` has the old number at which each new page starts, and then where the last one ends.

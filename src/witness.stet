@@ -3,32 +3,40 @@
 // Two of its neighbors need a shortcut unless they have a witness, which is a detour that's at
 // least as quick as the way through the node. Every time that a search records is that of a real
 // detour, so a search that stops early can miss a witness, but can't invent one.
+//
+// Each pair of links is searched from the slower one, its source, which keeps the searches' reach
+// short. So a source's targets are the links that come before it.
+import hint
 import ./overlay { Overlay }
 import ./page { Link }
 
-data Stop { label: Int, node: u32 }
+data Stop { label: Int, node: Int }
 
-const blank_stop = Stop { label: 0, node: 0 }
+// A search that has `finished` has found every witness that there is.
+type Ending = finished | at_limit | left_window | queue_full
 
 // Scratch space for searches on one overlay. No search's answer depends on the ones before it.
 //
 // A node's label is the time to reach it, plus its search's `origin`. Each search takes an origin
 // so far below the last one that all the old labels look too slow, so they needn't be cleared.
-pub type Searcher { labels: List<Int>, origin: Int, queue: List<Stop>, link_limit: Size }
+//
+// On most maps, nodes that are close together have close numbers. So there are only labels for a
+// window of nodes from `first_node` on, and it's widened if a search leaves it.
+pub type Searcher {
+  labels: List<Int>,
+  first_node: Int,
+  origin: Int,
+  queue: List<Stop>,
+  link_limit: Size,
+}
 
 // Each search will look at no more than `link_limit` links.
-pub fn Searcher.new(overlay: Overlay, link_limit: Size) -> Searcher {
-  Searcher {
-    labels: List.filled(overlay.node_count, 0),
-    origin: 0,
-    queue: [blank_stop],
-    link_limit,
-  }
+pub fn Searcher.new(link_limit: Size) -> Searcher {
+  Searcher { labels: [0], first_node: 0, origin: 0, queue: [], link_limit }
 }
 
 // Calls `propose` with each pair of the node's links whose far ends have no witness that it could
-// find. Witnesses keep off the nodes that `avoids` accepts, which have to include this one,
-// and none of its neighbors.
+// find.
 pub inline fn Searcher.each_shortcut(
   edit self,
   overlay: Overlay,
@@ -36,74 +44,138 @@ pub inline fn Searcher.each_shortcut(
   avoids: fn(u32) -> Bool,
   propose: fn(Link, Link),
 ) {
-  // Each pair is searched from its slower link, which keeps the searches' reach short.
   links = overlay.links_of(node)
-  for i in 1..links.size {
-    source = links[i]
-    @search(overlay, source, links[..i], avoids)
-    for target in links[..i] {
-      if not @has_witness(source, target) { propose(source, target) }
+  for source in 1..links.size {
+    _ = @search(overlay, node, source, avoids)
+    for target in links[..source] {
+      if not @has_witness(links[source], target) { propose(links[source], target) }
     }
   }
 }
 
-inline fn Searcher.has_witness(self, source: Link, target: Link) -> Bool {
-  @labels[target.to] <= @origin + source.seconds + target.seconds
-}
-
-// Labels the nodes around the far end of `source`. The targets are in order of time.
-//
-// Nodes are taken first come, first served, and again whenever their label improves. Searches are
-// so small that the few repeats cost less than Dijkstra's heap would.
-inline fn Searcher.search(
+// Looks for witnesses from the node's link number `source`, and returns whether it's sure to have
+// found them all. They keep off the node, and off those that `avoids` accepts, which can't be its
+// neighbors.
+pub inline fn Searcher.search(
   edit self,
   overlay: Overlay,
-  source: Link,
-  targets: [Link],
+  node: Int,
+  source: Int,
   avoids: fn(u32) -> Bool,
-) {
-  var farthest = targets.size - 1, links_left = @link_limit
-  @lower_origin(source.seconds + targets[farthest].seconds)
-  @labels[source.to] = @origin
-  @queue[0] = Stop { label: @origin, node: source.to }
+) -> Bool {
+  links = overlay.links_of(node)[..source + 1]
+  @prepare(overlay, node, links)
+  if @explore(overlay, links, avoids, prunes: true) is :finished { return true }
+  @search_in_full(overlay, node, links, avoids)
+}
 
-  var head = 0, tail = 1
-  while head < tail and links_left > 0 {
-    Stop { label, node } = @queue[head]
-    head += 1
-    if label > @labels[node] { continue }
+// Whether the last search found a witness for one of its targets.
+pub inline fn Searcher.has_witness(self, source: Link, target: Link) -> Bool {
+  is_reached(@labels, target.to - @first_node, @origin + source.seconds + target.seconds)
+}
 
-    links = overlay.links_of(node).first_items(links_left)
-    links_left -= links.size
-    if @queue.size < tail + links.size { @queue.grow_to(2 * (tail + links.size), blank_stop) }
+// A node outside the window hasn't been reached.
+inline fn is_reached(labels: [Int], at: Int, deadline: Int) -> Bool {
+  0 <= at < labels.size and labels[at] <= deadline
+}
 
-    // Nothing matters beyond the farthest target that still has no witness.
-    horizon = @origin + source.seconds + targets[farthest].seconds
-    for link in links {
-      arrival = label + link.seconds
-      if arrival > horizon { break }
-
-      // Whether a label improves is hard to predict, so this doesn't branch on it. An avoided node
-      // gets a label too, but the search never goes on from it.
-      known = @labels[link.to]
-      @labels[link.to] = min(known, arrival)
-      @queue[tail] = Stop { label: arrival, node: link.to }
-      tail += Int((arrival < known) & (not avoids(link.to)))
-    }
-
-    while @has_witness(source, targets[farthest]) {
-      if farthest == 0 { return }
-      farthest -= 1
+fn Searcher.search_in_full(
+  edit self,
+  overlay: Overlay,
+  node: Int,
+  links: [Link],
+  avoids: fn(u32) -> Bool,
+) -> Bool {
+  hint.no_inline()
+  loop {
+    @prepare(overlay, node, links)
+    match @explore(overlay, links, avoids, prunes: false) {
+      :finished => return true
+      :at_limit => return false
+      :left_window => @labels.grow_to(min(4 * @labels.size, overlay.node_count), 0)
+      :queue_full => @queue.grow_to(2 * @queue.size + 64, Stop { label: 0, node: 0 })
     }
   }
 }
 
-// Makes room below the old labels for times of up to `reach`.
-fn Searcher.lower_origin(edit self, reach: Int) {
+// Centers the window on the node, and makes room below the old labels.
+inline fn Searcher.prepare(edit self, overlay: Overlay, node: Int, links: [Link]) {
+  reach = 2 * links[links.size - 1].seconds
   if @origin <= Int.min_value() + reach {
     @labels.fill(0)
     @origin = 0
   }
 
   @origin -= reach + 1
+  @first_node = min(max(node - (@labels.size >> 1), 0), overlay.node_count - @labels.size)
+  @labels[node - @first_node] = @origin  // Nothing improves on this, so the node is never queued.
+}
+
+// Labels the nodes around the far end of the last link. The others are the targets.
+//
+// Nodes are taken first come, first served, and again whenever their label improves. Searches are
+// so small that the few repeats cost less than Dijkstra's heap would.
+//
+// Over half of those nodes have no way on that's quick enough to matter. A search that `prunes`
+// them gets the same labels, but doesn't count their links. So it supposes that every node has as
+// many as the busiest, and stops if that could be over the limit.
+inline fn Searcher.explore(
+  edit self,
+  overlay: Overlay,
+  pair_links: [Link],
+  avoids: fn(u32) -> Bool,
+  prunes: Bool,
+) -> Ending {
+  edit labels = @labels[..]
+  edit queue = @queue[..]
+  first_node = @first_node
+  source = pair_links[pair_links.size - 1]
+  at_node = @origin + source.seconds
+
+  // Nothing matters beyond the farthest target that still has no witness.
+  var farthest = pair_links.size - 2
+  var horizon = at_node + pair_links[farthest].seconds, goal = pair_links[farthest].to - first_node
+  var label = @origin, node: Int = source.to
+  var head = 0, tail = 0, links_left = @link_limit, improved = 1
+  if not 0 <= node - first_node < labels.size { return :left_window }
+  labels[node - first_node] = label
+  loop {
+    var links = overlay.links_of(node)
+    if not prunes {
+      links = links.first_items(links_left)
+      links_left -= links.size
+    }
+
+    for link in links {
+      arrival = label + link.seconds
+      if arrival > horizon { break }
+      edit known = labels.get(link.to - first_node) else return :left_window
+      edit stop = queue.get(tail) else return :queue_full
+
+      // Whether a label improves is hard to predict, so this doesn't branch on it. An avoided node
+      // gets a label too, but the search never goes on from it.
+      improves = arrival < known
+      leads_on = not prunes or arrival + overlay.least_time_after(link) <= horizon
+      known = min(known, arrival)
+      stop = Stop { label: arrival, node: link.to }
+      improved += Int(improves)
+      tail += Int(improves & leads_on & (not avoids(link.to)))
+    }
+
+    if prunes and improved * overlay.most_links > @link_limit { return :at_limit }
+    while is_reached(labels, goal, horizon) {
+      if farthest == 0 { return :finished }
+      farthest -= 1
+      horizon = at_node + pair_links[farthest].seconds
+      goal = pair_links[farthest].to - first_node
+    }
+
+    if not prunes and links_left == 0 { return :at_limit }
+    loop {
+      if head == tail { return :finished }
+      (label, node) = (queue[head].label, queue[head].node)
+      head += 1
+      if label <= labels[node - first_node] { break }
+    }
+  }
 }

@@ -1,3 +1,5 @@
+import ./continent
+import ./plain_contraction
 import ./road_map { RoadMap }
 import ./small_maps { Sketch, map_of, plain_times }
 
@@ -17,7 +19,7 @@ fn Searcher.pairs(edit self, overlay: Overlay, node: Int, avoided: [u32]) -> Lis
 
 fn pairs_at(map: RoadMap, node: Int, avoided: [u32], limit: Size) -> List<(u32, u32)> {
   overlay = Overlay.of(map)
-  var searcher = Searcher.new(overlay, limit)
+  var searcher = Searcher.new(limit)
   searcher.pairs(overlay, node, avoided)
 }
 
@@ -44,7 +46,7 @@ test "a full search proposes just the needed shortcuts, and a short one at least
 ) {
   map = sketch.road_map()
   overlay = Overlay.of(map)
-  var full = Searcher.new(overlay, no_limit), short = Searcher.new(overlay, limit % 8)
+  var full = Searcher.new(no_limit), short = Searcher.new(limit % 8)
   for node in 0..map.junction_count {
     var avoided: List<u32> = [u32(node)]
     for other in 0..map.junction_count {
@@ -81,10 +83,23 @@ test "a search gives up at its limit" {
 
 test "labels start again when they run out of room" {
   overlay = Overlay.of(square(5))
-  var searcher = Searcher.new(overlay, no_limit)
+  var searcher = Searcher.new(no_limit)
   searcher.origin = Int.min_value() + each(0..30)
   for _ in 0..2 {
     expect searcher.pairs(overlay, 1, [1]).is_empty()
     expect searcher.pairs(overlay, 1, [1, 3]) == [(0, 2)]
+  }
+}
+
+test "pruning never changes where a search gives up" {
+  map = continent.generate(150, 4)
+  (overlay, graph) = (Overlay.of(map), plain_contraction.graph_of(map))
+  for limit in 0..60 {
+    var searcher = Searcher.new(limit)
+    for node in 0..map.junction_count {
+      expected = plain_contraction.shortcuts(graph, u32(node), Set.of([u32(node)]), limit)
+        .map(((from, link)) => (min(from, link.to), max(from, link.to)))
+      expect searcher.pairs(overlay, node, []) == expected.sorted()
+    }
   }
 }
