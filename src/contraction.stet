@@ -6,7 +6,7 @@
 import ./batches
 import ./importance
 import ./overlay { Overlay, Proposal, Proposals }
-import ./page { Link, Page }
+import ./page { AnyPage, Link, Page, Width }
 import ./road_map { RoadMap }
 import ./witness { Searcher }
 
@@ -14,33 +14,46 @@ pub const default_witness_limit = 4000
 
 // The pages have a row for each junction, in the order of contraction, with the links that it had
 // then. Those lead to junctions, and not to nodes or ranks.
-pub data Outcome { pages: List<Page>, rounds: Int }
+pub data Outcome { pages: List<AnyPage>, rounds: Int }
 
 pub fn Outcome.shortcut_count(self) -> Int { @pages.sum(page => page.shortcut_count()) }
 
 // The lists are indexed by the overlay's nodes. A node is stale if its links have changed since its
 // importance was estimated.
-type Builder {
-  overlay: Overlay,
+type Builder<W> {
+  overlay: Overlay<W>,
   witness_limit: Size,
   depths: List<Int>,
   importances: List<Int>,
   is_stale: List<Bool>,
-  contracted: List<Page>,
+  contracted: List<AnyPage>,
+  rounds: Int = 0,
 }
 
 // Each witness search looks at no more than `witness_limit` links.
 pub fn build(take map: RoadMap, witness_limit: Size) -> Outcome {
-  var builder = Builder.new(map, witness_limit), rounds = 0
-  while builder.overlay.node_count > 0 {
-    builder.run_round()
-    rounds += 1
-  }
+  var narrow = Builder<u32>.new(map, witness_limit)
+  while narrow.overlay.node_count > 0 and narrow.overlay.will_stay_narrow() { narrow.run_round() }
 
-  Outcome { pages: take builder.contracted, rounds }
+  var wide = narrow.widened()
+  while wide.overlay.node_count > 0 { wide.run_round() }
+  Outcome { rounds: wide.rounds, pages: take wide.contracted }
 }
 
-fn Builder.new(take map: RoadMap, witness_limit: Size) -> Builder {
+fn Builder.widened<W: Width>(take self) -> Builder<Int> {
+  Builder { overlay, witness_limit, depths, importances, is_stale, contracted, rounds } = take self
+  Builder {
+    overlay: overlay.widened(),
+    witness_limit,
+    depths,
+    importances,
+    is_stale,
+    contracted,
+    rounds,
+  }
+}
+
+fn Builder.new<W: Width>(take map: RoadMap, witness_limit: Size) -> Builder<W> {
   count = map.junction_count
   Builder {
     overlay: Overlay.of(map),
@@ -52,7 +65,8 @@ fn Builder.new(take map: RoadMap, witness_limit: Size) -> Builder {
   }
 }
 
-fn Builder.run_round(edit self) {
+fn Builder.run_round<W: Width>(edit self) {
+  @rounds += 1
   @update_importances()
   is_chosen = importance.choose(@overlay, @importances)
   chosen = nodes_where(is_chosen)
@@ -65,7 +79,7 @@ fn Builder.run_round(edit self) {
   remove_chosen(edit @is_stale, is_chosen)
 }
 
-fn Builder.update_importances(edit self) {
+fn Builder.update_importances<W: Width>(edit self) {
   stale = nodes_where(@is_stale)
   estimates = batches
     .map(stale.size, (first, end) => {
@@ -82,23 +96,23 @@ fn Builder.update_importances(edit self) {
 
 // Witnesses avoid every chosen node. Otherwise two of them could each rely on a detour through the
 // other, and the route would be lost when both were gone.
-fn propose(
-  overlay: Overlay,
+fn propose<W: Width>(
+  overlay: Overlay<W>,
   chosen: [u32],
   is_chosen: [Bool],
   witness_limit: Size,
-) -> List<Proposals> {
+) -> List<Proposals<W>> {
   batches.map(chosen.size, (first, end) => {
     var searcher = Searcher.new(witness_limit)
-    var proposals = Proposals.new(overlay.node_count)
+    var proposals = Proposals<W>.new(overlay.node_count)
     for node in chosen[first..end] {
-      via = overlay.junction_of(node)
+      via = overlay.junctions[node]
       searcher.each_shortcut(
         overlay,
         node,
         other => is_chosen[other],
         (a, b) => {
-          link = Link { to: b.to, seconds: a.seconds + b.seconds }
+          link = Link { to: b.to, seconds: W.from(a.time() + b.time()) }
           proposals.add(Proposal { from: a.to, via, link })
         },
       )
@@ -108,7 +122,7 @@ fn propose(
   })
 }
 
-fn Builder.deepen_neighbors(edit self, node: u32) {
+fn Builder.deepen_neighbors<W: Width>(edit self, node: u32) {
   for link in @overlay.links_of(node) {
     @depths[link.to] = max(@depths[link.to], @depths[node] + 1)
     @is_stale[link.to] = true

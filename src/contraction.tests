@@ -4,21 +4,19 @@ import ./page { no_junction }
 import ./plain_contraction
 import ./small_maps { Sketch, encode, hierarchy_of, map_of }
 
-fn junctions_of(overlay: Overlay) -> List<u32> {
-  List.filled_by(overlay.node_count, node => overlay.junction_of(node))
-}
-
 // Returns the quickest time between every two nodes, by Floyd and Warshall's algorithm.
-fn all_times(overlay: Overlay) -> Map<(u32, u32), Int> {
+fn all_times(overlay: Overlay<Int>) -> Map<(u32, u32), Int> {
   var times = Map<(u32, u32), Int>()
-  for node, a in junctions_of(overlay) {
+  for node, a in overlay.junctions {
     times[(a, a)] = 0
-    for link in overlay.links_of(node) { times[(a, overlay.junction_of(link.to))] = link.seconds }
+    for link in overlay.links_of(u32(node)) {
+      times[(a, overlay.junctions[link.to])] = link.seconds
+    }
   }
 
-  for middle in junctions_of(overlay) {
-    for a in junctions_of(overlay) {
-      for b in junctions_of(overlay) {
+  for middle in overlay.junctions {
+    for a in overlay.junctions {
+      for b in overlay.junctions {
         time = (times.get((a, middle)) else continue) + (times.get((middle, b)) else continue)
         times[(a, b)] = min(time, times.get((a, b)) else time)
       }
@@ -29,12 +27,12 @@ fn all_times(overlay: Overlay) -> Map<(u32, u32), Int> {
 }
 
 test "no round changes the time between two junctions that are left" (sketch: Sketch, limit: u8) {
-  var builder = Builder.new(sketch.road_map(), limit % 16)
+  var builder = Builder<Int>.new(sketch.road_map(), limit % 16)
   var expected = all_times(builder.overlay)
   while builder.overlay.node_count > 0 {
     count_before = builder.overlay.node_count
     builder.run_round()
-    left = junctions_of(builder.overlay)
+    left = builder.overlay.junctions
     expect left.size < count_before
     expected.retain(((a, b), _) => left.has(a) and left.has(b))
     expect all_times(builder.overlay) == expected
@@ -42,7 +40,7 @@ test "no round changes the time between two junctions that are left" (sketch: Sk
 }
 
 test "opposite corners of a square both propose the diagonal" {
-  square = Overlay.of(map_of(4, [(0, 1, 5), (1, 2, 5), (2, 3, 5), (3, 0, 5)]))
+  square = Overlay<Int>.of(map_of(4, [(0, 1, 5), (1, 2, 5), (2, 3, 5), (3, 0, 5)]))
   proposals = propose(square, [1, 3], [false, true, false, true], default_witness_limit)
   expect proposals
       .flat_map(batch => batch.by_page[0])
@@ -89,4 +87,11 @@ test "so has a tangle, whatever the size of its times" (seed: u64, limit: u8) {
 
 test "so has a continent" {
   expect_plain_bytes(continent.generate(1500, 2), each(30, 200, default_witness_limit))
+}
+
+test "so has a map whose times outgrow 32 bits part of the way through" {
+  ring = map_of(60, List.filled_by(60, i => (i, (i + 1) % 60, (1 << 29) + i)))
+  pages = build(ring, default_witness_limit).pages
+  expect pages[0] is :narrow(_) and pages[pages.size - 1] is :wide(_)
+  expect_plain_bytes(ring, default_witness_limit)
 }

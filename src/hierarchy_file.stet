@@ -10,7 +10,7 @@
 import crc
 import parallel
 import ./hierarchy { Hierarchy, Link }
-import ./page { Page, no_junction }
+import ./page { AnyPage, Page, Width, no_junction }
 import ./road_map { JunctionCount }
 
 const magic = "CYCLECH1"
@@ -34,11 +34,11 @@ pub table Damage | message: Str {
 
 // Passes the file to `add`, a piece at a time. The pages have a row for each junction, in order of
 // rank, and their links lead to junctions, in any order.
-pub fn write<E>(pages: [Page], add: fn([u8]) fails E) fails E {
+pub fn write<E>(pages: [AnyPage], add: fn([u8]) fails E) fails E {
   ranks = ranks_of(pages)
   var header = copy magic.bytes
   header.put_le32(u32(ranks.size))
-  header.put_le64(u64(pages.sum(page => page.links.size)))
+  header.put_le64(u64(pages.sum(page => page.link_count())))
   add(header)
 
   var checksum = crc.crc32(0, header)
@@ -48,8 +48,8 @@ pub fn write<E>(pages: [Page], add: fn([u8]) fails E) fails E {
 }
 
 fn write_pages<E>(
-  pages: [Page],
-  encode: pure fn(Page) -> List<u8>,
+  pages: [AnyPage],
+  encode: pure fn(AnyPage) -> List<u8>,
   add: fn([u8]) fails E,
   edit checksum: u32,
 ) fails E {
@@ -62,10 +62,10 @@ fn write_pages<E>(
 }
 
 // Returns each junction's rank.
-fn ranks_of(pages: [Page]) -> List<u32> {
-  var ranks = List.filled(pages.sum(page => page.row_count()), u32(0)), rank = u32(0)
+fn ranks_of(pages: [AnyPage]) -> List<u32> {
+  var ranks = List.filled(pages.sum(page => page.junctions().size), u32(0)), rank = u32(0)
   for page in pages {
-    for junction in page.junctions {
+    for junction in page.junctions() {
       ranks[junction] = rank
       rank += 1
     }
@@ -74,17 +74,32 @@ fn ranks_of(pages: [Page]) -> List<u32> {
   ranks
 }
 
-fn encode_ranks(page: Page) -> List<u8> {
+fn encode_ranks(page: AnyPage) -> List<u8> {
+  match page {
+    :narrow(rows) => rank_entries(rows)
+    :wide(rows) => rank_entries(rows)
+  }
+}
+
+fn encode_links(page: AnyPage, ranks: [u32]) -> List<u8> {
+  match page {
+    :narrow(rows) => link_entries(rows, ranks)
+    :wide(rows) => link_entries(rows, ranks)
+  }
+}
+
+fn rank_entries<W: Width>(page: Page<W>) -> List<u8> {
   var piece = List.filled(page.row_count() * rank_size, u8(0))
   for row, junction in page.junctions {
+    (start, end) = page.span(row)
     piece.store_le32(row * rank_size, junction)
-    piece.store_le32(row * rank_size + 4, u32(page.links_of(row).size))
+    piece.store_le32(row * rank_size + 4, u32(end - start))
   }
 
   piece
 }
 
-simd fn encode_links(page: Page, ranks: [u32]) -> List<u8> {
+simd fn link_entries<W: Width>(page: Page<W>, ranks: [u32]) -> List<u8> {
   // These lookups miss the cache, so they have loops of their own, in which many can overlap.
   var tos = List.filled(page.links.size + lanes, u32(0))
   for index, link in page.links { tos[index] = ranks[link.to] }
@@ -96,13 +111,13 @@ simd fn encode_links(page: Page, ranks: [u32]) -> List<u8> {
 
   var piece = List.filled(page.links.size * link_size, u8(0))
   for row in 0..page.row_count() {
-    (start, end) = (page.starts[row], page.starts[row + 1])
+    (start, end) = page.span(row)
     for index in start..end {
       place = start + count_below(tos[start..], end - start, tos[index])
       edit entry = piece.chunk(place, link_size)
       entry.store_le32(0, tos[index])
       entry.store_le32(4, vias[index])
-      entry.store_le64(8, u64(page.links[index].seconds))
+      entry.store_le64(8, u64(page.links[index].time()))
     }
   }
 

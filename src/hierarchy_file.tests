@@ -8,7 +8,7 @@ import ./small_maps { Sketch, encode, file_of }
 fn sample() -> List<u8> { file_of(continent.generate(12, 1), 0) }
 
 test "the format, worked by hand" {
-  pair = Page {
+  pair: Page<u32> = Page {
     junctions: [1, 0],
     starts: [0, 1, 1],
     links: [page.Link { to: 0, seconds: 0x0102 }],
@@ -22,7 +22,7 @@ test "the format, worked by hand" {
     "5f8a2f75",
   ]
 
-  expect codec.hex(encode([pair])) == expected.join("").replace(" ", "")
+  expect codec.hex(encode([:narrow(pair)])) == expected.join("").replace(" ", "")
 }
 
 test "a hierarchy reads back the same" (sketch: Sketch) {

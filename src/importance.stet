@@ -3,6 +3,7 @@
 import parallel
 import splitmix
 import ./overlay { Overlay }
+import ./page { Width }
 import ./witness { Searcher }
 
 // The importance of one level of depth, and of one shortcut for each link that's removed.
@@ -13,7 +14,12 @@ const max_tried_links = 256
 
 // A node is important if contracting it would add many shortcuts for the links that it removes, or
 // if many levels of contracted nodes already lie below it, which is its depth.
-pub fn estimate(overlay: Overlay, node: u32, depth: Int, edit searcher: Searcher) -> Int {
+pub fn estimate<W: Width>(
+  overlay: Overlay<W>,
+  node: u32,
+  depth: Int,
+  edit searcher: Searcher,
+) -> Int {
   removed = overlay.links_of(node).size
   var added = 0
   if removed > max_tried_links {
@@ -26,7 +32,7 @@ pub fn estimate(overlay: Overlay, node: u32, depth: Int, edit searcher: Searcher
 }
 
 // Returns whether each node is chosen, which it is if it goes before all of its neighbors.
-pub fn choose(overlay: Overlay, importances: [Int]) -> List<Bool> {
+pub fn choose<W: Width>(overlay: Overlay<W>, importances: [Int]) -> List<Bool> {
   claim result.size == overlay.node_count
 
   // No two neighbors are both chosen, whatever their importances are.
@@ -37,18 +43,19 @@ pub fn choose(overlay: Overlay, importances: [Int]) -> List<Bool> {
   }
 
   parallel.filled_by(overlay.node_count, node => {
-    overlay.links_of(node).all(link => goes_before(overlay, importances, node, link.to))
+    overlay.links_of(u32(node))
+      .all(link => goes_before(overlay.junctions, importances, node, link.to))
   })
 }
 
 // Ties go by a scrambled junction number. By the plain number, a road of equal junctions would lose
 // only the one at its end in each round. No two numbers scramble alike, so a round always has a
 // node that goes before all the others.
-inline fn goes_before(overlay: Overlay, importances: [Int], a: Int, b: Int) -> Bool {
+inline fn goes_before(junctions: [u32], importances: [Int], a: Int, b: Int) -> Bool {
   if importances[a] != importances[b] { return importances[a] < importances[b] }
-  splitmix.mix(overlay.junction_of(a)) < splitmix.mix(overlay.junction_of(b))
+  splitmix.mix(junctions[a]) < splitmix.mix(junctions[b])
 }
 
-spec fn has_link(overlay: Overlay, from: Int, to: Int) -> Bool {
-  any link in overlay.links_of(from) { link.to == to }
+spec fn has_link<W: Width>(overlay: Overlay<W>, from: Int, to: Int) -> Bool {
+  any link in overlay.links_of(u32(from)) { link.to == to }
 }

@@ -2,7 +2,7 @@ import ./road_map { RoadMap }
 import ./small_maps { Sketch, map_of }
 
 fn estimate_at(map: RoadMap, node: u32, depth: Int) -> Int {
-  overlay = Overlay.of(map)
+  overlay = Overlay<Int>.of(map)
   var searcher = Searcher.new(100)
   estimate(overlay, node, depth, edit searcher)
 }
@@ -25,7 +25,7 @@ test "no road joins two chosen junctions, and a least important one is chosen" (
 ) {
   map = sketch.road_map()
   importances = List.filled_by(map.junction_count, node => (Int(bits) >> (2 * node)) & 3)
-  is_chosen = choose(Overlay.of(map), importances)
+  is_chosen = choose(Overlay<Int>.of(map), importances)
   for road in map.roads {
     expect road.from == road.to or not (is_chosen[road.from] and is_chosen[road.to])
   }
@@ -36,6 +36,6 @@ test "no road joins two chosen junctions, and a least important one is chosen" (
 }
 
 test "a long road of equal junctions loses many in one round" {
-  road = Overlay.of(map_of(1000, List.filled_by(999, i => (i, i + 1, 1))))
+  road = Overlay<Int>.of(map_of(1000, List.filled_by(999, i => (i, i + 1, 1))))
   expect choose(road, List.filled(1000, 0)).count(is_chosen => is_chosen) > 250
 }

@@ -1,25 +1,25 @@
 // Makes a page of the next round's graph from the links that stay and those that were proposed.
-import ./page { Link, Page }
+import ./page { Link, Page, Width }
 
 // Longer rows are sorted once, instead of having each link inserted.
 const max_inserted = 32
 
 // A link that's proposed for one row of a page.
-pub data Offer { row: u32, via: u32, link: Link }
+pub data Offer<W> { row: u32, via: u32, link: Link<W> }
 
 // A page that's being made, whose last row runs from `start` to `end`. `seen` has a bit for the low
 // six bits of each node that this row leads to, which saves most searches for a doubled link.
-pub type Draft { links: List<Link>, vias: List<u32>, start: Size, end: Size, seen: u64 }
+pub type Draft<W> { links: List<Link<W>>, vias: List<u32>, start: Size, end: Size, seen: u64 }
 
 // `keep_old` adds a row's old links in order, of which there are at most `old_count` in all. Of
 // several links to one node, the quickest stays. In a tie, that's the old one, or else the first
 // offered. Each row comes out in order of time, and then of where its links lead.
-pub inline fn make_page(
+pub inline fn make_page<W: Width>(
   take junctions: List<u32>,
-  offers: [Offer],
+  offers: [Offer<W>],
   old_count: Size,
-  keep_old: fn(Int, edit Draft),
-) -> Page {
+  keep_old: fn(Int, edit Draft<W>),
+) -> Page<W> {
   // Each row's offers are chained together, in order.
   var firsts = List.filled(junctions.size, offers.size), nexts = List.filled(offers.size, 0)
   for index in reverse 0..offers.size {
@@ -27,9 +27,9 @@ pub inline fn make_page(
   }
 
   room = old_count + offers.size
-  var starts = List.filled(junctions.size + 1, 0)
+  var starts = List.filled(junctions.size + 1, W.from(0))
   var draft = Draft {
-    links: List.filled(room, Link { to: 0, seconds: 0 }),
+    links: List.filled(room, Link { to: 0, seconds: W.from(0) }),
     vias: List.filled(room, u32(0)),
     start: 0,
     end: 0,
@@ -55,26 +55,26 @@ pub inline fn make_page(
       )
     }
 
-    starts[row + 1] = draft.end
+    starts[row + 1] = W.from(draft.end)
   }
 
   Page { junctions, starts, links: draft.links[..draft.end], vias: draft.vias[..draft.end] }
 }
 
 // Adds an old link if it stays. That's hard to predict, so this doesn't branch on it.
-pub inline fn Draft.keep(edit self, link: Link, via: u32, stays: Bool) {
+pub inline fn Draft.keep<W: Width>(edit self, link: Link<W>, via: u32, stays: Bool) {
   @put(@end, link, via)
   @seen |= bit_for(link)
   @end += Int(stays)
 }
 
-inline fn Draft.insert(edit self, offer: Offer) {
+inline fn Draft.insert<W: Width>(edit self, offer: Offer<W>) {
   link = offer.link
   var at: Int = @end
   if @seen & bit_for(link) != 0 {
     at = @start
     while at < @end and @links[at].to != link.to { at += 1 }
-    if at < @end and @links[at].seconds <= link.seconds { return }
+    if at < @end and @links[at].time() <= link.time() { return }
   }
 
   @end += Int(at == @end)
@@ -87,19 +87,19 @@ inline fn Draft.insert(edit self, offer: Offer) {
   @put(at, link, offer.via)
 }
 
-inline fn Draft.put(edit self, at: Int, link: Link, via: u32) {
+inline fn Draft.put<W: Width>(edit self, at: Int, link: Link<W>, via: u32) {
   @links[at] = link
   @vias[at] = via
 }
 
-inline fn bit_for(link: Link) -> u64 { u64(1) << Int(link.to & 63) }
+inline fn bit_for<W: Width>(link: Link<W>) -> u64 { u64(1) << Int(link.to & 63) }
 
-inline fn goes_before(a: Link, b: Link) -> Bool {
-  a.seconds < b.seconds or (a.seconds == b.seconds and a.to < b.to)
+inline fn goes_before<W: Width>(a: Link<W>, b: Link<W>) -> Bool {
+  a.time() < b.time() or (a.time() == b.time() and a.to < b.to)
 }
 
-fn chain(offers: [Offer], nexts: [Int], first: Int) -> List<Offer> {
-  var chained = List<Offer>(), next = first
+fn chain<W: Width>(offers: [Offer<W>], nexts: [Int], first: Int) -> List<Offer<W>> {
+  var chained = List<Offer<W>>(), next = first
   while next < offers.size {
     chained.push(offers[next])
     next = nexts[next]
@@ -109,12 +109,17 @@ fn chain(offers: [Offer], nexts: [Int], first: Int) -> List<Offer> {
 }
 
 // Merges the offers into the first `size` links, and returns how many links that makes.
-fn merge_long_row(edit links: [Link], edit vias: [u32], size: Int, offers: [Offer]) -> Size {
+fn merge_long_row<W: Width>(
+  edit links: [Link<W>],
+  edit vias: [u32],
+  size: Int,
+  offers: [Offer<W>],
+) -> Size {
   var row = List.filled_by(size, at => Offer { row: 0, via: vias[at], link: links[at] })
   row.extend(offers)
-  row.sort_by(offer => (offer.link.to, offer.link.seconds))
+  row.sort_by(offer => (offer.link.to, offer.link.time()))
   row.dedup_by(offer => offer.link.to)
-  row.sort_by(offer => offer.link.seconds)
+  row.sort_by(offer => offer.link.time())
   for at, offer in row { (links[at], vias[at]) = (offer.link, offer.via) }
   row.size
 }

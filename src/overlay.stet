@@ -6,7 +6,7 @@
 import parallel
 import ./batches
 import ./merging { Offer }
-import ./page { Link, Page, no_junction }
+import ./page { AnyPage, Link, Page, Width, no_junction, widened_links }
 import ./road_map { Road, RoadMap }
 
 const page_bits = 12
@@ -16,39 +16,45 @@ const page_size = 1 << page_bits
 const pages_at_once = 32
 
 // A node has at most one link to each other node, and its links are in order of time, and then of
-// where they lead. Every page but the last is full.
-pub type Overlay {
+// where they lead. `nodes` has an extra item, which says where the last node's links end.
+pub type Overlay<W> {
   pub readonly node_count: Size,
-  pub readonly most_links: Size,  // at any one node
-  pages: List<Page>,
-  exits: List<Exits>,
+  pub readonly junctions: List<u32>,
+  nodes: List<Node<W>>,
+  pages: List<LinkPage<W>>,
+  most_links: Int,  // at any one node
+  longest_time: Int,
 }
 
-// The times of a node's two quickest links. They're only lower bounds, so one that's too long for
-// 16 bits, or is missing, is kept as `long_exit`.
-data Exits { first: u16, second: u16 }
+// `start` counts the links of all the earlier nodes. The others are the times of the node's two
+// quickest links. They're only lower bounds, so one that's missing or is too long for 16 bits is
+// kept as `long_exit`.
+data Node<W> { start: W, first_exit: u16, second_exit: u16 }
 
 const long_exit = 0xffff
 
+// The links of `page_size` nodes. `start` is that of the first of them.
+data LinkPage<W> { start: W, links: List<Link<W>>, vias: List<u32> }
+
 // A link to add, from both of its ends. Its `via` is a junction of the map, and its ends are nodes.
-pub data Proposal { from: u32, via: u32, link: Link }
+pub data Proposal<W> { from: u32, via: u32, link: Link<W> }
 
 // One batch's proposals. Each is listed, in order, under the pages that its ends are on.
-pub type Proposals { pub readonly by_page: List<List<Proposal>> }
+pub type Proposals<W> { pub readonly by_page: List<List<Proposal<W>>> }
 
-pub fn Proposals.new(node_count: Size) -> Proposals {
-  Proposals { by_page: List.filled(node_count.ceil_div(page_size), List<Proposal>()) }
+pub fn Proposals.new<W: Width>(node_count: Size) -> Proposals<W> {
+  Proposals { by_page: List.filled(node_count.ceil_div(page_size), List<Proposal<W>>()) }
 }
 
-pub inline fn Proposals.add(edit self, proposal: Proposal) {
+pub inline fn Proposals.add<W: Width>(edit self, proposal: Proposal<W>) {
   (near, far) = (proposal.from >> page_bits, proposal.link.to >> page_bits)
   @by_page[near].push(proposal)
   if far != near { @by_page[far].push(proposal) }
 }
 
-pub fn Overlay.of(take map: RoadMap) -> Overlay {
+pub fn Overlay.of<W: Width>(take map: RoadMap) -> Overlay<W> {
   node_count = map.junction_count
-  var roads = propose_roads(map), pages = List<Page>()
+  var roads = propose_roads<W>(map), pages = List<Page<W>>()
   for wave in 0..node_count by pages_at_once * page_size {
     count = min(pages_at_once, (node_count - wave).ceil_div(page_size))
     pages.append(parallel.filled_by(count, k => {
@@ -62,39 +68,93 @@ pub fn Overlay.of(take map: RoadMap) -> Overlay {
   Overlay.of_pages(node_count, pages)
 }
 
-fn Overlay.of_pages(node_count: Size, take pages: List<Page>) -> Overlay {
-  var exits = List.filled(node_count, Exits { first: 0, second: 0 })
-  var most_links = List.filled(pages.size, 0)
+// Every page but the last is full.
+fn Overlay.of_pages<W: Width>(node_count: Size, take pages: List<Page<W>>) -> Overlay<W> {
+  var starts: List<Int> = [0]
+  for page in pages { starts.push(starts[starts.size - 1] + page.links.size) }
+
+  var junctions = List.filled(node_count, u32(0)), extremes = List.filled(pages.size, (0, 0))
+  var nodes = List.filled(node_count + 1, Node { start: W.from(0), first_exit: 0, second_exit: 0 })
+  nodes[node_count].start = W.from(starts[pages.size])
   parallel.each_index(pages.size, index => {
-    most_links[index] = find_exits(pages[index], edit exits.chunk_up_to(index, page_size))
+    edit page = pages[index]
+    extremes[index] = survey(page, starts[index], edit nodes.chunk_up_to(index, page_size))
+    junctions.chunk_up_to(index, page_size).copy_from(page.junctions)
+    (page.junctions, page.starts) = ([], [])
   })
 
-  Overlay { node_count, most_links: most_links.max() else 0, pages, exits }
-}
-
-// Also returns the size of the page's longest row.
-fn find_exits(page: Page, edit exits: [Exits]) -> Int {
-  var most_links = 0
-  for row in 0..exits.size {
-    links = page.links_of(row)
-    exits[row] = Exits { first: exit_time(links, 0), second: exit_time(links, 1) }
-    most_links = max(most_links, links.size)
+  var link_pages = List<LinkPage<W>>()
+  for page in take pages {
+    Page { links, vias, .. } = take page
+    link_pages.push(LinkPage { start: W.from(starts[link_pages.size]), links, vias })
   }
 
-  most_links
+  Overlay {
+    node_count,
+    junctions,
+    nodes,
+    pages: link_pages,
+    most_links: extremes.map(pair => pair.0).max() else 0,
+    longest_time: extremes.map(pair => pair.1).max() else 0,
+  }
 }
 
-inline fn exit_time(links: [Link], at: Size) -> u16 {
-  if at < links.size { u16(min(links[at].seconds, long_exit)) } else { long_exit }
+// Fills in a page's nodes, and returns the size of its longest row and its longest time.
+simd fn survey<W: Width>(page: Page<W>, start: Int, edit nodes: [Node<W>]) -> (Int, Int) {
+  var most_links = 0, longest_time = 0
+  for row in 0..page.row_count() {
+    (first, end) = page.span(row)
+    nodes[row] = Node {
+      start: W.from(start + first),
+      first_exit: exit_time(page.links, first, end),
+      second_exit: exit_time(page.links, first + 1, end),
+    }
+
+    most_links = max(most_links, end - first)
+  }
+
+  for link in page.links { longest_time = max(longest_time, link.time()) }
+  (most_links, longest_time)
 }
 
-fn propose_roads(take map: RoadMap) -> List<Proposals> {
+// This reads past the row's end before it tests for that, which saves an unpredictable branch.
+inline fn exit_time<W: Width>(links: [Link<W>], at: Int, row_end: Int) -> u16 {
+  if at >= links.size { return long_exit }
+  u16(min(links[at].time(), long_exit)) | u16(long_exit * Int(at >= row_end))
+}
+
+// Whether every time and every count of links is sure to fit in 32 bits after another round.
+pub fn Overlay.will_stay_narrow<W: Width>(self) -> Bool {
+  link_count = @nodes[@node_count].start.int()
+  @longest_time <= 0xffff_ffff / 2 and link_count <= 0xffff_ffff / max(@most_links, 1)
+}
+
+pub fn Overlay.widened<W: Width>(take self) -> Overlay<Int> {
+  Overlay {
+    node_count: @node_count,
+    nodes: @nodes.map(node => {
+      Node { start: node.start.int(), first_exit: node.first_exit, second_exit: node.second_exit }
+    }),
+    pages: @pages.map(page => {
+      LinkPage { start: page.start.int(), links: widened_links(page.links), vias: page.vias }
+    }),
+    most_links: @most_links,
+    longest_time: @longest_time,
+    junctions: take @junctions,
+  }
+}
+
+fn propose_roads<W: Width>(take map: RoadMap) -> List<Proposals<W>> {
   batches.map(map.roads.size, (first, end) => {
-    var proposals = Proposals.new(map.junction_count)
+    var proposals = Proposals<W>.new(map.junction_count)
     for Road { from, to, seconds } in map.roads[first..end] {
       // A road that comes back to its own junction is on no quickest route.
       if from != to {
-        proposals.add(Proposal { from, via: no_junction, link: Link { to, seconds } })
+        proposals.add(Proposal {
+          from,
+          via: no_junction,
+          link: Link { to, seconds: W.from(seconds) },
+        })
       }
     }
 
@@ -102,41 +162,56 @@ fn propose_roads(take map: RoadMap) -> List<Proposals> {
   })
 }
 
-fn page_of_roads(roads: [Proposals], first: Int, end: Int) -> Page {
+fn page_of_roads<W: Width>(roads: [Proposals<W>], first: Int, end: Int) -> Page<W> {
   junctions = List.filled_by(end - first, row => u32(first + row))
   offers = offers_for(roads, first, end, node => node)
   Page { ..merging.make_page(junctions, offers, 0, (_, edit _draft) => {}), vias: [] }
 }
 
-pub inline fn Overlay.links_of(self, node: Int) -> [Link] {
-  @pages[node >> page_bits].links_of(node & (page_size - 1))
+pub inline fn Overlay.links_of<W: Width>(self, node: u32) -> [Link<W>] {
+  page = @pages[node >> page_bits]
+  (start, end) = @span(node, page)
+  page.links[start..end]
+}
+
+// Returns where a node's links start and end on its page.
+inline fn Overlay.span<W: Width>(self, node: u32, page: LinkPage<W>) -> (Int, Int) {
+  end = @nodes[Int(node) + 1].start.int()
+  (@nodes[node].start.int() - page.start.int(), end - page.start.int())
+}
+
+pub inline fn Overlay.link_count<W: Width>(self, node: u32) -> Int {
+  @nodes[Int(node) + 1].start.int() - @nodes[node].start.int()
 }
 
 // After a link, every link but the one straight back takes at least this long.
-pub inline fn Overlay.least_time_after(self, link: Link) -> Int {
-  (first, second) = (Int(@exits[link.to].first), Int(@exits[link.to].second))
-  if link.seconds == first { second } else { first }
-}
-
-pub inline fn Overlay.junction_of(self, node: Int) -> u32 {
-  @pages[node >> page_bits].junctions[node & (page_size - 1)]
+pub inline fn Overlay.least_time_after<W: Width>(self, link: Link<W>) -> Int {
+  (first, second) = (Int(@nodes[link.to].first_exit), Int(@nodes[link.to].second_exit))
+  if link.time() == first { second } else { first }
 }
 
 // Calls `visit` with each of a node's links, and its `via`.
-inline fn Overlay.each_link(self, node: Int, visit: fn(Link, u32)) {
-  @pages[node >> page_bits].each_link(node & (page_size - 1), visit)
+inline fn Overlay.each_link<W: Width>(self, node: u32, visit: fn(Link<W>, u32)) {
+  page = @pages[node >> page_bits]
+  (start, end) = @span(node, page)
+  if page.vias.is_empty() {
+    for link in page.links[start..end] { visit(link, no_junction) }
+  } else {
+    vias = page.vias[start..end]
+    for at, link in page.links[start..end] { visit(link, vias[at]) }
+  }
 }
 
 // Removes some nodes, and adds the proposed links, in the order of their batches. The removed
 // nodes' rows are added to `retired`, where their links lead to junctions.
-pub fn Overlay.merge(
+pub fn Overlay.merge<W: Width>(
   edit self,
   is_removed: [Bool],
-  take proposals: List<Proposals>,
-  edit retired: List<Page>,
+  take proposals: List<Proposals<W>>,
+  edit retired: List<AnyPage>,
 ) {
   Numbering { node_count, new_numbers, bounds } = renumber(is_removed)
-  var pages = List<Page>()
+  var pages = List<Page<W>>()
   for wave in 0..bounds.size - 1 by pages_at_once {
     count = min(pages_at_once, bounds.size - 1 - wave)
     made = parallel.filled_by(count, k => {
@@ -146,12 +221,12 @@ pub fn Overlay.merge(
 
     for (kept, removed) in take made {
       pages.push(kept)
-      retired.push(removed)
+      retired.push(W.any_page(removed))
     }
 
-    // Later waves still look up these pages' junctions.
     for index in bounds[wave] >> page_bits..bounds[wave + count] >> page_bits {
-      @pages[index].free_links()
+      @pages[index].links = []
+      @pages[index].vias = []
       free_page(edit proposals, index)
     }
   }
@@ -187,11 +262,16 @@ fn divide(is_removed: [Bool], first: Int, end: Int) -> (List<u32>, List<u32>) {
   )
 }
 
-fn Overlay.merged_page(self, kept: [u32], proposals: [Proposals], new_numbers: [u32]) -> Page {
-  last = kept.last() else return Page { junctions: [], starts: [0], links: [], vias: [] }
+fn Overlay.merged_page<W: Width>(
+  self,
+  kept: [u32],
+  proposals: [Proposals<W>],
+  new_numbers: [u32],
+) -> Page<W> {
+  last = kept.last() else return Page { junctions: [], starts: [W.from(0)], links: [], vias: [] }
   offers = offers_for(proposals, kept[0], last + 1, node => new_numbers[node])
-  old_count = kept.sum(node => Int(@links_of(node).size))
-  merging.make_page(kept.map(node => @junction_of(node)), offers, old_count, (row, edit draft) => {
+  old_count = kept.sum(node => @link_count(node))
+  merging.make_page(kept.map(node => @junctions[node]), offers, old_count, (row, edit draft) => {
     @each_link(kept[row], (link, via) => {
       to = new_numbers[link.to]
       draft.keep(Link { ..link, to }, via, stays: to != no_junction)
@@ -199,34 +279,35 @@ fn Overlay.merged_page(self, kept: [u32], proposals: [Proposals], new_numbers: [
   })
 }
 
-fn Overlay.retired_page(self, nodes: [u32]) -> Page {
-  var starts = List.filled(nodes.size + 1, 0), size = 0
+fn Overlay.retired_page<W: Width>(self, nodes: [u32]) -> Page<W> {
+  var starts = List.filled(nodes.size + 1, W.from(0)), size = 0
   for row, node in nodes {
-    size += @links_of(node).size
-    starts[row + 1] = size
+    size += @link_count(node)
+    starts[row + 1] = W.from(size)
   }
 
-  var links = List.filled(size, Link { to: 0, seconds: 0 }), vias = List.filled(size, u32(0))
+  var links = List.filled(size, Link { to: 0, seconds: W.from(0) })
+  var vias = List.filled(size, u32(0))
   var at = 0
   for node in nodes {
     @each_link(node, (link, via) => {
-      (links[at], vias[at]) = (Link { ..link, to: @junction_of(link.to) }, via)
+      (links[at], vias[at]) = (Link { ..link, to: @junctions[link.to] }, via)
       at += 1
     })
   }
 
   if vias.all(via => via == no_junction) { vias = [] }
-  Page { junctions: nodes.map(node => @junction_of(node)), starts, links, vias }
+  Page { junctions: nodes.map(node => @junctions[node]), starts, links, vias }
 }
 
 // Returns what's proposed for a range of nodes, the first of which starts a new page.
-inline fn offers_for(
-  proposals: [Proposals],
+inline fn offers_for<W: Width>(
+  proposals: [Proposals<W>],
   first: Int,
   end: Int,
   new_number: fn(u32) -> u32,
-) -> List<Offer> {
-  var offers = List<Offer>()
+) -> List<Offer<W>> {
+  var offers = List<Offer<W>>()
   base = new_number(u32(first))
   for index in first >> page_bits..end.ceil_div(page_size) {
     (low, high) = (max(first, index * page_size), min(end, (index + 1) * page_size))
@@ -248,6 +329,6 @@ inline fn offers_for(
   offers
 }
 
-fn free_page(edit proposals: [Proposals], index: Int) {
+fn free_page<W: Width>(edit proposals: [Proposals<W>], index: Int) {
   for edit batch in proposals { batch.by_page[index] = [] }
 }

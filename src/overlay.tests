@@ -9,25 +9,21 @@ fn offer(edit table: Table, a: u32, b: u32, seconds: Int, via: u32) {
   table[(b, a)] = (seconds, via)
 }
 
-fn junctions_of(overlay: Overlay) -> List<u32> {
-  List.filled_by(overlay.node_count, node => overlay.junction_of(node))
-}
-
 // Puts each proposal in a batch of its own if `is_spread`, and otherwise all in one.
-fn batched(proposals: [Proposal], node_count: Size, is_spread: Bool) -> List<Proposals> {
+fn batched(proposals: [Proposal<Int>], node_count: Size, is_spread: Bool) -> List<Proposals<Int>> {
   proposals.chunks(if is_spread { 1 } else { proposals.size + 1 }).map(chunk => {
-    var batch = Proposals.new(node_count)
+    var batch = Proposals<Int>.new(node_count)
     for proposal in chunk { batch.add(proposal) }
     batch
   })
 }
 
-fn expect_links(overlay: Overlay, expected: Table) {
+fn expect_links(overlay: Overlay<Int>, expected: Table) {
   var found = Table()
-  for node, junction in junctions_of(overlay) {
-    expect overlay.links_of(node).is_sorted_by(link => (link.seconds, link.to))
-    overlay.each_link(node, (link, via) => {
-      ends = (junction, overlay.junction_of(link.to))
+  for node, junction in overlay.junctions {
+    expect overlay.links_of(u32(node)).is_sorted_by(link => (link.seconds, link.to))
+    overlay.each_link(u32(node), (link, via) => {
+      ends = (junction, overlay.junctions[link.to])
       expect not found.has(ends)
       found[ends] = (link.seconds, via)
     })
@@ -42,7 +38,7 @@ test "merging agrees with a plain table of links" (
   offers: List<(u8, u8, Pace)>,
 ) {
   map = sketch.road_map()
-  var overlay = Overlay.of(map)
+  var overlay = Overlay<Int>.of(map)
   var table = Table()
   for road in map.roads {
     offer(edit table, road.from, road.to, road.seconds, no_junction)
@@ -52,7 +48,7 @@ test "merging agrees with a plain table of links" (
 
   is_removed = List.filled_by(map.junction_count, node => (Int(removed_bits) >> node) & 1 == 1)
   table.retain(((a, b), _) => not is_removed[a] and not is_removed[b])
-  var proposals = List<Proposal>()
+  var proposals = List<Proposal<Int>>()
   for via, (a, b, pace) in offers {
     (from, to) = (u32(Int(a) % map.junction_count), u32(Int(b) % map.junction_count))
     if from == to or is_removed[from] or is_removed[to] { continue }
@@ -60,23 +56,24 @@ test "merging agrees with a plain table of links" (
     offer(edit table, from, to, pace.seconds, u32(via))
   }
 
-  before = junctions_of(overlay)
-  var retired = List<Page>()
+  before = overlay.junctions
+  var retired = List<AnyPage>()
   overlay.merge(is_removed, batched(proposals, before.size, each(false, true)), edit retired)
-  expect junctions_of(overlay) == before.filter(junction => not is_removed[junction])
-  expect retired.flat_map(page => page.junctions) == before.filter(junction => is_removed[junction])
+  expect overlay.junctions == before.filter(junction => not is_removed[junction])
+  expect retired.flat_map(page => page.junctions().list())
+    == before.filter(junction => is_removed[junction])
   expect_links(overlay, table)
 }
 
 test "a tie goes to the old link, or else to the first proposal" {
-  var overlay = Overlay.of(map_of(3, [(0, 1, 5)]))
+  var overlay = Overlay<Int>.of(map_of(3, [(0, 1, 5)]))
   proposals = [(1, 7), (2, 9), (2, 8)].map(((to, via)) => Proposal {
     from: 0,
     via: u32(via),
     link: Link { to: u32(to), seconds: 5 },
   })
 
-  var retired = List<Page>()
+  var retired = List<AnyPage>()
   overlay.merge([false, false, false], batched(proposals, 3, each(false, true)), edit retired)
   expect overlay.pages[0].vias[..2] == [no_junction, 9]
 }
@@ -84,8 +81,8 @@ test "a tie goes to the old link, or else to the first proposal" {
 test "a hub's long row agrees with the table too, and so do links between pages" {
   count = 2 * page_size + 9
   ends = List.filled_by(150, i => u32(count - 1 - i % 50 * 160))
-  var overlay = Overlay.of(map_of(count, ends[..40].map(end => (0, Int(end), 2))))
-  var table = Table(), proposals = List<Proposal>(), retired = List<Page>()
+  var overlay = Overlay<Int>.of(map_of(count, ends[..40].map(end => (0, Int(end), 2))))
+  var table = Table(), proposals = List<Proposal<Int>>(), retired = List<AnyPage>()
   for end in ends[..40] { offer(edit table, 0, end, 2, no_junction) }
   for via, end in ends {
     seconds = 1 + via % 7 / 2

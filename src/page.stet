@@ -4,28 +4,72 @@
 // The `via` of a link that's a real road.
 pub const no_junction: u32 = 0xffff_ffff
 
+// The type in which times and counts of links are stored. A build uses u32 for as long as they're
+// sure to fit, which on most maps is to the end, and then Int.
+pub trait Width: Plain {
+  from(number: Int) -> Self
+  int(self) -> Int
+  any_page(take page: Page<Self>) -> AnyPage
+}
+
+pub u32 is Width {
+  inline fn from(number: Int) -> u32 { u32(number) }
+  inline fn int(self) -> Int { self }
+  fn any_page(take page: Page<u32>) -> AnyPage { :narrow(page) }
+}
+
+pub Int is Width {
+  inline fn from(number: Int) -> Int { number }
+  inline fn int(self) -> Int { self }
+  fn any_page(take page: Page<Int>) -> AnyPage { :wide(page) }
+}
+
 // A road or a shortcut, as seen from one end.
-pub data Link { to: u32, seconds: Int }
+pub data Link<W> { to: u32, seconds: W }
+
+pub inline fn Link.time<W: Width>(self) -> Int { @seconds.int() }
+
+pub fn widened_links<W: Width>(links: [Link<W>]) -> List<Link<Int>> {
+  links.map(link => Link { to: link.to, seconds: link.time() })
+}
 
 // Each junction has a row of links. `starts` says where each row begins, and then where the last
 // one ends. A shortcut stands for two links that meet at a junction, which is its item in `vias`.
-// Those are kept apart since searches don't need them, and a page that has only roads may omit
-// them.
-pub data Page { junctions: List<u32>, starts: List<Int>, links: List<Link>, vias: List<u32> }
+// Those are kept apart since searches don't need them, and a page of roads alone may omit them.
+pub data Page<W> { junctions: List<u32>, starts: List<W>, links: List<Link<W>>, vias: List<u32> }
 
 pub inline fn Page.row_count(self) -> Size { @junctions.size }
 
-pub inline fn Page.links_of(self, row: Int) -> [Link] { @links[@starts[row]..@starts[row + 1]] }
+// Returns where a row's links start and end.
+pub inline fn Page.span<W: Width>(self, row: Int) -> (Int, Int) {
+  (@starts[row].int(), @starts[row + 1].int())
+}
 
 pub inline fn Page.via_at(self, index: Int) -> u32 {
   if @vias.is_empty() { no_junction } else { @vias[index] }
 }
 
-// Calls `visit` with each link in a row, and its `via`.
-pub inline fn Page.each_link(self, row: Int, visit: fn(Link, u32)) {
-  for index in @starts[row]..@starts[row + 1] { visit(@links[index], @via_at(index)) }
+pub type AnyPage = narrow(Page<u32>) | wide(Page<Int>)
+
+pub inline fn AnyPage.junctions(self) -> [u32] {
+  match self {
+    :narrow(page) => page.junctions
+    :wide(page) => page.junctions
+  }
 }
 
-pub fn Page.free_links(edit self) { (@starts, @links, @vias) = ([], [], []) }
+pub fn AnyPage.link_count(self) -> Int {
+  match self {
+    :narrow(page) => page.links.size
+    :wide(page) => page.links.size
+  }
+}
 
-pub fn Page.shortcut_count(self) -> Int { @vias.count(via => via != no_junction) }
+pub fn AnyPage.shortcut_count(self) -> Int {
+  vias = match self {
+    :narrow(page) => page.vias[..]
+    :wide(page) => page.vias[..]
+  }
+
+  vias.count(via => via != no_junction)
+}

@@ -2,7 +2,7 @@
 import ./contraction
 import ./hierarchy { Hierarchy }
 import ./hierarchy_file
-import ./page { Page }
+import ./page { AnyPage }
 import ./road_map { Road, RoadMap, Seconds }
 
 // With so few junctions and times, generated maps are full of ties, loops, doubled roads and
@@ -51,7 +51,7 @@ pub fn plain_times(map: RoadMap, from: Int) -> List<Int?> {
   times
 }
 
-pub fn encode(pages: [Page]) -> List<u8> {
+pub fn encode(pages: [AnyPage]) -> List<u8> {
   var file = List<u8>()
   hierarchy_file.write(pages, piece => file.extend(piece))
   file

@@ -8,9 +8,9 @@
 // short. So a source's targets are the links that come before it.
 import hint
 import ./overlay { Overlay }
-import ./page { Link }
+import ./page { Link, Width }
 
-data Stop { label: Int, node: Int }
+data Stop { label: Int, node: u32 }
 
 // A search that has `finished` has found every witness that there is.
 type Ending = finished | at_limit | left_window | queue_full
@@ -37,12 +37,12 @@ pub fn Searcher.new(link_limit: Size) -> Searcher {
 
 // Calls `propose` with each pair of the node's links whose far ends have no witness that it could
 // find.
-pub inline fn Searcher.each_shortcut(
+pub inline fn Searcher.each_shortcut<W: Width>(
   edit self,
-  overlay: Overlay,
-  node: Int,
+  overlay: Overlay<W>,
+  node: u32,
   avoids: fn(u32) -> Bool,
-  propose: fn(Link, Link),
+  propose: fn(Link<W>, Link<W>),
 ) {
   links = overlay.links_of(node)
   for source in 1..links.size {
@@ -56,10 +56,10 @@ pub inline fn Searcher.each_shortcut(
 // Looks for witnesses from the node's link number `source`, and returns whether it's sure to have
 // found them all. They keep off the node, and off those that `avoids` accepts, which can't be its
 // neighbors.
-pub inline fn Searcher.search(
+pub inline fn Searcher.search<W: Width>(
   edit self,
-  overlay: Overlay,
-  node: Int,
+  overlay: Overlay<W>,
+  node: u32,
   source: Int,
   avoids: fn(u32) -> Bool,
 ) -> Bool {
@@ -70,8 +70,8 @@ pub inline fn Searcher.search(
 }
 
 // Whether the last search found a witness for one of its targets.
-pub inline fn Searcher.has_witness(self, source: Link, target: Link) -> Bool {
-  is_reached(@labels, target.to - @first_node, @origin + source.seconds + target.seconds)
+pub inline fn Searcher.has_witness<W: Width>(self, source: Link<W>, target: Link<W>) -> Bool {
+  is_reached(@labels, target.to - @first_node, @origin + source.time() + target.time())
 }
 
 // A node outside the window hasn't been reached.
@@ -79,11 +79,11 @@ inline fn is_reached(labels: [Int], at: Int, deadline: Int) -> Bool {
   0 <= at < labels.size and labels[at] <= deadline
 }
 
-fn Searcher.search_in_full(
+fn Searcher.search_in_full<W: Width>(
   edit self,
-  overlay: Overlay,
-  node: Int,
-  links: [Link],
+  overlay: Overlay<W>,
+  node: u32,
+  links: [Link<W>],
   avoids: fn(u32) -> Bool,
 ) -> Bool {
   hint.no_inline()
@@ -99,15 +99,15 @@ fn Searcher.search_in_full(
 }
 
 // Centers the window on the node, and makes room below the old labels.
-inline fn Searcher.prepare(edit self, overlay: Overlay, node: Int, links: [Link]) {
-  reach = 2 * links[links.size - 1].seconds
+inline fn Searcher.prepare<W: Width>(edit self, overlay: Overlay<W>, node: u32, links: [Link<W>]) {
+  reach = 2 * links[links.size - 1].time()
   if @origin <= Int.min_value() + reach {
     @labels.fill(0)
     @origin = 0
   }
 
   @origin -= reach + 1
-  @first_node = min(max(node - (@labels.size >> 1), 0), overlay.node_count - @labels.size)
+  @first_node = min(max(Int(node) - (@labels.size >> 1), 0), overlay.node_count - @labels.size)
   @labels[node - @first_node] = @origin  // Nothing improves on this, so the node is never queued.
 }
 
@@ -117,12 +117,12 @@ inline fn Searcher.prepare(edit self, overlay: Overlay, node: Int, links: [Link]
 // so small that the few repeats cost less than Dijkstra's heap would.
 //
 // Over half of those nodes have no way on that's quick enough to matter. A search that `prunes`
-// them gets the same labels, but doesn't count their links. So it supposes that every node has as
-// many as the busiest, and stops if that could be over the limit.
-inline fn Searcher.explore(
+// them gets the same labels, but doesn't count their links. So it counts those of every node that
+// it sees, which is more than enough, and stops if that's over the limit.
+inline fn Searcher.explore<W: Width>(
   edit self,
-  overlay: Overlay,
-  pair_links: [Link],
+  overlay: Overlay<W>,
+  pair_links: [Link<W>],
   avoids: fn(u32) -> Bool,
   prunes: Bool,
 ) -> Ending {
@@ -130,13 +130,13 @@ inline fn Searcher.explore(
   edit queue = @queue[..]
   first_node = @first_node
   source = pair_links[pair_links.size - 1]
-  at_node = @origin + source.seconds
+  at_node = @origin + source.time()
 
   // Nothing matters beyond the farthest target that still has no witness.
   var farthest = pair_links.size - 2
-  var horizon = at_node + pair_links[farthest].seconds, goal = pair_links[farthest].to - first_node
-  var label = @origin, node: Int = source.to
-  var head = 0, tail = 0, links_left = @link_limit, improved = 1
+  var horizon = at_node + pair_links[farthest].time(), goal = pair_links[farthest].to - first_node
+  var label = @origin, node: u32 = source.to
+  var head = 0, tail = 0, links_left = @link_limit, links_near = overlay.link_count(node)
   if not 0 <= node - first_node < labels.size { return :left_window }
   labels[node - first_node] = label
   loop {
@@ -147,7 +147,7 @@ inline fn Searcher.explore(
     }
 
     for link in links {
-      arrival = label + link.seconds
+      arrival = label + link.time()
       if arrival > horizon { break }
       edit known = labels.get(link.to - first_node) else return :left_window
       edit stop = queue.get(tail) else return :queue_full
@@ -158,15 +158,15 @@ inline fn Searcher.explore(
       leads_on = not prunes or arrival + overlay.least_time_after(link) <= horizon
       known = min(known, arrival)
       stop = Stop { label: arrival, node: link.to }
-      improved += Int(improves)
+      links_near += overlay.link_count(link.to)
       tail += Int(improves & leads_on & (not avoids(link.to)))
     }
 
-    if prunes and improved * overlay.most_links > @link_limit { return :at_limit }
+    if prunes and links_near > @link_limit { return :at_limit }
     while is_reached(labels, goal, horizon) {
       if farthest == 0 { return :finished }
       farthest -= 1
-      horizon = at_node + pair_links[farthest].seconds
+      horizon = at_node + pair_links[farthest].time()
       goal = pair_links[farthest].to - first_node
     }
 

@@ -5,11 +5,11 @@ import ./small_maps { Sketch, map_of, plain_times }
 
 const no_limit = 1_000_000
 
-fn Searcher.pairs(edit self, overlay: Overlay, node: Int, avoided: [u32]) -> List<(u32, u32)> {
+fn Searcher.pairs(edit self, overlay: Overlay<Int>, node: Int, avoided: [u32]) -> List<(u32, u32)> {
   var pairs = List<(u32, u32)>()
   @each_shortcut(
     overlay,
-    node,
+    u32(node),
     other => avoided.has(other),
     (a, b) => { pairs.push((min(a.to, b.to), max(a.to, b.to))) },
   )
@@ -18,7 +18,7 @@ fn Searcher.pairs(edit self, overlay: Overlay, node: Int, avoided: [u32]) -> Lis
 }
 
 fn pairs_at(map: RoadMap, node: Int, avoided: [u32], limit: Size) -> List<(u32, u32)> {
-  overlay = Overlay.of(map)
+  overlay = Overlay<Int>.of(map)
   var searcher = Searcher.new(limit)
   searcher.pairs(overlay, node, avoided)
 }
@@ -26,7 +26,7 @@ fn pairs_at(map: RoadMap, node: Int, avoided: [u32], limit: Size) -> List<(u32, 
 // The spec's rule: a shortcut is needed where there's no detour at least as quick.
 fn needed_pairs(map: RoadMap, node: Int, avoided: [u32]) -> List<(u32, u32)> {
   open_roads = map.roads.filter(road => not avoided.has(road.from) and not avoided.has(road.to))
-  links = Overlay.of(map).links_of(node).list()
+  links = Overlay<Int>.of(map).links_of(u32(node)).list()
   var pairs = List<(u32, u32)>()
   for a in links {
     detours = plain_times(RoadMap { ..map, roads: open_roads }, a.to)
@@ -45,12 +45,12 @@ test "a full search proposes just the needed shortcuts, and a short one at least
   limit: u8,
 ) {
   map = sketch.road_map()
-  overlay = Overlay.of(map)
+  overlay = Overlay<Int>.of(map)
   var full = Searcher.new(no_limit), short = Searcher.new(limit % 8)
   for node in 0..map.junction_count {
     var avoided: List<u32> = [u32(node)]
     for other in 0..map.junction_count {
-      is_neighbor = overlay.links_of(node).any(link => link.to == other)
+      is_neighbor = overlay.links_of(u32(node)).any(link => link.to == other)
       if (Int(avoided_bits) >> other) & 1 == 1 and not is_neighbor { avoided.push(u32(other)) }
     }
 
@@ -82,7 +82,7 @@ test "a search gives up at its limit" {
 }
 
 test "labels start again when they run out of room" {
-  overlay = Overlay.of(square(5))
+  overlay = Overlay<Int>.of(square(5))
   var searcher = Searcher.new(no_limit)
   searcher.origin = Int.min_value() + each(0..30)
   for _ in 0..2 {
@@ -93,7 +93,7 @@ test "labels start again when they run out of room" {
 
 test "pruning never changes where a search gives up" {
   map = continent.generate(150, 4)
-  (overlay, graph) = (Overlay.of(map), plain_contraction.graph_of(map))
+  (overlay, graph) = (Overlay<Int>.of(map), plain_contraction.graph_of(map))
   for limit in 0..60 {
     var searcher = Searcher.new(limit)
     for node in 0..map.junction_count {
