@@ -2,7 +2,7 @@
 // and never on the number of threads.
 import parallel
 
-const max_batches = 64
+const max_batches = 16
 
 // Returns where each batch starts, and then where the last one ends.
 pub fn bounds(item_count: Size) -> List<Int> {

@@ -3,8 +3,9 @@
 // Nothing here knows how many threads there are. Each parallel step only reads the round's overlay,
 // and its batches' results are joined in the order of the nodes, so timing can't show in the
 // result.
+import parallel
 import ./batches
-import ./importance
+import ./importance { Estimate }
 import ./overlay { Overlay, Proposal, Proposals }
 import ./page { AnyPage, Link, Page, Width }
 import ./road_map { RoadMap }
@@ -18,14 +19,11 @@ pub data Outcome { pages: List<AnyPage>, rounds: Int }
 
 pub fn Outcome.shortcut_count(self) -> Int { @pages.sum(page => page.shortcut_count()) }
 
-// The lists are indexed by the overlay's nodes. A node is stale if its links have changed since its
-// importance was estimated.
+// `estimates` is indexed by the overlay's nodes.
 type Builder<W> {
   overlay: Overlay<W>,
   witness_limit: Size,
-  depths: List<Int>,
-  importances: List<Int>,
-  is_stale: List<Bool>,
+  estimates: List<Estimate>,
   contracted: List<AnyPage>,
   rounds: Int = 0,
 }
@@ -41,104 +39,106 @@ pub fn build(take map: RoadMap, witness_limit: Size) -> Outcome {
 }
 
 fn Builder.widened<W: Width>(take self) -> Builder<Int> {
-  Builder { overlay, witness_limit, depths, importances, is_stale, contracted, rounds } = take self
-  Builder {
-    overlay: overlay.widened(),
-    witness_limit,
-    depths,
-    importances,
-    is_stale,
-    contracted,
-    rounds,
-  }
+  Builder { overlay, witness_limit, estimates, contracted, rounds } = take self
+  Builder { overlay: overlay.widened(), witness_limit, estimates, contracted, rounds }
 }
 
 fn Builder.new<W: Width>(take map: RoadMap, witness_limit: Size) -> Builder<W> {
-  count = map.junction_count
-  Builder {
-    overlay: Overlay.of(map),
-    witness_limit,
-    depths: List.filled(count, 0),
-    importances: List.filled(count, 0),
-    is_stale: List.filled(count, true),
-    contracted: [],
-  }
+  overlay = Overlay<W>.of(map)
+  estimates = List.filled(overlay.node_count, Estimate {})
+  Builder { overlay, witness_limit, estimates, contracted: [] }
 }
 
 fn Builder.run_round<W: Width>(edit self) {
-  @rounds += 1
-  @update_importances()
-  is_chosen = importance.choose(@overlay, @importances)
-  chosen = nodes_where(is_chosen)
-  proposals = propose(@overlay, chosen, is_chosen, @witness_limit)
+  is_chosen = importance.choose(@overlay, edit @estimates, @witness_limit)
+  bounds = batches.bounds(@overlay.node_count)
+  results = parallel.map_parts(edit @estimates, bounds, (batch, edit part) => {
+    contract_batch(@overlay, is_chosen, bounds[batch], edit part, @witness_limit)
+  })
 
-  for node in chosen { @deepen_neighbors(node) }
+  var proposals = List<Proposals<W>>()
+  for (batch_proposals, outsiders) in take results {
+    proposals.push(batch_proposals)
+    for Outsider { node, above } in outsiders { @estimates[node].start_again(above) }
+  }
+
+  remove_chosen(edit @estimates, is_chosen)
   @overlay.merge(is_chosen, proposals, edit @contracted)
-  remove_chosen(edit @depths, is_chosen)
-  remove_chosen(edit @importances, is_chosen)
-  remove_chosen(edit @is_stale, is_chosen)
+  @rounds += 1
 }
 
-fn Builder.update_importances<W: Width>(edit self) {
-  stale = nodes_where(@is_stale)
-  estimates = batches
-    .map(stale.size, (first, end) => {
-      var searcher = Searcher.new(@witness_limit)
-      stale[first..end].map(
-        node => importance.estimate(@overlay, node, @depths[node], edit searcher)
-      )
-    })
-    .flatten()
+// A node in another batch, whose neighbor was contracted at the depth `above`.
+data Outsider { node: u32, above: u32 }
 
-  for i, node in stale { @importances[node] = estimates[i] }
-  @is_stale.fill(false)
+// Proposes the shortcuts for one batch's chosen nodes, and readies the others' estimates for the
+// next round.
+fn contract_batch<W: Width>(
+  overlay: Overlay<W>,
+  is_chosen: [Bool],
+  first: Int,
+  edit estimates: [Estimate],
+  witness_limit: Size,
+) -> (Proposals<W>, List<Outsider>) {
+  end = first + estimates.size
+  var will_change = List.filled(estimates.size, false), outsiders = List<Outsider>()
+  for node in batches.nodes_where(first, end, node => is_chosen[node]) {
+    above = estimates[node - first].depth
+    for link in overlay.links_of(node) {
+      if first <= link.to < end {
+        estimates[link.to - first].start_again(above)
+        will_change[link.to - first] = true
+      } else {
+        outsiders.push(Outsider { node: link.to, above })
+      }
+    }
+  }
+
+  // A node whose links don't change keeps its importance, which only this round's graph can give.
+  to_search = batches.nodes_where(first, end, node => {
+    is_exact = estimates[node - first].is_exact(overlay.link_count(u32(node)))
+    is_chosen[node] | (not (will_change[node - first] | is_exact))
+  })
+
+  var searcher = Searcher.new(witness_limit), proposals = Proposals<W>.new(overlay.node_count)
+  for node in to_search {
+    if is_chosen[node] {
+      propose(overlay, node, estimates[node - first], is_chosen, edit searcher, edit proposals)
+    } else {
+      estimates[node - first].make_exact(overlay, node, edit searcher)
+    }
+  }
+
+  (proposals, outsiders)
 }
 
 // Witnesses avoid every chosen node. Otherwise two of them could each rely on a detour through the
 // other, and the route would be lost when both were gone.
-fn propose<W: Width>(
+inline fn propose<W: Width>(
   overlay: Overlay<W>,
-  chosen: [u32],
+  node: u32,
+  estimate: Estimate,
   is_chosen: [Bool],
-  witness_limit: Size,
-) -> List<Proposals<W>> {
-  batches.map(chosen.size, (first, end) => {
-    var searcher = Searcher.new(witness_limit)
-    var proposals = Proposals<W>.new(overlay.node_count)
-    for node in chosen[first..end] {
-      via = overlay.junctions[node]
-      searcher.each_shortcut(
-        overlay,
-        node,
-        other => is_chosen[other],
-        (a, b) => {
-          link = Link { to: b.to, seconds: W.from(a.time() + b.time()) }
-          proposals.add(Proposal { from: a.to, via, link })
-        },
-      )
-    }
-
-    proposals
-  })
+  edit searcher: Searcher,
+  edit proposals: Proposals<W>,
+) {
+  searcher.each_shortcut(
+    overlay,
+    node,
+    other => is_chosen[other],
+    source => estimate.is_hopeless(source),
+    (a, b) => {
+      link = Link { to: b.to, seconds: W.from(a.time() + b.time()) }
+      proposals.add(Proposal { from: a.to, via: overlay.junctions[node], link })
+    },
+  )
 }
 
-fn Builder.deepen_neighbors<W: Width>(edit self, node: u32) {
-  for link in @overlay.links_of(node) {
-    @depths[link.to] = max(@depths[link.to], @depths[node] + 1)
-    @is_stale[link.to] = true
-  }
-}
-
-fn nodes_where(flags: [Bool]) -> List<u32> {
-  batches.nodes_where(0, flags.size, node => flags[node])
-}
-
-fn remove_chosen<T: Plain>(edit items: List<T>, is_chosen: [Bool]) {
+fn remove_chosen(edit estimates: List<Estimate>, is_chosen: [Bool]) {
   var size = 0
-  for node in 0..items.size {
-    items[size] = items[node]
+  for node in 0..estimates.size {
+    estimates[size] = estimates[node]
     size += Int(not is_chosen[node])
   }
 
-  items.truncate(size)
+  estimates.truncate(size)
 }

@@ -41,10 +41,10 @@ test "no round changes the time between two junctions that are left" (sketch: Sk
 
 test "opposite corners of a square both propose the diagonal" {
   square = Overlay<Int>.of(map_of(4, [(0, 1, 5), (1, 2, 5), (2, 3, 5), (3, 0, 5)]))
-  proposals = propose(square, [1, 3], [false, true, false, true], default_witness_limit)
-  expect proposals
-      .flat_map(batch => batch.by_page[0])
-      .map(proposal => (proposal.via, proposal.link.seconds))
+  var estimates = List.filled(4, Estimate {})
+  (proposals, _) =
+    contract_batch(square, [false, true, false, true], 0, edit estimates, default_witness_limit)
+  expect proposals.by_page[0].map(proposal => (proposal.via, proposal.link.seconds))
     == [(1, 10), (3, 10)]
 }
 

@@ -1,10 +1,14 @@
+import ./continent
+import ./plain_contraction
 import ./road_map { RoadMap }
 import ./small_maps { Sketch, map_of }
 
-fn estimate_at(map: RoadMap, node: u32, depth: Int) -> Int {
+fn estimate_at(map: RoadMap, node: u32, depth: u32) -> Int {
   overlay = Overlay<Int>.of(map)
-  var searcher = Searcher.new(100)
-  estimate(overlay, node, depth, edit searcher)
+  var searcher = Searcher.new(100), estimate = Estimate { depth }
+  estimate.make_exact(overlay, node, edit searcher)
+  expect estimate.least(overlay.link_count(node)) == estimate.most(overlay.link_count(node))
+  estimate.least(overlay.link_count(node))
 }
 
 fn star(spokes: Int) -> RoadMap {
@@ -24,8 +28,11 @@ test "no road joins two chosen junctions, and a least important one is chosen" (
   bits: u32,
 ) {
   map = sketch.road_map()
-  importances = List.filled_by(map.junction_count, node => (Int(bits) >> (2 * node)) & 3)
-  is_chosen = choose(Overlay<Int>.of(map), importances)
+  var estimates =
+    List.filled_by(map.junction_count, node => Estimate { depth: (bits >> (2 * node)) & 3 })
+  importances =
+    List.filled_by(estimates.size, node => estimate_at(map, u32(node), estimates[node].depth))
+  is_chosen = choose(Overlay<Int>.of(map), edit estimates, 100)
   for road in map.roads {
     expect road.from == road.to or not (is_chosen[road.from] and is_chosen[road.to])
   }
@@ -37,5 +44,30 @@ test "no road joins two chosen junctions, and a least important one is chosen" (
 
 test "a long road of equal junctions loses many in one round" {
   road = Overlay<Int>.of(map_of(1000, List.filled_by(999, i => (i, i + 1, 1))))
-  expect choose(road, List.filled(1000, 0)).count(is_chosen => is_chosen) > 250
+  var estimates = List.filled(1000, Estimate {})
+  expect choose(road, edit estimates, 100).count(is_chosen => is_chosen) > 250
+}
+
+test "multiplying by a share is the same as dividing" {
+  for links in 1..=max_tried_links {
+    expect every shortcuts in 0..=pairs(links) {
+      importance(0, shortcuts, links) == unit * shortcuts / links
+    }
+  }
+}
+
+test "ranges choose the nodes that exact importances would, with fewer searches" {
+  map = continent.generate(5000, 5)
+  (overlay, graph) = (Overlay<u32>.of(map), plain_contraction.graph_of(map))
+  var estimates = List.filled_by(graph.size, node => Estimate { depth: u32(node % 5 / 3) })
+  keys = List.filled_by(graph.size, node => {
+    (
+      plain_contraction.estimate(graph, u32(node), estimates[node].depth, 100),
+      splitmix.mix(u64(node)),
+    )
+  })
+
+  expect choose(overlay, edit estimates, 100)
+    == List.filled_by(graph.size, node => graph[node].all(link => keys[node] < keys[link.to]))
+  expect any node in 0..graph.size { not estimates[node].is_exact(graph[node].size) }
 }

@@ -15,6 +15,9 @@ data Stop { label: Int, node: u32 }
 // A search that has `finished` has found every witness that there is.
 type Ending = finished | at_limit | left_window | queue_full
 
+// How many targets a search left without a witness, and whether it's sure that they have none.
+pub data Findings { unwitnessed: Int, is_complete: Bool }
+
 // Scratch space for searches on one overlay. No search's answer depends on the ones before it.
 //
 // A node's label is the time to reach it, plus its search's `origin`. Each search takes an origin
@@ -36,41 +39,44 @@ pub fn Searcher.new(link_limit: Size) -> Searcher {
 }
 
 // Calls `propose` with each pair of the node's links whose far ends have no witness that it could
-// find.
+// find. It doesn't search from a source that's already known to have none.
 pub inline fn Searcher.each_shortcut<W: Width>(
   edit self,
   overlay: Overlay<W>,
   node: u32,
   avoids: fn(u32) -> Bool,
+  is_hopeless: fn(Int) -> Bool,
   propose: fn(Link<W>, Link<W>),
 ) {
   links = overlay.links_of(node)
   for source in 1..links.size {
-    _ = @search(overlay, node, source, avoids)
+    has_none = is_hopeless(source) or @search(overlay, node, source, avoids).unwitnessed == source
     for target in links[..source] {
-      if not @has_witness(links[source], target) { propose(links[source], target) }
+      if has_none or not @has_witness(links[source], target) { propose(links[source], target) }
     }
   }
 }
 
-// Looks for witnesses from the node's link number `source`, and returns whether it's sure to have
-// found them all. They keep off the node, and off those that `avoids` accepts, which can't be its
-// neighbors.
-pub inline fn Searcher.search<W: Width>(
+// Looks for witnesses from the node's link number `source`. They keep off the node, and off those
+// that `avoids` accepts, which can't be its neighbors.
+pub fn Searcher.search<W: Width>(
   edit self,
   overlay: Overlay<W>,
   node: u32,
   source: Int,
   avoids: fn(u32) -> Bool,
-) -> Bool {
+) -> Findings {
+  hint.no_inline()
   links = overlay.links_of(node)[..source + 1]
   @prepare(overlay, node, links)
-  if @explore(overlay, links, avoids, prunes: true) is :finished { return true }
-  @search_in_full(overlay, node, links, avoids)
+  is_complete = @explore(overlay, links, avoids, prunes: true) is :finished
+    or @search_in_full(overlay, node, links, avoids)
+  unwitnessed = links[..source].count(target => not @has_witness(links[source], target))
+  Findings { unwitnessed, is_complete }
 }
 
 // Whether the last search found a witness for one of its targets.
-pub inline fn Searcher.has_witness<W: Width>(self, source: Link<W>, target: Link<W>) -> Bool {
+inline fn Searcher.has_witness<W: Width>(self, source: Link<W>, target: Link<W>) -> Bool {
   is_reached(@labels, target.to - @first_node, @origin + source.time() + target.time())
 }
 

@@ -11,6 +11,7 @@ fn Searcher.pairs(edit self, overlay: Overlay<Int>, node: Int, avoided: [u32]) -
     overlay,
     u32(node),
     other => avoided.has(other),
+    _ => false,
     (a, b) => { pairs.push((min(a.to, b.to), max(a.to, b.to))) },
   )
 
