@@ -82,16 +82,6 @@ test "a search gives up at its limit" {
   expect pairs_at(square(5), 1, [1], 2) == [(0, 2)]
 }
 
-test "labels start again when they run out of room" {
-  overlay = Overlay<Int>.of(square(5))
-  var searcher = Searcher.new(no_limit)
-  searcher.origin = Int.min_value() + each(0..30)
-  for _ in 0..2 {
-    expect searcher.pairs(overlay, 1, [1]).is_empty()
-    expect searcher.pairs(overlay, 1, [1, 3]) == [(0, 2)]
-  }
-}
-
 test "pruning never changes where a search gives up" {
   map = continent.generate(150, 4)
   (overlay, graph) = (Overlay<Int>.of(map), plain_contraction.graph_of(map))
@@ -103,4 +93,11 @@ test "pruning never changes where a search gives up" {
       expect searcher.pairs(overlay, node, []) == expected.sorted()
     }
   }
+}
+
+test "a search that's cut short in its last node's links isn't complete" {
+  overlay = Overlay<Int>.of(square(5))
+  var searcher = Searcher.new(each(0, 1, 2))
+  expect searcher.search(overlay, 1, 1, _ => false)
+    == Findings { unwitnessed: 1, is_complete: false }
 }

@@ -1,0 +1,108 @@
+// A witness search that works on any overlay, and stops exactly at its limit.
+import ./overlay { Overlay }
+import ./page { Link, Width }
+
+data Stop { label: Int, node: u32 }
+
+const blank_stop = Stop { label: 0, node: 0 }
+
+type Ending = finished | at_limit | left_window
+
+// A node's label is the time to reach it, plus its search's `origin`. Each search takes an origin
+// so far below the last one that all the old labels look too slow, so they needn't be cleared.
+//
+// On most maps, nodes that are close together have close numbers. So there are only labels for a
+// window of nodes from `first_node` on, and it's widened if a search leaves it.
+pub type FullSearch { labels: List<Int>, first_node: Int, origin: Int, queue: List<Stop> }
+
+pub fn FullSearch.new() -> FullSearch {
+  FullSearch { labels: [0], first_node: 0, origin: 0, queue: [blank_stop] }
+}
+
+// Whether the last search found a witness for one of its targets.
+pub inline fn FullSearch.has_witness<W: Width>(self, source: Link<W>, target: Link<W>) -> Bool {
+  @labels.get(target.to - @first_node) is some(label)
+    and label <= @origin + source.time() + target.time()
+}
+
+// Looks for detours around `middle`, from the far end of `source` to those of the targets, which
+// are in order of time. It returns whether it's sure to have found them all.
+pub inline fn FullSearch.run<W: Width>(
+  edit self,
+  overlay: Overlay<W>,
+  middle: u32,
+  source: Link<W>,
+  targets: [Link<W>],
+  link_limit: Size,
+  avoids: fn(u32) -> Bool,
+) -> Bool {
+  loop {
+    @lower_origin(2 * source.time())
+    @first_node = (Int(middle) - @labels.size / 2).clamp(0, overlay.node_count - @labels.size)
+    @labels[middle - @first_node] = @origin  // Nothing improves on this, so it's never queued.
+    match @explore(overlay, source, targets, link_limit, avoids) {
+      :finished => return true
+      :at_limit => return false
+      :left_window => @labels.grow_to(min(4 * @labels.size, overlay.node_count), 0)
+    }
+  }
+}
+
+// Nodes are taken first come, first served, and again whenever their label improves. Searches are
+// so small that the few repeats cost less than Dijkstra's heap would.
+inline fn FullSearch.explore<W: Width>(
+  edit self,
+  overlay: Overlay<W>,
+  source: Link<W>,
+  targets: [Link<W>],
+  link_limit: Size,
+  avoids: fn(u32) -> Bool,
+) -> Ending {
+  if not 0 <= source.to - @first_node < @labels.size { return :left_window }
+  @labels[source.to - @first_node] = @origin
+  @queue[0] = Stop { label: @origin, node: source.to }
+
+  var farthest = targets.size - 1, links_left = link_limit, head = 0, tail = 1
+  while head < tail and links_left > 0 {
+    Stop { label, node } = @queue[head]
+    head += 1
+    if label > @labels[node - @first_node] { continue }
+
+    links = overlay.links_of(node).first_items(links_left)
+    links_left -= links.size
+    if @queue.size < tail + links.size { @queue.grow_to(2 * (tail + links.size), blank_stop) }
+
+    // Nothing matters beyond the farthest target that still has no witness.
+    horizon = @origin + source.time() + targets[farthest].time()
+    for link in links {
+      arrival = label + link.time()
+      if arrival > horizon { break }
+      at = link.to - @first_node
+      if not 0 <= at < @labels.size { return :left_window }
+
+      // Whether a label improves is hard to predict, so this doesn't branch on it. An avoided node
+      // gets a label too, but the search never goes on from it.
+      known = @labels[at]
+      @labels[at] = min(known, arrival)
+      @queue[tail] = Stop { label: arrival, node: link.to }
+      tail += Int((arrival < known) & (not avoids(link.to)))
+    }
+
+    while @has_witness(source, targets[farthest]) {
+      if farthest == 0 { return :finished }
+      farthest -= 1
+    }
+  }
+
+  if links_left == 0 { :at_limit } else { :finished }
+}
+
+// Makes room below the old labels for times of up to `reach`.
+fn FullSearch.lower_origin(edit self, reach: Int) {
+  if @origin <= Int.min_value() + reach {
+    @labels.fill(0)
+    @origin = 0
+  }
+
+  @origin -= reach + 1
+}

@@ -1,0 +1,12 @@
+import ./small_maps { map_of }
+
+test "labels start again when they run out of room" {
+  overlay = Overlay<u32>.of(map_of(4, [(0, 1, 5), (1, 2, 5), (2, 3, 5), (3, 0, 5)]))
+  links = overlay.links_of(1)
+  var search = FullSearch.new()
+  search.origin = Int.min_value() + each(0..60)
+  for avoided in [1, 3, 1, 3] {
+    expect search.run(overlay, 1, links[1], links[..1], 100, node => node == avoided)
+    expect search.has_witness(links[1], links[0]) == (avoided != 3)
+  }
+}
