@@ -82,6 +82,9 @@ fn contract_batch<W: Width>(
   end = first + estimates.size
   var will_change = List.filled(estimates.size, false), outsiders = List<Outsider>()
   for node in batches.nodes_where(first, end, node => is_chosen[node]) {
+    overlay.links_of(node).prefetch(192)
+    overlay.prefetch_node(node + 128)
+    estimates.prefetch(node - first + 4096)
     above = estimates[node - first].depth
     for link in overlay.links_of(node) {
       if first <= link.to < end {
@@ -100,7 +103,15 @@ fn contract_batch<W: Width>(
   })
 
   var searcher = Searcher.new(witness_limit), proposals = Proposals<W>.new(overlay.node_count)
-  for node in to_search {
+  for index, node in to_search {
+    if to_search.get(index + 2) is some(soon) {
+      overlay.links_of(soon).prefetch(0)
+      searcher.prefetch(soon)
+      estimates.prefetch(soon - first + 64)
+      overlay.junctions.prefetch(soon + 64)
+    }
+
+    searcher.slide_to(overlay, node)
     if is_chosen[node] {
       propose(overlay, node, estimates[node - first], is_chosen, edit searcher, edit proposals)
     } else {

@@ -8,8 +8,8 @@
 import parallel
 import splitmix
 import ./batches
-import ./overlay { Overlay }
-import ./page { Width }
+import ./overlay { Overlay, page_size }
+import ./page { Link, Width }
 import ./witness { Searcher }
 
 // The importance of one level of depth, and of one shortcut for each link that's removed.
@@ -102,110 +102,121 @@ pub fn choose<W: Width>(
   }
 
   bounds = batches.bounds(overlay.node_count)
-  is_candidate = parallel
-    .map_parts(edit estimates, bounds, (batch, edit part) => {
-      find_candidates(overlay, bounds[batch], edit part, witness_limit)
-    })
-    .flatten()
-
-  parallel.filled_by(overlay.node_count, node => {
-    is_candidate[node]
-      and overlay.links_of(u32(node))
-        .all(link => goes_before(overlay, estimates, u32(node), link.to))
+  choices = parallel.map_parts(edit estimates, bounds, (batch, edit part) => {
+    choose_in_batch(overlay, bounds[batch], edit part, witness_limit)
   })
+
+  var is_chosen = List<Bool>()
+  is_chosen.reserve_exact(overlay.node_count)
+  for choice in choices { is_chosen.extend(choice.is_chosen) }
+
+  // Both ends of a link between batches have exact estimates.
+  parallel.parts(edit is_chosen, bounds, (batch, edit part) => {
+    for node in choices[batch].on_border {
+      own = estimates[node].least(overlay.link_count(node))
+      part[node - bounds[batch]] = overlay.links_of(node).all(link => {
+        other = estimates[link.to].least(overlay.link_count(link.to))
+        own < other + Int(wins_tie(overlay.junctions, node, link.to))
+      })
+    }
+  })
+
+  is_chosen
 }
 
 // Ties go by a scrambled junction number. By the plain number, a road of equal junctions would lose
 // only the one at its end in each round. No two numbers scramble alike, so a round always has a
 // node that goes before all the others.
-inline fn goes_before<W: Width>(
-  overlay: Overlay<W>,
-  estimates: [Estimate],
-  a: u32,
-  b: u32,
-) -> Bool {
-  first = estimates[a].least(overlay.link_count(a))
-  second = estimates[b].least(overlay.link_count(b))
-  first < second + Int(splitmix.mix(overlay.junctions[a]) < splitmix.mix(overlay.junctions[b]))
+inline fn wins_tie(junctions: [u32], a: u32, b: u32) -> Bool {
+  splitmix.mix(junctions[a]) < splitmix.mix(junctions[b])
 }
 
 spec fn has_link<W: Width>(overlay: Overlay<W>, from: Int, to: Int) -> Bool {
   any link in overlay.links_of(u32(from)) { link.to == to }
 }
 
-// Bounds on a node's place in the order. Each is an importance, followed by the top bits of the
-// number that breaks its ties.
-data Range { low: Int, high: Int }
+// Which of a batch's nodes go before all their neighbors in that batch, and which of those have
+// neighbors in another.
+data Choice { is_chosen: List<Bool>, on_border: List<u32> }
 
-const tie_bits = 20
-
-inline fn range_of<W: Width>(overlay: Overlay<W>, node: u32, estimate: Estimate) -> Range {
-  tie = Int(splitmix.mix(overlay.junctions[node]) >> (64 - tie_bits))
-  link_count = overlay.link_count(node)
-  Range {
-    low: (estimate.least(link_count) << tie_bits) | tie,
-    high: (estimate.most(link_count) << tie_bits) | tie,
-  }
-}
-
-// Returns whether each node of a batch may go before all of its neighbors. It narrows the estimates
-// until, for each such node and each of its neighbors, `goes_before` has its final answer.
-fn find_candidates<W: Width>(
+fn choose_in_batch<W: Width>(
   overlay: Overlay<W>,
-  first: Int,
+  first: Size,
   edit estimates: [Estimate],
   witness_limit: Size,
-) -> List<Bool> {
-  var searcher = Searcher.new(witness_limit)
-  var ranges =
-    List.filled_by(estimates.size, at => range_of(overlay, u32(first + at), estimates[at]))
-  var is_candidate = List.filled(estimates.size, false)
+) -> Choice {
+  var searcher = Searcher.new(witness_limit), on_border = List<u32>()
+  var is_chosen = List.filled(estimates.size, true)
   for at in 0..estimates.size {
-    links = overlay.links_of(u32(first + at))
-    loop {
-      own = ranges[at]
+    node = u32(first + at)
+    searcher.slide_to(overlay, node)
+    estimates.prefetch(at + page_size)
+    overlay.junctions.prefetch(node + page_size)
+    links = overlay.links_of(node)
+    is_on_border = overlay.may_lead_outside(node, first, first + estimates.size)
+      and links.any(link => not 0 <= link.to - first < estimates.size)
 
-      // The rival is the likeliest to go first, of the neighbors that may go before this node.
-      var rival = at, rival_middle = Int.max_value(), lowest_high = Int.max_value()
-      var is_on_border = false
-      for link in links {
-        other = link.to - first
-        if not 0 <= other < ranges.size {
-          is_on_border = true
-          continue
-        }
+    // Another batch can't ask for more about this node.
+    if is_on_border { estimates[at].make_exact(overlay, node, edit searcher) }
+    if not is_chosen[at] { continue }
 
-        Range { low, high } = ranges[other]
-        middle = (low + high) | (Int.max_value() * Int(low > own.high))
-        rival = if middle < rival_middle { other } else { rival }
-        rival_middle = min(middle, rival_middle)
-        lowest_high = min(high, lowest_high)
+    // Most nodes lose, so it's cheapest to start with the neighbor that's likeliest to win.
+    start = likeliest_winner(overlay, first, estimates, links, searcher)
+    for turn in start..start + links.size {
+      rival = links[if turn < links.size { turn } else { turn - links.size }].to
+      if not 0 <= rival - first < estimates.size { continue }
+      if not goes_before(overlay, first, edit estimates, node, rival, edit searcher) {
+        is_chosen[at] = false
+        break
       }
 
-      // Another batch can't ask for more about this node, so it has to be exact.
-      var next = at
-      if not (is_on_border and own.low < own.high) {
-        is_beaten = lowest_high < own.low
-        is_candidate[at] = not is_beaten
-        if is_beaten | (rival == at) { break }
-        next = if own.high - own.low >= ranges[rival].high - ranges[rival].low { at } else { rival }
-        if ranges[next].low == ranges[next].high {
-          // They tie in every bit that a range has, which is too rare to be worth saving searches.
-          for link in links {
-            if edit estimates.get(link.to - first) is some(estimate) {
-              estimate.make_exact(overlay, link.to, edit searcher)
-              ranges[link.to - first] = range_of(overlay, link.to, estimate)
-            }
-          }
-
-          break
-        }
-      }
-
-      estimates[next].narrow(overlay, u32(first + next), edit searcher)
-      ranges[next] = range_of(overlay, u32(first + next), estimates[next])
+      is_chosen[rival - first] = false
     }
+
+    if is_on_border and is_chosen[at] { on_border.push(node) }
   }
 
-  is_candidate
+  Choice { is_chosen, on_border }
+}
+
+// Returns which link leads to the node in this batch whose range has the lowest middle.
+inline fn likeliest_winner<W: Width>(
+  overlay: Overlay<W>,
+  first: Size,
+  estimates: [Estimate],
+  links: [Link<W>],
+  searcher: Searcher,
+) -> Int {
+  var best = 0, lowest = Int.max_value()
+  for index, link in links {
+    estimate = estimates.get(link.to - first) else continue
+    searcher.prefetch(link.to)
+    link_count = overlay.link_count(link.to)
+    middle = estimate.least(link_count) + estimate.most(link_count)
+    best = if middle < lowest { index } else { best }
+    lowest = min(middle, lowest)
+  }
+
+  best
+}
+
+// Compares two nodes of a batch, by narrowing the wider of their ranges until they don't overlap.
+inline fn goes_before<W: Width>(
+  overlay: Overlay<W>,
+  first: Size,
+  edit estimates: [Estimate],
+  a: u32,
+  b: u32,
+  edit searcher: Searcher,
+) -> Bool {
+  tie = Int(wins_tie(overlay.junctions, a, b))
+  (a_links, b_links) = (overlay.link_count(a), overlay.link_count(b))
+  loop {
+    (a_least, a_most) = (estimates[a - first].least(a_links), estimates[a - first].most(a_links))
+    (b_least, b_most) = (estimates[b - first].least(b_links), estimates[b - first].most(b_links))
+    if a_least >= b_most + tie { return false }
+    if a_most < b_least + tie { return true }
+    wider = if a_most - a_least >= b_most - b_least { a } else { b }
+    estimates[wider - first].narrow(overlay, wider, edit searcher)
+  }
 }

@@ -10,7 +10,7 @@ import ./page { AnyPage, Link, Page, Width, no_junction, widened_links }
 import ./road_map { Road, RoadMap }
 
 const page_bits = 12
-const page_size = 1 << page_bits
+pub const page_size = 1 << page_bits
 
 // How many pages a merge makes before it frees the old ones that they replace.
 const pages_at_once = 32
@@ -22,8 +22,6 @@ pub type Overlay<W> {
   pub readonly junctions: List<u32>,
   nodes: List<Node<W>>,
   pages: List<LinkPage<W>>,
-  most_links: Int,  // at any one node
-  longest_time: Int,
 }
 
 // `start` counts the links of all the earlier nodes. The others are the times of the node's two
@@ -31,10 +29,15 @@ pub type Overlay<W> {
 // kept as `long_exit`.
 data Node<W> { start: W, first_exit: u16, second_exit: u16 }
 
+const no_extremes = Extremes { lowest: no_junction, highest: 0, longest_time: 0, most_links: 0 }
 const long_exit = 0xffff
 
 // The links of `page_size` nodes. `start` is that of the first of them.
-data LinkPage<W> { start: W, links: List<Link<W>>, vias: List<u32> }
+data LinkPage<W> { start: W, links: List<Link<W>>, vias: List<u32>, extremes: Extremes }
+
+// The lowest and the highest node that a page's links lead to, their longest time, and the most
+// that any one node has.
+data Extremes { lowest: u32, highest: u32, longest_time: Int, most_links: Int }
 
 // A link to add, from both of its ends. Its `via` is a junction of the map, and its ends are nodes.
 pub data Proposal<W> { from: u32, via: u32, link: Link<W> }
@@ -73,7 +76,7 @@ fn Overlay.of_pages<W: Width>(node_count: Size, take pages: List<Page<W>>) -> Ov
   var starts: List<Int> = [0]
   for page in pages { starts.push(starts[starts.size - 1] + page.links.size) }
 
-  var junctions = List.filled(node_count, u32(0)), extremes = List.filled(pages.size, (0, 0))
+  var junctions = List.filled(node_count, u32(0)), extremes = List.filled(pages.size, no_extremes)
   var nodes = List.filled(node_count + 1, Node { start: W.from(0), first_exit: 0, second_exit: 0 })
   nodes[node_count].start = W.from(starts[pages.size])
   parallel.each_index(pages.size, index => {
@@ -86,22 +89,20 @@ fn Overlay.of_pages<W: Width>(node_count: Size, take pages: List<Page<W>>) -> Ov
   var link_pages = List<LinkPage<W>>()
   for page in take pages {
     Page { links, vias, .. } = take page
-    link_pages.push(LinkPage { start: W.from(starts[link_pages.size]), links, vias })
+    link_pages.push(LinkPage {
+      start: W.from(starts[link_pages.size]),
+      links,
+      vias,
+      extremes: extremes[link_pages.size],
+    })
   }
 
-  Overlay {
-    node_count,
-    junctions,
-    nodes,
-    pages: link_pages,
-    most_links: extremes.map(pair => pair.0).max() else 0,
-    longest_time: extremes.map(pair => pair.1).max() else 0,
-  }
+  Overlay { node_count, junctions, nodes, pages: link_pages }
 }
 
-// Fills in a page's nodes, and returns the size of its longest row and its longest time.
-simd fn survey<W: Width>(page: Page<W>, start: Int, edit nodes: [Node<W>]) -> (Int, Int) {
-  var most_links = 0, longest_time = 0
+// Fills in a page's nodes.
+simd fn survey<W: Width>(page: Page<W>, start: Int, edit nodes: [Node<W>]) -> Extremes {
+  var lowest = no_junction, highest = u32(0), most_links = 0, longest_time = 0
   for row in 0..page.row_count() {
     (first, end) = page.span(row)
     nodes[row] = Node {
@@ -113,8 +114,13 @@ simd fn survey<W: Width>(page: Page<W>, start: Int, edit nodes: [Node<W>]) -> (I
     most_links = max(most_links, end - first)
   }
 
-  for link in page.links { longest_time = max(longest_time, link.time()) }
-  (most_links, longest_time)
+  for link in page.links {
+    lowest = min(lowest, link.to)
+    highest = max(highest, link.to)
+    longest_time = max(longest_time, link.time())
+  }
+
+  Extremes { lowest, highest, longest_time, most_links }
 }
 
 // This reads past the row's end before it tests for that, which saves an unpredictable branch.
@@ -126,7 +132,10 @@ inline fn exit_time<W: Width>(links: [Link<W>], at: Int, row_end: Int) -> u16 {
 // Whether every time and every count of links is sure to fit in 32 bits after another round.
 pub fn Overlay.will_stay_narrow<W: Width>(self) -> Bool {
   link_count = @nodes[@node_count].start.int()
-  @longest_time <= 0xffff_ffff / 2 and link_count <= 0xffff_ffff / max(@most_links, 1)
+  @pages.all(page => {
+    page.extremes.longest_time <= 0xffff_ffff / 2
+      and link_count <= 0xffff_ffff / max(page.extremes.most_links, 1)
+  })
 }
 
 pub fn Overlay.widened<W: Width>(take self) -> Overlay<Int> {
@@ -136,10 +145,13 @@ pub fn Overlay.widened<W: Width>(take self) -> Overlay<Int> {
       Node { start: node.start.int(), first_exit: node.first_exit, second_exit: node.second_exit }
     }),
     pages: @pages.map(page => {
-      LinkPage { start: page.start.int(), links: widened_links(page.links), vias: page.vias }
+      LinkPage {
+        start: page.start.int(),
+        links: widened_links(page.links),
+        vias: page.vias,
+        extremes: page.extremes,
+      }
     }),
-    most_links: @most_links,
-    longest_time: @longest_time,
     junctions: take @junctions,
   }
 }
@@ -172,6 +184,19 @@ pub inline fn Overlay.links_of<W: Width>(self, node: u32) -> [Link<W>] {
   page = @pages[node >> page_bits]
   (start, end) = @span(node, page)
   page.links[start..end]
+}
+
+pub inline fn Overlay.prefetch_node(self, node: Int) { @nodes.prefetch(node) }
+
+// If this is false, all of the node's links lead to nodes from `first` up to `end`.
+pub inline fn Overlay.may_lead_outside(self, node: u32, first: Int, end: Int) -> Bool {
+  extremes = @pages[node >> page_bits].extremes
+  extremes.lowest < first or extremes.highest >= end
+}
+
+// Returns the links of all the nodes on the same page as this one.
+pub inline fn Overlay.links_on_page<W: Width>(self, node: Int) -> [Link<W>] {
+  @pages[node >> page_bits].links
 }
 
 // Returns where a node's links start and end on its page.

@@ -11,17 +11,38 @@ import ./full_search { FullSearch }
 import ./overlay { Overlay }
 import ./page { Link, Width }
 import ./quick_search { QuickSearch }
+import ./window { Slot, Window }
 
 // How many targets a search left without a witness, and whether it's sure that they have none.
 pub data Findings { unwitnessed: Int, is_complete: Bool }
 
 // Scratch space for searches on one overlay. No search's answer depends on the ones before it.
-pub type Searcher { quick: Box<QuickSearch>, full: FullSearch, was_quick: Bool, link_limit: Size }
+pub type Searcher {
+  window: Window,
+  quick: Box<QuickSearch>,
+  full: FullSearch,
+  was_quick: Bool,
+  link_limit: Size,
+}
 
 // Each search will look at no more than `link_limit` links.
 pub fn Searcher.new(link_limit: Size) -> Searcher {
-  Searcher { quick: QuickSearch.new(), full: FullSearch.new(), was_quick: false, link_limit }
+  Searcher {
+    window: Window.new(),
+    quick: QuickSearch.new(),
+    full: FullSearch.new(),
+    was_quick: false,
+    link_limit,
+  }
 }
+
+// Makes searches around this node quick, in a loop that takes the nodes in order.
+pub inline fn Searcher.slide_to<W: Width>(edit self, overlay: Overlay<W>, node: Int) {
+  @window.slide_to(overlay, node)
+}
+
+// Starts to fetch what a search that passes this node will need.
+pub inline fn Searcher.prefetch(self, node: u32) { @window.prefetch(Slot.wrap(node)) }
 
 // Calls `propose` with each pair of the node's links whose far ends have no witness that it could
 // find. It doesn't search from a source that's already known to have none.
@@ -55,7 +76,7 @@ pub fn Searcher.search<W: Width>(
   links = overlay.links_of(node)
   (link, targets) = (links[source], links[..source])
   edit quick = @quick.value
-  @was_quick = quick.run(overlay, node, link, targets, @link_limit, avoids)
+  @was_quick = quick.run(@window, node, link, targets, @link_limit, avoids)
   if not @was_quick { return @search_in_full(overlay, node, link, targets, avoids) }
   Findings {
     unwitnessed: targets.count(target => not quick.has_witness(link, target)),

@@ -1,3 +1,4 @@
+import random
 import ./continent
 import ./plain_contraction
 import ./road_map { RoadMap }
@@ -6,6 +7,17 @@ import ./small_maps { Sketch, map_of, plain_times }
 const no_limit = 1_000_000
 
 fn Searcher.pairs(edit self, overlay: Overlay<Int>, node: Int, avoided: [u32]) -> List<(u32, u32)> {
+  @slide_to(overlay, node)
+  @pairs_without_sliding(overlay, node, avoided)
+}
+
+// A searcher whose window has never moved runs every search in full.
+fn Searcher.pairs_without_sliding(
+  edit self,
+  overlay: Overlay<Int>,
+  node: Int,
+  avoided: [u32],
+) -> List<(u32, u32)> {
   var pairs = List<(u32, u32)>()
   @each_shortcut(
     overlay,
@@ -48,6 +60,7 @@ test "a full search proposes just the needed shortcuts, and a short one at least
   map = sketch.road_map()
   overlay = Overlay<Int>.of(map)
   var full = Searcher.new(no_limit), short = Searcher.new(limit % 8)
+  var windowless = Searcher.new(no_limit)
   for node in 0..map.junction_count {
     var avoided: List<u32> = [u32(node)]
     for other in 0..map.junction_count {
@@ -57,6 +70,7 @@ test "a full search proposes just the needed shortcuts, and a short one at least
 
     needed = needed_pairs(map, node, avoided)
     expect full.pairs(overlay, node, avoided) == needed
+    expect windowless.pairs_without_sliding(overlay, node, avoided) == needed
 
     proposed = short.pairs(overlay, node, avoided)
     expect needed.all(pair => proposed.has(pair))
@@ -85,7 +99,7 @@ test "a search gives up at its limit" {
 test "pruning never changes where a search gives up" {
   map = continent.generate(150, 4)
   (overlay, graph) = (Overlay<Int>.of(map), plain_contraction.graph_of(map))
-  for limit in 0..60 {
+  for limit in 0..120 {
     var searcher = Searcher.new(limit)
     for node in 0..map.junction_count {
       expected = plain_contraction.shortcuts(graph, u32(node), Set.of([u32(node)]), limit)
@@ -100,4 +114,28 @@ test "a search that's cut short in its last node's links isn't complete" {
   var searcher = Searcher.new(each(0, 1, 2))
   expect searcher.search(overlay, 1, 1, _ => false)
     == Findings { unwitnessed: 1, is_complete: false }
+}
+
+test "quick searches agree with full ones, as the window slides along a large map" {
+  count = 80_000
+  var rng = random.new(1), roads = List<(Int, Int, Int)>()
+  for from in 0..count by 8 {
+    for span in [8, 800, 808, 8 * rng.below(2000)] {
+      if from + span < count and (span <= 808 or rng.below(30) == 0) {
+        roads.push((from, from + span, 1 + rng.below(if rng.below(50) == 0 { 90_000 } else { 30 })))
+      }
+    }
+  }
+
+  overlay = Overlay<Int>.of(map_of(count, roads))
+  var quick = Searcher.new(600), full = Searcher.new(600), quick_count = 0
+  for node in 0..count by 8 {
+    if 20_000 < node < 50_000 and node % 15_000 != 0 { continue }  // The window has to jump too.
+    expect quick.pairs(overlay, node, [u32(node + 16)])
+      == full.pairs_without_sliding(overlay, node, [u32(node + 16)])
+    expect not full.was_quick
+    quick_count += Int(quick.was_quick)
+  }
+
+  expect quick_count > 2000
 }
