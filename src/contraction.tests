@@ -3,6 +3,7 @@ import ./continent
 import ./page { no_junction }
 import ./plain_contraction
 import ./small_maps { Sketch, encode, hierarchy_of, map_of }
+import ./soundness
 
 // Returns the quickest time between every two nodes, by Floyd and Warshall's algorithm.
 fn all_times(overlay: Overlay<Int>) -> Map<(u32, u32), Int> {
@@ -50,8 +51,9 @@ test "opposite corners of a square both propose the diagonal" {
 
 test "every junction gets a rank, and every link leads up" (sketch: Sketch) {
   built = hierarchy_of(sketch.road_map(), default_witness_limit)
-  expect built.junctions.sorted() == List.filled_by(sketch.last + 1, junction => u32(junction))
-  expect built.is_sound()
+  expect built.sections[0].junctions.sorted()
+    == List.filled_by(sketch.last + 1, junction => u32(junction))
+  expect soundness.is_sound(built)
   for rank in 0..built.junction_count() {
     expect built.links_of(rank).all(link => link.to > rank)
     expect built.links_of(rank).all(link => link.via == no_junction or link.via < rank)

@@ -9,9 +9,11 @@
 //   4 bytes    the CRC-32 of all that comes before
 import crc
 import parallel
-import ./hierarchy { Hierarchy, Link }
+import ./hierarchy { Hierarchy, Section, section_size }
+import ./numbers { Numbers }
 import ./page { AnyPage, Page, Width, no_junction }
 import ./road_map { JunctionCount }
+import ./soundness
 
 const magic = "CYCLECH1"
 const header_size = 20
@@ -139,7 +141,7 @@ inline fn count_below(ranks: [u32], size: Int, limit: u32) -> Int {
 
 pub fn decode(file: [u8]) -> Hierarchy fails Damage {
   claim never panics
-  claim if succeeds { result.is_sound() }
+  claim if succeeds { soundness.is_sound(result) }
 
   if not file.starts_with(magic) { fail :wrong_kind }
   if file.size < header_size + checksum_size { fail :wrong_size }
@@ -150,25 +152,53 @@ pub fn decode(file: [u8]) -> Hierarchy fails Damage {
   checksum_at = file.size - checksum_size
   if file.load_le32(checksum_at) != crc.crc32(0, file[..checksum_at]) { fail :wrong_checksum }
 
-  var junctions = List<u32>(), starts: List<Int> = [0], end = 0
-  for rank in 0..junction_count {
-    at = header_size + rank * rank_size
-    junctions.push(file.load_le32(at))
-    end += file.load_le32(at + 4)
-    if end > link_count { fail :unsound }
-    starts.push(end)
+  links_at = header_size + junction_count * rank_size
+  var sections = List<Section>(), at = links_at
+  for entries in file[header_size..links_at].chunks(section_size * rank_size) {
+    rows = rows_of(entries)
+    size = rows.link_count() * link_size
+    if size > checksum_at - at { fail :unsound }
+    sections.push(section_of(rows, file[at..at + size]))
+    at += size
   }
 
-  var links = List<Link>()
-  for index in 0..link_count {
-    at = header_size + junction_count * rank_size + index * link_size
-    seconds = Int.of(file.load_le64(at + 8)) else fail :unsound
-    links.push(Link { to: file.load_le32(at), via: file.load_le32(at + 4), seconds })
-  }
-
-  hierarchy = Hierarchy { junctions, starts, links }
-  if not hierarchy.is_sound() { fail :unsound }
+  hierarchy = Hierarchy { sections }
+  if at != checksum_at or not soundness.is_sound(hierarchy) { fail :unsound }
   hierarchy
+}
+
+// A section that doesn't have its links yet.
+data Rows { junctions: List<u32>, starts: Numbers }
+
+fn Rows.link_count(self) -> Int { @starts.at(@junctions.size) }
+
+simd fn rows_of(entries: [u8]) -> Rows {
+  count = entries.size / rank_size
+  var starts = List.filled(count + 1, 0), end = 0
+  for row in 0..count {
+    end += entries.load_le32(row * rank_size + 4)
+    starts[row + 1] = end
+  }
+
+  Rows {
+    junctions: List.filled_by(count, row => entries.load_le32(row * rank_size)),
+    starts: Numbers.filled_by(starts.size, row => starts[row]),
+  }
+}
+
+// A time that's too large for an Int comes out negative, which makes the hierarchy unsound.
+simd fn section_of(take rows: Rows, entries: [u8]) -> Section {
+  Rows { junctions, starts } = take rows
+  count = entries.size / link_size
+  var vias = List.filled_by(count, at => entries.load_le32(at * link_size + 4))
+  if vias.all(via => via == no_junction) { vias = [] }
+  Section {
+    junctions,
+    starts,
+    tos: List.filled_by(count, at => entries.load_le32(at * link_size)),
+    vias,
+    times: Numbers.filled_by(count, at => Int.wrap(entries.load_le64(at * link_size + 8))),
+  }
 }
 
 fn file_size(junction_count: Size, link_count: Size) -> Int {

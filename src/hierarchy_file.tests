@@ -2,6 +2,7 @@ import codec
 import ./continent
 import ./contraction { default_witness_limit }
 import ./plain_contraction
+import ./plain_hierarchy { PlainHierarchy }
 import ./routing
 import ./small_maps { Sketch, encode, file_of }
 
@@ -25,14 +26,27 @@ test "the format, worked by hand" {
   expect codec.hex(encode([:narrow(pair)])) == expected.join("").replace(" ", "")
 }
 
-test "a hierarchy reads back the same" (sketch: Sketch) {
-  (plain, _) = plain_contraction.build(sketch.road_map(), default_witness_limit)
+fn expect_read_back(plain: PlainHierarchy) {
   read_back = decode(plain.file())
-  expect read_back.junctions == plain.junctions
+  expect read_back.junction_count() == plain.rows.size
   for rank, row in plain.rows {
-    expect read_back.links_of(rank).map(link => (link.to, link.via, link.seconds))
-      == row.map(link => (link.to, link.via, link.seconds))
+    expect read_back.junction_at(rank) == plain.junctions[rank] and read_back.links_of(rank) == row
   }
+}
+
+test "a hierarchy reads back the same" (sketch: Sketch) {
+  expect_read_back(plain_contraction.build(sketch.road_map(), default_witness_limit).0)
+}
+
+test "so does one of several sections, whether or not its times are short" {
+  expect_read_back(plain_hierarchy.ring(section_size + 9, each(1, 0xffff_ffff)))
+}
+
+test "a time that's too large for an Int is refused" {
+  var bend = plain_hierarchy.bend()
+  bend.rows[0][0].seconds += Int.min_value()
+  bend.rows[1][0].seconds += Int.min_value()
+  expect decode(bend.file()) fails :unsound
 }
 
 test "a file that's cut short, extended or changed in any byte is refused" {

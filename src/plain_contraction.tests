@@ -1,35 +1,29 @@
 // The plain version of the builder, which says what every byte of a hierarchy has to be. It runs
 // every search in full, on one thread, and shares no code with the builder that it checks.
-import crc
 import splitmix
+import ./hierarchy { Link }
+import ./plain_hierarchy { PlainHierarchy, no_via }
 import ./road_map { RoadMap }
 
-const no_via: u32 = 0xffff_ffff
-
-pub data PlainLink { to: u32, via: u32, seconds: Int }
-
-// Both lists are indexed by rank.
-pub data PlainHierarchy { junctions: List<u32>, rows: List<List<PlainLink>> }
-
 // Each junction's links, in order of time and then of where they lead.
-pub type PlainGraph = List<List<PlainLink>>
+pub type PlainGraph = List<List<Link>>
 
 pub fn graph_of(map: RoadMap) -> PlainGraph {
-  var graph = List.filled(map.junction_count, List<PlainLink>())
+  var graph = List.filled(map.junction_count, List<Link>())
   for road in map.roads {
-    offer(edit graph, road.from, PlainLink { to: road.to, via: no_via, seconds: road.seconds })
+    offer(edit graph, road.from, Link { to: road.to, via: no_via, seconds: road.seconds })
   }
 
   graph
 }
 
-fn offer(edit graph: PlainGraph, from: u32, link: PlainLink) {
+fn offer(edit graph: PlainGraph, from: u32, link: Link) {
   for (near, far) in [(from, link.to), (link.to, from)] {
     edit row = graph[near]
     if near == far or row.any(had => had.to == far and had.seconds <= link.seconds) { return }
     row.retain(had => had.to != far)
     at = row.count(had => (had.seconds, had.to) < (link.seconds, far))
-    row.insert(at, PlainLink { ..link, to: far })
+    row.insert(at, Link { ..link, to: far })
   }
 }
 
@@ -66,7 +60,7 @@ pub fn build(map: RoadMap, limit: Size) -> (PlainHierarchy, Int) {
   for rank, junction in order { ranks[junction] = u32(rank) }
   rows = order.map(junction => {
     graph[junction]
-      .map(link => PlainLink { ..link, to: ranks[link.to], via: ranks[link.via] })
+      .map(link => Link { ..link, to: ranks[link.to], via: ranks[link.via] })
       .sorted_by(link => link.to)
   })
 
@@ -80,16 +74,11 @@ pub fn estimate(graph: PlainGraph, junction: u32, depth: Int, limit: Size) -> In
 }
 
 // Returns each shortcut by way of the junction for which no witness was found, with its start.
-pub fn shortcuts(
-  graph: PlainGraph,
-  via: u32,
-  avoided: Set<u32>,
-  limit: Size,
-) -> List<(u32, PlainLink)> {
-  var found = List<(u32, PlainLink)>()
+pub fn shortcuts(graph: PlainGraph, via: u32, avoided: Set<u32>, limit: Size) -> List<(u32, Link)> {
+  var found = List<(u32, Link)>()
   for i, source in graph[via] {
     wanted = graph[via][..i].map(link => {
-      PlainLink { to: link.to, via, seconds: source.seconds + link.seconds }
+      Link { to: link.to, via, seconds: source.seconds + link.seconds }
     })
 
     for link in search(graph, source.to, wanted, avoided, limit) { found.push((source.to, link)) }
@@ -102,10 +91,10 @@ pub fn shortcuts(
 fn search(
   graph: PlainGraph,
   start: u32,
-  take wanted: List<PlainLink>,
+  take wanted: List<Link>,
   avoided: Set<u32>,
   limit: Size,
-) -> List<PlainLink> {
+) -> List<Link> {
   var times = Map.of_pairs([(start, 0)]), queue = Deque<(u32, Int)>(), links_left = limit
   queue.push_back((start, 0))
   while queue.pop_front() is some((here, time)) {
@@ -124,23 +113,4 @@ fn search(
   }
 
   wanted
-}
-
-pub fn PlainHierarchy.file(self) -> List<u8> {
-  var file = copy "CYCLECH1".bytes
-  file.put_le32(u32(@junctions.size))
-  file.put_le64(u64(@rows.sum(row => row.size)))
-  for rank, junction in @junctions {
-    file.put_le32(junction)
-    file.put_le32(u32(@rows[rank].size))
-  }
-
-  for link in @rows.flatten() {
-    file.put_le32(link.to)
-    file.put_le32(link.via)
-    file.put_le_i64(link.seconds)
-  }
-
-  file.put_le32(crc.crc32(0, file))
-  file
 }

@@ -56,7 +56,7 @@ fn unpack(hierarchy: Hierarchy, ranks: [u32]) -> List<Road> fails Circuitous {
     // Shortcuts nest, so a small forged file could otherwise unpack into more roads than memory
     // holds.
     if roads.size == hierarchy.junction_count() - 1 { fail Circuitous {} }
-    (from, to) = (hierarchy.junctions[here], hierarchy.junctions[next])
+    (from, to) = (hierarchy.junction_at(here), hierarchy.junction_at(next))
     roads.push(Road { from, to, seconds: u32(link.seconds) })
     here = next
     ahead.pop()

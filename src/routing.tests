@@ -1,13 +1,15 @@
 import ./continent
 import ./contraction { default_witness_limit }
 import ./hierarchy { Link }
+import ./plain_hierarchy { PlainHierarchy }
 import ./road_map { RoadMap, Seconds }
 import ./small_maps { Sketch, hierarchy_of, map_of, plain_times }
+import ./soundness
 
 // Checks the routes from every `step`th junction to every junction against the original map.
 fn expect_exact_routes(map: RoadMap, witness_limit: Size, step: Int) {
   built = hierarchy_of(map, witness_limit)
-  expect built.is_sound()
+  expect soundness.is_sound(built)
   real_roads =
     Set.of(map.roads + map.roads.map(road => Road { ..road, from: road.to, to: road.from }))
   for from in 0..map.junction_count by step {
@@ -54,21 +56,18 @@ test "a route may pass every junction, on the longest roads" {
 
 // Rank 0 is the hub of a star. The shortcut from 2 to 3 goes in and out of the spoke at 1.
 test "a forged hierarchy whose route doubles back is refused" {
-  links = [
-    (1, no_junction, 1),
-    (2, no_junction, 1),
-    (3, no_junction, 1),
-    (2, 0, 2),
-    (3, 0, 2),
-    (3, 1, 4),
+  rows: List<List<(u32, u32, Int)>> = [
+    [(1, no_junction, 1), (2, no_junction, 1), (3, no_junction, 1)],
+    [(2, 0, 2), (3, 0, 2)],
+    [(3, 1, 4)],
+    [],
   ]
-  forged = Hierarchy {
+  forged = PlainHierarchy {
     junctions: [0, 1, 2, 3],
-    starts: [0, 3, 5, 6, 6],
-    links: links.map(((to, via, seconds)) => Link { to: u32(to), via: u32(via), seconds }),
-  }
+    rows: rows.map(row => row.map(((to, via, seconds)) => Link { to, via, seconds })),
+  }.in_sections()
 
-  expect forged.is_sound()
+  expect soundness.is_sound(forged)
   expect find(forged, 2, 3) fails Circuitous {}
 }
 
