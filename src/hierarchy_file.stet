@@ -7,11 +7,14 @@
 //   16 bytes   for each link, by rank: the rank that it leads to (4), the rank that it goes by way
 //              of, or all ones for a road (4), and its time in seconds (8)
 //   4 bytes    the CRC-32 of all that comes before
+import cores
 import crc
 import parallel
+import ./checksum
 import ./hierarchy { Hierarchy, Section, section_size }
 import ./numbers { Numbers }
 import ./page { AnyPage, Page, Width, no_junction }
+import ./pieces { Source, Span }
 import ./road_map { JunctionCount }
 import ./soundness
 
@@ -43,21 +46,21 @@ pub fn write<E>(pages: [AnyPage], add: fn([u8]) fails E) fails E {
   header.put_le64(u64(pages.sum(page => page.link_count())))
   add(header)
 
-  var checksum = crc.crc32(0, header)
-  write_pages(pages, encode_ranks, add, edit checksum)
-  write_pages(pages, page => encode_links(page, ranks), add, edit checksum)
-  add(checksum.le_bytes())
+  var sum = crc.crc32(0, header)
+  write_pages(pages, encode_ranks, add, edit sum)
+  write_pages(pages, page => encode_links(page, ranks), add, edit sum)
+  add(sum.le_bytes())
 }
 
 fn write_pages<E>(
   pages: [AnyPage],
   encode: pure fn(AnyPage) -> List<u8>,
   add: fn([u8]) fails E,
-  edit checksum: u32,
+  edit sum: u32,
 ) fails E {
   for batch in pages.chunks(pages_at_once) {
     for piece in parallel.map(batch, encode) {
-      checksum = crc.crc32(checksum, piece)
+      sum = crc.crc32(sum, piece)
       add(piece)
     }
   }
@@ -143,34 +146,88 @@ pub fn decode(file: [u8]) -> Hierarchy fails Damage {
   claim never panics
   claim if succeeds { soundness.is_sound(result) }
 
-  if not file.starts_with(magic) { fail :wrong_kind }
-  if file.size < header_size + checksum_size { fail :wrong_size }
-  junction_count = JunctionCount.of(file.load_le32(8)) else fail :wrong_size
-  link_count = Size.of(file.load_le64(12)) else fail :wrong_size
-  if file.size != file_size(junction_count, link_count) { fail :wrong_size }
-
+  _ = layout_of(file.first_items(header_size), file.size)
+  if read_pieces(:in_memory(file)) is some(hierarchy) { return hierarchy }
   checksum_at = file.size - checksum_size
   if file.load_le32(checksum_at) != crc.crc32(0, file[..checksum_at]) { fail :wrong_checksum }
+  fail :unsound
+}
 
-  links_at = header_size + junction_count * rank_size
-  var sections = List<Section>(), at = links_at
-  for entries in file[header_size..links_at].chunks(section_size * rank_size) {
-    rows = rows_of(entries)
-    size = rows.link_count() * link_size
-    if size > checksum_at - at { fail :unsound }
-    sections.push(section_of(rows, file[at..at + size]))
-    at += size
+// Returns none if the file is damaged or can't be read. Each section is read on any core.
+pub fn read_pieces(file: Source) -> Hierarchy? {
+  claim if result is some(hierarchy) { soundness.is_sound(hierarchy) }
+
+  header = try file.piece(Span { at: 0, end: header_size })
+  Layout { links_at, checksum_at } = layout_of(header, file.byte_count()) catch _ { return none }
+  footer = try file.piece(Span { at: checksum_at, end: file.byte_count() })
+  var unmatched = (try footer.le32(0)) ^ checksum.share(header, checksum_at - header_size)
+
+  rank_spans = Span { at: header_size, end: links_at }.parts(section_size * rank_size)
+  all_rows = try read_spans(file, rank_spans, checksum_at, edit unmatched, rows_of)
+  var link_spans = List<Span>(), at = links_at
+  for rows in all_rows {
+    link_count = rows.starts.at(rows.junctions.size)
+    if not 0 <= link_count <= (checksum_at - at) / link_size { return none }
+    link_spans.push(Span { at, end: at + link_count * link_size })
+    at += link_count * link_size
+  }
+
+  if at != checksum_at { return none }
+  var all_links = try read_spans(file, link_spans, checksum_at, edit unmatched, links_of)
+  if unmatched != 0 { return none }
+
+  var sections = List<Section>()
+  all_links.reverse()
+  for Rows { junctions, starts } in take all_rows {
+    Links { tos, vias, times } = try all_links.pop()
+    sections.push(Section { junctions, starts, tos, vias, times })
   }
 
   hierarchy = Hierarchy { sections }
-  if at != checksum_at or not soundness.is_sound(hierarchy) { fail :unsound }
-  hierarchy
+  if soundness.is_sound(hierarchy) { hierarchy } else { none }
 }
 
-// A section that doesn't have its links yet.
-data Rows { junctions: List<u32>, starts: Numbers }
+data Layout { links_at: Size, checksum_at: Size }
 
-fn Rows.link_count(self) -> Int { @starts.at(@junctions.size) }
+fn layout_of(header: [u8], file_size: Size) -> Layout fails Damage {
+  if not header.starts_with(magic) { fail :wrong_kind }
+  if header.size < header_size { fail :wrong_size }
+  junction_count = JunctionCount.of(header.load_le32(8)) else fail :wrong_size
+  link_count = Size.of(header.load_le64(12)) else fail :wrong_size
+  links_at = header_size + junction_count * rank_size
+  if file_size != links_at + link_count * link_size + checksum_size { fail :wrong_size }
+  Layout { links_at, checksum_at: file_size - checksum_size }
+}
+
+type Unreadable {}
+
+// Decodes each span, and takes its share of the checksum out of `unmatched`.
+fn read_spans<T: Copy + Owned>(
+  file: Source,
+  spans: [Span],
+  checksum_at: Size,
+  edit unmatched: u32,
+  decode_span: pure fn([u8]) -> T,
+) -> List<T>? {
+  results = cores.map(spans, span => {
+    piece = file.piece(span) else fail Unreadable {}
+    (checksum.share(piece, checksum_at - span.end), decode_span(piece))
+  }) catch _ {
+    return none
+  }
+
+  var decoded = List<T>()
+  for (share, value) in take results {
+    unmatched ^= share
+    decoded.push(value)
+  }
+
+  decoded
+}
+
+// The two halves of a section.
+data Rows { junctions: List<u32>, starts: Numbers }
+data Links { tos: List<u32>, vias: List<u32>, times: Numbers }
 
 simd fn rows_of(entries: [u8]) -> Rows {
   count = entries.size / rank_size
@@ -187,20 +244,13 @@ simd fn rows_of(entries: [u8]) -> Rows {
 }
 
 // A time that's too large for an Int comes out negative, which makes the hierarchy unsound.
-simd fn section_of(take rows: Rows, entries: [u8]) -> Section {
-  Rows { junctions, starts } = take rows
+simd fn links_of(entries: [u8]) -> Links {
   count = entries.size / link_size
   var vias = List.filled_by(count, at => entries.load_le32(at * link_size + 4))
   if vias.all(via => via == no_junction) { vias = [] }
-  Section {
-    junctions,
-    starts,
+  Links {
     tos: List.filled_by(count, at => entries.load_le32(at * link_size)),
     vias,
     times: Numbers.filled_by(count, at => Int.wrap(entries.load_le64(at * link_size + 8))),
   }
-}
-
-fn file_size(junction_count: Size, link_count: Size) -> Int {
-  header_size + junction_count * rank_size + link_count * link_size + checksum_size
 }

@@ -8,6 +8,7 @@ import ./continent
 import ./contraction
 import ./hierarchy { Hierarchy }
 import ./hierarchy_file
+import ./pieces { Source }
 import ./road_map { JunctionCount, RoadMap }
 import ./routing
 
@@ -108,8 +109,21 @@ fn load_map(file: Path) -> RoadMap {
 }
 
 fn load_hierarchy(file: Path) -> Hierarchy {
+  if try_in_pieces(file, hierarchy_file.read_pieces) is some(loaded) { return loaded }
   hierarchy_file.decode(load(file)) catch hierarchy_file.Damage(damage) {
     fail Failure.bad_input("{file}: {damage.message}")
+  }
+}
+
+// Reads a regular file the quick way. After any trouble it returns none, and the caller reads the
+// file whole, which either works or says what's wrong.
+fn try_in_pieces<T: Owned>(path: Path, read_pieces: fn(Source) -> T?) -> T? {
+  {
+    if io.stat(path)?.kind != :file { return none }
+    file = io.open(path)
+    file.fail_if_changed(() => read_pieces(:on_disk(file, file.size())))
+  } catch _ {
+    none
   }
 }
 
@@ -135,6 +149,7 @@ fn run(command: Command) {
 }
 
 fn main() -> u8 {
+  cores.use_huge_pages()
   command = cli.read<Command>("shortcuts") catch e { return cli.report(e) }
   run(command) catch failure {
     return match failure {

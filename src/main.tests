@@ -104,6 +104,18 @@ test "bad files are refused, and a map is never overwritten by its hierarchy" wi
   })
 }
 
+test "a damaged hierarchy is refused with the reason" with scenarios {
+  with_tool(() => {
+    var file = file_of(continent.generate(12, 1), 0)
+    write_file("a.ch", file[..file.size - 1])
+    expect run_command("route a.ch 0 1") == refusal(2, "a.ch: its size doesn't match its header")
+
+    file[each(20, file.size - 5, file.size - 1)] ^= 1
+    write_file("a.ch", file)
+    expect run_command("route a.ch 0 1") == refusal(2, "a.ch: its checksum is wrong")
+  })
+}
+
 test "whatever fails, a hierarchy is the old one or the new one" with scenarios {
   with_tool(() => {
     write_file("a.ch", "an older file")

@@ -127,13 +127,13 @@ simd fn shortcuts_add_up(sections: [Section], section: Section, froms: [u32]) ->
   shortcuts.truncate(count)
   for at in shortcuts {
     if vias[at] >= froms[at] { return false }
+    sections[vias[at] >> section_bits].starts.prefetch(vias[at] % section_size)
   }
 
   spans = shortcuts.map(at => sections[vias[at] >> section_bits].span(vias[at] % section_size))
   for index, at in shortcuts {
     if shortcuts.get(index + lookahead) is some(soon) {
-      sections[vias[soon] >> section_bits].tos.prefetch(spans[index + lookahead].0)
-      sections[vias[soon] >> section_bits].times.prefetch(spans[index + lookahead].0)
+      prefetch_row(sections[vias[soon] >> section_bits], spans[index + lookahead].0)
     }
 
     below = sections[vias[at] >> section_bits]
@@ -148,6 +148,12 @@ simd fn shortcuts_add_up(sections: [Section], section: Section, froms: [u32]) ->
   }
 
   true
+}
+
+inline fn prefetch_row(section: Section, start: Int) {
+  section.tos.prefetch(start)
+  section.tos.prefetch(start + lanes - 1)
+  section.times.prefetch(start)
 }
 
 // Returns where a rank is among the first `size`, which are in order, or else at least `size`.

@@ -31,6 +31,10 @@ END
 most=$(sed -n 's/.*, \([0-9]*\) at most$/\1/p' report)
 [ "$most" -lt 500 ] || fail "a query visited $most junctions, which is over 0.5% of the map"
 
+# A pipe can't be read in pieces, so it's read whole.
+"$PROGRAM" route alone.ch 0 99999 > route
+cat alone.ch | "$PROGRAM" route /dev/stdin 0 99999 | cmp - route
+
 # Searches that give up early cost space, and nothing else.
 "$PROGRAM" build a.map hasty.ch --witness-limit 20
 [ "$(wc -c < hasty.ch)" -gt "$(wc -c < alone.ch)" ] || fail "the low limit added no shortcuts"

@@ -1,0 +1,37 @@
+// Bytes that several cores can read at once, a piece at a time, so that a large file never has to
+// be in memory as a whole.
+import io
+
+// This is a variant and not a trait, so that every function that reads one may use a port. A
+// cores.map of one that doesn't would add a test for other tasks to each loop in the program.
+pub type Source = in_memory([u8]) | on_disk(read io.File, Size)
+
+pub data Span { at: Size, end: Size }
+
+pub fn Source.byte_count(self) -> Size {
+  match self {
+    :in_memory(bytes) => bytes.size
+    :on_disk(_, size) => size
+  }
+}
+
+// Returns none if those bytes can't be read.
+pub fn Source.piece(self, span: Span) -> List<u8>? {
+  match self {
+    :in_memory(bytes) => (try bytes.slice(span.at, span.end)).list()
+    :on_disk(file, _) => file.read_exact(span.at, span.end - span.at) catch _ { none }
+  }
+}
+
+// Divides a span into parts of the given size, of which the last may be shorter.
+pub fn Span.parts(self, size: Size) -> List<Span> {
+  require size > 0
+
+  var parts = List<Span>()
+  for at in @at..@end by size { parts.push(Span { at, end: min(at + size, @end) }) }
+  parts
+}
+
+expect Span { at: 1, end: 6 }.parts(3) == [Span { at: 1, end: 4 }, Span { at: 4, end: 6 }]
+expect Source.in_memory("abc").piece(Span { at: 1, end: 3 })?.size == 2
+expect Source.in_memory("abc").piece(Span { at: 1, end: 4 }) is none
