@@ -11,6 +11,7 @@ import ./hierarchy_file
 import ./pieces { Source }
 import ./road_map { JunctionCount, RoadMap }
 import ./routing
+import ./tidy_map
 
 // Prepares routing data for cycle couriers, with the same bytes on any number of cores.
 type Command =
@@ -103,6 +104,7 @@ fn check(map_file: Path, file: Path, options: Check) {
 }
 
 fn load_map(file: Path) -> RoadMap {
+  if try_in_pieces(file, source => tidy_map.read_pieces(source)) is some(map) { return map }
   RoadMap.parse(load(file)) catch road_map.Malformed { line_number, problem } {
     fail Failure.bad_input("{file}: line {line_number}: {problem.message}")
   }

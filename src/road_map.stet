@@ -56,7 +56,7 @@ pub fn RoadMap.parse(text: [u8]) -> RoadMap fails Malformed {
   RoadMap { junction_count, roads }
 }
 
-fn parse_header(line: [u8]) -> JunctionCount? {
+pub fn parse_header(line: [u8]) -> JunctionCount? {
   digits = try line.strip_prefix("junctions ")
   JunctionCount.of(try digits.trim().parse_digits(10))
 }
