@@ -3,12 +3,12 @@
 // Nothing here knows how many threads there are. Each parallel step only reads the round's overlay,
 // and its batches' results are joined in the order of the nodes, so timing can't show in the
 // result.
-import parallel
 import ./batches
 import ./importance { Estimate }
 import ./overlay { Overlay, Proposal, Proposals }
 import ./page { AnyPage, Link, Page, Width }
 import ./road_map { RoadMap }
+import ./window { Window }
 import ./witness { Searcher }
 
 pub const default_witness_limit = 4000
@@ -22,6 +22,7 @@ pub fn Outcome.shortcut_count(self) -> Int { @pages.sum(page => page.shortcut_co
 // `estimates` is indexed by the overlay's nodes.
 type Builder<W> {
   overlay: Overlay<W>,
+  window: Window,
   witness_limit: Size,
   estimates: List<Estimate>,
   contracted: List<AnyPage>,
@@ -39,21 +40,20 @@ pub fn build(take map: RoadMap, witness_limit: Size) -> Outcome {
 }
 
 fn Builder.widened<W: Width>(take self) -> Builder<Int> {
-  Builder { overlay, witness_limit, estimates, contracted, rounds } = take self
-  Builder { overlay: overlay.widened(), witness_limit, estimates, contracted, rounds }
+  Builder { overlay, window, witness_limit, estimates, contracted, rounds } = take self
+  Builder { overlay: overlay.widened(), window, witness_limit, estimates, contracted, rounds }
 }
 
 fn Builder.new<W: Width>(take map: RoadMap, witness_limit: Size) -> Builder<W> {
   overlay = Overlay<W>.of(map)
   estimates = List.filled(overlay.node_count, Estimate {})
-  Builder { overlay, witness_limit, estimates, contracted: [] }
+  Builder { overlay, window: Window.new(), witness_limit, estimates, contracted: [] }
 }
 
 fn Builder.run_round<W: Width>(edit self) {
-  is_chosen = importance.choose(@overlay, edit @estimates, @witness_limit)
-  bounds = batches.bounds(@overlay.node_count)
-  results = parallel.map_parts(edit @estimates, bounds, (batch, edit part) => {
-    contract_batch(@overlay, is_chosen, bounds[batch], edit part, @witness_limit)
+  is_chosen = importance.choose(@overlay, edit @window, edit @estimates, @witness_limit)
+  results = @window.map_batches(@overlay, edit @estimates, (window, first, edit part) => {
+    contract_batch(@overlay, window, is_chosen, first, edit part, @witness_limit)
   })
 
   var proposals = List<Proposals<W>>()
@@ -64,6 +64,7 @@ fn Builder.run_round<W: Width>(edit self) {
 
   remove_chosen(edit @estimates, is_chosen)
   @overlay.merge(is_chosen, proposals, edit @contracted)
+  @window.forget()
   @rounds += 1
 }
 
@@ -72,8 +73,9 @@ data Outsider { node: u32, above: u32 }
 
 // Proposes the shortcuts for one batch's chosen nodes, and readies the others' estimates for the
 // next round.
-fn contract_batch<W: Width>(
+simd fn contract_batch<W: Width>(
   overlay: Overlay<W>,
+  window: Window,
   is_chosen: [Bool],
   first: Int,
   edit estimates: [Estimate],
@@ -102,16 +104,15 @@ fn contract_batch<W: Width>(
     is_chosen[node] | (not (will_change[node - first] | is_exact))
   })
 
-  var searcher = Searcher.new(witness_limit), proposals = Proposals<W>.new(overlay.node_count)
+  var searcher = Searcher.new(window, witness_limit)
+  var proposals = Proposals<W>.new(overlay.node_count)
   for index, node in to_search {
     if to_search.get(index + 2) is some(soon) {
       overlay.links_of(soon).prefetch(0)
-      searcher.prefetch(soon)
       estimates.prefetch(soon - first + 64)
       overlay.junctions.prefetch(soon + 64)
     }
 
-    searcher.slide_to(overlay, node)
     if is_chosen[node] {
       propose(overlay, node, estimates[node - first], is_chosen, edit searcher, edit proposals)
     } else {

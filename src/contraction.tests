@@ -2,7 +2,7 @@ import random
 import ./continent
 import ./page { no_junction }
 import ./plain_contraction
-import ./small_maps { Sketch, encode, hierarchy_of, map_of }
+import ./small_maps { Sketch, encode, hierarchy_of, map_of, window_onto }
 import ./soundness
 
 // Returns the quickest time between every two nodes, by Floyd and Warshall's algorithm.
@@ -43,8 +43,9 @@ test "no round changes the time between two junctions that are left" (sketch: Sk
 test "opposite corners of a square both propose the diagonal" {
   square = Overlay<Int>.of(map_of(4, [(0, 1, 5), (1, 2, 5), (2, 3, 5), (3, 0, 5)]))
   var estimates = List.filled(4, Estimate {})
+  is_chosen = [false, true, false, true]
   (proposals, _) =
-    contract_batch(square, [false, true, false, true], 0, edit estimates, default_witness_limit)
+    contract_batch(square, window_onto(square), is_chosen, 0, edit estimates, default_witness_limit)
   expect proposals.by_page[0].map(proposal => (proposal.via, proposal.link.seconds))
     == [(1, 10), (3, 10)]
 }

@@ -7,9 +7,9 @@
 // each search narrows a range, and no more are run once the ranges settle who goes first.
 import parallel
 import splitmix
-import ./batches
 import ./overlay { Overlay, page_size }
 import ./page { Link, Width }
+import ./window { Window }
 import ./witness { Searcher }
 
 // The importance of one level of depth, and of one shortcut for each link that's removed.
@@ -89,9 +89,12 @@ pub inline fn Estimate.make_exact<W: Width>(
 // Returns whether each node is chosen, which it is if it goes before all of its neighbors.
 pub fn choose<W: Width>(
   overlay: Overlay<W>,
+  edit window: Window,
   edit estimates: [Estimate],
   witness_limit: Size,
 ) -> List<Bool> {
+  require estimates.size == overlay.node_count
+
   tested claim result.size == overlay.node_count
 
   // No two neighbors are both chosen, whatever their importances are.
@@ -101,14 +104,16 @@ pub fn choose<W: Width>(
     }
   }
 
-  bounds = batches.bounds(overlay.node_count)
-  choices = parallel.map_parts(edit estimates, bounds, (batch, edit part) => {
-    choose_in_batch(overlay, bounds[batch], edit part, witness_limit)
+  choices = window.map_batches(overlay, edit estimates, (view, first, edit part) => {
+    choose_in_batch(overlay, view, first, edit part, witness_limit)
   })
 
-  var is_chosen = List<Bool>()
+  var is_chosen = List<Bool>(), bounds: List<Int> = [0]
   is_chosen.reserve_exact(overlay.node_count)
-  for choice in choices { is_chosen.extend(choice.is_chosen) }
+  for choice in choices {
+    is_chosen.extend(choice.is_chosen)
+    bounds.push(is_chosen.size)
+  }
 
   // Both ends of a link between batches have exact estimates.
   parallel.parts(edit is_chosen, bounds, (batch, edit part) => {
@@ -139,17 +144,17 @@ spec fn has_link<W: Width>(overlay: Overlay<W>, from: Int, to: Int) -> Bool {
 // neighbors in another.
 data Choice { is_chosen: List<Bool>, on_border: List<u32> }
 
-fn choose_in_batch<W: Width>(
+simd fn choose_in_batch<W: Width>(
   overlay: Overlay<W>,
+  window: Window,
   first: Size,
   edit estimates: [Estimate],
   witness_limit: Size,
 ) -> Choice {
-  var searcher = Searcher.new(witness_limit), on_border = List<u32>()
+  var searcher = Searcher.new(window, witness_limit), on_border = List<u32>()
   var is_chosen = List.filled(estimates.size, true)
   for at in 0..estimates.size {
     node = u32(first + at)
-    searcher.slide_to(overlay, node)
     estimates.prefetch(at + page_size)
     overlay.junctions.prefetch(node + page_size)
     links = overlay.links_of(node)
@@ -161,7 +166,7 @@ fn choose_in_batch<W: Width>(
     if not is_chosen[at] { continue }
 
     // Most nodes lose, so it's cheapest to start with the neighbor that's likeliest to win.
-    start = likeliest_winner(overlay, first, estimates, links, searcher)
+    start = likeliest_winner(overlay, first, estimates, links)
     for turn in start..start + links.size {
       rival = links[if turn < links.size { turn } else { turn - links.size }].to
       if not 0 <= rival - first < estimates.size { continue }
@@ -185,12 +190,10 @@ inline fn likeliest_winner<W: Width>(
   first: Size,
   estimates: [Estimate],
   links: [Link<W>],
-  searcher: Searcher,
 ) -> Int {
   var best = 0, lowest = Int.max_value()
   for index, link in links {
     estimate = estimates.get(link.to - first) else continue
-    searcher.prefetch(link.to)
     link_count = overlay.link_count(link.to)
     middle = estimate.least(link_count) + estimate.most(link_count)
     best = if middle < lowest { index } else { best }

@@ -1,14 +1,20 @@
 import ./continent
 import ./plain_contraction
 import ./road_map { RoadMap }
-import ./small_maps { Sketch, map_of }
+import ./small_maps { Sketch, map_of, window_onto }
 
 fn estimate_at(map: RoadMap, node: u32, depth: u32) -> Int {
   overlay = Overlay<Int>.of(map)
-  var searcher = Searcher.new(100), estimate = Estimate { depth }
+  window = window_onto(overlay)
+  var searcher = Searcher.new(window, 100), estimate = Estimate { depth }
   estimate.make_exact(overlay, node, edit searcher)
   expect estimate.least(overlay.link_count(node)) == estimate.most(overlay.link_count(node))
   estimate.least(overlay.link_count(node))
+}
+
+fn choice<W: Width>(overlay: Overlay<W>, edit estimates: [Estimate]) -> List<Bool> {
+  var window = Window.new(1)
+  choose(overlay, edit window, edit estimates, 100)
 }
 
 fn star(spokes: Int) -> RoadMap {
@@ -32,7 +38,7 @@ test "no road joins two chosen junctions, and a least important one is chosen" (
     List.filled_by(map.junction_count, node => Estimate { depth: (bits >> (2 * node)) & 3 })
   importances =
     List.filled_by(estimates.size, node => estimate_at(map, u32(node), estimates[node].depth))
-  is_chosen = choose(Overlay<Int>.of(map), edit estimates, 100)
+  is_chosen = choice(Overlay<Int>.of(map), edit estimates)
   for road in map.roads {
     expect road.from == road.to or not (is_chosen[road.from] and is_chosen[road.to])
   }
@@ -45,7 +51,7 @@ test "no road joins two chosen junctions, and a least important one is chosen" (
 test "a long road of equal junctions loses many in one round" {
   road = Overlay<Int>.of(map_of(1000, List.filled_by(999, i => (i, i + 1, 1))))
   var estimates = List.filled(1000, Estimate {})
-  expect choose(road, edit estimates, 100).count(is_chosen => is_chosen) > 250
+  expect choice(road, edit estimates).count(is_chosen => is_chosen) > 250
 }
 
 test "multiplying by a share is the same as dividing" {
@@ -67,7 +73,7 @@ test "ranges choose the nodes that exact importances would, with fewer searches"
     )
   })
 
-  expect choose(overlay, edit estimates, 100)
+  expect choice(overlay, edit estimates)
     == List.filled_by(graph.size, node => graph[node].all(link => keys[node] < keys[link.to]))
   expect any node in 0..graph.size { not estimates[node].is_exact(graph[node].size) }
 }

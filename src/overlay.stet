@@ -16,21 +16,15 @@ pub const page_size = 1 << page_bits
 const pages_at_once = 32
 
 // A node has at most one link to each other node, and its links are in order of time, and then of
-// where they lead. `nodes` has an extra item, which says where the last node's links end.
+// where they lead. `starts` counts the links before each node, and then all of them.
 pub type Overlay<W> {
   pub readonly node_count: Size,
   pub readonly junctions: List<u32>,
-  nodes: List<Node<W>>,
+  starts: List<W>,
   pages: List<LinkPage<W>>,
 }
 
-// `start` counts the links of all the earlier nodes. The others are the times of the node's two
-// quickest links. They're only lower bounds, so one that's missing or is too long for 16 bits is
-// kept as `long_exit`.
-data Node<W> { start: W, first_exit: u16, second_exit: u16 }
-
 const no_extremes = Extremes { lowest: no_junction, highest: 0, longest_time: 0, most_links: 0 }
-const long_exit = 0xffff
 
 // The links of `page_size` nodes. `start` is that of the first of them.
 data LinkPage<W> { start: W, links: List<Link<W>>, vias: List<u32>, extremes: Extremes }
@@ -73,15 +67,15 @@ pub fn Overlay.of<W: Width>(take map: RoadMap) -> Overlay<W> {
 
 // Every page but the last is full.
 fn Overlay.of_pages<W: Width>(node_count: Size, take pages: List<Page<W>>) -> Overlay<W> {
-  var starts: List<Int> = [0]
-  for page in pages { starts.push(starts[starts.size - 1] + page.links.size) }
+  var page_starts: List<Int> = [0]
+  for index, page in pages { page_starts.push(page_starts[index] + page.links.size) }
 
-  var junctions = List.filled(node_count, u32(0)), extremes = List.filled(pages.size, no_extremes)
-  var nodes = List.filled(node_count + 1, Node { start: W.from(0), first_exit: 0, second_exit: 0 })
-  nodes[node_count].start = W.from(starts[pages.size])
+  var junctions = List.filled(node_count, u32(0)), starts = List.filled(node_count + 1, W.from(0))
+  var extremes = List.filled(pages.size, no_extremes)
+  starts[node_count] = W.from(page_starts[pages.size])
   parallel.each_index(pages.size, index => {
     edit page = pages[index]
-    extremes[index] = survey(page, starts[index], edit nodes.chunk_up_to(index, page_size))
+    extremes[index] = survey(page, page_starts[index], edit starts.chunk_up_to(index, page_size))
     junctions.chunk_up_to(index, page_size).copy_from(page.junctions)
     (page.junctions, page.starts) = ([], [])
   })
@@ -90,27 +84,22 @@ fn Overlay.of_pages<W: Width>(node_count: Size, take pages: List<Page<W>>) -> Ov
   for page in take pages {
     Page { links, vias, .. } = take page
     link_pages.push(LinkPage {
-      start: W.from(starts[link_pages.size]),
+      start: W.from(page_starts[link_pages.size]),
       links,
       vias,
       extremes: extremes[link_pages.size],
     })
   }
 
-  Overlay { node_count, junctions, nodes, pages: link_pages }
+  Overlay { node_count, junctions, starts, pages: link_pages }
 }
 
-// Fills in a page's nodes.
-simd fn survey<W: Width>(page: Page<W>, start: Int, edit nodes: [Node<W>]) -> Extremes {
+// Fills in the starts of a page's nodes.
+simd fn survey<W: Width>(page: Page<W>, start: Int, edit starts: [W]) -> Extremes {
   var lowest = no_junction, highest = u32(0), most_links = 0, longest_time = 0
   for row in 0..page.row_count() {
     (first, end) = page.span(row)
-    nodes[row] = Node {
-      start: W.from(start + first),
-      first_exit: exit_time(page.links, first, end),
-      second_exit: exit_time(page.links, first + 1, end),
-    }
-
+    starts[row] = W.from(start + first)
     most_links = max(most_links, end - first)
   }
 
@@ -123,15 +112,9 @@ simd fn survey<W: Width>(page: Page<W>, start: Int, edit nodes: [Node<W>]) -> Ex
   Extremes { lowest, highest, longest_time, most_links }
 }
 
-// This reads past the row's end before it tests for that, which saves an unpredictable branch.
-inline fn exit_time<W: Width>(links: [Link<W>], at: Int, row_end: Int) -> u16 {
-  if at >= links.size { return long_exit }
-  u16(min(links[at].time(), long_exit)) | u16(long_exit * Int(at >= row_end))
-}
-
 // Whether every time and every count of links is sure to fit in 32 bits after another round.
 pub fn Overlay.will_stay_narrow<W: Width>(self) -> Bool {
-  link_count = @nodes[@node_count].start.int()
+  link_count = @starts[@node_count].int()
   @pages.all(page => {
     page.extremes.longest_time <= 0xffff_ffff / 2
       and link_count <= 0xffff_ffff / max(page.extremes.most_links, 1)
@@ -141,9 +124,7 @@ pub fn Overlay.will_stay_narrow<W: Width>(self) -> Bool {
 pub fn Overlay.widened<W: Width>(take self) -> Overlay<Int> {
   Overlay {
     node_count: @node_count,
-    nodes: @nodes.map(node => {
-      Node { start: node.start.int(), first_exit: node.first_exit, second_exit: node.second_exit }
-    }),
+    starts: @starts.map(start => start.int()),
     pages: @pages.map(page => {
       LinkPage {
         start: page.start.int(),
@@ -186,7 +167,7 @@ pub inline fn Overlay.links_of<W: Width>(self, node: u32) -> [Link<W>] {
   page.links[start..end]
 }
 
-pub inline fn Overlay.prefetch_node(self, node: Int) { @nodes.prefetch(node) }
+pub inline fn Overlay.prefetch_node(self, node: Int) { @starts.prefetch(node) }
 
 // If this is false, all of the node's links lead to nodes from `first` up to `end`.
 pub inline fn Overlay.may_lead_outside(self, node: u32, first: Int, end: Int) -> Bool {
@@ -194,25 +175,21 @@ pub inline fn Overlay.may_lead_outside(self, node: u32, first: Int, end: Int) ->
   extremes.lowest < first or extremes.highest >= end
 }
 
-// Returns the links of all the nodes on the same page as this one.
-pub inline fn Overlay.links_on_page<W: Width>(self, node: Int) -> [Link<W>] {
-  @pages[node >> page_bits].links
+pub inline fn Overlay.links_on_page<W: Width>(self, index: Int) -> [Link<W>] { @pages[index].links }
+
+// Returns the starts of a page's nodes, and then where the last one's links end.
+pub inline fn Overlay.starts_on_page<W: Width>(self, index: Int) -> [W] {
+  @starts[index * page_size..].first_items(page_size + 1)
 }
 
 // Returns where a node's links start and end on its page.
 inline fn Overlay.span<W: Width>(self, node: u32, page: LinkPage<W>) -> (Int, Int) {
-  end = @nodes[Int(node) + 1].start.int()
-  (@nodes[node].start.int() - page.start.int(), end - page.start.int())
+  end = @starts[Int(node) + 1].int()
+  (@starts[node].int() - page.start.int(), end - page.start.int())
 }
 
 pub inline fn Overlay.link_count<W: Width>(self, node: u32) -> Int {
-  @nodes[Int(node) + 1].start.int() - @nodes[node].start.int()
-}
-
-// After a link, every link but the one straight back takes at least this long.
-pub inline fn Overlay.least_time_after<W: Width>(self, link: Link<W>) -> Int {
-  (first, second) = (Int(@nodes[link.to].first_exit), Int(@nodes[link.to].second_exit))
-  if link.time() == first { second } else { first }
+  @starts[Int(node) + 1].int() - @starts[node].int()
 }
 
 // Calls `visit` with each of a node's links, and its `via`.

@@ -1,102 +1,190 @@
 // The usual case of a witness search: a small one, which stays inside a window of the overlay. It
 // either finds just what full_search.stet would, or gives up.
-import ./page { Link, Width }
-import ./window { Block, Slot, Window, block_size, max_links, too_far }
+import ./window { Block, Slot, Window, lanes, max_links, max_reach, too_far }
 
-const queue_size = 1024
+// Each stop in the queue takes two items, which are its slot and its label.
+const queue_size = 2 * 1024
 
-const unreached: u32 = 1 << 31
+const max_origin = 1 << 30
 
-type Label = u32 where it <= unreached
+// How many blocks ahead to start fetching, for callers that take the nodes in order.
+const lookahead = 8192
 
-data Stop { slot: u32, label: u32 }
+// A node's label is its search's `origin`, less the time to reach it. Each search takes an origin
+// so far above the last one that all the old labels look too slow, so they needn't be cleared.
+pub type QuickSearch { origin: i32, labels: List<i32>, queue: List<i32> }
 
-// A node's label is the time to reach it, plus its search's `origin`. Each search takes an origin
-// so far below the last one that all the old labels look too slow, so they needn't be cleared.
-pub type QuickSearch { origin: Label, queue: [Stop; queue_size], labels: [u32; 1 << 16] }
-
-// The first search will find no room below its origin, and so will clear the labels.
-pub fn QuickSearch.new() -> Box<QuickSearch> {
-  Box.of(QuickSearch {
+pub fn QuickSearch.new() -> QuickSearch {
+  QuickSearch {
     origin: 0,
-    queue: [Stop { slot: 0, label: 0 }; queue_size],
-    labels: [0; 1 << 16],
-  })
+    labels: List.filled(1 << 16, i32(0)),
+    queue: List.filled(queue_size, i32(0)),
+  }
 }
 
-// Whether the last search found a witness for one of its targets.
-pub inline fn QuickSearch.has_witness<W: Width>(self, source: Link<W>, target: Link<W>) -> Bool {
-  @labels[Slot.wrap(target.to)] <= @origin + source.time() + target.time()
-}
-
-// Looks for detours around `middle`, from the far end of `source` to those of the targets, which
-// are in order of time. It returns false if it gave up.
+// Looks for detours around the node `middle`, from the far end of its link number `source` to those
+// of the links before that. It returns a bit for each of those that has none, or else gives up.
 //
 // It takes nodes in the same order as a full search, but over half of those have no way on that's
 // quick enough to matter, and it skips them. It still counts their links, as soon as it sees them,
-// so it gives up before a full search could have reached its limit.
-pub inline fn QuickSearch.run<W: Width>(
+// so it gives up if a full search could have reached its limit.
+pub inline fn QuickSearch.run(
   edit self,
   window: Window,
   middle: u32,
-  source: Link<W>,
-  targets: [Link<W>],
+  source: Int,
   link_limit: Size,
   avoids: fn(u32) -> Bool,
-) -> Bool {
-  if 2 * source.time() >= too_far or not window.can_search_around(middle) { return false }
-  if @origin < too_far {
-    @labels.fill(unreached)
-    @origin = unreached
+) -> u64? {
+  center = window.block_of(middle)
+  window.blocks.prefetch(center + lookahead)
+  row = window.blocks[center..]
+  if row[0].is_off_limits() or link_limit < max_links { return none }
+  (start, source_time) = link_in(row, source)
+  if 2 * source_time >= too_far { return none }
+  if @origin > max_origin {
+    @labels.fill(0)
+    @origin = 0
   }
 
-  @origin -= u32(2 * source.time() + 1)
-  var farthest = targets.size - 1, goal = Slot.wrap(targets[farthest].to)
-  var horizon = @origin + source.time() + targets[farthest].time()
-  var label: Label = @origin, slot = Slot.wrap(source.to), head = 0, tail = 0
-  var links_left = link_limit - max_links
-  @labels[Slot.wrap(middle)] = label  // Nothing improves on this, so it's never queued.
-  @labels[slot] = label
+  @origin += 2 * source_time + 1
+  edit labels = @labels[..1 << 16]
+  labels[Slot.wrap(center)] = @origin  // Nothing improves on this, so it's never queued.
+  labels[start] = @origin
+
+  first = max(center - max_reach, 0)
+  seen = try explore(
+    window.blocks[first..].first_items(center + max_reach - first),
+    Slot.wrap(first),
+    row,
+    source,
+    edit labels,
+    edit @queue[..queue_size],
+    block => avoids(block.node_near(middle)),
+  )
+
+  if max_links + seen > link_limit { return none }
+  unwitnessed(row, source, labels, @origin - source_time)
+}
+
+// Returns where one of a row's links leads, and its time.
+inline fn link_in(row: [Block], index: Int) -> (Slot, i32) {
+  (row[index >> 2].tos[index & 3], row[index >> 2].times[index & 3])
+}
+
+// Labels the nodes that the search reaches, and returns how many links they have, apart from the
+// first. `first` is the slot of the first block that it may use.
+inline fn explore(
+  blocks: [Block],
+  first: Slot,
+  row: [Block],
+  source: Int,
+  edit labels: [i32],
+  edit queue: [i32],
+  avoids: fn(Block) -> Bool,
+) -> Int? {
+  require labels.size == 1 << 16, queue.size == queue_size
+
+  (start, source_time) = link_in(row, source)
+  at_middle = labels[start] - source_time
+  var farthest = source - 1, goal = link_in(row, farthest).0
+  var horizon = at_middle - link_in(row, farthest).1
+  var label = labels[start], at = Int(start -% first), head = 0, tail = 0, seen = [i32(0); lanes]
   loop {
-    too_long = horizon - label + 1
-    if not window.holds(slot) { return false }
-    var block: read Block = window.head_at(slot)
     loop {
-      if block.is_off_limits() or tail > queue_size - block_size { return false }
-
-      window.prefetch_after(block)
-
-      // Whether a label improves is hard to predict, so this doesn't branch on it. `improves` is
-      // all ones if it does, and the node is queued if its reach is short enough too.
-      var links_seen = 0
-      block.each_step(step => {
-        (known, arrival) = (@labels[step.to], label + u32(step.seconds))
-        @queue[tail] = Stop { slot: step.to, label: arrival }
-        @labels[step.to] = min(known, arrival)
-        window.prefetch(step.to)
-        improves = (Int(arrival) - known) >> 63
-        links_seen += improves & step.link_count
-        tail += Int(u64.wrap(improves & (step.reach - too_long)) >> 63)
-      })
-
-      links_left -= links_seen
-      if block.next_seconds >= too_long { break }
-      block = window.block_after(block)
+      block = try blocks.get(at)
+      if tail > queue_size - 2 * lanes { return none }
+      tail += relax(block, label, horizon, edit labels, edit queue[tail..], edit seen)
+      if i32(block.next_time) > label - horizon { break }
+      if block.is_off_limits() { return none }
+      at += 1
     }
 
-    if links_left < 0 { return false }
-    while @labels[goal] <= horizon {
-      if farthest == 0 { return true }
+    // Nothing matters beyond the farthest target that still has no witness.
+    while labels[goal] >= horizon {
+      if farthest == 0 { return total(seen) }
       farthest -= 1
-      horizon = @origin + source.time() + targets[farthest].time()
-      goal = Slot.wrap(targets[farthest].to)
+      (goal, horizon) = (link_in(row, farthest).0, at_middle - link_in(row, farthest).1)
     }
 
     loop {
-      if head >= tail { return true }
-      (label, slot) = (@queue[head].label, Slot.wrap(@queue[head].slot))
-      head += 1
-      if label <= @labels[slot] and not avoids(window.node_at(slot)) { break }
+      if head >= tail { return total(seen) }
+      slot = Slot.wrap(queue[head])
+      (at, label) = (slot -% first, queue[head + 1])
+      head += 2
+      if label >= labels[slot] and not avoids(try blocks.get(at)) { break }
     }
   }
+}
+
+inline fn total(counts: [i32; lanes]) -> Int { Int(counts[0]) + counts[1] + counts[2] + counts[3] }
+
+// Follows a block's links from a node with this label, in one vector. It counts the links of the
+// far ends whose labels improve, queues those that have a way on, and returns how many items that
+// takes.
+inline fn relax(
+  block: Block,
+  label: i32,
+  horizon: i32,
+  edit labels: [i32],
+  edit queue: [i32],
+  edit seen: [i32; lanes],
+) -> Int {
+  require labels.size == 1 << 16, queue.size >= 2 * lanes
+
+  // Labels are from 0 to a little over 2^30, so nothing here wraps. A guard would slow each lane.
+  var known = [i32(0); lanes], arrivals = [i32(0); lanes], best = [i32(0); lanes]
+  for k in 0..lanes { known[k] = labels[block.tos[k]] }
+  for k in 0..lanes { arrivals[k] = label -% i32(block.times[k]) }
+  for k in 0..lanes { best[k] = max(known[k], arrivals[k]) }
+  var queued: u32 = 0
+  for k in 0..lanes {
+    leads_on = i32(block.reaches[k]) <= label -% horizon
+    queued |= if (arrivals[k] > known[k]) & leads_on { u32(1) << k } else { 0 }
+  }
+
+  for k in 0..lanes {
+    is_reached = (arrivals[k] > known[k]) & (arrivals[k] >= horizon)
+    seen[k] +%= if is_reached { i32(block.link_counts[k]) } else { 0 }
+  }
+
+  var stops = [i32(0); 2 * lanes]
+  for k in 0..lanes { stops[k] = i32(block.tos[k]) }
+  for k in 0..lanes { stops[k + lanes] = arrivals[k] }
+  for k in 0..lanes { labels[block.tos[k]] = best[k] }
+  order = packing_orders[queued]
+  for k in 0..2 * lanes { queue[k] = stops[Int(order[k] & 7)] }
+  2 * queued.count_ones()
+}
+
+// For each set of lanes, this says how to bring their slots and labels to the front, in pairs.
+const packing_orders = List.filled_by(1 << lanes, packing_order)
+
+fn packing_order(chosen: Int) -> [u32; 2 * lanes] {
+  var order = [u32(0); 2 * lanes], size = 0
+  for k in 0..lanes {
+    if (chosen >> k) & 1 == 0 { continue }
+    (order[size], order[size + 1]) = (u32(k), u32(k + lanes))
+    size += 2
+  }
+
+  order
+}
+
+// Returns a bit for each link before `source` that's quicker than the search's way to its far end.
+inline fn unwitnessed(row: [Block], source: Int, labels: [i32], at_middle: i32) -> u64 {
+  require labels.size == 1 << 16
+
+  var bits = u64(0)
+  for index, block in row[..(source + lanes - 1) >> 2] {
+    var known = [i32(0); lanes], four_bits: u32 = 0
+    for k in 0..lanes { known[k] = labels[block.tos[k]] }
+    for k in 0..lanes {
+      four_bits |= if known[k] < at_middle -% i32(block.times[k]) { u32(1) << k } else { 0 }
+    }
+
+    bits |= u64(four_bits) << (lanes * index)
+  }
+
+  bits & ((u64(1) << source) - 1)
 }

@@ -1,31 +1,20 @@
 import ./overlay { Overlay }
-import ./small_maps { map_of }
-
-fn window_at(overlay: Overlay<u32>, node: Int) -> Window {
-  var window = Window.new()
-  window.slide_to(overlay, node)
-  window
-}
+import ./small_maps { map_of, window_onto }
 
 test "labels start again when they run out of room" {
-  overlay = Overlay<u32>.of(map_of(4, [(0, 1, 5), (1, 2, 5), (2, 3, 5), (3, 0, 5)]))
-  links = overlay.links_of(1)
-  var boxed = QuickSearch.new()
-  edit search = boxed.value
-  search.labels.fill(unreached)
-  search.origin = u32(too_far + each(0..30))
+  window = window_onto(Overlay<u32>.of(map_of(4, [(0, 1, 5), (1, 2, 5), (2, 3, 5), (3, 0, 5)])))
+  var search = QuickSearch.new()
+  search.origin = i32(max_origin - each(0..30))
   for avoided in [1, 3, 1, 3] {
-    expect search.run(window_at(overlay, 1), 1, links[1], links[..1], 100, node => node == avoided)
-    expect search.has_witness(links[1], links[0]) == (avoided != 3)
+    expect search.run(window, 1, 1, 100, node => node == avoided) == u64(Int(avoided == 3))
   }
 }
 
-// Runs the search around junction 1.
+// Searches around junction 1, from the second of its two roads.
 fn finishes(roads: [(Int, Int, Int)], link_limit: Size = 1_000_000) -> Bool {
   overlay = Overlay<u32>.of(map_of(1 + (roads.map(road => road.1).max() else 0), roads))
-  links = overlay.links_of(1)
   var search = QuickSearch.new()
-  search.value.run(window_at(overlay, 1), 1, links[1], links[..1], link_limit, _ => false)
+  search.run(window_onto(overlay), 1, 1, link_limit, _ => false) is not none
 }
 
 const bend: List<(Int, Int, Int)> = [(0, 1, 5000), (1, 2, 6000)]
@@ -34,15 +23,25 @@ fn lane(length: Int) -> List<(Int, Int, Int)> { List.filled_by(length, i => (i +
 
 test "it gives up near the limit, on long times, at a hub, and when its queue is full" {
   expect finishes(bend, max_links) and not finishes(bend, 0)
+  expect finishes(bend + lane(1), max_links + 1) and not finishes(bend + lane(1), max_links)
   expect finishes([(0, 1, 5), (1, 2, too_far / 2)])
   expect not finishes([(0, 1, 5), (1, 2, too_far / 2 + 1)])
   hub = each(2, 3)
   expect not finishes(bend + lane(1) + List.filled_by(max_links, i => (hub, i + 4, 1)))
-  expect finishes(bend + lane(queue_size / 2)) and not finishes(bend + lane(queue_size))
+  expect finishes(bend + lane(queue_size / 4)) and not finishes(bend + lane(queue_size / 2))
 }
 
-test "it gives up at the window's edge, and before two nodes can share a label" {
-  expect not finishes(bend + [(2, 9000, 1), (9000, 9001, 1)])
+test "it gives up before two nodes can share a label" {
+  strides = List.filled_by(3, i => (2 + i * 10_000, 2 + (i + 1) * 10_000, 1))
+  expect finishes(bend + strides) and not finishes(bend + strides + [(30_002, 30_003, 1)])
   expect not finishes(bend + [(2, 1 << 16, 1)])
   expect not finishes([(0, 1, 5), (1, 1 << 16, each(4, 6))])
+}
+
+test "a node that's off limits isn't mistaken for one to avoid" {
+  hub = List.filled_by(max_links, i => (4, i + 5, 1))
+  window = window_onto(Overlay<u32>.of(map_of(70, [(1, 2, 5), (2, 3, 6), (3, 4, 1)] + hub)))
+  var search = QuickSearch.new()
+  expect search.run(window, 2, 1, 1000, node => node == 0) is none
+  expect search.run(window, 2, 1, 1000, node => node == 4) == 1
 }

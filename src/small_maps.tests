@@ -2,8 +2,10 @@
 import ./contraction
 import ./hierarchy { Hierarchy }
 import ./hierarchy_file
-import ./page { AnyPage }
+import ./overlay { Overlay }
+import ./page { AnyPage, Width }
 import ./road_map { Road, RoadMap, Seconds }
+import ./window { Window }
 
 // With so few junctions and times, generated maps are full of ties, loops, doubled roads and
 // islands. The longest time is there to catch sums that don't fit in 32 bits.
@@ -49,6 +51,12 @@ pub fn plain_times(map: RoadMap, from: Int) -> List<Int?> {
   }
 
   times
+}
+
+pub fn window_onto<W: Width>(overlay: Overlay<W>) -> Window {
+  var window = Window.new()
+  window.serve(overlay, 0, overlay.node_count)
+  window
 }
 
 pub fn encode(pages: [AnyPage]) -> List<u8> {

@@ -1,231 +1,287 @@
-// A copy of part of an overlay, laid out for quick searches. On most maps, nodes that are close
-// together have close numbers, so a window that slides along the nodes holds nearly all that their
-// searches need, and stays in the cache.
+// A copy of part of an overlay, laid out for quick searches, which all the threads share. On most
+// maps, nodes that are close together have close numbers, so a window onto a range of nodes and a
+// margin around them holds nearly all that their searches need.
+import parallel
+import ./batches
 import ./overlay { Overlay, page_size }
 import ./page { Link, Width }
 
-// The low bits of a node's number.
+const default_pages_served = 192
+const margin = 4 * page_size
+
+// The low bits of a block's index. A search names a node by the slot of its first block.
 pub type Slot = u16
 
-// A window holds the page that it serves, and whole pages on each side, of up to this many nodes.
-const max_margin = 5 * page_size
-
-// A node is off limits to quick searches if it has a link that leads this far from its page, or if
-// it or a neighbor has more links than this.
-const max_span = 10 * 1024
+// A node is off limits to quick searches if it has more links than this, or one that leads out of
+// the window, or to a block that's more than `max_span` from its own.
 pub const max_links = 63
+const max_span = 12 * 1024
 
-// No two nodes in a window, or one link away from it, have the same slot.
-claim 2 * (max_span + max_margin) + page_size <= 1 << 16
+// How far a search may go from its middle's block, so that no two nodes that it sees share a slot.
+pub const max_reach = (1 << 15) - max_span - 1
 
 // This stands for any time that's at least as long. No quick search reaches that far.
 pub const too_far = 0xffff
 
-pub const block_size = 4
+pub const lanes = 4
 
-// Four of a node's links, padded with ones that are too far, so that a search needn't branch on how
-// many there are. Each field of their steps is in an array of its own, which is copied in one move.
-pub type Block {
-  tos: [u8; 8],
-  times: [u8; 8],
-  reaches: [u8; 8],
-  link_counts: [u8; 4],
-  pub readonly next_seconds: u16,  // for the next block's first link, or 0 if it's off limits
-  next: u16,
+// Four of a node's links, so that a search needn't branch on how many there are. Any more are in
+// the blocks that follow. They're padded with links that are too far, and lead back to their own
+// node.
+//
+// A link's reach is the least time to ride it and then any other but the one straight back.
+pub data Block {
+  tos: [Slot; lanes],
+  times: [u16; lanes],
+  reaches: [u16; lanes],
+  link_counts: [u8; lanes],  // at their far ends
+  next_time: u16,            // that of the next block's first link
+  node_bits: u16,            // the low bits of the node's number
 }
 
-const blank_block = Block {
-  tos: [0; 8],
-  times: [0; 8],
-  reaches: [0; 8],
-  link_counts: [0; 4],
-  next_seconds: 0,
-  next: 0,
+pub inline fn Block.is_off_limits(self) -> Bool { @next_time == 0 }
+
+// Returns the block's node, given one that's within `max_reach` blocks of it.
+pub inline fn Block.node_near(self, other: u32) -> u32 {
+  other +% u32.wrap(i16.wrap(@node_bits -% u16.wrap(other)))
 }
 
-// `reach` is the least time to ride this link and then any other but the one straight back, and
-// `link_count` is how many links its far end has.
-pub data Step { to: Slot, seconds: u16, reach: u16, link_count: u8 }
-
-pub inline fn Block.is_off_limits(self) -> Bool { @next_seconds == 0 }
-
-// This is written out so that it's sure to be unrolled.
-pub inline fn Block.each_step(self, visit: fn(Step)) {
-  visit(@step(0))
-  visit(@step(1))
-  visit(@step(2))
-  visit(@step(3))
-}
-
-inline fn Block.step(self, k: Int) -> Step {
-  Step {
-    to: @tos.load_le16(2 * k),
-    seconds: @times.load_le16(2 * k),
-    reach: @reaches.load_le16(2 * k),
-    link_count: @link_counts[k],
+fn off_limits_block(slot: Slot, node: Int) -> Block {
+  Block {
+    tos: [slot; lanes],
+    times: [too_far; lanes],
+    reaches: [too_far; lanes],
+    link_counts: [0; lanes],
+    next_time: 0,
+    node_bits: u16.wrap(node),
   }
 }
 
-// It holds `node_count` nodes from `first_node` on. `heads` is a ring of their first blocks, whose
-// size is a power of two. `tails` has their other blocks, which are numbered in order from
-// `first_tail`, with 16 bits that wrap.
+// What a link needs to know about its far end. `place` has the index of the node's first block, and
+// then six bits for its number of links. `exits` has lower bounds on the times of its two quickest
+// links, with the first in the low half.
+data Landing { place: u32, exits: u32 }
+
+const count_bits = 6
+
+// It serves the nodes from `served.0` up to `served.1`, and has landings from `first_node` on.
+// `blocks` is used again for other nodes, so it may go on past the last one's.
 pub type Window {
-  heads: List<Block> = [blank_block],
-  tails: List<Block> = [],
-  first_node: u32 = 0,
-  node_count: u32 = 0,
-  first_tail: u16 = 0,
-  served_to: Int = 0,
+  pub readonly blocks: List<Block> = [],
+  landings: List<Landing> = [],
+  first_node: Size = 0,
+  served: (Int, Int)? = none,
+  most_served: Size,
 }
 
-pub fn Window.new() -> Window { Window {} }
-
-pub inline fn Window.can_search_around(self, node: u32) -> Bool {
-  0 <= Int(node) - @first_node < @node_count and not @head_at(Slot.wrap(node)).is_off_limits()
+pub fn Window.new(pages_served: Size = default_pages_served) -> Window {
+  Window { most_served: pages_served * page_size }
 }
 
-pub inline fn Window.holds(self, slot: Slot) -> Bool {
-  slot -% Slot.wrap(@first_node) < @node_count
+// Returns the index of a node's first block. The window has to serve that node.
+pub inline fn Window.block_of(self, node: u32) -> Int {
+  @landings[node - @first_node].place >> count_bits
 }
 
-// The node has to be in the window, or one link away from it.
-pub inline fn Window.node_at(self, slot: Slot) -> u32 {
-  lowest = Int(@first_node) - max_span
-  u32(lowest + (slot -% Slot.wrap(lowest)))
-}
+// Has to be called whenever the overlay changes.
+pub fn Window.forget(edit self) { @served = none }
 
-pub inline fn Window.head_at(self, slot: Slot) -> read Block { @heads[slot & (@heads.size - 1)] }
+// Divides the nodes into batches, and calls `work` in parallel with each one's first node and its
+// items, while the window serves it. The results are in the order of the nodes.
+pub inline fn Window.map_batches<W: Width, T: Owned, R: Owned>(
+  edit self,
+  overlay: Overlay<W>,
+  edit items: [T],
+  work: pure fn(Window, Size, edit [T]) -> R,
+) -> List<R> {
+  stage_count = max(items.size.ceil_div(@most_served), 1)
+  stage_size = items.size.ceil_div(stage_count)
+  var stages = List.filled_by(stage_count, _ => List<R>())
 
-pub inline fn Window.prefetch(self, slot: Slot) { @heads.prefetch(slot & (@heads.size - 1)) }
-
-pub inline fn Window.prefetch_after(self, block: Block) {
-  @tails.prefetch(block.next -% @first_tail)
-}
-
-pub inline fn Window.block_after(self, block: Block) -> read Block {
-  from self
-
-  @tails[block.next -% @first_tail]
-}
-
-// Moves the window on, if need be, so that it holds the nodes around this one. It never goes back.
-pub inline fn Window.slide_to<W: Width>(edit self, overlay: Overlay<W>, node: Int) {
-  if node >= @served_to { @serve(overlay, node - node % page_size) }
-}
-
-fn Window.serve<W: Width>(edit self, overlay: Overlay<W>, from: Int) {
-  // On a map that's numbered in rows, this is about five of them.
-  margin = min((5 * overlay.node_count.isqrt()).round_up(page_size), max_margin)
-  while @heads.size < min(2 * margin + page_size, overlay.node_count) {
-    @heads.grow_to(2 * @heads.size, blank_block)
+  // Going back the way that it came saves making the last stage again.
+  is_backward = @served is not none
+  for turn in 0..stage_count {
+    stage = if is_backward { stage_count - 1 - turn } else { turn }
+    (first, end) = (stage * stage_size, min((stage + 1) * stage_size, items.size))
+    @serve(overlay, first, end)
+    bounds = batches.bounds(end - first)
+    stages[stage] = parallel.map_parts(edit items[first..end], bounds, (batch, edit part) => {
+      work(self, first + bounds[batch], edit part)
+    })
   }
 
-  @drop_before(u32(max(from - margin, 0)))
-  @served_to = from + page_size
-  while @first_node + @node_count < min(@served_to + margin, overlay.node_count) {
-    @add_page(overlay, @first_node + @node_count)
-  }
+  var results = List<R>()
+  for stage in take stages { results.append(stage) }
+  results
 }
 
-fn Window.drop_before(edit self, node: u32) {
-  @node_count -= min(node - @first_node, @node_count)
-  @first_node = node
-  unused = if @node_count == 0 {
-    u16(@tails.size)
-  } else {
-    @head_at(Slot.wrap(node)).next -% @first_tail
-  }
+pub fn Window.serve<W: Width>(edit self, overlay: Overlay<W>, first: Int, end: Int) {
+  if @served == (first, end) { return }
+  @served = (first, end)
+  @first_node = max(first - first % page_size - margin, 0)
+  node_count = min(end.round_up(page_size) + margin, overlay.node_count) - @first_node
+  first_page = @first_node / page_size
 
-  if unused >= @tails.size / 2 {
-    @tails.remove_range(0, unused)
-    @first_tail +%= unused
-  }
+  var bounds: List<Int> = [0]
+  counts = parallel.filled_by(node_count.ceil_div(page_size), k => {
+    block_count(overlay.starts_on_page(first_page + k))
+  })
+
+  for k, count in counts { bounds.push(bounds[k] + count) }
+
+  @landings.grow_to(node_count, Landing { place: 0, exits: 0 })
+  edit landings = @landings[..node_count]
+  parallel.each_index(counts.size, k => {
+    (starts, links) =
+      (overlay.starts_on_page(first_page + k), overlay.links_on_page(first_page + k))
+    survey(starts, links, bounds[k], edit landings.chunk_up_to(k, page_size))
+  })
+
+  @blocks.grow_to(bounds[counts.size], off_limits_block(0, 0))
+  first_node = @first_node
+  parallel.parts(edit @blocks[..bounds[counts.size]], bounds, (k, edit blocks) => {
+    (starts, links) =
+      (overlay.starts_on_page(first_page + k), overlay.links_on_page(first_page + k))
+    lay_out(starts, links, landings, first_node, k * page_size, edit blocks)
+  })
 }
 
-fn Window.add_page<W: Width>(edit self, overlay: Overlay<W>, first: Int) {
-  end = min(first + page_size, overlay.node_count)
-  columns = columns_of(overlay, first)
-  next_links = overlay.links_on_page(min(end, overlay.node_count - 1))
-  var start = 0
-  for node in first..end {
-    next_links.prefetch(start)
-    overlay.prefetch_node(node + 2 * page_size)
-    count = overlay.link_count(u32(node))
-    next = @first_tail +% u16(@tails.size)
-    is_usable = count <= max_links
-      and @tails.size + max_links <= 0xffff
-      and (columns.are_all_usable
-        or overlay.links_of(u32(node)).all(link => can_use(overlay, first, link)))
-    if is_usable {
-      @heads[node & (@heads.size - 1)] = columns.block(start, count, next)
-      var done = block_size
-      while done < count {
-        @tails.push(columns.block(start + done, count - done, next +% u16(done / block_size)))
-        done += block_size
-      }
-    } else {
-      @heads[node & (@heads.size - 1)] = Block { ..blank_block, next }
+// A hub has just the one block, which says that it's off limits.
+inline fn blocks_for(link_count: Int) -> Int {
+  if link_count > max_links { 1 } else { max((link_count + lanes - 1) >> 2, 1) }
+}
+
+fn block_count<W: Width>(starts: [W]) -> Int {
+  var count = 0
+  for row in 1..starts.size {
+    count += blocks_for(starts[row].int() - starts[row - 1].int())
+  }
+
+  count
+}
+
+// Fills in the landings of a page's nodes.
+fn survey<W: Width>(starts: [W], links: [Link<W>], first_block: Int, edit landings: [Landing]) {
+  require starts.size == landings.size + 1
+
+  var block = first_block
+  for row, edit landing in landings {
+    (start, end) = (starts[row].int() - starts[0].int(), starts[row + 1].int() - starts[0].int())
+    landing = Landing {
+      place: u32((block << count_bits) | min(end - start, max_links)),
+      exits: exit_time(links, start, end) | (exit_time(links, start + 1, end) << 16),
     }
 
-    start += count
+    // Its count is too low, so a search that can reach a hub mustn't skip it.
+    if end - start > max_links { landing.exits = 0 }
+    block += blocks_for(end - start)
   }
-
-  @node_count += u32(end - first)
 }
 
-// The fields of a page's steps, as bytes, with room after them to read a whole block.
-data Columns {
-  tos: List<u8>,
-  times: List<u8>,
-  reaches: List<u8>,
-  link_counts: List<u8>,
-  are_all_usable: Bool,
+// This reads past the row's end before it tests for that, which saves an unpredictable branch.
+inline fn exit_time<W: Width>(links: [Link<W>], at: Int, row_end: Int) -> u32 {
+  if at >= links.size { return too_far }
+  u32(min(links[at].time(), too_far)) | u32(too_far * Int(at >= row_end))
 }
 
-inline fn can_use<W: Width>(overlay: Overlay<W>, first: Int, link: Link<W>) -> Bool {
-  first - max_span <= link.to < first + page_size + max_span
-    and overlay.link_count(link.to) <= max_links
-}
-
-simd fn columns_of<W: Width>(overlay: Overlay<W>, first: Size) -> Columns {
-  links = overlay.links_on_page(first)
-  size = links.size + block_size + 1
-  var tos = List.filled(2 * size, u8(0)), times = List.filled(2 * size, u8(0))
-  var reaches = List.filled(2 * size, u8(0)), link_counts = List.filled(size, u8(0))
-  for at, link in links {
-    tos.store_le16(2 * at, Slot.wrap(link.to))
-    times.store_le16(2 * at, u16(min(link.time(), too_far)))
-  }
-
-  var are_all_usable = true
-  for at, link in links {
-    if not can_use(overlay, first, link) {
-      are_all_usable = false
+// Makes the blocks of a page, whose first node has the landing at `first_row`.
+simd fn lay_out<W: Width>(
+  starts: [W],
+  links: [Link<W>],
+  landings: [Landing],
+  first_node: Size,
+  first_row: Size,
+  edit blocks: [Block],
+) {
+  first_block = Int(landings[first_row].place >> count_bits)
+  columns = columns_of(links, landings, first_node)
+  var at = 0
+  for row in 0..starts.size - 1 {
+    (start, end) = (starts[row].int() - starts[0].int(), starts[row + 1].int() - starts[0].int())
+    (own, node) = (first_block + at, first_node + first_row + row)
+    is_usable = end - start <= max_links
+      and ((own - max_span <= columns.lowest and columns.highest <= own + max_span)
+        or links[start..end].all(link => is_near(landings.get(link.to - first_node), own)))
+    if not is_usable {
+      blocks[at] = off_limits_block(Slot.wrap(own), node)
+      at += blocks_for(end - start)
       continue
     }
 
-    link_counts[at] = u8(overlay.link_count(link.to))
-    reaches.store_le16(2 * at, u16(min(link.time() + overlay.least_time_after(link), too_far)))
+    var next = start
+    loop {
+      columns.fill(edit blocks[at], next, end - next, Slot.wrap(own))
+      blocks[at].node_bits = u16.wrap(node)
+      (at, next) = (at + 1, next + lanes)
+      if next >= end { break }
+    }
   }
-
-  Columns { tos, times, reaches, link_counts, are_all_usable }
 }
 
-// For each number of links that are left in a row, this has all ones in the times that pad them.
-// The padding leads wherever the next row does, which is harmless, as it's too far.
-const padding: [u64; 5] = [
-  0xffff_ffff_ffff_ffff, 0xffff_ffff_ffff_0000, 0xffff_ffff_0000_0000, 0xffff_0000_0000_0000, 0,
+inline fn is_near(landing: Landing?, block: Int) -> Bool {
+  landing is some(far) and (Int(far.place >> count_bits) - block).abs() <= max_span
+}
+
+// The fields of a page's links, with room after them to read a whole block, and the lowest and the
+// highest block that they lead to.
+data Columns {
+  tos: List<u16>,
+  times: List<u16>,
+  reaches: List<u16>,
+  link_counts: List<u8>,
+  lowest: Int,
+  highest: Int,
+}
+
+// Stands for a node that's outside the window.
+const nowhere = Landing { place: 0xffff_ffff, exits: 0 }
+
+simd fn columns_of<W: Width>(links: [Link<W>], landings: [Landing], first_node: Size) -> Columns {
+  size = links.size + lanes + 1
+  var places = List.filled(size, u32(0)), exits = List.filled(size, u32(0))
+  var times = List.filled(size, u16(0))
+  for at, link in links {
+    far = landings.get(link.to - first_node) else nowhere
+    (places[at], exits[at], times[at]) = (far.place, far.exits, u16(min(link.time(), too_far)))
+  }
+
+  var lowest = nowhere.place, highest = u32(0)
+  for place in places[..links.size] {
+    lowest = min(lowest, place)
+    highest = max(highest, place)
+  }
+
+  Columns {
+    tos: places.map(place => Slot.wrap(place >> count_bits)),
+    reaches: List.filled_by(size, at => reach(times[at], exits[at])),
+    link_counts: places.map(place => u8(place & max_links)),
+    times,
+    lowest: lowest >> count_bits,
+    highest: highest >> count_bits,
+  }
+}
+
+inline fn reach(time: u32, exits: u32) -> u16 {
+  (first, second) = (exits & 0xffff, exits >> 16)
+  u16(min(time + (if time == first { second } else { first }), too_far))
+}
+
+inline fn Columns.fill(self, edit block: Block, at: Int, links_left: Size, own: Slot) {
+  (tos, times) = (@tos[at..at + lanes], @times[at..at + lanes + 1])
+  (reaches, link_counts) = (@reaches[at..at + lanes], @link_counts[at..at + lanes])
+  pad = padding[min(links_left, lanes)]
+  for k in 0..lanes { block.tos[k] = (tos[k] & ~pad[k]) | (own & pad[k]) }
+  for k in 0..lanes { block.times[k] = times[k] | pad[k] }
+  for k in 0..lanes { block.reaches[k] = reaches[k] | pad[k] }
+  for k in 0..lanes { block.link_counts[k] = link_counts[k] }
+  block.next_time = times[lanes] | u16(too_far * Int(links_left <= lanes))
+}
+
+// For each number of links that are left in a row, this has all ones in the lanes that pad them.
+const padding: [[u16; lanes]; lanes + 1] = [
+  [0xffff, 0xffff, 0xffff, 0xffff],
+  [0, 0xffff, 0xffff, 0xffff],
+  [0, 0, 0xffff, 0xffff],
+  [0, 0, 0, 0xffff],
+  [0, 0, 0, 0],
 ]
-
-inline fn Columns.block(self, at: Int, links_left: Int, next: u16) -> Block {
-  pad = padding[min(links_left, block_size)]
-  Block {
-    tos: @tos.load_le64(2 * at).le_bytes(),
-    times: (@times.load_le64(2 * at) | pad).le_bytes(),
-    reaches: (@reaches.load_le64(2 * at) | pad).le_bytes(),
-    link_counts: @link_counts.load_le32(at).le_bytes(),
-    next_seconds: @times.load_le16(2 * (at + block_size))
-      | u16(too_far * Int(links_left <= block_size)),
-    next,
-  }
-}

@@ -11,38 +11,31 @@ import ./full_search { FullSearch }
 import ./overlay { Overlay }
 import ./page { Link, Width }
 import ./quick_search { QuickSearch }
-import ./window { Slot, Window }
+import ./window { Window }
 
 // How many targets a search left without a witness, and whether it's sure that they have none.
 pub data Findings { unwitnessed: Int, is_complete: Bool }
 
-// Scratch space for searches on one overlay. No search's answer depends on the ones before it.
+// Scratch space for searches around the nodes that a window serves. No search's answer depends on
+// the ones before it. `unwitnessed` is the last one's answer, if that was a quick search.
 pub type Searcher {
-  window: Window,
-  quick: Box<QuickSearch>,
+  window: read Window,
+  quick: QuickSearch,
   full: FullSearch,
-  was_quick: Bool,
+  unwitnessed: u64?,
   link_limit: Size,
 }
 
 // Each search will look at no more than `link_limit` links.
-pub fn Searcher.new(link_limit: Size) -> Searcher {
+pub fn Searcher.new(window: Window, link_limit: Size) -> Searcher {
   Searcher {
-    window: Window.new(),
+    window,
     quick: QuickSearch.new(),
     full: FullSearch.new(),
-    was_quick: false,
+    unwitnessed: none,
     link_limit,
   }
 }
-
-// Makes searches around this node quick, in a loop that takes the nodes in order.
-pub inline fn Searcher.slide_to<W: Width>(edit self, overlay: Overlay<W>, node: Int) {
-  @window.slide_to(overlay, node)
-}
-
-// Starts to fetch what a search that passes this node will need.
-pub inline fn Searcher.prefetch(self, node: u32) { @window.prefetch(Slot.wrap(node)) }
 
 // Calls `propose` with each pair of the node's links whose far ends have no witness that it could
 // find. It doesn't search from a source that's already known to have none.
@@ -57,15 +50,17 @@ pub inline fn Searcher.each_shortcut<W: Width>(
   links = overlay.links_of(node)
   for source in 1..links.size {
     has_none = is_hopeless(source) or @search(overlay, node, source, avoids).unwitnessed == source
-    for target in links[..source] {
-      if has_none or not @has_witness(links[source], target) { propose(links[source], target) }
+    for target in 0..source {
+      if has_none or not @has_witness(links, source, target) {
+        propose(links[source], links[target])
+      }
     }
   }
 }
 
 // Looks for witnesses from the node's link number `source`. They keep off the node, and off those
 // that `avoids` accepts, which can't be its neighbors.
-pub fn Searcher.search<W: Width>(
+pub simd fn Searcher.search<W: Width>(
   edit self,
   overlay: Overlay<W>,
   node: u32,
@@ -73,15 +68,9 @@ pub fn Searcher.search<W: Width>(
   avoids: fn(u32) -> Bool,
 ) -> Findings {
   hint.no_inline()
-  links = overlay.links_of(node)
-  (link, targets) = (links[source], links[..source])
-  edit quick = @quick.value
-  @was_quick = quick.run(@window, node, link, targets, @link_limit, avoids)
-  if not @was_quick { return @search_in_full(overlay, node, link, targets, avoids) }
-  Findings {
-    unwitnessed: targets.count(target => not quick.has_witness(link, target)),
-    is_complete: true,
-  }
+  @unwitnessed = @quick.run(@window, node, source, @link_limit, avoids)
+  bits = @unwitnessed else return @search_in_full(overlay, node, source, avoids)
+  Findings { unwitnessed: bits.count_ones(), is_complete: true }
 }
 
 // This is kept out of line, so that the quick search has the registers to itself.
@@ -89,23 +78,20 @@ fn Searcher.search_in_full<W: Width>(
   edit self,
   overlay: Overlay<W>,
   node: u32,
-  source: Link<W>,
-  targets: [Link<W>],
+  source: Int,
   avoids: fn(u32) -> Bool,
 ) -> Findings {
   hint.no_inline()
-  is_complete = @full.run(overlay, node, source, targets, @link_limit, avoids)
+  (link, targets) = (overlay.links_of(node)[source], overlay.links_of(node)[..source])
+  is_complete = @full.run(overlay, node, link, targets, @link_limit, avoids)
   Findings {
-    unwitnessed: targets.count(target => not @full.has_witness(source, target)),
+    unwitnessed: targets.count(target => not @full.has_witness(link, target)),
     is_complete,
   }
 }
 
 // Whether the last search found a witness for one of its targets.
-inline fn Searcher.has_witness<W: Width>(self, source: Link<W>, target: Link<W>) -> Bool {
-  if @was_quick {
-    @quick.value.has_witness(source, target)
-  } else {
-    @full.has_witness(source, target)
-  }
+inline fn Searcher.has_witness<W: Width>(self, links: [Link<W>], source: Int, target: Int) -> Bool {
+  bits = @unwitnessed else return @full.has_witness(links[source], links[target])
+  (bits >> target) & 1 == 0
 }

@@ -2,22 +2,11 @@ import random
 import ./continent
 import ./plain_contraction
 import ./road_map { RoadMap }
-import ./small_maps { Sketch, map_of, plain_times }
+import ./small_maps { Sketch, map_of, plain_times, window_onto }
 
 const no_limit = 1_000_000
 
 fn Searcher.pairs(edit self, overlay: Overlay<Int>, node: Int, avoided: [u32]) -> List<(u32, u32)> {
-  @slide_to(overlay, node)
-  @pairs_without_sliding(overlay, node, avoided)
-}
-
-// A searcher whose window has never moved runs every search in full.
-fn Searcher.pairs_without_sliding(
-  edit self,
-  overlay: Overlay<Int>,
-  node: Int,
-  avoided: [u32],
-) -> List<(u32, u32)> {
   var pairs = List<(u32, u32)>()
   @each_shortcut(
     overlay,
@@ -30,9 +19,30 @@ fn Searcher.pairs_without_sliding(
   pairs.sorted()
 }
 
+// The same, but it runs every search in full.
+fn Searcher.slow_pairs(
+  edit self,
+  overlay: Overlay<Int>,
+  node: Int,
+  avoided: [u32],
+) -> List<(u32, u32)> {
+  var pairs = List<(u32, u32)>()
+  links = overlay.links_of(u32(node))
+  for source in 1..links.size {
+    _ = @search_in_full(overlay, u32(node), source, other => avoided.has(other))
+    a = links[source]
+    for b in links[..source] {
+      if not @full.has_witness(a, b) { pairs.push((min(a.to, b.to), max(a.to, b.to))) }
+    }
+  }
+
+  pairs.sorted()
+}
+
 fn pairs_at(map: RoadMap, node: Int, avoided: [u32], limit: Size) -> List<(u32, u32)> {
   overlay = Overlay<Int>.of(map)
-  var searcher = Searcher.new(limit)
+  window = window_onto(overlay)
+  var searcher = Searcher.new(window, limit)
   searcher.pairs(overlay, node, avoided)
 }
 
@@ -59,8 +69,8 @@ test "a full search proposes just the needed shortcuts, and a short one at least
 ) {
   map = sketch.road_map()
   overlay = Overlay<Int>.of(map)
-  var full = Searcher.new(no_limit), short = Searcher.new(limit % 8)
-  var windowless = Searcher.new(no_limit)
+  window = window_onto(overlay)
+  var full = Searcher.new(window, no_limit), short = Searcher.new(window, limit % 8)
   for node in 0..map.junction_count {
     var avoided: List<u32> = [u32(node)]
     for other in 0..map.junction_count {
@@ -70,7 +80,7 @@ test "a full search proposes just the needed shortcuts, and a short one at least
 
     needed = needed_pairs(map, node, avoided)
     expect full.pairs(overlay, node, avoided) == needed
-    expect windowless.pairs_without_sliding(overlay, node, avoided) == needed
+    expect full.slow_pairs(overlay, node, avoided) == needed
 
     proposed = short.pairs(overlay, node, avoided)
     expect needed.all(pair => proposed.has(pair))
@@ -99,8 +109,9 @@ test "a search gives up at its limit" {
 test "pruning never changes where a search gives up" {
   map = continent.generate(150, 4)
   (overlay, graph) = (Overlay<Int>.of(map), plain_contraction.graph_of(map))
+  window = window_onto(overlay)
   for limit in 0..120 {
-    var searcher = Searcher.new(limit)
+    var searcher = Searcher.new(window, limit)
     for node in 0..map.junction_count {
       expected = plain_contraction.shortcuts(graph, u32(node), Set.of([u32(node)]), limit)
         .map(((from, link)) => (min(from, link.to), max(from, link.to)))
@@ -111,12 +122,13 @@ test "pruning never changes where a search gives up" {
 
 test "a search that's cut short in its last node's links isn't complete" {
   overlay = Overlay<Int>.of(square(5))
-  var searcher = Searcher.new(each(0, 1, 2))
+  window = window_onto(overlay)
+  var searcher = Searcher.new(window, each(0, 1, 2))
   expect searcher.search(overlay, 1, 1, _ => false)
     == Findings { unwitnessed: 1, is_complete: false }
 }
 
-test "quick searches agree with full ones, as the window slides along a large map" {
+test "quick searches agree with full ones, wherever the window is on a large map" {
   count = 80_000
   var rng = random.new(1), roads = List<(Int, Int, Int)>()
   for from in 0..count by 8 {
@@ -128,13 +140,15 @@ test "quick searches agree with full ones, as the window slides along a large ma
   }
 
   overlay = Overlay<Int>.of(map_of(count, roads))
-  var quick = Searcher.new(600), full = Searcher.new(600), quick_count = 0
-  for node in 0..count by 8 {
-    if 20_000 < node < 50_000 and node % 15_000 != 0 { continue }  // The window has to jump too.
-    expect quick.pairs(overlay, node, [u32(node + 16)])
-      == full.pairs_without_sliding(overlay, node, [u32(node + 16)])
-    expect not full.was_quick
-    quick_count += Int(quick.was_quick)
+  var window = Window.new(), quick_count = 0
+  for (first, end) in [(0, 20_000), (30_000, 30_100), (50_000, count)] {
+    window.serve(overlay, first, end)
+    var searcher = Searcher.new(window, 600)
+    for node in first..end by 8 {
+      pairs = searcher.pairs(overlay, node, [u32(node + 16)])
+      quick_count += Int(searcher.unwitnessed is not none)
+      expect pairs == searcher.slow_pairs(overlay, node, [u32(node + 16)])
+    }
   }
 
   expect quick_count > 2000
