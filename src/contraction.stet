@@ -4,20 +4,23 @@
 // and its batches' results are joined in the order of the nodes, so timing can't show in the
 // result.
 import ./batches
+import ./hierarchy { Section }
 import ./importance { Estimate }
 import ./overlay { Overlay, Proposal, Proposals }
-import ./page { AnyPage, Link, Page, Width }
+import ./page { Link, Width, no_junction }
 import ./road_map { RoadMap }
 import ./window { Window }
 import ./witness { Searcher }
 
 pub const default_witness_limit = 4000
 
-// The pages have a row for each junction, in the order of contraction, with the links that it had
-// then. Those lead to junctions, and not to nodes or ranks.
-pub data Outcome { pages: List<AnyPage>, rounds: Int }
+// The sections have a row for each junction, in the order of contraction, with the links that it
+// had then. Those lead to junctions, and not to nodes or ranks.
+pub data Outcome { sections: List<Section>, rounds: Int }
 
-pub fn Outcome.shortcut_count(self) -> Int { @pages.sum(page => page.shortcut_count()) }
+pub fn Outcome.shortcut_count(self) -> Int {
+  @sections.sum(section => section.vias.count(via => via != no_junction))
+}
 
 // `estimates` is indexed by the overlay's nodes.
 type Builder<W> {
@@ -25,7 +28,7 @@ type Builder<W> {
   window: Window,
   witness_limit: Size,
   estimates: List<Estimate>,
-  contracted: List<AnyPage>,
+  contracted: List<Section>,
   rounds: Int = 0,
 }
 
@@ -36,7 +39,7 @@ pub fn build(take map: RoadMap, witness_limit: Size) -> Outcome {
 
   var wide = narrow.widened()
   while wide.overlay.node_count > 0 { wide.run_round() }
-  Outcome { rounds: wide.rounds, pages: take wide.contracted }
+  Outcome { rounds: wide.rounds, sections: take wide.contracted }
 }
 
 fn Builder.widened<W: Width>(take self) -> Builder<Int> {

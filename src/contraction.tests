@@ -71,7 +71,7 @@ test "witnesses save shortcuts, and a round contracts many junctions" {
 fn expect_plain_bytes(map: RoadMap, limit: Size) {
   (plain, rounds) = plain_contraction.build(map, limit)
   built = build(map, limit)
-  expect encode(built.pages) == plain.file() and built.rounds == rounds
+  expect encode(built.sections) == plain.file() and built.rounds == rounds
   expect built.shortcut_count() == plain.rows.flatten().count(link => link.via != no_junction)
 }
 
@@ -94,7 +94,8 @@ test "so has a continent" {
 
 test "so has a map whose times outgrow 32 bits part of the way through" {
   ring = map_of(60, List.filled_by(60, i => (i, (i + 1) % 60, (1 << 29) + i)))
-  pages = build(ring, default_witness_limit).pages
-  expect pages[0] is :narrow(_) and pages[pages.size - 1] is :wide(_)
+  var narrow = Builder<u32>.new(ring, default_witness_limit)
+  while narrow.overlay.will_stay_narrow() { narrow.run_round() }
+  expect narrow.rounds > 0 and narrow.overlay.node_count > 0
   expect_plain_bytes(ring, default_witness_limit)
 }

@@ -13,7 +13,7 @@ pub const section_size = 1 << section_bits
 // A road, or a shortcut that stands for two links that meet at `via`. `to` and `via` are ranks.
 pub data Link { to: u32, via: u32, seconds: Int }
 
-// A run of ranks, each with a row of links. `starts` says where each row begins, and then where the
+// Some junctions, each with a row of links. `starts` says where each row begins, and then where the
 // last one ends. The other lists hold the links' fields, but a section of roads alone has no
 // `vias`.
 pub data Section {
@@ -61,7 +61,10 @@ pub fn Hierarchy.link_between(self, low: Int, high: Int) -> Link? {
 // Returns where a row's links start and end.
 pub inline fn Section.span(self, row: Int) -> (Int, Int) { (@starts.at(row), @starts.at(row + 1)) }
 
+pub inline fn Section.via_at(self, index: Int) -> u32 {
+  if @vias.is_empty() { no_junction } else { @vias[index] }
+}
+
 fn Section.link_at(self, index: Int) -> Link {
-  via = if @vias.is_empty() { no_junction } else { @vias[index] }
-  Link { to: @tos[index], via, seconds: @times.at(index) }
+  Link { to: @tos[index], via: @via_at(index), seconds: @times.at(index) }
 }

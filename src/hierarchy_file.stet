@@ -13,7 +13,7 @@ import parallel
 import ./checksum
 import ./hierarchy { Hierarchy, Section, section_size }
 import ./numbers { Numbers }
-import ./page { AnyPage, Page, Width, no_junction }
+import ./page { no_junction }
 import ./pieces { Source, Span }
 import ./road_map { JunctionCount }
 import ./soundness
@@ -24,8 +24,8 @@ const rank_size = 8
 const link_size = 16
 const checksum_size = 4
 
-// How many pages are encoded before they're written, which keeps the whole file out of memory.
-const pages_at_once = 32
+// How many sections are encoded before they're written, which keeps the whole file out of memory.
+const sections_at_once = 32
 
 // Rows of up to this many links are sorted with one vector.
 const lanes = 8
@@ -37,28 +37,28 @@ pub table Damage | message: Str {
   unsound        | "its junctions and links don't form a hierarchy"
 }
 
-// Passes the file to `add`, a piece at a time. The pages have a row for each junction, in order of
-// rank, and their links lead to junctions, in any order.
-pub fn write<E>(pages: [AnyPage], add: fn([u8]) fails E) fails E {
-  ranks = ranks_of(pages)
+// Passes the file to `add`, a piece at a time. The sections have a row for each junction, in order
+// of rank, and their links lead to junctions, in any order.
+pub fn write<E>(sections: [Section], add: fn([u8]) fails E) fails E {
+  ranks = ranks_of(sections)
   var header = copy magic.bytes
   header.put_le32(u32(ranks.size))
-  header.put_le64(u64(pages.sum(page => page.link_count())))
+  header.put_le64(u64(sections.sum(section => section.tos.size)))
   add(header)
 
   var sum = crc.crc32(0, header)
-  write_pages(pages, encode_ranks, add, edit sum)
-  write_pages(pages, page => encode_links(page, ranks), add, edit sum)
+  write_sections(sections, rank_entries, add, edit sum)
+  write_sections(sections, section => link_entries(section, ranks), add, edit sum)
   add(sum.le_bytes())
 }
 
-fn write_pages<E>(
-  pages: [AnyPage],
-  encode: pure fn(AnyPage) -> List<u8>,
+fn write_sections<E>(
+  sections: [Section],
+  encode: pure fn(Section) -> List<u8>,
   add: fn([u8]) fails E,
   edit sum: u32,
 ) fails E {
-  for batch in pages.chunks(pages_at_once) {
+  for batch in sections.chunks(sections_at_once) {
     for piece in parallel.map(batch, encode) {
       sum = crc.crc32(sum, piece)
       add(piece)
@@ -67,10 +67,10 @@ fn write_pages<E>(
 }
 
 // Returns each junction's rank.
-fn ranks_of(pages: [AnyPage]) -> List<u32> {
-  var ranks = List.filled(pages.sum(page => page.junctions().size), u32(0)), rank = u32(0)
-  for page in pages {
-    for junction in page.junctions() {
+fn ranks_of(sections: [Section]) -> List<u32> {
+  var ranks = List.filled(sections.sum(section => section.junctions.size), u32(0)), rank = u32(0)
+  for section in sections {
+    for junction in section.junctions {
       ranks[junction] = rank
       rank += 1
     }
@@ -79,24 +79,10 @@ fn ranks_of(pages: [AnyPage]) -> List<u32> {
   ranks
 }
 
-fn encode_ranks(page: AnyPage) -> List<u8> {
-  match page {
-    :narrow(rows) => rank_entries(rows)
-    :wide(rows) => rank_entries(rows)
-  }
-}
-
-fn encode_links(page: AnyPage, ranks: [u32]) -> List<u8> {
-  match page {
-    :narrow(rows) => link_entries(rows, ranks)
-    :wide(rows) => link_entries(rows, ranks)
-  }
-}
-
-fn rank_entries<W: Width>(page: Page<W>) -> List<u8> {
-  var piece = List.filled(page.row_count() * rank_size, u8(0))
-  for row, junction in page.junctions {
-    (start, end) = page.span(row)
+fn rank_entries(section: Section) -> List<u8> {
+  var piece = List.filled(section.junctions.size * rank_size, u8(0))
+  for row, junction in section.junctions {
+    (start, end) = section.span(row)
     piece.store_le32(row * rank_size, junction)
     piece.store_le32(row * rank_size + 4, u32(end - start))
   }
@@ -104,25 +90,25 @@ fn rank_entries<W: Width>(page: Page<W>) -> List<u8> {
   piece
 }
 
-simd fn link_entries<W: Width>(page: Page<W>, ranks: [u32]) -> List<u8> {
+simd fn link_entries(section: Section, ranks: [u32]) -> List<u8> {
   // These lookups miss the cache, so they have loops of their own, in which many can overlap.
-  var tos = List.filled(page.links.size + lanes, u32(0))
-  for index, link in page.links { tos[index] = ranks[link.to] }
-  vias = List.filled_by(page.links.size, index => {
-    via = page.via_at(index)
+  var tos = List.filled(section.tos.size + lanes, u32(0))
+  for index, to in section.tos { tos[index] = ranks[to] }
+  vias = List.filled_by(section.tos.size, index => {
+    via = section.via_at(index)
     road_mask = if via == no_junction { no_junction } else { 0 }
     ranks[via & ~road_mask] | road_mask
   })
 
-  var piece = List.filled(page.links.size * link_size, u8(0))
-  for row in 0..page.row_count() {
-    (start, end) = page.span(row)
+  var piece = List.filled(section.tos.size * link_size, u8(0))
+  for row in 0..section.junctions.size {
+    (start, end) = section.span(row)
     for index in start..end {
       place = start + count_below(tos[start..], end - start, tos[index])
       edit entry = piece.chunk(place, link_size)
       entry.store_le32(0, tos[index])
       entry.store_le32(4, vias[index])
-      entry.store_le64(8, u64(page.links[index].time()))
+      entry.store_le64(8, u64(section.times.at(index)))
     }
   }
 
@@ -239,7 +225,7 @@ simd fn rows_of(entries: [u8]) -> Rows {
 
   Rows {
     junctions: List.filled_by(count, row => entries.load_le32(row * rank_size)),
-    starts: Numbers.filled_by(starts.size, row => starts[row]),
+    starts: Numbers.of(starts),
   }
 }
 

@@ -9,11 +9,12 @@ import ./small_maps { Sketch, encode, file_of }
 fn sample() -> List<u8> { file_of(continent.generate(12, 1), 0) }
 
 test "the format, worked by hand" {
-  pair: Page<u32> = Page {
+  pair = Section {
     junctions: [1, 0],
-    starts: [0, 1, 1],
-    links: [page.Link { to: 0, seconds: 0x0102 }],
+    starts: Numbers.of([0, 1, 1]),
+    tos: [0],
     vias: [no_junction],
+    times: Numbers.of([0x0102]),
   }
 
   expected = [
@@ -23,7 +24,7 @@ test "the format, worked by hand" {
     "5f8a2f75",
   ]
 
-  expect codec.hex(encode([:narrow(pair)])) == expected.join("").replace(" ", "")
+  expect codec.hex(encode([pair])) == expected.join("").replace(" ", "")
 }
 
 fn expect_read_back(plain: PlainHierarchy) {

@@ -59,7 +59,7 @@ fn build(map_file: Path, out: Path, options: Build) {
   }
 
   built = contraction.build(map, options.witness_limit)
-  save(out, add => hierarchy_file.write(built.pages, add))
+  save(out, add => hierarchy_file.write(built.sections, add))
   shortcuts = built.shortcut_count()
   Log.line("{map.junction_count} junctions, {shortcuts} shortcuts, {built.rounds} rounds")
 }

@@ -12,7 +12,9 @@ pub inline fn Numbers.filled_by(count: Size, number_at: fn(Int) -> Int) -> Numbe
   if 0 <= all_bits <= 0xffff { :short(short) } else { :long(List.filled_by(count, number_at)) }
 }
 
-pub fn Numbers.of(numbers: [Int]) -> Numbers { Numbers.filled_by(numbers.size, at => numbers[at]) }
+pub simd fn Numbers.of(numbers: [Int]) -> Numbers {
+  Numbers.filled_by(numbers.size, at => numbers[at])
+}
 
 pub inline fn Numbers.count(self) -> Size {
   match self {

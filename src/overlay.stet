@@ -5,8 +5,10 @@
 // That keeps the tables of later rounds small enough for the cache.
 import parallel
 import ./batches
+import ./hierarchy { Section }
 import ./merging { Offer }
-import ./page { AnyPage, Link, Page, Width, no_junction, widened_links }
+import ./numbers { Numbers }
+import ./page { Link, Page, Width, no_junction, widened_links }
 import ./road_map { Road, RoadMap }
 
 const page_bits = 12
@@ -210,7 +212,7 @@ pub fn Overlay.merge<W: Width>(
   edit self,
   is_removed: [Bool],
   take proposals: List<Proposals<W>>,
-  edit retired: List<AnyPage>,
+  edit retired: List<Section>,
 ) {
   Numbering { node_count, new_numbers, bounds } = renumber(is_removed)
   var pages = List<Page<W>>()
@@ -218,12 +220,12 @@ pub fn Overlay.merge<W: Width>(
     count = min(pages_at_once, bounds.size - 1 - wave)
     made = parallel.filled_by(count, k => {
       (kept, removed) = divide(is_removed, bounds[wave + k], bounds[wave + k + 1])
-      (@merged_page(kept, proposals, new_numbers), @retired_page(removed))
+      (@merged_page(kept, proposals, new_numbers), @retired_section(removed))
     })
 
     for (kept, removed) in take made {
       pages.push(kept)
-      retired.push(W.any_page(removed))
+      retired.push(removed)
     }
 
     for index in bounds[wave] >> page_bits..bounds[wave + count] >> page_bits {
@@ -281,25 +283,30 @@ fn Overlay.merged_page<W: Width>(
   })
 }
 
-fn Overlay.retired_page<W: Width>(self, nodes: [u32]) -> Page<W> {
-  var starts = List.filled(nodes.size + 1, W.from(0)), size = 0
+fn Overlay.retired_section<W: Width>(self, nodes: [u32]) -> Section {
+  var starts = List.filled(nodes.size + 1, 0), size = 0
   for row, node in nodes {
     size += @link_count(node)
-    starts[row + 1] = W.from(size)
+    starts[row + 1] = size
   }
 
-  var links = List.filled(size, Link { to: 0, seconds: W.from(0) })
-  var vias = List.filled(size, u32(0))
-  var at = 0
+  var tos = List.filled(size, u32(0)), vias = List.filled(size, u32(0))
+  var times = List.filled(size, W.from(0)), at = 0
   for node in nodes {
     @each_link(node, (link, via) => {
-      (links[at], vias[at]) = (Link { ..link, to: @junctions[link.to] }, via)
+      (tos[at], vias[at], times[at]) = (@junctions[link.to], via, link.seconds)
       at += 1
     })
   }
 
   if vias.all(via => via == no_junction) { vias = [] }
-  Page { junctions: nodes.map(node => @junctions[node]), starts, links, vias }
+  Section {
+    junctions: nodes.map(node => @junctions[node]),
+    starts: Numbers.of(starts),
+    tos,
+    vias,
+    times: Numbers.filled_by(size, index => times[index].int()),
+  }
 }
 
 // Returns what's proposed for a range of nodes, the first of which starts a new page.

@@ -57,10 +57,10 @@ test "merging agrees with a plain table of links" (
   }
 
   before = overlay.junctions
-  var retired = List<AnyPage>()
+  var retired = List<Section>()
   overlay.merge(is_removed, batched(proposals, before.size, each(false, true)), edit retired)
   expect overlay.junctions == before.filter(junction => not is_removed[junction])
-  expect retired.flat_map(page => page.junctions().list())
+  expect retired.flat_map(section => section.junctions)
     == before.filter(junction => is_removed[junction])
   expect_links(overlay, table)
 }
@@ -73,7 +73,7 @@ test "a tie goes to the old link, or else to the first proposal" {
     link: Link { to: u32(to), seconds: 5 },
   })
 
-  var retired = List<AnyPage>()
+  var retired = List<Section>()
   overlay.merge([false, false, false], batched(proposals, 3, each(false, true)), edit retired)
   expect overlay.pages[0].vias[..2] == [no_junction, 9]
 }
@@ -82,7 +82,7 @@ test "a hub's long row agrees with the table too, and so do links between pages"
   count = 2 * page_size + 9
   ends = List.filled_by(150, i => u32(count - 1 - i % 50 * 160))
   var overlay = Overlay<Int>.of(map_of(count, ends[..40].map(end => (0, Int(end), 2))))
-  var table = Table(), proposals = List<Proposal<Int>>(), retired = List<AnyPage>()
+  var table = Table(), proposals = List<Proposal<Int>>(), retired = List<Section>()
   for end in ends[..40] { offer(edit table, 0, end, 2, no_junction) }
   for via, end in ends {
     seconds = 1 + via % 7 / 2

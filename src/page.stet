@@ -9,19 +9,16 @@ pub const no_junction: u32 = 0xffff_ffff
 pub trait Width: Plain {
   from(number: Int) -> Self
   int(self) -> Int
-  any_page(take page: Page<Self>) -> AnyPage
 }
 
 pub u32 is Width {
   inline fn from(number: Int) -> u32 { u32(number) }
   inline fn int(self) -> Int { self }
-  fn any_page(take page: Page<u32>) -> AnyPage { :narrow(page) }
 }
 
 pub Int is Width {
   inline fn from(number: Int) -> Int { number }
   inline fn int(self) -> Int { self }
-  fn any_page(take page: Page<Int>) -> AnyPage { :wide(page) }
 }
 
 // A road or a shortcut, as seen from one end.
@@ -43,33 +40,4 @@ pub inline fn Page.row_count(self) -> Size { @junctions.size }
 // Returns where a row's links start and end.
 pub inline fn Page.span<W: Width>(self, row: Int) -> (Int, Int) {
   (@starts[row].int(), @starts[row + 1].int())
-}
-
-pub inline fn Page.via_at(self, index: Int) -> u32 {
-  if @vias.is_empty() { no_junction } else { @vias[index] }
-}
-
-pub type AnyPage = narrow(Page<u32>) | wide(Page<Int>)
-
-pub inline fn AnyPage.junctions(self) -> [u32] {
-  match self {
-    :narrow(page) => page.junctions
-    :wide(page) => page.junctions
-  }
-}
-
-pub fn AnyPage.link_count(self) -> Int {
-  match self {
-    :narrow(page) => page.links.size
-    :wide(page) => page.links.size
-  }
-}
-
-pub fn AnyPage.shortcut_count(self) -> Int {
-  vias = match self {
-    :narrow(page) => page.vias[..]
-    :wide(page) => page.vias[..]
-  }
-
-  vias.count(via => via != no_junction)
 }

@@ -1,9 +1,9 @@
 // Maps for other modules' tests.
 import ./contraction
-import ./hierarchy { Hierarchy }
+import ./hierarchy { Hierarchy, Section }
 import ./hierarchy_file
 import ./overlay { Overlay }
-import ./page { AnyPage, Width }
+import ./page { Width }
 import ./road_map { Road, RoadMap, Seconds }
 import ./window { Window }
 
@@ -59,14 +59,14 @@ pub fn window_onto<W: Width>(overlay: Overlay<W>) -> Window {
   window
 }
 
-pub fn encode(pages: [AnyPage]) -> List<u8> {
+pub fn encode(sections: [Section]) -> List<u8> {
   var file = List<u8>()
-  hierarchy_file.write(pages, piece => file.extend(piece))
+  hierarchy_file.write(sections, piece => file.extend(piece))
   file
 }
 
 pub fn file_of(map: RoadMap, witness_limit: Size) -> List<u8> {
-  encode(contraction.build(map, witness_limit).pages)
+  encode(contraction.build(map, witness_limit).sections)
 }
 
 pub fn hierarchy_of(map: RoadMap, witness_limit: Size) -> Hierarchy {
