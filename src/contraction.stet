@@ -25,7 +25,6 @@ pub fn Outcome.shortcut_count(self) -> Int {
 // `estimates` is indexed by the overlay's nodes.
 type Builder<W> {
   overlay: Overlay<W>,
-  window: Window,
   witness_limit: Size,
   estimates: List<Estimate>,
   contracted: List<Section>,
@@ -43,20 +42,29 @@ pub fn build(take map: RoadMap, witness_limit: Size) -> Outcome {
 }
 
 fn Builder.widened<W: Width>(take self) -> Builder<Int> {
-  Builder { overlay, window, witness_limit, estimates, contracted, rounds } = take self
-  Builder { overlay: overlay.widened(), window, witness_limit, estimates, contracted, rounds }
+  Builder { overlay, witness_limit, estimates, contracted, rounds } = take self
+  Builder { overlay: overlay.widened(), witness_limit, estimates, contracted, rounds }
 }
 
 fn Builder.new<W: Width>(take map: RoadMap, witness_limit: Size) -> Builder<W> {
   overlay = Overlay<W>.of(map)
   estimates = List.filled(overlay.node_count, Estimate {})
-  Builder { overlay, window: Window.new(), witness_limit, estimates, contracted: [] }
+  Builder { overlay, witness_limit, estimates, contracted: [] }
 }
 
 fn Builder.run_round<W: Width>(edit self) {
-  is_chosen = importance.choose(@overlay, edit @window, edit @estimates, @witness_limit)
-  results = @window.map_batches(@overlay, edit @estimates, (window, first, edit part) => {
-    contract_batch(@overlay, window, is_chosen, first, edit part, @witness_limit)
+  (is_chosen, proposals) = @plan_round()
+  remove_chosen(edit @estimates, is_chosen)
+  @overlay.merge(is_chosen, proposals, edit @contracted)
+  @rounds += 1
+}
+
+// Returns whether each node is chosen, and the shortcuts that those call for.
+fn Builder.plan_round<W: Width>(edit self) -> (List<Bool>, List<Proposals<W>>) {
+  var window = Window.new()
+  is_chosen = importance.choose(@overlay, edit window, edit @estimates, @witness_limit)
+  results = window.map_batches(@overlay, edit @estimates, (view, first, edit part) => {
+    contract_batch(@overlay, view, is_chosen, first, edit part, @witness_limit)
   })
 
   var proposals = List<Proposals<W>>()
@@ -65,10 +73,7 @@ fn Builder.run_round<W: Width>(edit self) {
     for Outsider { node, above } in outsiders { @estimates[node].start_again(above) }
   }
 
-  remove_chosen(edit @estimates, is_chosen)
-  @overlay.merge(is_chosen, proposals, edit @contracted)
-  @window.forget()
-  @rounds += 1
+  (is_chosen, proposals)
 }
 
 // A node in another batch, whose neighbor was contracted at the depth `above`.
@@ -156,4 +161,5 @@ fn remove_chosen(edit estimates: List<Estimate>, is_chosen: [Bool]) {
   }
 
   estimates.truncate(size)
+  estimates.shrink_to_fit()
 }

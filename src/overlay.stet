@@ -214,7 +214,7 @@ pub fn Overlay.merge<W: Width>(
   take proposals: List<Proposals<W>>,
   edit retired: List<Section>,
 ) {
-  Numbering { node_count, new_numbers, bounds } = renumber(is_removed)
+  var Numbering { node_count, new_numbers, bounds } = renumber(is_removed)
   var pages = List<Page<W>>()
   for wave in 0..bounds.size - 1 by pages_at_once {
     count = min(pages_at_once, bounds.size - 1 - wave)
@@ -235,6 +235,7 @@ pub fn Overlay.merge<W: Width>(
     }
   }
 
+  (@junctions, @starts, new_numbers) = ([], [], [])
   self = Overlay.of_pages(node_count, pages)
 }
 

@@ -64,8 +64,9 @@ data Landing { place: u32, exits: u32 }
 
 const count_bits = 6
 
-// It serves the nodes from `served.0` up to `served.1`, and has landings from `first_node` on.
-// `blocks` is used again for other nodes, so it may go on past the last one's.
+// A window is for one overlay. It serves the nodes from `served.0` up to `served.1`, and has
+// landings from `first_node` on. `blocks` is used again for other nodes, so it may go on past the
+// last one's.
 pub type Window {
   pub readonly blocks: List<Block> = [],
   landings: List<Landing> = [],
@@ -82,9 +83,6 @@ pub fn Window.new(pages_served: Size = default_pages_served) -> Window {
 pub inline fn Window.block_of(self, node: u32) -> Int {
   @landings[node - @first_node].place >> count_bits
 }
-
-// Has to be called whenever the overlay changes.
-pub fn Window.forget(edit self) { @served = none }
 
 // Divides the nodes into batches, and calls `work` in parallel with each one's first node and its
 // items, while the window serves it. The results are in the order of the nodes.
