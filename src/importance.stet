@@ -7,7 +7,7 @@
 // each search narrows a range, and no more are run once the ranges settle who goes first.
 import parallel
 import splitmix
-import ./overlay { Overlay, page_size }
+import ./overlay { Overlay }
 import ./page { Link, Width }
 import ./window { Window }
 import ./witness { Searcher }
@@ -53,6 +53,19 @@ inline fn Estimate.most(self, link_count: Int) -> Int {
   untried = pairs(link_count) - pairs(Int(@searched) + 1)
   importance(@depth, @shortcuts + untried, link_count)
 }
+
+// The least and the most that a node's importance may be.
+data Range { least: Int, most: Int }
+
+inline fn Estimate.range(self, link_count: Int) -> Range {
+  Range { least: @least(link_count), most: @most(link_count) }
+}
+
+inline fn Range.width(self) -> Int { @most - @least }
+
+// `tie` is 1 if this node would win a tie, and otherwise 0.
+inline fn Range.may_go_before(self, other: Range, tie: Int) -> Bool { @least < other.most + tie }
+inline fn Range.must_go_before(self, other: Range, tie: Int) -> Bool { @most < other.least + tie }
 
 inline fn pairs(count: Int) -> Int { (count * (count - 1)) >> 1 }
 
@@ -153,29 +166,43 @@ simd fn choose_in_batch<W: Width>(
 ) -> Choice {
   var searcher = Searcher.new(window, witness_limit), on_border = List<u32>()
   var is_chosen = List.filled(estimates.size, true)
+  var ranges =
+    List.filled_by(estimates.size, at => estimates[at].range(overlay.link_count(u32(first + at))))
   for at in 0..estimates.size {
     node = u32(first + at)
-    estimates.prefetch(at + page_size)
-    overlay.junctions.prefetch(node + page_size)
     links = overlay.links_of(node)
     is_on_border = overlay.may_lead_outside(node, first, first + estimates.size)
       and links.any(link => not 0 <= link.to - first < estimates.size)
 
     // Another batch can't ask for more about this node.
-    if is_on_border { estimates[at].make_exact(overlay, node, edit searcher) }
+    if is_on_border {
+      estimates[at].make_exact(overlay, node, edit searcher)
+      ranges[at] = estimates[at].range(links.size)
+    }
+
     if not is_chosen[at] { continue }
 
     // Most nodes lose, so it's cheapest to start with the neighbor that's likeliest to win.
-    start = likeliest_winner(overlay, first, estimates, links)
+    start = likeliest_winner(first, ranges, links)
     for turn in start..start + links.size {
-      rival = links[if turn < links.size { turn } else { turn - links.size }].to
-      if not 0 <= rival - first < estimates.size { continue }
-      if not goes_before(overlay, first, edit estimates, node, rival, edit searcher) {
+      rival = links[if turn < links.size { turn } else { turn - links.size }].to - first
+      if not 0 <= rival < estimates.size { continue }
+
+      // The wider of the two ranges is narrowed until they don't overlap.
+      tie = Int(wins_tie(overlay.junctions, node, u32(first + rival)))
+      while ranges[at].may_go_before(ranges[rival], tie) {
+        if ranges[at].must_go_before(ranges[rival], tie) { break }
+        wider = if ranges[at].width() >= ranges[rival].width() { at } else { rival }
+        estimates[wider].narrow(overlay, u32(first + wider), edit searcher)
+        ranges[wider] = estimates[wider].range(overlay.link_count(u32(first + wider)))
+      }
+
+      if not ranges[at].may_go_before(ranges[rival], tie) {
         is_chosen[at] = false
         break
       }
 
-      is_chosen[rival - first] = false
+      is_chosen[rival] = false
     }
 
     if is_on_border and is_chosen[at] { on_border.push(node) }
@@ -185,41 +212,14 @@ simd fn choose_in_batch<W: Width>(
 }
 
 // Returns which link leads to the node in this batch whose range has the lowest middle.
-inline fn likeliest_winner<W: Width>(
-  overlay: Overlay<W>,
-  first: Size,
-  estimates: [Estimate],
-  links: [Link<W>],
-) -> Int {
+inline fn likeliest_winner<W: Width>(first: Size, ranges: [Range], links: [Link<W>]) -> Int {
   var best = 0, lowest = Int.max_value()
   for index, link in links {
-    estimate = estimates.get(link.to - first) else continue
-    link_count = overlay.link_count(link.to)
-    middle = estimate.least(link_count) + estimate.most(link_count)
+    range = ranges.get(link.to - first) else continue
+    middle = range.least + range.most
     best = if middle < lowest { index } else { best }
     lowest = min(middle, lowest)
   }
 
   best
-}
-
-// Compares two nodes of a batch, by narrowing the wider of their ranges until they don't overlap.
-inline fn goes_before<W: Width>(
-  overlay: Overlay<W>,
-  first: Size,
-  edit estimates: [Estimate],
-  a: u32,
-  b: u32,
-  edit searcher: Searcher,
-) -> Bool {
-  tie = Int(wins_tie(overlay.junctions, a, b))
-  (a_links, b_links) = (overlay.link_count(a), overlay.link_count(b))
-  loop {
-    (a_least, a_most) = (estimates[a - first].least(a_links), estimates[a - first].most(a_links))
-    (b_least, b_most) = (estimates[b - first].least(b_links), estimates[b - first].most(b_links))
-    if a_least >= b_most + tie { return false }
-    if a_most < b_least + tie { return true }
-    wider = if a_most - a_least >= b_most - b_least { a } else { b }
-    estimates[wider - first].narrow(overlay, wider, edit searcher)
-  }
 }

@@ -2,22 +2,27 @@
 // either finds just what full_search.stet would, or gives up.
 import ./window { Block, Slot, Window, lanes, max_links, max_reach, too_far }
 
-// Each stop in the queue takes two items, which are its slot and its label.
-const queue_size = 2 * 1024
+// How many blocks a search may follow.
+const max_steps = 1024
 
-const max_origin = 1 << 30
+// Each stop in the queue takes two items, which are its slot and its label.
+const queue_size = 2 * lanes * max_steps
+
+const max_origin = 1 << 29
+
+type Label = i32 where 0 <= it <= max_origin + too_far
 
 // How many blocks ahead to start fetching, for callers that take the nodes in order.
 const lookahead = 8192
 
 // A node's label is its search's `origin`, less the time to reach it. Each search takes an origin
 // so far above the last one that all the old labels look too slow, so they needn't be cleared.
-pub type QuickSearch { origin: i32, labels: List<i32>, queue: List<i32> }
+pub type QuickSearch { origin: Label, labels: List<Label>, queue: List<i32> }
 
 pub fn QuickSearch.new() -> QuickSearch {
   QuickSearch {
     origin: 0,
-    labels: List.filled(1 << 16, i32(0)),
+    labels: List<Label>.filled(1 << 16, 0),
     queue: List.filled(queue_size, i32(0)),
   }
 }
@@ -41,13 +46,13 @@ pub inline fn QuickSearch.run(
   row = window.blocks[center..]
   if row[0].is_off_limits() or link_limit < max_links { return none }
   (start, source_time) = link_in(row, source)
-  if 2 * source_time >= too_far { return none }
+  if 2 * i32(source_time) >= too_far { return none }
   if @origin > max_origin {
     @labels.fill(0)
     @origin = 0
   }
 
-  @origin += 2 * source_time + 1
+  @origin += 2 * i32(source_time) + 1
   edit labels = @labels[..1 << 16]
   labels[Slot.wrap(center)] = @origin  // Nothing improves on this, so it's never queued.
   labels[start] = @origin
@@ -68,7 +73,7 @@ pub inline fn QuickSearch.run(
 }
 
 // Returns where one of a row's links leads, and its time.
-inline fn link_in(row: [Block], index: Int) -> (Slot, i32) {
+inline fn link_in(row: [Block], index: Int) -> (Slot, u16) {
   (row[index >> 2].tos[index & 3], row[index >> 2].times[index & 3])
 }
 
@@ -79,21 +84,33 @@ inline fn explore(
   first: Slot,
   row: [Block],
   source: Int,
-  edit labels: [i32],
+  edit labels: [Label],
   edit queue: [i32],
   avoids: fn(Block) -> Bool,
 ) -> Int? {
   require labels.size == 1 << 16, queue.size == queue_size
 
   (start, source_time) = link_in(row, source)
-  at_middle = labels[start] - source_time
+  at_middle: Label = labels[start] - source_time
   var farthest = source - 1, goal = link_in(row, farthest).0
-  var horizon = at_middle - link_in(row, farthest).1
-  var label = labels[start], at = Int(start -% first), head = 0, tail = 0, seen = [i32(0); lanes]
+  var horizon: Label = at_middle - link_in(row, farthest).1
+  var label: Label = labels[start]
+  var at = Int(start -% first)
+  var head = 0
+  var tail = 0
+  var seen = [i32(0); lanes]
+  var steps = 0
   loop {
+    invariant 0 <= tail <= 2 * lanes * steps and steps <= max_steps
+    invariant every k in 0..lanes { 0 <= seen[k] <= 0xff * steps }
+
     loop {
+      invariant 0 <= tail <= 2 * lanes * steps and steps <= max_steps
+      invariant every k in 0..lanes { 0 <= seen[k] <= 0xff * steps }
+
       block = try blocks.get(at)
-      if tail > queue_size - 2 * lanes { return none }
+      if steps == max_steps { return none }
+      steps += 1
       tail += relax(block, label, horizon, edit labels, edit queue[tail..], edit seen)
       if i32(block.next_time) > label - horizon { break }
       if block.is_off_limits() { return none }
@@ -124,28 +141,29 @@ inline fn total(counts: [i32; lanes]) -> Int { Int(counts[0]) + counts[1] + coun
 // takes.
 inline fn relax(
   block: Block,
-  label: i32,
-  horizon: i32,
-  edit labels: [i32],
+  label: Label,
+  horizon: Label,
+  edit labels: [Label],
   edit queue: [i32],
   edit seen: [i32; lanes],
 ) -> Int {
   require labels.size == 1 << 16, queue.size >= 2 * lanes
 
-  // Labels are from 0 to a little over 2^30, so nothing here wraps. A guard would slow each lane.
-  var known = [i32(0); lanes], arrivals = [i32(0); lanes], best = [i32(0); lanes]
+  var known = [i32(0); lanes], arrivals = [i32(0); lanes], gains = [i32(0); lanes]
+  var best = [i32(0); lanes]
   for k in 0..lanes { known[k] = labels[block.tos[k]] }
-  for k in 0..lanes { arrivals[k] = label -% i32(block.times[k]) }
-  for k in 0..lanes { best[k] = max(known[k], arrivals[k]) }
+  for k in 0..lanes { arrivals[k] = label - i32(block.times[k]) }
+  for k in 0..lanes { gains[k] = arrivals[k] - known[k] }
+  for k in 0..lanes { best[k] = arrivals[k] - min(gains[k], 0) }
   var queued: u32 = 0
   for k in 0..lanes {
-    leads_on = i32(block.reaches[k]) <= label -% horizon
-    queued |= if (arrivals[k] > known[k]) & leads_on { u32(1) << k } else { 0 }
+    leads_on = i32(block.reaches[k]) <= label - horizon
+    queued |= if (gains[k] > 0) & leads_on { u32(1) << k } else { 0 }
   }
 
   for k in 0..lanes {
-    is_reached = (arrivals[k] > known[k]) & (arrivals[k] >= horizon)
-    seen[k] +%= if is_reached { i32(block.link_counts[k]) } else { 0 }
+    is_reached = (gains[k] > 0) & (arrivals[k] >= horizon)
+    seen[k] += if is_reached { i32(block.link_counts[k]) } else { 0 }
   }
 
   var stops = [i32(0); 2 * lanes]
@@ -172,7 +190,7 @@ fn packing_order(chosen: Int) -> [u32; 2 * lanes] {
 }
 
 // Returns a bit for each link before `source` that's quicker than the search's way to its far end.
-inline fn unwitnessed(row: [Block], source: Int, labels: [i32], at_middle: i32) -> u64 {
+inline fn unwitnessed(row: [Block], source: Int, labels: [Label], at_middle: Label) -> u64 {
   require labels.size == 1 << 16
 
   var bits = u64(0)
@@ -180,7 +198,7 @@ inline fn unwitnessed(row: [Block], source: Int, labels: [i32], at_middle: i32) 
     var known = [i32(0); lanes], four_bits: u32 = 0
     for k in 0..lanes { known[k] = labels[block.tos[k]] }
     for k in 0..lanes {
-      four_bits |= if known[k] < at_middle -% i32(block.times[k]) { u32(1) << k } else { 0 }
+      four_bits |= if known[k] < at_middle - i32(block.times[k]) { u32(1) << k } else { 0 }
     }
 
     bits |= u64(four_bits) << (lanes * index)

@@ -21,14 +21,14 @@ const bend: List<(Int, Int, Int)> = [(0, 1, 5000), (1, 2, 6000)]
 
 fn lane(length: Int) -> List<(Int, Int, Int)> { List.filled_by(length, i => (i + 2, i + 3, 1)) }
 
-test "it gives up near the limit, on long times, at a hub, and when its queue is full" {
+test "it gives up near the limit, on long times, at a hub, and after too many steps" {
   expect finishes(bend, max_links) and not finishes(bend, 0)
   expect finishes(bend + lane(1), max_links + 1) and not finishes(bend + lane(1), max_links)
   expect finishes([(0, 1, 5), (1, 2, too_far / 2)])
   expect not finishes([(0, 1, 5), (1, 2, too_far / 2 + 1)])
   hub = each(2, 3)
   expect not finishes(bend + lane(1) + List.filled_by(max_links, i => (hub, i + 4, 1)))
-  expect finishes(bend + lane(queue_size / 4)) and not finishes(bend + lane(queue_size / 2))
+  expect finishes(bend + lane(max_steps)) and not finishes(bend + lane(max_steps + 1))
 }
 
 test "it gives up before two nodes can share a label" {
