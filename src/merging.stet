@@ -1,7 +1,7 @@
 // Makes a page of the next round's graph from the links that stay and those that were proposed.
 import ./page { Link, Page, Width }
 
-// Longer rows are sorted once, instead of having each link inserted.
+// Longer rows are merged by way of a Map, instead of having each link inserted.
 const max_inserted = 32
 
 // A link that's proposed for one row of a page.
@@ -51,7 +51,9 @@ pub inline fn make_page<W: Width>(
         edit draft.links[draft.start..],
         edit draft.vias[draft.start..],
         draft.end - draft.start,
-        chain(offers, nexts, next),
+        offers,
+        nexts,
+        next,
       )
     }
 
@@ -98,28 +100,51 @@ inline fn goes_before<W: Width>(a: Link<W>, b: Link<W>) -> Bool {
   a.time() < b.time() or (a.time() == b.time() and a.to < b.to)
 }
 
-fn chain<W: Width>(offers: [Offer<W>], nexts: [Int], first: Int) -> List<Offer<W>> {
-  var chained = List<Offer<W>>(), next = first
-  while next < offers.size {
-    chained.push(offers[next])
-    next = nexts[next]
-  }
-
-  chained
-}
-
-// Merges the offers into the first `size` links, and returns how many links that makes.
+// Merges a chain of offers into the first `size` links, and returns how many links that makes.
 fn merge_long_row<W: Width>(
   edit links: [Link<W>],
   edit vias: [u32],
-  size: Int,
+  size: Size,
   offers: [Offer<W>],
+  nexts: [Int],
+  first: Int,
 ) -> Size {
-  var row = List.filled_by(size, at => Offer { row: 0, via: vias[at], link: links[at] })
-  row.extend(offers)
-  row.sort_by(offer => (offer.link.to, offer.link.time()))
-  row.dedup_by(offer => offer.link.to)
-  row.sort_by(offer => offer.link.time())
-  for at, offer in row { (links[at], vias[at]) = (offer.link, offer.via) }
-  row.size
+  var best = Map<u32, Contender<W>>(), next = first
+  best.reserve(size)
+  for at, link in links[..size] {
+    best[link.to] = Contender { link, via: vias[at], is_old: true }
+  }
+
+  while offers.get(next) is some(Offer { link, via, .. }) {
+    offered = Contender { link, via, is_old: false }
+    edit holder = best.get_or_insert(link.to, offered)
+    if link.time() < holder.link.time() { holder = offered }
+    next = nexts[next]
+  }
+
+  // The old links that stay are still in order, so only the new ones have to be sorted.
+  var old_count = 0, added = List<Contender<W>>()
+  for _, winner in best {
+    if winner.is_old {
+      (links[old_count], vias[old_count]) = (winner.link, winner.via)
+      old_count += 1
+    } else {
+      added.push(winner)
+    }
+  }
+
+  added.sort_with((a, b) => goes_before(a.link, b.link))
+  for index, winner in reverse added {
+    while old_count > 0 and goes_before(winner.link, links[old_count - 1]) {
+      old_count -= 1
+      (links[old_count + index + 1], vias[old_count + index + 1]) =
+        (links[old_count], vias[old_count])
+    }
+
+    (links[old_count + index], vias[old_count + index]) = (winner.link, winner.via)
+  }
+
+  best.size
 }
+
+data Contender<W> { link: Link<W>, via: u32, is_old: Bool }

@@ -63,6 +63,7 @@ pub inline fn QuickSearch.run(
     Slot.wrap(first),
     row,
     source,
+    link_limit - max_links,
     edit labels,
     edit @queue[..queue_size],
     block => avoids(block.node_near(middle)),
@@ -84,6 +85,7 @@ inline fn explore(
   first: Slot,
   row: [Block],
   source: Int,
+  link_limit: Size,
   edit labels: [Label],
   edit queue: [i32],
   avoids: fn(Block) -> Bool,
@@ -99,17 +101,24 @@ inline fn explore(
   var head = 0
   var tail = 0
   var seen = [i32(0); lanes]
-  var steps = 0
+
+  // Adding up `seen` takes a while, so it's only done now and then.
+  interval = min(1 + link_limit / 64, max_steps)
+  var steps = 0, next_check = interval
   loop {
-    invariant 0 <= tail <= 2 * lanes * steps and steps <= max_steps
+    invariant 0 <= tail <= 2 * lanes * steps and steps <= next_check <= max_steps
     invariant every k in 0..lanes { 0 <= seen[k] <= 0xff * steps }
 
     loop {
-      invariant 0 <= tail <= 2 * lanes * steps and steps <= max_steps
+      invariant 0 <= tail <= 2 * lanes * steps and steps <= next_check <= max_steps
       invariant every k in 0..lanes { 0 <= seen[k] <= 0xff * steps }
 
       block = try blocks.get(at)
-      if steps == max_steps { return none }
+      if steps == next_check {
+        if steps == max_steps or total(seen) > link_limit { return none }
+        next_check = min(steps + interval, max_steps)
+      }
+
       steps += 1
       tail += relax(block, label, horizon, edit labels, edit queue[tail..], edit seen)
       if i32(block.next_time) > label - horizon { break }
