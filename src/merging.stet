@@ -1,46 +1,92 @@
 // Makes a page of the next round's graph from the links that stay and those that were proposed.
+import parallel
 import ./page { Link, Page, Width }
 
 // Longer rows are merged by way of a Map, instead of having each link inserted.
 const max_inserted = 32
 
+// A page with many more links than this is made in parts, since a dense graph may be a single page.
+const links_per_part = 50_000
+
 // A link that's proposed for one row of a page.
 pub data Offer<W> { row: u32, via: u32, link: Link<W> }
 
-// A page that's being made, whose last row runs from `start` to `end`. `seen` has a bit for the low
-// six bits of each node that this row leads to, which saves most searches for a doubled link.
-pub type Draft<W> { links: List<Link<W>>, vias: List<u32>, start: Size, end: Size, seen: u64 }
+// Each row's offers, chained together in order. A chain ends with an index that's past the last.
+data Chains<W> { offers: [Offer<W>], firsts: List<Int>, nexts: List<Int> }
 
-// `keep_old` adds a row's old links in order, of which there are at most `old_count` in all. Of
-// several links to one node, the quickest stays. In a tie, that's the old one, or else the first
-// offered. Each row comes out in order of time, and then of where its links lead.
+// Some rows that are being made, of which the last runs from `start` to `end`. `seen` has a bit for
+// the low six bits of each node that this row leads to, which saves most searches for a doubled
+// link.
+pub type Draft<W> {
+  links: List<Link<W>>,
+  vias: List<u32>,
+  ends: List<Int>,
+  start: Size,
+  end: Size,
+  seen: u64,
+}
+
+// `keep_old` adds a row's old links in order, and `old_count` gives the most that a range of rows
+// can have. Of several links to one node, the quickest stays. In a tie, that's the old one, or else
+// the first offered. Each row comes out in order of time, and then of where its links lead.
 pub inline fn make_page<W: Width>(
   take junctions: List<u32>,
   offers: [Offer<W>],
-  old_count: Size,
-  keep_old: fn(Int, edit Draft<W>),
+  old_count: pure fn(Int, Int) -> Size,
+  keep_old: pure fn(Int, edit Draft<W>),
 ) -> Page<W> {
-  // Each row's offers are chained together, in order.
-  var firsts = List.filled(junctions.size, offers.size), nexts = List.filled(offers.size, 0)
+  row_count = junctions.size
+  room = old_count(0, row_count) + offers.size
+  part_size = max(row_count / (1 + room / links_per_part), 1)
+  var firsts = List.filled(row_count, offers.size), nexts = List.filled(offers.size, 0)
   for index in reverse 0..offers.size {
     nexts[index] = replace(edit firsts[offers[index].row], index)
   }
 
-  room = old_count + offers.size
-  var starts = List.filled(junctions.size + 1, W.from(0))
+  chains = Chains { offers, firsts, nexts }
+  drafts = parallel.filled_by(row_count.ceil_div(part_size), part => {
+    (first, end) = (part * part_size, min((part + 1) * part_size, row_count))
+    is_whole = part_size == row_count
+    own_room = if is_whole { room } else { old_count(first, end) + chains.count(first, end) }
+    make_draft(chains, first, end, own_room, keep_old)
+  })
+
+  join(junctions, drafts)
+}
+
+// Returns how many offers a range of rows has.
+fn Chains.count<W: Width>(self, first: Int, end: Int) -> Size {
+  var count = 0
+  for head in @firsts[first..end] {
+    var next = head
+    while next < @nexts.size { (count, next) = (count + 1, @nexts[next]) }
+  }
+
+  count
+}
+
+inline fn make_draft<W: Width>(
+  chains: Chains<W>,
+  first: Int,
+  end: Int,
+  room: Size,
+  keep_old: fn(Int, edit Draft<W>),
+) -> Draft<W> {
+  Chains { offers, firsts, nexts } = chains
   var draft = Draft {
     links: List.filled(room, Link { to: 0, seconds: W.from(0) }),
     vias: List.filled(room, u32(0)),
+    ends: List.filled(end - first, 0),
     start: 0,
     end: 0,
     seen: 0,
   }
 
-  for row, first in firsts {
+  for row in first..end {
     (draft.start, draft.seen) = (draft.end, 0)
     keep_old(row, edit draft)
 
-    var next = first
+    var next = firsts[row]
     while next < offers.size and draft.end - draft.start < max_inserted {
       draft.insert(offers[next])
       next = nexts[next]
@@ -51,16 +97,31 @@ pub inline fn make_page<W: Width>(
         edit draft.links[draft.start..],
         edit draft.vias[draft.start..],
         draft.end - draft.start,
-        offers,
-        nexts,
+        chains,
         next,
       )
     }
 
-    starts[row + 1] = W.from(draft.end)
+    draft.ends[row - first] = draft.end
   }
 
-  Page { junctions, starts, links: draft.links[..draft.end], vias: draft.vias[..draft.end] }
+  draft
+}
+
+simd fn join<W: Width>(take junctions: List<u32>, drafts: [Draft<W>]) -> Page<W> {
+  var starts: List<W> = [W.from(0)], links = List<Link<W>>(), vias = List<u32>()
+  size = drafts.sum(draft => draft.end)
+  starts.reserve_exact(junctions.size)
+  links.reserve_exact(size)
+  vias.reserve_exact(size)
+  for draft in drafts {
+    offset = links.size
+    starts.extend(draft.ends.map(end => W.from(offset + end)))
+    links.extend(draft.links[..draft.end])
+    vias.extend(draft.vias[..draft.end])
+  }
+
+  Page { junctions, starts, links, vias }
 }
 
 // Adds an old link if it stays. That's hard to predict, so this doesn't branch on it.
@@ -105,8 +166,7 @@ fn merge_long_row<W: Width>(
   edit links: [Link<W>],
   edit vias: [u32],
   size: Size,
-  offers: [Offer<W>],
-  nexts: [Int],
+  chains: Chains<W>,
   first: Int,
 ) -> Size {
   var best = Map<u32, Contender<W>>(), next = first
@@ -115,11 +175,11 @@ fn merge_long_row<W: Width>(
     best[link.to] = Contender { link, via: vias[at], is_old: true }
   }
 
-  while offers.get(next) is some(Offer { link, via, .. }) {
+  while chains.offers.get(next) is some(Offer { link, via, .. }) {
     offered = Contender { link, via, is_old: false }
     edit holder = best.get_or_insert(link.to, offered)
     if link.time() < holder.link.time() { holder = offered }
-    next = nexts[next]
+    next = chains.nexts[next]
   }
 
   // The old links that stay are still in order, so only the new ones have to be sorted.

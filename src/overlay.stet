@@ -160,7 +160,7 @@ fn propose_roads<W: Width>(take map: RoadMap) -> List<Proposals<W>> {
 fn page_of_roads<W: Width>(roads: [Proposals<W>], first: Int, end: Int) -> Page<W> {
   junctions = List.filled_by(end - first, row => u32(first + row))
   offers = offers_for(roads, first, end, node => node)
-  Page { ..merging.make_page(junctions, offers, 0, (_, edit _draft) => {}), vias: [] }
+  Page { ..merging.make_page(junctions, offers, (_, _) => 0, (_, edit _draft) => {}), vias: [] }
 }
 
 pub inline fn Overlay.links_of<W: Width>(self, node: u32) -> [Link<W>] {
@@ -275,13 +275,17 @@ fn Overlay.merged_page<W: Width>(
 ) -> Page<W> {
   last = kept.last() else return Page { junctions: [], starts: [W.from(0)], links: [], vias: [] }
   offers = offers_for(proposals, kept[0], last + 1, node => new_numbers[node])
-  old_count = kept.sum(node => @link_count(node))
-  merging.make_page(kept.map(node => @junctions[node]), offers, old_count, (row, edit draft) => {
-    @each_link(kept[row], (link, via) => {
-      to = new_numbers[link.to]
-      draft.keep(Link { ..link, to }, via, stays: to != no_junction)
-    })
-  })
+  merging.make_page(
+    kept.map(node => @junctions[node]),
+    offers,
+    (first, end) => kept[first..end].sum(node => @link_count(node)),
+    (row, edit draft) => {
+      @each_link(kept[row], (link, via) => {
+        to = new_numbers[link.to]
+        draft.keep(Link { ..link, to }, via, stays: to != no_junction)
+      })
+    },
+  )
 }
 
 fn Overlay.retired_section<W: Width>(self, nodes: [u32]) -> Section {

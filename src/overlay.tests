@@ -94,3 +94,25 @@ test "a hub's long row agrees with the table too, and so do links between pages"
   overlay.merge(is_removed, batched(proposals, count, each(false, true)), edit retired)
   expect_links(overlay, table)
 }
+
+test "a dense page, which is made in parts, keeps each pair's quickest link" {
+  set_time_limit(120s)
+  count = 170
+  roads = List.filled_by(count * count, i => (i / count, i % count, 1 + i % 97))
+  var overlay = Overlay<Int>.of(map_of(count, roads)), table = Table(), retired = List<Section>()
+  for (a, b, seconds) in roads { offer(edit table, u32(a), u32(b), seconds, no_junction) }
+  expect_links(overlay, table)
+
+  var proposals = List<Proposal<Int>>()
+  for via, (a, b, _) in roads {
+    if a == 0 or a >= b { continue }
+    link = Link { to: u32(b), seconds: 1 + via % 31 }
+    proposals.push(Proposal { from: u32(a), via: u32(via), link })
+    offer(edit table, u32(a), link.to, link.seconds, u32(via))
+  }
+
+  table.retain(((a, b), _) => a != 0 and b != 0)
+  is_removed = List.filled_by(count, node => node == 0)
+  overlay.merge(is_removed, batched(proposals, count, false), edit retired)
+  expect_links(overlay, table)
+}

@@ -192,12 +192,14 @@ simd fn lay_out<W: Width>(
   edit blocks: [Block],
 ) {
   first_block = Int(landings[first_row].place >> count_bits)
-  columns = columns_of(links, landings, first_node)
+  is_crowded = links.size > max_links * starts.size  // Few searches could finish here.
+  columns = columns_of(if is_crowded { [] } else { links }, landings, first_node)
   var at = 0
   for row in 0..starts.size - 1 {
     (start, end) = (starts[row].int() - starts[0].int(), starts[row + 1].int() - starts[0].int())
     (own, node) = (first_block + at, first_node + first_row + row)
-    is_usable = end - start <= max_links
+    is_usable = not is_crowded
+      and end - start <= max_links
       and ((own - max_span <= columns.lowest and columns.highest <= own + max_span)
         or links[start..end].all(link => is_near(landings.get(link.to - first_node), own)))
     if not is_usable {
