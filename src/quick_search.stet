@@ -3,7 +3,7 @@
 import ./window { Block, Slot, Window, lanes, max_links, max_reach, too_far }
 
 // How many blocks a search may follow.
-const max_steps = 1024
+const max_steps = 1023
 
 // Each stop in the queue takes two items, which are its slot and its label.
 const queue_size = 2 * lanes * max_steps
@@ -101,22 +101,20 @@ inline fn explore(
   var head = 0
   var tail = 0
   var seen = [i32(0); lanes]
-
-  // Adding up `seen` takes a while, so it's only done now and then.
-  interval = min(1 + link_limit / 64, max_steps)
-  var steps = 0, next_check = interval
+  var steps = 0
   loop {
-    invariant 0 <= tail <= 2 * lanes * steps and steps <= next_check <= max_steps
+    invariant 0 <= tail <= 2 * lanes * steps and steps <= max_steps
     invariant every k in 0..lanes { 0 <= seen[k] <= 0xff * steps }
 
     loop {
-      invariant 0 <= tail <= 2 * lanes * steps and steps <= next_check <= max_steps
+      invariant 0 <= tail <= 2 * lanes * steps and steps <= max_steps
       invariant every k in 0..lanes { 0 <= seen[k] <= 0xff * steps }
 
       block = try blocks.get(at)
-      if steps == next_check {
-        if steps == max_steps or total(seen) > link_limit { return none }
-        next_check = min(steps + interval, max_steps)
+
+      // Adding up `seen` takes a while, so it's only done now and then.
+      if steps % 32 == max_steps % 32 and (steps == max_steps or total(seen) > link_limit) {
+        return none
       }
 
       steps += 1
