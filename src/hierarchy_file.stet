@@ -141,6 +141,7 @@ pub fn decode(file: [u8]) -> Hierarchy fails Damage {
 
 // Returns none if the file is damaged or can't be read. Each section is read on any core.
 pub fn read_pieces(file: Source) -> Hierarchy? {
+  claim never panics
   claim if result is some(hierarchy) { soundness.is_sound(hierarchy) }
 
   header = try file.piece(Span { at: 0, end: header_size })
@@ -149,10 +150,11 @@ pub fn read_pieces(file: Source) -> Hierarchy? {
   var unmatched = (try footer.le32(0)) ^ checksum.share(header, checksum_at - header_size)
 
   rank_spans = Span { at: header_size, end: links_at }.parts(section_size * rank_size)
-  all_rows = try read_spans(file, rank_spans, checksum_at, edit unmatched, rows_of)
+  all_rows = try read_spans(file, rank_spans, checksum_at, edit unmatched, piece => rows_of(piece))
   var link_spans = List<Span>(), at = links_at
-  for rows in all_rows {
-    link_count = rows.starts.at(rows.junctions.size)
+  for Rows { link_count, .. } in all_rows {
+    invariant every span in link_spans { span.end <= checksum_at }
+
     if not 0 <= link_count <= (checksum_at - at) / link_size { return none }
     link_spans.push(Span { at, end: at + link_count * link_size })
     at += link_count * link_size
@@ -164,7 +166,7 @@ pub fn read_pieces(file: Source) -> Hierarchy? {
 
   var sections = List<Section>()
   all_links.reverse()
-  for Rows { junctions, starts } in take all_rows {
+  for Rows { junctions, starts, .. } in take all_rows {
     Links { tos, vias, times } = try all_links.pop()
     sections.push(Section { junctions, starts, tos, vias, times })
   }
@@ -188,7 +190,7 @@ fn layout_of(header: [u8], file_size: Size) -> Layout fails Damage {
 type Unreadable {}
 
 // Decodes each span, and takes its share of the checksum out of `unmatched`.
-fn read_spans<T: Copy + Owned>(
+inline fn read_spans<T: Copy + Owned>(
   file: Source,
   spans: [Span],
   checksum_at: Size,
@@ -212,13 +214,17 @@ fn read_spans<T: Copy + Owned>(
 }
 
 // The two halves of a section.
-data Rows { junctions: List<u32>, starts: Numbers }
+data Rows { junctions: List<u32>, starts: Numbers, link_count: Int }
 data Links { tos: List<u32>, vias: List<u32>, times: Numbers }
 
 simd fn rows_of(entries: [u8]) -> Rows {
+  require entries.size <= section_size * rank_size
+
   count = entries.size / rank_size
   var starts = List.filled(count + 1, 0), end = 0
   for row in 0..count {
+    invariant 0 <= end <= row * 0xffff_ffff
+
     end += entries.load_le32(row * rank_size + 4)
     starts[row + 1] = end
   }
@@ -226,6 +232,7 @@ simd fn rows_of(entries: [u8]) -> Rows {
   Rows {
     junctions: List.filled_by(count, row => entries.load_le32(row * rank_size)),
     starts: Numbers.of(starts),
+    link_count: end,
   }
 }
 

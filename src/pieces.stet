@@ -17,6 +17,8 @@ pub fn Source.byte_count(self) -> Size {
 
 // Returns none if those bytes can't be read.
 pub fn Source.piece(self, span: Span) -> List<u8>? {
+  claim if result is some(bytes) { bytes.size == span.end - span.at }
+
   match self {
     :in_memory(bytes) => (try bytes.slice(span.at, span.end)).list()
     :on_disk(file, _) => file.read_exact(span.at, span.end - span.at) catch _ { none }
@@ -26,6 +28,7 @@ pub fn Source.piece(self, span: Span) -> List<u8>? {
 // Divides a span into parts of the given size, of which the last may be shorter.
 pub fn Span.parts(self, size: Size) -> List<Span> {
   require size > 0
+  claim every part in result { part.end - part.at <= size and part.end <= @end }
 
   var parts = List<Span>()
   for at in @at..@end by size { parts.push(Span { at, end: min(at + size, @end) }) }

@@ -127,16 +127,24 @@ simd fn shortcuts_add_up(sections: [Section], section: Section, froms: [u32]) ->
   shortcuts.truncate(count)
   for at in shortcuts {
     if vias[at] >= froms[at] { return false }
-    sections[vias[at] >> section_bits].starts.prefetch(vias[at] % section_size)
+    below = section_with(sections, vias[at]) else return false
+    below.starts.prefetch(vias[at] % section_size)
   }
 
-  spans = shortcuts.map(at => sections[vias[at] >> section_bits].span(vias[at] % section_size))
+  var spans = List.filled(shortcuts.size, (0, 0))
+  for index, at in shortcuts {
+    below = section_with(sections, vias[at]) else return false
+    row = vias[at] % section_size
+    if row + 1 >= below.starts.count() { return false }
+    spans[index] = below.span(row)
+  }
+
   for index, at in shortcuts {
     if shortcuts.get(index + lookahead) is some(soon) {
-      prefetch_row(sections[vias[soon] >> section_bits], spans[index + lookahead].0)
+      prefetch_row(sections, vias[soon], spans[index + lookahead].0)
     }
 
-    below = sections[vias[at] >> section_bits]
+    below = section_with(sections, vias[at]) else return false
     (start, end) = spans[index]
     if not 0 <= start <= end <= below.tos.size { return false }
     first = start + position(below.tos[start..], end - start, froms[at])
@@ -150,7 +158,13 @@ simd fn shortcuts_add_up(sections: [Section], section: Section, froms: [u32]) ->
   true
 }
 
-inline fn prefetch_row(section: Section, start: Int) {
+inline fn section_with(sections: [Section], rank: u32) -> read Section? {
+  sections.get(rank >> section_bits)
+}
+
+inline fn prefetch_row(sections: [Section], rank: u32, start: Int) {
+  section = section_with(sections, rank) else return
+  if not 0 <= start <= section.tos.size { return }
   section.tos.prefetch(start)
   section.tos.prefetch(start + lanes - 1)
   section.times.prefetch(start)
