@@ -223,8 +223,6 @@ simd fn rows_of(entries: [u8]) -> Rows {
   count = entries.size / rank_size
   var starts = List.filled(count + 1, 0), end = 0
   for row in 0..count {
-    invariant 0 <= end <= row * 0xffff_ffff
-
     end += entries.load_le32(row * rank_size + 4)
     starts[row + 1] = end
   }

@@ -103,6 +103,7 @@ inline fn explore(
   var seen = [i32(0); lanes]
   var steps = 0
   loop {
+    // These keep an overflow guard off `seen`, which would slow a build by a seventh.
     invariant 0 <= tail <= 2 * lanes * steps and steps <= max_steps
     invariant every k in 0..lanes { 0 <= seen[k] <= 0xff * steps }
 

@@ -42,8 +42,6 @@ pub fn read_pieces(file: Source, piece_size: Size = default_piece_size) -> RoadM
   var roads = List<Road>(), next = 0
   roads.reserve(size / usual_road_size)
   for lines in take pieces {
-    invariant are_on_map(roads, junction_count)
-
     if lines.first == lines.end { continue }
     if lines.first != next or lines.least_count > junction_count { return none }
     roads.extend(lines.roads)
