@@ -6,7 +6,6 @@
 //
 // Each pair of links is searched from the slower one, its source, which keeps the searches' reach
 // short. So a source's targets are the links that come before it.
-import hint
 import ./full_search { FullSearch }
 import ./overlay { Overlay }
 import ./page { Link, Width }
@@ -67,13 +66,11 @@ pub simd fn Searcher.search<W: Width>(
   source: Int,
   avoids: fn(u32) -> Bool,
 ) -> Findings {
-  hint.no_inline()
   @unwitnessed = @quick.run(@window, node, source, @link_limit, avoids)
   bits = @unwitnessed else return @search_in_full(overlay, node, source, avoids)
   Findings { unwitnessed: bits.count_ones(), is_complete: true }
 }
 
-// This is kept out of line, so that the quick search has the registers to itself.
 fn Searcher.search_in_full<W: Width>(
   edit self,
   overlay: Overlay<W>,
@@ -81,7 +78,6 @@ fn Searcher.search_in_full<W: Width>(
   source: Int,
   avoids: fn(u32) -> Bool,
 ) -> Findings {
-  hint.no_inline()
   (link, targets) = (overlay.links_of(node)[source], overlay.links_of(node)[..source])
   is_complete = @full.run(overlay, node, link, targets, @link_limit, avoids)
   Findings {
