@@ -1,5 +1,5 @@
 // Reads a map quickly, on all cores, if it's laid out just as RoadMap.to_text writes it. Anything
-// else, such as an extra space or a mistake, is left to RoadMap.parse.
+// else, such as an extra space, a very long line or a mistake, is left to RoadMap.parse.
 import cores
 import ./pieces { Source, Span }
 import ./road_map { Road, RoadMap, Seconds, max_junctions }

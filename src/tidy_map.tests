@@ -7,7 +7,9 @@ fn parsed(text: [u8]) -> RoadMap? {
 
 test "a written map is read, wherever its pieces end" (sketch: Sketch, piece_size: u8) {
   text = sketch.road_map().to_text()
-  expect read_pieces(:in_memory(text), 1 + piece_size % 40) == RoadMap.parse(text)
+  found = read_pieces(:in_memory(text), 1 + piece_size % 40)
+  has_long_line = text.lines().any(line => line.size >= overlap)
+  expect found == RoadMap.parse(text) or (found is none and has_long_line)
 }
 
 test "so is one that's longer than a piece and its overlap" {
@@ -21,8 +23,10 @@ test "numbers of every length are read" {
 }
 
 test "a line that's too long to finish is left to the plain reader" {
-  text = map_of(2, List.filled(overlap, (0, 1, 5))).to_text()
-  expect read_pieces(:in_memory(text), 100) is none
+  map = map_of(1, List.filled(315, (0, 0, 0xffff_ffff)))
+  expect read_pieces(:in_memory(map.to_text()), 1) is none
+  expect RoadMap.parse(map.to_text()) == map
+  expect read_pieces(:in_memory(map_of(2, List.filled(overlap, (0, 1, 5))).to_text()), 100) is none
 }
 
 const sample = "junctions 3\n0: 1/40 2/95\n1: 2/12345678\n2:\n"

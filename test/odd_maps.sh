@@ -22,3 +22,5 @@ echo "a grid on which everything ties"
 try_map 10000 'if (i % 100 > 0) printf " %d/1", i - 1; if (i >= 100) printf " %d/1", i - 100'
 echo "a road between every two junctions"
 try_map 100 'for (j = 0; j < i; j++) printf " %d/%d", j, 1 + (i * j) % 97'
+echo "a star, whose roads are all on one line that's too long for the quick reader"
+try_map 50000 'if (i == 0) for (j = 1; j < n; j++) printf " %d/%d", j, 1 + j % 9'
