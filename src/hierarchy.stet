@@ -28,6 +28,90 @@ pub data Section {
 // `section_size` ranks.
 pub data Hierarchy { sections: List<Section> }
 
+// All that a query relies on. Whether the links are those of any one map is another matter.
+pub spec fn Hierarchy.is_well_formed(self) -> Bool {
+  @is_laid_out()
+    and (every rank in 0..@junction_count() { @junction_at(rank) < @junction_count() })
+    and (every junction in 0..@junction_count() { @has_rank(junction) })
+    and (every rank in 0..@junction_count() { @has_sound_row(rank) })
+}
+
+pub spec fn Hierarchy.is_laid_out(self) -> Bool {
+  @has_full_sections() and every section in @sections { section.has_rows() }
+}
+
+pub spec fn Hierarchy.has_full_sections(self) -> Bool {
+  @sections.size <= max_junctions / section_size and every index, section in @sections {
+    section.has_fields() and (index == @sections.size - 1 or section.junctions.size == section_size)
+  }
+}
+
+pub spec fn Section.has_fields(self) -> Bool {
+  @junctions.size <= section_size
+    and @starts.count() == @junctions.size + 1
+    and @times.count() == @tos.size
+    and (@vias.is_empty() or @vias.size == @tos.size)
+}
+
+pub spec fn Section.has_rows(self) -> Bool {
+  @has_fields()
+    and every row in 0..@junctions.size { 0 <= @starts.at(row) <= @starts.at(row + 1) <= @tos.size }
+}
+
+pub spec fn Hierarchy.has_rank(self, junction: Int) -> Bool {
+  any section in @sections {
+    any each in section.junctions { each == junction }
+  }
+}
+
+// A rank's links, or none if there's no such rank.
+pub spec fn Hierarchy.row(self, rank: Int) -> [Link] {
+  opaque
+  if not 0 <= rank / section_size < @sections.size or rank < 0 { return [] }
+  @sections[rank / section_size].row(rank % section_size)
+}
+
+pub spec fn Section.row(self, row: Int) -> [Link] {
+  if not (@has_rows() and 0 <= row < @junctions.size) { return [] }
+  range_list(@starts.at(row), @starts.at(row + 1)).map(index => @link_at(index))
+}
+
+pub proof fn Hierarchy.row_is_in_section(self, rank: Int) {
+  require @is_laid_out(), 0 <= rank < @junction_count()
+
+  spec section = @sections[rank / section_size]
+  spec start = section.starts.at(rank % section_size)
+  spec end = section.starts.at(rank % section_size + 1)
+  claim 0 <= start <= end <= section.tos.size and @row(rank).size == end - start
+  claim every i in 0..end - start { @row(rank)[i] == section.link_at(start + i) }
+  claim every at in start..end { @row(rank)[at - start] == section.link_at(at) }
+}
+
+pub spec fn Hierarchy.has_sound_row(self, rank: Int) -> Bool {
+  (every link in @row(rank) { @is_sound_link(rank, link) }) and every j in 0..@row(rank).size {
+    every i in 0..j { @row(rank)[i].to < @row(rank)[j].to }
+  }
+}
+
+pub spec fn Hierarchy.is_sound_link(self, rank: Int, link: Link) -> Bool {
+  rank < link.to < @junction_count()
+    and 0 < link.seconds < too_long
+    and if link.via == no_junction {
+      link.seconds <= u32.max_value()
+    } else {
+      link.via < rank and @has_halves(rank, link)
+    }
+}
+
+// Whether a shortcut takes as long as two links from its `via` to its ends.
+pub spec fn Hierarchy.has_halves(self, rank: Int, link: Link) -> Bool {
+  any first in @row(link.via) {
+    any second in @row(link.via) {
+      first.to == rank and second.to == link.to and first.seconds + second.seconds == link.seconds
+    }
+  }
+}
+
 pub fn Hierarchy.junction_count(self) -> Size {
   last = @sections.last() else return 0
   (@sections.size - 1) * section_size + last.junctions.size
@@ -65,6 +149,6 @@ pub inline fn Section.via_at(self, index: Int) -> u32 {
   if @vias.is_empty() { no_junction } else { @vias[index] }
 }
 
-fn Section.link_at(self, index: Int) -> Link {
+pub fn Section.link_at(self, index: Int) -> Link {
   Link { to: @tos[index], via: @via_at(index), seconds: @times.at(index) }
 }

@@ -130,7 +130,7 @@ inline fn count_below(ranks: [u32], size: Int, limit: u32) -> Int {
 
 pub fn decode(file: [u8]) -> Hierarchy fails Damage {
   claim never panics
-  claim if succeeds { soundness.is_sound(result) }
+  claim if succeeds { soundness.is_sound(result) and result.is_well_formed() }
 
   _ = layout_of(file.first_items(header_size), file.size)
   if read_pieces(:in_memory(file)) is some(hierarchy) { return hierarchy }
@@ -142,7 +142,9 @@ pub fn decode(file: [u8]) -> Hierarchy fails Damage {
 // Returns none if the file is damaged or can't be read. Each section is read on any core.
 pub fn read_pieces(file: Source) -> Hierarchy? {
   claim never panics
-  claim if result is some(hierarchy) { soundness.is_sound(hierarchy) }
+  claim if result is some(hierarchy) {
+    soundness.is_sound(hierarchy) and hierarchy.is_well_formed()
+  }
 
   header = try file.piece(Span { at: 0, end: header_size })
   Layout { links_at, checksum_at } = layout_of(header, file.byte_count()) catch _ { return none }
