@@ -8,6 +8,10 @@ import ./routing { Route }
 
 pub data Trip { from: Int, to: Int }
 
+pub spec fn Trip.is_on(self, junction_count: Int) -> Bool {
+  0 <= @from < junction_count and 0 <= @to < junction_count
+}
+
 pub table Fault | message: Str {
   wrong_time    | "its time isn't what Dijkstra finds"
   not_a_ride    | "it doesn't unpack into roads of the map that join up and add up"
@@ -21,6 +25,8 @@ pub type TooManyRoads {}
 data Finding { fault: Fault?, visited: Int }
 
 pub fn random_trips(junction_count: Size, trip_count: Size, seed: u64) -> List<Trip> {
+  claim every trip in result { trip.is_on(junction_count) }
+
   var rng = random.new(seed)
   List.filled_by(trip_count, _ => {
     Trip { from: rng.below(junction_count), to: rng.below(junction_count) }
@@ -29,6 +35,9 @@ pub fn random_trips(junction_count: Size, trip_count: Size, seed: u64) -> List<T
 
 // Returns how many junctions each trip's query visited, or fails with the first wrong route.
 pub fn check(map: RoadMap, hierarchy: Hierarchy, trips: [Trip]) -> List<Int> {
+  proved require hierarchy.is_well_formed()
+  proved require every trip in trips { trip.is_on(map.junction_count) }
+
   if hierarchy.junction_count() != map.junction_count { fail Mismatch.junction_count }
   ends = map.roads.map(road => (Int(road.from), Int(road.to)))
   network = Network.undirected(map.junction_count, ends) else fail TooManyRoads {}

@@ -2,7 +2,7 @@
 // it keeps the links that it had then, which all lead up to higher ranks, and are in their order.
 import ./numbers { Numbers }
 import ./page { no_junction }
-import ./road_map { max_junctions }
+import ./road_map { Road, max_junctions }
 
 // No quickest route takes this long, since it passes each junction at most once.
 pub const too_long = max_junctions << 32
@@ -30,6 +30,10 @@ pub data Hierarchy { sections: List<Section> }
 
 // All that a query relies on. Whether the links are those of any one map is another matter.
 pub spec fn Hierarchy.is_well_formed(self) -> Bool {
+  opaque
+
+  claim if result { @is_laid_out() and @junction_count() <= max_junctions }
+
   @is_laid_out()
     and (every rank in 0..@junction_count() { @junction_at(rank) < @junction_count() })
     and (every junction in 0..@junction_count() { @has_rank(junction) })
@@ -112,6 +116,47 @@ pub spec fn Hierarchy.has_halves(self, rank: Int, link: Link) -> Bool {
   }
 }
 
+// Whether one of the links is this road, in either direction.
+pub spec fn Hierarchy.has_road(self, road: Road) -> Bool {
+  opaque
+  any rank in 0..@junction_count() {
+    any link in @row(rank) { @is_road(rank, link, road) }
+  }
+}
+
+pub spec fn Hierarchy.is_road(self, rank: Int, link: Link, road: Road) -> Bool {
+  @is_laid_out()
+    and 0 <= rank < link.to < @junction_count()
+    and link.via == no_junction
+    and link.seconds == road.seconds
+    and road.joins(@junction_at(rank), @junction_at(link.to))
+}
+
+// The time of the link between two ranks, or 0 if they have none.
+pub spec fn Hierarchy.link_time(self, a: Int, b: Int) -> Int {
+  opaque
+
+  claim result == 0
+    or any link in @row(min(a, b)) { link.to == max(a, b) and link.seconds == result }
+
+  @row(min(a, b)).first_where(link => link.to == max(a, b))?.seconds else 0
+}
+
+pub proof fn Hierarchy.link_time_is_shared(self, a: Int, b: Int) {
+  about @link_time(a, b)
+  claim @link_time(a, b) == @link_time(b, a)
+}
+
+pub proof fn Hierarchy.links_are_sound(self, rank: Int) {
+  require @is_well_formed(), 0 <= rank < @junction_count()
+  claim every link in @row(rank) { @is_sound_link(rank, link) }
+  claim every link in @row(rank) {
+    @link_time(rank, link.to) == link.seconds and @link_time(link.to, rank) == link.seconds
+  }
+
+  prove @has_sound_row(rank)
+}
+
 pub fn Hierarchy.junction_count(self) -> Size {
   last = @sections.last() else return 0
   (@sections.size - 1) * section_size + last.junctions.size
@@ -122,7 +167,14 @@ pub fn Hierarchy.junction_at(self, rank: Int) -> u32 {
 }
 
 pub fn Hierarchy.rank_of(self, junction: Int) -> u32 {
+  proved require @is_well_formed(), 0 <= junction < @junction_count()
+  claim never panics
+  claim result < @junction_count() and @junction_at(result) == junction
+
+  prove @has_rank(junction)
   for index, section in @sections {
+    invariant every earlier in @sections[..index] { not earlier.junctions.has(u32(junction)) }
+
     if section.junctions.find(u32(junction)) is some(row) { return u32(index * section_size + row) }
   }
 
@@ -130,14 +182,30 @@ pub fn Hierarchy.rank_of(self, junction: Int) -> u32 {
 }
 
 pub fn Hierarchy.links_of(self, rank: Int) -> List<Link> {
+  proved require @is_laid_out(), 0 <= rank < @junction_count()
+  claim never panics
+  claim result == @row(rank)
+
+  proof @row_is_in_section(rank)
   (section, row) = (rank / section_size, rank % section_size)
   (start, end) = @sections[section].span(row)
   List.filled_by(end - start, index => @sections[section].link_at(start + index))
 }
 
 pub fn Hierarchy.link_between(self, low: Int, high: Int) -> Link? {
+  proved require @is_well_formed(), 0 <= low < @junction_count()
+  claim never panics
+  claim if result is some(link) { link.to == high and @row(low).has(link) }
+  claim result is not none or every link in @row(low) { link.to != high }
+
+  proof @row_is_in_section(low)
+  prove @has_sound_row(low)
   section = @sections[low / section_size]
   (start, end) = section.span(low % section_size)
+  prove every j in start..end {
+    every i in start..j { section.tos[i] < section.tos[j] }
+  }
+
   index = start + section.tos[start..end].partition_point(to => to < high)
   if index < end and section.tos[index] == high { section.link_at(index) } else { none }
 }

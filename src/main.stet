@@ -65,7 +65,10 @@ fn build(map_file: Path, out: Path, options: Build) {
 }
 
 fn route(file: Path, from: Int, to: Int) {
+  claim never panics
+
   loaded = load_hierarchy(file)
+  prove loaded.is_laid_out()
   count = loaded.junction_count()
   for junction in [from, to] {
     if not 0 <= junction < count {
@@ -111,6 +114,8 @@ fn load_map(file: Path) -> RoadMap {
 }
 
 fn load_hierarchy(file: Path) -> Hierarchy {
+  claim if succeeds { result.is_well_formed() }
+
   if try_in_pieces(file, hierarchy_file.read_pieces) is some(loaded) { return loaded }
   hierarchy_file.decode(load(file)) catch hierarchy_file.Damage(damage) {
     fail Failure.bad_input("{file}: {damage.message}")

@@ -19,6 +19,18 @@ pub data Road { from: u32, to: u32, seconds: Seconds }
 pub data RoadMap { junction_count: JunctionCount, roads: List<Road> }
   where every road in roads { road.from < junction_count and road.to < junction_count }
 
+pub spec fn Road.joins(self, a: Int, b: Int) -> Bool {
+  (@from == a and @to == b) or (@from == b and @to == a)
+}
+
+// Whether each road starts where the one before it ends, all the way from one junction to another.
+pub spec fn joins_up(roads: [Road], from: Int, to: Int) -> Bool {
+  if roads.size == 0 { return from == to }
+  roads[0].from == from
+    and roads[roads.size - 1].to == to
+    and every i in 1..roads.size { roads[i - 1].to == roads[i].from }
+}
+
 pub table Problem | message: Str {
   bad_header      | "expected `junctions` and a count from 1 to 1073741824"
   wrong_junction  | "expected the next junction's number and a colon"
