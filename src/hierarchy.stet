@@ -116,6 +116,15 @@ pub spec fn Hierarchy.has_halves(self, rank: Int, link: Link) -> Bool {
   }
 }
 
+// The junction at a rank, or -1 if there's none.
+pub spec fn Hierarchy.place(self, rank: Int) -> Int {
+  opaque
+
+  claim if @is_laid_out() and 0 <= rank < @junction_count() { result == @junction_at(rank) }
+
+  if @is_laid_out() and 0 <= rank < @junction_count() { Int(@junction_at(rank)) } else { -1 }
+}
+
 // Whether one of the links is this road, in either direction.
 pub spec fn Hierarchy.has_road(self, road: Road) -> Bool {
   opaque

@@ -23,6 +23,10 @@ pub spec fn Road.joins(self, a: Int, b: Int) -> Bool {
   (@from == a and @to == b) or (@from == b and @to == a)
 }
 
+pub spec fn Road.far_end(self, near: Int) -> Int {
+  if @from == near { @to } else { @from }
+}
+
 // Whether each road starts where the one before it ends, all the way from one junction to another.
 pub spec fn joins_up(roads: [Road], from: Int, to: Int) -> Bool {
   if roads.size == 0 { return from == to }

@@ -2,9 +2,13 @@
 //
 // One search climbs from each end of the route, along links that lead up, and the quickest route
 // passes through a junction that both reach. Its shortcuts are then unpacked into roads.
-import ./hierarchy { Hierarchy, too_long }
+import ./exactness { gap, gaps_are_distances, is_exact }
+import ./hierarchy { Hierarchy, Link, too_long }
 import ./page { no_junction }
+import ./rides { distance, is_ride, time_of }
 import ./road_map { Road, joins_up }
+
+part proofs/routing
 
 // The roads are in the order that they're ridden, and each is turned to face that way.
 pub data Route { seconds: Int, roads: List<Road> }
@@ -23,7 +27,13 @@ data Arrival { seconds: Int, parent: u32 }
 // One of the two searches. It reaches so few ranks that a table of them all would be wasted.
 type Climb { reached: Map<u32, Arrival>, queue: Heap<Stop>, start: u32 }
 
-pub fn find(hierarchy: Hierarchy, from: Int, to: Int) -> Answer fails Circuitous {
+// `map` is only there for the claims, which hold for any list of roads.
+pub fn find(
+  hierarchy: Hierarchy,
+  from: Int,
+  to: Int,
+  map: ProofOnly<List<Road>> = no_roads(),
+) -> Answer fails Circuitous {
   proved require hierarchy.is_well_formed()
   proved require 0 <= from < hierarchy.junction_count(), 0 <= to < hierarchy.junction_count()
   claim never panics
@@ -33,12 +43,25 @@ pub fn find(hierarchy: Hierarchy, from: Int, to: Int) -> Answer fails Circuitous
     joins_up(route.roads, from, to) and every road in route.roads { hierarchy.has_road(road) }
   }
 
+  // On an exact hierarchy, it finds a ride along the map's roads, if there is one, and none is
+  // quicker.
+  claim if is_exact(hierarchy, map) { succeeds }
+  claim if is_exact(hierarchy, map) and succeeds {
+    (result.route?.seconds else too_long) == distance(map, from, to)
+  }
+
+  claim if is_exact(hierarchy, map) and succeeds and result.route is some(route) {
+    is_ride(map, route.roads, from, to) and time_of(route.roads) == route.seconds < too_long
+  }
+
   (start, end) = (hierarchy.rank_of(from), hierarchy.rank_of(to))
   var outward = Climb.new(start), inward = Climb.new(end)
   var best = Stop { seconds: too_long, rank: no_junction }
   while min(outward.next_time(), inward.next_time()) < best.seconds {
     invariant outward.is_from(hierarchy, start) and inward.is_from(hierarchy, end)
-    invariant is_meeting(best, outward, inward)
+    invariant outward.is_thorough(hierarchy, best.seconds, no_junction)
+    invariant inward.is_thorough(hierarchy, best.seconds, no_junction)
+    invariant is_meeting(best, outward, inward) and misses_no_meeting(best, outward, inward)
 
     if outward.next_time() <= inward.next_time() {
       outward.step(hierarchy, inward, edit best)
@@ -47,17 +70,30 @@ pub fn find(hierarchy: Hierarchy, from: Int, to: Int) -> Answer fails Circuitous
     }
   }
 
+  proof meeting_is_quickest(hierarchy, map, best, outward, inward)
   visited = outward.reached.size + inward.reached.size
   if best.rank == no_junction { return Answer { route: none, visited } }
 
   up = outward.way_down(best.rank, proof_only(hierarchy))
   down = inward.way_down(best.rank, proof_only(hierarchy))
   ranks = up.reversed() + down[1..]
-  Answer { route: Route { seconds: best.seconds, roads: unpack(hierarchy, ranks) }, visited }
+  prove if is_exact(hierarchy, map) { is_quickest(hierarchy, map, ranks) } by {
+    ways_down_are_quickest(hierarchy, map, outward, inward, up, down)
+  }
+
+  roads = unpack(hierarchy, ranks, map)
+  prove if is_exact(hierarchy, map) { is_ride(map, roads, from, to) } by {
+    exactness.roads_are_real(hierarchy, map, roads)
+  }
+
+  Answer { route: Route { seconds: best.seconds, roads }, visited }
 }
 
+fn no_roads() -> ProofOnly<List<Road>> { proof_only([]) }
+
 // Returns the roads along a list of ranks, each of which has a link with the next.
-fn unpack(hierarchy: Hierarchy, ranks: [u32]) -> List<Road> fails Circuitous {
+fn unpack(hierarchy: Hierarchy, ranks: [u32], map: ProofOnly<List<Road>>) -> List<Road>
+    fails Circuitous {
   proved require hierarchy.is_well_formed(), ranks.size > 0, is_chain(hierarchy, ranks)
   claim never panics
   claim if succeeds {
@@ -65,6 +101,15 @@ fn unpack(hierarchy: Hierarchy, ranks: [u32]) -> List<Road> fails Circuitous {
       and every road in result { hierarchy.has_road(road) }
   }
 
+  claim if is_quickest(hierarchy, map, ranks) {
+    succeeds and time_of(result) == gap(hierarchy, map, ranks[0], ranks[ranks.size - 1])
+  }
+
+  spec start = ranks[0]
+  spec end = ranks[ranks.size - 1]
+  spec is_best = is_quickest(hierarchy, map, ranks)
+  spec var passed: [u32] = [start]
+  proof gaps_are_distances(hierarchy, map, start, start, start)
   var roads = List<Road>(), here = ranks[0], ahead = ranks[1..].reversed()
   while ahead.last() is some(next) {
     invariant here < hierarchy.junction_count() and is_chain(hierarchy, ahead)
@@ -72,15 +117,31 @@ fn unpack(hierarchy: Hierarchy, ranks: [u32]) -> List<Road> fails Circuitous {
     invariant (ahead.first() else here) == ranks[ranks.size - 1]
     invariant joins_up(roads, hierarchy.junction_at(ranks[0]), hierarchy.junction_at(here))
     invariant every road in roads { hierarchy.has_road(road) }
+    invariant not is_best or time_of(roads) == gap(hierarchy, map, start, here)
+    invariant not is_best
+      or ahead.is_empty()
+      or is_on_the_way(hierarchy, map, start, here, ahead[ahead.size - 1], end)
+    invariant not is_best or every i in 1..ahead.size {
+      is_on_the_way(hierarchy, map, start, ahead[i], ahead[i - 1], end)
+    }
+
+    invariant passed.size == roads.size + 1
+    invariant not is_best
+      or are_passed(hierarchy, map, start, passed, gap(hierarchy, map, start, here))
 
     proof hierarchy.links_are_sound(min(here, next))
     link = hierarchy.link_between(min(here, next), max(here, next))
       else panic("a search follows links, and a shortcut has both of its halves")
     if link.via != no_junction {
       proof hierarchy.links_are_sound(link.via)
+      proof halves_are_on_the_way(hierarchy, map, start, here, link.via, next, end)
       ahead.push(link.via)
       continue
     }
+
+    proof makes_headway(hierarchy, map, start, here, next, end)
+    proof passes_another(hierarchy, map, start, passed, gap(hierarchy, map, start, here), next)
+    spec passed = passed + [next]
 
     // Shortcuts nest, so a small forged file could otherwise unpack into more roads than memory
     // holds.
@@ -96,38 +157,6 @@ fn unpack(hierarchy: Hierarchy, ranks: [u32]) -> List<Road> fails Circuitous {
   roads
 }
 
-// Whether each rank has a link with the next.
-spec fn is_chain(hierarchy: Hierarchy, ranks: [u32]) -> Bool {
-  (every rank in ranks { rank < hierarchy.junction_count() })
-    and every i in 1..ranks.size { hierarchy.link_time(ranks[i - 1], ranks[i]) > 0 }
-}
-
-// Whether all that a search has recorded comes of climbing links from `start`.
-spec fn Climb.is_from(self, hierarchy: Hierarchy, start: u32) -> Bool {
-  @start == start
-    and @time_to(start) == 0
-    and (every rank, arrival in @reached {
-      rank < hierarchy.junction_count() and 0 <= arrival.seconds < too_long
-    })
-    and (every rank, arrival in @reached {
-      if arrival.parent == no_junction {
-        rank == start
-      } else {
-        hierarchy.link_time(arrival.parent, rank) > 0
-          and @time_to(arrival.parent) + hierarchy.link_time(arrival.parent, rank)
-            <= arrival.seconds
-      }
-    })
-    and every stop in @queue.items() { @time_to(stop.rank) <= stop.seconds < too_long }
-}
-
-spec fn is_meeting(best: Stop, one: Climb, other: Climb) -> Bool {
-  if best.rank == no_junction { return best.seconds == too_long }
-  one.reached.has(best.rank)
-    and other.reached.has(best.rank)
-    and one.time_to(best.rank) + other.time_to(best.rank) <= best.seconds < too_long
-}
-
 fn Climb.new(start: u32) -> Climb {
   var climb = Climb { reached: Map(), queue: Heap(), start }
   climb.reach(start, 0, no_junction)
@@ -135,6 +164,21 @@ fn Climb.new(start: u32) -> Climb {
 }
 
 fn Climb.reach(edit self, rank: u32, seconds: Int, parent: u32) {
+  claim never panics
+  claim @start == old @start
+    and @reached.get(rank) == Arrival { seconds, parent }
+    and @is_waiting(rank)
+  claim every other: u32 {
+    other == rank or @reached.get(other) == (old @reached).get(other)
+  }
+
+  claim every stop in @queue.items() {
+    stop == Stop { seconds, rank } or (old @queue).items().has(stop)
+  }
+
+  claim every stop in (old @queue).items() { @queue.items().has(stop) }
+  claim if is_heap((old @queue).items(), is_sooner) { is_heap(@queue.items(), is_sooner) }
+
   @reached[rank] = Arrival { seconds, parent }
   @queue.push(Stop { seconds, rank }, is_sooner)
 }
@@ -147,9 +191,12 @@ fn Climb.next_time(self) -> Int { @queue.peek()?.seconds else too_long }
 fn Climb.step(edit self, hierarchy: Hierarchy, other: Climb, edit best: Stop) {
   proved require hierarchy.is_well_formed(), @next_time() < too_long
   proved require @is_from(hierarchy, @start), other.is_from(hierarchy, other.start)
-  proved require is_meeting(best, self, other)
+  proved require is_meeting(best, self, other), misses_no_meeting(best, self, other)
+  proved require @is_thorough(hierarchy, best.seconds, no_junction)
   claim never panics
   claim @is_from(hierarchy, old @start) and is_meeting(best, self, other)
+  claim @is_thorough(hierarchy, best.seconds, no_junction) and misses_no_meeting(best, self, other)
+  claim best.seconds <= old best.seconds
 
   Stop { seconds, rank } = @queue.pop(is_sooner) else panic("a search that has ended isn't stepped")
   if seconds > @time_to(rank) { return }
@@ -162,9 +209,13 @@ fn Climb.step(edit self, hierarchy: Hierarchy, other: Climb, edit best: Stop) {
   proof hierarchy.links_are_sound(rank)
   if links.any(link => @time_to(link.to) < seconds - link.seconds) { return }
 
-  for link in links {
+  for done, link in links {
     invariant @is_from(hierarchy, old @start) and is_meeting(best, self, other)
     invariant @time_to(rank) == seconds
+    invariant @is_thorough(hierarchy, best.seconds, rank) and misses_no_meeting(best, self, other)
+    invariant every each in links[..done] {
+      min(@time_to(each.to), best.seconds) <= seconds + each.seconds
+    }
 
     arrival = seconds + link.seconds
     if arrival < min(@time_to(link.to), best.seconds) { @reach(link.to, arrival, rank) }
@@ -176,11 +227,12 @@ fn Climb.way_down(self, top: u32, hierarchy: ProofOnly<Hierarchy>) -> List<u32> 
   proved require hierarchy.is_well_formed(), @is_from(hierarchy, @start), @reached.has(top)
   claim never panics
   claim result.first() == top and result.last() == @start and is_chain(hierarchy, result)
+  claim @is_way_down(result)
 
   var ranks = List<u32>(), rank = top
   while rank != no_junction {
     invariant (ranks.first() else rank) == top and is_chain(hierarchy, ranks)
-    invariant rank == no_junction or @reached.has(rank)
+    invariant (rank == no_junction or @reached.has(rank)) and @is_way_down(ranks)
     invariant if ranks.last() is some(last) { @reached.get(last)?.parent == rank }
 
     ranks.push(rank)
