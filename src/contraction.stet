@@ -31,28 +31,49 @@ type Builder<W> {
   rounds: Int = 0,
 }
 
+spec fn Builder.is_in_order<W: Width>(self) -> Bool {
+  @overlay.is_laid_out() and @overlay.graph().is_tidy()
+}
+
 // Each witness search looks at no more than `witness_limit` links.
 pub fn build(take map: RoadMap, witness_limit: Size) -> Outcome {
   var narrow = Builder<u32>.new(map, witness_limit)
-  while narrow.overlay.node_count > 0 and narrow.overlay.will_stay_narrow() { narrow.run_round() }
+  while narrow.overlay.node_count > 0 and narrow.overlay.will_stay_narrow() {
+    invariant narrow.is_in_order()
+
+    narrow.run_round()
+  }
 
   var wide = narrow.widened()
-  while wide.overlay.node_count > 0 { wide.run_round() }
+  while wide.overlay.node_count > 0 {
+    invariant wide.is_in_order()
+
+    wide.run_round()
+  }
+
   Outcome { rounds: wide.rounds, sections: take wide.contracted }
 }
 
 fn Builder.widened<W: Width>(take self) -> Builder<Int> {
+  proved require @is_in_order()
+  claim result.is_in_order()
+
   Builder { overlay, witness_limit, estimates, contracted, rounds } = take self
   Builder { overlay: overlay.widened(), witness_limit, estimates, contracted, rounds }
 }
 
 fn Builder.new<W: Width>(take map: RoadMap, witness_limit: Size) -> Builder<W> {
+  claim result.is_in_order()
+
   overlay = Overlay<W>.of(map)
   estimates = List.filled(overlay.node_count, Estimate {})
   Builder { overlay, witness_limit, estimates, contracted: [] }
 }
 
 fn Builder.run_round<W: Width>(edit self) {
+  proved require @is_in_order()
+  claim @is_in_order()
+
   (is_chosen, proposals) = @plan_round()
   remove_chosen(edit @estimates, is_chosen)
   @overlay.merge(is_chosen, proposals, edit @contracted)

@@ -46,13 +46,14 @@ pub spec fn Hierarchy.is_laid_out(self) -> Bool {
 
 pub spec fn Hierarchy.has_full_sections(self) -> Bool {
   @sections.size <= max_junctions / section_size and every index, section in @sections {
-    section.has_fields() and (index == @sections.size - 1 or section.junctions.size == section_size)
+    section.has_fields()
+      and section.junctions.size <= section_size
+      and (index == @sections.size - 1 or section.junctions.size == section_size)
   }
 }
 
 pub spec fn Section.has_fields(self) -> Bool {
-  @junctions.size <= section_size
-    and @starts.count() == @junctions.size + 1
+  @starts.count() == @junctions.size + 1
     and @times.count() == @tos.size
     and (@vias.is_empty() or @vias.size == @tos.size)
 }

@@ -2,8 +2,12 @@
 pub type Numbers = short(List<u16>) | long(List<Int>)
 
 pub inline fn Numbers.filled_by(count: Size, number_at: fn(Int) -> Int) -> Numbers {
+  claim result.count() == count and every index in 0..count { result.at(index) == number_at(index) }
+
   var short = List.filled(count, u16(0)), all_bits = 0
   for index in 0..count {
+    invariant not 0 <= all_bits <= 0xffff or every at in 0..index { short[at] == number_at(at) }
+
     number = number_at(index)
     short[index] = u16.wrap(number)
     all_bits |= number

@@ -5,11 +5,15 @@
 // That keeps the tables of later rounds small enough for the cache.
 import parallel
 import ./batches
+import ./graphs { Graph, Retired, all_retired, nodes_with, numbering, retired_in }
 import ./hierarchy { Section }
-import ./merging { Offer }
+import ./merging { Draft, Offer }
 import ./numbers { Numbers }
 import ./page { Link, Page, Width, no_junction, widened_links }
-import ./road_map { Road, RoadMap }
+import ./road_map { Road, RoadMap, max_junctions }
+import ./rows { Entry, entries_of, entry_of, is_best_of, is_tidy, renumbered }
+
+part proofs/overlay
 
 const page_bits = 12
 pub const page_size = 1 << page_bits
@@ -24,6 +28,26 @@ pub type Overlay<W> {
   pub readonly junctions: List<u32>,
   starts: List<W>,
   pages: List<LinkPage<W>>,
+}
+
+pub spec fn Overlay.graph<W: Width>(self) -> Graph {
+  opaque
+
+  claim result.junctions == @junctions and result.rows.size == @node_count
+  claim every node in 0..@node_count { result.rows[node] == @row(node) }
+
+  Graph { junctions: @junctions, rows: range_list(0, @node_count).map(node => @row(node)) }
+}
+
+pub spec fn Overlay.is_laid_out<W: Width>(self) -> Bool {
+  opaque
+
+  claim if result { @junctions.size == @node_count <= max_junctions }
+
+  @junctions.size == @node_count == @starts.size - 1
+    and @node_count <= max_junctions
+    and (every node in 0..@node_count { @has_row(node) })
+    and every page in @pages { page.extremes.cover(page.links) }
 }
 
 const no_extremes = Extremes { lowest: no_junction, highest: 0, longest_time: 0, most_links: 0 }
@@ -41,27 +65,78 @@ pub data Proposal<W> { from: u32, via: u32, link: Link<W> }
 // One batch's proposals. Each is listed, in order, under the pages that its ends are on.
 pub type Proposals<W> { pub readonly by_page: List<List<Proposal<W>>> }
 
+// The links that are proposed for a node.
+pub spec fn Proposals.at<W: Width>(self, node: Int) -> [Entry] {
+  if node < 0 { return [] }
+  ends_in(@by_page.get(node / page_size) else [], node)
+}
+
+pub spec fn proposed_at<W: Width>(proposals: [Proposals<W>], node: Int) -> [Entry] {
+  proposals.flat_map(batch => batch.at(node))
+}
+
+pub spec fn proposed_graph<W: Width>(proposals: [Proposals<W>], node_count: Int) -> Graph {
+  Graph { junctions: [], rows: range_list(0, node_count).map(node => proposed_at(proposals, node)) }
+}
+
+pub spec fn ends_in<W: Width>(proposals: [Proposal<W>], node: Int) -> [Entry] {
+  proposals.flat_map(proposal => proposal.at(node))
+}
+
+pub spec fn Proposal.at<W: Width>(self, node: Int) -> [Entry] {
+  graphs.ends_at(node, @from, entry_of(@link, @via))
+}
+
 pub fn Proposals.new<W: Width>(node_count: Size) -> Proposals<W> {
+  claim every node: Int { result.at(node) == [] }
+
   Proposals { by_page: List.filled(node_count.ceil_div(page_size), List<Proposal<W>>()) }
 }
 
 pub inline fn Proposals.add<W: Width>(edit self, proposal: Proposal<W>) {
+  claim every node: Int { @at(node) == (old self).at(node) + proposal.at(node) }
+
   (near, far) = (proposal.from >> page_bits, proposal.link.to >> page_bits)
   @by_page[near].push(proposal)
   if far != near { @by_page[far].push(proposal) }
 }
 
 pub fn Overlay.of<W: Width>(take map: RoadMap) -> Overlay<W> {
+  claim result.is_laid_out() and result.graph().is_tidy()
+  claim result.graph().is_of((old map).roads, (old map).junction_count)
+
   node_count = map.junction_count
+  proposed: ProofOnly<Graph> = proof_only(roads_graph(map.roads, node_count))
+  prove every node in 0..node_count {
+    every entry in proposed.row(node) { entry.via == no_junction }
+  } by {
+    are_roads(map.roads, node)
+  }
+
   var roads = propose_roads<W>(map), pages = List<Page<W>>()
   for wave in 0..node_count by pages_at_once * page_size {
+    invariant pages.size == min(wave, node_count).ceil_div(page_size)
+      and are_pages(pages, node_count)
+    invariant every index, page in pages { is_page_of_roads(page, index * page_size, proposed) }
+    invariant still_propose(roads, proposed, wave, node_count)
+
     count = min(pages_at_once, (node_count - wave).ceil_div(page_size))
     pages.append(parallel.filled_by(count, k => {
       first = wave + k * page_size
-      page_of_roads(roads, first, min(first + page_size, node_count))
+      page_of_roads(roads, first, min(first + page_size, node_count), proposed)
     }))
 
-    for index in pages.size - count..pages.size { free_page(edit roads, index) }
+    for index in pages.size - count..pages.size {
+      invariant still_propose(roads, proposed, wave + pages_at_once * page_size, node_count)
+
+      free_page(edit roads, index)
+    }
+  }
+
+  prove every node in 0..node_count {
+    junction_on(pages, node) == node and is_best_of(row_on(pages, node), proposed.row(node))
+  } by {
+    prove is_page_of_roads(pages[node / page_size], node / page_size * page_size, proposed)
   }
 
   Overlay.of_pages(node_count, pages)
@@ -69,13 +144,36 @@ pub fn Overlay.of<W: Width>(take map: RoadMap) -> Overlay<W> {
 
 // Every page but the last is full.
 fn Overlay.of_pages<W: Width>(node_count: Size, take pages: List<Page<W>>) -> Overlay<W> {
+  proved require are_pages(pages, node_count), node_count <= max_junctions
+  proved require pages.size == max(node_count.ceil_div(page_size), 1)
+  claim result.is_laid_out() and result.node_count == node_count
+  claim every node in 0..node_count {
+    result.row(node) == row_on(old pages, node)
+      and result.junctions[node] == junction_on(old pages, node)
+  }
+
+  spec given = pages
   var page_starts: List<Int> = [0]
-  for index, page in pages { page_starts.push(page_starts[index] + page.links.size) }
+  for index, page in pages {
+    invariant page_starts.size == index + 1
+    invariant every i in 0..index { page_starts[i + 1] == page_starts[i] + pages[i].links.size }
+
+    page_starts.push(page_starts[index] + page.links.size)
+  }
 
   var junctions = List.filled(node_count, u32(0)), starts = List.filled(node_count + 1, W.from(0))
   var extremes = List.filled(pages.size, no_extremes)
   starts[node_count] = W.from(page_starts[pages.size])
   parallel.each_index(pages.size, index => {
+    invariant starts[node_count].int() == page_starts[given.size]
+    invariant every i in index..given.size { pages[i] == given[i] }
+    invariant every i in 0..index {
+      pages[i].links == given[i].links and pages[i].vias == given[i].vias
+    }
+
+    invariant every i in 0..index { is_surveyed(given[i], i, page_starts[i], starts, junctions) }
+    invariant every i in 0..index { extremes[i].cover(given[i].links) }
+
     edit page = pages[index]
     extremes[index] = survey(page, page_starts[index], edit starts.chunk_up_to(index, page_size))
     junctions.chunk_up_to(index, page_size).copy_from(page.junctions)
@@ -83,21 +181,41 @@ fn Overlay.of_pages<W: Width>(node_count: Size, take pages: List<Page<W>>) -> Ov
   })
 
   var link_pages = List<LinkPage<W>>()
-  for page in take pages {
+  for index, page in take pages {
+    invariant link_pages.size == index and every i, made in link_pages {
+      made.start.int() == page_starts[i]
+        and made.links == given[i].links
+        and made.vias == given[i].vias
+        and made.extremes == extremes[i]
+    }
+
     Page { links, vias, .. } = take page
     link_pages.push(LinkPage {
-      start: W.from(page_starts[link_pages.size]),
+      start: W.from(page_starts[index]),
       links,
       vias,
-      extremes: extremes[link_pages.size],
+      extremes: extremes[index],
     })
   }
 
-  Overlay { node_count, junctions, starts, pages: link_pages }
+  overlay = Overlay { node_count, junctions, starts, pages: link_pages }
+  prove every node in 0..node_count {
+    overlay.has_row(node)
+      and overlay.row(node) == row_on(given, node)
+      and overlay.junctions[node] == junction_on(given, node)
+  } by {
+    overlay.has_its_pages(given, page_starts, node)
+  }
+
+  overlay
 }
 
 // Fills in the starts of a page's nodes.
 simd fn survey<W: Width>(page: Page<W>, start: Int, edit starts: [W]) -> Extremes {
+  claim result.cover(page.links) and page.junctions.size <= starts.size
+  claim every row in 0..page.junctions.size { starts[row].int() == start + page.starts[row].int() }
+  claim every row in page.junctions.size..starts.size { starts[row] == old starts[row] }
+
   var lowest = no_junction, highest = u32(0), most_links = 0, longest_time = 0
   for row in 0..page.row_count() {
     (first, end) = page.span(row)
@@ -124,7 +242,11 @@ pub fn Overlay.will_stay_narrow<W: Width>(self) -> Bool {
 }
 
 pub fn Overlay.widened<W: Width>(take self) -> Overlay<Int> {
-  Overlay {
+  proved require @is_laid_out()
+  claim result.is_laid_out() and result.graph() == (old self).graph()
+
+  spec narrow = self
+  wide = Overlay {
     node_count: @node_count,
     starts: @starts.map(start => start.int()),
     pages: @pages.map(page => {
@@ -137,33 +259,103 @@ pub fn Overlay.widened<W: Width>(take self) -> Overlay<Int> {
     }),
     junctions: take @junctions,
   }
+
+  prove every index, page in narrow.pages {
+    entries_of(wide.pages[index].links, page.vias) == entries_of(page.links, page.vias)
+  }
+
+  prove every node in 0..wide.node_count {
+    wide.row(node) == narrow.row(node) and wide.has_row(node)
+  } by {
+    prove narrow.has_row(node)
+  }
+
+  wide
 }
 
 fn propose_roads<W: Width>(take map: RoadMap) -> List<Proposals<W>> {
-  batches.map(map.roads.size, (first, end) => {
-    var proposals = Proposals<W>.new(map.junction_count)
-    for Road { from, to, seconds } in map.roads[first..end] {
-      // A road that comes back to its own junction is on no quickest route.
-      if from != to {
-        proposals.add(Proposal {
-          from,
-          via: no_junction,
-          link: Link { to, seconds: W.from(seconds) },
-        })
-      }
-    }
+  claim every node in 0..max_junctions {
+    proposed_at(result, node) == graphs.roads_at((old map).roads, node)
+  }
 
-    proposals
+  starts = batches.bounds(map.roads.size)
+  made = parallel.filled_by(starts.size - 1, batch => {
+    propose_each<W>(map.roads[starts[batch]..starts[batch + 1]], map.junction_count)
   })
+
+  prove every node in 0..max_junctions {
+    proposed_at(made, node) == graphs.roads_at(map.roads, node)
+  } by {
+    batches_join_up(made, made.size, starts, map.roads, node)
+  }
+
+  made
 }
 
-fn page_of_roads<W: Width>(roads: [Proposals<W>], first: Int, end: Int) -> Page<W> {
+fn propose_each<W: Width>(roads: [Road], junction_count: Size) -> Proposals<W> {
+  claim every node in 0..max_junctions { result.at(node) == graphs.roads_at(roads, node) }
+
+  var proposals = Proposals<W>.new(junction_count)
+  for done, Road { from, to, seconds } in roads {
+    invariant every node in 0..max_junctions {
+      proposals.at(node) == graphs.roads_at(roads[..done], node)
+    }
+
+    // A road that comes back to its own junction is on no quickest route.
+    if from != to {
+      proposals.add(Proposal {
+        from,
+        via: no_junction,
+        link: Link { to, seconds: W.from(seconds) },
+      })
+    }
+  }
+
+  proposals
+}
+
+fn page_of_roads<W: Width>(
+  roads: [Proposals<W>],
+  first: Int,
+  end: Int,
+  proposed: ProofOnly<Graph>,
+) -> Page<W> {
+  proved require 0 <= first <= end <= max_junctions, still_propose(roads, proposed, first, end)
+  proved require every node in first..end {
+    every entry in proposed.row(node) { entry.via == no_junction }
+  }
+
+  claim is_page_of_roads(result, first, proposed) and result.junctions.size == end - first
+
   junctions = List.filled_by(end - first, row => u32(first + row))
-  offers = offers_for(roads, first, end, node => node)
-  Page { ..merging.make_page(junctions, offers, (_, _) => 0, (_, edit _draft) => {}), vias: [] }
+  offers = offers_for(roads, first, end, none)
+  page = merging.make_page(junctions, offers, none)
+  prove every row in 0..end - first {
+    is_best_of(Page { ..page, vias: [] }.rows()[row], proposed.row(first + row))
+  } by {
+    prove offers_at(offers, none, first, first + row) == proposed.row(first + row)
+    prove is_best_of(page.rows()[row], proposed.row(first + row))
+    needs_no_vias(page, row)
+  }
+
+  Page { ..page, vias: [] }
+}
+
+// A node's links, as the claims see them.
+pub spec fn Overlay.row<W: Width>(self, node: Int) -> [Entry] {
+  opaque
+  if not 0 <= node < @starts.size - 1 { return [] }
+  page = @pages.get(node / page_size) else return []
+  rows.part_of(
+    entries_of(page.links, page.vias),
+    @starts[node].int() - page.start.int(),
+    @starts[node + 1].int() - page.start.int(),
+  )
 }
 
 pub inline fn Overlay.links_of<W: Width>(self, node: u32) -> [Link<W>] {
+  claim rows.is_copy_of(result, @row(node))
+
   page = @pages[node >> page_bits]
   (start, end) = @span(node, page)
   page.links[start..end]
@@ -214,29 +406,70 @@ pub fn Overlay.merge<W: Width>(
   take proposals: List<Proposals<W>>,
   edit retired: List<Section>,
 ) {
+  require is_removed.size == @node_count
+  proved require @is_laid_out(), @graph().is_tidy()
+  claim @is_laid_out() and @graph().is_tidy()
+  claim @graph()
+    .is_merge_of((old self).graph(), is_removed, proposed_graph(old proposals, is_removed.size))
+  claim all_retired(retired)
+    == all_retired(old retired) + retiring((old self).graph(), is_removed, is_removed.size)
+
+  before: ProofOnly<Graph> = proof_only(@graph())
+  proposed: ProofOnly<Graph> = proof_only(proposed_graph(proposals, is_removed.size))
   var Numbering { node_count, new_numbers, bounds } = renumber(is_removed)
   var pages = List<Page<W>>()
   for wave in 0..bounds.size - 1 by pages_at_once {
+    invariant pages.size == min(wave, bounds.size - 1)
+    invariant @still_has(before, bounds[pages.size])
+      and still_propose(proposals, proposed, bounds[pages.size], is_removed.size)
+    invariant every index, page in pages {
+      is_page_of(page, kept_on(is_removed, index), before, proposed, new_numbers)
+    }
+
+    invariant all_retired(retired)
+      == all_retired(old retired) + retiring(before, is_removed, bounds[pages.size])
+
     count = min(pages_at_once, bounds.size - 1 - wave)
     made = parallel.filled_by(count, k => {
-      (kept, removed) = divide(is_removed, bounds[wave + k], bounds[wave + k + 1])
-      (@merged_page(kept, proposals, new_numbers), @retired_section(removed))
+      @divided(is_removed, bounds, wave + k, proposals, new_numbers, before, proposed)
     })
 
-    for (kept, removed) in take made {
+    for k, (kept, removed) in take made {
+      invariant pages.size == wave + k
+      invariant every index, page in pages {
+        is_page_of(page, kept_on(is_removed, index), before, proposed, new_numbers)
+      }
+
+      invariant all_retired(retired)
+        == all_retired(old retired) + retiring(before, is_removed, bounds[pages.size])
+
       pages.push(kept)
       retired.push(removed)
     }
 
     for index in bounds[wave] >> page_bits..bounds[wave + count] >> page_bits {
-      @pages[index].links = []
-      @pages[index].vias = []
+      invariant @still_has(before, bounds[pages.size])
+        and still_propose(proposals, proposed, bounds[pages.size], is_removed.size)
+
+      @free_page(index)
       free_page(edit proposals, index)
     }
   }
 
   (@junctions, @starts, new_numbers) = ([], [], [])
+  spec made_pages = pages
   self = Overlay.of_pages(node_count, pages)
+  proof pages_are_the_merge(@graph(), made_pages, before, is_removed, proposed)
+}
+
+fn Overlay.free_page<W: Width>(edit self, index: Int) {
+  claim @junctions == old @junctions and @starts == old @starts
+  claim every node in max((index + 1) * page_size, 0)..@starts.size - 1 {
+    @row(node) == (old self).row(node) and @has_row(node) == (old self).has_row(node)
+  }
+
+  @pages[index].links = []
+  @pages[index].vias = []
 }
 
 // `bounds` has the old number at which each new page starts, and then where the last one ends.
@@ -244,9 +477,27 @@ data Numbering { node_count: Size, new_numbers: List<u32>, bounds: List<Int> }
 
 // A removed node's new number is no_junction.
 fn renumber(is_removed: [Bool]) -> Numbering {
+  proved require is_removed.size <= max_junctions
+  claim result.node_count == nodes_with(is_removed, false, is_removed.size).size
+  claim result.new_numbers == numbering(is_removed)
+    and are_bounds(result.bounds, is_removed, result.node_count)
+
   var new_numbers = List.filled(is_removed.size, u32(0)), bounds: List<Int> = [0]
   var node_count = u32(0), page_end = page_size
   for node, is_gone in is_removed {
+    invariant node_count == nodes_with(is_removed, false, node).size
+    invariant every each in 0..node { new_numbers[each] == graphs.new_number(is_removed, each) }
+    invariant bounds.size == max(Int(node_count).ceil_div(page_size), 1)
+      and page_end == bounds.size * page_size
+      and bounds[0] == 0
+    invariant every j in 0..bounds.size {
+      every i in 0..=j { 0 <= bounds[i] <= bounds[j] <= node }
+    }
+
+    invariant every index, bound in bounds {
+      nodes_with(is_removed, false, bound).size == index * page_size
+    }
+
     new_numbers[node] = node_count | (no_junction * u32(Int(is_gone)))
     node_count += u32(Int(not is_gone))
     if node_count > page_end {
@@ -259,12 +510,46 @@ fn renumber(is_removed: [Bool]) -> Numbering {
   Numbering { node_count, new_numbers, bounds }
 }
 
-// Returns those of a range of nodes that are kept, and those that are removed.
-fn divide(is_removed: [Bool], first: Int, end: Int) -> (List<u32>, List<u32>) {
-  (
-    batches.nodes_where(first, end, node => not is_removed[node]),
-    batches.nodes_where(first, end, node => is_removed[node]),
-  )
+// Returns one of the new pages, and a section of the nodes that are removed from among its own.
+fn Overlay.divided<W: Width>(
+  self,
+  is_removed: [Bool],
+  bounds: [Int],
+  index: Int,
+  proposals: [Proposals<W>],
+  new_numbers: [u32],
+  before: ProofOnly<Graph>,
+  proposed: ProofOnly<Graph>,
+) -> (Page<W>, Section) {
+  proved require before.rows.size == is_removed.size <= max_junctions,
+    new_numbers == numbering(is_removed)
+  proved require are_bounds(
+    bounds,
+    is_removed,
+    nodes_with(is_removed, false, is_removed.size).size,
+  ),
+    0 <= index < bounds.size - 1
+  proved require @still_has(before, bounds[index]),
+    still_propose(proposals, proposed, bounds[index], is_removed.size)
+  proved require every row in before.rows { is_tidy(row) }
+  claim is_page_of(result.0, kept_on(is_removed, index), before, proposed, new_numbers)
+  claim retiring(before, is_removed, bounds[index + 1])
+    == retiring(before, is_removed, bounds[index]) + retired_in(result.1)
+
+  (first, end) = (bounds[index], bounds[index + 1])
+  prove 0 <= first <= end <= is_removed.size
+  kept = batches.nodes_where(first, end, node => not is_removed[node])
+  removed = batches.nodes_where(first, end, node => is_removed[node])
+  proof graphs.is_next_part(kept, is_removed, false, first, end)
+  proof graphs.is_next_part(removed, is_removed, true, first, end)
+  proof graphs.lists_grow(is_removed, false, end, is_removed.size)
+  proof graphs.numbers_match(is_removed)
+  prove kept == kept_on(is_removed, index)
+  prove every row, node in kept { new_numbers[node] == index * page_size + row } by {
+    prove nodes_with(is_removed, false, is_removed.size)[index * page_size + row] == node
+  }
+
+  (@merged_page(kept, proposals, new_numbers, before, proposed), @retired_section(removed, before))
 }
 
 fn Overlay.merged_page<W: Width>(
@@ -272,77 +557,256 @@ fn Overlay.merged_page<W: Width>(
   kept: [u32],
   proposals: [Proposals<W>],
   new_numbers: [u32],
+  before: ProofOnly<Graph>,
+  proposed: ProofOnly<Graph>,
 ) -> Page<W> {
+  proved require rows.is_one_to_one(new_numbers),
+    graphs.is_rising(kept),
+    @junctions == before.junctions
+  proved require every row, node in kept {
+    node < new_numbers.size <= max_junctions
+      and new_numbers[node] == (new_numbers.get(kept[0]) else 0) + row
+      and new_numbers[node] != no_junction
+      and @row(node) == before.row(node)
+      and is_tidy(@row(node))
+      and proposed_at(proposals, node) == proposed.row(node)
+  }
+
+  claim is_page_of(result, kept, before, proposed, new_numbers)
+
   last = kept.last() else return Page { junctions: [], starts: [W.from(0)], links: [], vias: [] }
-  offers = offers_for(proposals, kept[0], last + 1, node => new_numbers[node])
-  merging.make_page(
-    kept.map(node => @junctions[node]),
-    offers,
-    (first, end) => kept[first..end].sum(node => @link_count(node)),
-    (row, edit draft) => {
-      @each_link(kept[row], (link, via) => {
-        to = new_numbers[link.to]
-        draft.keep(Link { ..link, to }, via, stays: to != no_junction)
-      })
-    },
-  )
+  offers = offers_for(proposals, kept[0], last + 1, new_numbers)
+  survivors = Survivors { overlay: self, nodes: kept, new_numbers }
+  prove every row in 0..kept.size { is_tidy(survivors.row(row)) } by {
+    rows.stays_tidy(@row(kept[row]), new_numbers)
+  }
+
+  prove every row, node in kept {
+    merging.offered(offers, row, 0) == rows.moved_all(proposed.row(node), new_numbers)
+  } by {
+    prove offers_at(offers, new_numbers, kept[0], node)
+      == rows.moved_all(proposed.row(node), new_numbers)
+  }
+
+  merging.make_page(kept.map(node => @junctions[node]), offers, survivors)
 }
 
-fn Overlay.retired_section<W: Width>(self, nodes: [u32]) -> Section {
+// The nodes whose rows make a new page.
+pub data Survivors<W> { overlay: read Overlay<W>, nodes: [u32], new_numbers: [u32] }
+
+pub spec fn Survivors.row<W: Width>(self, row: Int) -> [Entry] {
+  node = @nodes.get(row) else return []
+  renumbered(@overlay.row(node), @new_numbers)
+}
+
+pub inline fn Survivors.link_count<W: Width>(self, first: Int, end: Int) -> Size {
+  @nodes[first..end].sum(node => @overlay.link_count(node))
+}
+
+// Adds the links of a row that stay, in order.
+pub inline fn Survivors.add_row<W: Width>(self, row: Int, edit draft: Draft<W>) {
+  proved require draft.is_open(), draft.row() == []
+  claim draft.is_open() and draft.goes_on_from(old draft) and draft.row() == @row(row)
+  claim 0 <= row < @nodes.size
+
+  node = @nodes[row]
+  spec entries = @overlay.row(node)
+  spec var done = 0
+  @overlay.each_link(node, (link, via) => {
+    invariant draft.is_open() and draft.goes_on_from(old draft)
+    invariant 0 <= done <= entries.size and draft.row() == renumbered(entries[..done], @new_numbers)
+
+    prove entries[done] == entry_of(link, via)
+    spec done += 1
+    to = @new_numbers[link.to]
+    draft.keep(Link { ..link, to }, via, stays: to != no_junction)
+  })
+}
+
+fn Overlay.retired_section<W: Width>(self, nodes: [u32], before: ProofOnly<Graph>) -> Section {
+  proved require @junctions == before.junctions
+  proved require every node in nodes {
+    node < @starts.size - 1 and @has_row(node) and @row(node) == before.row(node)
+  }
+
+  claim retired_in(result) == nodes.map(node => before.retired(node))
+
   var starts = List.filled(nodes.size + 1, 0), size = 0
   for row, node in nodes {
+    invariant starts[0] == 0 and starts[row] == size >= 0
+    invariant every r in 0..row { starts[r + 1] == starts[r] + @row(nodes[r]).size }
+    invariant every j in 0..=row {
+      every i in 0..=j { 0 <= starts[i] <= starts[j] }
+    }
+
     size += @link_count(node)
     starts[row + 1] = size
   }
 
   var tos = List.filled(size, u32(0)), vias = List.filled(size, u32(0))
   var times = List.filled(size, W.from(0)), at = 0
-  for node in nodes {
+  for row, node in nodes {
+    invariant at == starts[row]
+    invariant every r in 0..row {
+      are_stored(before.retired(nodes[r]).links, starts[r], tos, vias, times)
+    }
+
+    spec links = before.retired(node).links
     @each_link(node, (link, via) => {
+      invariant starts[row] <= at <= starts[row + 1]
+        and are_stored(links[..at - starts[row]], starts[row], tos, vias, times)
+      invariant every r in 0..row {
+        are_stored(before.retired(nodes[r]).links, starts[r], tos, vias, times)
+      }
+
+      prove @row(node).get(at - starts[row]) == entry_of(link, via)
       (tos[at], vias[at], times[at]) = (@junctions[link.to], via, link.seconds)
       at += 1
     })
   }
 
+  spec all_vias = vias
   if vias.all(via => via == no_junction) { vias = [] }
-  Section {
+  section = Section {
     junctions: nodes.map(node => @junctions[node]),
     starts: Numbers.of(starts),
     tos,
     vias,
     times: Numbers.filled_by(size, index => times[index].int()),
   }
+
+  prove section.has_rows()
+  prove every index in 0..size { section.via_at(index) == all_vias[index] }
+  prove every row, node in nodes { retired_in(section)[row] == before.retired(node) } by {
+    prove are_stored(before.retired(node).links, starts[row], section.tos, all_vias, times)
+    prove retired_in(section)[row].links == before.retired(node).links
+  }
+
+  section
 }
 
-// Returns what's proposed for a range of nodes, the first of which starts a new page.
+// Returns what's proposed for a range of nodes, the first of which starts a new page. With no
+// `new_numbers`, the nodes keep their own.
 inline fn offers_for<W: Width>(
   proposals: [Proposals<W>],
   first: Int,
   end: Int,
-  new_number: fn(u32) -> u32,
+  new_numbers: [u32]?,
 ) -> List<Offer<W>> {
-  var offers = List<Offer<W>>()
-  base = new_number(u32(first))
-  for index in first >> page_bits..end.ceil_div(page_size) {
-    (low, high) = (max(first, index * page_size), min(end, (index + 1) * page_size))
-    for batch in proposals {
-      offers.reserve(2 * batch.by_page[index].size)
-      for Proposal { from, via, link } in batch.by_page[index] {
-        (near, far) = (new_number(from), new_number(link.to))
-        if low <= from < high {
-          offers.push(Offer { row: near - base, via, link: Link { ..link, to: far } })
-        }
+  proved require are_distinct(new_numbers), 0 <= first <= end <= max_junctions
+  claim every node in first..end {
+    number_of(new_numbers, node) == no_junction
+      or offers_at(result, new_numbers, first, node)
+        == with_numbers(proposed_at(proposals, node), new_numbers)
+  }
 
-        if low <= link.to < high {
-          offers.push(Offer { row: far - base, via, link: Link { ..link, to: near } })
-        }
+  var offers = List<Offer<W>>()
+  for index in first >> page_bits..end.ceil_div(page_size) {
+    invariant every node in first..end {
+      number_of(new_numbers, node) == no_junction
+        or offers_at(offers, new_numbers, first, node)
+          == if node < index * page_size {
+            with_numbers(proposed_at(proposals, node), new_numbers)
+          } else {
+            []
+          }
+    }
+
+    (low, high) = (max(first, index * page_size), min(end, (index + 1) * page_size))
+    spec earlier = offers
+    spec var seen: [Proposal<W>] = []
+    for count, batch in proposals {
+      invariant has_offered(offers, earlier, new_numbers, first, low, high, seen)
+      invariant every node in low..high {
+        ends_in(seen, node) == proposed_at(proposals[..count], node)
       }
+
+      offers.reserve(2 * batch.by_page[index].size)
+      for done, proposal in batch.by_page[index] {
+        invariant has_offered(
+          offers,
+          earlier,
+          new_numbers,
+          first,
+          low,
+          high,
+          seen + batch.by_page[index][..done],
+        )
+
+        spec middle = offers
+        add_offers(edit offers, proposal, new_numbers, first, low, high)
+        proof offers_more(
+          offers,
+          middle,
+          earlier,
+          new_numbers,
+          first,
+          low,
+          high,
+          seen + batch.by_page[index][..done],
+          [proposal],
+        )
+        prove seen + batch.by_page[index][..done] + [proposal]
+          == seen + batch.by_page[index][..done + 1]
+      }
+
+      spec seen = seen + batch.by_page[index]
     }
   }
 
   offers
 }
 
+// Offers a proposal to those of its ends that are from `low` up to `high`.
+inline fn add_offers<W: Width>(
+  edit offers: List<Offer<W>>,
+  proposal: Proposal<W>,
+  new_numbers: [u32]?,
+  first: Int,
+  low: Int,
+  high: Int,
+) {
+  proved require are_distinct(new_numbers)
+  claim has_offered(offers, old offers, new_numbers, first, low, high, [proposal])
+
+  Proposal { from, via, link } = proposal
+  base = new_number(new_numbers, u32(first))
+  (near, far) = (new_number(new_numbers, from), new_number(new_numbers, link.to))
+  if low <= from < high {
+    add_offer(edit offers, Offer { row: near - base, via, link: Link { ..link, to: far } })
+  }
+
+  if low <= link.to < high {
+    add_offer(edit offers, Offer { row: far - base, via, link: Link { ..link, to: near } })
+  }
+
+  prove every node in 0..max_junctions { ends_in([proposal], node) == proposal.at(node) }
+}
+
+inline fn add_offer<W: Width>(edit offers: List<Offer<W>>, offer: Offer<W>) {
+  claim every row: Int {
+    merging.offered(offers, row, 0)
+      == merging.offered(old offers, row, 0) + if offer.row == row { [offer.entry()] } else { [] }
+  } by {
+    merging.one_more_offer(old offers, offer, row, 0)
+  }
+
+  offers.push(offer)
+}
+
+inline fn new_number(new_numbers: [u32]?, node: u32) -> u32 {
+  if new_numbers is some(numbers) { numbers[node] } else { node }
+}
+
 fn free_page<W: Width>(edit proposals: [Proposals<W>], index: Int) {
+  claim every node in max((index + 1) * page_size, 0)..max_junctions {
+    proposed_at(proposals, node) == proposed_at(old proposals, node)
+  }
+
   for edit batch in proposals { batch.by_page[index] = [] }
+  prove every node in max((index + 1) * page_size, 0)..max_junctions {
+    proposed_at(proposals, node) == proposed_at(old proposals, node)
+  } by {
+    prove every at, batch in proposals { batch.at(node) == (old proposals)[at].at(node) }
+  }
 }

@@ -1,5 +1,6 @@
 // The links of a few thousand junctions. The builder keeps its graphs in pages, so that each thread
 // can make its own, and so that old ones can be freed while new ones are being made.
+import ./rows { Entry }
 
 // The `via` of a link that's a real road.
 pub const no_junction: u32 = 0xffff_ffff
@@ -40,4 +41,14 @@ pub inline fn Page.row_count(self) -> Size { @junctions.size }
 // Returns where a row's links start and end.
 pub inline fn Page.span<W: Width>(self, row: Int) -> (Int, Int) {
   (@starts[row].int(), @starts[row + 1].int())
+}
+
+pub spec fn Page.is_laid_out<W: Width>(self) -> Bool {
+  @starts.size == @junctions.size + 1
+    and @starts[0].int() == 0
+    and rows.are_ends(rows.ends_of(@starts), @links.size)
+}
+
+pub spec fn Page.rows<W: Width>(self) -> [[Entry]] {
+  rows.rows_of(rows.entries_of(@links, @vias), rows.ends_of(@starts))
 }

@@ -1,0 +1,324 @@
+// Why pages that are made separately add up to one graph.
+part of overlay
+
+spec fn Overlay.has_row<W: Width>(self, node: Int) -> Bool {
+  require 0 <= node < @starts.size - 1
+
+  page = @pages.get(node / page_size) else return false
+  page.start.int() == @starts[node - node % page_size].int()
+    and page.start.int()
+      <= @starts[node].int()
+      <= @starts[node + 1].int()
+      <= page.start.int() + page.links.size
+}
+
+spec fn Extremes.cover<W: Width>(self, links: [Link<W>]) -> Bool {
+  every link in links { @lowest <= link.to <= @highest }
+}
+
+// Whether some pages are the first of those for this many nodes.
+spec fn are_pages<W: Width>(pages: [Page<W>], node_count: Int) -> Bool {
+  every index, page in pages {
+    page.is_laid_out() and page.junctions.size == min(page_size, node_count - index * page_size)
+  }
+}
+
+spec fn row_on<W: Width>(pages: [Page<W>], node: Int) -> [Entry] {
+  page = pages.get(node / page_size) else return []
+  page.rows().get(node % page_size) else []
+}
+
+spec fn junction_on<W: Width>(pages: [Page<W>], node: Int) -> Int {
+  page = pages.get(node / page_size) else return -1
+  page.junctions.get(node % page_size) else no_junction
+}
+
+// Whether `starts` and `junctions` are filled in for the nodes of one page.
+spec fn is_surveyed<W: Width>(
+  page: Page<W>,
+  index: Int,
+  start: Int,
+  starts: [W],
+  junctions: [u32],
+) -> Bool {
+  index >= 0
+    and index * page_size + page.junctions.size <= junctions.size < starts.size
+    and page.starts.size > page.junctions.size
+    and every node in index * page_size..index * page_size + page.junctions.size {
+      starts[node].int() == start + page.starts[node - index * page_size].int()
+        and junctions[node] == page.junctions[node - index * page_size]
+    }
+}
+
+proof fn Overlay.has_its_pages<W: Width>(self, pages: [Page<W>], page_starts: [Int], node: Int) {
+  require are_pages(pages, @node_count),
+    @node_count <= pages.size * page_size,
+    0 <= node < @node_count
+  require @starts.size == @node_count + 1, @junctions.size == @node_count
+  require @pages.size == pages.size, page_starts.size == pages.size + 1
+  require @starts[@node_count].int() == page_starts[pages.size]
+  require pages.size == 1 or (pages.size - 1) * page_size < @node_count
+  require every index, page in pages {
+    is_surveyed(page, index, page_starts[index], @starts, @junctions)
+      and page_starts[index + 1] == page_starts[index] + page.links.size
+      and @pages[index].start.int() == page_starts[index]
+      and @pages[index].links == page.links
+      and @pages[index].vias == page.vias
+  }
+
+  claim @has_row(node)
+    and @row(node) == row_on(pages, node)
+    and @junctions[node] == junction_on(pages, node)
+
+  (index, row) = (node / page_size, node % page_size)
+  page = pages[index]
+  ends = rows.ends_of(page.starts)
+  prove page.is_laid_out() and is_surveyed(page, index, page_starts[index], @starts, @junctions)
+  prove rows.start_of(ends, row) == page.starts[row].int()
+    and ends[row] == page.starts[row + 1].int()
+  prove 0 <= page.starts[row].int() <= page.starts[row + 1].int() <= page.links.size
+  prove @starts[index * page_size].int() == page_starts[index]
+  if row + 1 == page.junctions.size {
+    prove ends[row] == page.links.size
+    if index + 1 < pages.size {
+      prove pages[index + 1].is_laid_out() and @starts[node + 1].int() == page_starts[index + 1]
+    }
+  }
+
+  prove @starts[node + 1].int() == page_starts[index] + page.starts[row + 1].int()
+}
+
+spec fn number_of(new_numbers: [u32]?, node: Int) -> Int {
+  if new_numbers is some(numbers) { Int(numbers.get(node) else no_junction) } else { node }
+}
+
+spec fn with_numbers(entries: [Entry], new_numbers: [u32]?) -> [Entry] {
+  if new_numbers is some(numbers) { rows.moved_all(entries, numbers) } else { entries }
+}
+
+// What a node has been offered, if the page starts with the node `first`.
+spec fn offers_at<W: Width>(
+  offers: [Offer<W>],
+  new_numbers: [u32]?,
+  first: Int,
+  node: Int,
+) -> [Entry] {
+  merging.offered(offers, number_of(new_numbers, node) - number_of(new_numbers, first), 0)
+}
+
+spec fn are_distinct(new_numbers: [u32]?) -> Bool {
+  if new_numbers is some(numbers) { rows.is_one_to_one(numbers) }
+}
+
+// Whether the nodes that stay, from `low` up to `high`, have been offered `more`, and no others
+// have been offered anything.
+spec fn has_offered<W: Width>(
+  offers: [Offer<W>],
+  earlier: [Offer<W>],
+  new_numbers: [u32]?,
+  first: Int,
+  low: Int,
+  high: Int,
+  more: [Proposal<W>],
+) -> Bool {
+  opaque
+  every node in 0..max_junctions {
+    number_of(new_numbers, node) == no_junction
+      or offers_at(offers, new_numbers, first, node)
+        == offers_at(earlier, new_numbers, first, node)
+          + if low <= node < high { with_numbers(ends_in(more, node), new_numbers) } else { [] }
+  }
+}
+
+proof fn offers_more<W: Width>(
+  offers: [Offer<W>],
+  middle: [Offer<W>],
+  earlier: [Offer<W>],
+  new_numbers: [u32]?,
+  first: Int,
+  low: Int,
+  high: Int,
+  first_few: [Proposal<W>],
+  more: [Proposal<W>],
+) {
+  require has_offered(middle, earlier, new_numbers, first, low, high, first_few)
+  require has_offered(offers, middle, new_numbers, first, low, high, more)
+  claim has_offered(offers, earlier, new_numbers, first, low, high, first_few + more)
+
+  prove every node in 0..max_junctions {
+    with_numbers(ends_in(first_few + more, node), new_numbers)
+      == with_numbers(ends_in(first_few, node), new_numbers)
+        + with_numbers(ends_in(more, node), new_numbers)
+  } by {
+    prove ends_in(first_few + more, node) == ends_in(first_few, node) + ends_in(more, node)
+  }
+}
+
+// Whether a page has the merged rows of these nodes.
+spec fn is_page_of<W: Width>(
+  page: Page<W>,
+  nodes: [u32],
+  before: Graph,
+  proposed: Graph,
+  new_numbers: [u32],
+) -> Bool {
+  opaque
+
+  claim if result { page.is_laid_out() and page.junctions.size == nodes.size }
+
+  page.is_laid_out() and page.junctions.size == nodes.size and every row, node in nodes {
+    page.junctions[row] == before.junction(node)
+      and is_best_of(
+        page.rows()[row],
+        graphs.candidates(before.row(node), proposed.row(node), new_numbers),
+      )
+  }
+}
+
+// Whether the nodes from `first` on are as they were before any pages were freed.
+spec fn Overlay.still_has<W: Width>(self, before: Graph, first: Int) -> Bool {
+  @junctions == before.junctions
+    and @starts.size == before.rows.size + 1
+    and every node in max(first, 0)..before.rows.size {
+      @row(node) == before.rows[node] and @has_row(node)
+    }
+}
+
+spec fn still_propose<W: Width>(
+  proposals: [Proposals<W>],
+  proposed: Graph,
+  first: Int,
+  end: Int,
+) -> Bool {
+  every node in first..end { proposed_at(proposals, node) == proposed.row(node) }
+}
+
+spec fn are_bounds(bounds: [Int], is_removed: [Bool], node_count: Int) -> Bool {
+  opaque
+
+  claim if result { bounds.size >= 2 }
+
+  bounds.size == max(node_count.ceil_div(page_size), 1) + 1
+    and bounds[0] == 0
+    and bounds[bounds.size - 1] == is_removed.size
+    and (every j in 0..bounds.size {
+      every i in 0..=j { 0 <= bounds[i] <= bounds[j] <= is_removed.size }
+    })
+    and every index, bound in bounds {
+      nodes_with(is_removed, false, bound).size == min(index * page_size, node_count)
+    }
+}
+
+// The nodes that make up one of the new pages.
+spec fn kept_on(is_removed: [Bool], index: Int) -> [u32] {
+  kept = nodes_with(is_removed, false, is_removed.size)
+  kept[(index * page_size).clamp(0, kept.size)..((index + 1) * page_size).clamp(0, kept.size)]
+}
+
+pub spec fn retiring(before: Graph, is_removed: [Bool], end: Int) -> [Retired] {
+  nodes_with(is_removed, true, end).map(node => before.retired(node))
+}
+
+proof fn pages_are_the_merge<W: Width>(
+  after: Graph,
+  pages: [Page<W>],
+  before: Graph,
+  is_removed: [Bool],
+  proposed: Graph,
+) {
+  spec kept = nodes_with(is_removed, false, is_removed.size)
+
+  require after.junctions.size == after.rows.size == kept.size, kept.size <= pages.size * page_size
+  require every node in 0..kept.size {
+    after.rows[node] == row_on(pages, node) and after.junctions[node] == junction_on(pages, node)
+  }
+
+  require every index, page in pages {
+    is_page_of(page, kept_on(is_removed, index), before, proposed, numbering(is_removed))
+  }
+
+  claim after.is_merge_of(before, is_removed, proposed)
+
+  prove every at, node in kept {
+    after.junctions[at] == before.junction(node)
+      and is_best_of(
+        after.rows[at],
+        graphs.candidates(before.row(node), proposed.row(node), numbering(is_removed)),
+      )
+  } by {
+    prove is_page_of(
+      pages[at / page_size],
+      kept_on(is_removed, at / page_size),
+      before,
+      proposed,
+      numbering(is_removed),
+    )
+    prove kept_on(is_removed, at / page_size).get(at % page_size) == node
+  }
+}
+
+spec fn is_page_of_roads<W: Width>(page: Page<W>, first: Int, proposed: Graph) -> Bool {
+  opaque
+
+  claim if result { page.is_laid_out() }
+
+  page.is_laid_out() and every row, junction in page.junctions {
+    junction == first + row and is_best_of(page.rows()[row], proposed.row(first + row))
+  }
+}
+
+spec fn roads_graph(roads: [Road], node_count: Int) -> Graph {
+  Graph { junctions: [], rows: range_list(0, node_count).map(node => graphs.roads_at(roads, node)) }
+}
+
+proof fn are_roads(roads: [Road], node: Int) {
+  claim every entry in graphs.roads_at(roads, node) { entry.via == no_junction }
+}
+
+proof fn needs_no_vias<W: Width>(page: Page<W>, row: Int) {
+  require page.is_laid_out(), 0 <= row < page.junctions.size
+  require every entry in page.rows()[row] { entry.via == no_junction }
+  claim Page { ..page, vias: [] }.rows()[row] == page.rows()[row]
+
+  prove every at in 0..page.rows()[row].size { page.rows()[row][at].via == no_junction }
+}
+
+proof fn batches_join_up<W: Width>(
+  made: [Proposals<W>],
+  count: Int,
+  starts: [Int],
+  roads: [Road],
+  node: Int,
+) {
+  require 0 <= count <= made.size == starts.size - 1, starts[0] == 0
+  require every at, batch in made {
+    0 <= starts[at] <= starts[at + 1] <= roads.size
+      and batch.at(node) == graphs.roads_at(roads[starts[at]..starts[at + 1]], node)
+  }
+
+  decreases count
+  claim 0 <= starts[count] <= roads.size
+  claim proposed_at(made[..count], node) == graphs.roads_at(roads[..starts[count]], node)
+
+  if count > 0 {
+    batches_join_up(made, count - 1, starts, roads, node)
+    prove made[..count] == made[..count - 1] + [made[count - 1]]
+    prove roads[..starts[count]]
+      == roads[..starts[count - 1]] + roads[starts[count - 1]..starts[count]]
+  }
+}
+
+spec fn are_stored<W: Width>(
+  links: [Entry],
+  start: Int,
+  tos: [u32],
+  vias: [u32],
+  times: [W],
+) -> Bool {
+  0 <= start
+    and start + links.size <= tos.size
+    and tos.size == vias.size == times.size
+    and every at in start..start + links.size {
+      links[at - start] == Entry { to: tos[at], seconds: times[at].int(), via: vias[at] }
+    }
+}
