@@ -3,6 +3,7 @@
 // Nothing here knows how many threads there are. Each parallel step only reads the round's overlay,
 // and its batches' results are joined in the order of the nodes, so timing can't show in the
 // result.
+import parallel
 import ./batches
 import ./hierarchy { Section }
 import ./importance { Estimate }
@@ -82,11 +83,24 @@ fn Builder.run_round<W: Width>(edit self) {
 
 // Returns whether each node is chosen, and the shortcuts that those call for.
 fn Builder.plan_round<W: Width>(edit self) -> (List<Bool>, List<Proposals<W>>) {
+  proved require @overlay.is_laid_out()
+
   var window = Window.new()
   is_chosen = importance.choose(@overlay, edit window, edit @estimates, @witness_limit)
-  results = window.map_batches(@overlay, edit @estimates, (view, first, edit part) => {
-    contract_batch(@overlay, view, is_chosen, first, edit part, @witness_limit)
-  })
+
+  // Going back the way that `choose` came saves making the last stage again.
+  var results = List<(Proposals<W>, List<Outsider>)>()
+  stages = window.stages(@overlay.node_count)
+  for stage in reverse 1..stages.size {
+    window.serve(@overlay, stages[stage - 1], stages[stage])
+    starts = batches.bounds(stages[stage - 1], stages[stage])
+    var earlier = parallel.map_parts(edit @estimates, starts, (batch, edit part) => {
+      contract_batch(@overlay, window, is_chosen, starts[batch], edit part, @witness_limit)
+    })
+
+    earlier.append(results)
+    results = earlier
+  }
 
   var proposals = List<Proposals<W>>()
   for (batch_proposals, outsiders) in take results {

@@ -15,6 +15,31 @@ pub spec fn Graph.is_tidy(self) -> Bool {
   every row in @rows { rows.is_tidy(row) }
 }
 
+// Whether every link takes some time to lead to another node, which has as quick a link back.
+pub spec fn Graph.is_two_way(self) -> Bool {
+  opaque
+
+  claim if result { @junctions.size == @rows.size }
+
+  @junctions.size == @rows.size and every node, row in @rows {
+    every entry in row { @has_twin(node, entry) }
+  }
+}
+
+pub spec fn Graph.has_twin(self, node: Int, entry: Entry) -> Bool {
+  0 <= entry.to < @rows.size
+    and entry.to != node
+    and entry.seconds > 0
+    and rows.leads_to(@row(entry.to), node, entry.seconds)
+}
+
+// Whether no link joins two chosen nodes.
+pub spec fn Graph.keeps_apart(self, is_chosen: [Bool]) -> Bool {
+  is_chosen.size == @rows.size and every node, row in @rows {
+    not is_chosen[node] or every entry in row { is_chosen.get(entry.to) == false }
+  }
+}
+
 // A junction that's been contracted, and the links that it had then, which lead to junctions.
 pub spec data Retired { junction: Int, links: List<Entry> }
 

@@ -7,10 +7,14 @@
 // each search narrows a range, and no more are run once the ranges settle who goes first.
 import parallel
 import splitmix
+import ./batches
+import ./graphs
 import ./overlay { Overlay }
 import ./page { Link, Width }
 import ./window { Window }
 import ./witness { Searcher }
+
+part proofs/importance
 
 // The importance of one level of depth, and of one shortcut for each link that's removed.
 const unit = 1000
@@ -19,8 +23,8 @@ const unit = 1000
 const max_tried_links = 256
 
 // `unit` over each number of links, with 32 bits after the point, which saves a division.
-const shares: List<Int> =
-  List.filled_by(max_tried_links + 1, links => { (unit << 32).ceil_div(max(links, 1)) })
+const shares: List<Size> =
+  List.filled_by(max_tried_links + 1, links => Size((unit << 32).ceil_div(max(links, 1))))
 
 // What's been learned about a node since its links last changed.
 pub data Estimate {
@@ -45,17 +49,21 @@ pub inline fn Estimate.is_exact(self, link_count: Int) -> Bool {
 
 // The importance if every search that's left finds all its witnesses.
 inline fn Estimate.least(self, link_count: Int) -> Int {
+  claim result == @floor(link_count)
+
   importance(@depth, @shortcuts, link_count)
 }
 
 // The importance if they find none.
 inline fn Estimate.most(self, link_count: Int) -> Int {
+  claim result == @ceiling(link_count)
+
   untried = pairs(link_count) - pairs(Int(@searched) + 1)
   importance(@depth, @shortcuts + untried, link_count)
 }
 
 // The least and the most that a node's importance may be.
-data Range { least: Int, most: Int }
+data Range { least: Int, most: Int } where least <= most
 
 inline fn Estimate.range(self, link_count: Int) -> Range {
   Range { least: @least(link_count), most: @most(link_count) }
@@ -70,6 +78,8 @@ inline fn Range.must_go_before(self, other: Range, tie: Int) -> Bool { @most < o
 inline fn pairs(count: Int) -> Int { (count * (count - 1)) >> 1 }
 
 inline fn importance(depth: Int, shortcuts: Int, link_count: Int) -> Int {
+  claim result == exact_importance(depth, shortcuts, link_count)
+
   if link_count > max_tried_links { return unit * depth + unit / 2 * (link_count - 1) }
   unit * depth + ((shortcuts * shares[link_count]) >> 32)
 }
@@ -81,6 +91,8 @@ inline fn Estimate.narrow<W: Width>(
   node: u32,
   edit searcher: Searcher,
 ) {
+  claim @is_within(old self)
+
   @searched += 1
   source = Int(@searched)
   found = searcher.search(overlay, node, source, _ => false)
@@ -96,7 +108,13 @@ pub inline fn Estimate.make_exact<W: Width>(
   node: u32,
   edit searcher: Searcher,
 ) {
-  while not @is_exact(overlay.link_count(node)) { @narrow(overlay, node, edit searcher) }
+  claim @is_within(old self)
+
+  while not @is_exact(overlay.link_count(node)) {
+    invariant @is_within(old self)
+
+    @narrow(overlay, node, edit searcher)
+  }
 }
 
 // Returns whether each node is chosen, which it is if it goes before all of its neighbors.
@@ -107,50 +125,164 @@ pub fn choose<W: Width>(
   witness_limit: Size,
 ) -> List<Bool> {
   require estimates.size == overlay.node_count
-
-  tested claim result.size == overlay.node_count
+  proved require overlay.is_laid_out()
+  claim result.size == overlay.node_count
 
   // No two neighbors are both chosen, whatever their importances are.
-  tested claim every a in 0..result.size {
+  claim every a in 0..result.size {
     every b in 0..result.size {
       not (result[a] and result[b] and has_link(overlay, a, b) and has_link(overlay, b, a))
     }
   }
 
-  choices = window.map_batches(overlay, edit estimates, (view, first, edit part) => {
-    choose_in_batch(overlay, view, first, edit part, witness_limit)
-  })
-
-  var is_chosen = List<Bool>(), bounds: List<Int> = [0]
-  is_chosen.reserve_exact(overlay.node_count)
-  for choice in choices {
-    is_chosen.extend(choice.is_chosen)
-    bounds.push(is_chosen.size)
+  // So if every link has its twin, no link joins two chosen nodes. And something is chosen.
+  claim if overlay.graph().is_two_way() { overlay.graph().keeps_apart(result) }
+  claim if overlay.graph().is_two_way() and graphs.is_rising(overlay.junctions) {
+    result.size == 0 or result.has(true)
   }
 
-  // Both ends of a link between batches have exact estimates.
-  parallel.parts(edit is_chosen, bounds, (batch, edit part) => {
-    for node in choices[batch].on_border {
-      own = estimates[node].least(overlay.link_count(node))
-      part[node - bounds[batch]] = overlay.links_of(node).all(link => {
-        other = estimates[link.to].least(overlay.link_count(link.to))
-        own < other + Int(wins_tie(overlay.junctions, node, link.to))
-      })
+  var choices = List<Choice>(), bounds: List<Int> = [0]
+  stages = window.stages(overlay.node_count)
+  for stage in 1..stages.size {
+    invariant are_choices(choices, overlay, bounds, estimates)
+      and bounds[choices.size] == stages[stage - 1]
+
+    window.serve(overlay, stages[stage - 1], stages[stage])
+    starts = batches.bounds(stages[stage - 1], stages[stage])
+    spec earlier = estimates
+    made = choose_in_stage(overlay, window, starts, edit estimates, witness_limit)
+    prove every batch in 0..choices.size {
+      estimates[bounds[batch]..bounds[batch + 1]] == earlier[bounds[batch]..bounds[batch + 1]]
     }
+
+    choices.append(made)
+    bounds.extend(starts[1..])
+  }
+
+  is_chosen = settle_borders(overlay, estimates, choices, bounds)
+  prove every a in 0..is_chosen.size {
+    every b in 0..is_chosen.size {
+      not (is_chosen[a] and is_chosen[b] and are_neighbors(overlay, a, b))
+    }
+  } by {
+    are_not_both_chosen(is_chosen, overlay, estimates, choices, bounds, a, b)
+  }
+
+  proof something_is_chosen(is_chosen, overlay, estimates, choices, bounds)
+  proof twins_are_neighbors(overlay)
+  is_chosen
+}
+
+fn choose_in_stage<W: Width>(
+  overlay: Overlay<W>,
+  window: Window,
+  starts: [Int],
+  edit estimates: [Estimate],
+  witness_limit: Size,
+) -> List<Choice> {
+  proved require overlay.is_laid_out(), estimates.size == overlay.node_count, starts.size >= 2
+  proved require batches.are_bounds(starts, starts[0], starts[starts.size - 1])
+  proved require 0 <= starts[0], starts[starts.size - 1] <= estimates.size
+  claim result.size == starts.size - 1 and estimates[..starts[0]] == (old estimates)[..starts[0]]
+  claim every batch, choice in result {
+    choice.is_apart(overlay, starts[batch], starts[batch + 1])
+      and choice.is_fair(overlay, starts[batch], estimates[starts[batch]..starts[batch + 1]])
+  }
+
+  parallel.map_parts(edit estimates, starts, (batch, edit part) => {
+    choose_in_batch(overlay, window, starts[batch], edit part, witness_limit)
+  })
+}
+
+// Both ends of a link between batches have exact estimates.
+fn settle_borders<W: Width>(
+  overlay: Overlay<W>,
+  estimates: [Estimate],
+  choices: [Choice],
+  bounds: [Int],
+) -> List<Bool> {
+  proved require overlay.is_laid_out(), estimates.size == overlay.node_count
+  proved require are_choices(choices, overlay, bounds, estimates)
+  claim result.size == bounds[choices.size]
+    and are_decided(result, overlay, estimates, choices, bounds)
+
+  settled = parallel.filled_by(choices.size, batch => {
+    prove choices[batch].is_apart(overlay, bounds[batch], bounds[batch + 1])
+    choices[batch].settled(overlay, estimates, bounds[batch])
   })
 
+  var is_chosen = List<Bool>()
+  is_chosen.reserve_exact(overlay.node_count)
+  for batch, part in settled {
+    invariant is_chosen.size == bounds[batch]
+      and are_decided(is_chosen, overlay, estimates, choices[..batch], bounds)
+
+    is_chosen.extend(part)
+  }
+
   is_chosen
+}
+
+fn Choice.settled<W: Width>(
+  self,
+  overlay: Overlay<W>,
+  estimates: [Estimate],
+  first: Int,
+) -> List<Bool> {
+  proved require overlay.is_laid_out(), estimates.size == overlay.node_count
+  claim result.size == @is_chosen.size
+  claim every node in first..first + result.size {
+    @ends_as(overlay, estimates, first, node, result[node - first])
+  }
+
+  var is_chosen = copy @is_chosen
+  for done, node in @on_border {
+    invariant is_chosen.size == @is_chosen.size and every each in first..first + is_chosen.size {
+      Choice { ..self, on_border: @on_border[..done] }.ends_as(
+        overlay,
+        estimates,
+        first,
+        each,
+        is_chosen[each - first],
+      )
+    }
+
+    is_chosen[node - first] = goes_first(overlay, estimates, node)
+  }
+
+  is_chosen
+}
+
+inline fn goes_first<W: Width>(overlay: Overlay<W>, estimates: [Estimate], node: u32) -> Bool {
+  proved require overlay.is_laid_out(), estimates.size == overlay.node_count
+  claim is_decided(overlay, estimates, node, result)
+
+  own = estimates[node].least(overlay.link_count(node))
+  proof ties_are_broken(overlay, node)
+  for at, link in overlay.links_of(node) {
+    invariant every entry in overlay.row(node)[..at] {
+      goes_before(overlay, node, own, entry.to, floor_at(overlay, 0, estimates, entry.to))
+    }
+
+    other = estimates[link.to].least(overlay.link_count(link.to))
+    prove overlay.row(node)[at].to == link.to and other == floor_at(overlay, 0, estimates, link.to)
+    if own >= other + Int(wins_tie(overlay, node, link.to)) { return false }
+  }
+
+  true
 }
 
 // Ties go by a scrambled junction number. By the plain number, a road of equal junctions would lose
 // only the one at its end in each round. No two numbers scramble alike, so a round always has a
 // node that goes before all the others.
-inline fn wins_tie(junctions: [u32], a: u32, b: u32) -> Bool {
-  splitmix.mix(junctions[a]) < splitmix.mix(junctions[b])
+inline fn wins_tie<W: Width>(overlay: Overlay<W>, a: u32, b: u32) -> Bool {
+  claim result == (tie_key(overlay, a) < tie_key(overlay, b))
+
+  splitmix.mix(overlay.junctions[a]) < splitmix.mix(overlay.junctions[b])
 }
 
 spec fn has_link<W: Width>(overlay: Overlay<W>, from: Int, to: Int) -> Bool {
-  any link in overlay.links_of(u32(from)) { link.to == to }
+  any entry in overlay.row(from) { entry.to == to }
 }
 
 // Which of a batch's nodes go before all their neighbors in that batch, and which of those have
@@ -164,11 +296,21 @@ simd fn choose_in_batch<W: Width>(
   edit estimates: [Estimate],
   witness_limit: Size,
 ) -> Choice {
+  proved require overlay.is_laid_out(), first + estimates.size <= overlay.node_count
+  claim result.is_apart(overlay, first, first + estimates.size)
+    and result.is_fair(overlay, first, estimates)
+
   var searcher = Searcher.new(window, witness_limit), on_border = List<u32>()
   var is_chosen = List.filled(estimates.size, true)
   var ranges =
     List.filled_by(estimates.size, at => estimates[at].range(overlay.link_count(u32(first + at))))
+  spec var winners = range_list(0, estimates.size)
+  spec var has_won = range_list(0, estimates.size).map(_ => false)
   for at in 0..estimates.size {
+    invariant are_ranges(ranges, overlay, first, estimates)
+      and have_lost_fairly(overlay, first, is_chosen, ranges, winners)
+    invariant are_apart(overlay, first, at, is_chosen, has_won, on_border)
+
     node = u32(first + at)
     links = overlay.links_of(node)
     is_on_border = overlay.may_lead_outside(node, first, first + estimates.size)
@@ -176,7 +318,9 @@ simd fn choose_in_batch<W: Width>(
 
     // Another batch can't ask for more about this node.
     if is_on_border {
+      spec earlier = estimates[at]
       estimates[at].make_exact(overlay, node, edit searcher)
+      proof estimates[at].narrows(earlier, links.size)
       ranges[at] = estimates[at].range(links.size)
     }
 
@@ -184,35 +328,105 @@ simd fn choose_in_batch<W: Width>(
 
     // Most nodes lose, so it's cheapest to start with the neighbor that's likeliest to win.
     start = likeliest_winner(first, ranges, links)
+    spec entered = is_chosen
+    proof ties_are_broken(overlay, node)
     for turn in start..start + links.size {
-      rival = links[if turn < links.size { turn } else { turn - links.size }].to - first
-      if not 0 <= rival < estimates.size { continue }
-
-      // The wider of the two ranges is narrowed until they don't overlap.
-      tie = Int(wins_tie(overlay.junctions, node, u32(first + rival)))
-      while ranges[at].may_go_before(ranges[rival], tie) {
-        if ranges[at].must_go_before(ranges[rival], tie) { break }
-        wider = if ranges[at].width() >= ranges[rival].width() { at } else { rival }
-        estimates[wider].narrow(overlay, u32(first + wider), edit searcher)
-        ranges[wider] = estimates[wider].range(overlay.link_count(u32(first + wider)))
+      invariant are_ranges(ranges, overlay, first, estimates)
+        and have_lost_fairly(overlay, first, is_chosen, ranges, winners)
+      invariant every each in 0..is_chosen.size { entered[each] or not is_chosen[each] }
+      invariant every index, link in links {
+        not (start <= index < turn or index + links.size < turn)
+          or is_chosen.get(link.to - first) != true
       }
 
-      if not ranges[at].may_go_before(ranges[rival], tie) {
+      index = if turn < links.size { turn } else { turn - links.size }
+      rival = links[index].to - first
+      if not 0 <= rival < estimates.size { continue }
+
+      prove overlay.row(node)[index].to == first + rival
+      wins = compare(overlay, first, at, rival, edit estimates, edit ranges, edit searcher)
+      prove have_lost_fairly(overlay, first, is_chosen, ranges, winners)
+      if not wins {
         is_chosen[at] = false
+        spec winners = winners.with_item_at(at, rival)
         break
       }
 
       is_chosen[rival] = false
+      spec winners = winners.with_item_at(rival, at)
     }
 
+    prove not is_chosen[at]
+      or every entry in overlay.row(node) { is_chosen.get(entry.to - first) != true }
+    spec has_won = has_won.with_item_at(at, is_chosen[at])
     if is_on_border and is_chosen[at] { on_border.push(node) }
   }
 
-  Choice { is_chosen, on_border }
+  choice = Choice { is_chosen, on_border }
+  prove every node in first..first + estimates.size {
+    not choice.is_candidate(first, node) or has_won[node - first]
+  }
+
+  prove every node in first..first + estimates.size {
+    floor_at(overlay, first, estimates, node) == ranges[node - first].least
+  }
+
+  prove not can_break_ties(overlay) or every at in 0..estimates.size {
+    choice.is_chosen[at] or is_beaten(overlay, first, estimates, first + at)
+  } by {
+    prove not can_break_ties(overlay) or every at, winner in winners {
+      choice.is_chosen[at]
+        or goes_before(
+          overlay,
+          first + winner,
+          floor_at(overlay, first, estimates, first + winner),
+          first + at,
+          floor_at(overlay, first, estimates, first + at),
+        )
+    }
+  }
+
+  choice
+}
+
+// Returns whether the node at `at` goes before its rival. The wider of their two ranges is narrowed
+// until they don't overlap.
+inline fn compare<W: Width>(
+  overlay: Overlay<W>,
+  first: Size,
+  at: Int,
+  rival: Int,
+  edit estimates: [Estimate],
+  edit ranges: [Range],
+  edit searcher: Searcher,
+) -> Bool {
+  proved require overlay.is_laid_out(), are_ranges(ranges, overlay, first, estimates)
+  claim are_ranges(ranges, overlay, first, estimates) and have_narrowed(ranges, old ranges)
+  claim if result {
+    goes_before(overlay, first + at, ranges[at].most, first + rival, ranges[rival].least)
+  } else {
+    not goes_before(overlay, first + at, ranges[at].least, first + rival, ranges[rival].most)
+  }
+
+  tie = Int(wins_tie(overlay, u32(first + at), u32(first + rival)))
+  while ranges[at].may_go_before(ranges[rival], tie) {
+    invariant are_ranges(ranges, overlay, first, estimates) and have_narrowed(ranges, old ranges)
+
+    if ranges[at].must_go_before(ranges[rival], tie) { return true }
+    wider = if ranges[at].width() >= ranges[rival].width() { at } else { rival }
+    spec earlier = estimates[wider]
+    estimates[wider].narrow(overlay, u32(first + wider), edit searcher)
+    proof estimates[wider].narrows(earlier, overlay.row(first + wider).size)
+    ranges[wider] = estimates[wider].range(overlay.link_count(u32(first + wider)))
+  }
+
+  false
 }
 
 // Returns which link leads to the node in this batch whose range has the lowest middle.
 inline fn likeliest_winner<W: Width>(first: Size, ranges: [Range], links: [Link<W>]) -> Int {
+  claim 0 <= result <= links.size
+
   var best = 0, lowest = Int.max_value()
   for index, link in links {
     range = ranges.get(link.to - first) else continue

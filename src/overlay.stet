@@ -278,7 +278,7 @@ fn propose_roads<W: Width>(take map: RoadMap) -> List<Proposals<W>> {
     proposed_at(result, node) == graphs.roads_at((old map).roads, node)
   }
 
-  starts = batches.bounds(map.roads.size)
+  starts = batches.bounds(0, map.roads.size)
   made = parallel.filled_by(starts.size - 1, batch => {
     propose_each<W>(map.roads[starts[batch]..starts[batch + 1]], map.junction_count)
   })
@@ -364,7 +364,11 @@ pub inline fn Overlay.links_of<W: Width>(self, node: u32) -> [Link<W>] {
 pub inline fn Overlay.prefetch_node(self, node: Int) { @starts.prefetch(node) }
 
 // If this is false, all of the node's links lead to nodes from `first` up to `end`.
-pub inline fn Overlay.may_lead_outside(self, node: u32, first: Int, end: Int) -> Bool {
+pub inline fn Overlay.may_lead_outside<W: Width>(self, node: u32, first: Int, end: Int) -> Bool {
+  claim if @is_laid_out() and not result {
+    every entry in @row(node) { first <= entry.to < end }
+  }
+
   extremes = @pages[node >> page_bits].extremes
   extremes.lowest < first or extremes.highest >= end
 }
@@ -383,6 +387,8 @@ inline fn Overlay.span<W: Width>(self, node: u32, page: LinkPage<W>) -> (Int, In
 }
 
 pub inline fn Overlay.link_count<W: Width>(self, node: u32) -> Int {
+  claim if @is_laid_out() { result == @row(node).size }
+
   @starts[Int(node) + 1].int() - @starts[node].int()
 }
 

@@ -41,6 +41,8 @@ pub inline fn QuickSearch.run(
   link_limit: Size,
   avoids: fn(u32) -> Bool,
 ) -> u64? {
+  claim if result is some(bits) { bits.count_ones() <= source }
+
   center = window.block_of(middle)
   window.blocks.prefetch(center + lookahead)
   row = window.blocks[center..]
@@ -200,6 +202,7 @@ fn packing_order(chosen: Int) -> [u32; 2 * lanes] {
 // Returns a bit for each link before `source` that's quicker than the search's way to its far end.
 inline fn unwitnessed(row: [Block], source: Int, labels: [Label], at_middle: Label) -> u64 {
   require labels.size == 1 << 16
+  claim result.count_ones() <= source
 
   var bits = u64(0)
   for index, block in row[..(source + lanes - 1) >> 2] {

@@ -84,33 +84,16 @@ pub inline fn Window.block_of(self, node: u32) -> Int {
   @landings[node - @first_node].place >> count_bits
 }
 
-// Divides the nodes into batches, and calls `work` in parallel with each one's first node and its
-// items, while the window serves it. The results are in the order of the nodes.
-pub inline fn Window.map_batches<W: Width, T: Owned, R: Owned>(
-  edit self,
-  overlay: Overlay<W>,
-  edit items: [T],
-  work: pure fn(Window, Size, edit [T]) -> R,
-) -> List<R> {
-  stage_count = max(items.size.ceil_div(@most_served), 1)
-  stage_size = items.size.ceil_div(stage_count)
-  var stages = List.filled_by(stage_count, _ => List<R>())
+// Divides the nodes into stages that the window can serve, and returns where each starts, and then
+// where the last one ends.
+pub fn Window.stages(self, node_count: Size) -> List<Int> {
+  claim batches.are_bounds(result, 0, node_count)
 
-  // Going back the way that it came saves making the last stage again.
-  is_backward = @served is not none
-  for turn in 0..stage_count {
-    stage = if is_backward { stage_count - 1 - turn } else { turn }
-    (first, end) = (stage * stage_size, min((stage + 1) * stage_size, items.size))
-    @serve(overlay, first, end)
-    bounds = batches.bounds(end - first)
-    stages[stage] = parallel.map_parts(edit items[first..end], bounds, (batch, edit part) => {
-      work(self, first + bounds[batch], edit part)
-    })
-  }
-
-  var results = List<R>()
-  for stage in take stages { results.append(stage) }
-  results
+  count = max(node_count.ceil_div(@most_served), 1)
+  size = node_count.ceil_div(count)
+  prove count * size >= node_count
+  prove every stage in 1..=count { 0 <= (stage - 1) * size <= stage * size }
+  List.filled_by(count + 1, stage => min(stage * size, node_count))
 }
 
 pub fn Window.serve<W: Width>(edit self, overlay: Overlay<W>, first: Int, end: Int) {

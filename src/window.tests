@@ -23,10 +23,23 @@ test "every node is in one batch, and is served, whichever way the stages are ta
   overlay = Overlay<u32>.of(map_of(count + 1, []))
   var window = Window.new(1), visits = List.filled(count + 1, 0)
   for turn in 1..=2 {
-    nodes = window.map_batches(overlay, edit visits, (view, first, edit part) => {
-      for edit visit in part { visit += 1 }
-      List.filled_by(part.size, at => view.blocks[view.block_of(u32(first + at))].node_bits)
-    })
+    var nodes = List<List<u16>>(), stages = window.stages(count + 1)
+    var order = List.filled_by(stages.size - 1, stage => stage)
+    if turn == 2 { order.reverse() }
+    nodes.grow_to(order.size, [])
+    for stage in order {
+      window.serve(overlay, stages[stage], stages[stage + 1])
+      starts = batches.bounds(stages[stage], stages[stage + 1])
+      nodes[stage] = parallel
+        .map_parts(edit visits, starts, (batch, edit part) => {
+          for edit visit in part { visit += 1 }
+          List.filled_by(
+            part.size,
+            at => window.blocks[window.block_of(u32(starts[batch] + at))].node_bits,
+          )
+        })
+        .flatten()
+    }
 
     expect nodes.flatten() == List.filled_by(count + 1, node => u16(node))
     expect visits.all(visit => visit == turn)

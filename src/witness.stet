@@ -66,6 +66,8 @@ pub simd fn Searcher.search<W: Width>(
   source: Int,
   avoids: fn(u32) -> Bool,
 ) -> Findings {
+  claim 0 <= result.unwitnessed <= source
+
   @unwitnessed = @quick.run(@window, node, source, @link_limit, avoids)
   bits = @unwitnessed else return @search_in_full(overlay, node, source, avoids)
   Findings { unwitnessed: bits.count_ones(), is_complete: true }
