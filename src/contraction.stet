@@ -5,13 +5,15 @@
 // result.
 import parallel
 import ./batches
+import ./graphs { Graph, all_retired }
 import ./hierarchy { Section }
 import ./importance { Estimate }
-import ./overlay { Overlay, Proposal, Proposals }
-import ./page { Link, Width, no_junction }
+import ./overlay { Overlay, Proposals, proposed_graph }
+import ./page { Width, no_junction }
 import ./road_map { RoadMap }
+import ./rounds { Round }
 import ./window { Window }
-import ./witness { Searcher }
+import ./witness { Searcher, are_paired }
 
 pub const default_witness_limit = 4000
 
@@ -30,85 +32,149 @@ type Builder<W> {
   estimates: List<Estimate>,
   contracted: List<Section>,
   rounds: Int = 0,
+  map: ProofOnly<RoadMap>,
 }
 
 spec fn Builder.is_in_order<W: Width>(self) -> Bool {
-  @overlay.is_laid_out() and @overlay.graph().is_tidy()
+  @overlay.is_laid_out()
+    and rounds.is_under_way(
+      @overlay.graph(),
+      all_retired(@contracted),
+      @map.roads,
+      @map.junction_count,
+    )
 }
 
 // Each witness search looks at no more than `witness_limit` links.
 pub fn build(take map: RoadMap, witness_limit: Size) -> Outcome {
+  claim rounds.is_sound(all_retired(result.sections), (old map).roads, (old map).junction_count)
+
+  spec given = map
   var narrow = Builder<u32>.new(map, witness_limit)
   while narrow.overlay.node_count > 0 and narrow.overlay.will_stay_narrow() {
-    invariant narrow.is_in_order()
+    invariant narrow.is_in_order() and narrow.map == given
+    decreases narrow.overlay.node_count
 
     narrow.run_round()
   }
 
   var wide = narrow.widened()
   while wide.overlay.node_count > 0 {
-    invariant wide.is_in_order()
+    invariant wide.is_in_order() and wide.map == given
+    decreases wide.overlay.node_count
 
     wide.run_round()
   }
 
+  proof rounds.ends_sound(
+    wide.overlay.graph(),
+    all_retired(wide.contracted),
+    given.roads,
+    given.junction_count,
+  )
   Outcome { rounds: wide.rounds, sections: take wide.contracted }
 }
 
 fn Builder.widened<W: Width>(take self) -> Builder<Int> {
   proved require @is_in_order()
-  claim result.is_in_order()
+  claim result.is_in_order() and result.map == old @map
 
-  Builder { overlay, witness_limit, estimates, contracted, rounds } = take self
-  Builder { overlay: overlay.widened(), witness_limit, estimates, contracted, rounds }
+  Builder { overlay, witness_limit, estimates, contracted, rounds, map } = take self
+  Builder { overlay: overlay.widened(), witness_limit, estimates, contracted, rounds, map }
 }
 
 fn Builder.new<W: Width>(take map: RoadMap, witness_limit: Size) -> Builder<W> {
-  claim result.is_in_order()
+  claim result.is_in_order() and result.map == old map
 
+  spec given = map
   overlay = Overlay<W>.of(map)
+  proof rounds.starts_under_way(overlay.graph(), given.roads, given.junction_count)
   estimates = List.filled(overlay.node_count, Estimate {})
-  Builder { overlay, witness_limit, estimates, contracted: [] }
+  Builder { overlay, witness_limit, estimates, contracted: [], map: proof_only(given) }
 }
 
 fn Builder.run_round<W: Width>(edit self) {
-  proved require @is_in_order()
-  claim @is_in_order()
+  proved require @is_in_order(), @overlay.node_count > 0
+  claim @is_in_order() and @map == old @map
 
-  (is_chosen, proposals) = @plan_round()
-  remove_chosen(edit @estimates, is_chosen)
-  @overlay.merge(is_chosen, proposals, edit @contracted)
-  @rounds += 1
-}
-
-// Returns whether each node is chosen, and the shortcuts that those call for.
-fn Builder.plan_round<W: Width>(edit self) -> (List<Bool>, List<Proposals<W>>) {
-  proved require @overlay.is_laid_out()
+  // Every round contracts something.
+  claim @overlay.node_count < old @overlay.node_count
 
   var window = Window.new()
   is_chosen = importance.choose(@overlay, edit window, edit @estimates, @witness_limit)
+  proposals = contract(@overlay, window, is_chosen, edit @estimates, @witness_limit)
+  spec proposed = proposed_graph(proposals, is_chosen.size)
+  spec before = @overlay.graph()
+  spec retired = all_retired(@contracted)
+  proof are_all_paired(proposals, before, is_chosen)
+  remove_chosen(edit @estimates, is_chosen)
+  @overlay.merge(is_chosen, proposals, edit @contracted)
+  @rounds += 1
+
+  spec round = Round { before, is_chosen, proposed, after: @overlay.graph() }
+  proof round.stays_under_way(retired, @map.roads, @map.junction_count)
+}
+
+proof fn are_all_paired<W: Width>(proposals: [Proposals<W>], graph: Graph, is_chosen: [Bool]) {
+  require every batch in proposals { are_paired(batch, graph, is_chosen) }
+  claim rounds.are_paired_shortcuts(proposed_graph(proposals, is_chosen.size), graph, is_chosen)
+
+  prove every node in 0..is_chosen.size {
+    proposed_graph(proposals, is_chosen.size).row(node) == overlay.proposed_at(proposals, node)
+  }
+
+  prove every batch in proposals {
+    every node in 0..is_chosen.size {
+      every entry in batch.at(node) { overlay.proposed_at(proposals, node).has(entry) }
+    }
+  }
+
+  prove every node in 0..is_chosen.size {
+    every entry in overlay.proposed_at(proposals, node) {
+      any batch in proposals { batch.at(node).has(entry) }
+    }
+  }
+}
+
+// Returns the shortcuts that the chosen nodes call for.
+fn contract<W: Width>(
+  overlay: Overlay<W>,
+  take window: Window,
+  is_chosen: [Bool],
+  edit estimates: [Estimate],
+  witness_limit: Size,
+) -> List<Proposals<W>> {
+  proved require overlay.is_laid_out(),
+    overlay.graph().is_tidy(),
+    is_chosen.size == overlay.node_count
+  claim every batch in result { are_paired(batch, overlay.graph(), is_chosen) }
 
   // Going back the way that `choose` came saves making the last stage again.
   var results = List<(Proposals<W>, List<Outsider>)>()
-  stages = window.stages(@overlay.node_count)
+  stages = window.stages(overlay.node_count)
   for stage in reverse 1..stages.size {
-    window.serve(@overlay, stages[stage - 1], stages[stage])
+    invariant every each in results { are_paired(each.0, overlay.graph(), is_chosen) }
+
+    window.serve(overlay, stages[stage - 1], stages[stage])
     starts = batches.bounds(stages[stage - 1], stages[stage])
-    var earlier = parallel.map_parts(edit @estimates, starts, (batch, edit part) => {
-      contract_batch(@overlay, window, is_chosen, starts[batch], edit part, @witness_limit)
+    var earlier = parallel.map_parts(edit estimates, starts, (batch, edit part) => {
+      contract_batch(overlay, window, is_chosen, starts[batch], edit part, witness_limit)
     })
 
     earlier.append(results)
     results = earlier
   }
 
+  spec made = results
   var proposals = List<Proposals<W>>()
-  for (batch_proposals, outsiders) in take results {
+  for batch, (batch_proposals, outsiders) in take results {
+    invariant proposals.size == batch and every at, each in proposals { each == made[at].0 }
+
     proposals.push(batch_proposals)
-    for Outsider { node, above } in outsiders { @estimates[node].start_again(above) }
+    for Outsider { node, above } in outsiders { estimates[node].start_again(above) }
   }
 
-  (is_chosen, proposals)
+  proposals
 }
 
 // A node in another batch, whose neighbor was contracted at the depth `above`.
@@ -124,6 +190,11 @@ simd fn contract_batch<W: Width>(
   edit estimates: [Estimate],
   witness_limit: Size,
 ) -> (Proposals<W>, List<Outsider>) {
+  proved require overlay.is_laid_out(),
+    overlay.graph().is_tidy(),
+    is_chosen.size == overlay.node_count
+  claim are_paired(result.0, overlay.graph(), is_chosen)
+
   end = first + estimates.size
   var will_change = List.filled(estimates.size, false), outsiders = List<Outsider>()
   for node in batches.nodes_where(first, end, node => is_chosen[node]) {
@@ -150,6 +221,8 @@ simd fn contract_batch<W: Width>(
   var searcher = Searcher.new(window, witness_limit)
   var proposals = Proposals<W>.new(overlay.node_count)
   for index, node in to_search {
+    invariant are_paired(proposals, overlay.graph(), is_chosen)
+
     if to_search.get(index + 2) is some(soon) {
       overlay.links_of(soon).prefetch(0)
       estimates.prefetch(soon - first + 64)
@@ -176,15 +249,19 @@ inline fn propose<W: Width>(
   edit searcher: Searcher,
   edit proposals: Proposals<W>,
 ) {
-  searcher.each_shortcut(
+  proved require overlay.is_laid_out(),
+    overlay.graph().is_tidy(),
+    is_chosen.size == overlay.node_count
+  proved require is_chosen.get(node) == true, are_paired(proposals, overlay.graph(), is_chosen)
+  claim are_paired(proposals, overlay.graph(), is_chosen)
+
+  prove witness.avoided(is_chosen.size, node, other => is_chosen.get(other) != false) == is_chosen
+  searcher.propose(
     overlay,
     node,
-    other => is_chosen[other],
+    other => is_chosen.get(other) != false,
     source => estimate.is_hopeless(source),
-    (a, b) => {
-      link = Link { to: b.to, seconds: W.from(a.time() + b.time()) }
-      proposals.add(Proposal { from: a.to, via: overlay.junctions[node], link })
-    },
+    edit proposals,
   )
 }
 

@@ -33,6 +33,18 @@ pub spec fn Graph.has_twin(self, node: Int, entry: Entry) -> Bool {
     and rows.leads_to(@row(entry.to), node, entry.seconds)
 }
 
+pub spec fn Graph.twin(self, node: Int, entry: Entry) -> Entry {
+  require @is_two_way(), @row(node).has(entry)
+  claim @has_twin(node, entry)
+    and @row(entry.to).has(result)
+    and result.to == node
+    and 0 < result.seconds <= entry.seconds
+
+  prove @has_twin(node, entry)
+
+  @row(entry.to).first_where(back => back.to == node and back.seconds <= entry.seconds) else entry
+}
+
 // Whether no link joins two chosen nodes.
 pub spec fn Graph.keeps_apart(self, is_chosen: [Bool]) -> Bool {
   is_chosen.size == @rows.size and every node, row in @rows {
@@ -146,6 +158,14 @@ pub proof fn is_listed(flags: [Bool], flag: Bool, node: Int) {
   claim nodes_with(flags, flag, flags.size).get(nodes_with(flags, flag, node).size) == u32(node)
 
   lists_grow(flags, flag, node + 1, flags.size)
+}
+
+pub proof fn counts_add_up(flags: [Bool], end: Int) {
+  require 0 <= end <= flags.size <= max_junctions
+  decreases end
+  claim nodes_with(flags, true, end).size + nodes_with(flags, false, end).size == end
+
+  if end > 0 { counts_add_up(flags, end - 1) }
 }
 
 pub proof fn numbers_match(is_removed: [Bool]) {

@@ -7,9 +7,12 @@
 // Each pair of links is searched from the slower one, its source, which keeps the searches' reach
 // short. So a source's targets are the links that come before it.
 import ./full_search { FullSearch }
-import ./overlay { Overlay }
+import ./graphs { Graph }
+import ./overlay { Overlay, Proposal, Proposals }
 import ./page { Link, Width }
 import ./quick_search { QuickSearch }
+import ./rounds
+import ./rows { Entry }
 import ./window { Window }
 
 // How many targets a search left without a witness, and whether it's sure that they have none.
@@ -36,25 +39,88 @@ pub fn Searcher.new(window: Window, link_limit: Size) -> Searcher {
   }
 }
 
-// Calls `propose` with each pair of the node's links whose far ends have no witness that it could
-// find. It doesn't search from a source that's already known to have none.
-pub inline fn Searcher.each_shortcut<W: Width>(
+// Proposes a shortcut for each pair of the node's links whose far ends have no witness that it
+// could find. It doesn't search from a source that's already known to have none.
+pub inline fn Searcher.propose<W: Width>(
   edit self,
   overlay: Overlay<W>,
   node: u32,
   avoids: fn(u32) -> Bool,
   is_hopeless: fn(Int) -> Bool,
-  propose: fn(Link<W>, Link<W>),
+  edit proposals: Proposals<W>,
 ) {
+  spec graph = overlay.graph()
+  spec is_chosen = avoided(overlay.node_count, node, avoids)
+  proved require overlay.is_laid_out(), graph.is_tidy(), node < overlay.node_count
+  claim if are_paired(old proposals, graph, is_chosen) { are_paired(proposals, graph, is_chosen) }
+
   links = overlay.links_of(node)
   for source in 1..links.size {
+    invariant not are_paired(old proposals, graph, is_chosen)
+      or are_paired(proposals, graph, is_chosen)
+
     has_none = is_hopeless(source) or @search(overlay, node, source, avoids).unwitnessed == source
     for target in 0..source {
+      invariant not are_paired(old proposals, graph, is_chosen)
+        or are_paired(proposals, graph, is_chosen)
+
       if has_none or not @has_witness(links, source, target) {
-        propose(links[source], links[target])
+        (a, b) = (links[source], links[target])
+        link = Link { to: b.to, seconds: W.from(a.time() + b.time()) }
+        proposal = Proposal { from: a.to, via: overlay.junctions[node], link }
+        spec earlier = proposals
+        proposals.add(proposal)
+        proof stay_paired(proposals, earlier, proposal, graph, is_chosen, node, source, target)
       }
     }
   }
+}
+
+// The nodes that a search around `middle` mustn't pass through.
+pub spec fn avoided(node_count: Int, middle: Int, avoids: fn(u32) -> Bool) -> [Bool] {
+  range_list(0, node_count)
+    .map(node => node == middle or (node <= u32.max_value() and avoids(u32(node))))
+}
+
+// Whether each proposal stands for two links of a chosen node, and is listed at both of its ends.
+pub spec fn are_paired<W: Width>(proposals: Proposals<W>, graph: Graph, is_chosen: [Bool]) -> Bool {
+  opaque
+  every node in 0..is_chosen.size {
+    every entry in proposals.at(node) {
+      rounds.is_shortcut(graph, is_chosen, node, entry)
+        and (not 0 <= entry.to < is_chosen.size
+          or proposals.at(entry.to).has(Entry { ..entry, to: node }))
+    }
+  }
+}
+
+proof fn stay_paired<W: Width>(
+  proposals: Proposals<W>,
+  earlier: Proposals<W>,
+  proposal: Proposal<W>,
+  graph: Graph,
+  is_chosen: [Bool],
+  middle: Int,
+  source: Int,
+  target: Int,
+) {
+  spec row = graph.row(middle)
+
+  require graph.is_tidy(), is_chosen.get(middle) == true, 0 <= target < source < row.size
+  require proposal.from == row[source].to, proposal.link.to == row[target].to
+  require proposal.via == graph.junction(middle),
+    proposal.link.time() == row[source].seconds + row[target].seconds
+  require every node in 0..is_chosen.size {
+    proposals.at(node) == earlier.at(node) + proposal.at(node)
+  }
+
+  claim if are_paired(earlier, graph, is_chosen) { are_paired(proposals, graph, is_chosen) }
+
+  entry = rows.entry_of(proposal.link, proposal.via)
+  back = Entry { ..entry, to: proposal.from }
+  prove rounds.is_shortcut(graph, is_chosen, proposal.from, entry)
+    and rounds.is_shortcut(graph, is_chosen, entry.to, back)
+  prove proposal.at(proposal.from).has(entry) and proposal.at(entry.to).has(back)
 }
 
 // Looks for witnesses from the node's link number `source`. They keep off the node, and off those

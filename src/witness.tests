@@ -1,5 +1,6 @@
 import random
 import ./continent
+import ./overlay { page_size }
 import ./plain_contraction
 import ./road_map { RoadMap }
 import ./small_maps { Sketch, map_of, plain_times, window_onto }
@@ -7,14 +8,13 @@ import ./small_maps { Sketch, map_of, plain_times, window_onto }
 const no_limit = 1_000_000
 
 fn Searcher.pairs(edit self, overlay: Overlay<Int>, node: Int, avoided: [u32]) -> List<(u32, u32)> {
-  var pairs = List<(u32, u32)>()
-  @each_shortcut(
-    overlay,
-    u32(node),
-    other => avoided.has(other),
-    _ => false,
-    (a, b) => { pairs.push((min(a.to, b.to), max(a.to, b.to))) },
-  )
+  var proposals = Proposals<Int>.new(overlay.node_count), pairs = List<(u32, u32)>()
+  @propose(overlay, u32(node), other => avoided.has(other), _ => false, edit proposals)
+  for page, listed in proposals.by_page {
+    for Proposal { from, link, .. } in listed {
+      if from / page_size == page { pairs.push((min(from, link.to), max(from, link.to))) }
+    }
+  }
 
   pairs.sorted()
 }
