@@ -5,6 +5,7 @@
 // result.
 import parallel
 import ./batches
+import ./detours
 import ./graphs { Graph, all_retired }
 import ./hierarchy { Section }
 import ./importance { Estimate }
@@ -13,7 +14,7 @@ import ./page { Width, no_junction }
 import ./road_map { RoadMap }
 import ./rounds { Round }
 import ./window { Window }
-import ./witness { Searcher, are_paired }
+import ./witness { Searcher, are_paired, can_be_searched }
 
 pub const default_witness_limit = 4000
 
@@ -144,9 +145,7 @@ fn contract<W: Width>(
   edit estimates: [Estimate],
   witness_limit: Size,
 ) -> List<Proposals<W>> {
-  proved require overlay.is_laid_out(),
-    overlay.graph().is_tidy(),
-    is_chosen.size == overlay.node_count
+  proved require can_be_searched(overlay), is_chosen.size == overlay.node_count
   claim every batch in result { are_paired(batch, overlay.graph(), is_chosen) }
 
   // Going back the way that `choose` came saves making the last stage again.
@@ -190,9 +189,8 @@ simd fn contract_batch<W: Width>(
   edit estimates: [Estimate],
   witness_limit: Size,
 ) -> (Proposals<W>, List<Outsider>) {
-  proved require overlay.is_laid_out(),
-    overlay.graph().is_tidy(),
-    is_chosen.size == overlay.node_count
+  proved require can_be_searched(overlay), is_chosen.size == overlay.node_count
+  proved require 0 <= first, first + estimates.size <= overlay.node_count
   claim are_paired(result.0, overlay.graph(), is_chosen)
 
   end = first + estimates.size
@@ -221,6 +219,7 @@ simd fn contract_batch<W: Width>(
   var searcher = Searcher.new(window, witness_limit)
   var proposals = Proposals<W>.new(overlay.node_count)
   for index, node in to_search {
+    invariant searcher.serves(overlay, first, end)
     invariant are_paired(proposals, overlay.graph(), is_chosen)
 
     if to_search.get(index + 2) is some(soon) {
@@ -249,13 +248,13 @@ inline fn propose<W: Width>(
   edit searcher: Searcher,
   edit proposals: Proposals<W>,
 ) {
-  proved require overlay.is_laid_out(),
-    overlay.graph().is_tidy(),
-    is_chosen.size == overlay.node_count
+  proved require can_be_searched(overlay), is_chosen.size == overlay.node_count
   proved require is_chosen.get(node) == true, are_paired(proposals, overlay.graph(), is_chosen)
+  proved require searcher.serves(overlay, node, node + 1)
+  claim searcher.is_as_ready_as(old searcher)
   claim are_paired(proposals, overlay.graph(), is_chosen)
 
-  prove witness.avoided(is_chosen.size, node, other => is_chosen.get(other) != false) == is_chosen
+  prove detours.avoided(is_chosen.size, node, other => is_chosen.get(other) != false) == is_chosen
   searcher.propose(
     overlay,
     node,

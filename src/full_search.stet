@@ -1,4 +1,6 @@
 // A witness search that works on any overlay, and stops exactly at its limit.
+import ./detours { avoided, has_detour }
+import ./graphs { Graph }
 import ./overlay { Overlay }
 import ./page { Link, Width }
 
@@ -15,12 +17,48 @@ type Ending = finished | at_limit | left_window
 // window of nodes from `first_node` on, and it's widened if a search leaves it.
 pub type FullSearch { labels: List<Int>, first_node: Int, origin: Int, queue: List<Stop> }
 
+// Whether the old labels will all look too slow, once the origin is lowered.
+pub spec fn FullSearch.is_ready(self) -> Bool {
+  @origin <= 0 and every label in @labels { label >= @origin }
+}
+
+// Whether each label that a search from `from` could take for a witness is the time of a real
+// detour.
+spec fn FullSearch.has_true_labels(
+  self,
+  graph: Graph,
+  is_avoided: [Bool],
+  middle: Int,
+  from: Int,
+  reach: Int,
+) -> Bool {
+  @is_ready() and @labels.get(middle - @first_node) == @origin and every at, label in @labels {
+    label > @origin + reach
+      or @first_node + at == middle
+      or has_detour(graph, is_avoided, from, @first_node + at, label - @origin)
+  }
+}
+
+spec fn is_true_stop(stop: Stop, origin: Int, graph: Graph, is_avoided: [Bool], from: Int) -> Bool {
+  stop.node < graph.rows.size
+    and has_detour(graph, is_avoided, from, stop.node, stop.label - origin)
+    and (stop.node == from or is_avoided.get(stop.node) == false)
+}
+
+pub spec fn FullSearch.found(self, to: Int, seconds: Int) -> Bool {
+  @labels.get(to - @first_node) is some(label) and label <= @origin + seconds
+}
+
 pub fn FullSearch.new() -> FullSearch {
+  claim result.is_ready()
+
   FullSearch { labels: [0], first_node: 0, origin: 0, queue: [blank_stop] }
 }
 
 // Whether the last search found a witness for one of its targets.
 pub inline fn FullSearch.has_witness<W: Width>(self, source: Link<W>, target: Link<W>) -> Bool {
+  claim result == @found(target.to, source.time() + target.time())
+
   @labels.get(target.to - @first_node) is some(label)
     and label <= @origin + source.time() + target.time()
 }
@@ -36,11 +74,47 @@ pub inline fn FullSearch.run<W: Width>(
   link_limit: Size,
   avoids: fn(u32) -> Bool,
 ) -> Bool {
+  spec is_avoided = avoided(overlay.node_count, middle, avoids)
+  proved require @is_ready(),
+    overlay.graph().is_two_way(),
+    source.time() > 0,
+    source.to < overlay.node_count
+  claim @is_ready()
+
+  // Every witness is a real detour, which keeps off the avoided nodes.
+  claim every target in targets {
+    target.to == middle
+      or target.time() > source.time()
+      or not @found(target.to, source.time() + target.time())
+      or has_detour(
+        overlay.graph(),
+        is_avoided,
+        source.to,
+        target.to,
+        source.time() + target.time(),
+      )
+  } by {
+    if target.to != middle
+        and target.time() <= source.time()
+        and @found(target.to, source.time() + target.time()) {
+      detours.has_time_to_spare(
+        overlay.graph(),
+        is_avoided,
+        source.to,
+        target.to,
+        @labels[target.to - @first_node] - @origin,
+        source.time() + target.time(),
+      )
+    }
+  }
+
   loop {
+    invariant @is_ready()
+
     @lower_origin(2 * source.time())
     @first_node = (Int(middle) - @labels.size / 2).clamp(0, overlay.node_count - @labels.size)
     @labels[middle - @first_node] = @origin  // Nothing improves on this, so it's never queued.
-    match @explore(overlay, source, targets, link_limit, avoids) {
+    match @explore(overlay, middle, source, targets, link_limit, avoids) {
       :finished => return true
       :at_limit => return false
       :left_window => @labels.grow_to(min(4 * @labels.size, overlay.node_count), 0)
@@ -53,17 +127,30 @@ pub inline fn FullSearch.run<W: Width>(
 inline fn FullSearch.explore<W: Width>(
   edit self,
   overlay: Overlay<W>,
+  middle: u32,
   source: Link<W>,
   targets: [Link<W>],
   link_limit: Size,
   avoids: fn(u32) -> Bool,
 ) -> Ending {
+  spec graph = overlay.graph()
+  spec is_avoided = avoided(overlay.node_count, middle, avoids)
+  proved require graph.is_two_way(), source.to < overlay.node_count
+  proved require @has_true_labels(graph, is_avoided, middle, source.to, 2 * source.time())
+  claim @has_true_labels(graph, is_avoided, middle, source.to, 2 * source.time())
+
+  proof detours.starts_in_place(graph, is_avoided, source.to)
   if not 0 <= source.to - @first_node < @labels.size { return :left_window }
   @labels[source.to - @first_node] = @origin
   @queue[0] = Stop { label: @origin, node: source.to }
 
   var farthest = targets.size - 1, links_left = link_limit, head = 0, tail = 1
   while head < tail and links_left > 0 {
+    invariant @has_true_labels(graph, is_avoided, middle, source.to, 2 * source.time())
+    invariant head >= 0 and tail <= @queue.size and every at in 0..tail {
+      is_true_stop(@queue[at], @origin, graph, is_avoided, source.to)
+    }
+
     Stop { label, node } = @queue[head]
     head += 1
     if label > @labels[node - @first_node] { continue }
@@ -74,7 +161,23 @@ inline fn FullSearch.explore<W: Width>(
 
     // Nothing matters beyond the farthest target that still has no witness.
     horizon = @origin + source.time() + targets[farthest].time()
-    for link in links {
+    for index, link in links {
+      invariant @has_true_labels(graph, is_avoided, middle, source.to, 2 * source.time())
+      invariant tail <= @queue.size and every at in 0..tail {
+        is_true_stop(@queue[at], @origin, graph, is_avoided, source.to)
+      }
+
+      invariant is_true_stop(Stop { label, node }, @origin, graph, is_avoided, source.to)
+
+      prove node < overlay.node_count and graph.has_twin(node, graph.row(node)[index])
+      proof detours.goes_on(
+        graph,
+        is_avoided,
+        source.to,
+        node,
+        label - @origin,
+        graph.row(node)[index],
+      )
       arrival = label + link.time()
       if arrival > horizon { break }
       at = link.to - @first_node
@@ -99,6 +202,9 @@ inline fn FullSearch.explore<W: Width>(
 
 // Makes room below the old labels for times of up to `reach`.
 fn FullSearch.lower_origin(edit self, reach: Int) {
+  proved require @is_ready(), reach >= 0
+  claim @origin <= 0 and every label in @labels { label > @origin + reach }
+
   if @origin <= Int.min_value() + reach {
     @labels.fill(0)
     @origin = 0

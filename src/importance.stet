@@ -12,7 +12,7 @@ import ./graphs
 import ./overlay { Overlay }
 import ./page { Link, Width }
 import ./window { Window }
-import ./witness { Searcher }
+import ./witness { Searcher, can_be_searched }
 
 part proofs/importance
 
@@ -91,7 +91,8 @@ inline fn Estimate.narrow<W: Width>(
   node: u32,
   edit searcher: Searcher,
 ) {
-  claim @is_within(old self)
+  proved require searcher.serves(overlay, node, node + 1)
+  claim @is_within(old self) and searcher.is_as_ready_as(old searcher)
 
   @searched += 1
   source = Int(@searched)
@@ -108,10 +109,11 @@ pub inline fn Estimate.make_exact<W: Width>(
   node: u32,
   edit searcher: Searcher,
 ) {
-  claim @is_within(old self)
+  proved require searcher.serves(overlay, node, node + 1)
+  claim @is_within(old self) and searcher.is_as_ready_as(old searcher)
 
   while not @is_exact(overlay.link_count(node)) {
-    invariant @is_within(old self)
+    invariant @is_within(old self) and searcher.is_as_ready_as(old searcher)
 
     @narrow(overlay, node, edit searcher)
   }
@@ -125,7 +127,7 @@ pub fn choose<W: Width>(
   witness_limit: Size,
 ) -> List<Bool> {
   require estimates.size == overlay.node_count
-  proved require overlay.is_laid_out()
+  proved require can_be_searched(overlay), graphs.is_rising(overlay.junctions)
   claim result.size == overlay.node_count
 
   // No two neighbors are both chosen, whatever their importances are.
@@ -135,11 +137,9 @@ pub fn choose<W: Width>(
     }
   }
 
-  // So if every link has its twin, no link joins two chosen nodes. And something is chosen.
-  claim if overlay.graph().is_two_way() { overlay.graph().keeps_apart(result) }
-  claim if overlay.graph().is_two_way() and graphs.is_rising(overlay.junctions) {
-    result.size == 0 or result.has(true)
-  }
+  // Every link has its twin, so no link at all joins two chosen nodes. And something is chosen.
+  claim overlay.graph().keeps_apart(result)
+  claim result.size == 0 or result.has(true)
 
   var choices = List<Choice>(), bounds: List<Int> = [0]
   stages = window.stages(overlay.node_count)
@@ -180,7 +180,7 @@ fn choose_in_stage<W: Width>(
   edit estimates: [Estimate],
   witness_limit: Size,
 ) -> List<Choice> {
-  proved require overlay.is_laid_out(), estimates.size == overlay.node_count, starts.size >= 2
+  proved require can_be_searched(overlay), estimates.size == overlay.node_count, starts.size >= 2
   proved require batches.are_bounds(starts, starts[0], starts[starts.size - 1])
   proved require 0 <= starts[0], starts[starts.size - 1] <= estimates.size
   claim result.size == starts.size - 1 and estimates[..starts[0]] == (old estimates)[..starts[0]]
@@ -296,7 +296,7 @@ simd fn choose_in_batch<W: Width>(
   edit estimates: [Estimate],
   witness_limit: Size,
 ) -> Choice {
-  proved require overlay.is_laid_out(), first + estimates.size <= overlay.node_count
+  proved require can_be_searched(overlay), first + estimates.size <= overlay.node_count
   claim result.is_apart(overlay, first, first + estimates.size)
     and result.is_fair(overlay, first, estimates)
 
@@ -309,6 +309,7 @@ simd fn choose_in_batch<W: Width>(
   for at in 0..estimates.size {
     invariant are_ranges(ranges, overlay, first, estimates)
       and have_lost_fairly(overlay, first, is_chosen, ranges, winners)
+    invariant searcher.serves(overlay, first, first + estimates.size)
     invariant are_apart(overlay, first, at, is_chosen, has_won, on_border)
 
     node = u32(first + at)
@@ -333,6 +334,7 @@ simd fn choose_in_batch<W: Width>(
     for turn in start..start + links.size {
       invariant are_ranges(ranges, overlay, first, estimates)
         and have_lost_fairly(overlay, first, is_chosen, ranges, winners)
+      invariant searcher.serves(overlay, first, first + estimates.size)
       invariant every each in 0..is_chosen.size { entered[each] or not is_chosen[each] }
       invariant every index, link in links {
         not (start <= index < turn or index + links.size < turn)
@@ -400,7 +402,9 @@ inline fn compare<W: Width>(
   edit ranges: [Range],
   edit searcher: Searcher,
 ) -> Bool {
-  proved require overlay.is_laid_out(), are_ranges(ranges, overlay, first, estimates)
+  proved require searcher.serves(overlay, first, first + estimates.size),
+    are_ranges(ranges, overlay, first, estimates)
+  claim searcher.is_as_ready_as(old searcher)
   claim are_ranges(ranges, overlay, first, estimates) and have_narrowed(ranges, old ranges)
   claim if result {
     goes_before(overlay, first + at, ranges[at].most, first + rival, ranges[rival].least)
@@ -410,6 +414,7 @@ inline fn compare<W: Width>(
 
   tie = Int(wins_tie(overlay, u32(first + at), u32(first + rival)))
   while ranges[at].may_go_before(ranges[rival], tie) {
+    invariant searcher.is_as_ready_as(old searcher)
     invariant are_ranges(ranges, overlay, first, estimates) and have_narrowed(ranges, old ranges)
 
     if ranges[at].must_go_before(ranges[rival], tie) { return true }

@@ -6,6 +6,7 @@
 //
 // Each pair of links is searched from the slower one, its source, which keeps the searches' reach
 // short. So a source's targets are the links that come before it.
+import ./detours { avoided, is_witnessed }
 import ./full_search { FullSearch }
 import ./graphs { Graph }
 import ./overlay { Overlay, Proposal, Proposals }
@@ -28,8 +29,24 @@ pub type Searcher {
   link_limit: Size,
 }
 
+// Whether it can search around the nodes from `first` up to `end`.
+pub spec fn Searcher.serves<W: Width>(self, overlay: Overlay<W>, first: Int, end: Int) -> Bool {
+  can_be_searched(overlay) and 0 <= first and end <= overlay.node_count and @full.is_ready()
+}
+
+pub spec fn can_be_searched<W: Width>(overlay: Overlay<W>) -> Bool {
+  overlay.is_laid_out() and overlay.graph().is_tidy() and overlay.graph().is_two_way()
+}
+
+// Whether it serves all the nodes that it did.
+pub spec fn Searcher.is_as_ready_as(self, _earlier: Searcher) -> Bool { @full.is_ready() }
+
+pub spec fn Searcher.is_new_on(self, _window: Window) -> Bool { @full.is_ready() }
+
 // Each search will look at no more than `link_limit` links.
 pub fn Searcher.new(window: Window, link_limit: Size) -> Searcher {
+  claim result.is_new_on(window)
+
   Searcher {
     window,
     quick: QuickSearch.new(),
@@ -51,11 +68,13 @@ pub inline fn Searcher.propose<W: Width>(
 ) {
   spec graph = overlay.graph()
   spec is_chosen = avoided(overlay.node_count, node, avoids)
-  proved require overlay.is_laid_out(), graph.is_tidy(), node < overlay.node_count
+  proved require @serves(overlay, node, node + 1)
+  claim @is_as_ready_as(old self)
   claim if are_paired(old proposals, graph, is_chosen) { are_paired(proposals, graph, is_chosen) }
 
   links = overlay.links_of(node)
   for source in 1..links.size {
+    invariant @is_as_ready_as(old self)
     invariant not are_paired(old proposals, graph, is_chosen)
       or are_paired(proposals, graph, is_chosen)
 
@@ -74,12 +93,6 @@ pub inline fn Searcher.propose<W: Width>(
       }
     }
   }
-}
-
-// The nodes that a search around `middle` mustn't pass through.
-pub spec fn avoided(node_count: Int, middle: Int, avoids: fn(u32) -> Bool) -> [Bool] {
-  range_list(0, node_count)
-    .map(node => node == middle or (node <= u32.max_value() and avoids(u32(node))))
 }
 
 // Whether each proposal stands for two links of a chosen node, and is listed at both of its ends.
@@ -132,7 +145,8 @@ pub simd fn Searcher.search<W: Width>(
   source: Int,
   avoids: fn(u32) -> Bool,
 ) -> Findings {
-  claim 0 <= result.unwitnessed <= source
+  proved require @serves(overlay, node, node + 1), source > 0
+  claim @is_as_ready_as(old self) and 0 <= result.unwitnessed <= source
 
   @unwitnessed = @quick.run(@window, node, source, @link_limit, avoids)
   bits = @unwitnessed else return @search_in_full(overlay, node, source, avoids)
@@ -146,6 +160,24 @@ fn Searcher.search_in_full<W: Width>(
   source: Int,
   avoids: fn(u32) -> Bool,
 ) -> Findings {
+  spec row = overlay.row(node)
+  proved require @serves(overlay, node, node + 1)
+  claim @is_as_ready_as(old self)
+    and @unwitnessed == old @unwitnessed
+    and 0 <= result.unwitnessed <= source < row.size
+  claim every target in 0..source {
+    not @full.found(row[target].to, row[source].seconds + row[target].seconds)
+      or is_witnessed(
+        overlay.graph(),
+        avoided(overlay.node_count, node, avoids),
+        node,
+        source,
+        target,
+      )
+  }
+
+  prove overlay.graph().rows[node] == row and rows.is_tidy(row)
+  prove every entry in row { overlay.graph().has_twin(node, entry) }
   (link, targets) = (overlay.links_of(node)[source], overlay.links_of(node)[..source])
   is_complete = @full.run(overlay, node, link, targets, @link_limit, avoids)
   Findings {
