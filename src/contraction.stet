@@ -102,6 +102,7 @@ fn Builder.run_round<W: Width>(edit self) {
   claim @overlay.node_count < old @overlay.node_count
 
   var window = Window.new()
+  proof window.is_onto_any(@overlay.graph())
   is_chosen = importance.choose(@overlay, edit window, edit @estimates, @witness_limit)
   proposals = contract(@overlay, window, is_chosen, edit @estimates, @witness_limit)
   spec proposed = proposed_graph(proposals, is_chosen.size)
@@ -146,12 +147,14 @@ fn contract<W: Width>(
   witness_limit: Size,
 ) -> List<Proposals<W>> {
   proved require can_be_searched(overlay), is_chosen.size == overlay.node_count
+  proved require window.is_onto(overlay.graph())
   claim every batch in result { are_paired(batch, overlay.graph(), is_chosen) }
 
   // Going back the way that `choose` came saves making the last stage again.
   var results = List<(Proposals<W>, List<Outsider>)>()
   stages = window.stages(overlay.node_count)
   for stage in reverse 1..stages.size {
+    invariant window.is_onto(overlay.graph())
     invariant every each in results { are_paired(each.0, overlay.graph(), is_chosen) }
 
     window.serve(overlay, stages[stage - 1], stages[stage])

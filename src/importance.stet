@@ -128,6 +128,8 @@ pub fn choose<W: Width>(
 ) -> List<Bool> {
   require estimates.size == overlay.node_count
   proved require can_be_searched(overlay), graphs.is_rising(overlay.junctions)
+  proved require window.is_onto(overlay.graph())
+  claim window.is_onto(overlay.graph())
   claim result.size == overlay.node_count
 
   // No two neighbors are both chosen, whatever their importances are.
@@ -144,6 +146,7 @@ pub fn choose<W: Width>(
   var choices = List<Choice>(), bounds: List<Int> = [0]
   stages = window.stages(overlay.node_count)
   for stage in 1..stages.size {
+    invariant window.is_onto(overlay.graph())
     invariant are_choices(choices, overlay, bounds, estimates)
       and bounds[choices.size] == stages[stage - 1]
 

@@ -373,11 +373,31 @@ pub inline fn Overlay.may_lead_outside<W: Width>(self, node: u32, first: Int, en
   extremes.lowest < first or extremes.highest >= end
 }
 
-pub inline fn Overlay.links_on_page<W: Width>(self, index: Int) -> [Link<W>] { @pages[index].links }
+// Whether a page's starts and links are those of the nodes from `first` on.
+pub spec fn is_view<W: Width>(starts: [W], links: [Link<W>], graph: Graph, first: Int) -> Bool {
+  starts.size > 0 and every row in 0..starts.size - 1 {
+    (start, end) = (starts[row].int() - starts[0].int(), starts[row + 1].int() - starts[0].int())
+    0 <= start <= end <= links.size and rows.is_copy_of(links[start..end], graph.row(first + row))
+  }
+}
 
-// Returns the starts of a page's nodes, and then where the last one's links end.
-pub inline fn Overlay.starts_on_page<W: Width>(self, index: Int) -> [W] {
-  @starts[index * page_size..].first_items(page_size + 1)
+// Returns the starts of a page's nodes, and then where the last one's links end, and those links.
+pub inline fn Overlay.view_of_page<W: Width>(self, index: Int) -> ([W], [Link<W>]) {
+  proved require @is_laid_out(), 0 <= index * page_size < @node_count
+  claim result.0.size == min(@node_count - index * page_size, page_size) + 1
+  claim is_view(result.0, result.1, @graph(), index * page_size)
+
+  (starts, links) =
+    (@starts[index * page_size..].first_items(page_size + 1), @pages[index].links[..])
+  prove every row in 0..starts.size - 1 {
+    (start, end) = (starts[row].int() - starts[0].int(), starts[row + 1].int() - starts[0].int())
+    0 <= start <= end <= links.size
+      and rows.is_copy_of(links[start..end], @row(index * page_size + row))
+  } by {
+    prove @has_row(index * page_size + row)
+  }
+
+  (starts, links)
 }
 
 // Returns where a node's links start and end on its page.

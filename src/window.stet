@@ -3,8 +3,13 @@
 // margin around them holds nearly all that their searches need.
 import parallel
 import ./batches
-import ./overlay { Overlay, page_size }
+import ./graphs { Graph }
+import ./layout { Layout, block_count_for, slot_at }
+import ./overlay { Overlay, is_view, page_size }
 import ./page { Link, Width }
+import ./rows
+
+part proofs/window
 
 const default_pages_served = 192
 const margin = 4 * page_size
@@ -15,7 +20,7 @@ pub type Slot = u16
 // A node is off limits to quick searches if it has more links than this, or one that leads out of
 // the window, or to a block that's more than `max_span` from its own.
 pub const max_links = 63
-const max_span = 12 * 1024
+pub const max_span = 12 * 1024
 
 // How far a search may go from its middle's block, so that no two nodes that it sees share a slot.
 pub const max_reach = (1 << 15) - max_span - 1
@@ -47,6 +52,8 @@ pub inline fn Block.node_near(self, other: u32) -> u32 {
 }
 
 fn off_limits_block(slot: Slot, node: Int) -> Block {
+  claim layout.is_barred(result, node)
+
   Block {
     tos: [slot; lanes],
     times: [too_far; lanes],
@@ -65,22 +72,64 @@ data Landing { place: u32, exits: u32 }
 const count_bits = 6
 
 // A window is for one overlay. It serves the nodes from `served.0` up to `served.1`, and has
-// landings from `first_node` on. `blocks` is used again for other nodes, so it may go on past the
-// last one's.
+// landings for `node_count` nodes from `first_node` on. Its lists are used again for other nodes,
+// so they may go on past the last one's.
 pub type Window {
   pub readonly blocks: List<Block> = [],
   landings: List<Landing> = [],
   first_node: Size = 0,
+  node_count: Size = 0,
   served: (Int, Int)? = none,
   most_served: Size,
 }
 
+pub spec fn Window.layout(self, graph: Graph) -> Layout {
+  Layout { graph, first: @first_node, end: @first_node + @node_count }
+}
+
+// Whether all that the window holds is true of a graph.
+pub spec fn Window.is_onto(self, graph: Graph) -> Bool {
+  opaque
+  @served is not some((first, end))
+    or (@first_node <= first
+      and end <= @first_node + @node_count <= graph.rows.size
+      and @node_count <= @landings.size
+      and are_landings(@landings[..@node_count], @layout(graph), @first_node)
+      and @layout(graph).describes(@blocks, @first_node, @first_node + @node_count))
+}
+
+pub spec fn Window.is_new(self) -> Bool { @served is none }
+
+pub proof fn Window.is_onto_any(self, graph: Graph) {
+  require @is_new()
+  claim @is_onto(graph)
+}
+
+pub spec fn Window.serves(self, graph: Graph, first: Int, end: Int) -> Bool {
+  @is_onto(graph) and @served is some((low, high)) and low <= first and end <= high
+}
+
+pub proof fn Window.is_true_to(self, graph: Graph, node: Int) {
+  spec whole = @layout(graph)
+
+  require @serves(graph, node, node + 1)
+
+  claim whole.first <= node < whole.end <= graph.rows.size
+    and whole.describes(@blocks, whole.first, whole.end)
+}
+
 pub fn Window.new(pages_served: Size = default_pages_served) -> Window {
+  claim result.is_new()
+
   Window { most_served: pages_served * page_size }
 }
 
 // Returns the index of a node's first block. The window has to serve that node.
 pub inline fn Window.block_of(self, node: u32) -> Int {
+  claim every graph: Graph {
+    not @serves(graph, node, node + 1) or result == @layout(graph).place(node)
+  }
+
   @landings[node - @first_node].place >> count_bits
 }
 
@@ -97,44 +146,113 @@ pub fn Window.stages(self, node_count: Size) -> List<Int> {
 }
 
 pub fn Window.serve<W: Width>(edit self, overlay: Overlay<W>, first: Int, end: Int) {
+  proved require overlay.is_laid_out(),
+    @is_onto(overlay.graph()),
+    0 <= first <= end <= overlay.node_count
+  claim @serves(overlay.graph(), first, end)
+
   if @served == (first, end) { return }
   @served = (first, end)
   @first_node = max(first - first % page_size - margin, 0)
-  node_count = min(end.round_up(page_size) + margin, overlay.node_count) - @first_node
-  first_page = @first_node / page_size
+  @node_count = min(end.round_up(page_size) + margin, overlay.node_count) - @first_node
+  (first_node, first_page) = (@first_node, @first_node / page_size)
+  whole: ProofOnly<Layout> = proof_only(@layout(overlay.graph()))
+  prove first_node == first_page * page_size
 
   var bounds: List<Int> = [0]
-  counts = parallel.filled_by(node_count.ceil_div(page_size), k => {
-    block_count(overlay.starts_on_page(first_page + k))
+  counts = parallel.filled_by(@node_count.ceil_div(page_size), k => {
+    (starts, links) = overlay.view_of_page(first_page + k)
+    block_count(starts, links, first_node + k * page_size, whole)
   })
 
-  for k, count in counts { bounds.push(bounds[k] + count) }
+  proof whole.steps(first_node)
+  for k, count in counts {
+    invariant bounds.size == k + 1
+      and every at, bound in bounds { bound == whole.place(page_end(whole, at)) }
 
-  @landings.grow_to(node_count, Landing { place: 0, exits: 0 })
-  edit landings = @landings[..node_count]
+    bounds.push(bounds[k] + count)
+  }
+
+  @landings.grow_to(@node_count, Landing { place: 0, exits: 0 })
+  edit landings = @landings[..@node_count]
   parallel.each_index(counts.size, k => {
-    (starts, links) =
-      (overlay.starts_on_page(first_page + k), overlay.links_on_page(first_page + k))
-    survey(starts, links, bounds[k], edit landings.chunk_up_to(k, page_size))
+    invariant every at in 0..min(k * page_size, landings.size) {
+      landings[at].place >> count_bits == whole.place(first_node + at)
+    }
+
+    (starts, links) = overlay.view_of_page(first_page + k)
+    survey(
+      starts,
+      links,
+      bounds[k],
+      edit landings.chunk_up_to(k, page_size),
+      first_node + k * page_size,
+      whole,
+    )
   })
 
   @blocks.grow_to(bounds[counts.size], off_limits_block(0, 0))
-  first_node = @first_node
-  parallel.parts(edit @blocks[..bounds[counts.size]], bounds, (k, edit blocks) => {
-    (starts, links) =
-      (overlay.starts_on_page(first_page + k), overlay.links_on_page(first_page + k))
-    lay_out(starts, links, landings, first_node, k * page_size, edit blocks)
+  lay_out_pages(overlay, landings, first_node, bounds, edit @blocks, whole)
+  proof pages_join_up(whole, @blocks, bounds, counts.size)
+  prove every node in whole.first..whole.end {
+    @blocks[whole.place(node)..whole.place(node + 1)]
+      == @blocks[..bounds[counts.size]][whole.place(node)..whole.place(node + 1)]
+  }
+}
+
+fn lay_out_pages<W: Width>(
+  overlay: Overlay<W>,
+  landings: [Landing],
+  first_node: Size,
+  bounds: [Int],
+  edit blocks: [Block],
+  whole: ProofOnly<Layout>,
+) {
+  proved require overlay.is_laid_out(),
+    are_landings(landings, whole, first_node),
+    first_node % page_size == 0
+  proved require whole
+    == Layout { graph: overlay.graph(), first: first_node, end: first_node + landings.size }
+  proved require whole.end == overlay.node_count
+    or (whole.end < overlay.node_count and whole.end % page_size == 0)
+  proved require every k, bound in bounds { bound == whole.place(page_end(whole, k)) }
+  proved require bounds.size == landings.size.ceil_div(page_size) + 1
+  claim every k in 0..bounds.size - 1 {
+    0 <= bounds[k] <= bounds[k + 1] <= blocks.size
+      and whole.describes(
+        blocks[bounds[k]..bounds[k + 1]],
+        page_end(whole, k),
+        page_end(whole, k + 1),
+      )
+  }
+
+  parallel.parts(edit blocks, bounds, (k, edit part) => {
+    (starts, links) = overlay.view_of_page(first_node / page_size + k)
+    lay_out(starts, links, landings, first_node, k * page_size, edit part, whole)
   })
 }
 
 // A hub has just the one block, which says that it's off limits.
 inline fn blocks_for(link_count: Int) -> Int {
+  claim link_count < 0 or result == block_count_for(link_count)
+
   if link_count > max_links { 1 } else { max((link_count + lanes - 1) >> 2, 1) }
 }
 
-fn block_count<W: Width>(starts: [W]) -> Int {
+fn block_count<W: Width>(
+  starts: [W],
+  links: [Link<W>],
+  first: Int,
+  whole: ProofOnly<Layout>,
+) -> Int {
+  proved require is_view(starts, links, whole.graph, first), first >= whole.first
+  claim result == whole.place(first + starts.size - 1) - whole.place(first)
+
   var count = 0
   for row in 1..starts.size {
+    invariant count == whole.place(first + row - 1) - whole.place(first)
+
+    proof whole.steps(first + row - 1)
     count += blocks_for(starts[row].int() - starts[row - 1].int())
   }
 
@@ -142,11 +260,25 @@ fn block_count<W: Width>(starts: [W]) -> Int {
 }
 
 // Fills in the landings of a page's nodes.
-fn survey<W: Width>(starts: [W], links: [Link<W>], first_block: Int, edit landings: [Landing]) {
+fn survey<W: Width>(
+  starts: [W],
+  links: [Link<W>],
+  first_block: Int,
+  edit landings: [Landing],
+  first: Int,
+  whole: ProofOnly<Layout>,
+) {
   require starts.size == landings.size + 1
+  proved require is_view(starts, links, whole.graph, first),
+    first >= whole.first,
+    first_block == whole.place(first)
+  claim are_landings(landings, whole, first)
 
   var block = first_block
   for row, edit landing in landings {
+    invariant block == whole.place(first + row) and are_landings(landings[..row], whole, first)
+
+    proof whole.steps(first + row)
     (start, end) = (starts[row].int() - starts[0].int(), starts[row + 1].int() - starts[0].int())
     landing = Landing {
       place: u32((block << count_bits) | min(end - start, max_links)),
@@ -173,32 +305,62 @@ simd fn lay_out<W: Width>(
   first_node: Size,
   first_row: Size,
   edit blocks: [Block],
+  whole: ProofOnly<Layout>,
 ) {
+  spec first = first_node + first_row
+  proved require is_view(starts, links, whole.graph, first),
+    are_landings(landings, whole, first_node)
+  proved require whole.first == first_node, whole.end == first_node + landings.size
+  proved require blocks.size == whole.place(first + starts.size - 1) - whole.place(first)
+  claim whole.describes(blocks, first, first + starts.size - 1)
+
   first_block = Int(landings[first_row].place >> count_bits)
   is_crowded = links.size > max_links * starts.size  // Few searches could finish here.
-  columns = columns_of(if is_crowded { [] } else { links }, landings, first_node)
+  columns = columns_of(if is_crowded { [] } else { links }, landings, first_node, whole)
+  is_closed = columns.highest < no_block  // No link leads out of the window.
   var at = 0
   for row in 0..starts.size - 1 {
+    invariant 0 <= at <= blocks.size and at == whole.place(first + row) - first_block
+    invariant whole.describes(blocks[..at], first, first + row)
+
     (start, end) = (starts[row].int() - starts[0].int(), starts[row + 1].int() - starts[0].int())
     (own, node) = (first_block + at, first_node + first_row + row)
     is_usable = not is_crowded
       and end - start <= max_links
-      and ((own - max_span <= columns.lowest and columns.highest <= own + max_span)
+      and ((is_closed and own - max_span <= columns.lowest and columns.highest <= own + max_span)
         or links[start..end].all(link => is_near(landings.get(link.to - first_node), own)))
-    if not is_usable {
+    spec from = at
+    spec earlier = blocks[..at]
+    proof whole.steps(node)
+    proof whole.spaces_out(node + 1, first + starts.size - 1)
+    prove 0 <= start <= end <= links.size
+      and rows.is_copy_of(links[start..end], whole.graph.row(node))
+    if is_usable {
+      prove every index, entry in whole.graph.row(node) { entry.to == links[start + index].to }
+      prove whole.has_near_ends(node)
+      var next = start
+      loop {
+        invariant from <= at < from + block_count_for(end - start)
+          and at <= blocks.size
+          and next == start + lanes * (at - from)
+        invariant blocks[..from] == earlier
+        invariant every index in from..at { whole.is_block(blocks[index], node, index - from) }
+
+        columns.fill(edit blocks[at], next, end - next, Slot.wrap(own))
+        blocks[at].node_bits = u16.wrap(node)
+        proof columns.make_a_block(blocks[at], links, whole, node, start, at - from)
+        (at, next) = (at + 1, next + lanes)
+        if next >= end { break }
+      }
+    } else {
       blocks[at] = off_limits_block(Slot.wrap(own), node)
       at += blocks_for(end - start)
-      continue
     }
 
-    var next = start
-    loop {
-      columns.fill(edit blocks[at], next, end - next, Slot.wrap(own))
-      blocks[at].node_bits = u16.wrap(node)
-      (at, next) = (at + 1, next + lanes)
-      if next >= end { break }
-    }
+    proof whole.adds_a_node(blocks, first, node)
   }
+
+  prove blocks[..at] == blocks
 }
 
 inline fn is_near(landing: Landing?, block: Int) -> Bool {
@@ -218,12 +380,28 @@ data Columns {
 
 // Stands for a node that's outside the window.
 const nowhere = Landing { place: 0xffff_ffff, exits: 0 }
+const no_block = Int(nowhere.place >> count_bits)
 
-simd fn columns_of<W: Width>(links: [Link<W>], landings: [Landing], first_node: Size) -> Columns {
+simd fn columns_of<W: Width>(
+  links: [Link<W>],
+  landings: [Landing],
+  first_node: Size,
+  whole: ProofOnly<Layout>,
+) -> Columns {
+  proved require are_landings(landings, whole, first_node),
+    whole.first == first_node,
+    whole.end == first_node + landings.size
+  claim result.are_of(links, whole)
+
   size = links.size + lanes + 1
   var places = List.filled(size, u32(0)), exits = List.filled(size, u32(0))
   var times = List.filled(size, u16(0))
   for at, link in links {
+    invariant every i in 0..at {
+      times[i] == min(links[i].time(), too_far)
+        and places[i] == (landings.get(links[i].to - first_node) else nowhere).place
+    }
+
     far = landings.get(link.to - first_node) else nowhere
     (places[at], exits[at], times[at]) = (far.place, far.exits, u16(min(link.time(), too_far)))
   }
@@ -245,11 +423,15 @@ simd fn columns_of<W: Width>(links: [Link<W>], landings: [Landing], first_node: 
 }
 
 inline fn reach(time: u32, exits: u32) -> u16 {
+  claim time > too_far or result >= time
+
   (first, second) = (exits & 0xffff, exits >> 16)
   u16(min(time + (if time == first { second } else { first }), too_far))
 }
 
 inline fn Columns.fill(self, edit block: Block, at: Int, links_left: Size, own: Slot) {
+  claim @have_filled(block, at, links_left)
+
   (tos, times) = (@tos[at..at + lanes], @times[at..at + lanes + 1])
   (reaches, link_counts) = (@reaches[at..at + lanes], @link_counts[at..at + lanes])
   pad = padding[min(links_left, lanes)]
