@@ -5,7 +5,6 @@
 // result.
 import parallel
 import ./batches
-import ./detours
 import ./graphs { Graph, all_retired }
 import ./hierarchy { Section }
 import ./importance { Estimate }
@@ -194,6 +193,7 @@ simd fn contract_batch<W: Width>(
 ) -> (Proposals<W>, List<Outsider>) {
   proved require can_be_searched(overlay), is_chosen.size == overlay.node_count
   proved require 0 <= first, first + estimates.size <= overlay.node_count
+  proved require window.serves(overlay.graph(), first, first + estimates.size)
   claim are_paired(result.0, overlay.graph(), is_chosen)
 
   end = first + estimates.size
@@ -257,13 +257,13 @@ inline fn propose<W: Width>(
   claim searcher.is_as_ready_as(old searcher)
   claim are_paired(proposals, overlay.graph(), is_chosen)
 
-  prove detours.avoided(is_chosen.size, node, other => is_chosen.get(other) != false) == is_chosen
   searcher.propose(
     overlay,
     node,
-    other => is_chosen.get(other) != false,
+    other => is_chosen[other],
     source => estimate.is_hopeless(source),
     edit proposals,
+    proof_only(is_chosen),
   )
 }
 

@@ -1,4 +1,4 @@
-// What a witness is. Nothing here is ever run.
+// What a witness is.
 import ./graphs { Graph }
 import ./rows { Entry }
 
@@ -12,7 +12,7 @@ pub spec fn has_detour(graph: Graph, is_avoided: [Bool], from: Int, to: Int, sec
 
   if seconds <= 0 { return seconds == 0 and from == to }
   from == to or any last in 0..graph.rows.size {
-    (last == from or is_avoided.get(last) == false) and any entry in graph.rows[last] {
+    (last == from or is_avoided.get(last) != true) and any entry in graph.rows[last] {
       entry.to == to
         and entry.seconds > 0
         and has_detour(graph, is_avoided, from, last, seconds - entry.seconds)
@@ -20,10 +20,18 @@ pub spec fn has_detour(graph: Graph, is_avoided: [Bool], from: Int, to: Int, sec
   }
 }
 
-// The nodes that a search around `middle` mustn't pass through.
-pub spec fn avoided(node_count: Int, middle: Int, avoids: fn(u32) -> Bool) -> [Bool] {
-  range_list(0, node_count)
-    .map(node => node == middle or (node <= u32.max_value() and avoids(u32(node))))
+// Whether a search's own test turns away every node that the claims take to be avoided.
+pub spec fn are_avoided(is_avoided: [Bool], avoids: fn(u32) -> Bool) -> Bool {
+  every node, is_marked in is_avoided {
+    not is_marked or (node <= u32.max_value() and avoids(u32(node)))
+  }
+}
+
+// For a search whose witnesses no claim relies on.
+pub fn none_avoided() -> ProofOnly<List<Bool>> {
+  claim result.size == 0
+
+  proof_only([])
 }
 
 pub proof fn starts_in_place(graph: Graph, is_avoided: [Bool], from: Int) {
@@ -39,7 +47,7 @@ pub proof fn goes_on(
   entry: Entry,
 ) {
   require has_detour(graph, is_avoided, from, last, seconds),
-    last == from or is_avoided.get(last) == false
+    last == from or is_avoided.get(last) != true
   require graph.row(last).has(entry), entry.seconds > 0
   claim has_detour(graph, is_avoided, from, entry.to, seconds + entry.seconds)
 }
@@ -51,13 +59,13 @@ pub spec fn last_step(graph: Graph, is_avoided: [Bool], from: Int, to: Int, seco
   claim graph.row(result.from).has(result.entry)
     and result.entry.to == to
     and result.entry.seconds > 0
-  claim result.from == from or is_avoided.get(result.from) == false
+  claim result.from == from or is_avoided.get(result.from) != true
   claim has_detour(graph, is_avoided, from, result.from, seconds - result.entry.seconds)
 
   nodes = range_list(0, graph.rows.size)
   prove every node in 0..graph.rows.size { nodes[node] == node }
   last = nodes.first_where(node => {
-    (node == from or is_avoided.get(node) == false) and any entry in graph.row(node) {
+    (node == from or is_avoided.get(node) != true) and any entry in graph.row(node) {
       entry.to == to
         and entry.seconds > 0
         and has_detour(graph, is_avoided, from, node, seconds - entry.seconds)

@@ -1,5 +1,5 @@
 // A witness search that works on any overlay, and stops exactly at its limit.
-import ./detours { avoided, has_detour }
+import ./detours { are_avoided, none_avoided, has_detour }
 import ./graphs { Graph }
 import ./overlay { Overlay }
 import ./page { Link, Width }
@@ -42,7 +42,7 @@ spec fn FullSearch.has_true_labels(
 spec fn is_true_stop(stop: Stop, origin: Int, graph: Graph, is_avoided: [Bool], from: Int) -> Bool {
   stop.node < graph.rows.size
     and has_detour(graph, is_avoided, from, stop.node, stop.label - origin)
-    and (stop.node == from or is_avoided.get(stop.node) == false)
+    and (stop.node == from or is_avoided.get(stop.node) != true)
 }
 
 pub spec fn FullSearch.found(self, to: Int, seconds: Int) -> Bool {
@@ -73,8 +73,9 @@ pub inline fn FullSearch.run<W: Width>(
   targets: [Link<W>],
   link_limit: Size,
   avoids: fn(u32) -> Bool,
+  is_avoided: ProofOnly<List<Bool>> = none_avoided(),
 ) -> Bool {
-  spec is_avoided = avoided(overlay.node_count, middle, avoids)
+  proved require are_avoided(is_avoided, avoids)
   proved require @is_ready(),
     overlay.graph().is_two_way(),
     source.time() > 0,
@@ -114,7 +115,7 @@ pub inline fn FullSearch.run<W: Width>(
     @lower_origin(2 * source.time())
     @first_node = (Int(middle) - @labels.size / 2).clamp(0, overlay.node_count - @labels.size)
     @labels[middle - @first_node] = @origin  // Nothing improves on this, so it's never queued.
-    match @explore(overlay, middle, source, targets, link_limit, avoids) {
+    match @explore(overlay, middle, source, targets, link_limit, avoids, is_avoided) {
       :finished => return true
       :at_limit => return false
       :left_window => @labels.grow_to(min(4 * @labels.size, overlay.node_count), 0)
@@ -132,9 +133,10 @@ inline fn FullSearch.explore<W: Width>(
   targets: [Link<W>],
   link_limit: Size,
   avoids: fn(u32) -> Bool,
+  is_avoided: ProofOnly<List<Bool>>,
 ) -> Ending {
   spec graph = overlay.graph()
-  spec is_avoided = avoided(overlay.node_count, middle, avoids)
+  proved require are_avoided(is_avoided, avoids)
   proved require graph.is_two_way(), source.to < overlay.node_count
   proved require @has_true_labels(graph, is_avoided, middle, source.to, 2 * source.time())
   claim @has_true_labels(graph, is_avoided, middle, source.to, 2 * source.time())

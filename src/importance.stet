@@ -91,7 +91,7 @@ inline fn Estimate.narrow<W: Width>(
   node: u32,
   edit searcher: Searcher,
 ) {
-  proved require searcher.serves(overlay, node, node + 1)
+  proved require searcher.serves(overlay, node, node + 1), @searched < overlay.row(node).size - 1
   claim @is_within(old self) and searcher.is_as_ready_as(old searcher)
 
   @searched += 1
@@ -185,6 +185,7 @@ fn choose_in_stage<W: Width>(
 ) -> List<Choice> {
   proved require can_be_searched(overlay), estimates.size == overlay.node_count, starts.size >= 2
   proved require batches.are_bounds(starts, starts[0], starts[starts.size - 1])
+  proved require window.serves(overlay.graph(), starts[0], starts[starts.size - 1])
   proved require 0 <= starts[0], starts[starts.size - 1] <= estimates.size
   claim result.size == starts.size - 1 and estimates[..starts[0]] == (old estimates)[..starts[0]]
   claim every batch, choice in result {
@@ -300,6 +301,7 @@ simd fn choose_in_batch<W: Width>(
   witness_limit: Size,
 ) -> Choice {
   proved require can_be_searched(overlay), first + estimates.size <= overlay.node_count
+  proved require window.serves(overlay.graph(), first, first + estimates.size)
   claim result.is_apart(overlay, first, first + estimates.size)
     and result.is_fair(overlay, first, estimates)
 
@@ -423,6 +425,7 @@ inline fn compare<W: Width>(
     if ranges[at].must_go_before(ranges[rival], tie) { return true }
     wider = if ranges[at].width() >= ranges[rival].width() { at } else { rival }
     spec earlier = estimates[wider]
+    proof earlier.has_searches_left(overlay.row(first + wider).size)
     estimates[wider].narrow(overlay, u32(first + wider), edit searcher)
     proof estimates[wider].narrows(earlier, overlay.row(first + wider).size)
     ranges[wider] = estimates[wider].range(overlay.link_count(u32(first + wider)))

@@ -1,6 +1,13 @@
 // The usual case of a witness search: a small one, which stays inside a window of the overlay. It
 // either finds just what full_search.stet would, or gives up.
-import ./window { Block, Slot, Window, lanes, max_links, max_reach, too_far }
+import ./detours { are_avoided, has_detour, is_witnessed }
+import ./graphs { Graph }
+import ./layout { Layout, slot_at }
+import ./road_map { max_junctions }
+import ./rows
+import ./window { Block, Slot, Window, lanes, max_links, max_reach, max_span, too_far }
+
+part proofs/quick_search
 
 // How many blocks a search may follow.
 const max_steps = 1023
@@ -19,7 +26,14 @@ const lookahead = 8192
 // so far above the last one that all the old labels look too slow, so they needn't be cleared.
 pub type QuickSearch { origin: Label, labels: List<Label>, queue: List<i32> }
 
+// Whether the old labels will all look too slow, once the origin is raised.
+pub spec fn QuickSearch.is_ready(self) -> Bool {
+  @labels.size == 1 << 16 and every label in @labels { label <= @origin }
+}
+
 pub fn QuickSearch.new() -> QuickSearch {
+  claim result.is_ready()
+
   QuickSearch {
     origin: 0,
     labels: List<Label>.filled(1 << 16, 0),
@@ -40,13 +54,42 @@ pub inline fn QuickSearch.run(
   source: Int,
   link_limit: Size,
   avoids: fn(u32) -> Bool,
+  graph: ProofOnly<Graph>,
+  is_avoided: ProofOnly<List<Bool>> = detours.none_avoided(),
 ) -> u64? {
+  proved require are_avoided(is_avoided, avoids)
+  proved require @is_ready(),
+    graph.is_tidy(),
+    graph.is_two_way(),
+    window.serves(graph, middle, middle + 1)
+  proved require 0 < source < graph.row(middle).size, graph.rows.size <= max_junctions
+  claim @is_ready()
   claim if result is some(bits) { bits.count_ones() <= source }
 
+  // Every witness is a real detour, which keeps off the avoided nodes.
+  claim if result is some(bits) {
+    every target in 0..source {
+      has_bit(bits, target) or is_witnessed(graph, is_avoided, middle, source, target)
+    }
+  }
+
+  spec link = graph.row(middle)[source]
+  spec setting = Scene {
+    layout: window.layout(graph),
+    is_avoided,
+    middle,
+    from: link.to,
+    origin: 0,
+    floor: 0,
+  }
+
+  proof window.is_true_to(graph, middle)
+  proof setting.reads_the_row(window.blocks, source)
   center = window.block_of(middle)
   window.blocks.prefetch(center + lookahead)
   row = window.blocks[center..]
   if row[0].is_off_limits() or link_limit < max_links { return none }
+  proof setting.reads_link(row, source, source)
   (start, source_time) = link_in(row, source)
   if 2 * i32(source_time) >= too_far { return none }
   if @origin > max_origin {
@@ -55,24 +98,39 @@ pub inline fn QuickSearch.run(
   }
 
   @origin += 2 * i32(source_time) + 1
+  scene: ProofOnly<Scene> =
+    proof_only(Scene { ..setting, origin: @origin, floor: @origin - 2 * source_time })
+  prove source_time == link.seconds
+    and start == scene.slot(link.to)
+    and scene.is_row(row, source)
+    and scene.is_near(link.to)
+  proof detours.starts_in_place(graph, is_avoided, link.to)
+  prove scene.is_stop(start, @origin)
   edit labels = @labels[..1 << 16]
   labels[Slot.wrap(center)] = @origin  // Nothing improves on this, so it's never queued.
   labels[start] = @origin
 
-  first = max(center - max_reach, 0)
   seen = try explore(
-    window.blocks[first..].first_items(center + max_reach - first),
-    Slot.wrap(first),
-    row,
+    window.blocks,
+    middle,
+    center,
     source,
     link_limit - max_links,
     edit labels,
     edit @queue[..queue_size],
-    block => avoids(block.node_near(middle)),
+    avoids,
+    scene,
   )
 
   if max_links + seen > link_limit { return none }
-  unwitnessed(row, source, labels, @origin - source_time)
+  bits = unwitnessed(row, source, labels, @origin - source_time)
+  prove every target in 0..source {
+    has_bit(bits, target) or is_witnessed(graph, is_avoided, middle, source, target)
+  } by {
+    if not has_bit(bits, target) { scene.finds_a_witness(labels, row, source, target) }
+  }
+
+  bits
 }
 
 // Returns where one of a row's links leads, and its time.
@@ -81,19 +139,36 @@ inline fn link_in(row: [Block], index: Int) -> (Slot, u16) {
 }
 
 // Labels the nodes that the search reaches, and returns how many links they have, apart from the
-// first. `first` is the slot of the first block that it may use.
+// first. `center` is the index of the middle's first block.
 inline fn explore(
-  blocks: [Block],
-  first: Slot,
-  row: [Block],
+  all_blocks: [Block],
+  middle: u32,
+  center: Int,
   source: Int,
   link_limit: Size,
   edit labels: [Label],
   edit queue: [i32],
-  avoids: fn(Block) -> Bool,
+  avoids: fn(u32) -> Bool,
+  scene: ProofOnly<Scene>,
 ) -> Int? {
   require labels.size == 1 << 16, queue.size == queue_size
+  proved require scene.is_set(), scene.has_blocks(all_blocks), scene.has_labels(labels)
+  proved require scene.middle == middle,
+    center == scene.layout.place(middle),
+    center < all_blocks.size
+  proved require are_avoided(scene.is_avoided, avoids)
+  proved require scene.is_row(all_blocks[center..], source),
+    scene.from == scene.layout.graph.row(middle)[source].to
+  proved require labels[scene.slot(scene.from)] == scene.origin
+  proved require scene.floor == scene.origin - 2 * scene.layout.graph.row(middle)[source].seconds
+  claim scene.has_labels(labels)
 
+  row = all_blocks[center..]
+  lowest = max(center - max_reach, 0)
+  (blocks, first) =
+    (all_blocks[lowest..].first_items(center + max_reach - lowest), Slot.wrap(lowest))
+  proof scene.reads_link(row, source, source)
+  proof scene.reads_link(row, source, source - 1)
   (start, source_time) = link_in(row, source)
   at_middle: Label = labels[start] - source_time
   var farthest = source - 1, goal = link_in(row, farthest).0
@@ -104,7 +179,18 @@ inline fn explore(
   var tail = 0
   var seen = [i32(0); lanes]
   var steps = 0
+  spec var here = scene.from
+  proof detours.starts_in_place(scene.layout.graph, scene.is_avoided, here)
+  proof scene.has_first_block(all_blocks, here)
   loop {
+    invariant scene.has_labels(labels)
+      and scene.has_queue(queue, tail)
+      and head >= 0
+      and head % 2 == 0
+    invariant 0 <= farthest < source and horizon >= scene.floor
+    invariant scene.can_leave(here, label)
+      and scene.has_block(all_blocks, here, lowest + at - scene.layout.place(here))
+
     // These keep an overflow guard off `seen`, which would slow a build by a seventh.
     invariant 0 <= tail <= 2 * lanes * steps and steps <= max_steps
     invariant every k in 0..lanes { 0 <= seen[k] <= 0xff * steps }
@@ -112,8 +198,12 @@ inline fn explore(
     loop {
       invariant 0 <= tail <= 2 * lanes * steps and steps <= max_steps
       invariant every k in 0..lanes { 0 <= seen[k] <= 0xff * steps }
+      invariant scene.has_labels(labels) and scene.has_queue(queue, tail)
+      invariant scene.has_block(all_blocks, here, lowest + at - scene.layout.place(here))
 
       block = try blocks.get(at)
+      proof scene.reads_block(all_blocks, here, lowest + at - scene.layout.place(here))
+      proof scene.follows_links(block, here, lowest + at - scene.layout.place(here), label)
 
       // Adding up `seen` takes a while, so it's only done now and then.
       if steps % 32 == max_steps % 32 and (steps == max_steps or total(seen) > link_limit) {
@@ -121,7 +211,9 @@ inline fn explore(
       }
 
       steps += 1
-      tail += relax(block, label, horizon, edit labels, edit queue[tail..], edit seen)
+      spec earlier = queue[..tail]
+      tail += relax(block, label, horizon, edit labels, edit queue[tail..], edit seen, scene)
+      proof scene.queues_more(queue, earlier, tail)
       if i32(block.next_time) > label - horizon { break }
       if block.is_off_limits() { return none }
       at += 1
@@ -129,17 +221,29 @@ inline fn explore(
 
     // Nothing matters beyond the farthest target that still has no witness.
     while labels[goal] >= horizon {
+      invariant 0 <= farthest < source and horizon >= scene.floor
+
       if farthest == 0 { return total(seen) }
       farthest -= 1
+      proof scene.reads_link(row, source, farthest)
       (goal, horizon) = (link_in(row, farthest).0, at_middle - link_in(row, farthest).1)
     }
 
     loop {
+      invariant head >= 0 and head % 2 == 0
+
       if head >= tail { return total(seen) }
       slot = Slot.wrap(queue[head])
       (at, label) = (slot -% first, queue[head + 1])
+      prove scene.is_stop(slot_at(queue[2 * (head / 2)]), queue[2 * (head / 2) + 1])
+      spec here = scene.node_of(slot, label)
       head += 2
-      if label >= labels[slot] and not avoids(try blocks.get(at)) { break }
+      if label < labels[slot] { continue }
+      block = try blocks.get(at)
+      proof scene.comes_to(all_blocks, here, lowest, at)
+      node = block.node_near(middle)
+      prove node == here
+      if not avoids(node) { break }
     }
   }
 }
@@ -156,8 +260,12 @@ inline fn relax(
   edit labels: [Label],
   edit queue: [i32],
   edit seen: [i32; lanes],
+  scene: ProofOnly<Scene>,
 ) -> Int {
   require labels.size == 1 << 16, queue.size >= 2 * lanes
+  proved require scene.has_labels(labels), scene.can_follow(block, label), horizon >= scene.floor
+  claim scene.has_labels(labels) and scene.has_queue(queue, result) and result <= 2 * lanes
+  claim every k in 0..lanes { old seen[k] <= seen[k] <= old seen[k] + 0xff }
 
   var known = [i32(0); lanes], arrivals = [i32(0); lanes], gains = [i32(0); lanes]
   var best = [i32(0); lanes]
@@ -176,6 +284,16 @@ inline fn relax(
     seen[k] += if is_reached { i32(block.link_counts[k]) } else { 0 }
   }
 
+  prove queued < 1 << lanes
+  prove every k in 0..lanes {
+    (queued >> k) & 1 == 0 or scene.is_stop(block.tos[k], arrivals[k])
+  }
+
+  prove every k in 0..lanes {
+    scene.is_label(block.tos[k], best[k]) and best[k] >= known[k]
+  }
+
+  proof orders_pack(queued)
   var stops = [i32(0); 2 * lanes]
   for k in 0..lanes { stops[k] = i32(block.tos[k]) }
   for k in 0..lanes { stops[k + lanes] = arrivals[k] }
@@ -202,18 +320,32 @@ fn packing_order(chosen: Int) -> [u32; 2 * lanes] {
 // Returns a bit for each link before `source` that's quicker than the search's way to its far end.
 inline fn unwitnessed(row: [Block], source: Int, labels: [Label], at_middle: Label) -> u64 {
   require labels.size == 1 << 16
+  proved require 0 <= source <= max_links
   claim result.count_ones() <= source
+  claim every target in 0..source {
+    has_bit(result, target) or is_reached(row, target, labels, at_middle)
+  }
 
   var bits = u64(0)
   for index, block in row[..(source + lanes - 1) >> 2] {
+    invariant every target in 0..lanes * index {
+      has_bit(bits, target) or is_reached(row, target, labels, at_middle)
+    }
+
     var known = [i32(0); lanes], four_bits: u32 = 0
     for k in 0..lanes { known[k] = labels[block.tos[k]] }
     for k in 0..lanes {
       four_bits |= if known[k] < at_middle - i32(block.times[k]) { u32(1) << k } else { 0 }
     }
 
+    prove every k in 0..lanes {
+      has_bit(four_bits, k) or is_reached(row, lanes * index + k, labels, at_middle)
+    }
+
+    proof keeps_bits(bits, four_bits, lanes * index)
     bits |= u64(four_bits) << (lanes * index)
   }
 
+  proof keeps_low_bits(bits, source)
   bits & ((u64(1) << source) - 1)
 }

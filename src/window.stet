@@ -48,6 +48,10 @@ pub inline fn Block.is_off_limits(self) -> Bool { @next_time == 0 }
 
 // Returns the block's node, given one that's within `max_reach` blocks of it.
 pub inline fn Block.node_near(self, other: u32) -> u32 {
+  claim every node in max(Int(other) - max_reach, 0)..min(Int(other) + max_reach + 1, 1 << 32) {
+    @node_bits != slot_at(node) or result == node
+  }
+
   other +% u32.wrap(i16.wrap(@node_bits -% u16.wrap(other)))
 }
 

@@ -6,7 +6,7 @@
 //
 // Each pair of links is searched from the slower one, its source, which keeps the searches' reach
 // short. So a source's targets are the links that come before it.
-import ./detours { avoided, is_witnessed }
+import ./detours { are_avoided, none_avoided, is_witnessed }
 import ./full_search { FullSearch }
 import ./graphs { Graph }
 import ./overlay { Overlay, Proposal, Proposals }
@@ -31,7 +31,11 @@ pub type Searcher {
 
 // Whether it can search around the nodes from `first` up to `end`.
 pub spec fn Searcher.serves<W: Width>(self, overlay: Overlay<W>, first: Int, end: Int) -> Bool {
-  can_be_searched(overlay) and 0 <= first and end <= overlay.node_count and @full.is_ready()
+  can_be_searched(overlay)
+    and 0 <= first
+    and end <= overlay.node_count
+    and @is_on(@window)
+    and @window.serves(overlay.graph(), first, end)
 }
 
 pub spec fn can_be_searched<W: Width>(overlay: Overlay<W>) -> Bool {
@@ -39,13 +43,15 @@ pub spec fn can_be_searched<W: Width>(overlay: Overlay<W>) -> Bool {
 }
 
 // Whether it serves all the nodes that it did.
-pub spec fn Searcher.is_as_ready_as(self, _earlier: Searcher) -> Bool { @full.is_ready() }
+pub spec fn Searcher.is_as_ready_as(self, earlier: Searcher) -> Bool { @is_on(earlier.window) }
 
-pub spec fn Searcher.is_new_on(self, _window: Window) -> Bool { @full.is_ready() }
+pub spec fn Searcher.is_on(self, window: Window) -> Bool {
+  @quick.is_ready() and @full.is_ready() and @window == window
+}
 
 // Each search will look at no more than `link_limit` links.
 pub fn Searcher.new(window: Window, link_limit: Size) -> Searcher {
-  claim result.is_new_on(window)
+  claim result.is_on(window)
 
   Searcher {
     window,
@@ -65,9 +71,10 @@ pub inline fn Searcher.propose<W: Width>(
   avoids: fn(u32) -> Bool,
   is_hopeless: fn(Int) -> Bool,
   edit proposals: Proposals<W>,
+  is_chosen: ProofOnly<List<Bool>> = none_avoided(),
 ) {
   spec graph = overlay.graph()
-  spec is_chosen = avoided(overlay.node_count, node, avoids)
+  proved require are_avoided(is_chosen, avoids), is_chosen.get(node) == true
   proved require @serves(overlay, node, node + 1)
   claim @is_as_ready_as(old self)
   claim if are_paired(old proposals, graph, is_chosen) { are_paired(proposals, graph, is_chosen) }
@@ -78,7 +85,8 @@ pub inline fn Searcher.propose<W: Width>(
     invariant not are_paired(old proposals, graph, is_chosen)
       or are_paired(proposals, graph, is_chosen)
 
-    has_none = is_hopeless(source) or @search(overlay, node, source, avoids).unwitnessed == source
+    has_none =
+      is_hopeless(source) or @search(overlay, node, source, avoids, is_chosen).unwitnessed == source
     for target in 0..source {
       invariant not are_paired(old proposals, graph, is_chosen)
         or are_paired(proposals, graph, is_chosen)
@@ -144,12 +152,21 @@ pub simd fn Searcher.search<W: Width>(
   node: u32,
   source: Int,
   avoids: fn(u32) -> Bool,
+  is_avoided: ProofOnly<List<Bool>> = none_avoided(),
 ) -> Findings {
-  proved require @serves(overlay, node, node + 1), source > 0
+  proved require are_avoided(is_avoided, avoids)
+  proved require @serves(overlay, node, node + 1), 0 < source < overlay.row(node).size
   claim @is_as_ready_as(old self) and 0 <= result.unwitnessed <= source
 
-  @unwitnessed = @quick.run(@window, node, source, @link_limit, avoids)
-  bits = @unwitnessed else return @search_in_full(overlay, node, source, avoids)
+  // Every witness is a real detour, which keeps off the avoided nodes.
+  claim every target in 0..source {
+    not @found(overlay.row(node), source, target)
+      or is_witnessed(overlay.graph(), is_avoided, node, source, target)
+  }
+
+  @unwitnessed =
+    @quick.run(@window, node, source, @link_limit, avoids, proof_only(overlay.graph()), is_avoided)
+  bits = @unwitnessed else return @search_in_full(overlay, node, source, avoids, is_avoided)
   Findings { unwitnessed: bits.count_ones(), is_complete: true }
 }
 
@@ -159,7 +176,9 @@ fn Searcher.search_in_full<W: Width>(
   node: u32,
   source: Int,
   avoids: fn(u32) -> Bool,
+  is_avoided: ProofOnly<List<Bool>> = none_avoided(),
 ) -> Findings {
+  proved require are_avoided(is_avoided, avoids)
   spec row = overlay.row(node)
   proved require @serves(overlay, node, node + 1)
   claim @is_as_ready_as(old self)
@@ -167,19 +186,13 @@ fn Searcher.search_in_full<W: Width>(
     and 0 <= result.unwitnessed <= source < row.size
   claim every target in 0..source {
     not @full.found(row[target].to, row[source].seconds + row[target].seconds)
-      or is_witnessed(
-        overlay.graph(),
-        avoided(overlay.node_count, node, avoids),
-        node,
-        source,
-        target,
-      )
+      or is_witnessed(overlay.graph(), is_avoided, node, source, target)
   }
 
   prove overlay.graph().rows[node] == row and rows.is_tidy(row)
   prove every entry in row { overlay.graph().has_twin(node, entry) }
   (link, targets) = (overlay.links_of(node)[source], overlay.links_of(node)[..source])
-  is_complete = @full.run(overlay, node, link, targets, @link_limit, avoids)
+  is_complete = @full.run(overlay, node, link, targets, @link_limit, avoids, is_avoided)
   Findings {
     unwitnessed: targets.count(target => not @full.has_witness(link, target)),
     is_complete,
@@ -190,4 +203,11 @@ fn Searcher.search_in_full<W: Width>(
 inline fn Searcher.has_witness<W: Width>(self, links: [Link<W>], source: Int, target: Int) -> Bool {
   bits = @unwitnessed else return @full.has_witness(links[source], links[target])
   (bits >> target) & 1 == 0
+}
+
+spec fn Searcher.found(self, row: [Entry], source: Int, target: Int) -> Bool {
+  if not 0 <= target < source < row.size { return false }
+  bits =
+    @unwitnessed else return @full.found(row[target].to, row[source].seconds + row[target].seconds)
+  not quick_search.has_bit(bits, target)
 }

@@ -463,3 +463,10 @@ proof fn twins_are_neighbors<W: Width>(overlay: Overlay<W>) {
     }
   }
 }
+
+proof fn Estimate.has_searches_left(self, link_count: Int) {
+  require link_count >= 0, @floor(link_count) < @ceiling(link_count)
+  claim @searched < link_count - 1
+
+  grows_with_shortcuts(@depth, @worst_case(link_count), @shortcuts, link_count)
+}
