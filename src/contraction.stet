@@ -5,6 +5,7 @@
 // result.
 import parallel
 import ./batches
+import ./first_steps
 import ./graphs { Graph, all_retired }
 import ./hierarchy { Section }
 import ./importance { Estimate }
@@ -13,7 +14,9 @@ import ./page { Width, no_junction }
 import ./road_map { RoadMap }
 import ./rounds { Round }
 import ./window { Window }
-import ./witness { Searcher, are_paired, can_be_searched }
+import ./witness { Searcher, are_paired, can_be_searched, has_bypassed }
+
+part proofs/contraction
 
 pub const default_witness_limit = 4000
 
@@ -35,19 +38,16 @@ type Builder<W> {
   map: ProofOnly<RoadMap>,
 }
 
-spec fn Builder.is_in_order<W: Width>(self) -> Bool {
-  @overlay.is_laid_out()
-    and rounds.is_under_way(
-      @overlay.graph(),
-      all_retired(@contracted),
-      @map.roads,
-      @map.junction_count,
-    )
-}
-
 // Each witness search looks at no more than `witness_limit` links.
 pub fn build(take map: RoadMap, witness_limit: Size) -> Outcome {
   claim rounds.is_sound(all_retired(result.sections), (old map).roads, (old map).junction_count)
+
+  // Whatever the witness limit is, no quickest ride is lost.
+  claim first_steps.are_exact_rows(
+    all_retired(result.sections),
+    (old map).roads,
+    (old map).junction_count,
+  )
 
   spec given = map
   var narrow = Builder<u32>.new(map, witness_limit)
@@ -89,6 +89,7 @@ fn Builder.new<W: Width>(take map: RoadMap, witness_limit: Size) -> Builder<W> {
   spec given = map
   overlay = Overlay<W>.of(map)
   proof rounds.starts_under_way(overlay.graph(), given.roads, given.junction_count)
+  proof first_steps.starts_exact(overlay.graph(), given.roads, given.junction_count)
   estimates = List.filled(overlay.node_count, Estimate {})
   Builder { overlay, witness_limit, estimates, contracted: [], map: proof_only(given) }
 }
@@ -108,33 +109,20 @@ fn Builder.run_round<W: Width>(edit self) {
   spec before = @overlay.graph()
   spec retired = all_retired(@contracted)
   proof are_all_paired(proposals, before, is_chosen)
+  prove every node, is_gone in is_chosen {
+    not is_gone or first_steps.is_bypassed(before, is_chosen, proposed, node)
+  } by {
+    if is_gone { is_bypassed(proposals, before, is_chosen, node) }
+  }
+
   remove_chosen(edit @estimates, is_chosen)
   @overlay.merge(is_chosen, proposals, edit @contracted)
   @rounds += 1
 
   spec round = Round { before, is_chosen, proposed, after: @overlay.graph() }
+  proof first_steps.stays_exact(round, @map.roads)
+  proof first_steps.retires_exact_rows(round, retired, @map.roads, @map.junction_count)
   proof round.stays_under_way(retired, @map.roads, @map.junction_count)
-}
-
-proof fn are_all_paired<W: Width>(proposals: [Proposals<W>], graph: Graph, is_chosen: [Bool]) {
-  require every batch in proposals { are_paired(batch, graph, is_chosen) }
-  claim rounds.are_paired_shortcuts(proposed_graph(proposals, is_chosen.size), graph, is_chosen)
-
-  prove every node in 0..is_chosen.size {
-    proposed_graph(proposals, is_chosen.size).row(node) == overlay.proposed_at(proposals, node)
-  }
-
-  prove every batch in proposals {
-    every node in 0..is_chosen.size {
-      every entry in batch.at(node) { overlay.proposed_at(proposals, node).has(entry) }
-    }
-  }
-
-  prove every node in 0..is_chosen.size {
-    every entry in overlay.proposed_at(proposals, node) {
-      any batch in proposals { batch.at(node).has(entry) }
-    }
-  }
 }
 
 // Returns the shortcuts that the chosen nodes call for.
@@ -148,6 +136,7 @@ fn contract<W: Width>(
   proved require can_be_searched(overlay), is_chosen.size == overlay.node_count
   proved require window.is_onto(overlay.graph())
   claim every batch in result { are_paired(batch, overlay.graph(), is_chosen) }
+  claim every node in 0..is_chosen.size { is_in_a_batch(result, overlay.graph(), is_chosen, node) }
 
   // Going back the way that `choose` came saves making the last stage again.
   var results = List<(Proposals<W>, List<Outsider>)>()
@@ -155,12 +144,21 @@ fn contract<W: Width>(
   for stage in reverse 1..stages.size {
     invariant window.is_onto(overlay.graph())
     invariant every each in results { are_paired(each.0, overlay.graph(), is_chosen) }
+    invariant every node in stages[stage - 1]..is_chosen.size {
+      not is_chosen[node]
+        or any each in results { has_bypassed(each.0, overlay.graph(), is_chosen, node) }
+    }
 
     window.serve(overlay, stages[stage - 1], stages[stage])
     starts = batches.bounds(stages[stage - 1], stages[stage])
     var earlier = parallel.map_parts(edit estimates, starts, (batch, edit part) => {
       contract_batch(overlay, window, is_chosen, starts[batch], edit part, witness_limit)
     })
+
+    prove every node in stages[stage - 1]..stages[stage] {
+      not is_chosen[node]
+        or has_bypassed(earlier[batches.batch_of(starts, node)].0, overlay.graph(), is_chosen, node)
+    }
 
     earlier.append(results)
     results = earlier
@@ -195,6 +193,7 @@ simd fn contract_batch<W: Width>(
   proved require 0 <= first, first + estimates.size <= overlay.node_count
   proved require window.serves(overlay.graph(), first, first + estimates.size)
   claim are_paired(result.0, overlay.graph(), is_chosen)
+  claim has_bypassed_all(result.0, overlay.graph(), is_chosen, first, first + estimates.size)
 
   end = first + estimates.size
   var will_change = List.filled(estimates.size, false), outsiders = List<Outsider>()
@@ -224,6 +223,9 @@ simd fn contract_batch<W: Width>(
   for index, node in to_search {
     invariant searcher.serves(overlay, first, end)
     invariant are_paired(proposals, overlay.graph(), is_chosen)
+    invariant every done in to_search[..index] {
+      not is_chosen[done] or has_bypassed(proposals, overlay.graph(), is_chosen, done)
+    }
 
     if to_search.get(index + 2) is some(soon) {
       overlay.links_of(soon).prefetch(0)
@@ -256,6 +258,15 @@ inline fn propose<W: Width>(
   proved require searcher.serves(overlay, node, node + 1)
   claim searcher.is_as_ready_as(old searcher)
   claim are_paired(proposals, overlay.graph(), is_chosen)
+    and has_bypassed(proposals, overlay.graph(), is_chosen, node)
+  claim every other in 0..is_chosen.size {
+    not has_bypassed(old proposals, overlay.graph(), is_chosen, other)
+      or has_bypassed(proposals, overlay.graph(), is_chosen, other)
+  } by {
+    if has_bypassed(old proposals, overlay.graph(), is_chosen, other) {
+      witness.stays_bypassed(proposals, old proposals, overlay.graph(), is_chosen, other)
+    }
+  }
 
   searcher.propose(
     overlay,

@@ -1,8 +1,12 @@
 // What it takes for a hierarchy to give a map's quickest routes. Nothing here is ever run.
+import ./first_steps
+import ./graphs { Retired }
 import ./hierarchy { Hierarchy, Link, too_long }
 import ./page { no_junction }
 import ./rides { distance }
 import ./road_map { Road }
+import ./rounds
+import ./rows { Entry }
 
 // The hierarchy's roads are real, and a quickest ride from any rank to any higher one can start
 // with one of the lower one's links.
@@ -28,6 +32,56 @@ pub spec fn has_real_roads(hierarchy: Hierarchy, roads: [Road], rank: Int) -> Bo
 pub spec fn has_first_step(hierarchy: Hierarchy, roads: [Road], low: Int, high: Int) -> Bool {
   gap(hierarchy, roads, low, high) == too_long or any link in hierarchy.row(low) {
     link.seconds + gap(hierarchy, roads, link.to, high) <= gap(hierarchy, roads, low, high)
+  }
+}
+
+// Whether a hierarchy has just these rows, by rank. It's what writing a file and reading it back is
+// meant to give, which only tests check.
+pub spec fn stores(hierarchy: Hierarchy, retired: [Retired]) -> Bool {
+  hierarchy.junction_count() == retired.size and every rank, row in retired {
+    hierarchy.place(rank) == row.junction
+      and (every link in hierarchy.row(rank) {
+        any entry in row.links { is_same(hierarchy, link, entry) }
+      })
+      and every entry in row.links {
+        any link in hierarchy.row(rank) { is_same(hierarchy, link, entry) }
+      }
+  }
+}
+
+pub spec fn is_same(hierarchy: Hierarchy, link: Link, entry: Entry) -> Bool {
+  hierarchy.place(link.to) == entry.to
+    and link.seconds == entry.seconds
+    and (link.via == no_junction) == (entry.via == no_junction)
+}
+
+// This joins what `contraction.build` claims to what `routing.find` asks for.
+pub proof fn built_is_exact(
+  hierarchy: Hierarchy,
+  retired: [Retired],
+  roads: [Road],
+  junction_count: Int,
+) {
+  require rounds.is_sound(retired, roads, junction_count),
+    first_steps.are_exact_rows(retired, roads, junction_count)
+  require hierarchy.is_well_formed(), stores(hierarchy, retired)
+  claim is_exact(hierarchy, roads)
+
+  prove every rank in 0..retired.size { has_real_roads(hierarchy, roads, rank) } by {
+    prove rounds.is_sound_row(retired[rank], retired[..rank], roads, junction_count)
+    prove every entry in retired[rank].links {
+      entry.via != no_junction
+        or rides.has_road(roads, retired[rank].junction, entry.to, entry.seconds)
+    }
+  }
+
+  prove every high in 0..retired.size {
+    every low in 0..high { has_first_step(hierarchy, roads, low, high) }
+  } by {
+    prove rounds.is_sound_row(retired[high], retired[..high], roads, junction_count)
+    prove first_steps.is_exact_row(retired[low], retired[..low], roads, junction_count)
+    prove retired[..high][low].junction != retired[high].junction
+    prove rounds.is_left(retired[..low], retired[high].junction, junction_count)
   }
 }
 

@@ -162,7 +162,7 @@ pub proof fn Round.renumbers(self, node: Int) {
   graphs.numbers_match(@is_chosen)
 }
 
-proof fn Round.shortcut_stays(self, node: Int, entry: Entry) {
+pub proof fn Round.shortcut_stays(self, node: Int, entry: Entry) {
   require @is_lawful(), @stays(node), @proposed.row(node).has(entry)
   claim @stays(entry.to) and entry.to != node and entry.seconds > 0
   claim is_shortcut(@before, @is_chosen, node, entry)

@@ -77,19 +77,26 @@ pub inline fn Searcher.propose<W: Width>(
   proved require are_avoided(is_chosen, avoids), is_chosen.get(node) == true
   proved require @serves(overlay, node, node + 1)
   claim @is_as_ready_as(old self)
-  claim if are_paired(old proposals, graph, is_chosen) { are_paired(proposals, graph, is_chosen) }
+  proved require are_paired(proposals, graph, is_chosen)
+  claim are_paired(proposals, graph, is_chosen) and has_kept(proposals, old proposals, graph)
+
+  // However early a search gives up, each pair of links gets a shortcut or has a real witness.
+  claim has_bypassed(proposals, graph, is_chosen, node)
 
   links = overlay.links_of(node)
+  prove graph.row(node) == overlay.row(node)
+    and every entry in graph.row(node) { graph.has_twin(node, entry) }
   for source in 1..links.size {
     invariant @is_as_ready_as(old self)
-    invariant not are_paired(old proposals, graph, is_chosen)
-      or are_paired(proposals, graph, is_chosen)
+    invariant are_paired(proposals, graph, is_chosen) and has_kept(proposals, old proposals, graph)
+    invariant has_bypassed_up_to(proposals, graph, is_chosen, node, source, 0)
 
     has_none =
       is_hopeless(source) or @search(overlay, node, source, avoids, is_chosen).unwitnessed == source
     for target in 0..source {
-      invariant not are_paired(old proposals, graph, is_chosen)
-        or are_paired(proposals, graph, is_chosen)
+      invariant are_paired(proposals, graph, is_chosen)
+        and has_kept(proposals, old proposals, graph)
+      invariant has_bypassed_up_to(proposals, graph, is_chosen, node, source, target)
 
       if has_none or not @has_witness(links, source, target) {
         (a, b) = (links[source], links[target])
@@ -98,9 +105,71 @@ pub inline fn Searcher.propose<W: Width>(
         spec earlier = proposals
         proposals.add(proposal)
         proof stay_paired(proposals, earlier, proposal, graph, is_chosen, node, source, target)
+        prove has_kept(proposals, earlier, graph)
+          and proposals.at(a.to).has(rows.entry_of(link, proposal.via))
+      } else {
+        prove @found(graph.row(node), source, target)
       }
     }
   }
+}
+
+pub spec fn has_kept<W: Width>(
+  proposals: Proposals<W>,
+  earlier: Proposals<W>,
+  graph: Graph,
+) -> Bool {
+  every node in 0..graph.rows.size {
+    every entry in earlier.at(node) { proposals.at(node).has(entry) }
+  }
+}
+
+pub spec fn has_bypassed<W: Width>(
+  proposals: Proposals<W>,
+  graph: Graph,
+  is_chosen: [Bool],
+  node: Int,
+) -> Bool {
+  opaque
+  has_bypassed_up_to(proposals, graph, is_chosen, node, graph.row(node).size, 0)
+}
+
+// Whether the pairs before this one have all been seen to.
+pub spec fn has_bypassed_up_to<W: Width>(
+  proposals: Proposals<W>,
+  graph: Graph,
+  is_chosen: [Bool],
+  node: Int,
+  last_source: Int,
+  last_target: Int,
+) -> Bool {
+  row = graph.row(node)
+  every source in 0..min(last_source + 1, row.size) {
+    every target in 0..source {
+      (source == last_source and target >= last_target)
+        or is_witnessed(graph, is_chosen, node, source, target)
+        or rows.leads_to(
+          proposals.at(row[source].to),
+          row[target].to,
+          row[source].seconds + row[target].seconds,
+        )
+    }
+  }
+}
+
+pub proof fn stays_bypassed<W: Width>(
+  proposals: Proposals<W>,
+  earlier: Proposals<W>,
+  graph: Graph,
+  is_chosen: [Bool],
+  node: Int,
+) {
+  require graph.is_two_way(),
+    has_kept(proposals, earlier, graph),
+    has_bypassed(earlier, graph, is_chosen, node)
+  claim has_bypassed(proposals, graph, is_chosen, node)
+
+  prove every entry in graph.row(node) { graph.has_twin(node, entry) }
 }
 
 // Whether each proposal stands for two links of a chosen node, and is listed at both of its ends.
