@@ -7,6 +7,7 @@
 //
 // Each junction has a line, in order. The 1/40 on the first is a road from junction 0 to junction
 // 1 that takes 40 seconds. A road is listed once, at either of its ends.
+import ./map_text { all_roads, are_lines, are_on_map, is_line, roads_on, spells }
 
 // With this many, the times of any two routes still add up within an Int.
 pub const max_junctions = 1 << 30
@@ -50,6 +51,12 @@ pub data Malformed { line_number: Int, problem: Problem }
 pub fn RoadMap.parse(text: [u8]) -> RoadMap fails Malformed {
   claim never panics
 
+  // It accepts every map, and nothing else.
+  claim if succeeds { spells(text, result.junction_count, result.roads) }
+  claim if fails {
+    every map: RoadMap { not spells(text, map.junction_count, map.roads) }
+  }
+
   lines = text.trim_end().lines()
   junction_count = parse_header(lines.first() else [])
     else fail Malformed { line_number: 1, problem: :bad_header }
@@ -57,10 +64,15 @@ pub fn RoadMap.parse(text: [u8]) -> RoadMap fails Malformed {
   var roads = List<Road>()
   for from in 0..junction_count {
     invariant every road in roads { road.from < junction_count and road.to < junction_count }
+    invariant from < lines.size
+      and are_lines(lines[1..from + 1], 0)
+      and roads == all_roads(lines[1..from + 1])
 
     line_number = from + 2
     line = lines.get(from + 1) else fail Malformed { line_number, problem: :missing_lines }
+    prove lines[1..from + 2] == lines[1..from + 1] + [line] and lines[1..][from] == line
     parse_junction(line, u32(from), junction_count, edit roads) catch problem {
+      prove every road in roads_on(line) { all_roads(lines[1..]).has(road) }
       fail Malformed { line_number, problem }
     }
   }
@@ -73,22 +85,50 @@ pub fn RoadMap.parse(text: [u8]) -> RoadMap fails Malformed {
 }
 
 pub fn parse_header(line: [u8]) -> JunctionCount? {
+  claim result == JunctionCount.of(map_text.count_in(line))
+
   digits = try line.strip_prefix("junctions ")
   JunctionCount.of(try digits.trim().parse_digits(10))
 }
 
 fn parse_junction(line: [u8], from: u32, junction_count: JunctionCount, edit roads: List<Road>) {
+  proved require from < junction_count
+  claim succeeds == (is_line(line, from) and are_on_map(roads_on(line), junction_count))
+  claim if succeeds { roads == old roads + roads_on(line) }
+
   (label, some(rest)) = line.cut(':') else fail Problem.wrong_junction
   if label.parse_digits(10) != Int(from) { fail Problem.wrong_junction }
 
-  for word in rest.words() {
-    (end, some(time)) = word.cut('/') else fail Problem.bad_road
-    to = end.parse_digits(10) else fail Problem.bad_road
-    number = time.parse_digits(10) else fail Problem.bad_road
-    if to >= junction_count { fail Problem.unknown_end }
-    seconds = Seconds.of(number) else fail Problem.bad_time
-    roads.push(Road { from, to: u32(to), seconds })
+  spec words = map_text.words_of(line)
+  prove roads_on(line) == map_text.roads_of(words, from)
+  prove every word in words {
+    map_text.road_of(word, from) is not some(road) or roads_on(line).has(road)
   }
+
+  spec var done: [[u8]] = []
+  for word in rest.words() {
+    invariant done + _rest.remaining() == words and map_text.are_roads(done, from)
+    invariant roads == old roads + map_text.roads_of(done, from)
+      and are_on_map(map_text.roads_of(done, from), junction_count)
+
+    prove words[done.size] == word
+    roads.push(parse_road(word, from, junction_count))
+    spec done = done + [word]
+  }
+}
+
+fn parse_road(word: [u8], from: u32, junction_count: JunctionCount) -> Road {
+  claim succeeds == (map_text.road_of(word, from) is some(road) and road.to < junction_count)
+  claim if succeeds {
+    map_text.road_of(word, from) == result and result.from == from
+  }
+
+  (end, some(time)) = word.cut('/') else fail Problem.bad_road
+  to = end.parse_digits(10) else fail Problem.bad_road
+  number = time.parse_digits(10) else fail Problem.bad_road
+  if to >= junction_count { fail Problem.unknown_end }
+  seconds = Seconds.of(number) else fail Problem.bad_time
+  Road { from, to: u32(to), seconds }
 }
 
 pub fn RoadMap.to_text(self) -> Text {
