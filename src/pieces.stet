@@ -18,6 +18,9 @@ pub fn Source.byte_count(self) -> Size {
 // Returns none if those bytes can't be read.
 pub fn Source.piece(self, span: Span) -> List<u8>? {
   claim if result is some(bytes) { bytes.size == span.end - span.at }
+  claim if self is :in_memory(contents) and result is some(bytes) {
+    span.at <= span.end <= contents.size and bytes == contents[span.at..span.end]
+  }
 
   match self {
     :in_memory(bytes) => (try bytes.slice(span.at, span.end)).list()
@@ -29,9 +32,19 @@ pub fn Source.piece(self, span: Span) -> List<u8>? {
 pub fn Span.parts(self, size: Size) -> List<Span> {
   require size > 0
   claim every part in result { part.end - part.at <= size and part.end <= @end }
+  claim every index, part in result {
+    part.at < part.end and part.at == if index == 0 { @at } else { result[index - 1].end }
+  }
+
+  claim @at >= @end or result.last()?.end == @end
 
   var parts = List<Span>()
-  for at in @at..@end by size { parts.push(Span { at, end: min(at + size, @end) }) }
+  for at in @at..@end by size {
+    invariant (parts.last()?.end else @at) == min(at, max(@at, @end))
+
+    parts.push(Span { at, end: min(at + size, @end) })
+  }
+
   parts
 }
 
