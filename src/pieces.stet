@@ -22,6 +22,12 @@ pub fn Source.piece(self, span: Span) -> List<u8>? {
     span.at <= span.end <= contents.size and bytes == contents[span.at..span.end]
   }
 
+  claim every contents: List<u8> {
+    if self is :on_disk(file, _) and result is some(bytes) and io.holds(file.name, contents) {
+      span.at >= span.end or (span.end <= contents.size and bytes == contents[span.at..span.end])
+    }
+  }
+
   match self {
     :in_memory(bytes) => (try bytes.slice(span.at, span.end)).list()
     :on_disk(file, _) => file.read_exact(span.at, span.end - span.at) catch _ { none }

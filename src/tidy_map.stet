@@ -1,6 +1,7 @@
 // Reads a map quickly, on all cores, if it's laid out just as RoadMap.to_text writes it. Anything
 // else, such as an extra space, a very long line or a mistake, is left to RoadMap.parse.
 import cores
+import io
 import ./map_text { all_roads, are_lines, are_on_map, is_line, roads_on, spells }
 import ./pieces { Source, Span }
 import ./road_map { JunctionCount, Road, RoadMap, Seconds, max_junctions }
@@ -34,10 +35,20 @@ type Lines {
 pub fn read_pieces(file: Source, piece_size: Size = default_piece_size) -> RoadMap? {
   require piece_size > 0
   claim never panics
+  claim never uses files except [files.read]
 
-  // If this returns a map, it's the one that RoadMap.parse would.
+  // If this returns a map, it's the one that RoadMap.parse would, by `is_what_parse_gives`.
   claim if file is :in_memory(contents) and result is some(map) {
     spells(contents, map.junction_count, map.roads)
+  }
+
+  claim every contents: List<u8> {
+    if file is :on_disk(opened, size)
+        and size == contents.size
+        and io.holds(opened.name, contents)
+        and result is some(map) {
+      spells(contents, map.junction_count, map.roads)
+    }
   }
 
   size = file.byte_count()
@@ -51,15 +62,44 @@ pub fn read_pieces(file: Source, piece_size: Size = default_piece_size) -> RoadM
   spec all = pieces
   prove every span in spans { span.at < span.end <= size }
   prove file is not :in_memory(bytes) or every at, span in spans { all[at].are_in(bytes, span) }
+  prove every contents: List<u8> {
+    if file is :on_disk(opened, _) and size == contents.size and io.holds(opened.name, contents) {
+      every at, span in spans { all[at].are_in(contents, span) }
+    }
+  }
+
   map = try join(pieces, junction_count, size)
   prove file is not :in_memory(bytes) or spells(bytes, map.junction_count, map.roads) by {
     if file is :in_memory(contents) { spells_the_map(contents, header, all, spans, map) }
   }
 
+  prove every contents: List<u8> {
+    if file is :on_disk(opened, _) and size == contents.size and io.holds(opened.name, contents) {
+      spells(contents, map.junction_count, map.roads)
+    }
+  } by {
+    spells_the_map(contents, header, all, spans, map)
+  }
+
   map
 }
 
+pub proof fn is_what_parse_gives(text: [u8], map: RoadMap) {
+  require spells(text, map.junction_count, map.roads)
+  claim RoadMap.parse(text) == map
+}
+
 fn read_span(file: Source, span: Span) -> Lines {
+  claim every contents: List<u8> {
+    if succeeds
+        and file is :on_disk(opened, size)
+        and size == contents.size
+        and io.holds(opened.name, contents)
+        and span.at < span.end <= size {
+      result.are_in(contents, span)
+    }
+  }
+
   claim if succeeds and file is :in_memory(contents) and span.at < span.end <= contents.size {
     result.are_in(contents, span)
   }
