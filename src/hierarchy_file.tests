@@ -1,10 +1,13 @@
 import codec
+import random
 import ./continent
 import ./contraction { default_witness_limit }
+import ./hierarchy { Link }
 import ./plain_contraction
 import ./plain_hierarchy { PlainHierarchy }
+import ./road_map { RoadMap }
 import ./routing
-import ./small_maps { Sketch, encode, file_of }
+import ./small_maps { Sketch, encode, file_of, map_of }
 
 fn sample() -> List<u8> { file_of(continent.generate(12, 1), 0) }
 
@@ -41,6 +44,47 @@ test "a hierarchy reads back the same" (sketch: Sketch) {
 
 test "so does one of several sections, whether or not its times are short" {
   expect_read_back(plain_hierarchy.ring(section_size + 9, each(1, 0xffff_ffff)))
+}
+
+// No claim covers the way from a build's rows to a loaded hierarchy, which is `exactness.stores`.
+fn expect_stored(map: RoadMap, witness_limit: Size) {
+  sections = contraction.build(map, witness_limit).sections
+  loaded = decode(encode(sections))
+  var rank = 0
+  for section in sections {
+    for row, junction in section.junctions {
+      (start, end) = section.span(row)
+      built = List.filled_by(end - start, at => section.link_at(start + at))
+      stored = loaded.links_of(rank).map(link => Link {
+        to: loaded.junction_at(link.to),
+        via: if link.via == no_junction { no_junction } else { loaded.junction_at(link.via) },
+        seconds: link.seconds,
+      })
+
+      expect loaded.junction_at(rank) == junction
+      expect stored.sorted_by(link => link.to) == built.sorted_by(link => link.to)
+      rank += 1
+    }
+  }
+
+  expect loaded.junction_count() == rank
+}
+
+test "a file has just the rows that were built, however long they and their times are" (
+  seed: u64,
+  limit: u8,
+) {
+  var rng = random.new(seed)
+  longest = (2 << rng.below(32)) - 1
+  roads =
+    List.filled_by(rng.below(150), _ => (rng.below(30), rng.below(30), 1 + rng.below(longest)))
+  expect_stored(map_of(30, roads), limit)
+}
+
+test "so has one that's written in several batches, and read in other sections" {
+  map = continent.generate(2 * section_size + 5, 6)
+  expect contraction.build(map, default_witness_limit).sections.size > sections_at_once
+  expect_stored(map, default_witness_limit)
 }
 
 test "a time that's too large for an Int is refused" {
