@@ -51,27 +51,57 @@ At four million junctions, `route` takes 0.05 s and 140 MB, nearly all of it to 
 whole hierarchy. slow/load.sh times that load.
 
 ## What's proved
-- No file can make the readers of maps or of hierarchies panic, short of running out of memory. That
-  they accept good files is only tested.
+A route passes through four stages. Reading the map, building and querying are proved. The file in
+between is only tested.
+
+**Reading a map** (src/road_map.stet, src/tidy_map.stet)
+- The plain reader accepts just the texts that src/map_text.stet describes, and gives their roads.
+- Any map that the quick reader gives is the one that the plain reader would, if the file doesn't
+  change meanwhile.
+
+**Building,** for every map and witness limit (`build` in src/contraction.stet)
+- Every link has its twin. A round always contracts something, and never two neighbors.
+- A witness is a real detour that's quick enough and passes through no chosen junction, whether a
+  quick search or a full one finds it. Each pair of a chosen junction's links has one, or a shortcut.
+- A merge keeps each pair's quickest link, and makes none up.
+- Each junction ends up with one row, whose links lead to different later junctions. Each link is a
+  road of the map, or takes as long as its two halves.
+- No quickest ride is lost: one from any junction to a later one can start with a link in its row.
+
+**Querying** (`find` in src/routing.stet)
+- If a hierarchy has the rows that were built from a map, a query gives a route of that map's roads,
+  which join up from its start to its end and add up to its total. No ride is quicker, and it finds
+  none only if there's none of under 2^62 seconds, which any that repeats no junction is.
+  src/rides.stet says what a ride is, and `built_is_exact` in src/exactness.stet joins the stages.
+
+**Bad files**
+- No file can make the readers of maps or of hierarchies panic, or the `route` command, short of
+  running out of memory.
+- A hierarchy is accepted only if every junction has a rank, its links lead upward, and each shortcut
+  takes as long as its two halves.
+
+The claims about building and querying are about runs that finish. None says how long that takes.
+src/proofs/ has the reasons for the modules of the same names.
 
 ## What's checked on every run
-- A hierarchy is used only if its checksum matches, its links lead upward, and each shortcut takes
-  as long as its two halves.
+- A hierarchy is used only if its checksum matches.
+- The range of a junction's importance is never empty. The proof that a round contracts something
+  relies on that.
 
 ## What's only tested
-- Two junctions that have links to each other are never chosen in the same round, every road and
-  shortcut is linked from both of its ends, and a round always chooses something.
-- The builder writes the same bytes as the plain one in src/plain_contraction.tests, the quick reader
-  of maps agrees with the plain one, and so do the checks of a hierarchy. test/large.sh compares a
-  build of a million junctions with a recorded checksum.
+- A hierarchy's file reads back as the rows that were built. That includes that it's accepted, and so
+  that no spare shortcut takes 2^62 seconds. src/main.stet passes each stage's result to the next, and
+  prints the route that was found.
+- `build`, `generate` and `check` don't panic, and a build or a query comes to an end.
 - The bytes are the same on any number of threads. By design, the builder never sees the thread
-  count, and the compiler lets a parallel step edit only its own part. test/run.sh compares builds
-  of 100,000 junctions on real threads with each other and with a recorded checksum.
-- Routes take the quickest time and unpack into real roads, however early the searches give up.
-  They're compared with plain versions on small generated maps, and with Dijkstra on a continent and
-  on the odd shapes in test/odd_maps.sh.
-- A full witness search proposes just the shortcuts that are needed, and a short one at least those.
-- A damaged hierarchy is refused, and a forged one doesn't crash a query.
+  count, and the compiler lets a parallel step edit only its own part. The scripts in test/ compare
+  real threads with each other and with checksums from the first, untuned version: on continents, and
+  in test/threads.sh with shuffled numbers, hubs, very long times and low witness limits.
+- The builder writes the same bytes as the plain one in src/plain_contraction.tests. That covers which
+  junctions are chosen, which link wins a tie, and that a quick search finds just what a full one does.
+- A full witness search proposes no shortcut that isn't needed.
+- Routes also match the graph library's Dijkstra, on continents and on the shapes in test/odd_maps.sh.
+- The quick reader takes tidy maps itself, and a hierarchy with a changed byte is refused.
 - A crash or a power cut leaves the old file or the new one.
 - A query visits under 0.5% of 100,000 junctions. slow/scaling.sh, which is run by hand, checks that
   four threads are at least twice as fast as one.
