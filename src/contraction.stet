@@ -49,10 +49,9 @@ pub fn build(take map: RoadMap, witness_limit: Size) -> Outcome {
     (old map).junction_count,
   )
 
-  spec given = map
   var narrow = Builder<u32>.new(map, witness_limit)
   while narrow.overlay.node_count > 0 and narrow.overlay.will_stay_narrow() {
-    invariant narrow.is_in_order() and narrow.map == given
+    invariant narrow.is_in_order()  // This is what every round keeps, and all the claims rest on.
     decreases narrow.overlay.node_count
 
     narrow.run_round()
@@ -60,17 +59,17 @@ pub fn build(take map: RoadMap, witness_limit: Size) -> Outcome {
 
   var wide = narrow.widened()
   while wide.overlay.node_count > 0 {
-    invariant wide.is_in_order() and wide.map == given
     decreases wide.overlay.node_count
 
     wide.run_round()
   }
 
+  // With no node left, every junction has its row.
   proof rounds.ends_sound(
     wide.overlay.graph(),
     all_retired(wide.contracted),
-    given.roads,
-    given.junction_count,
+    wide.map.roads,
+    wide.map.junction_count,
   )
   Outcome { rounds: wide.rounds, sections: take wide.contracted }
 }
@@ -102,7 +101,6 @@ fn Builder.run_round<W: Width>(edit self) {
   claim @overlay.node_count < old @overlay.node_count
 
   var window = Window.new()
-  proof window.is_onto_any(@overlay.graph())
   is_chosen = importance.choose(@overlay, edit window, edit @estimates, @witness_limit)
   proposals = contract(@overlay, window, is_chosen, edit @estimates, @witness_limit)
   spec proposed = proposed_graph(proposals, is_chosen.size)
@@ -142,7 +140,6 @@ fn contract<W: Width>(
   var results = List<(Proposals<W>, List<Outsider>)>()
   stages = window.stages(overlay.node_count)
   for stage in reverse 1..stages.size {
-    invariant window.is_onto(overlay.graph())
     invariant every each in results { are_paired(each.0, overlay.graph(), is_chosen) }
     invariant every node in stages[stage - 1]..is_chosen.size {
       not is_chosen[node]

@@ -103,7 +103,6 @@ pub proof fn has_time_to_spare(
       seconds - step.entry.seconds,
       more - step.entry.seconds,
     )
-    goes_on(graph, is_avoided, from, step.from, more - step.entry.seconds, step.entry)
   }
 }
 

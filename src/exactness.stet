@@ -69,16 +69,11 @@ pub proof fn built_is_exact(
 
   prove every rank in 0..retired.size { has_real_roads(hierarchy, roads, rank) } by {
     prove rounds.is_sound_row(retired[rank], retired[..rank], roads, junction_count)
-    prove every entry in retired[rank].links {
-      entry.via != no_junction
-        or rides.has_road(roads, retired[rank].junction, entry.to, entry.seconds)
-    }
   }
 
   prove every high in 0..retired.size {
     every low in 0..high { has_first_step(hierarchy, roads, low, high) }
   } by {
-    prove rounds.is_sound_row(retired[high], retired[..high], roads, junction_count)
     prove first_steps.is_exact_row(retired[low], retired[..low], roads, junction_count)
     prove retired[..high][low].junction != retired[high].junction
     prove rounds.is_left(retired[..low], retired[high].junction, junction_count)
@@ -97,7 +92,6 @@ pub proof fn gaps_are_distances(hierarchy: Hierarchy, roads: [Road], a: Int, b: 
 
   rides.no_detour_is_quicker(roads, hierarchy.place(a), hierarchy.place(b), hierarchy.place(c))
   rides.is_the_same_back(roads, hierarchy.place(a), hierarchy.place(b))
-  rides.is_zero_in_place(roads, hierarchy.place(a), hierarchy.place(a))
 }
 
 // No link is quicker than the roads allow, since a shortcut takes as long as its halves.
@@ -109,7 +103,6 @@ pub proof fn link_is_a_ride(hierarchy: Hierarchy, roads: [Road], a: Int, b: Int)
 
   (low, high) = (min(a, b), max(a, b))
   hierarchy.links_are_sound(low)
-  gaps_are_distances(hierarchy, roads, a, b, a)
   prove has_real_roads(hierarchy, roads, low)
   if hierarchy.row(low).first_where(link => link.to == high) is some(link) {
     if link.via == no_junction {
@@ -126,6 +119,4 @@ pub proof fn link_is_a_ride(hierarchy: Hierarchy, roads: [Road], a: Int, b: Int)
 pub proof fn roads_are_real(hierarchy: Hierarchy, roads: [Road], ride: [Road]) {
   require is_exact(hierarchy, roads), every road in ride { hierarchy.has_road(road) }
   claim every road in ride { rides.has_road(roads, road.from, road.to, road.seconds) }
-
-  prove every rank in 0..hierarchy.junction_count() { has_real_roads(hierarchy, roads, rank) }
 }

@@ -93,7 +93,6 @@ proof fn gaps_are_distances(graph: Graph, roads: [Road], a: Int, b: Int, c: Int)
 
   rides.no_detour_is_quicker(roads, graph.junction(a), graph.junction(b), graph.junction(c))
   rides.is_the_same_back(roads, graph.junction(a), graph.junction(b))
-  rides.is_zero_in_place(roads, graph.junction(a), graph.junction(a))
 }
 
 proof fn link_is_a_ride(graph: Graph, roads: [Road], node: Int, entry: Entry) {
@@ -126,11 +125,9 @@ proof fn detour_is_a_ride(
   decreases seconds
   claim gap(graph, roads, from, to) <= seconds
 
-  gaps_are_distances(graph, roads, from, from, from)
   if from != to {
     step = detours.last_step(graph, is_avoided, from, to, seconds)
     detour_is_a_ride(graph, is_avoided, roads, from, step.from, seconds - step.entry.seconds)
-    link_is_a_ride(graph, roads, step.from, step.entry)
     gaps_are_distances(graph, roads, from, step.from, to)
   }
 }
@@ -147,8 +144,6 @@ proof fn heads_for(round: Round, roads: [Road], from: Int, entry: Entry, to: Int
   require round.offers(from, entry),
     entry.seconds + gap(round.before, roads, entry.to, to) <= seconds
   claim can_head_for(round, roads, from, to, seconds)
-
-  prove (round.before.row(from) + round.proposed.row(from)).has(entry)
 }
 
 spec fn heading(round: Round, roads: [Road], from: Int, to: Int, seconds: Int) -> Entry {
@@ -176,7 +171,6 @@ proof fn heads_farther(
 
   entry = heading(round, roads, from, near, seconds)
   gaps_are_distances(round.before, roads, entry.to, near, far)
-  heads_for(round, roads, from, entry, far, total)
 }
 
 // A witness passes through no chosen node, so both of its end links stay.
@@ -255,13 +249,9 @@ proof fn keeps_a_first_step(round: Round, roads: [Road], from: Int, to: Int) {
 
   first = first_step(graph, roads, from, to)
   back = graph.twin(from, first)
-  if round.stays(first.to) {
-    heads_for(round, roads, from, first, to, gap(graph, roads, from, to))
-    return
-  }
+  if round.stays(first.to) { return }
 
   second = first_step(graph, roads, first.to, to)
-  prove graph.has_twin(first.to, second) and second.to != from
   (i, j) = (graph.row(first.to).find(back) else 0, graph.row(first.to).find(second) else 0)
   goes_round(round, roads, first.to, max(i, j), min(i, j))
   heads_farther(
@@ -280,16 +270,9 @@ proof fn shortcut_is_a_ride(round: Round, roads: [Road], node: Int, entry: Entry
   claim gap(round.before, roads, node, entry.to) <= entry.seconds
 
   graph = round.before
-  if graph.row(node).has(entry) {
-    link_is_a_ride(graph, roads, node, entry)
-    return
-  }
+  if graph.row(node).has(entry) { return }
 
-  round.shortcut_stays(node, entry)
   middle = rounds.middle_of(graph, round.is_chosen, node, entry)
-  prove every half in graph.row(middle) { gap(graph, roads, middle, half.to) <= half.seconds } by {
-    link_is_a_ride(graph, roads, middle, half)
-  }
 
   gaps_are_distances(graph, roads, node, middle, entry.to)
 }
@@ -323,7 +306,6 @@ proof fn keeps_true_times(round: Round, roads: [Road], at: Int) {
     gap(round.after, roads, at, entry.to) <= entry.seconds
   } by {
     (node, source) = (Int(round.kept()[at]), round.source(at, entry))
-    round.renumbers(node)
     round.renumbers(source.to)
     shortcut_is_a_ride(round, roads, node, source)
   }
@@ -336,14 +318,10 @@ proof fn has_a_new_first_step(round: Round, roads: [Road], from: Int, to: Int) {
 
   (a, b) = (Int(round.kept()[from]), Int(round.kept()[to]))
   graphs.numbers_match(round.is_chosen)
-  round.renumbers(a)
-  round.renumbers(b)
-  prove round.number(a) == from and round.number(b) == to
   if gap(round.before, roads, a, b) == too_long { return }
   keeps_a_first_step(round, roads, a, b)
   entry = heading(round, roads, a, b, gap(round.before, roads, a, b))
   round.keeps(a, entry)
-  round.renumbers(entry.to)
 }
 
 pub proof fn retires_exact_rows(
@@ -360,10 +338,7 @@ pub proof fn retires_exact_rows(
 
   all = retired + round.retired()
   prove every rank, row in all { is_exact_row(row, all[..rank], roads, junction_count) } by {
-    if rank < retired.size {
-      prove all[..rank] == retired[..rank]
-    } else {
-      prove all[..rank] == retired + round.retired()[..rank - retired.size]
+    if rank >= retired.size {
       row_is_exact(
         round.before,
         retired,
@@ -390,7 +365,6 @@ proof fn row_is_exact(
   claim is_exact_row(graph.retired(node), retired + more, roads, junction_count)
 
   row = graph.retired(node)
-  prove rounds.has_the_rest(graph, retired, junction_count)
   prove every to in 0..junction_count {
     to == row.junction
       or not is_left(retired + more, to, junction_count)
@@ -402,7 +376,6 @@ proof fn row_is_exact(
     if to != row.junction
         and is_left(retired + more, to, junction_count)
         and distance(roads, row.junction, to) < too_long {
-      prove not rounds.is_retired(retired, to)
       other = graph.junctions.find_where(junction => junction == to) else 0
       prove row.links.has(rows.moved(first_step(graph, roads, node, other), graph.junctions))
     }
@@ -447,6 +420,8 @@ proof fn starts_with_a_first_step(
   claim has_first_step(graph, roads, from, to)
 
   if distance(roads, from, to) == too_long { return }
+
+  // A quickest ride starts with some road, and the first graph has a link that's as quick.
   rides.starts_with_a_road(roads, from, to)
   if roads.first_where(each => {
     (each.from == from or each.to == from)

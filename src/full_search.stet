@@ -110,8 +110,6 @@ pub inline fn FullSearch.run<W: Width>(
   }
 
   loop {
-    invariant @is_ready()
-
     @lower_origin(2 * source.time())
     @first_node = (Int(middle) - @labels.size / 2).clamp(0, overlay.node_count - @labels.size)
     @labels[middle - @first_node] = @origin  // Nothing improves on this, so it's never queued.
@@ -141,7 +139,6 @@ inline fn FullSearch.explore<W: Width>(
   proved require @has_true_labels(graph, is_avoided, middle, source.to, 2 * source.time())
   claim @has_true_labels(graph, is_avoided, middle, source.to, 2 * source.time())
 
-  proof detours.starts_in_place(graph, is_avoided, source.to)
   if not 0 <= source.to - @first_node < @labels.size { return :left_window }
   @labels[source.to - @first_node] = @origin
   @queue[0] = Stop { label: @origin, node: source.to }
@@ -164,7 +161,6 @@ inline fn FullSearch.explore<W: Width>(
     // Nothing matters beyond the farthest target that still has no witness.
     horizon = @origin + source.time() + targets[farthest].time()
     for index, link in links {
-      invariant @has_true_labels(graph, is_avoided, middle, source.to, 2 * source.time())
       invariant tail <= @queue.size and every at in 0..tail {
         is_true_stop(@queue[at], @origin, graph, is_avoided, source.to)
       }

@@ -156,8 +156,6 @@ pub proof fn lists_grow(flags: [Bool], flag: Bool, first: Int, end: Int) {
 pub proof fn is_listed(flags: [Bool], flag: Bool, node: Int) {
   require flags.size <= max_junctions, flags.get(node) == flag
   claim nodes_with(flags, flag, flags.size).get(nodes_with(flags, flag, node).size) == u32(node)
-
-  lists_grow(flags, flag, node + 1, flags.size)
 }
 
 pub proof fn counts_add_up(flags: [Bool], end: Int) {
@@ -184,12 +182,6 @@ pub proof fn numbers_match(is_removed: [Bool]) {
 
   claim every at, node in kept { numbers[node] == at }
   claim rows.is_one_to_one(numbers)
-
-  prove every node, is_gone in is_removed {
-    is_gone or (numbers[node] < kept.size and kept[numbers[node]] == node)
-  } by {
-    if not is_gone { is_listed(is_removed, false, node) }
-  }
 }
 
 // A list in order that has just the right nodes of a range is the next part of `nodes_with`.
@@ -202,7 +194,6 @@ pub proof fn is_next_part(nodes: [u32], flags: [Bool], flag: Bool, first: Int, e
 
   if first == end { return }
   if flags.get(end - 1) == flag {
-    prove nodes.last() == u32(end - 1)
     is_next_part(nodes[..nodes.size - 1], flags, flag, first, end - 1)
   } else {
     is_next_part(nodes, flags, flag, first, end - 1)

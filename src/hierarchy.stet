@@ -163,8 +163,6 @@ pub proof fn Hierarchy.links_are_sound(self, rank: Int) {
   claim every link in @row(rank) {
     @link_time(rank, link.to) == link.seconds and @link_time(link.to, rank) == link.seconds
   }
-
-  prove @has_sound_row(rank)
 }
 
 pub fn Hierarchy.junction_count(self) -> Size {
@@ -183,8 +181,6 @@ pub fn Hierarchy.rank_of(self, junction: Int) -> u32 {
 
   prove @has_rank(junction)
   for index, section in @sections {
-    invariant every earlier in @sections[..index] { not earlier.junctions.has(u32(junction)) }
-
     if section.junctions.find(u32(junction)) is some(row) { return u32(index * section_size + row) }
   }
 
@@ -209,12 +205,8 @@ pub fn Hierarchy.link_between(self, low: Int, high: Int) -> Link? {
   claim result is not none or every link in @row(low) { link.to != high }
 
   proof @row_is_in_section(low)
-  prove @has_sound_row(low)
   section = @sections[low / section_size]
   (start, end) = section.span(low % section_size)
-  prove every j in start..end {
-    every i in start..j { section.tos[i] < section.tos[j] }
-  }
 
   index = start + section.tos[start..end].partition_point(to => to < high)
   if index < end and section.tos[index] == high { section.link_at(index) } else { none }

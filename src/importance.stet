@@ -112,11 +112,7 @@ pub inline fn Estimate.make_exact<W: Width>(
   proved require searcher.serves(overlay, node, node + 1)
   claim @is_within(old self) and searcher.is_as_ready_as(old searcher)
 
-  while not @is_exact(overlay.link_count(node)) {
-    invariant @is_within(old self) and searcher.is_as_ready_as(old searcher)
-
-    @narrow(overlay, node, edit searcher)
-  }
+  while not @is_exact(overlay.link_count(node)) { @narrow(overlay, node, edit searcher) }
 }
 
 // Returns whether each node is chosen, which it is if it goes before all of its neighbors.
@@ -146,17 +142,12 @@ pub fn choose<W: Width>(
   var choices = List<Choice>(), bounds: List<Int> = [0]
   stages = window.stages(overlay.node_count)
   for stage in 1..stages.size {
-    invariant window.is_onto(overlay.graph())
     invariant are_choices(choices, overlay, bounds, estimates)
       and bounds[choices.size] == stages[stage - 1]
 
     window.serve(overlay, stages[stage - 1], stages[stage])
     starts = batches.bounds(stages[stage - 1], stages[stage])
-    spec earlier = estimates
     made = choose_in_stage(overlay, window, starts, edit estimates, witness_limit)
-    prove every batch in 0..choices.size {
-      estimates[bounds[batch]..bounds[batch + 1]] == earlier[bounds[batch]..bounds[batch + 1]]
-    }
 
     choices.append(made)
     bounds.extend(starts[1..])
@@ -211,7 +202,6 @@ fn settle_borders<W: Width>(
     and are_decided(result, overlay, estimates, choices, bounds)
 
   settled = parallel.filled_by(choices.size, batch => {
-    prove choices[batch].is_apart(overlay, bounds[batch], bounds[batch + 1])
     choices[batch].settled(overlay, estimates, bounds[batch])
   })
 
@@ -240,17 +230,7 @@ fn Choice.settled<W: Width>(
   }
 
   var is_chosen = copy @is_chosen
-  for done, node in @on_border {
-    invariant is_chosen.size == @is_chosen.size and every each in first..first + is_chosen.size {
-      Choice { ..self, on_border: @on_border[..done] }.ends_as(
-        overlay,
-        estimates,
-        first,
-        each,
-        is_chosen[each - first],
-      )
-    }
-
+  for node in @on_border {
     is_chosen[node - first] = goes_first(overlay, estimates, node)
   }
 
@@ -269,7 +249,6 @@ inline fn goes_first<W: Width>(overlay: Overlay<W>, estimates: [Estimate], node:
     }
 
     other = estimates[link.to].least(overlay.link_count(link.to))
-    prove overlay.row(node)[at].to == link.to and other == floor_at(overlay, 0, estimates, link.to)
     if own >= other + Int(wins_tie(overlay, node, link.to)) { return false }
   }
 
@@ -339,7 +318,6 @@ simd fn choose_in_batch<W: Width>(
     for turn in start..start + links.size {
       invariant are_ranges(ranges, overlay, first, estimates)
         and have_lost_fairly(overlay, first, is_chosen, ranges, winners)
-      invariant searcher.serves(overlay, first, first + estimates.size)
       invariant every each in 0..is_chosen.size { entered[each] or not is_chosen[each] }
       invariant every index, link in links {
         not (start <= index < turn or index + links.size < turn)
@@ -350,9 +328,7 @@ simd fn choose_in_batch<W: Width>(
       rival = links[index].to - first
       if not 0 <= rival < estimates.size { continue }
 
-      prove overlay.row(node)[index].to == first + rival
       wins = compare(overlay, first, at, rival, edit estimates, edit ranges, edit searcher)
-      prove have_lost_fairly(overlay, first, is_chosen, ranges, winners)
       if not wins {
         is_chosen[at] = false
         spec winners = winners.with_item_at(at, rival)
@@ -363,8 +339,6 @@ simd fn choose_in_batch<W: Width>(
       spec winners = winners.with_item_at(rival, at)
     }
 
-    prove not is_chosen[at]
-      or every entry in overlay.row(node) { is_chosen.get(entry.to - first) != true }
     spec has_won = has_won.with_item_at(at, is_chosen[at])
     if is_on_border and is_chosen[at] { on_border.push(node) }
   }
@@ -372,25 +346,6 @@ simd fn choose_in_batch<W: Width>(
   choice = Choice { is_chosen, on_border }
   prove every node in first..first + estimates.size {
     not choice.is_candidate(first, node) or has_won[node - first]
-  }
-
-  prove every node in first..first + estimates.size {
-    floor_at(overlay, first, estimates, node) == ranges[node - first].least
-  }
-
-  prove not can_break_ties(overlay) or every at in 0..estimates.size {
-    choice.is_chosen[at] or is_beaten(overlay, first, estimates, first + at)
-  } by {
-    prove not can_break_ties(overlay) or every at, winner in winners {
-      choice.is_chosen[at]
-        or goes_before(
-          overlay,
-          first + winner,
-          floor_at(overlay, first, estimates, first + winner),
-          first + at,
-          floor_at(overlay, first, estimates, first + at),
-        )
-    }
   }
 
   choice
@@ -419,7 +374,6 @@ inline fn compare<W: Width>(
 
   tie = Int(wins_tie(overlay, u32(first + at), u32(first + rival)))
   while ranges[at].may_go_before(ranges[rival], tie) {
-    invariant searcher.is_as_ready_as(old searcher)
     invariant are_ranges(ranges, overlay, first, estimates) and have_narrowed(ranges, old ranges)
 
     if ranges[at].must_go_before(ranges[rival], tie) { return true }

@@ -32,10 +32,7 @@ pub proof fn Layout.spaces_out(self, a: Int, b: Int) {
   decreases b - a
   claim @place(b) - @place(a) >= b - a
 
-  if a < b {
-    @spaces_out(a, b - 1)
-    @steps(b - 1)
-  }
+  if a < b { @spaces_out(a, b - 1) }
 }
 
 pub spec fn slot_at(place: Int) -> Int { place.floor_mod(1 << 16) }
@@ -99,36 +96,4 @@ pub proof fn Layout.joins(self, blocks: [Block], start: Int, middle: Int, end: I
   require @describes(blocks[split..@place(end) - @place(start)], middle, end)
 
   claim @describes(blocks[..@place(end) - @place(start)], start, end)
-
-  all = blocks[..@place(end) - @place(start)]
-  prove every node in start..end {
-    @place(start) <= @place(node) <= @place(node + 1) <= @place(end)
-      and @is_node(all[@place(node) - @place(start)..@place(node + 1) - @place(start)], node)
-  } by {
-    (from, to) = (@place(node) - @place(start), @place(node + 1) - @place(start))
-    if node < middle {
-      prove 0 <= from <= to <= split and all[from..to] == blocks[..split][from..to]
-    } else {
-      prove split <= from <= to <= all.size
-        and all[from..to] == blocks[split..all.size][from - split..to - split]
-    }
-  }
-}
-
-pub proof fn Layout.adds_a_node(self, blocks: [Block], start: Int, node: Int) {
-  spec from = @place(node) - @place(start)
-  spec to = @place(node + 1) - @place(start)
-
-  require @first <= start <= node,
-    0 <= from < to <= blocks.size,
-    @describes(blocks[..from], start, node)
-  require is_barred(blocks[from], node)
-    or (@graph.row(node).size <= max_links
-      and @has_near_ends(node)
-      and every at in from..to { @is_block(blocks[at], node, at - from) })
-
-  claim @describes(blocks[..to], start, node + 1)
-
-  prove @is_node(blocks[from..to], node) and blocks[from..to][0..to - from] == blocks[from..to]
-  @joins(blocks, start, node, node + 1)
 }

@@ -68,7 +68,6 @@ fn route(file: Path, from: Int, to: Int) {
   claim never panics
 
   loaded = load_hierarchy(file)
-  prove loaded.is_laid_out()
   count = loaded.junction_count()
   for junction in [from, to] {
     if not 0 <= junction < count {

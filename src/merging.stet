@@ -95,9 +95,6 @@ inline fn Chains.of<W: Width>(offers: [Offer<W>], row_count: Size) -> Chains<W> 
 
   var firsts = List.filled(row_count, offers.size), nexts = List.filled(offers.size, 0)
   for index in reverse 0..offers.size {
-    invariant every row, first in firsts { is_next(offers, row, index, first) }
-    invariant every at in index..offers.size { is_next(offers, offers[at].row, at + 1, nexts[at]) }
-
     nexts[index] = replace(edit firsts[offers[index].row], index)
   }
 
@@ -136,8 +133,6 @@ inline fn make_draft<W: Width>(
   }
 
   for row in first..end {
-    invariant draft.end <= draft.links.size == draft.vias.size and draft.ends.size == end - first
-    invariant are_ends(draft.ends[..row - first], draft.end)
     invariant are_merged(
       rows_of(draft.all()[..draft.end], draft.ends[..row - first]),
       survivors,
@@ -152,12 +147,9 @@ inline fn make_draft<W: Width>(
     prove draft.row() == old_row(survivors, row)
     draft.add_offers(chains, row)
     draft.ends[row - first] = draft.end
-    prove draft.all()[..draft.end] == done + draft.row()
-      and draft.ends[..row - first + 1] == ends + [draft.end]
     proof rows.adds_a_row(done, ends, draft.row())
   }
 
-  prove draft.ends == draft.ends[..end - first]
   draft
 }
 
@@ -209,7 +201,6 @@ simd fn join<W: Width>(take junctions: List<u32>, drafts: [Draft<W>]) -> Page<W>
   vias.reserve_exact(size)
   for count, draft in drafts {
     invariant starts.size > 0 and starts[0].int() == 0 and links.size == vias.size
-    invariant are_ends(rows.ends_of(starts), links.size)
     invariant rows_of(entries_of(links, vias), rows.ends_of(starts)) == all_rows(drafts, count)
 
     spec earlier = entries_of(links, vias)
@@ -231,7 +222,6 @@ pub inline fn Draft.keep<W: Width>(edit self, link: Link<W>, via: u32, stays: Bo
   claim @is_open() and @goes_on_from(old self)
   claim @row() == (old self).row() + if stays { [entry_of(link, via)] } else { [] }
 
-  proof keeps_its_bits(@seen, link.to)
   @put(@end, link, via)
   @seen |= bit_for(link)
   @end += Int(stays)
@@ -317,7 +307,6 @@ fn merge_long_row<W: Width>(
   var old_count = 0, added = List<Contender<W>>()
   spec var done = 0
   for _, winner in best {
-    invariant 0 <= done <= best.size and _rest.entry_list() == best.entry_list()[done..]
     invariant 0 <= old_count <= links.size and old_count + added.size == done
     invariant is_by_time(entries_of(links, vias)[..old_count])
     invariant every i in 0..old_count {
@@ -331,7 +320,6 @@ fn merge_long_row<W: Width>(
       winners(best.values()[..done]),
     )
 
-    prove winner == best.values()[done]
     prove winners(best.values()[..done + 1]) == winners(best.values()[..done]) + [winner.entry()]
     spec done += 1
     if winner.is_old {
@@ -346,9 +334,7 @@ fn merge_long_row<W: Width>(
     }
   }
 
-  spec unsorted = added
   added.sort_with((a, b) => goes_before(a.link, b.link))
-  proof permutation_map(added, unsorted, each => each.entry())
   merge_in(edit links, edit vias, old_count, added)
   proof winners_are_best(
     entries_of(links, vias)[..best.size],
@@ -390,9 +376,6 @@ fn quickest_to_each<W: Width>(
 
   spec row = Int(chains.offers[first].row)
   spec var seen = entries_of(links, vias)
-  prove every i in 0..links.size {
-    best.values()[i].entry() == seen[i] and best.get(links[i].to) == best.values()[i]
-  }
 
   while chains.offers.get(next) is some(Offer { link, via, .. }) {
     invariant chains.is_at(row, next) and holds_the_best(best, seen)
@@ -425,11 +408,7 @@ fn merge_in<W: Width>(edit links: [Link<W>], edit vias: [u32], size: Size, added
   spec var merged: [Entry] = []
   var old_count = size
   for index, winner in reverse added {
-    invariant old_count <= size and is_merged(merged, olds, old_count, news, index)
-    invariant is_placed(entries_of(links, vias), olds[..old_count], old_count + index, merged)
-
     while old_count > 0 and goes_before(winner.link, links[old_count - 1]) {
-      invariant old_count <= size and is_merged(merged, olds, old_count, news, index + 1)
       invariant is_placed(entries_of(links, vias), olds[..old_count], old_count + index + 1, merged)
 
       proof takes_an_old_one(merged, olds, old_count, news, index + 1)

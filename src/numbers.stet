@@ -6,8 +6,6 @@ pub inline fn Numbers.filled_by(count: Size, number_at: fn(Int) -> Int) -> Numbe
 
   var short = List.filled(count, u16(0)), all_bits = 0
   for index in 0..count {
-    invariant not 0 <= all_bits <= 0xffff or every at in 0..index { short[at] == number_at(at) }
-
     number = number_at(index)
     short[index] = u16.wrap(number)
     all_bits |= number

@@ -155,7 +155,6 @@ fn Overlay.of_pages<W: Width>(node_count: Size, take pages: List<Page<W>>) -> Ov
   spec given = pages
   var page_starts: List<Int> = [0]
   for index, page in pages {
-    invariant page_starts.size == index + 1
     invariant every i in 0..index { page_starts[i + 1] == page_starts[i] + pages[i].links.size }
 
     page_starts.push(page_starts[index] + page.links.size)
@@ -165,12 +164,6 @@ fn Overlay.of_pages<W: Width>(node_count: Size, take pages: List<Page<W>>) -> Ov
   var extremes = List.filled(pages.size, no_extremes)
   starts[node_count] = W.from(page_starts[pages.size])
   parallel.each_index(pages.size, index => {
-    invariant starts[node_count].int() == page_starts[given.size]
-    invariant every i in index..given.size { pages[i] == given[i] }
-    invariant every i in 0..index {
-      pages[i].links == given[i].links and pages[i].vias == given[i].vias
-    }
-
     invariant every i in 0..index { is_surveyed(given[i], i, page_starts[i], starts, junctions) }
     invariant every i in 0..index { extremes[i].cover(given[i].links) }
 
@@ -264,12 +257,6 @@ pub fn Overlay.widened<W: Width>(take self) -> Overlay<Int> {
     entries_of(wide.pages[index].links, page.vias) == entries_of(page.links, page.vias)
   }
 
-  prove every node in 0..wide.node_count {
-    wide.row(node) == narrow.row(node) and wide.has_row(node)
-  } by {
-    prove narrow.has_row(node)
-  }
-
   wide
 }
 
@@ -333,7 +320,6 @@ fn page_of_roads<W: Width>(
   prove every row in 0..end - first {
     is_best_of(Page { ..page, vias: [] }.rows()[row], proposed.row(first + row))
   } by {
-    prove offers_at(offers, none, first, first + row) == proposed.row(first + row)
     prove is_best_of(page.rows()[row], proposed.row(first + row))
     needs_no_vias(page, row)
   }
@@ -389,13 +375,6 @@ pub inline fn Overlay.view_of_page<W: Width>(self, index: Int) -> ([W], [Link<W>
 
   (starts, links) =
     (@starts[index * page_size..].first_items(page_size + 1), @pages[index].links[..])
-  prove every row in 0..starts.size - 1 {
-    (start, end) = (starts[row].int() - starts[0].int(), starts[row + 1].int() - starts[0].int())
-    0 <= start <= end <= links.size
-      and rows.is_copy_of(links[start..end], @row(index * page_size + row))
-  } by {
-    prove @has_row(index * page_size + row)
-  }
 
   (starts, links)
 }
@@ -452,9 +431,6 @@ pub fn Overlay.merge<W: Width>(
       is_page_of(page, kept_on(is_removed, index), before, proposed, new_numbers)
     }
 
-    invariant all_retired(retired)
-      == all_retired(old retired) + retiring(before, is_removed, bounds[pages.size])
-
     count = min(pages_at_once, bounds.size - 1 - wave)
     made = parallel.filled_by(count, k => {
       @divided(is_removed, bounds, wave + k, proposals, new_numbers, before, proposed)
@@ -462,9 +438,6 @@ pub fn Overlay.merge<W: Width>(
 
     for k, (kept, removed) in take made {
       invariant pages.size == wave + k
-      invariant every index, page in pages {
-        is_page_of(page, kept_on(is_removed, index), before, proposed, new_numbers)
-      }
 
       invariant all_retired(retired)
         == all_retired(old retired) + retiring(before, is_removed, bounds[pages.size])
@@ -474,9 +447,6 @@ pub fn Overlay.merge<W: Width>(
     }
 
     for index in bounds[wave] >> page_bits..bounds[wave + count] >> page_bits {
-      invariant @still_has(before, bounds[pages.size])
-        and still_propose(proposals, proposed, bounds[pages.size], is_removed.size)
-
       @free_page(index)
       free_page(edit proposals, index)
     }
@@ -516,13 +486,6 @@ fn renumber(is_removed: [Bool]) -> Numbering {
     invariant bounds.size == max(Int(node_count).ceil_div(page_size), 1)
       and page_end == bounds.size * page_size
       and bounds[0] == 0
-    invariant every j in 0..bounds.size {
-      every i in 0..=j { 0 <= bounds[i] <= bounds[j] <= node }
-    }
-
-    invariant every index, bound in bounds {
-      nodes_with(is_removed, false, bound).size == index * page_size
-    }
 
     new_numbers[node] = node_count | (no_junction * u32(Int(is_gone)))
     node_count += u32(Int(not is_gone))
@@ -563,17 +526,12 @@ fn Overlay.divided<W: Width>(
     == retiring(before, is_removed, bounds[index]) + retired_in(result.1)
 
   (first, end) = (bounds[index], bounds[index + 1])
-  prove 0 <= first <= end <= is_removed.size
   kept = batches.nodes_where(first, end, node => not is_removed[node])
   removed = batches.nodes_where(first, end, node => is_removed[node])
   proof graphs.is_next_part(kept, is_removed, false, first, end)
   proof graphs.is_next_part(removed, is_removed, true, first, end)
   proof graphs.lists_grow(is_removed, false, end, is_removed.size)
   proof graphs.numbers_match(is_removed)
-  prove kept == kept_on(is_removed, index)
-  prove every row, node in kept { new_numbers[node] == index * page_size + row } by {
-    prove nodes_with(is_removed, false, is_removed.size)[index * page_size + row] == node
-  }
 
   (@merged_page(kept, proposals, new_numbers, before, proposed), @retired_section(removed, before))
 }
@@ -605,13 +563,6 @@ fn Overlay.merged_page<W: Width>(
   survivors = Survivors { overlay: self, nodes: kept, new_numbers }
   prove every row in 0..kept.size { is_tidy(survivors.row(row)) } by {
     rows.stays_tidy(@row(kept[row]), new_numbers)
-  }
-
-  prove every row, node in kept {
-    merging.offered(offers, row, 0) == rows.moved_all(proposed.row(node), new_numbers)
-  } by {
-    prove offers_at(offers, new_numbers, kept[0], node)
-      == rows.moved_all(proposed.row(node), new_numbers)
   }
 
   merging.make_page(kept.map(node => @junctions[node]), offers, survivors)
@@ -749,16 +700,6 @@ inline fn offers_for<W: Width>(
 
       offers.reserve(2 * batch.by_page[index].size)
       for done, proposal in batch.by_page[index] {
-        invariant has_offered(
-          offers,
-          earlier,
-          new_numbers,
-          first,
-          low,
-          high,
-          seen + batch.by_page[index][..done],
-        )
-
         spec middle = offers
         add_offers(edit offers, proposal, new_numbers, first, low, high)
         proof offers_more(
@@ -772,8 +713,6 @@ inline fn offers_for<W: Width>(
           seen + batch.by_page[index][..done],
           [proposal],
         )
-        prove seen + batch.by_page[index][..done] + [proposal]
-          == seen + batch.by_page[index][..done + 1]
       }
 
       spec seen = seen + batch.by_page[index]
@@ -830,9 +769,4 @@ fn free_page<W: Width>(edit proposals: [Proposals<W>], index: Int) {
   }
 
   for edit batch in proposals { batch.by_page[index] = [] }
-  prove every node in max((index + 1) * page_size, 0)..max_junctions {
-    proposed_at(proposals, node) == proposed_at(old proposals, node)
-  } by {
-    prove every at, batch in proposals { batch.at(node) == (old proposals)[at].at(node) }
-  }
 }

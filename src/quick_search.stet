@@ -83,13 +83,11 @@ pub inline fn QuickSearch.run(
     floor: 0,
   }
 
-  proof window.is_true_to(graph, middle)
   proof setting.reads_the_row(window.blocks, source)
   center = window.block_of(middle)
   window.blocks.prefetch(center + lookahead)
   row = window.blocks[center..]
   if row[0].is_off_limits() or link_limit < max_links { return none }
-  proof setting.reads_link(row, source, source)
   (start, source_time) = link_in(row, source)
   if 2 * i32(source_time) >= too_far { return none }
   if @origin > max_origin {
@@ -105,7 +103,6 @@ pub inline fn QuickSearch.run(
     and scene.is_row(row, source)
     and scene.is_near(link.to)
   proof detours.starts_in_place(graph, is_avoided, link.to)
-  prove scene.is_stop(start, @origin)
   edit labels = @labels[..1 << 16]
   labels[Slot.wrap(center)] = @origin  // Nothing improves on this, so it's never queued.
   labels[start] = @origin
@@ -342,10 +339,8 @@ inline fn unwitnessed(row: [Block], source: Int, labels: [Label], at_middle: Lab
       has_bit(four_bits, k) or is_reached(row, lanes * index + k, labels, at_middle)
     }
 
-    proof keeps_bits(bits, four_bits, lanes * index)
     bits |= u64(four_bits) << (lanes * index)
   }
 
-  proof keeps_low_bits(bits, source)
   bits & ((u64(1) << source) - 1)
 }

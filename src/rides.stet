@@ -30,29 +30,16 @@ pub proof fn no_ride_is_quicker(roads: [Road], ride: [Road], from: Int, to: Int)
   decreases ride.size
   claim distance(roads, from, to) <= time_of(ride)
 
-  if ride.size == 0 {
-    is_zero_in_place(roads, from, to)
-  } else {
+  if ride.size > 0 {
     no_ride_is_quicker(roads, ride[1..], ride[0].to, to)
     road_is_a_ride(roads, from, ride[0].to, ride[0].seconds)
     no_detour_is_quicker(roads, from, ride[0].to, to)
   }
 }
 
-pub proof fn is_zero_in_place(roads: [Road], from: Int, to: Int) {
-  claim (distance(roads, from, to) == 0) == (from == to)
-
-  is_least(roads, from, to, 0)
-}
-
 pub proof fn road_is_a_ride(roads: [Road], from: Int, to: Int, seconds: Int) {
   require has_road(roads, from, to, seconds)
   claim distance(roads, from, to) <= seconds
-
-  prove can_ride(roads, to, to, 0)
-  prove can_ride(roads, from, to, seconds)
-
-  is_least(roads, from, to, seconds)
 }
 
 pub proof fn no_detour_is_quicker(roads: [Road], from: Int, by_way_of: Int, to: Int) {
@@ -60,19 +47,13 @@ pub proof fn no_detour_is_quicker(roads: [Road], from: Int, by_way_of: Int, to: 
     <= distance(roads, from, by_way_of) + distance(roads, by_way_of, to)
 
   (first, second) = (distance(roads, from, by_way_of), distance(roads, by_way_of, to))
-  if first + second < too_long {
-    is_least(roads, from, by_way_of, first)
-    is_least(roads, by_way_of, to, second)
-    rides_join(roads, from, by_way_of, to, first, second)
-    is_least(roads, from, to, first + second)
-  }
+  if first + second < too_long { rides_join(roads, from, by_way_of, to, first, second) }
 }
 
 pub proof fn is_the_same_back(roads: [Road], from: Int, to: Int) {
   claim distance(roads, from, to) == distance(roads, to, from)
 
   is_no_slower_back(roads, from, to)
-  is_no_slower_back(roads, to, from)
 }
 
 pub proof fn starts_with_a_road(roads: [Road], from: Int, to: Int) {
@@ -81,16 +62,6 @@ pub proof fn starts_with_a_road(roads: [Road], from: Int, to: Int) {
     (road.from == from or road.to == from)
       and road.far_end(from) != from
       and road.seconds + distance(roads, road.far_end(from), to) <= distance(roads, from, to)
-  }
-
-  seconds = distance(roads, from, to)
-  is_least(roads, from, to, seconds)
-  prove every road in roads {
-    if can_ride(roads, road.far_end(from), to, seconds - road.seconds) {
-      road.seconds + distance(roads, road.far_end(from), to) <= seconds
-    }
-  } by {
-    is_least(roads, road.far_end(from), to, seconds - road.seconds)
   }
 }
 
@@ -114,12 +85,6 @@ spec fn least_time(roads: [Road], from: Int, to: Int, at_least: Int) -> Int {
 
   if at_least == too_long or can_ride(roads, from, to, at_least) { return at_least }
   least_time(roads, from, to, at_least + 1)
-}
-
-proof fn is_least(roads: [Road], from: Int, to: Int, seconds: Int) {
-  claim if can_ride(roads, from, to, seconds) { distance(roads, from, to) <= seconds }
-  claim distance(roads, from, to) == too_long
-    or can_ride(roads, from, to, distance(roads, from, to))
 }
 
 proof fn has_time_to_spare(roads: [Road], from: Int, to: Int, seconds: Int, spare: Int) {
@@ -164,10 +129,8 @@ proof fn is_no_slower_back(roads: [Road], from: Int, to: Int) {
 
   seconds = distance(roads, from, to)
   if from != to and seconds < too_long {
-    is_least(roads, from, to, seconds)
     road = first_road(roads, from, to, seconds)
     next = road.far_end(from)
-    is_least(roads, next, to, seconds - road.seconds)
     is_no_slower_back(roads, next, to)
     road_is_a_ride(roads, next, from, road.seconds)
     no_detour_is_quicker(roads, to, next, from)

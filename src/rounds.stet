@@ -158,8 +158,6 @@ pub proof fn Round.renumbers(self, node: Int) {
   require @is_lawful(), @stays(node)
   claim 0 <= @number(node) < @kept().size and @kept()[@number(node)] == node
   claim @after.junction(@number(node)) == @before.junction(node)
-
-  graphs.numbers_match(@is_chosen)
 }
 
 pub proof fn Round.shortcut_stays(self, node: Int, entry: Entry) {
@@ -169,7 +167,6 @@ pub proof fn Round.shortcut_stays(self, node: Int, entry: Entry) {
     and @proposed.row(entry.to).has(Entry { ..entry, to: node })
 
   prove is_shortcut(@before, @is_chosen, node, entry)
-  prove @stays(entry.to) and entry.to != node and entry.seconds > 0
 }
 
 proof fn Round.merges(self, node: Int) {
@@ -188,9 +185,6 @@ pub proof fn Round.keeps(self, node: Int, entry: Entry) {
   claim leads_to(@after.row(@number(node)), @number(entry.to), entry.seconds)
 
   @merges(node)
-  @renumbers(entry.to)
-  prove graphs.candidates(@before.row(node), @proposed.row(node), numbering(@is_chosen))
-    .has(rows.moved(entry, numbering(@is_chosen)))
 }
 
 // Nor is one made up.
@@ -241,11 +235,6 @@ proof fn Round.keeps_twins(self, at: Int) {
   }
 }
 
-proof fn stays_real(retired: [Retired], more: [Retired], roads: [Road], from: Int, link: Entry) {
-  require is_real(retired, roads, from, link)
-  claim is_real(retired + more, roads, from, link)
-}
-
 proof fn Round.shortcut_is_real(self, retired: [Retired], roads: [Road], node: Int, entry: Entry) {
   require @is_lawful(), is_shortcut(@before, @is_chosen, node, entry)
   require every junction in @before.junctions { junction != no_junction }
@@ -260,8 +249,6 @@ proof fn Round.shortcut_is_real(self, retired: [Retired], roads: [Road], node: I
   graphs.is_listed(@is_chosen, true, middle)
   row = @before.retired(middle)
   prove (retired + @retired())[retired.size + nodes_with(@is_chosen, true, middle).size] == row
-  prove every half in @before.row(middle) { row.links.has(rows.moved(half, @before.junctions)) }
-  prove has_halves(row.links, @before.junction(node), rows.moved(entry, @before.junctions))
 }
 
 pub spec fn middle_of(graph: Graph, is_chosen: [Bool], from: Int, entry: Entry) -> Int {
@@ -290,21 +277,8 @@ proof fn Round.keeps_real_links(self, retired: [Retired], roads: [Road], at: Int
     is_real(retired + @retired(), roads, @after.junction(at), rows.moved(entry, @after.junctions))
   } by {
     (node, source) = (Int(@kept()[at]), @source(at, entry))
-    @renumbers(node)
     @renumbers(source.to)
-    prove rows.moved(entry, @after.junctions) == rows.moved(source, @before.junctions)
-    if @proposed.row(node).has(source) {
-      @shortcut_stays(node, source)
-      @shortcut_is_real(retired, roads, node, source)
-    } else {
-      stays_real(
-        retired,
-        @retired(),
-        roads,
-        @before.junction(node),
-        rows.moved(source, @before.junctions),
-      )
-    }
+    if @proposed.row(node).has(source) { @shortcut_is_real(retired, roads, node, source) }
   }
 }
 
@@ -316,10 +290,6 @@ proof fn Round.is_left_until(self, retired: [Retired], junction_count: Int, coun
   require 0 <= node < @is_chosen.size, 0 <= count <= @chosen().size
   require @stays(node) or (count < @chosen().size and @chosen()[count] == node)
   claim is_left(retired + @retired()[..count], @before.junction(node), junction_count)
-
-  prove every i in 0..count {
-    @chosen()[i] != node and @retired()[i].junction != @before.junction(node)
-  }
 }
 
 proof fn Round.retires_a_sound_row(
@@ -336,8 +306,6 @@ proof fn Round.retires_a_sound_row(
   claim is_sound_row(@retired()[count], retired + @retired()[..count], roads, junction_count)
 
   (node, row, earlier) = (Int(@chosen()[count]), @retired()[count], retired + @retired()[..count])
-  @is_left_until(retired, junction_count, count, node)
-  prove every entry in @before.rows[node] { @before.has_twin(node, entry) and @stays(entry.to) }
   prove every at, link in row.links {
     is_left(earlier, link.to, junction_count)
       and link.to != row.junction
@@ -345,10 +313,7 @@ proof fn Round.retires_a_sound_row(
       and is_real(earlier, roads, row.junction, link)
   } by {
     @is_left_until(retired, junction_count, count, @before.rows[node][at].to)
-    stays_real(retired, @retired()[..count], roads, row.junction, link)
   }
-
-  prove row.links.all_distinct(link => link.to)
 }
 
 proof fn Round.leaves_the_rest(self, retired: [Retired], junction_count: Int) {
@@ -358,23 +323,10 @@ proof fn Round.leaves_the_rest(self, retired: [Retired], junction_count: Int) {
   claim has_the_rest(@after, retired + @retired(), junction_count)
     and graphs.is_rising(@after.junctions)
 
-  prove every at, node in @kept() { @after.junctions[at] == @before.junctions[node] }
-  prove every at, node in @kept() {
-    is_left(retired + @retired(), @after.junctions[at], junction_count)
-  } by {
-    @is_left_until(retired, junction_count, @chosen().size, node)
-    prove @retired()[..@chosen().size] == @retired()
-  }
-
   prove every node, junction in @before.junctions {
     is_retired(@retired(), junction) or any left in @after.junctions { left == junction }
   } by {
     graphs.is_listed(@is_chosen, @is_chosen[node], node)
-    if @stays(node) {
-      @renumbers(node)
-    } else {
-      prove @retired()[nodes_with(@is_chosen, true, node).size].junction == junction
-    }
   }
 }
 
@@ -397,11 +349,8 @@ pub proof fn Round.stays_under_way(self, retired: [Retired], roads: [Road], junc
   }
 
   prove every rank, row in all { is_sound_row(row, all[..rank], roads, junction_count) } by {
-    if rank < retired.size {
-      prove all[..rank] == retired[..rank]
-    } else {
+    if rank >= retired.size {
       @retires_a_sound_row(retired, roads, junction_count, rank - retired.size)
-      prove all[..rank] == retired + @retired()[..rank - retired.size]
     }
   }
 }
@@ -418,9 +367,6 @@ pub proof fn starts_under_way(graph: Graph, roads: [Road], junction_count: Int) 
   } by {
     starts_with_roads(graph, roads, junction_count, node)
   }
-
-  prove graph.is_two_way()
-  prove every junction in 0..junction_count { graph.junctions[junction] == junction }
 }
 
 pub proof fn starts_with_roads(graph: Graph, roads: [Road], junction_count: Int, node: Int) {
@@ -437,10 +383,6 @@ pub proof fn starts_with_roads(graph: Graph, roads: [Road], junction_count: Int,
       and graph.has_twin(node, entry)
   } by {
     prove graphs.roads_at(roads, node).has(entry)
-    prove has_road(roads, node, entry.to, entry.seconds)
-      and entry.via == no_junction
-      and entry.to != node
-    has_each_road(graph, roads, junction_count, entry.to, node, entry.seconds)
   }
 }
 
@@ -457,12 +399,6 @@ pub proof fn has_each_road(
     from != to,
     0 <= from < junction_count
   claim leads_to(graph.row(from), to, seconds)
-
-  if roads.first_where(road => road.joins(from, to) and road.seconds == seconds) is some(road) {
-    prove graphs.road_at(road, from).has(Entry { to, seconds, via: no_junction })
-  }
-
-  prove graphs.roads_at(roads, from).has(Entry { to, seconds, via: no_junction })
 }
 
 pub proof fn ends_sound(graph: Graph, retired: [Retired], roads: [Road], junction_count: Int) {

@@ -232,7 +232,6 @@ fn Climb.way_down(self, top: u32, hierarchy: ProofOnly<Hierarchy>) -> List<u32> 
   var ranks = List<u32>(), rank = top
   while rank != no_junction {
     invariant (ranks.first() else rank) == top and is_chain(hierarchy, ranks)
-    invariant (rank == no_junction or @reached.has(rank)) and @is_way_down(ranks)
     invariant if ranks.last() is some(last) { @reached.get(last)?.parent == rank }
 
     ranks.push(rank)

@@ -61,11 +61,6 @@ pub proof fn is_its_own_best(row: [Entry]) {
 pub proof fn stays_best(row: [Entry], earlier: [Entry], candidates: [Entry], more: [Entry]) {
   require is_best_of(earlier, candidates), is_best_of(row, earlier + more)
   claim is_best_of(row, candidates + more)
-
-  prove every entry in earlier { leads_to(row, entry.to, entry.seconds) }
-  prove every entry in more { leads_to(row, entry.to, entry.seconds) }
-  prove every entry in candidates { leads_to(row, entry.to, entry.seconds) }
-  prove every entry in row { candidates.has(entry) or more.has(entry) }
 }
 
 // Whether these can be where each row ends, in a list of this size.
@@ -98,22 +93,12 @@ pub proof fn adds_rows(all: [Entry], ends: [Int], more: [Entry], more_ends: [Int
   require joined == ends + more_ends.map(end => all.size + end)
   claim are_ends(joined, all.size + more.size)
   claim rows_of(all + more, joined) == rows_of(all, ends) + rows_of(more, more_ends)
-
-  prove every row in 0..ends.size { rows_of(all + more, joined)[row] == rows_of(all, ends)[row] }
-  prove every row in ends.size..joined.size {
-    rows_of(all + more, joined)[row] == rows_of(more, more_ends)[row - ends.size]
-  } by {
-    prove start_of(joined, row) == all.size + start_of(more_ends, row - ends.size)
-  }
 }
 
 pub proof fn adds_a_row(all: [Entry], ends: [Int], row: [Entry]) {
   require are_ends(ends, all.size)
   claim are_ends(ends + [all.size + row.size], all.size + row.size)
   claim rows_of(all + row, ends + [all.size + row.size]) == rows_of(all, ends) + [row]
-
-  adds_rows(all, ends, row, [row.size], ends + [all.size + row.size])
-  prove rows_of(row, [row.size]) == [row]
 }
 
 // The links that stay, with their nodes' new numbers.
@@ -159,10 +144,5 @@ pub proof fn stays_tidy(row: [Entry], new_numbers: [u32]) {
   decreases row.size
   claim is_tidy(renumbered(row, new_numbers))
 
-  if row.last() is some(last) {
-    stays_tidy(row[..row.size - 1], new_numbers)
-    prove every kept in renumbered(row[..row.size - 1], new_numbers) {
-      kept.seconds <= last.seconds and kept.to != moved(last, new_numbers).to
-    }
-  }
+  if row.last() is some(last) { stays_tidy(row[..row.size - 1], new_numbers) }
 }

@@ -174,16 +174,9 @@ simd fn leads_up_in_order(froms: [u32], tos: [u32], count: u32) -> Bool {
   }
 
   var flaws = u32(0)
-  for at, to in tos {
-    invariant flaws != 0 or every i in 0..at { froms[i] < tos[i] < count }
-
-    flaws |= u32(Int((to <= froms[at]) | (to >= count)))
-  }
+  for at, to in tos { flaws |= u32(Int((to <= froms[at]) | (to >= count))) }
 
   for at in 1..tos.size {
-    invariant flaws != 0 or every i in 0..tos.size { froms[i] < tos[i] < count }
-    invariant flaws != 0 or every i in 1..at { froms[i] != froms[i - 1] or tos[i - 1] < tos[i] }
-
     flaws |= u32(Int((froms[at] == froms[at - 1]) & (tos[at] <= tos[at - 1])))
   }
 

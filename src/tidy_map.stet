@@ -120,13 +120,11 @@ fn join(take pieces: List<Lines>, junction_count: JunctionCount, file_size: Size
   var roads = List<Road>(), next = 0
   roads.reserve(file_size / usual_road_size)
   for count, piece in take pieces {
-    invariant are_on_map(roads, junction_count)
     invariant all_lines(old pieces, count).size == next
       and are_tidy(all_lines(old pieces, count), 0, roads)
 
     if piece.first == piece.end { continue }
     if piece.first != next or piece.least_count > junction_count { return none }
-    proof stay_tidy(all_lines(old pieces, count), 0, roads, piece.lines, piece.roads)
     roads.extend(piece.roads)
     next = piece.end
   }
@@ -161,7 +159,6 @@ fn lines_in(take text: List<u8>, size: Int, is_last: Bool) -> Lines {
     invariant are_on_map(roads, highest + 1)
       and lines.size == next - first
       and are_tidy(lines, first, roads)
-    invariant 0 <= highest < max_junctions
     invariant start <= at <= text.size
       and text[start..at] == text_of(lines)
       and (lines.size > 0 or at == start)
@@ -169,17 +166,12 @@ fn lines_in(take text: List<u8>, size: Int, is_last: Bool) -> Lines {
       or (text[at - 1] == '\n' and every i in end..at - 1 { text[i] != '\n' })
 
     spec line_start = at
-    spec earlier = roads
     at = read_line(text, at, next, edit roads, edit highest)
     spec line = text[line_start..at - 1]
-    prove text[start..at] == text[start..line_start] + line + ['\n']
-    prove every i in line_start..at - 1 { text[i] == line[i - line_start] and text[i] != '\n' }
-    proof stay_tidy(lines, first, earlier, [line], roads_on(line))
     spec lines = lines + [line]
     next += 1
   }
 
-  prove at <= (old text).size and (old text)[start..at] == text[start..at]
   Lines { first, end: next, least_count: highest + 1, roads, lines: proof_only(lines) }
 }
 
@@ -208,9 +200,7 @@ inline fn read_line(
   if from != junction or from >= max_junctions or text[colon] != ':' { fail Untidy {} }
   var at = colon + 1
   spec var added: [Road] = []
-  proof starts_a_line(text, start, colon, from)
   while text[at] == ' ' {
-    invariant are_on_map(roads, highest + 1) and 0 <= highest < max_junctions
     invariant roads == old roads + added and is_line_so_far(text, start, colon, at, from, added)
 
     (to, slash) = number_at(text, at + 1)
@@ -242,7 +232,6 @@ inline fn number_at(text: [u8], at: Int) -> (Size, Int) {
   proof loaded_word_has_bytes(text, at)
   proof shifts_bytes(digits, count)
   prove every k in 0..word_size { k >= count or byte_at(digits, k) == byte_at(word, k) - 48 }
-  prove every i in at..at + count { text[i] == byte_at(word, i - at) }
   proof is_short_number(text, at, count, singles)
   (eight_digits(singles), at + count)
 }

@@ -104,22 +104,8 @@ pub spec fn Window.is_onto(self, graph: Graph) -> Bool {
 
 pub spec fn Window.is_new(self) -> Bool { @served is none }
 
-pub proof fn Window.is_onto_any(self, graph: Graph) {
-  require @is_new()
-  claim @is_onto(graph)
-}
-
 pub spec fn Window.serves(self, graph: Graph, first: Int, end: Int) -> Bool {
   @is_onto(graph) and @served is some((low, high)) and low <= first and end <= high
-}
-
-pub proof fn Window.is_true_to(self, graph: Graph, node: Int) {
-  spec whole = @layout(graph)
-
-  require @serves(graph, node, node + 1)
-
-  claim whole.first <= node < whole.end <= graph.rows.size
-    and whole.describes(@blocks, whole.first, whole.end)
 }
 
 pub fn Window.new(pages_served: Size = default_pages_served) -> Window {
@@ -144,8 +130,6 @@ pub fn Window.stages(self, node_count: Size) -> List<Int> {
 
   count = max(node_count.ceil_div(@most_served), 1)
   size = node_count.ceil_div(count)
-  prove count * size >= node_count
-  prove every stage in 1..=count { 0 <= (stage - 1) * size <= stage * size }
   List.filled_by(count + 1, stage => min(stage * size, node_count))
 }
 
@@ -161,7 +145,6 @@ pub fn Window.serve<W: Width>(edit self, overlay: Overlay<W>, first: Int, end: I
   @node_count = min(end.round_up(page_size) + margin, overlay.node_count) - @first_node
   (first_node, first_page) = (@first_node, @first_node / page_size)
   whole: ProofOnly<Layout> = proof_only(@layout(overlay.graph()))
-  prove first_node == first_page * page_size
 
   var bounds: List<Int> = [0]
   counts = parallel.filled_by(@node_count.ceil_div(page_size), k => {
@@ -198,10 +181,6 @@ pub fn Window.serve<W: Width>(edit self, overlay: Overlay<W>, first: Int, end: I
   @blocks.grow_to(bounds[counts.size], off_limits_block(0, 0))
   lay_out_pages(overlay, landings, first_node, bounds, edit @blocks, whole)
   proof pages_join_up(whole, @blocks, bounds, counts.size)
-  prove every node in whole.first..whole.end {
-    @blocks[whole.place(node)..whole.place(node + 1)]
-      == @blocks[..bounds[counts.size]][whole.place(node)..whole.place(node + 1)]
-  }
 }
 
 fn lay_out_pages<W: Width>(
@@ -254,9 +233,6 @@ fn block_count<W: Width>(
 
   var count = 0
   for row in 1..starts.size {
-    invariant count == whole.place(first + row - 1) - whole.place(first)
-
-    proof whole.steps(first + row - 1)
     count += blocks_for(starts[row].int() - starts[row - 1].int())
   }
 
@@ -282,7 +258,6 @@ fn survey<W: Width>(
   for row, edit landing in landings {
     invariant block == whole.place(first + row) and are_landings(landings[..row], whole, first)
 
-    proof whole.steps(first + row)
     (start, end) = (starts[row].int() - starts[0].int(), starts[row + 1].int() - starts[0].int())
     landing = Landing {
       place: u32((block << count_bits) | min(end - start, max_links)),
@@ -336,12 +311,9 @@ simd fn lay_out<W: Width>(
     spec from = at
     spec earlier = blocks[..at]
     proof whole.steps(node)
-    proof whole.spaces_out(node + 1, first + starts.size - 1)
     prove 0 <= start <= end <= links.size
       and rows.is_copy_of(links[start..end], whole.graph.row(node))
     if is_usable {
-      prove every index, entry in whole.graph.row(node) { entry.to == links[start + index].to }
-      prove whole.has_near_ends(node)
       var next = start
       loop {
         invariant from <= at < from + block_count_for(end - start)
@@ -360,11 +332,7 @@ simd fn lay_out<W: Width>(
       blocks[at] = off_limits_block(Slot.wrap(own), node)
       at += blocks_for(end - start)
     }
-
-    proof whole.adds_a_node(blocks, first, node)
   }
-
-  prove blocks[..at] == blocks
 }
 
 inline fn is_near(landing: Landing?, block: Int) -> Bool {

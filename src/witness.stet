@@ -84,13 +84,7 @@ pub inline fn Searcher.propose<W: Width>(
   claim has_bypassed(proposals, graph, is_chosen, node)
 
   links = overlay.links_of(node)
-  prove graph.row(node) == overlay.row(node)
-    and every entry in graph.row(node) { graph.has_twin(node, entry) }
   for source in 1..links.size {
-    invariant @is_as_ready_as(old self)
-    invariant are_paired(proposals, graph, is_chosen) and has_kept(proposals, old proposals, graph)
-    invariant has_bypassed_up_to(proposals, graph, is_chosen, node, source, 0)
-
     has_none =
       is_hopeless(source) or @search(overlay, node, source, avoids, is_chosen).unwitnessed == source
     for target in 0..source {
@@ -105,8 +99,6 @@ pub inline fn Searcher.propose<W: Width>(
         spec earlier = proposals
         proposals.add(proposal)
         proof stay_paired(proposals, earlier, proposal, graph, is_chosen, node, source, target)
-        prove has_kept(proposals, earlier, graph)
-          and proposals.at(a.to).has(rows.entry_of(link, proposal.via))
       } else {
         prove @found(graph.row(node), source, target)
       }
@@ -168,8 +160,6 @@ pub proof fn stays_bypassed<W: Width>(
     has_kept(proposals, earlier, graph),
     has_bypassed(earlier, graph, is_chosen, node)
   claim has_bypassed(proposals, graph, is_chosen, node)
-
-  prove every entry in graph.row(node) { graph.has_twin(node, entry) }
 }
 
 // Whether each proposal stands for two links of a chosen node, and is listed at both of its ends.
@@ -205,12 +195,6 @@ proof fn stay_paired<W: Width>(
   }
 
   claim if are_paired(earlier, graph, is_chosen) { are_paired(proposals, graph, is_chosen) }
-
-  entry = rows.entry_of(proposal.link, proposal.via)
-  back = Entry { ..entry, to: proposal.from }
-  prove rounds.is_shortcut(graph, is_chosen, proposal.from, entry)
-    and rounds.is_shortcut(graph, is_chosen, entry.to, back)
-  prove proposal.at(proposal.from).has(entry) and proposal.at(entry.to).has(back)
 }
 
 // Looks for witnesses from the node's link number `source`. They keep off the node, and off those
@@ -258,8 +242,6 @@ fn Searcher.search_in_full<W: Width>(
       or is_witnessed(overlay.graph(), is_avoided, node, source, target)
   }
 
-  prove overlay.graph().rows[node] == row and rows.is_tidy(row)
-  prove every entry in row { overlay.graph().has_twin(node, entry) }
   (link, targets) = (overlay.links_of(node)[source], overlay.links_of(node)[..source])
   is_complete = @full.run(overlay, node, link, targets, @link_limit, avoids, is_avoided)
   Findings {

@@ -61,14 +61,4 @@ proof fn is_bypassed<W: Width>(
   require graph.is_two_way(), is_chosen.size == graph.rows.size, is_chosen.get(node) == true
   require is_in_a_batch(proposals, graph, is_chosen, node)
   claim first_steps.is_bypassed(graph, is_chosen, proposed_graph(proposals, is_chosen.size), node)
-
-  proposed = proposed_graph(proposals, is_chosen.size)
-  if proposals.first_where(each => has_bypassed(each, graph, is_chosen, node)) is some(batch) {
-    prove every link in graph.row(node) {
-      every entry in batch.at(link.to) { proposed.row(link.to).has(entry) }
-    } by {
-      prove graph.has_twin(node, link)
-        and proposed.row(link.to) == overlay.proposed_at(proposals, link.to)
-    }
-  }
 }

@@ -27,12 +27,6 @@ spec fn exact_importance(depth: Int, shortcuts: Int, link_count: Int) -> Int {
   unit * depth + (shortcuts * (shares.get(link_count) else 0)).floor_div(1 << 32)
 }
 
-proof fn grows_with_shortcuts(depth: Int, fewer: Int, more: Int, link_count: Int) {
-  claim if fewer <= more {
-    exact_importance(depth, fewer, link_count) <= exact_importance(depth, more, link_count)
-  }
-}
-
 spec fn Estimate.floor(self, link_count: Int) -> Int {
   exact_importance(@depth, @shortcuts, link_count)
 }
@@ -55,9 +49,6 @@ proof fn Estimate.narrows(self, earlier: Estimate, link_count: Int) {
   require @is_within(earlier)
   claim @floor(link_count) >= earlier.floor(link_count)
     and @ceiling(link_count) <= earlier.ceiling(link_count)
-
-  grows_with_shortcuts(@depth, earlier.shortcuts, @shortcuts, link_count)
-  grows_with_shortcuts(@depth, @worst_case(link_count), earlier.worst_case(link_count), link_count)
 }
 
 spec fn Range.is_of(self, estimate: Estimate, link_count: Int) -> Bool {
@@ -134,10 +125,6 @@ proof fn is_beaten_overall<W: Width>(
   require 0 <= first <= node < end <= estimates.size,
     is_beaten(overlay, first, estimates[first..end], node)
   claim is_beaten(overlay, 0, estimates, node)
-
-  prove every other in first..end {
-    floor_at(overlay, first, estimates[first..end], other) == floor_at(overlay, 0, estimates, other)
-  }
 }
 
 // Whether a node may yet be chosen.
@@ -286,13 +273,10 @@ proof fn is_compared_again<W: Width>(
 
   batch = batches.batch_of(bounds, a)
   (choice, first, end) = (choices[batch], bounds[batch], bounds[batch + 1])
-  prove choice.is_apart(overlay, first, end) and choice.ends_as(overlay, estimates, first, a, true)
   prove choice.is_candidate(first, a)
   if first <= b < end {
     prove choice.ends_as(overlay, estimates, first, b, true) and choice.is_candidate(first, b)
   }
-
-  prove not first <= b < end
 }
 
 proof fn something_is_chosen<W: Width>(
@@ -311,12 +295,7 @@ proof fn something_is_chosen<W: Width>(
   node = first_of_all(overlay, estimates, estimates.size)
   batch = batches.batch_of(bounds, node)
   (choice, first, end) = (choices[batch], bounds[batch], bounds[batch + 1])
-  prove not is_beaten(overlay, 0, estimates, node)
-  prove choice.is_apart(overlay, first, end)
-    and choice.is_fair(overlay, first, estimates[first..end])
   if not choice.is_chosen[node - first] { is_beaten_overall(overlay, estimates, first, end, node) }
-  prove choice.ends_as(overlay, estimates, first, node, is_chosen[node])
-  prove is_chosen[node]
 }
 
 spec fn first_of_all<W: Width>(overlay: Overlay<W>, estimates: [Estimate], count: Int) -> Int {
@@ -372,7 +351,6 @@ proof fn scrambles_apart(a: u64, b: u64) {
   (a2, b2) = (a1 *% first_factor, b1 *% first_factor)
   (a3, b3) = (shifted_in(a2, 27), shifted_in(b2, 27))
   (a4, b4) = (a3 *% second_factor, b3 *% second_factor)
-  prove splitmix.mix(a) == shifted_in(a4, 31) and splitmix.mix(b) == shifted_in(b4, 31)
   shifts_are_undone(a)
   shifts_are_undone(b)
   products_differ(a1, b1)
@@ -414,10 +392,6 @@ proof fn is_undone(n: Int, factor: Int, inverse: Int, product: Int) {
   require 0 <= n < 1 << 64, factor > 0, inverse > 0
   require factor * inverse % (1 << 64) == 1, product == n * factor % (1 << 64)
   claim product * inverse % (1 << 64) == n
-
-  (wraps, spare) = (n * factor / (1 << 64), factor * inverse / (1 << 64))
-  prove product == n * factor - wraps * (1 << 64) and factor * inverse == 1 + spare * (1 << 64)
-  prove product * inverse == n + (n * spare - wraps * inverse) * (1 << 64)
 }
 
 spec fn have_narrowed(ranges: [Range], earlier: [Range]) -> Bool {
@@ -467,6 +441,4 @@ proof fn twins_are_neighbors<W: Width>(overlay: Overlay<W>) {
 proof fn Estimate.has_searches_left(self, link_count: Int) {
   require link_count >= 0, @floor(link_count) < @ceiling(link_count)
   claim @searched < link_count - 1
-
-  grows_with_shortcuts(@depth, @worst_case(link_count), @shortcuts, link_count)
 }

@@ -94,16 +94,6 @@ proof fn inserts_the_best(before: [Entry], after: [Entry], entry: Entry, at: Int
   require at == 0 or before[at - 1].seconds <= entry.seconds
   require at == hole or entry.seconds <= before[at].seconds
   claim is_best_of(after, before + [entry])
-
-  prove is_by_time(after)
-  prove is_tidy(after)
-  prove every each in after { each == entry or before.has(each) }
-  prove every i in 0..before.size { leads_to(after, before[i].to, before[i].seconds) } by {
-    j = if i == hole { at } else if at <= i < hole { i + 1 } else { i }
-    prove after[j].to == before[i].to and after[j].seconds <= before[i].seconds
-  }
-
-  prove after[at] == entry
 }
 
 proof fn ignores_the_slower(row: [Entry], entry: Entry) {
@@ -148,14 +138,6 @@ proof fn winners_are_best<W: Width>(
     is_by_time(row),
     is_permutation(row, winners(best.values()))
   claim is_best_of(row, candidates)
-
-  all = winners(best.values())
-  prove every i in 0..all.size { all[i].to == best.keys()[i] and candidates.has(all[i]) }
-  prove all.all_distinct(entry => entry.to)
-  prove is_tidy(row)
-  prove every candidate in candidates { leads_to(all, candidate.to, candidate.seconds) }
-  prove every entry in all { row.has(entry) }
-  prove every entry in row { all.has(entry) }
 }
 
 // Whether `merged` has all but the first few of two lists, and goes after those.
@@ -200,8 +182,6 @@ proof fn takes_an_old_one(
   require is_merged(merged, olds, old_count, news, new_count), old_count > 0, new_count > 0
   require news[new_count - 1].seconds <= olds[old_count - 1].seconds
   claim is_merged([olds[old_count - 1]] + merged, olds, old_count - 1, news, new_count)
-
-  prove olds[old_count - 1..] == [olds[old_count - 1]] + olds[old_count..]
 }
 
 proof fn takes_a_new_one(
@@ -214,16 +194,12 @@ proof fn takes_a_new_one(
   require is_merged(merged, olds, old_count, news, new_count), new_count > 0
   require old_count == 0 or olds[old_count - 1].seconds <= news[new_count - 1].seconds
   claim is_merged([news[new_count - 1]] + merged, olds, old_count, news, new_count - 1)
-
-  prove news[new_count - 1..] == [news[new_count - 1]] + news[new_count..]
 }
 
 proof fn ends_merged(merged: [Entry], olds: [Entry], old_count: Int, news: [Entry]) {
   require is_merged(merged, olds, old_count, news, 0)
   claim is_by_time(olds[..old_count] + merged)
     and is_permutation(olds[..old_count] + merged, olds + news)
-
-  prove olds == olds[..old_count] + olds[old_count..]
 }
 
 spec fn Draft.is_done<W: Width>(self) -> Bool {
@@ -260,7 +236,6 @@ proof fn parts_join_up<W: Width>(
 
   if count > 0 {
     parts_join_up(drafts, count - 1, part_size, row_count, survivors, offers)
-    prove all_rows(drafts, count - 1).size == (count - 1) * part_size
   }
 }
 

@@ -73,19 +73,8 @@ proof fn Overlay.has_its_pages<W: Width>(self, pages: [Page<W>], page_starts: [I
   (index, row) = (node / page_size, node % page_size)
   page = pages[index]
   ends = rows.ends_of(page.starts)
-  prove page.is_laid_out() and is_surveyed(page, index, page_starts[index], @starts, @junctions)
   prove rows.start_of(ends, row) == page.starts[row].int()
     and ends[row] == page.starts[row + 1].int()
-  prove 0 <= page.starts[row].int() <= page.starts[row + 1].int() <= page.links.size
-  prove @starts[index * page_size].int() == page_starts[index]
-  if row + 1 == page.junctions.size {
-    prove ends[row] == page.links.size
-    if index + 1 < pages.size {
-      prove pages[index + 1].is_laid_out() and @starts[node + 1].int() == page_starts[index + 1]
-    }
-  }
-
-  prove @starts[node + 1].int() == page_starts[index] + page.starts[row + 1].int()
 }
 
 spec fn number_of(new_numbers: [u32]?, node: Int) -> Int {
@@ -144,14 +133,6 @@ proof fn offers_more<W: Width>(
   require has_offered(middle, earlier, new_numbers, first, low, high, first_few)
   require has_offered(offers, middle, new_numbers, first, low, high, more)
   claim has_offered(offers, earlier, new_numbers, first, low, high, first_few + more)
-
-  prove every node in 0..max_junctions {
-    with_numbers(ends_in(first_few + more, node), new_numbers)
-      == with_numbers(ends_in(first_few, node), new_numbers)
-        + with_numbers(ends_in(more, node), new_numbers)
-  } by {
-    prove ends_in(first_few + more, node) == ends_in(first_few, node) + ends_in(more, node)
-  }
 }
 
 // Whether a page has the merged rows of these nodes.
@@ -238,23 +219,6 @@ proof fn pages_are_the_merge<W: Width>(
   }
 
   claim after.is_merge_of(before, is_removed, proposed)
-
-  prove every at, node in kept {
-    after.junctions[at] == before.junction(node)
-      and is_best_of(
-        after.rows[at],
-        graphs.candidates(before.row(node), proposed.row(node), numbering(is_removed)),
-      )
-  } by {
-    prove is_page_of(
-      pages[at / page_size],
-      kept_on(is_removed, at / page_size),
-      before,
-      proposed,
-      numbering(is_removed),
-    )
-    prove kept_on(is_removed, at / page_size).get(at % page_size) == node
-  }
 }
 
 spec fn is_page_of_roads<W: Width>(page: Page<W>, first: Int, proposed: Graph) -> Bool {
@@ -279,8 +243,6 @@ proof fn needs_no_vias<W: Width>(page: Page<W>, row: Int) {
   require page.is_laid_out(), 0 <= row < page.junctions.size
   require every entry in page.rows()[row] { entry.via == no_junction }
   claim Page { ..page, vias: [] }.rows()[row] == page.rows()[row]
-
-  prove every at in 0..page.rows()[row].size { page.rows()[row][at].via == no_junction }
 }
 
 proof fn batches_join_up<W: Width>(
@@ -300,12 +262,7 @@ proof fn batches_join_up<W: Width>(
   claim 0 <= starts[count] <= roads.size
   claim proposed_at(made[..count], node) == graphs.roads_at(roads[..starts[count]], node)
 
-  if count > 0 {
-    batches_join_up(made, count - 1, starts, roads, node)
-    prove made[..count] == made[..count - 1] + [made[count - 1]]
-    prove roads[..starts[count]]
-      == roads[..starts[count - 1]] + roads[starts[count - 1]..starts[count]]
-  }
+  if count > 0 { batches_join_up(made, count - 1, starts, roads, node) }
 }
 
 spec fn are_stored<W: Width>(

@@ -109,9 +109,6 @@ spec fn Scene.has_blocks(self, blocks: [Block]) -> Bool {
 proof fn Scene.has_first_block(self, blocks: [Block], node: Int) {
   require @has_blocks(blocks), @layout.first <= node < @layout.end
   claim @has_block(blocks, node, 0)
-
-  @layout.steps(node)
-  prove @layout.is_node(blocks[@layout.place(node)..@layout.place(node + 1)], node)
 }
 
 proof fn Scene.reads_block(self, blocks: [Block], node: Int, index: Int) {
@@ -123,9 +120,6 @@ proof fn Scene.reads_block(self, blocks: [Block], node: Int, index: Int) {
     and @is_block(blocks[at], node, index)
     and blocks[at].node_bits == slot_at(node)
   claim not 0 < blocks[at].next_time < too_far or @has_block(blocks, node, index + 1)
-
-  prove blocks[@layout.place(node)..@layout.place(node + 1)][index] == blocks[at]
-  prove @is_block(blocks[at], node, index)
 }
 
 proof fn Scene.follows_links(self, block: Block, node: Int, index: Int, label: Int) {
@@ -136,12 +130,9 @@ proof fn Scene.follows_links(self, block: Block, node: Int, index: Int, label: I
     block.reaches[k] >= block.times[k] and @is_label(block.tos[k], label - block.times[k])
   } by {
     if block.times[k] < too_far and label - block.times[k] >= @floor {
-      prove lanes * index + k < @layout.graph.row(node).size
       entry = @layout.graph.row(node)[lanes * index + k]
       prove @layout.graph.has_twin(node, entry)
         and @layout.is_link(block.tos[k], block.times[k], entry)
-      detours.goes_on(@layout.graph, @is_avoided, @from, node, @origin - label, entry)
-      prove @is_near(entry.to) and @reaches(entry.to, label - block.times[k])
     }
   }
 }
@@ -149,8 +140,6 @@ proof fn Scene.follows_links(self, block: Block, node: Int, index: Int, label: I
 proof fn Scene.shares_no_slot(self, a: Int, b: Int) {
   require @is_near(a), @is_near(b), @slot(a) == @slot(b)
   claim a == b
-
-  @layout.spaces_out(min(a, b), max(a, b))
 }
 
 // Whether a node's blocks have the far ends and the times of its links, up to the one numbered
@@ -179,8 +168,6 @@ proof fn Scene.reads_link(self, row: [Block], source: Int, index: Int) {
   claim row[index >> 2].times[index & 3] == min(links[index].seconds, too_far)
   claim 0 < links[index].seconds <= links[source].seconds
   claim @is_within(links[index].to, max_span) and links[index].to != @middle
-
-  prove index >> 2 == index / lanes and index & 3 == index % lanes
 }
 
 proof fn Scene.reads_the_row(self, blocks: [Block], source: Int) {
@@ -193,22 +180,11 @@ proof fn Scene.reads_the_row(self, blocks: [Block], source: Int) {
   claim center < blocks.size
     and (blocks[center].next_time == 0 or @is_row(blocks[center..], source))
 
-  @has_first_block(blocks, @middle)
-  @reads_block(blocks, @middle, 0)
   if blocks[center].next_time == 0 { return }
   own = blocks[center..@layout.place(@middle + 1)]
   prove @layout.is_open(own, @middle)
     and rows.is_by_time(links)
     and own.size == layout.block_count_for(links.size)
-  prove every index in 0..=source {
-    @layout.is_link(
-      own[index / lanes].tos[index % lanes],
-      own[index / lanes].times[index % lanes],
-      links[index],
-    ) and @layout.graph.has_twin(@middle, links[index])
-  } by {
-    prove @layout.is_block(own[index / lanes], @middle, index / lanes)
-  }
 }
 
 proof fn Scene.finds_a_witness(self, labels: [Label], row: [Block], source: Int, target: Int) {
@@ -220,10 +196,8 @@ proof fn Scene.finds_a_witness(self, labels: [Label], row: [Block], source: Int,
 
   claim is_witnessed(@layout.graph, @is_avoided, @middle, source, target)
 
-  @reads_link(row, source, target)
   to = links[target].to
   label = labels[@slot(to)]
-  prove label >= @origin - links[source].seconds - links[target].seconds >= @floor
   if @slot(to) == @slot(@middle) { @shares_no_slot(to, @middle) }
   @shares_no_slot(to, @node_of(@slot(to), label))
   detours.has_time_to_spare(
@@ -260,7 +234,7 @@ fn packs_pair(slot: u32, label: u32, chosen: u32) -> Bool {
 
 proof fn orders_pack(chosen: u32) {
   require chosen < 1 << lanes
-  claim packs(packing_orders[chosen], chosen) by { cases chosen }
+  claim packs(packing_orders[chosen], chosen)
 }
 
 proof fn Scene.queues_more(self, queue: [i32], earlier: [i32], tail: Int) {
@@ -269,18 +243,6 @@ proof fn Scene.queues_more(self, queue: [i32], earlier: [i32], tail: Int) {
     @has_queue(earlier, earlier.size)
   require @has_queue(queue[earlier.size..], tail - earlier.size)
   claim @has_queue(queue, tail)
-
-  half = earlier.size / 2
-  prove every at in 0..tail / 2 { @is_stop(slot_at(queue[2 * at]), queue[2 * at + 1]) } by {
-    if at >= half {
-      prove @is_stop(
-        slot_at(queue[earlier.size..][2 * (at - half)]),
-        queue[earlier.size..][2 * (at - half) + 1],
-      )
-    } else {
-      prove @is_stop(slot_at(earlier[2 * at]), earlier[2 * at + 1])
-    }
-  }
 }
 
 // A slot that falls among the blocks that a search may use is that of the node that was queued.
@@ -298,25 +260,5 @@ proof fn Scene.comes_to(self, blocks: [Block], node: Int, lowest: Int, at: Int) 
     and blocks[lowest + at].node_bits == slot_at(node)
 
   prove lowest + at == @layout.place(node)
-  @has_first_block(blocks, node)
-  @reads_block(blocks, node, 0)
   @layout.spaces_out(min(node, @middle), max(node, @middle))
-}
-
-proof fn keeps_bits(bits: u64, more: u32, shift: Int) {
-  require 0 <= shift <= 64 - lanes
-  claim every at in 0..64 {
-    not has_bit(bits, at) or has_bit(bits | (u64(more) <<% shift), at)
-  }
-
-  claim every at in shift..shift + lanes {
-    not has_bit(more, at - shift) or has_bit(bits | (u64(more) <<% shift), at)
-  }
-}
-
-proof fn keeps_low_bits(bits: u64, count: Int) {
-  require 0 <= count < 64
-  claim every at in 0..count {
-    not has_bit(bits, at) or has_bit(bits & ((u64(1) << count) - 1), at)
-  }
 }

@@ -71,7 +71,6 @@ proof fn Climb.is_no_quicker_than_roads(self, hierarchy: Hierarchy, roads: [Road
   decreases @time_to(rank)
   claim gap(hierarchy, roads, @start, rank) <= @time_to(rank)
 
-  gaps_are_distances(hierarchy, roads, rank, rank, rank)
   if @reached.get(rank) is some(arrival) and arrival.parent != no_junction {
     @is_no_quicker_than_roads(hierarchy, roads, arrival.parent)
     exactness.link_is_a_ride(hierarchy, roads, arrival.parent, rank)
@@ -82,8 +81,6 @@ proof fn Climb.is_no_quicker_than_roads(self, hierarchy: Hierarchy, roads: [Road
 proof fn Climb.has_left_nothing(self, hierarchy: Hierarchy, limit: Int, rank: u32) {
   require @has_ended(hierarchy, limit), @time_to(rank) < limit <= too_long
   claim not @is_waiting(rank)
-
-  heap_root_is_minimum(@queue.items(), is_sooner)
 }
 
 // A rank that was reached as early as it can be isn't stalled.
@@ -96,7 +93,6 @@ proof fn Climb.goes_on(self, hierarchy: Hierarchy, roads: [Road], limit: Int, ra
 
   @has_left_nothing(hierarchy, limit, rank)
   hierarchy.links_are_sound(rank)
-  prove @is_settled(hierarchy, rank, limit)
   prove every link in hierarchy.row(rank) {
     @time_to(link.to) + link.seconds >= @time_to(rank)
   } by {
@@ -129,12 +125,9 @@ proof fn climbs_meet(
   if best.seconds <= quickest { return }
   gaps_are_distances(hierarchy, roads, a, b, other.start)
   gaps_are_distances(hierarchy, roads, one.start, a, other.start)
-  gaps_are_distances(hierarchy, roads, one.start, b, other.start)
-  gaps_are_distances(hierarchy, roads, one.start, a, b)
   gaps_are_distances(hierarchy, roads, other.start, b, b)
   one.is_no_quicker_than_roads(hierarchy, roads, a)
   other.is_no_quicker_than_roads(hierarchy, roads, b)
-  prove one.reached.has(a) and other.reached.has(b)
   if a == b {
     one.has_left_nothing(hierarchy, best.seconds, a)
     other.has_left_nothing(hierarchy, best.seconds, b)
@@ -144,7 +137,6 @@ proof fn climbs_meet(
   } else {
     other.goes_on(hierarchy, roads, best.seconds, b)
     next = first_step(hierarchy, roads, b, a).to
-    gaps_are_distances(hierarchy, roads, a, next, next)
     climbs_meet(hierarchy, roads, best, one, other, a, next)
   }
 }
@@ -194,7 +186,6 @@ proof fn Climb.came_the_quickest_way(
   }
 
   if down.size > 1 {
-    prove @reached.get(down[0])?.parent == down[1]
     @is_no_quicker_than_roads(hierarchy, roads, down[1])
     exactness.link_is_a_ride(hierarchy, roads, down[0], down[1])
     gaps_are_distances(hierarchy, roads, end, down[0], down[1])
@@ -251,34 +242,9 @@ proof fn ways_down_are_quickest(
   claim is_quickest(hierarchy, roads, up.reversed() + down[1..])
 
   one.is_no_quicker_than_roads(hierarchy, roads, up[0])
-  other.is_no_quicker_than_roads(hierarchy, roads, up[0])
   gaps_are_distances(hierarchy, roads, one.start, other.start, other.start)
   one.came_the_quickest_way(hierarchy, roads, up, other.start)
   other.came_the_quickest_way(hierarchy, roads, down, one.start)
-  ranks = up.reversed() + down[1..]
-  prove every i in 1..ranks.size {
-    is_on_the_way(hierarchy, roads, one.start, ranks[i - 1], ranks[i], other.start)
-  } by {
-    if i < up.size {
-      prove is_on_the_way(
-        hierarchy,
-        roads,
-        one.start,
-        up[up.size - i],
-        up[up.size - i - 1],
-        other.start,
-      )
-    } else {
-      prove is_on_the_way(
-        hierarchy,
-        roads,
-        other.start,
-        down[i - up.size + 1],
-        down[i - up.size],
-        one.start,
-      )
-    }
-  }
 }
 
 proof fn halves_are_on_the_way(
@@ -301,7 +267,6 @@ proof fn halves_are_on_the_way(
   }
 
   if not is_exact(hierarchy, roads) { return }
-  exactness.link_is_a_ride(hierarchy, roads, a, via)
   exactness.link_is_a_ride(hierarchy, roads, b, via)
   gaps_are_distances(hierarchy, roads, start, a, via)
   gaps_are_distances(hierarchy, roads, end, b, via)
@@ -320,7 +285,6 @@ proof fn makes_headway(hierarchy: Hierarchy, roads: [Road], start: u32, a: u32, 
   exactness.link_is_a_ride(hierarchy, roads, a, b)
   gaps_are_distances(hierarchy, roads, start, a, b)
   gaps_are_distances(hierarchy, roads, start, b, end)
-  gaps_are_distances(hierarchy, roads, b, end, end)
 }
 
 // Whether some ranks are all different, and none is farther from the start than `seconds`.

@@ -40,21 +40,9 @@ proof fn row_is_sound(hierarchy: Hierarchy, rank: Int) {
   require is_sound_section(hierarchy.sections, rank / section_size, hierarchy.junction_count())
   claim hierarchy.has_sound_row(rank)
 
-  section = hierarchy.sections[rank / section_size]
-  start = section.starts.at(rank % section_size)
   links = hierarchy.row(rank)
-  hierarchy.row_is_in_section(rank)
   prove every i in 0..links.size { hierarchy.is_sound_link(rank, links[i]) } by {
-    prove adds_up(hierarchy.sections, rank, links[i])
     halves_are_in_row(hierarchy, rank, links[i])
-  }
-
-  prove every i in 1..links.size { links[i - 1].to < links[i].to } by {
-    prove section.tos[start + i - 1] < section.tos[start + i]
-  }
-
-  prove every j in 0..links.size {
-    every i in 0..j { links[i].to < links[j].to }
   }
 }
 
@@ -63,8 +51,5 @@ proof fn halves_are_in_row(hierarchy: Hierarchy, rank: Int, link: Link) {
   require adds_up(hierarchy.sections, rank, link)
   claim if link.via != no_junction { link.via < rank and hierarchy.has_halves(rank, link) }
 
-  if link.via != no_junction {
-    prove link.via < rank
-    hierarchy.row_is_in_section(link.via)
-  }
+  if link.via != no_junction { hierarchy.row_is_in_section(link.via) }
 }

@@ -31,8 +31,6 @@ proof fn shifts_bytes(word: u64, count: Int) {
   require 0 < count < word_size
   claim every k in 0..word_size {
     byte_at(word <<% (64 - 8 * count), k) == byte_at(word, k + count - word_size)
-  } by {
-    cases count
   }
 }
 
@@ -45,15 +43,6 @@ proof fn is_short_number(text: [u8], at: Int, count: Int, singles: u64) {
   }
 
   claim is_number(text, at, at + count, value_of(singles))
-
-  prove every n in 0..count {
-    value_of_digits(text[at..at + n + 1], 10)
-      == value_of_digits(text[at..at + n], 10) * 10 + text[at + n] - 48
-  } by {
-    prove text[at..at + n + 1][..n] == text[at..at + n]
-  }
-
-  prove value_of_digits(text[at..at + count], 10) == value_of(singles) by { cases count }
 }
 
 spec fn is_word(word: [u8]) -> Bool {
@@ -66,13 +55,8 @@ proof fn adds_a_word(text: [u8], word: [u8]) {
   claim (text + [' '] + word).word_list() == text.word_list() + [word]
 
   (all, start) = (text + [' '] + word, text.word_start(0))
-  if start == text.size {
-    prove all.word_start(0) == text.size + 1 and all.word_end(text.size + 2) == all.size
-    prove all[text.size + 1..all.size] == word and all[all.size..].word_list() == []
-  } else {
+  if start < text.size {
     end = text.word_end(start + 1)
-    prove all.word_start(0) == start and all.word_end(start + 1) == end
-    prove all[start..end] == text[start..end] and all[end..] == text[end..] + [' '] + word
     adds_a_word(text[end..], word)
   }
 }
@@ -97,13 +81,6 @@ spec fn is_line_so_far(
     and (every i in start..end { text[i] != '\n' })
     and map_text.are_roads(text[colon + 1..end].word_list(), from)
     and map_text.roads_of(text[colon + 1..end].word_list(), from) == roads
-}
-
-proof fn starts_a_line(text: [u8], start: Int, colon: Int, from: Int) {
-  require is_number(text, start, colon, from), text.get(colon) == ':'
-  claim is_line_so_far(text, start, colon, colon + 1, from, [])
-
-  prove text[colon + 1..colon + 1].word_list() == []
 }
 
 proof fn adds_a_road(
@@ -135,10 +112,6 @@ proof fn ends_a_line(text: [u8], start: Int, colon: Int, end: Int, from: Int, ro
   claim is_tidy_line(text[start..end])
     and is_line(text[start..end], from)
     and roads_on(text[start..end]) == roads
-
-  line = text[start..end]
-  prove line.find(':') == colon - start
-  prove line.cut(':').0 == text[start..colon] and line.cut(':').1 == text[colon + 1..end]
 }
 
 spec fn is_tidy_line(line: [u8]) -> Bool {
@@ -157,11 +130,6 @@ spec fn are_tidy(lines: [[u8]], first: Int, roads: [Road]) -> Bool {
   (every line in lines { is_tidy_line(line) })
     and are_lines(lines, first)
     and all_roads(lines) == roads
-}
-
-proof fn stay_tidy(lines: [[u8]], first: Int, roads: [Road], more: [[u8]], more_roads: [Road]) {
-  require are_tidy(lines, first, roads), are_tidy(more, first + lines.size, more_roads)
-  claim are_tidy(lines + more, first, roads + more_roads)
 }
 
 // Whether the lines that follow the line feeds before `end` are just these.
@@ -204,31 +172,6 @@ spec fn is_read_up_to(contents: [u8], header_size: Int, lines: [[u8]], at: Int) 
     and every i in at..stop - 1 { contents[i] != '\n' }
 }
 
-proof fn reads_on(contents: [u8], header_size: Int, lines: [[u8]], piece: Lines, span: Span) {
-  require is_read_up_to(contents, header_size, lines, span.at), piece.are_in(contents, span)
-  claim is_read_up_to(contents, header_size, lines + piece.lines, span.end)
-
-  prove span.at < span.end <= contents.size
-
-  stop = header_size + 1 + text_of(lines).size
-  text = contents[span.at..min(span.end + overlap, contents.size)]
-  end = if span.end + overlap >= contents.size {
-    min(span.end, contents.size - 1) - span.at
-  } else {
-    span.end - span.at
-  }
-
-  prove are_found_in(piece.lines, text, end)
-  prove text.find_or_end('\n') == min(stop - 1 - span.at, text.size)
-  prove text_of(lines + piece.lines) == text_of(lines) + text_of(piece.lines)
-  if piece.lines.size > 0 {
-    next = stop + text_of(piece.lines).size
-    prove next <= span.at + text.size and contents[stop..next] == text_of(piece.lines)
-    prove contents[header_size + 1..next] == contents[header_size + 1..stop] + contents[stop..next]
-    prove every i in span.end..next - 1 { contents[i] == text[i - span.at] and contents[i] != '\n' }
-  }
-}
-
 proof fn reads_all(contents: [u8], header_size: Int, pieces: [Lines], spans: [Span], count: Int) {
   require header_size >= 0,
     contents.get(header_size) == '\n',
@@ -246,16 +189,7 @@ proof fn reads_all(contents: [u8], header_size: Int, pieces: [Lines], spans: [Sp
     if count == 0 { header_size } else { spans[count - 1].end },
   )
 
-  if count > 0 {
-    reads_all(contents, header_size, pieces, spans, count - 1)
-    reads_on(
-      contents,
-      header_size,
-      all_lines(pieces, count - 1),
-      pieces[count - 1],
-      spans[count - 1],
-    )
-  }
+  if count > 0 { reads_all(contents, header_size, pieces, spans, count - 1) }
 }
 
 // The plain reader drops the last line feed, and finds the same lines.
@@ -269,18 +203,10 @@ proof fn splits_again(first: [u8], lines: [[u8]]) {
   claim text[text.size - 1] == '\n' and text[text.size - 2] > ' '
   claim text[..text.size - 1].line_list() == [first] + lines
 
-  body = text[..text.size - 1]
-  if lines.size == 0 {
-    prove body == first and body.find_or_end('\n') == body.size
-    return
-  }
+  if lines.size == 0 { return }
 
   prove lines == [lines[0]] + lines[1..] and is_tidy_line(lines[0])
-  rest = lines[0] + ['\n'] + text_of(lines[1..])
-  prove text_of(lines) == rest
   splits_again(lines[0], lines[1..])
-  prove body.find_or_end('\n') == first.size and body[..first.size] == first
-  prove body[first.size + 1..] == rest[..rest.size - 1]
 }
 
 proof fn spells_the_map(
@@ -305,8 +231,5 @@ proof fn spells_the_map(
   claim spells(contents, map.junction_count, map.roads)
 
   reads_all(contents, header.size, pieces, spans, pieces.size)
-  prove contents == header + ['\n'] + text_of(lines)
   splits_again(header, lines)
-  prove contents.trim_end() == contents[..contents.size - 1]
-  prove ([header] + lines)[1..] == lines
 }

@@ -42,11 +42,7 @@ proof fn pages_join_up(layout: Layout, blocks: [Block], bounds: [Int], count: In
   claim 0 <= bounds[count] <= blocks.size
     and layout.describes(blocks[..bounds[count]], layout.first, page_end(layout, count))
 
-  layout.steps(layout.first)
-  if count > 0 {
-    pages_join_up(layout, blocks, bounds, count - 1)
-    layout.joins(blocks, layout.first, page_end(layout, count - 1), page_end(layout, count))
-  }
+  if count > 0 { pages_join_up(layout, blocks, bounds, count - 1) }
 }
 
 spec fn Columns.have_filled(self, block: Block, at: Int, links_left: Int) -> Bool {
@@ -85,8 +81,4 @@ proof fn Columns.make_a_block<W: Width>(
   require @have_filled(block, start + lanes * index, row.size - lanes * index)
 
   claim layout.is_block(block, node, index)
-
-  prove every at, entry in row { layout.is_link(@tos[start + at], @times[start + at], entry) } by {
-    prove links[start + at].to == entry.to and links[start + at].time() == entry.seconds
-  }
 }
