@@ -3,7 +3,7 @@ import ./contraction { default_witness_limit }
 import ./hierarchy { Link }
 import ./plain_hierarchy { PlainHierarchy }
 import ./road_map { RoadMap, Seconds }
-import ./small_maps { Sketch, hierarchy_of, map_of, plain_times }
+import ./small_maps { Sketch, doubling_star, hierarchy_of, map_of, plain_times }
 import ./soundness
 
 // Checks the routes from every `step`th junction to every junction against the original map.
@@ -52,6 +52,10 @@ test "routes on a grid where everything ties are exact" {
 test "a route may pass every junction, on the longest roads" {
   map = map_of(40, List.filled_by(39, i => (i, i + 1, 0xffff_ffff)))
   expect_exact_routes(map, default_witness_limit, 13)
+}
+
+test "routes are exact where spare shortcuts would double until they outgrew 64 bits" {
+  expect_exact_routes(doubling_star(34), default_witness_limit, 400)
 }
 
 // Rank 0 is the hub of a star. The shortcut from 2 to 3 goes in and out of the spoke at 1.

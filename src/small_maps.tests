@@ -72,3 +72,32 @@ pub fn file_of(map: RoadMap, witness_limit: Size) -> List<u8> {
 pub fn hierarchy_of(map: RoadMap, witness_limit: Size) -> Hierarchy {
   hierarchy_file.decode(file_of(map, witness_limit)) catch _ { panic("a built file is refused") }
 }
+
+// A map on which each round's spare shortcuts take twice as long as the last round's.
+//
+// A star's tips are contracted one to a round, and each becomes the middle of the rest. A tip's
+// quick way to the others is by its gate and the plaza, but each gate is chosen in the same round
+// as the tip before, so that way is no witness.
+pub fn doubling_star(tip_count: Int) -> RoadMap {
+  var roads = List<(Int, Int, Int)>(), count = 0
+  plaza = add_delayed(edit roads, edit count, tip_count + 3)
+  middle = add_delayed(edit roads, edit count, 1)
+  for round in 1..=tip_count {
+    tip = add_delayed(edit roads, edit count, round + 1)
+    gate = add_delayed(edit roads, edit count, round)
+    roads.extend([(middle, tip, 0xffff_ffff), (tip, gate, 1), (gate, plaza, 1)])
+  }
+
+  map_of(count, roads)
+}
+
+// Adds a junction that has to wait for some rounds, as its clique loses just one member in each.
+fn add_delayed(edit roads: List<(Int, Int, Int)>, edit count: Int, rounds: Int) -> Int {
+  junction = count
+  count += rounds + 1
+  for a in junction..count {
+    for b in junction..a { roads.push((a, b, 5)) }
+  }
+
+  junction
+}
