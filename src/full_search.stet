@@ -1,6 +1,7 @@
 // A witness search that works on any overlay, and stops exactly at its limit.
 import ./detours { are_avoided, none_avoided, has_detour }
 import ./graphs { Graph }
+import ./hierarchy { too_long }
 import ./overlay { Overlay }
 import ./page { Link, Width }
 
@@ -78,7 +79,7 @@ pub inline fn FullSearch.run<W: Width>(
   proved require are_avoided(is_avoided, avoids)
   proved require @is_ready(),
     overlay.graph().is_two_way(),
-    source.time() > 0,
+    0 < source.time() < too_long,
     source.to < overlay.node_count
   claim @is_ready()
 

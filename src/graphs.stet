@@ -1,5 +1,5 @@
 // An overlay as the claims see it, and what a merge has to make of it. Nothing here is ever run.
-import ./hierarchy { Section }
+import ./hierarchy { Section, too_long }
 import ./page { no_junction }
 import ./road_map { Road, max_junctions }
 import ./rows { Entry, is_best_of, moved_all, renumbered }
@@ -15,7 +15,8 @@ pub spec fn Graph.is_tidy(self) -> Bool {
   every row in @rows { rows.is_tidy(row) }
 }
 
-// Whether every link takes some time to lead to another node, which has as quick a link back.
+// Whether every link leads to another node, which has as quick a link back, in a time that a
+// hierarchy can hold.
 pub spec fn Graph.is_two_way(self) -> Bool {
   opaque
 
@@ -29,7 +30,7 @@ pub spec fn Graph.is_two_way(self) -> Bool {
 pub spec fn Graph.has_twin(self, node: Int, entry: Entry) -> Bool {
   0 <= entry.to < @rows.size
     and entry.to != node
-    and entry.seconds > 0
+    and 0 < entry.seconds < too_long
     and rows.leads_to(@row(entry.to), node, entry.seconds)
 }
 

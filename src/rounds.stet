@@ -1,12 +1,14 @@
 // Why contracting in rounds makes a hierarchy of the map. Nothing here is ever run.
 import ./graphs { Graph, Retired, nodes_with, numbering }
+import ./hierarchy { too_long }
 import ./page { no_junction }
 import ./rides { has_road }
 import ./road_map { Road, max_junctions }
 import ./rows { Entry, leads_to }
 
 // Each junction has one row, whose links lead to different later junctions, and are real roads or
-// else take as long as two links of an earlier row.
+// else take as long as two links of an earlier row. None takes so long that its file would be
+// refused.
 pub spec fn is_sound(retired: [Retired], roads: [Road], junction_count: Int) -> Bool {
   retired.size == junction_count
     and (every junction in 0..junction_count { is_retired(retired, junction) })
@@ -29,7 +31,7 @@ pub spec fn is_sound_row(
     and every link in row.links {
       is_left(earlier, link.to, junction_count)
         and link.to != row.junction
-        and link.seconds > 0
+        and 0 < link.seconds < too_long
         and is_real(earlier, roads, row.junction, link)
     }
 }
@@ -97,10 +99,10 @@ spec fn has_real_links(graph: Graph, retired: [Retired], roads: [Road]) -> Bool 
   }
 }
 
-// Whether a proposal stands for two links of a chosen node.
+// Whether a proposal stands for two links of a chosen node, and isn't too long to keep.
 pub spec fn is_shortcut(graph: Graph, is_chosen: [Bool], from: Int, entry: Entry) -> Bool {
   opaque
-  from != entry.to and any middle in 0..is_chosen.size {
+  from != entry.to and entry.seconds < too_long and any middle in 0..is_chosen.size {
     is_chosen[middle]
       and entry.via == graph.junction(middle)
       and has_halves(graph.row(middle), from, entry)
@@ -162,7 +164,7 @@ pub proof fn Round.renumbers(self, node: Int) {
 
 pub proof fn Round.shortcut_stays(self, node: Int, entry: Entry) {
   require @is_lawful(), @stays(node), @proposed.row(node).has(entry)
-  claim @stays(entry.to) and entry.to != node and entry.seconds > 0
+  claim @stays(entry.to) and entry.to != node and 0 < entry.seconds < too_long
   claim is_shortcut(@before, @is_chosen, node, entry)
     and @proposed.row(entry.to).has(Entry { ..entry, to: node })
 
@@ -309,7 +311,7 @@ proof fn Round.retires_a_sound_row(
   prove every at, link in row.links {
     is_left(earlier, link.to, junction_count)
       and link.to != row.junction
-      and link.seconds > 0
+      and 0 < link.seconds < too_long
       and is_real(earlier, roads, row.junction, link)
   } by {
     @is_left_until(retired, junction_count, count, @before.rows[node][at].to)

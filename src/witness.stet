@@ -9,6 +9,7 @@
 import ./detours { are_avoided, none_avoided, is_witnessed }
 import ./full_search { FullSearch }
 import ./graphs { Graph }
+import ./hierarchy { too_long }
 import ./overlay { Overlay, Proposal, Proposals }
 import ./page { Link, Width }
 import ./quick_search { QuickSearch }
@@ -189,7 +190,7 @@ proof fn stay_paired<W: Width>(
   require graph.is_tidy(), is_chosen.get(middle) == true, 0 <= target < source < row.size
   require proposal.from == row[source].to, proposal.link.to == row[target].to
   require proposal.via == graph.junction(middle),
-    proposal.link.time() == row[source].seconds + row[target].seconds
+    proposal.link.time() == row[source].seconds + row[target].seconds < too_long
   require every node in 0..is_chosen.size {
     proposals.at(node) == earlier.at(node) + proposal.at(node)
   }
