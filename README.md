@@ -62,10 +62,12 @@ between is only tested.
 **Building,** for every map and witness limit (`build` in src/contraction.stet)
 - Every link has its twin. A round always contracts something, and never two neighbors.
 - A witness is a real detour that's quick enough and passes through no chosen junction, whether a
-  quick search or a full one finds it. Each pair of a chosen junction's links has one, or a shortcut.
+  quick search or a full one finds it. Each pair of a chosen junction's links has one, or a shortcut,
+  unless the two take 2^62 seconds or more.
 - A merge keeps each pair's quickest link, and makes none up.
 - Each junction ends up with one row, whose links lead to different later junctions. Each link is a
   road of the map, or takes as long as its two halves.
+- No link, in any round, takes 2^62 seconds or more, which a hierarchy's file can't hold.
 - No quickest ride is lost: one from any junction to a later one can start with a link in its row.
 
 **Querying** (`find` in src/routing.stet)
@@ -89,9 +91,8 @@ src/proofs/ has the reasons for the modules of the same names.
   relies on that.
 
 ## What's only tested
-- A hierarchy's file reads back as the rows that were built. That includes that it's accepted, and so
-  that no spare shortcut takes 2^62 seconds. src/main.stet passes each stage's result to the next, and
-  prints the route that was found.
+- A hierarchy's file reads back as the rows that were built. That includes that it's accepted.
+  src/main.stet passes each stage's result to the next, and prints the route that was found.
 - `build`, `generate` and `check` don't panic, and a build or a query comes to an end.
 - The bytes are the same on any number of threads. By design, the builder never sees the thread
   count, and the compiler lets a parallel step edit only its own part. The scripts in test/ compare

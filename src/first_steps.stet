@@ -53,12 +53,13 @@ spec fn has_first_step(graph: Graph, roads: [Road], from: Int, to: Int) -> Bool 
   }
 }
 
-// Whether each pair of a node's links has a witness, or else a shortcut.
+// Whether each pair of a node's links has a witness or a shortcut, unless it's too long to matter.
 pub spec fn is_bypassed(graph: Graph, is_chosen: [Bool], proposed: Graph, node: Int) -> Bool {
   opaque
   every source in 0..graph.row(node).size {
     every target in 0..source {
-      has_way_round(graph, is_chosen, proposed, node, source, target)
+      graph.row(node)[source].seconds + graph.row(node)[target].seconds >= too_long
+        or has_way_round(graph, is_chosen, proposed, node, source, target)
     }
   }
 }
@@ -207,6 +208,7 @@ proof fn goes_round(round: Round, roads: [Road], middle: Int, source: Int, targe
 
   require round.is_lawful(), loses_no_way(round), is_exact(round.before, roads)
   require round.is_chosen.get(middle) == true, 0 <= target < source < row.size
+  require row[source].seconds + row[target].seconds < too_long
 
   claim can_head_for(
     round,

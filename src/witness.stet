@@ -81,7 +81,8 @@ pub inline fn Searcher.propose<W: Width>(
   proved require are_paired(proposals, graph, is_chosen)
   claim are_paired(proposals, graph, is_chosen) and has_kept(proposals, old proposals, graph)
 
-  // However early a search gives up, each pair of links gets a shortcut or has a real witness.
+  // However early a search gives up, each pair of links gets a shortcut, has a real witness or is
+  // too long to be on a quickest route.
   claim has_bypassed(proposals, graph, is_chosen, node)
 
   links = overlay.links_of(node)
@@ -95,6 +96,9 @@ pub inline fn Searcher.propose<W: Width>(
 
       if has_none or not @has_witness(links, source, target) {
         (a, b) = (links[source], links[target])
+
+        // Spare shortcuts can double in each round, but no quickest route takes this long.
+        if a.time() + b.time() >= too_long { continue }
         link = Link { to: b.to, seconds: W.from(a.time() + b.time()) }
         proposal = Proposal { from: a.to, via: overlay.junctions[node], link }
         spec earlier = proposals
@@ -141,6 +145,7 @@ pub spec fn has_bypassed_up_to<W: Width>(
     every target in 0..source {
       (source == last_source and target >= last_target)
         or is_witnessed(graph, is_chosen, node, source, target)
+        or row[source].seconds + row[target].seconds >= too_long
         or rows.leads_to(
           proposals.at(row[source].to),
           row[target].to,
