@@ -88,6 +88,15 @@ test "so has a tangle, whatever the size of its times" (seed: u64, limit: u8) {
   expect_plain_bytes(map_of(40, roads), limit)
 }
 
+// The search around 0, from 1, queues the hub 6. Then it finds 2, after which the hub is too far to
+// matter. The hub's links still use up the limit, before the detour by 4 and 5 has reached 3.
+test "so has a map with a hub that a search no longer needs" {
+  middle = [(0, 1, 100), (0, 2, 50), (0, 3, 1)]
+  around = [(1, 2, 130), (2, 3, 51), (1, 4, 1), (4, 5, 1), (5, 3, 1), (1, 6, 120)]
+  spokes = List.filled_by(default_witness_limit, i => (6, 7 + i, 1))
+  expect_plain_bytes(map_of(7 + spokes.size, spokes + middle + around), default_witness_limit)
+}
+
 test "so has a continent" {
   expect_plain_bytes(continent.generate(1500, 2), each(30, 200, default_witness_limit))
 }
