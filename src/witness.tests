@@ -128,6 +128,37 @@ test "a search that's cut short in its last node's links isn't complete" {
     == Findings { unwitnessed: 1, is_complete: false }
 }
 
+// Witnesses take many steps along a ring of quick roads, and slow roads lead off it to the hubs. So
+// a search meets hubs while it still has targets to find, on both sides of its horizon.
+test "quick searches agree with full ones among hubs, at any limit" (seed: u64) {
+  (ring, hubs) = (24, 4)
+  var rng = random.new(seed), count = ring + hubs
+  longest = 8 << rng.below(14)
+  var roads = List.filled_by(ring, i => (i, (i + 1) % ring, 1 + rng.below(3)))
+  for _ in 0..2 * ring {
+    roads.push((rng.below(ring), rng.below(ring + hubs), longest - rng.below(longest / 2)))
+  }
+
+  for hub in ring..ring + hubs {
+    for _ in 0..55 + rng.below(200) {
+      roads.push((hub, count, 1 + rng.below(longest)))
+      count += 1
+    }
+  }
+
+  overlay = Overlay<Int>.of(map_of(count, roads))
+  window = window_onto(overlay)
+  for limit in rng.below(10)..400 by 10 {
+    var searcher = Searcher.new(window, limit)
+    for node in 0..ring {
+      other = u32(rng.below(ring + hubs))
+      is_neighbor = overlay.links_of(u32(node)).any(link => link.to == other)
+      avoided = [if is_neighbor { u32(node) } else { other }]
+      expect searcher.pairs(overlay, node, avoided) == searcher.slow_pairs(overlay, node, avoided)
+    }
+  }
+}
+
 test "quick searches agree with full ones, wherever the window is on a large map" {
   count = 80_000
   var rng = random.new(1), roads = List<(Int, Int, Int)>()
