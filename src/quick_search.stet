@@ -211,8 +211,10 @@ inline fn explore(
       spec earlier = queue[..tail]
       tail += relax(block, label, horizon, edit labels, edit queue[tail..], edit seen, scene)
       proof scene.queues_more(queue, earlier, tail)
-      if i32(block.next_time) > label - horizon { break }
+
+      // Even beyond the horizon, a hub's links count toward the limit, and `seen` lacks some.
       if block.is_off_limits() { return none }
+      if i32(block.next_time) > label - horizon { break }
       at += 1
     }
 
