@@ -94,10 +94,11 @@ src/proofs/ has the reasons for the modules of the same names.
 - A hierarchy's file reads back as the rows that were built. That includes that it's accepted.
   src/main.stet passes each stage's result to the next, and prints the route that was found.
 - `build`, `generate` and `check` don't panic, and a build or a query comes to an end.
-- The bytes are the same on any number of threads. By design, the builder never sees the thread
-  count, and the compiler lets a parallel step edit only its own part. The scripts in test/ compare
-  real threads with each other and with checksums from the first, untuned version: on continents, and
-  in test/threads.sh with shuffled numbers, hubs, very long times and low witness limits.
+- The bytes are the same on any number of threads. The compiler checks that generating, building and
+  encoding can't ask for the thread count or the time, and that a parallel step edits only its own
+  part. The scripts in test/ compare real threads with each other and with checksums from the first,
+  untuned version: on continents, and in test/threads.sh with shuffled numbers, hubs, very long times
+  and low witness limits.
 - The builder writes the same bytes as the plain one in src/plain_contraction.tests. That covers which
   junctions are chosen, which link wins a tie, and that a quick search finds just what a full one does.
 - A full witness search proposes no shortcut that isn't needed.

@@ -28,7 +28,7 @@ data Cell { x: Int, y: Int }
 
 // Returns a map on which every junction can be reached from every other. Junctions are numbered in
 // rows, from the northwest.
-pub fn generate(junction_count: JunctionCount, seed: u64) -> RoadMap {
+pub fn generate(junction_count: JunctionCount, seed: u64) -> RoadMap uses nothing {
   // This leaves about half of the grid as sea.
   terrain = Terrain { seed, side: (2 * junction_count).isqrt() + 1 }
   junction_at = terrain.raise_land(junction_count)

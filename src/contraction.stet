@@ -38,8 +38,9 @@ type Builder<W> {
   map: ProofOnly<RoadMap>,
 }
 
-// Each witness search looks at no more than `witness_limit` links.
-pub fn build(take map: RoadMap, witness_limit: Size) -> Outcome {
+// Each witness search looks at no more than `witness_limit` links. With no port, a build can't ask
+// how many cores there are, or what time it is.
+pub fn build(take map: RoadMap, witness_limit: Size) -> Outcome uses nothing {
   claim rounds.is_sound(all_retired(result.sections), (old map).roads, (old map).junction_count)
 
   // Whatever the witness limit is, no quickest ride is lost.

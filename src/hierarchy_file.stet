@@ -39,7 +39,7 @@ pub table Damage | message: Str {
 
 // Passes the file to `add`, a piece at a time. The sections have a row for each junction, in order
 // of rank, and their links lead to junctions, in any order.
-pub fn write<E>(sections: [Section], add: fn([u8]) fails E) fails E {
+pub fn write<E>(sections: [Section], add: fn([u8]) fails E) fails E uses nothing {
   ranks = ranks_of(sections)
   var header = copy magic.bytes
   header.put_le32(u32(ranks.size))
