@@ -10,10 +10,10 @@ fail() { echo "$1"; exit 1; }
 timeout 20 "$PROGRAM" build a.map alone.ch --threads 1
 
 # These run at once, so that their threads are interrupted at different points. No build gets more
-# threads than the machine has cores.
+# threads than there are cores, so STET_CORES makes this machine act like one with that many.
 builds=
 for threads in 2 3 4 7 16; do
-  "$PROGRAM" build a.map $threads.ch --threads $threads &
+  STET_CORES=$threads "$PROGRAM" build a.map $threads.ch --threads $threads &
   builds="$builds $!"
 done
 for build in $builds; do wait "$build"; done

@@ -27,10 +27,11 @@ reshape() {
 }
 
 # Builds odd.map with the witness limit $2, three times at once, and records it under the name $1.
+# STET_CORES lets a build have more threads than this machine has cores.
 compare() {
   builds=
   for threads in 1 3 16; do
-    "$PROGRAM" build odd.map $threads.ch --threads $threads --witness-limit "$2" &
+    STET_CORES=16 "$PROGRAM" build odd.map $threads.ch --threads $threads --witness-limit "$2" &
     builds="$builds $!"
   done
   for build in $builds; do wait "$build"; done
