@@ -19,7 +19,8 @@ quickly. The work is done in parallel rounds, and the file has the same bytes on
 
 `check` compares random routes with plain Dijkstra's on the map. `build --witness-limit N` sets how
 many links each witness search may look at. The exit code is 1 if there's no route or a check fails,
-2 for a bad option or input file, and 3 if the output can't be written.
+2 for a bad option or input file, and 3 if the output can't be written. It's 141 if the output
+is a pipe that closes early.
 
 A map is text, and you can write your own. The formats are described at the top of
 src/road_map.stet and src/hierarchy_file.stet.
@@ -36,7 +37,8 @@ src/contraction.stet repeats these steps until no junction is left.
 Most searches are small, and run on a copy of part of the graph that's laid out for vectors
 (src/window.stet, src/quick_search.stet). One that comes near the witness limit, a hub, a very long
 time or a distant number is run again in full (src/full_search.stet), so the bytes don't depend on
-which ran. Maps build fastest if junctions that are close together have close numbers.
+which ran. Maps build fastest if junctions that are close together have close numbers. Some
+that are nothing like a continent build very slowly, and NOTES.md lists them.
 
 These are from a four-core machine, and include reading and writing the files.
 
