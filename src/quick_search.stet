@@ -46,7 +46,8 @@ pub fn QuickSearch.new() -> QuickSearch {
 //
 // It takes nodes in the same order as a full search, but over half of those have no way on that's
 // quick enough to matter, and it skips them. It still counts their links, as soon as it sees them,
-// so it gives up if a full search could have reached its limit.
+// so it gives up if a full search could have reached its limit. It can't count all of a hub's, so
+// it queues every hub that it reaches, and gives up when one's turn comes, unless that's avoided.
 pub inline fn QuickSearch.run(
   edit self,
   window: Window,
@@ -212,7 +213,7 @@ inline fn explore(
       tail += relax(block, label, horizon, edit labels, edit queue[tail..], edit seen, scene)
       proof scene.queues_more(queue, earlier, tail)
 
-      // Even beyond the horizon, a hub's links count toward the limit, and `seen` lacks some.
+      // Even beyond the horizon, a hub's links count toward the limit.
       if block.is_off_limits() { return none }
       if i32(block.next_time) > label - horizon { break }
       at += 1
@@ -237,8 +238,10 @@ inline fn explore(
       prove scene.is_stop(slot_at(queue[2 * (head / 2)]), queue[2 * (head / 2) + 1])
       spec here = scene.node_of(slot, label)
       head += 2
-      if label < labels[slot] { continue }
       block = try blocks.get(at)
+
+      // A hub's label may have improved only beyond the horizon, where a full search's wouldn't.
+      if label < labels[slot] and not block.is_off_limits() { continue }
       proof scene.comes_to(all_blocks, here, lowest, at)
       node = block.node_near(middle)
       prove node == here
