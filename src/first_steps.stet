@@ -225,6 +225,7 @@ proof fn goes_round(round: Round, roads: [Road], middle: Int, source: Int, targe
     row[source].seconds + row[target].seconds,
   )
 
+  // Both ends stay, and have either a shortcut, which is offered to each, or a witness.
   (a, b, seconds) = (row[source].to, row[target].to, row[source].seconds + row[target].seconds)
   prove round.stays(a) and round.stays(b) and a != b
   prove is_bypassed(round.before, round.is_chosen, round.proposed, middle)

@@ -229,7 +229,6 @@ proof fn Round.keeps_twins(self, at: Int) {
     (node, source) = (Int(@kept()[at]), @source(at, entry))
     @renumbers(source.to)
     if @proposed.row(node).has(source) {
-      @shortcut_stays(node, source)
       @keeps(source.to, Entry { ..source, to: node })
     } else {
       @keeps(source.to, @before.twin(node, source))
@@ -279,19 +278,8 @@ proof fn Round.keeps_real_links(self, retired: [Retired], roads: [Road], at: Int
     is_real(retired + @retired(), roads, @after.junction(at), rows.moved(entry, @after.junctions))
   } by {
     (node, source) = (Int(@kept()[at]), @source(at, entry))
-    @renumbers(source.to)
     if @proposed.row(node).has(source) { @shortcut_is_real(retired, roads, node, source) }
   }
-}
-
-// A node's junction is left until its own row is added.
-proof fn Round.is_left_until(self, retired: [Retired], junction_count: Int, count: Int, node: Int) {
-  require @is_lawful(),
-    graphs.is_rising(@before.junctions),
-    has_the_rest(@before, retired, junction_count)
-  require 0 <= node < @is_chosen.size, 0 <= count <= @chosen().size
-  require @stays(node) or (count < @chosen().size and @chosen()[count] == node)
-  claim is_left(retired + @retired()[..count], @before.junction(node), junction_count)
 }
 
 proof fn Round.retires_a_sound_row(
@@ -306,16 +294,6 @@ proof fn Round.retires_a_sound_row(
     has_the_rest(@before, retired, junction_count)
   require has_real_links(@before, retired, roads), 0 <= count < @chosen().size
   claim is_sound_row(@retired()[count], retired + @retired()[..count], roads, junction_count)
-
-  (node, row, earlier) = (Int(@chosen()[count]), @retired()[count], retired + @retired()[..count])
-  prove every at, link in row.links {
-    is_left(earlier, link.to, junction_count)
-      and link.to != row.junction
-      and 0 < link.seconds < too_long
-      and is_real(earlier, roads, row.junction, link)
-  } by {
-    @is_left_until(retired, junction_count, count, @before.rows[node][at].to)
-  }
 }
 
 proof fn Round.leaves_the_rest(self, retired: [Retired], junction_count: Int) {

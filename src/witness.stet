@@ -101,11 +101,7 @@ pub inline fn Searcher.propose<W: Width>(
         if a.time() + b.time() >= too_long { continue }
         link = Link { to: b.to, seconds: W.from(a.time() + b.time()) }
         proposal = Proposal { from: a.to, via: overlay.junctions[node], link }
-        spec earlier = proposals
         proposals.add(proposal)
-        proof stay_paired(proposals, earlier, proposal, graph, is_chosen, node, source, target)
-      } else {
-        prove @found(graph.row(node), source, target)
       }
     }
   }
@@ -178,29 +174,6 @@ pub spec fn are_paired<W: Width>(proposals: Proposals<W>, graph: Graph, is_chose
           or proposals.at(entry.to).has(Entry { ..entry, to: node }))
     }
   }
-}
-
-proof fn stay_paired<W: Width>(
-  proposals: Proposals<W>,
-  earlier: Proposals<W>,
-  proposal: Proposal<W>,
-  graph: Graph,
-  is_chosen: [Bool],
-  middle: Int,
-  source: Int,
-  target: Int,
-) {
-  spec row = graph.row(middle)
-
-  require graph.is_tidy(), is_chosen.get(middle) == true, 0 <= target < source < row.size
-  require proposal.from == row[source].to, proposal.link.to == row[target].to
-  require proposal.via == graph.junction(middle),
-    proposal.link.time() == row[source].seconds + row[target].seconds < too_long
-  require every node in 0..is_chosen.size {
-    proposals.at(node) == earlier.at(node) + proposal.at(node)
-  }
-
-  claim if are_paired(earlier, graph, is_chosen) { are_paired(proposals, graph, is_chosen) }
 }
 
 // Looks for witnesses from the node's link number `source`. They keep off the node, and off those
