@@ -1,12 +1,7 @@
 # Notes
 
 ## Open questions about the spec
-- Do roads have a direction? The spec doesn't say. Here each road can be ridden both ways, in the same time.
-- Can a road take no time? Here it can't: a riding time is a whole number of seconds, from 1 up.
-- Do maps that are written by hand have to build in seconds too? Here only generated ones do, and three kinds are known to cost far more than their size. A cure for the first would change every file's bytes.
-  - A road of 20,000 equal steps, numbered in the order of the hash that breaks ties, takes 10,008 rounds and 10 s. Mixing the round's number into the hash should break up that order.
-  - A sparse map with no geography, whose 10,000 junctions are joined at random, takes 19 s. The usual answer is to leave a dense core uncontracted.
-  - Two groups of 300 junctions, with a road from each of one to each of the other, take 1.2 GB. A round holds all its proposals before it merges the doubled ones.
+None.
 
 ## Rules that must always hold
 1. Two depots that start from the same map and options get the same bytes, however many threads they use and however those are timed.
@@ -14,10 +9,14 @@
 3. A route is made of real roads, which join up from its start to its end, and whose times add up to its total.
 4. A witness search that gives up early may add a spare shortcut, but never changes how long a route takes.
 5. No two junctions that are contracted in the same round are neighbors, and no witness passes through any of them.
-6. A damaged hierarchy or a malformed map is refused, and never crashes the tool.
-7. A generated map of a hundred thousand junctions builds in seconds, faster with more cores, and a query visits only a small part of the map.
+6. A damaged hierarchy, or a malformed map or jobs file, is refused, and never crashes the tool.
+7. A generated map of a hundred thousand junctions builds in seconds, faster with more cores, and a query visits only a small part of the map. Other maps may take longer.
+8. A tour can be ridden as printed: its roads are real and join up from the depot back to it, its times add up, each parcel taken is picked up and later dropped on time, and the bag is never overfull.
+9. No tour on the original map that keeps those rules, and takes under 2^62 seconds, delivers more parcels, or as many and is back sooner.
+10. Depots with the same map and jobs get the same stops, in the same order at the same times, whatever their cores or witness limits.
 
 ## Other rules
+- Each road can be ridden both ways in the same time, which is a whole number of seconds, from 1 up.
 - The same seed and junction count give the same map on every machine, and it's all in one piece.
 - The witness limit, 4,000 by default, affects the bytes, so depots have to agree on it. `--threads` doesn't, and gives no more threads than there are cores.
 - The formats hold up to 2^30 junctions, and roads of up to 2^32 - 1 seconds. Memory runs out long before the first of those.
@@ -27,3 +26,9 @@
 - Of equally quick links between two junctions, the older one stays, or else the one that was proposed first.
 - "Junctions visited" counts each junction that a query's two searches reach, twice if both do.
 - `generate` and `build` replace an existing file, but `build` refuses to replace its own map. Both print a summary on standard error.
+- Of equally good tours, the one with the lower parcel number at the first stop where they differ wins.
+- Between two stops, a tour has the roads that `route` prints. Where routes tie, those may depend on the witness limit.
+- A tour of twelve parcels on four million junctions takes about two seconds at most to plan.
+- In a jobs file, a line may start or end with spaces or tabs, and a number may have leading zeros. A byte order mark, or a CR that no LF follows, makes its line bad.
+- Of two `depot`, `bag` or `handling` lines, the second is the bad one, even if they agree.
+- `tour` reports a bad hierarchy before a bad line, and a bad line before a missing depot.

@@ -38,7 +38,11 @@ Most searches are small, and run on a copy of part of the graph that's laid out 
 (src/window.stet, src/quick_search.stet). One that comes near the witness limit, a hub, a very long
 time or a distant number is run again in full (src/full_search.stet), so the bytes don't depend on
 which ran. Maps build fastest if junctions that are close together have close numbers. Some
-that are nothing like a continent build very slowly, and NOTES.md lists them.
+that are nothing like a continent cost far more than their size, and three such shapes are known:
+- A road of 20,000 equal steps, numbered in the order of the hash that breaks ties, takes 10,008
+  rounds and 10 s.
+- A sparse map with no geography, whose 10,000 junctions are joined at random, takes 19 s.
+- Two groups of 300 junctions, with a road from each of one to each of the other, take 1.2 GB.
 
 These are from a four-core machine, and include reading and writing the files.
 
