@@ -1,0 +1,100 @@
+// A courier's jobs for one tour, and their file, which is text with these lines in any order:
+//
+//   depot 0
+//   bag 5
+//   handling 10
+//   parcel 3 1 2
+//   parcel 0 5 2 by 150
+//
+// The last is a parcel from junction 0 to junction 5 that weighs 2, and whose drop has to end
+// within 150 seconds of the start. Only the depot is required.
+
+pub const max_parcels = 12
+
+const blanks = ascii_set(" \t")
+
+pub data Parcel { from: u32, to: u32, weight: u32, deadline: u32? = none }
+
+// `bag` is the most weight that may be carried, and `handling` is the seconds that each stop takes.
+pub data Jobs { depot: u32, bag: u32? = none, handling: u32 = 0, parcels: List<Parcel> = [] }
+  where parcels.size <= max_parcels
+
+pub spec fn Jobs.are_on(self, junction_count: Int) -> Bool {
+  @depot < junction_count
+    and every parcel in @parcels { parcel.from < junction_count and parcel.to < junction_count }
+}
+
+pub table Problem  | message: Str {
+  unknown_line     | "expected `depot J`, `bag W`, `handling S` or `parcel FROM TO WEIGHT [by SECONDS]`"
+  bad_number       | "expected a number from 0 to 4294967295"
+  unknown_junction | "it names a junction that isn't on the map"
+  repeated         | "an earlier line has set this already"
+  too_many_parcels | "a tour has at most 12 parcels"
+}
+
+pub type BadJobs = line(number: Int, Problem) | no_depot
+
+// What the lines so far have said.
+data Draft {
+  depot: u32? = none,
+  bag: u32? = none,
+  handling: u32? = none,
+  parcels: List<Parcel> = [],
+}
+
+pub fn Jobs.parse(text: [u8], junction_count: Size) -> Jobs fails BadJobs {
+  claim never panics
+  claim if succeeds { result.are_on(junction_count) }
+
+  var draft = Draft {}
+  for index, line in text.lines() {
+    draft.add(line, junction_count) catch problem { fail BadJobs.line(index + 1, problem) }
+  }
+
+  depot = draft.depot else fail BadJobs.no_depot
+  Jobs { depot, bag: draft.bag, handling: draft.handling else 0, parcels: draft.parcels }
+}
+
+fn Draft.add(edit self, line: [u8], junction_count: Size) fails Problem {
+  words = line.split_in(blanks).filter(word => not word.is_empty())
+  match words {
+    [] => {}
+    ["depot", junction] => set_once(edit @depot, parse_junction(junction, junction_count))
+    ["bag", weight] => set_once(edit @bag, parse_number(weight))
+    ["handling", seconds] => set_once(edit @handling, parse_number(seconds))
+    ["parcel", from, to, weight, ..] => {
+      if @parcels.size == max_parcels { fail Problem.too_many_parcels }
+      @parcels.push(Parcel {
+        from: parse_junction(from, junction_count),
+        to: parse_junction(to, junction_count),
+        weight: parse_number(weight),
+        deadline: parse_deadline(words[4..]),
+      })
+    }
+    else => fail Problem.unknown_line
+  }
+}
+
+fn set_once(edit setting: u32?, value: u32) {
+  if setting is not none { fail Problem.repeated }
+  setting = value
+}
+
+fn parse_deadline(words: [[u8]]) -> u32? {
+  match words {
+    [] => none
+    ["by", seconds] => parse_number(seconds)
+    else => fail Problem.unknown_line
+  }
+}
+
+fn parse_junction(word: [u8], junction_count: Size) -> u32 {
+  junction = parse_number(word)
+  if junction >= junction_count { fail Problem.unknown_junction }
+  junction
+}
+
+fn parse_number(word: [u8]) -> u32 {
+  number = word.parse_digits(10) else fail Problem.bad_number
+  u32.of(number) else fail Problem.bad_number
+}
