@@ -27,6 +27,9 @@ data Arrival { seconds: Int, parent: u32 }
 // One of the two searches. It reaches so few ranks that a table of them all would be wasted.
 type Climb { reached: Map<u32, Arrival>, queue: Heap<Stop>, start: u32 }
 
+// Two searches that have ended, and where they met soonest.
+data Meeting { outward: Climb, inward: Climb, best: Stop }
+
 // `map` is only there for the claims, which hold for any list of roads.
 pub fn find(
   hierarchy: Hierarchy,
@@ -54,23 +57,8 @@ pub fn find(
     is_ride(map, route.roads, from, to) and time_of(route.roads) == route.seconds < too_long
   }
 
-  (start, end) = (hierarchy.rank_of(from), hierarchy.rank_of(to))
-  var outward = Climb.new(start), inward = Climb.new(end)
-  var best = Stop { seconds: too_long, rank: no_junction }
-  while min(outward.next_time(), inward.next_time()) < best.seconds {
-    invariant outward.is_from(hierarchy, start) and inward.is_from(hierarchy, end)
-    invariant outward.is_thorough(hierarchy, best.seconds, no_junction)
-    invariant inward.is_thorough(hierarchy, best.seconds, no_junction)
-    invariant is_meeting(best, outward, inward) and misses_no_meeting(best, outward, inward)
-
-    if outward.next_time() <= inward.next_time() {
-      outward.step(hierarchy, inward, edit best)
-    } else {
-      inward.step(hierarchy, outward, edit best)
-    }
-  }
-
-  proof meeting_is_quickest(hierarchy, map, best, outward, inward)
+  Meeting { outward, inward, best } =
+    meet(hierarchy, hierarchy.rank_of(from), hierarchy.rank_of(to), map)
   visited = outward.reached.size + inward.reached.size
   if best.rank == no_junction { return Answer { route: none, visited } }
 
@@ -89,7 +77,48 @@ pub fn find(
   Answer { route: Route { seconds: best.seconds, roads }, visited }
 }
 
-fn no_roads() -> ProofOnly<List<Road>> { proof_only([]) }
+// Returns how long `find`'s route takes from each of some junctions to each, or `too_long` where
+// there's none. It unpacks no roads, so a long route costs no more than a short one.
+pub fn times_between(
+  hierarchy: Hierarchy,
+  junctions: [u32],
+  map: ProofOnly<List<Road>> = no_roads(),
+) -> List<List<Int>> {
+  proved require hierarchy.is_well_formed()
+  proved require every junction in junctions { junction < hierarchy.junction_count() }
+
+  ranks = junctions.map(junction => hierarchy.rank_of(junction))
+  ranks.map(start => ranks.map(end => meet(hierarchy, start, end, map).best.seconds))
+}
+
+fn meet(hierarchy: Hierarchy, start: u32, end: u32, map: ProofOnly<List<Road>>) -> Meeting {
+  proved require hierarchy.is_well_formed()
+  proved require start < hierarchy.junction_count(), end < hierarchy.junction_count()
+  claim never panics
+  claim result.outward.is_from(hierarchy, start) and result.inward.is_from(hierarchy, end)
+  claim is_meeting(result.best, result.outward, result.inward)
+  claim if is_exact(hierarchy, map) { result.best.seconds == gap(hierarchy, map, start, end) }
+
+  var outward = Climb.new(start), inward = Climb.new(end)
+  var best = Stop { seconds: too_long, rank: no_junction }
+  while min(outward.next_time(), inward.next_time()) < best.seconds {
+    invariant outward.is_from(hierarchy, start) and inward.is_from(hierarchy, end)
+    invariant outward.is_thorough(hierarchy, best.seconds, no_junction)
+    invariant inward.is_thorough(hierarchy, best.seconds, no_junction)
+    invariant is_meeting(best, outward, inward) and misses_no_meeting(best, outward, inward)
+
+    if outward.next_time() <= inward.next_time() {
+      outward.step(hierarchy, inward, edit best)
+    } else {
+      inward.step(hierarchy, outward, edit best)
+    }
+  }
+
+  proof meeting_is_quickest(hierarchy, map, best, outward, inward)
+  Meeting { outward, inward, best }
+}
+
+pub fn no_roads() -> ProofOnly<List<Road>> { proof_only([]) }
 
 // Returns the roads along a list of ranks, each of which has a link with the next.
 fn unpack(hierarchy: Hierarchy, ranks: [u32], map: ProofOnly<List<Road>>) -> List<Road>

@@ -88,3 +88,13 @@ test "routes through a hub with hundreds of roads are exact" {
   rim = List.filled_by(300, i => (i + 1, (i + 1) % 300 + 1, 1 + i % 5))
   expect_exact_routes(map_of(301, spokes + rim), default_witness_limit, 150)
 }
+
+test "a table of times has the quickest between each pair, in the order asked for" (
+  sketch: Sketch,
+  picks: [u8; 5],
+) {
+  map = sketch.road_map()
+  junctions = picks.map(pick => u32(pick % map.junction_count))
+  expect times_between(hierarchy_of(map, each(0, default_witness_limit)), junctions)
+    == junctions.map(from => junctions.map(to => plain_times(map, from)[to] else too_long))
+}
