@@ -24,6 +24,24 @@ pub spec fn Jobs.are_on(self, junction_count: Int) -> Bool {
     and every parcel in @parcels { parcel.from < junction_count and parcel.to < junction_count }
 }
 
+// The junctions at which a tour may stop: the depot, and then each parcel's two ends. A place is an
+// index in this list.
+pub fn Jobs.places(self) -> List<u32> {
+  var places: List<u32> = [@depot]
+  for parcel in @parcels { places.extend([parcel.from, parcel.to]) }
+  places
+}
+
+pub const depot_place = 0
+
+pub fn pickup_place(parcel: Size) -> Int { 2 * parcel + 1 }
+
+pub fn drop_place(parcel: Size) -> Int { 2 * parcel + 2 }
+
+pub fn Jobs.can_carry(self, weight: Int) -> Bool { @bag is not some(most) or weight <= most }
+
+pub fn Parcel.is_late(self, seconds: Int) -> Bool { @deadline is some(latest) and seconds > latest }
+
 pub table Problem  | message: Str {
   unknown_line     | "expected `depot J`, `bag W`, `handling S` or `parcel FROM TO WEIGHT [by SECONDS]`"
   bad_number       | "expected a number from 0 to 4294967295"
