@@ -82,7 +82,7 @@ fn route(file: Path, from: Int, to: Int) {
   found = answer.route else fail Failure.no_route("there's no route from {from} to {to}")
   var text =
     "{found.seconds} seconds, {found.roads.size} roads, {answer.visited} junctions visited\n"
-  for road in found.roads { text.add("{road.from} {road.to} {road.seconds}\n") }
+  routing.add_roads(edit text, found.roads)
   print(text)
 }
 

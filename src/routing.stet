@@ -77,6 +77,11 @@ pub fn find(
   Answer { route: Route { seconds: best.seconds, roads }, visited }
 }
 
+// Adds a line for each road, with its start, its end and its time.
+pub fn add_roads(edit text: Text, roads: [Road]) {
+  for road in roads { text.add("{road.from} {road.to} {road.seconds}\n") }
+}
+
 // Returns how long `find`'s route takes from each of some junctions to each, or `too_long` where
 // there's none. It unpacks no roads, so a long route costs no more than a short one.
 pub fn times_between(
