@@ -8,10 +8,12 @@ import ./continent
 import ./contraction
 import ./hierarchy { Hierarchy }
 import ./hierarchy_file
+import ./jobs { Jobs }
 import ./pieces { Source }
 import ./road_map { JunctionCount, RoadMap }
 import ./routing
 import ./tidy_map
+import ./tour
 
 // Prepares routing data for cycle couriers, with the same bytes on any number of cores.
 type Command =
@@ -19,6 +21,7 @@ type Command =
   | build(map: cli.File, hierarchy: cli.File, Build)  // contract a map, and write its hierarchy
   // print the quickest route between two junctions
   | route(hierarchy: cli.File, from: Int, to: Int)
+  | tour(hierarchy: cli.File, jobs: cli.File)         // print the best tour for a courier's parcels
   | check(map: cli.File, hierarchy: cli.File, Check)  // compare random routes with plain Dijkstra's
 
 type Positive = Int where it >= 1
@@ -86,6 +89,18 @@ fn route(file: Path, from: Int, to: Int) {
   print(text)
 }
 
+// Returns the exit code, which is 1 if a parcel is left.
+fn plan_tour(file: Path, jobs_file: Path) -> u8 {
+  loaded = load_hierarchy(file)
+  jobs = load_jobs(jobs_file, loaded.junction_count())
+  outcome = tour.plan(loaded, jobs) catch _ {
+    fail Failure.bad_input("{file}: its route doubles back")
+  }
+
+  print(outcome.to_text())
+  if outcome.leaves_any() { 1 } else { 0 }
+}
+
 fn check(map_file: Path, file: Path, options: Check) {
   map = load_map(map_file)
   loaded = load_hierarchy(file)
@@ -121,6 +136,16 @@ fn load_hierarchy(file: Path) -> Hierarchy {
   }
 }
 
+fn load_jobs(file: Path, junction_count: Size) -> Jobs {
+  text = load(file)
+  Jobs.parse(text, junction_count) catch e {
+    fail Failure.bad_input(match e {
+      :line(number, problem) => "{file}: line {number}: {problem.message}"
+      :no_depot => "{file}: it names no depot"
+    })
+  }
+}
+
 // Reads a regular file the quick way. After any trouble it returns none, and the caller reads the
 // file whole, which either works or says what's wrong.
 fn try_in_pieces<T: Owned>(path: Path, read_pieces: fn(Source) -> T?) -> T? {
@@ -145,27 +170,29 @@ fn print(text: Str) {
   io.with_stdout(add => add(text)) catch e { fail Failure.write_failed("{e}") }
 }
 
-fn run(command: Command) {
+// Returns the exit code.
+fn run(command: Command) -> u8 {
   match command {
     :generate(map, options) => generate(map.path(), options)
     :build(map, out, options) => build(map.path(), out.path(), options)
     :route(file, from, to) => route(file.path(), from, to)
+    :tour(file, jobs_file) => return plan_tour(file.path(), jobs_file.path())
     :check(map, file, options) => check(map.path(), file.path(), options)
   }
+
+  0
 }
 
 fn main() -> u8 {
   cores.use_huge_pages()
   command = cli.read<Command>("shortcuts") catch e { return cli.report(e) }
   run(command) catch failure {
-    return match failure {
+    match failure {
       :no_route(message) | :mismatch(message) => report_error(1, message)
       :bad_input(message) => report_error(2, message)
       :write_failed(message) => report_error(3, message)
     }
   }
-
-  0
 }
 
 fn report_error(exit_code: u8, message: Str) -> u8 {

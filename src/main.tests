@@ -3,6 +3,7 @@ import server/scenarios {
   CommandResult, check_all_or_nothing, check_concurrent, read_file, read_file_bytes, run_command,
   write_file,
 }
+import ./plain_hierarchy { doubling_back }
 import ./small_maps { file_of }
 
 // A triangle whose long side is slower than the way round, a spur, and an island.
@@ -120,6 +121,194 @@ test "whatever fails, a hierarchy is the old one or the new one" with scenarios 
   with_tool(() => {
     write_file("a.ch", "an older file")
     check_all_or_nothing("build village.map a.ch")
+  })
+}
+
+const town = "junctions 8\n0: 1/40 4/70\n1: 2/30 4/55\n2: 3/50\n3: 4/65 5/20\n4:\n5:\n6: 7/10\n7:\n"
+
+fn tour_of_town(jobs_text: Str) -> CommandResult {
+  write_file("town.map", town)
+  write_file("a.jobs", jobs_text)
+  expect run_command("build town.map town.ch").exit_code == 0
+  run_command("tour town.ch a.jobs")
+}
+
+test "a tour prints its roads and stops in order" with scenarios {
+  with_tool(() => {
+    text = "depot 0\nhandling 10\nparcel 1 2 3\n"
+    stdout = """
+      160 seconds, 1 parcels, 4 roads
+      0 1 40
+      pick up 1 at 1 after 50 seconds
+      1 2 30
+      drop 1 at 2 after 90 seconds
+      2 1 30
+      1 0 40
+
+      """
+    expect tour_of_town(text) == CommandResult { stdout }
+  })
+}
+
+test "a courier carries several parcels at once" with scenarios {
+  with_tool(() => {
+    text = "depot 0\nparcel 3 1 2\nparcel 4 2 3\nparcel 0 5 2\n"
+    stdout = """
+      295 seconds, 3 parcels, 7 roads
+      pick up 3 at 0 after 0 seconds
+      0 4 70
+      pick up 2 at 4 after 70 seconds
+      4 3 65
+      pick up 1 at 3 after 135 seconds
+      3 5 20
+      drop 3 at 5 after 155 seconds
+      5 3 20
+      3 2 50
+      drop 2 at 2 after 225 seconds
+      2 1 30
+      drop 1 at 1 after 255 seconds
+      1 0 40
+
+      """
+    expect tour_of_town(text) == CommandResult { stdout }
+  })
+}
+
+test "a small bag makes a tour longer" with scenarios {
+  with_tool(() => {
+    text = "depot 0\nbag 4\nparcel 3 1 2\nparcel 4 2 3\nparcel 0 5 2\n"
+    stdout = """
+      450 seconds, 3 parcels, 12 roads
+      pick up 3 at 0 after 0 seconds
+      0 1 40
+      1 2 30
+      2 3 50
+      pick up 1 at 3 after 120 seconds
+      3 5 20
+      drop 3 at 5 after 140 seconds
+      5 3 20
+      3 2 50
+      2 1 30
+      drop 1 at 1 after 240 seconds
+      1 4 55
+      pick up 2 at 4 after 295 seconds
+      4 1 55
+      1 2 30
+      drop 2 at 2 after 380 seconds
+      2 1 30
+      1 0 40
+
+      """
+    expect tour_of_town(text) == CommandResult { stdout }
+  })
+}
+
+test "a deadline changes the order of the stops" with scenarios {
+  with_tool(() => {
+    text = "depot 0\nhandling 5\nparcel 3 1 2\nparcel 4 2 3\nparcel 0 5 2 by 150\n"
+    stdout = """
+      410 seconds, 3 parcels, 10 roads
+      pick up 3 at 0 after 5 seconds
+      0 1 40
+      1 2 30
+      2 3 50
+      3 5 20
+      drop 3 at 5 after 150 seconds
+      5 3 20
+      pick up 1 at 3 after 175 seconds
+      3 4 65
+      pick up 2 at 4 after 245 seconds
+      4 1 55
+      drop 1 at 1 after 305 seconds
+      1 2 30
+      drop 2 at 2 after 340 seconds
+      2 1 30
+      1 0 40
+
+      """
+    expect tour_of_town(text) == CommandResult { stdout }
+  })
+}
+
+test "parcels that are left are listed with their reasons" with scenarios {
+  with_tool(() => {
+    text = """
+      depot 0
+      bag 5
+      parcel 0 4 1 by 70
+      parcel 6 7 9
+      parcel 1 2 6 by 0
+      parcel 0 1 5 by 40
+      parcel 1 2 1
+
+      """
+    stdout = """
+      140 seconds, 2 parcels, 4 roads
+      pick up 4 at 0 after 0 seconds
+      0 1 40
+      drop 4 at 1 after 40 seconds
+      pick up 5 at 1 after 40 seconds
+      1 2 30
+      drop 5 at 2 after 70 seconds
+      2 1 30
+      1 0 40
+      left 1: no time
+      left 2: no route
+      left 3: too heavy
+
+      """
+    expect tour_of_town(text) == CommandResult { exit_code: 1, stdout }
+  })
+}
+
+test "of tours that tie, the one with the lower parcel first wins" with scenarios {
+  with_tool(() => {
+    text = "depot 0\nparcel 4 4 0\nparcel 0 1 1\nparcel 0 0 1 by 0\n"
+    stdout = """
+      165 seconds, 3 parcels, 3 roads
+      pick up 2 at 0 after 0 seconds
+      pick up 3 at 0 after 0 seconds
+      drop 3 at 0 after 0 seconds
+      0 4 70
+      pick up 1 at 4 after 70 seconds
+      drop 1 at 4 after 70 seconds
+      4 1 55
+      drop 2 at 1 after 125 seconds
+      1 0 40
+
+      """
+    expect tour_of_town(text) == CommandResult { stdout }
+  })
+}
+
+test "a tour with no parcels stays at the depot" with scenarios {
+  with_tool(() => {
+    expect tour_of_town("depot 6\nhandling 9\n")
+      == CommandResult { stdout: "0 seconds, 0 parcels, 0 roads\n" }
+  })
+}
+
+test "tour refuses bad jobs and bad files, and prints nothing" with scenarios {
+  with_tool(() => {
+    expect tour_of_town("parcel 0 1 1\n\nparcel 2 8 1\ndepot 0\n")
+      == refusal(2, "a.jobs: line 3: it names a junction that isn't on the map")
+    expect tour_of_town("parcel 0 1 1\n") == refusal(2, "a.jobs: it names no depot")
+    expect run_command("tour town.ch no.jobs") == refusal(2, "\"no.jobs\": no such file or folder")
+
+    write_file("a.jobs", "depot 0\n")
+    expect run_command("tour no.ch a.jobs") == refusal(2, "\"no.ch\": no such file or folder")
+    var file = file_of(continent.generate(12, 1), 0)
+    file[20] ^= 1
+    write_file("a.ch", file)
+    expect run_command("tour a.ch a.jobs") == refusal(2, "a.ch: its checksum is wrong")
+  })
+}
+
+test "tour refuses a forged hierarchy whose route doubles back" with scenarios {
+  with_tool(() => {
+    write_file("a.ch", doubling_back().file())
+    write_file("a.jobs", "depot 0\nparcel 2 3 1\n")
+    expect run_command("tour a.ch a.jobs") == refusal(2, "a.ch: its route doubles back")
   })
 }
 

@@ -78,6 +78,20 @@ pub fn ring(count: Size, seconds: Int) -> PlainHierarchy {
   PlainHierarchy { junctions: List.filled_by(count, rank => last - u32(rank)), rows }
 }
 
+// Rank 0 is the hub of a star. The shortcut from 2 to 3 goes in and out of the spoke at 1.
+pub fn doubling_back() -> PlainHierarchy {
+  rows: List<List<(u32, u32, Int)>> = [
+    [(1, no_via, 1), (2, no_via, 1), (3, no_via, 1)],
+    [(2, 0, 2), (3, 0, 2)],
+    [(3, 1, 4)],
+    [],
+  ]
+  PlainHierarchy {
+    junctions: [0, 1, 2, 3],
+    rows: rows.map(row => row.map(((to, via, seconds)) => Link { to, via, seconds })),
+  }
+}
+
 pub fn PlainHierarchy.file(self) -> List<u8> {
   var file = copy "CYCLECH1".bytes
   file.put_le32(u32(@junctions.size))

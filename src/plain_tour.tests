@@ -12,7 +12,13 @@ pub fn best_plain_tour(jobs: Jobs, times: [List<Int?>]) -> PlainTour {
   best
 }
 
-fn try_every_ending(jobs: Jobs, times: [List<Int?>], stops: List<PlainStop>, load: Int, edit best: PlainTour) {
+fn try_every_ending(
+  jobs: Jobs,
+  times: [List<Int?>],
+  stops: List<PlainStop>,
+  load: Int,
+  edit best: PlainTour,
+) {
   (here, now) = (stops.last()?.junction else jobs.depot, stops.last()?.seconds else 0)
   if 2 * stops.count(stop => stop.is_drop) == stops.size and times[here][jobs.depot] is some(back) {
     tour = PlainTour { stops, seconds: now + back }
@@ -37,7 +43,8 @@ fn PlainTour.rank(self) -> (Int, i128, List<Int>) {
   (-@stops.count(stop => stop.is_drop), @seconds, @stops.map(stop => stop.parcel))
 }
 
-// Draws jobs whose numbers are so small that bags fill exactly, deadlines are just met and tours tie.
+// Draws jobs whose numbers are so small that bags fill exactly, deadlines are just met and tours
+// tie.
 pub fn drawn_jobs(edit rng: random.Rng, junction_count: Size, parcel_count: Size) -> Jobs {
   Jobs {
     depot: u32(rng.below(junction_count)),

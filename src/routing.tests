@@ -1,7 +1,6 @@
 import ./continent
 import ./contraction { default_witness_limit }
-import ./hierarchy { Link }
-import ./plain_hierarchy { PlainHierarchy }
+import ./plain_hierarchy { doubling_back }
 import ./road_map { RoadMap, Seconds }
 import ./small_maps { Sketch, doubling_star, hierarchy_of, map_of, plain_times }
 import ./soundness
@@ -58,19 +57,8 @@ test "routes are exact where spare shortcuts would double until they outgrew 64 
   expect_exact_routes(doubling_star(34), default_witness_limit, 400)
 }
 
-// Rank 0 is the hub of a star. The shortcut from 2 to 3 goes in and out of the spoke at 1.
 test "a forged hierarchy whose route doubles back is refused" {
-  rows: List<List<(u32, u32, Int)>> = [
-    [(1, no_junction, 1), (2, no_junction, 1), (3, no_junction, 1)],
-    [(2, 0, 2), (3, 0, 2)],
-    [(3, 1, 4)],
-    [],
-  ]
-  forged = PlainHierarchy {
-    junctions: [0, 1, 2, 3],
-    rows: rows.map(row => row.map(((to, via, seconds)) => Link { to, via, seconds })),
-  }.in_sections()
-
+  forged = doubling_back().in_sections()
   expect soundness.is_sound(forged)
   expect find(forged, 2, 3) fails Circuitous {}
 }
