@@ -7,28 +7,32 @@
 import ./hierarchy { too_long }
 import ./jobs { Jobs, depot_place, drop_place, max_parcels, pickup_place }
 
+const max_stops = 2 * max_parcels
+
 // The riding times between a tour's places, as `Jobs.places` lists them.
 pub type Times = List<List<Int>>
 
-// The first stops of a tour, with the place and the time at which they end.
-data Plan { order: List<u8>, place: Int, seconds: Int }
+// The first stops of a tour, with the place and the time at which they end. There are so many
+// plans that giving each a List would slow the search by half.
+data Plan { parcels: [u8; max_stops], stop_count: u8, place: u8, seconds: Int }
+  where stop_count <= max_stops
 
-// How many stops each parcel has had. One that has had just one is in the bag.
-type Visits = [u8; max_parcels]
+// How many stops each parcel has had, in two bits each. One that has had just one is in the bag.
+data Visits { bits: u32 = 0 }
 
 // The plans that have some number of stops.
 type Layer = Map<Visits, List<Plan>>
 
 pub fn best_order(jobs: Jobs, times: Times) -> List<u8> uses nothing {
-  var best = Plan { order: [], place: depot_place, seconds: 0 }
+  var best = Plan { parcels: [0; max_stops], stop_count: 0, place: depot_place, seconds: 0 }
   var layer: Layer = Map()
-  layer[[0; max_parcels]] = [best]
+  layer[Visits {}] = [best]
   for _ in 0..2 * jobs.parcels.size {
     layer = next_layer(jobs, times, layer)
     if soonest_back(times, layer) is some(tour) { best = tour }
   }
 
-  best.order
+  best.order()
 }
 
 fn next_layer(jobs: Jobs, times: Times, layer: Layer) -> Layer {
@@ -36,9 +40,7 @@ fn next_layer(jobs: Jobs, times: Times, layer: Layer) -> Layer {
   for visits, plans in layer {
     for parcel in 0..jobs.parcels.size {
       plan = with_stop(jobs, times, visits, plans, parcel) else continue
-      var after = visits
-      after[parcel] += 1
-      next.get_or_insert(after, []).push(plan)
+      next.get_or_insert(visits.with_another(parcel), []).push(plan)
     }
   }
 
@@ -47,8 +49,8 @@ fn next_layer(jobs: Jobs, times: Times, layer: Layer) -> Layer {
 
 // Returns the best way to add a parcel's next stop to one of `plans`, if the rules allow any.
 fn with_stop(jobs: Jobs, times: Times, visits: Visits, plans: [Plan], parcel: Int) -> Plan? {
-  if visits[parcel] == 2 { return none }
-  is_pickup = visits[parcel] == 0
+  if visits.to(parcel) == 2 { return none }
+  is_pickup = visits.to(parcel) == 0
   if is_pickup and not jobs.can_carry(load(jobs, visits) + jobs.parcels[parcel].weight) {
     return none
   }
@@ -59,13 +61,13 @@ fn with_stop(jobs: Jobs, times: Times, visits: Visits, plans: [Plan], parcel: In
   if arrival >= too_long - Int(jobs.handling) { return none }
   seconds = arrival + jobs.handling
   if not is_pickup and jobs.parcels[parcel].is_late(seconds) { return none }
-  Plan { order: concat([plan.order, [u8(parcel)]]), place, seconds }
+  plan.then(u8(parcel), u8(place), seconds)
 }
 
 fn load(jobs: Jobs, visits: Visits) -> Int {
   var total = 0
   for index, parcel in jobs.parcels {
-    if visits[index] == 1 { total += parcel.weight }
+    if visits.to(index) == 1 { total += parcel.weight }
   }
 
   total
@@ -75,7 +77,7 @@ fn load(jobs: Jobs, visits: Visits) -> Int {
 fn soonest_back(times: Times, layer: Layer) -> Plan? {
   var finished = List<Plan>()
   for visits, plans in layer {
-    if not visits.has(1) { finished.extend(plans) }
+    if visits.leave_bag_empty() { finished.extend(plans) }
   }
 
   plan = try first_to_reach(times, finished, depot_place)
@@ -84,7 +86,21 @@ fn soonest_back(times: Times, layer: Layer) -> Plan? {
 
 // A tie goes to the plan with the lower parcel at the first difference.
 fn first_to_reach(times: Times, plans: [Plan], place: Int) -> read Plan? {
-  plans.min_by(plan => (plan.arrival(times, place), plan.order[..]))
+  plans.min_by(plan => (plan.arrival(times, place), plan.order()))
 }
 
 fn Plan.arrival(self, times: Times, place: Int) -> Int { @seconds + times[@place][place] }
+
+fn Plan.order(self) -> [u8] { @parcels[..@stop_count] }
+
+fn Plan.then(self, parcel: u8, place: u8, seconds: Int) -> Plan {
+  var parcels = @parcels
+  parcels[@stop_count] = parcel
+  Plan { parcels, stop_count: @stop_count + 1, place, seconds }
+}
+
+fn Visits.to(self, parcel: Int) -> Int { (@bits >> (2 * parcel)) & 3 }
+
+fn Visits.with_another(self, parcel: Int) -> Visits { Visits { bits: @bits + (1 << (2 * parcel)) } }
+
+fn Visits.leave_bag_empty(self) -> Bool { (@bits & 0x55_5555) == 0 }
