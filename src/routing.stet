@@ -27,9 +27,6 @@ data Arrival { seconds: Int, parent: u32 }
 // One of the two searches. It reaches so few ranks that a table of them all would be wasted.
 type Climb { reached: Map<u32, Arrival>, queue: Heap<Stop>, start: u32 }
 
-// Two searches that have ended, and where they met soonest.
-data Meeting { outward: Climb, inward: Climb, best: Stop }
-
 // `map` is only there for the claims, which hold for any list of roads.
 pub fn find(
   hierarchy: Hierarchy,
@@ -57,8 +54,23 @@ pub fn find(
     is_ride(map, route.roads, from, to) and time_of(route.roads) == route.seconds < too_long
   }
 
-  Meeting { outward, inward, best } =
-    meet(hierarchy, hierarchy.rank_of(from), hierarchy.rank_of(to), map)
+  (start, end) = (hierarchy.rank_of(from), hierarchy.rank_of(to))
+  var outward = Climb.new(start), inward = Climb.new(end)
+  var best = Stop { seconds: too_long, rank: no_junction }
+  while min(outward.next_time(), inward.next_time()) < best.seconds {
+    invariant outward.is_from(hierarchy, start) and inward.is_from(hierarchy, end)
+    invariant outward.is_thorough(hierarchy, best.seconds, no_junction)
+    invariant inward.is_thorough(hierarchy, best.seconds, no_junction)
+    invariant is_meeting(best, outward, inward) and misses_no_meeting(best, outward, inward)
+
+    if outward.next_time() <= inward.next_time() {
+      outward.step(hierarchy, inward, edit best)
+    } else {
+      inward.step(hierarchy, outward, edit best)
+    }
+  }
+
+  proof meeting_is_quickest(hierarchy, map, best, outward, inward)
   visited = outward.reached.size + inward.reached.size
   if best.rank == no_junction { return Answer { route: none, visited } }
 
@@ -82,8 +94,8 @@ pub fn add_roads(edit text: Text, roads: [Road]) {
   for road in roads { text.add("{road.from} {road.to} {road.seconds}\n") }
 }
 
-// Returns how long `find`'s route takes from each of some junctions to each, or `too_long` where
-// there's none. It unpacks no roads, so a long route costs no more than a short one.
+// Returns the quickest time from each of some junctions to each, or `too_long` where there's no
+// route. It climbs just once from each junction, and unpacks no roads.
 pub fn times_between(
   hierarchy: Hierarchy,
   junctions: [u32],
@@ -91,36 +103,41 @@ pub fn times_between(
 ) -> List<List<Int>> {
   proved require hierarchy.is_well_formed()
   proved require every junction in junctions { junction < hierarchy.junction_count() }
-
-  ranks = junctions.map(junction => hierarchy.rank_of(junction))
-  ranks.map(start => ranks.map(end => meet(hierarchy, start, end, map).best.seconds))
-}
-
-fn meet(hierarchy: Hierarchy, start: u32, end: u32, map: ProofOnly<List<Road>>) -> Meeting {
-  proved require hierarchy.is_well_formed()
-  proved require start < hierarchy.junction_count(), end < hierarchy.junction_count()
   claim never panics
-  claim result.outward.is_from(hierarchy, start) and result.inward.is_from(hierarchy, end)
-  claim is_meeting(result.best, result.outward, result.inward)
-  claim if is_exact(hierarchy, map) { result.best.seconds == gap(hierarchy, map, start, end) }
+  claim result.size == junctions.size and every row in result {
+    row.size == junctions.size and every seconds in row { 0 <= seconds <= too_long }
+  }
 
-  var outward = Climb.new(start), inward = Climb.new(end)
-  var best = Stop { seconds: too_long, rank: no_junction }
-  while min(outward.next_time(), inward.next_time()) < best.seconds {
-    invariant outward.is_from(hierarchy, start) and inward.is_from(hierarchy, end)
-    invariant outward.is_thorough(hierarchy, best.seconds, no_junction)
-    invariant inward.is_thorough(hierarchy, best.seconds, no_junction)
-    invariant is_meeting(best, outward, inward) and misses_no_meeting(best, outward, inward)
-
-    if outward.next_time() <= inward.next_time() {
-      outward.step(hierarchy, inward, edit best)
-    } else {
-      inward.step(hierarchy, outward, edit best)
+  claim if is_exact(hierarchy, map) {
+    every i, from in junctions {
+      every j, to in junctions { result[i][j] == distance(map, from, to) }
     }
   }
 
-  proof meeting_is_quickest(hierarchy, map, best, outward, inward)
-  Meeting { outward, inward, best }
+  climbs = junctions.map(junction => Climb.to_the_top(hierarchy, hierarchy.rank_of(junction)))
+  climbs.map(outward => climbs.map(inward => meeting_time(hierarchy, outward, inward, map)))
+}
+
+fn meeting_time(hierarchy: Hierarchy, one: Climb, other: Climb, map: ProofOnly<List<Road>>) -> Int {
+  proved require hierarchy.is_well_formed()
+  proved require one.has_ended(hierarchy, too_long), other.has_ended(hierarchy, too_long)
+  claim never panics
+  claim 0 <= result <= too_long
+  claim if is_exact(hierarchy, map) { result == gap(hierarchy, map, one.start, other.start) }
+
+  var best = Stop { seconds: too_long, rank: no_junction }
+  for rank, arrival in one.reached {
+    invariant is_meeting(best, one, other)
+    invariant every done, _ in one.reached {
+      _rest.has(done) or best.seconds <= one.time_to(done) + other.time_to(done)
+    }
+
+    total = arrival.seconds + other.time_to(rank)
+    if total < best.seconds { best = Stop { seconds: total, rank } }
+  }
+
+  proof meeting_is_quickest(hierarchy, map, best, one, other)
+  best.seconds
 }
 
 pub fn no_roads() -> ProofOnly<List<Road>> { proof_only([]) }
@@ -197,6 +214,23 @@ fn Climb.new(start: u32) -> Climb {
   climb
 }
 
+// Returns a search that has gone on until it had nowhere left to go.
+fn Climb.to_the_top(hierarchy: Hierarchy, start: u32) -> Climb {
+  proved require hierarchy.is_well_formed(), start < hierarchy.junction_count()
+  claim never panics
+  claim result.start == start and result.has_ended(hierarchy, too_long)
+
+  var climb = Climb.new(start)
+  while climb.queue.pop(is_sooner) is some(Stop { seconds, rank }) {
+    invariant climb.is_from(hierarchy, start)
+      and climb.is_thorough(hierarchy, too_long, no_junction)
+
+    if seconds == climb.time_to(rank) { climb.settle(hierarchy, rank, seconds, too_long) }
+  }
+
+  climb
+}
+
 fn Climb.reach(edit self, rank: u32, seconds: Int, parent: u32) {
   claim never panics
   claim @start == old @start
@@ -236,6 +270,17 @@ fn Climb.step(edit self, hierarchy: Hierarchy, other: Climb, edit best: Stop) {
   if seconds > @time_to(rank) { return }
   total = seconds + other.time_to(rank)
   if total < best.seconds { best = Stop { seconds: total, rank } }
+  @settle(hierarchy, rank, seconds, best.seconds)
+}
+
+// Follows a rank's links, as far as they arrive before `limit`.
+fn Climb.settle(edit self, hierarchy: Hierarchy, rank: u32, seconds: Int, limit: Int) {
+  proved require hierarchy.is_well_formed(), @is_from(hierarchy, @start)
+  proved require @time_to(rank) == seconds < too_long, limit <= too_long
+  proved require @is_thorough(hierarchy, limit, rank)
+  claim never panics
+  claim @is_from(hierarchy, old @start) and @is_thorough(hierarchy, limit, no_junction)
+  claim @improves_on(old self)
 
   // If it's quicker to come down to this junction from a higher one, no quickest route climbs
   // through it. This is known as stall-on-demand.
@@ -244,15 +289,15 @@ fn Climb.step(edit self, hierarchy: Hierarchy, other: Climb, edit best: Stop) {
   if links.any(link => @time_to(link.to) < seconds - link.seconds) { return }
 
   for done, link in links {
-    invariant @is_from(hierarchy, old @start) and is_meeting(best, self, other)
+    invariant @is_from(hierarchy, old @start) and @improves_on(old self)
     invariant @time_to(rank) == seconds
-    invariant @is_thorough(hierarchy, best.seconds, rank) and misses_no_meeting(best, self, other)
+    invariant @is_thorough(hierarchy, limit, rank)
     invariant every each in links[..done] {
-      min(@time_to(each.to), best.seconds) <= seconds + each.seconds
+      min(@time_to(each.to), limit) <= seconds + each.seconds
     }
 
     arrival = seconds + link.seconds
-    if arrival < min(@time_to(link.to), best.seconds) { @reach(link.to, arrival, rank) }
+    if arrival < min(@time_to(link.to), limit) { @reach(link.to, arrival, rank) }
   }
 }
 

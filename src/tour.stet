@@ -53,8 +53,7 @@ fn follow(hierarchy: Hierarchy, jobs: Jobs, order: [u8]) -> Tour {
 }
 
 fn ride(hierarchy: Hierarchy, from: u32, to: u32) -> routing.Route {
-  routing.find(hierarchy, from, to).route
-    else panic("the same search has found a time for this leg")
+  routing.find(hierarchy, from, to).route else panic("a leg has a time, so it has a route")
 }
 
 fn why_left(jobs: Jobs, times: Times, parcel: Size) -> Reason {

@@ -52,6 +52,15 @@ spec fn Climb.is_thorough(self, hierarchy: Hierarchy, limit: Int, except: u32) -
   }
 }
 
+// Whether a search has only found quicker ways since then, and queued each of them.
+spec fn Climb.improves_on(self, before: Climb) -> Bool {
+  every rank: u32 {
+    @time_to(rank) <= before.time_to(rank)
+      and (@is_waiting(rank)
+        or (@time_to(rank) == before.time_to(rank) and not before.is_waiting(rank)))
+  }
+}
+
 spec fn misses_no_meeting(best: Stop, one: Climb, other: Climb) -> Bool {
   every rank, _ in one.reached {
     one.is_waiting(rank)
