@@ -27,9 +27,17 @@ pub spec fn Jobs.are_on(self, junction_count: Int) -> Bool {
 // The junctions at which a tour may stop: the depot, and then each parcel's two ends. A place is an
 // index in this list.
 pub fn Jobs.places(self) -> List<u32> {
+  claim result.size == 2 * @parcels.size + 1
+  claim every place, junction in result { junction == @junction_at(place) }
+
   var places: List<u32> = [@depot]
   for parcel in @parcels { places.extend([parcel.from, parcel.to]) }
   places
+}
+
+pub spec fn Jobs.junction_at(self, place: Int) -> Int {
+  if not 0 < place <= 2 * @parcels.size { return @depot }
+  if place % 2 == 1 { @parcels[place / 2].from } else { @parcels[place / 2 - 1].to }
 }
 
 pub const depot_place = 0

@@ -91,6 +91,8 @@ fn route(file: Path, from: Int, to: Int) {
 
 // Returns the exit code, which is 1 if a parcel is left.
 fn plan_tour(file: Path, jobs_file: Path) -> u8 {
+  claim never panics
+
   loaded = load_hierarchy(file)
   jobs = load_jobs(jobs_file, loaded.junction_count())
   outcome = tour.plan(loaded, jobs) catch _ {

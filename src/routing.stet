@@ -115,6 +115,7 @@ pub fn times_between(
   }
 
   climbs = junctions.map(junction => Climb.to_the_top(hierarchy, hierarchy.rank_of(junction)))
+  prove every i, climb in climbs { hierarchy.place(climb.start) == junctions[i] }
   climbs.map(outward => climbs.map(inward => meeting_time(hierarchy, outward, inward, map)))
 }
 
@@ -270,7 +271,9 @@ fn Climb.step(edit self, hierarchy: Hierarchy, other: Climb, edit best: Stop) {
   if seconds > @time_to(rank) { return }
   total = seconds + other.time_to(rank)
   if total < best.seconds { best = Stop { seconds: total, rank } }
+  spec unsettled = self
   @settle(hierarchy, rank, seconds, best.seconds)
+  proof still_misses_no_meeting(best, unsettled, self, other)
 }
 
 // Follows a rank's links, as far as they arrive before `limit`.

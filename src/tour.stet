@@ -1,9 +1,21 @@
 // Plans a courier's tour on a hierarchy, and writes it out.
+import ./exactness { is_exact }
 import ./hierarchy { Hierarchy, too_long }
 import ./jobs { Jobs, depot_place, drop_place, pickup_place }
+import ./order_rules {
+  before_last, is_allowed, is_best_order, is_complete, is_no_worse, is_table_for, leg_time,
+  place_after, time_after, time_back,
+}
+import ./rides { distance, is_ride, time_of }
 import ./road_map { Road }
-import ./routing { Circuitous }
+import ./routing
 import ./stop_order { Times }
+import ./tour_rules {
+  can_be_made, can_be_ridden, has_quickest_legs, is_best, junction_after, order_of, reason_for,
+  seconds_after,
+}
+
+part proofs/tour
 
 pub table Action | verb: Str {
   pickup         | "pick up"
@@ -24,36 +36,101 @@ pub table Reason | words: Str {
 // `left` has an item for each parcel, which is none if the tour takes it.
 pub data Outcome { tour: Tour, left: List<Reason?> }
 
-pub fn plan(hierarchy: Hierarchy, jobs: Jobs) -> Outcome fails Circuitous uses nothing {
-  proved require hierarchy.is_well_formed(), jobs.are_on(hierarchy.junction_count())
+// The hierarchy's routes aren't any map's quickest, so `contraction.build` didn't make it.
+pub type Forged {}
 
-  times = routing.times_between(hierarchy, jobs.places())
+// `map` is only there for the claims, which hold for any list of roads.
+pub fn plan(
+  hierarchy: Hierarchy,
+  jobs: Jobs,
+  map: ProofOnly<List<Road>> = routing.no_roads(),
+) -> Outcome fails Forged uses nothing {
+  proved require hierarchy.is_well_formed(), jobs.are_on(hierarchy.junction_count())
+  claim never panics
+  claim if is_exact(hierarchy, map) { succeeds }
+  claim if is_exact(hierarchy, map) and succeeds {
+    can_be_ridden(jobs, map, result.tour) and is_best(jobs, map, result.tour)
+  }
+
+  claim if is_exact(hierarchy, map) and succeeds {
+    result.left.size == jobs.parcels.size and every parcel, reason in result.left {
+      reason == reason_for(jobs, map, result.tour, parcel)
+    }
+  }
+
+  times = routing.times_between(hierarchy, jobs.places(), map)
+  prove if is_exact(hierarchy, map) { is_table_of(jobs, map, times) }
   order = stop_order.best_order(jobs, times)
+  tour = follow(hierarchy, jobs, times, order, map)
+  prove if is_exact(hierarchy, map) { is_best(jobs, map, tour) } by {
+    best_order_is_best_tour(jobs, map, times, tour)
+  }
+
   left = List<Reason?>.filled_by(jobs.parcels.size, parcel => {
     if order.has(u8(parcel)) { none } else { why_left(jobs, times, parcel) }
   })
 
-  Outcome { tour: follow(hierarchy, jobs, order), left }
+  Outcome { tour, left }
 }
 
 // Returns the tour that makes these stops.
-fn follow(hierarchy: Hierarchy, jobs: Jobs, order: [u8]) -> Tour {
-  var stops = List<Stop>(), here = jobs.depot, seconds = 0
-  for at, parcel in order {
-    action: Action = if order[..at].has(parcel) { :drop } else { :pickup }
-    junction = if action == :pickup { jobs.parcels[parcel].from } else { jobs.parcels[parcel].to }
-    leg = ride(hierarchy, here, junction)
-    seconds += leg.seconds + jobs.handling
-    stops.push(Stop { roads: leg.roads, action, parcel, junction, seconds })
-    here = junction
+fn follow(
+  hierarchy: Hierarchy,
+  jobs: Jobs,
+  times: Times,
+  order: [u8],
+  map: ProofOnly<List<Road>>,
+) -> Tour fails Forged {
+  spec is_real = is_exact(hierarchy, map) and is_table_of(jobs, map, times)
+
+  proved require hierarchy.is_well_formed(), jobs.are_on(hierarchy.junction_count())
+  proved require is_table_for(jobs, times), is_complete(jobs, times, order)
+  claim never panics
+  claim if is_real { succeeds }
+  claim if is_real and succeeds {
+    can_be_ridden(jobs, map, result)
+      and has_quickest_legs(jobs, map, result.stops)
+      and order_of(result.stops) == order
+      and result.seconds == time_back(jobs, times, order)
   }
 
-  back = ride(hierarchy, here, jobs.depot)
-  Tour { stops, way_back: back.roads, seconds: seconds + back.seconds }
+  places = jobs.places()
+  var stops = List<Stop>(), here = depot_place, seconds = 0
+  for at, parcel in order {
+    invariant order_of(stops) == order[..at]
+    invariant here == place_after(order[..at]) and 0 <= here < places.size
+    invariant seconds == time_after(jobs, times, order[..at]) and 0 <= seconds < too_long
+    invariant places[here] == junction_after(jobs, stops) and seconds == seconds_after(stops)
+    invariant not is_real or (can_be_made(jobs, map, stops) and has_quickest_legs(jobs, map, stops))
+
+    proof every_start_is_allowed(jobs, times, order, at + 1)
+    prove order[..at + 1] == order[..at] + [parcel] and before_last(order[..at + 1]) == order[..at]
+    action: Action = if order[..at].has(parcel) { :drop } else { :pickup }
+    place = if action == :pickup { pickup_place(parcel) } else { drop_place(parcel) }
+    prove place == place_after(order[..at + 1]) and parcel < jobs.parcels.size
+    roads = ride(hierarchy, places[here], places[place], map)
+    seconds = seconds + times[here][place] + jobs.handling
+    spec earlier = stops
+    stops.push(Stop { roads, action, parcel, junction: places[place], seconds })
+    prove stops[..stops.size - 1] == earlier and order_of(stops) == order[..at + 1]
+    here = place
+  }
+
+  way_back = ride(hierarchy, places[here], jobs.depot, map)
+  Tour { stops, way_back, seconds: seconds + times[here][depot_place] }
 }
 
-fn ride(hierarchy: Hierarchy, from: u32, to: u32) -> routing.Route {
-  routing.find(hierarchy, from, to).route else panic("a leg has a time, so it has a route")
+fn ride(hierarchy: Hierarchy, from: u32, to: u32, map: ProofOnly<List<Road>>) -> List<Road>
+    fails Forged {
+  proved require hierarchy.is_well_formed()
+  proved require from < hierarchy.junction_count(), to < hierarchy.junction_count()
+  claim never panics
+  claim if is_exact(hierarchy, map) and distance(map, from, to) < too_long {
+    succeeds and is_ride(map, result, from, to) and time_of(result) == distance(map, from, to)
+  }
+
+  answer = routing.find(hierarchy, from, to, map) catch _ { fail Forged {} }
+  answer.route?.roads else fail Forged {}
 }
 
 fn why_left(jobs: Jobs, times: Times, parcel: Size) -> Reason {
@@ -69,7 +146,7 @@ pub fn Outcome.leaves_any(self) -> Bool { @left.any(reason => reason is not none
 
 pub fn Outcome.to_text(self) -> Text {
   Tour { stops, way_back, seconds } = @tour
-  road_count = stops.sum(stop => stop.roads.size) + way_back.size
+  road_count = stops.sum(stop => i128(stop.roads.size)) + way_back.size
   var text = "{seconds} seconds, {stops.size / 2} parcels, {road_count} roads\n"
   for stop in stops {
     routing.add_roads(edit text, stop.roads)

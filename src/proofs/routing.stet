@@ -69,6 +69,12 @@ spec fn misses_no_meeting(best: Stop, one: Climb, other: Climb) -> Bool {
   }
 }
 
+proof fn still_misses_no_meeting(best: Stop, before: Climb, after: Climb, other: Climb) {
+  require misses_no_meeting(best, before, other), after.improves_on(before)
+  require every _, arrival in after.reached { arrival.seconds < too_long }
+  claim misses_no_meeting(best, after, other)
+}
+
 spec fn Climb.has_ended(self, hierarchy: Hierarchy, limit: Int) -> Bool {
   @is_from(hierarchy, @start)
     and @is_thorough(hierarchy, limit, no_junction)
