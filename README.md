@@ -2,12 +2,14 @@
 
 Makes up a continent's cycle routes, and contracts them into a hierarchy that answers route queries
 quickly. The work is done in parallel rounds, and the file has the same bytes on any number of cores.
+It also plans a courier's tour with up to twelve parcels.
 
     stet build -o tmp/shortcuts
 
     tmp/shortcuts generate tmp/continent.map --junctions 100000 --seed 1
     tmp/shortcuts build tmp/continent.map tmp/continent.ch --threads 4
     tmp/shortcuts route tmp/continent.ch 0 3
+    tmp/shortcuts tour tmp/continent.ch today.jobs
     tmp/shortcuts check tmp/continent.map tmp/continent.ch --routes 100
 
 `route` prints its total, and then each road as its start, its end and its time in seconds:
@@ -18,12 +20,42 @@ quickly. The work is done in parallel rounds, and the file has the same bytes on
     2 3 57
 
 `check` compares random routes with plain Dijkstra's on the map. `build --witness-limit N` sets how
-many links each witness search may look at. The exit code is 1 if there's no route or a check fails,
-2 for a bad option or input file, and 3 if the output can't be written. It's 141 if the output
-is a pipe that closes early.
+many links each witness search may look at. The exit code is 1 if there's no route, a tour leaves a
+parcel or a check fails, 2 for a bad option or input file, and 3 if the output can't be written. It's
+141 if the output is a pipe that closes early.
 
 A map is text, and you can write your own. The formats are described at the top of
 src/road_map.stet and src/hierarchy_file.stet.
+
+## Planning a tour
+A jobs file has these lines, in any order. Numbers go from 0 to 2^32 - 1.
+
+| Line | How many | What it says |
+|-|-|-|
+| `depot J` | 1 | The tour starts at junction J, at 0 seconds with an empty bag, and ends there. |
+| `bag W` | 0 or 1 | At most this weight may be carried at once. Without it there's no limit. |
+| `handling S` | 0 or 1 | Each pickup and each drop takes S seconds. The default is 0. |
+| `parcel FROM TO WEIGHT` | 0 to 12 | With `by SECONDS` after it, its drop has to end by then. Parcels are numbered from 1. |
+
+`tour` chooses the tour that delivers the most parcels, then the one that's back soonest, and then
+the one with the lower parcel number at the first stop where they differ. It has to take under 2^62
+seconds. Each stop is printed with the time at which it ends, after the roads that `route` gives to it:
+
+    160 seconds, 1 parcels, 4 roads
+    0 1 40
+    pick up 1 at 1 after 50 seconds
+    1 2 30
+    drop 1 at 2 after 90 seconds
+    2 1 30
+    1 0 40
+    left 2: too heavy
+
+A parcel is left with `no route` if an end of it can't be reached from the depot, `too heavy` if it
+alone overfills the bag, or else `no time`.
+
+Twelve parcels on a continent of four million junctions take about 0.8 s and 220 MB, most of it to
+order the stops (src/stop_order.stet). A tour is held in memory before it's printed, so on a
+hand-written map with very long routes, each ten million roads add about 1 s and 300 MB.
 
 ## How a round works
 src/contraction.stet repeats these steps until no junction is left.
@@ -82,14 +114,26 @@ between is only tested.
   none only if there's none of under 2^62 seconds, which any that repeats no junction is.
   src/rides.stet says what a ride is, and `built_is_exact` in src/exactness.stet joins the stages.
 
+**Planning a tour,** on such a hierarchy (`plan` in src/tour.stet, in the terms of src/tour_rules.stet)
+- The tour's roads are the map's, and join up from the depot through each stop and back. Its times
+  add up, to under 2^62 seconds. Each parcel that it takes is picked up once and later dropped on
+  time, and the bag is never overfull.
+- No tour that keeps those rules, by any roads of the map, delivers more parcels, or as many and is
+  back sooner, or ties and has a lower parcel at the first difference.
+- Any two such tours have the same stops at the same times, so cores and witness limits can't change
+  them (`best_tours_agree`).
+- Each parcel that's left gets the first reason that fits.
+
+Reading the jobs and printing the tour are only tested.
+
 **Bad files**
-- No file can make the readers of maps or of hierarchies panic, or the `route` command, short of
-  running out of memory.
+- No file can make the readers of maps or of hierarchies panic, or the `route` and `tour` commands,
+  short of running out of memory.
 - A hierarchy is accepted only if every junction has a rank, its links lead upward, and each shortcut
   takes as long as its two halves.
 
-The claims about building and querying are about runs that finish. None says how long that takes.
-src/proofs/ has the reasons for the modules of the same names.
+The claims about building, querying and tours are about runs that finish. None says how long that
+takes. src/proofs/ has the reasons for the modules of the same names.
 
 ## What's checked on every run
 - A hierarchy is used only if its checksum matches.
@@ -99,7 +143,11 @@ src/proofs/ has the reasons for the modules of the same names.
 ## What's only tested
 - A hierarchy's file reads back as the rows that were built. That includes that it's accepted.
   src/main.stet passes each stage's result to the next, and prints the route that was found.
-- `build`, `generate` and `check` don't panic, and a build or a query comes to an end.
+- `build`, `generate` and `check` don't panic, and a build, a query or a tour's search comes to an end.
+- A jobs file is read as described above, or else its first bad line is named. `tour` prints the tour
+  that was planned, with the right exit code, and its roads are the very ones that `route` prints.
+- Tours also match those that src/plain_tour.tests finds by trying every one, for up to four parcels.
+  test/tour.sh plans twelve, on four million junctions and across cores and witness limits.
 - The bytes are the same on any number of threads. The compiler checks that generating, building and
   encoding can't ask for the thread count or the time, and that a parallel step edits only its own
   part. The scripts in test/ compare real threads with each other and with checksums from the first,
