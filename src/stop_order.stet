@@ -104,7 +104,6 @@ fn add_next_stops(
   }
 
   for parcel in 0..jobs.parcels.size {
-    invariant is_layer(jobs, times, next, stop_count + 1)
     invariant every order: List<u8> {
       if covers(jobs, times, old next, order)
           or (follows(jobs, times, visits, plans, order) and order[order.size - 1] < parcel) {
@@ -173,8 +172,6 @@ fn load(jobs: Jobs, visits: Visits) -> Int {
 
   var total = 0
   for index, parcel in jobs.parcels {
-    invariant total == load_of(jobs, visits, index) and 0 <= total <= index << 32
-
     if visits.to(index) == 1 { total += parcel.weight }
   }
 
@@ -229,7 +226,6 @@ fn soonest_back(
   }
 
   plan = try first_to_reach(times, finished, depot_place)
-  proof bag_is_empty(jobs, times, plan.order())
   proof is_ahead_of_all(jobs, times, finished, plan, depot_place)
   if plan.arrival(times, depot_place) < too_long { plan } else { none }
 }

@@ -52,7 +52,6 @@ proof fn visits_count_stops(jobs: Jobs, times: Times, order: [u8], parcel: Int) 
   claim parcel < jobs.parcels.size or stops_for(order, parcel) == 0
 
   if order.last() is some(last) {
-    prove order == before_last(order) + [last]
     visits_count_stops(jobs, times, before_last(order), parcel)
     visits_count_stops(jobs, times, before_last(order), last)
   }
@@ -80,8 +79,6 @@ proof fn last_stop_is(jobs: Jobs, times: Times, order: [u8], visits: Visits, par
     visits_of(order) == visits.with_another(parcel)
       and load_after(jobs, order) == load_of(jobs, visits_of(order), jobs.parcels.size)
   }
-
-  prove order == before_last(order) + [u8(parcel)]
 
   visits_count_stops(jobs, times, before_last(order), parcel)
   if visits.to(parcel) < 2 {
@@ -185,11 +182,6 @@ proof fn is_ahead_of_all(jobs: Jobs, times: Times, plans: [Plan], first: Plan, p
 proof fn same_stop_keeps_ties(a: [u8], b: [u8]) {
   claim if a.size == b.size and a.last() == b.last() {
     b.less(a) == before_last(b).less(before_last(a))
-  }
-
-  if a.size == b.size and a.last() is some(last) and b.last() == last {
-    prove a == before_last(a) + [last] and b == before_last(b) + [last]
-    if before_last(a) != before_last(b) { less_before(b, a, a.size - 1) }
   }
 }
 

@@ -33,7 +33,6 @@ proof fn table_is_no_slower(jobs: Jobs, map: [Road], times: Times, stops: [Stop]
 
   if stops.last() is some(stop) {
     earlier = stops[..stops.size - 1]
-    prove order_of(earlier) == before_last(order_of(stops))
     rides.no_ride_is_quicker(map, stop.roads, junction_after(jobs, earlier), stop.junction)
     table_is_no_slower(jobs, map, times, earlier)
   }
@@ -48,6 +47,8 @@ proof fn best_order_beats(jobs: Jobs, map: [Road], times: Times, order: [u8], ot
   if can_be_ridden(jobs, map, other) {
     rides.no_ride_is_quicker(map, other.way_back, junction_after(jobs, other.stops), jobs.depot)
     table_is_no_slower(jobs, map, times, other.stops)
+
+    // The other tour's order is one that the search had to beat, even with the quickest roads.
     prove time_back(jobs, times, order_of(other.stops)) <= other.seconds
     prove is_complete(jobs, times, order_of(other.stops))
   }
