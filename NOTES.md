@@ -26,7 +26,6 @@ None.
 - Of equally quick links between two junctions, the older one stays, or else the one that was proposed first.
 - "Junctions visited" counts each junction that a query's two searches reach, twice if both do.
 - `generate` and `build` replace an existing file, but `build` refuses to replace its own map. Both print a summary on standard error.
-- Of equally good tours, the one with the lower parcel number at the first stop where they differ wins.
 - Between two stops, a tour has the roads that `route` prints. Where routes tie, those may depend on the witness limit.
 - A tour of twelve parcels on four million junctions takes about two seconds at most to plan.
 - In a jobs file, a line may start or end with spaces or tabs, and a number may have leading zeros. A byte order mark, or a CR that no LF follows, makes its line bad.

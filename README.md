@@ -53,7 +53,7 @@ seconds. Each stop is printed with the time at which it ends, after the roads th
 A parcel is left with `no route` if an end of it can't be reached from the depot, `too heavy` if it
 alone overfills the bag, or else `no time`.
 
-Twelve parcels on a continent of four million junctions take about 0.8 s and 220 MB, most of it to
+Twelve parcels on a continent of four million junctions take 0.5 to 1 s and 220 MB, most of it to
 order the stops (src/stop_order.stet). A tour is held in memory before it's printed, so on a
 hand-written map with very long routes, each ten million roads add about 1 s and 300 MB.
 
