@@ -4,16 +4,16 @@
 //   bag 5
 //   handling 10
 //   parcel 3 1 2
-//   parcel 0 5 2 by 150
+//   parcel 0 5 2 by 150 urgent
 //
-// The last is a parcel from junction 0 to junction 5 that weighs 2, and whose drop has to end
-// within 150 seconds of the start. Only the depot is required.
+// The last is an urgent parcel from junction 0 to junction 5 that weighs 2, and whose drop has to
+// end within 150 seconds of the start. Only the depot is required.
 
 pub const max_parcels = 12
 
 const blanks = ascii_set(" \t")
 
-pub data Parcel { from: u32, to: u32, weight: u32, deadline: u32? = none }
+pub data Parcel { from: u32, to: u32, weight: u32, deadline: u32? = none, is_urgent: Bool = false }
 
 // `bag` is the most weight that may be carried, and `handling` is the seconds that each stop takes.
 pub data Jobs { depot: u32, bag: u32? = none, handling: u32 = 0, parcels: List<Parcel> = [] }
@@ -51,7 +51,7 @@ pub fn Jobs.can_carry(self, weight: Int) -> Bool { @bag is not some(most) or wei
 pub fn Parcel.is_late(self, seconds: Int) -> Bool { @deadline is some(latest) and seconds > latest }
 
 pub table Problem  | message: Str {
-  unknown_line     | "expected `depot J`, `bag W`, `handling S` or `parcel FROM TO WEIGHT [by SECONDS]`"
+  unknown_line     | "expected `depot J`, `bag W`, `handling S` or `parcel FROM TO WEIGHT [by SECONDS] [urgent]`"
   bad_number       | "expected a number from 0 to 4294967295"
   unknown_junction | "it names a junction that isn't on the map"
   repeated         | "an earlier line has set this already"
@@ -95,6 +95,7 @@ fn Draft.add(edit self, line: [u8], junction_count: Size) fails Problem {
         to: parse_junction(to, junction_count),
         weight: parse_number(weight),
         deadline: parse_deadline(words[4..]),
+        is_urgent: words is [.., "urgent"],
       })
     }
     else => fail Problem.unknown_line
@@ -106,10 +107,11 @@ fn set_once(edit setting: u32?, value: u32) {
   setting = value
 }
 
+// `words` is all that follows a parcel's weight.
 fn parse_deadline(words: [[u8]]) -> u32? {
   match words {
-    [] => none
-    ["by", seconds] => parse_number(seconds)
+    [] | ["urgent"] => none
+    ["by", seconds] | ["by", seconds, "urgent"] => parse_number(seconds)
     else => fail Problem.unknown_line
   }
 }

@@ -39,6 +39,39 @@ test "a line with a wrong, missing or extra word is refused" {
   expect Jobs.parse("\n{line}\ndepot 0\n", 8) fails :line(2, :unknown_line)
 }
 
+test "a parcel is urgent if its line ends in the word" {
+  text = "depot 0\nparcel 0 4 1 urgent\nparcel 0 4 1\nparcel 0 4 1 by 70\turgent \r\n"
+  expect Jobs.parse(text, 8).parcels == [
+    Parcel { from: 0, to: 4, weight: 1, is_urgent: true },
+    Parcel { from: 0, to: 4, weight: 1, is_urgent: false },
+    Parcel { from: 0, to: 4, weight: 1, deadline: 70, is_urgent: true },
+  ]
+}
+
+test "urgent comes last on a parcel's line, once, and in lower case" {
+  line = each(
+    "urgent",
+    "depot 0 urgent",
+    "bag 1 urgent",
+    "handling 1 urgent",
+    "urgent parcel 0 1 1",
+    "parcel 0 1 1 urgent by 5",
+    "parcel 0 1 1 by urgent 5",
+    "parcel 0 1 1 urgent urgent",
+    "parcel 0 1 1 urgent by 5 urgent",
+    "parcel 0 1 1 by 5 urgent urgent",
+    "parcel 0 1 1 5 urgent",
+    "parcel 0 1 1 Urgent",
+    "parcel 0 1 1 by 5 URGENT",
+  )
+  expect Jobs.parse("\n{line}\ndepot 0\n", 8) fails :line(2, :unknown_line)
+}
+
+test "urgent can't take a number's place" {
+  rest = each("urgent 0 1 1", "0 1 urgent", "0 1 1urgent", "0 1 1 by urgent")
+  expect Jobs.parse("depot 0\nparcel {rest}\n", 8) fails :line(2, :bad_number)
+}
+
 test "only spaces and tabs part words" {
   odd: [u8; 1] = [each(0, 11, 12, 13, 0xa0, 0xff)]
   expect Jobs.parse(concat(["depot", odd, "0\n"]), 8) fails :line(1, :unknown_line)
