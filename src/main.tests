@@ -288,6 +288,122 @@ test "a tour with no parcels stays at the depot" with scenarios {
   })
 }
 
+test "an urgent parcel is taken, even if the tour then delivers fewer" with scenarios {
+  with_tool(() => {
+    text = "depot 0\nparcel 0 1 1 by 40\nparcel 0 2 1 by 70\nparcel 0 4 1 by 70 urgent\n"
+    stdout = """
+      140 seconds, 1 parcels, 2 roads
+      pick up 3 at 0 after 0 seconds
+      0 4 70
+      drop 3 at 4 after 70 seconds
+      4 0 70
+      left 1: no time
+      left 2: no time
+
+      """
+    expect tour_of_town(text) == CommandResult { exit_code: 1, stdout }
+  })
+}
+
+test "an urgent parcel is taken, even if the tour is then back later" with scenarios {
+  with_tool(() => {
+    text = "depot 0\nparcel 0 1 1 by 40\nparcel 0 4 1 by 70 urgent\n"
+    stdout = """
+      140 seconds, 1 parcels, 2 roads
+      pick up 2 at 0 after 0 seconds
+      0 4 70
+      drop 2 at 4 after 70 seconds
+      4 0 70
+      left 1: no time
+
+      """
+    expect tour_of_town(text) == CommandResult { exit_code: 1, stdout }
+  })
+}
+
+test "an urgent parcel isn't picked up or dropped any sooner" with scenarios {
+  with_tool(() => {
+    text = "depot 0\nhandling 10\nparcel 0 1 1\nparcel 0 2 1 urgent\n"
+    stdout = """
+      180 seconds, 2 parcels, 4 roads
+      pick up 1 at 0 after 10 seconds
+      pick up 2 at 0 after 20 seconds
+      0 1 40
+      drop 1 at 1 after 70 seconds
+      1 2 30
+      drop 2 at 2 after 110 seconds
+      2 1 30
+      1 0 40
+
+      """
+    expect tour_of_town(text) == CommandResult { stdout }
+  })
+}
+
+test "of two parcels that are otherwise alike, the urgent one is taken" with scenarios {
+  with_tool(() => {
+    text = "depot 0\nbag 1\nparcel 0 1 1 by 40\nparcel 0 1 1 by 40 urgent\n"
+    stdout = """
+      80 seconds, 1 parcels, 2 roads
+      pick up 2 at 0 after 0 seconds
+      0 1 40
+      drop 2 at 1 after 40 seconds
+      1 0 40
+      left 1: no time
+
+      """
+    expect tour_of_town(text) == CommandResult { exit_code: 1, stdout }
+  })
+}
+
+test "ordinary parcels fit in around two urgent ones" with scenarios {
+  with_tool(() => {
+    text = """
+      depot 0
+      bag 4
+      handling 5
+      parcel 0 1 2 by 60
+      parcel 0 4 3 by 80 urgent
+      parcel 4 3 4 by 155 urgent
+      parcel 3 2 1
+      parcel 0 1 5
+      parcel 0 6 1
+      parcel 1 2 1 by 95
+
+      """
+    stdout = """
+      285 seconds, 3 parcels, 5 roads
+      pick up 2 at 0 after 5 seconds
+      0 4 70
+      drop 2 at 4 after 80 seconds
+      pick up 3 at 4 after 85 seconds
+      4 3 65
+      drop 3 at 3 after 155 seconds
+      pick up 4 at 3 after 160 seconds
+      3 2 50
+      drop 4 at 2 after 215 seconds
+      2 1 30
+      1 0 40
+      left 1: no time
+      left 5: too heavy
+      left 6: no route
+      left 7: no time
+
+      """
+    expect tour_of_town(text) == CommandResult { exit_code: 1, stdout }
+  })
+}
+
+test "a misplaced or repeated urgent makes its line bad" with scenarios {
+  with_tool(() => {
+    expected = jobs.Problem.unknown_line.message
+    expect tour_of_town("depot 0\nparcel 0 1 1 urgent\nparcel 0 4 1 urgent by 70\n")
+      == refusal(2, "a.jobs: line 3: {expected}")
+    expect tour_of_town("depot 0\nparcel 0 1 1 urgent urgent\n")
+      == refusal(2, "a.jobs: line 2: {expected}")
+  })
+}
+
 test "tour refuses bad jobs and bad files, and prints nothing" with scenarios {
   with_tool(() => {
     expect tour_of_town("parcel 0 1 1\n\nparcel 2 8 1\ndepot 0\n")

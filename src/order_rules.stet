@@ -32,8 +32,30 @@ pub spec fn drops_all_it_takes(jobs: Jobs, order: [u8]) -> Bool {
   every parcel in 0..jobs.parcels.size { stops_for(order, parcel) != 1 }
 }
 
-// Whether one order, with its time, is as good as another: longer, or else sooner, or else not
-// higher at the first difference.
+// How many urgent parcels an order takes.
+pub spec fn urgent_in(jobs: Jobs, order: [u8]) -> Int {
+  opaque
+  range_list(0, jobs.parcels.size)
+    .count(parcel => jobs.parcels[parcel].is_urgent and stops_for(order, parcel) > 0)
+}
+
+// Whether one order, with its time, is as good as another. Urgent parcels count before all else.
+pub spec fn is_as_good(
+  jobs: Jobs,
+  order: [u8],
+  seconds: Int,
+  other: [u8],
+  other_seconds: Int,
+) -> Bool {
+  if urgent_in(jobs, order) != urgent_in(jobs, other) {
+    return urgent_in(jobs, order) > urgent_in(jobs, other)
+  }
+
+  is_no_worse(order, seconds, other, other_seconds)
+}
+
+// The same, for orders with equally many urgent parcels: longer, or else sooner, or else not higher
+// at the first difference.
 pub spec fn is_no_worse(order: [u8], seconds: Int, other: [u8], other_seconds: Int) -> Bool {
   if order.size != other.size { return order.size > other.size }
   if seconds != other_seconds { return seconds < other_seconds }
@@ -91,6 +113,12 @@ pub spec fn is_complete(jobs: Jobs, times: Times, order: [u8]) -> Bool {
 pub spec fn is_best_order(jobs: Jobs, times: Times, order: [u8]) -> Bool {
   is_complete(jobs, times, order) and every other: List<u8> {
     not is_complete(jobs, times, other)
-      or is_no_worse(order, time_back(jobs, times, order), other, time_back(jobs, times, other))
+      or is_as_good(
+        jobs,
+        order,
+        time_back(jobs, times, order),
+        other,
+        time_back(jobs, times, other),
+      )
   }
 }

@@ -22,7 +22,7 @@ fn try_every_ending(
   (here, now) = (stops.last()?.junction else jobs.depot, stops.last()?.seconds else 0)
   if 2 * stops.count(stop => stop.is_drop) == stops.size and times[here][jobs.depot] is some(back) {
     tour = PlainTour { stops, seconds: now + back }
-    if tour.seconds < 1 << 62 and tour.rank() < best.rank() { best = tour }
+    if tour.seconds < 1 << 62 and tour.rank(jobs) < best.rank(jobs) { best = tour }
   }
 
   for index, parcel in jobs.parcels {
@@ -39,13 +39,15 @@ fn try_every_ending(
 }
 
 // The lowest is best.
-fn PlainTour.rank(self) -> (Int, i128, List<Int>) {
-  (-@stops.count(stop => stop.is_drop), @seconds, @stops.map(stop => stop.parcel))
+fn PlainTour.rank(self, jobs: Jobs) -> (Int, Int, i128, List<Int>) {
+  urgent = @stops.count(stop => stop.is_drop and jobs.parcels[stop.parcel].is_urgent)
+  (-urgent, -@stops.count(stop => stop.is_drop), @seconds, @stops.map(stop => stop.parcel))
 }
 
 // Draws jobs whose numbers are so small that bags fill exactly, deadlines are just met and tours
-// tie.
+// tie. A third of the draws have no urgent parcel.
 pub fn drawn_jobs(edit rng: random.Rng, junction_count: Size, parcel_count: Size) -> Jobs {
+  urgent_thirds = rng.below(3)
   Jobs {
     depot: u32(rng.below(junction_count)),
     bag: if rng.below(2) == 0 { u32(rng.below(7)) } else { none },
@@ -55,6 +57,7 @@ pub fn drawn_jobs(edit rng: random.Rng, junction_count: Size, parcel_count: Size
       to: u32(rng.below(junction_count)),
       weight: u32(rng.below(4)),
       deadline: if rng.below(2) == 0 { u32(rng.below(25)) } else { none },
+      is_urgent: rng.below(3) < urgent_thirds,
     }),
   }
 }

@@ -6,8 +6,8 @@
 import ./hierarchy { too_long }
 import ./jobs { Jobs, depot_place, drop_place, max_parcels, pickup_place }
 import ./order_rules {
-  before_last, drops_all_it_takes, is_allowed, is_best_order, is_complete, is_no_worse,
-  is_table_for, leg_time, load_after, place_after, stops_for, time_after, time_back,
+  before_last, drops_all_it_takes, is_allowed, is_as_good, is_best_order, is_complete, is_no_worse,
+  is_table_for, leg_time, load_after, place_after, stops_for, time_after, time_back, urgent_in,
 }
 
 part proofs/stop_order
@@ -44,9 +44,10 @@ pub fn best_order(jobs: Jobs, times: Times) -> List<u8> uses nothing {
     invariant is_best_up_to(jobs, times, best.order(), stop_count)
 
     layer = next_layer(jobs, times, layer, proof_only(stop_count))
-    if soonest_back(proof_only(jobs), times, layer, proof_only(stop_count + 1)) is some(tour) {
-      best = tour
-    }
+    tour = best_finished(jobs, times, layer, proof_only(stop_count + 1)) else continue
+
+    // This tour has more parcels than any before it, so only urgent ones can outweigh that.
+    if tour.urgent_count(jobs) >= best.urgent_count(jobs) { best = tour }
   }
 
   prove every other: List<u8> {
@@ -179,12 +180,7 @@ fn load(jobs: Jobs, visits: Visits) -> Int {
 }
 
 // Returns the best of a layer's plans that leave the bag empty, once it has ridden to the depot.
-fn soonest_back(
-  jobs: ProofOnly<Jobs>,
-  times: Times,
-  layer: Layer,
-  stop_count: ProofOnly<Int>,
-) -> Plan? {
+fn best_finished(jobs: Jobs, times: Times, layer: Layer, stop_count: ProofOnly<Int>) -> Plan? {
   proved require is_table_for(jobs, times), is_layer(jobs, times, layer, stop_count), stop_count > 0
   proved require covers_all(jobs, times, layer, stop_count)
   claim never panics
@@ -195,7 +191,8 @@ fn soonest_back(
   claim every order: List<u8> {
     if order.size == stop_count and is_complete(jobs, times, order) {
       result is some(plan)
-        and is_no_worse(
+        and is_as_good(
+          jobs,
           plan.order(),
           time_back(jobs, times, plan.order()),
           order,
@@ -225,9 +222,12 @@ fn soonest_back(
     bag_is_empty(jobs, times, order)
   }
 
-  plan = try first_to_reach(times, finished, depot_place)
-  proof is_ahead_of_all(jobs, times, finished, plan, depot_place)
-  if plan.arrival(times, depot_place) < too_long { plan } else { none }
+  in_time = finished.filter(plan => plan.arrival(times, depot_place) < too_long)
+  most_urgent = try in_time.map(plan => plan.urgent_count(jobs)).max()
+  candidates = in_time.filter(plan => plan.urgent_count(jobs) == most_urgent)
+  plan = try first_to_reach(times, candidates, depot_place)
+  proof is_ahead_of_all(jobs, times, candidates, plan, depot_place)
+  plan
 }
 
 // A tie goes to the plan with the lower parcel at the first difference.
@@ -248,6 +248,18 @@ fn Plan.arrival(self, times: Times, place: Int) -> Int {
 }
 
 fn Plan.order(self) -> [u8] { @parcels[..@stop_count] }
+
+fn Plan.urgent_count(self, jobs: Jobs) -> Int {
+  claim never panics
+  claim result == urgent_in(jobs, @order())
+
+  var count = 0
+  for index, parcel in jobs.parcels {
+    if parcel.is_urgent and @order().has(u8(index)) { count += 1 }
+  }
+
+  count
+}
 
 fn Plan.then(self, parcel: u8, place: u8, seconds: Int) -> Plan {
   claim result.order() == @order() + [parcel]

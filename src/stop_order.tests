@@ -54,3 +54,19 @@ test "twelve parcels that go one at a time" {
   expect order_for(Jobs { depot: 0, bag: 1, parcels }, two_junctions(5, 5))
     == [0, 6, 1, 7, 2, 8, 3, 9, 4, 10, 5, 11].flat_map(parcel => [parcel, parcel])
 }
+
+test "one urgent parcel outweighs eleven ordinary ones" {
+  urgent = each(0, 5, 11)
+  var parcels = List.filled(12, Parcel { from: 0, to: 1, weight: 1, deadline: 1 })
+  parcels[urgent] = Parcel { from: 0, to: 1, weight: 11, deadline: 1, is_urgent: true }
+  expect order_for(Jobs { depot: 0, bag: 11, parcels }, two_junctions(1, 1)) == [urgent, urgent]
+}
+
+test "an urgent parcel with too long a way back doesn't displace an ordinary one" {
+  parcels: List<Parcel> = [
+    Parcel { from: 0, to: 1, weight: 0, is_urgent: true },
+    Parcel { from: 0, to: 0, weight: 0 },
+  ]
+
+  expect order_for(Jobs { depot: 0, parcels }, two_junctions(1 << 61, 1 << 61)) == [1, 1]
+}

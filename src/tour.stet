@@ -3,7 +3,7 @@ import ./exactness { is_exact }
 import ./hierarchy { Hierarchy, too_long }
 import ./jobs { Jobs, depot_place, drop_place, pickup_place }
 import ./order_rules {
-  before_last, is_allowed, is_best_order, is_complete, is_no_worse, is_table_for, leg_time,
+  before_last, is_allowed, is_as_good, is_best_order, is_complete, is_table_for, leg_time,
   place_after, time_after, time_back,
 }
 import ./rides { distance, is_ride, time_of }

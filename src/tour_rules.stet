@@ -1,7 +1,7 @@
 // What a tour has to be, in terms of the jobs and a map's roads alone. Nothing here is ever run.
 import ./hierarchy { too_long }
 import ./jobs { Jobs }
-import ./order_rules { drops_all_it_takes, is_no_worse, may_stop, stops_for }
+import ./order_rules { drops_all_it_takes, is_as_good, may_stop, stops_for }
 import ./rides { distance, is_ride, time_of }
 import ./road_map { Road }
 import ./tour { Reason, Stop, Tour }
@@ -43,7 +43,7 @@ pub spec fn can_be_ridden(jobs: Jobs, map: [Road], tour: Tour) -> Bool {
 pub spec fn is_best(jobs: Jobs, map: [Road], tour: Tour) -> Bool {
   has_quickest_legs(jobs, map, tour.stops) and every other: Tour {
     not can_be_ridden(jobs, map, other)
-      or is_no_worse(order_of(tour.stops), tour.seconds, order_of(other.stops), other.seconds)
+      or is_as_good(jobs, order_of(tour.stops), tour.seconds, order_of(other.stops), other.seconds)
   }
 }
 

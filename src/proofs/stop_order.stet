@@ -140,7 +140,13 @@ spec fn is_best_up_to(jobs: Jobs, times: Times, order: [u8], stop_count: Int) ->
   every other: List<u8> {
     other.size > stop_count
       or not is_complete(jobs, times, other)
-      or is_no_worse(order, time_back(jobs, times, order), other, time_back(jobs, times, other))
+      or is_as_good(
+        jobs,
+        order,
+        time_back(jobs, times, order),
+        other,
+        time_back(jobs, times, other),
+      )
   }
 }
 

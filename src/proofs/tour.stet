@@ -41,7 +41,7 @@ proof fn table_is_no_slower(jobs: Jobs, map: [Road], times: Times, stops: [Stop]
 proof fn best_order_beats(jobs: Jobs, map: [Road], times: Times, order: [u8], other: Tour) {
   require is_table_of(jobs, map, times), is_best_order(jobs, times, order)
   claim if can_be_ridden(jobs, map, other) {
-    is_no_worse(order, time_back(jobs, times, order), order_of(other.stops), other.seconds)
+    is_as_good(jobs, order, time_back(jobs, times, order), order_of(other.stops), other.seconds)
   }
 
   if can_be_ridden(jobs, map, other) {
@@ -62,7 +62,7 @@ proof fn best_order_is_best_tour(jobs: Jobs, map: [Road], times: Times, tour: To
 
   prove every other: Tour {
     not can_be_ridden(jobs, map, other)
-      or is_no_worse(order_of(tour.stops), tour.seconds, order_of(other.stops), other.seconds)
+      or is_as_good(jobs, order_of(tour.stops), tour.seconds, order_of(other.stops), other.seconds)
   } by {
     best_order_beats(jobs, map, times, order_of(tour.stops), other)
   }
