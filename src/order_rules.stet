@@ -110,15 +110,12 @@ pub spec fn is_complete(jobs: Jobs, times: Times, order: [u8]) -> Bool {
     and time_back(jobs, times, order) < too_long
 }
 
+pub spec fn is_as_good_by_table(jobs: Jobs, times: Times, order: [u8], other: [u8]) -> Bool {
+  is_as_good(jobs, order, time_back(jobs, times, order), other, time_back(jobs, times, other))
+}
+
 pub spec fn is_best_order(jobs: Jobs, times: Times, order: [u8]) -> Bool {
   is_complete(jobs, times, order) and every other: List<u8> {
-    not is_complete(jobs, times, other)
-      or is_as_good(
-        jobs,
-        order,
-        time_back(jobs, times, order),
-        other,
-        time_back(jobs, times, other),
-      )
+    not is_complete(jobs, times, other) or is_as_good_by_table(jobs, times, order, other)
   }
 }

@@ -6,8 +6,9 @@
 import ./hierarchy { too_long }
 import ./jobs { Jobs, depot_place, drop_place, max_parcels, pickup_place }
 import ./order_rules {
-  before_last, drops_all_it_takes, is_allowed, is_as_good, is_best_order, is_complete, is_no_worse,
-  is_table_for, leg_time, load_after, place_after, stops_for, time_after, time_back, urgent_in,
+  before_last, drops_all_it_takes, is_allowed, is_as_good_by_table, is_best_order, is_complete,
+  is_no_worse, is_table_for, leg_time, load_after, place_after, stops_for, time_after, time_back,
+  urgent_in,
 }
 
 part proofs/stop_order
@@ -190,44 +191,40 @@ fn best_finished(jobs: Jobs, times: Times, layer: Layer, stop_count: ProofOnly<I
 
   claim every order: List<u8> {
     if order.size == stop_count and is_complete(jobs, times, order) {
-      result is some(plan)
-        and is_as_good(
-          jobs,
-          plan.order(),
-          time_back(jobs, times, plan.order()),
-          order,
-          time_back(jobs, times, order),
-        )
+      result is some(plan) and is_as_good_by_table(jobs, times, plan.order(), order)
     }
-  }
-
-  var finished = List<Plan>()
-  for visits, plans in layer {
-    invariant every plan in finished {
-      is_plan(jobs, times, plan, stop_count) and visits_of(plan.order()).leave_bag_empty()
-    }
-
-    invariant every done, kept in layer {
-      _rest.has(done) or not done.leave_bag_empty() or every plan in kept { finished.has(plan) }
-    }
-
-    if visits.leave_bag_empty() { finished.extend(plans) }
   }
 
   prove every order: List<u8> {
-    if order.size == stop_count and is_complete(jobs, times, order) {
-      has_stand_in(jobs, times, finished, order)
-    }
+    if is_complete(jobs, times, order) { visits_of(order).leave_bag_empty() }
   } by {
     bag_is_empty(jobs, times, order)
   }
 
-  in_time = finished.filter(plan => plan.arrival(times, depot_place) < too_long)
-  most_urgent = try in_time.map(plan => plan.urgent_count(jobs)).max()
-  candidates = in_time.filter(plan => plan.urgent_count(jobs) == most_urgent)
-  plan = try first_to_reach(times, candidates, depot_place)
-  proof is_ahead_of_all(jobs, times, candidates, plan, depot_place)
-  plan
+  // Plans with the same visits take the same parcels, so only the first one back can be the best.
+  var finished = List<Plan>()
+  for visits, plans in layer {
+    invariant every plan in finished {
+      is_plan(jobs, times, plan, stop_count) and is_complete(jobs, times, plan.order())
+    }
+
+    invariant every order: List<u8> {
+      order.size != stop_count
+        or not is_complete(jobs, times, order)
+        or _rest.has(visits_of(order))
+        or has_one_as_good(jobs, times, finished, order)
+    }
+
+    if not visits.leave_bag_empty() { continue }
+    plan = first_to_reach(times, plans, depot_place) else continue
+    proof bag_is_empty(jobs, times, plan.order())
+    proof first_back_is_best(jobs, times, visits, plans, plan)
+    if plan.arrival(times, depot_place) < too_long { finished.push(plan) }
+  }
+
+  finished.min_by(
+    plan => (-plan.urgent_count(jobs), plan.arrival(times, depot_place), plan.order())
+  )
 }
 
 // A tie goes to the plan with the lower parcel at the first difference.

@@ -136,17 +136,16 @@ spec fn is_first(times: Times, plans: [Plan], first: Plan, place: Int) -> Bool {
   }
 }
 
+spec fn has_one_as_good(jobs: Jobs, times: Times, plans: [Plan], order: [u8]) -> Bool {
+  opaque
+  any plan in plans { is_as_good_by_table(jobs, times, plan.order(), order) }
+}
+
 spec fn is_best_up_to(jobs: Jobs, times: Times, order: [u8], stop_count: Int) -> Bool {
   every other: List<u8> {
     other.size > stop_count
       or not is_complete(jobs, times, other)
-      or is_as_good(
-        jobs,
-        order,
-        time_back(jobs, times, order),
-        other,
-        time_back(jobs, times, other),
-      )
+      or is_as_good_by_table(jobs, times, order, other)
   }
 }
 
@@ -182,6 +181,36 @@ proof fn is_ahead_of_all(jobs: Jobs, times: Times, plans: [Plan], first: Plan, p
           time_after(jobs, times, order) + leg_time(times, place_after(order), place),
         )
     }
+  }
+}
+
+// Of the orders that make the same visits, the first one back at the depot is the best.
+proof fn first_back_is_best(jobs: Jobs, times: Times, visits: Visits, plans: [Plan], first: Plan) {
+  require are_plans(jobs, times, visits, plans, first.stop_count), first.stop_count > 0
+  require plans.has(first), is_first(times, plans, first, depot_place)
+  claim every order: List<u8> {
+    if is_complete(jobs, times, order)
+        and visits_of(order) == visits
+        and has_stand_in(jobs, times, plans, order) {
+      time_back(jobs, times, first.order()) < too_long
+        and is_as_good_by_table(jobs, times, first.order(), order)
+    }
+  } by {
+    is_ahead_of_all(jobs, times, plans, first, depot_place)
+    visits_decide_urgent_count(jobs, times, first.order(), order)
+  }
+}
+
+proof fn visits_decide_urgent_count(jobs: Jobs, times: Times, one: [u8], other: [u8]) {
+  require is_allowed(jobs, times, one), is_allowed(jobs, times, other)
+  require visits_of(one) == visits_of(other)
+  claim urgent_in(jobs, one) == urgent_in(jobs, other)
+
+  prove every parcel in 0..jobs.parcels.size {
+    stops_for(one, parcel) == stops_for(other, parcel)
+  } by {
+    visits_count_stops(jobs, times, one, parcel)
+    visits_count_stops(jobs, times, other, parcel)
   }
 }
 
