@@ -1,7 +1,7 @@
 // What a tour has to be, in terms of the jobs and a map's roads alone. Nothing here is ever run.
 import ./hierarchy { too_long }
 import ./jobs { Jobs }
-import ./order_rules { drops_all_it_takes, is_as_good, may_stop, stops_for }
+import ./order_rules { drops_all_it_takes, is_as_good, is_no_worse, may_stop, stops_for, urgent_in }
 import ./rides { distance, is_ride, time_of }
 import ./road_map { Road }
 import ./tour { Reason, Stop, Tour }
@@ -79,6 +79,32 @@ pub proof fn best_tours_agree(jobs: Jobs, map: [Road], one: Tour, other: Tour) {
   claim one.seconds == other.seconds and differ_only_in_roads(one.stops, other.stops)
 
   order_decides_stops(jobs, map, one.stops, other.stops)
+}
+
+pub spec fn takes(tour: Tour, parcel: Int) -> Bool { stops_for(order_of(tour.stops), parcel) > 0 }
+
+pub spec fn takes_urgent_parcels_of(jobs: Jobs, tour: Tour, other: Tour) -> Bool {
+  every index, parcel in jobs.parcels {
+    if parcel.is_urgent and takes(other, index) { takes(tour, index) }
+  }
+}
+
+// Leaving ordinary parcels, however many, would never make room for one more urgent parcel. So if
+// any tour takes all the urgent ones, the best does.
+pub proof fn urgent_parcels_never_give_way(jobs: Jobs, map: [Road], best: Tour, other: Tour) {
+  require is_best(jobs, map, best), can_be_ridden(jobs, map, other)
+  require takes_urgent_parcels_of(jobs, other, best)
+  claim takes_urgent_parcels_of(jobs, best, other)
+}
+
+// With no urgent parcel, the best tour is the one with the most parcels, then the soonest back, and
+// then the lower parcel at the first difference.
+pub proof fn ordinary_jobs_keep_their_tour(jobs: Jobs, map: [Road], best: Tour, other: Tour) {
+  require is_best(jobs, map, best), can_be_ridden(jobs, map, other)
+  require every parcel in jobs.parcels { not parcel.is_urgent }
+  claim is_no_worse(order_of(best.stops), best.seconds, order_of(other.stops), other.seconds)
+
+  prove urgent_in(jobs, order_of(best.stops)) == 0 and urgent_in(jobs, order_of(other.stops)) == 0
 }
 
 proof fn order_decides_stops(jobs: Jobs, map: [Road], one: [Stop], other: [Stop]) {
