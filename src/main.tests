@@ -394,6 +394,32 @@ test "ordinary parcels fit in around two urgent ones" with scenarios {
   })
 }
 
+test "urgent parcels that no tour can take are left, and hold up no others" with scenarios {
+  with_tool(() => {
+    text = """
+      depot 0
+      bag 4
+      parcel 0 6 1 urgent
+      parcel 0 1 5 urgent
+      parcel 0 4 1 by 69 urgent
+      parcel 0 1 1
+
+      """
+    stdout = """
+      80 seconds, 1 parcels, 2 roads
+      pick up 4 at 0 after 0 seconds
+      0 1 40
+      drop 4 at 1 after 40 seconds
+      1 0 40
+      left 1: no route
+      left 2: too heavy
+      left 3: no time
+
+      """
+    expect tour_of_town(text) == CommandResult { exit_code: 1, stdout }
+  })
+}
+
 test "a misplaced or repeated urgent makes its line bad" with scenarios {
   with_tool(() => {
     expected = jobs.Problem.unknown_line.message

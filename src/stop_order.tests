@@ -70,3 +70,14 @@ test "an urgent parcel with too long a way back doesn't displace an ordinary one
 
   expect order_for(Jobs { depot: 0, parcels }, two_junctions(1 << 61, 1 << 61)) == [1, 1]
 }
+
+test "if urgent parcels clash, ordinary ones can decide which go, but never how many" {
+  times: List<List<Int?>> = [[0, 1, 2], [1, 0, 3], [2, 3, 0]]
+  near = Parcel { from: 0, to: 1, weight: 0, deadline: 1, is_urgent: true }
+  far = Parcel { from: 0, to: 2, weight: 0, deadline: 2, is_urgent: true }
+  ordinary = Parcel { ..far, is_urgent: false }
+  expect order_for(Jobs { depot: 0, parcels: [far, near] }, times) == [1, 1]
+  expect order_for(Jobs { depot: 0, parcels: [far, near, ordinary] }, times) == [0, 2, 0, 2]
+  expect order_for(Jobs { depot: 0, parcels: [far, near, near, ordinary, ordinary] }, times)
+    == [1, 2, 1, 2]
+}

@@ -43,3 +43,10 @@ done
 spread 4000000 > large.jobs
 timeout 20 "$PROGRAM" tour large.ch large.jobs > tour
 grep -q '^646912 seconds, 12 parcels, ' tour
+
+# All twelve fit, so marking some or all of them urgent changes nothing.
+for lines in '8,$' '2,$'; do
+  sed "${lines}s/\$/ urgent/" large.jobs > urgent.jobs
+  timeout 20 "$PROGRAM" tour large.ch urgent.jobs > urgent.tour
+  cmp urgent.tour tour
+done
