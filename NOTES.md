@@ -32,4 +32,5 @@
 - A tour of twelve parcels on four million junctions takes about two seconds at most to plan.
 - In a jobs file, a line may start or end with spaces or tabs, and a number may have leading zeros. A byte order mark, or a CR that no LF follows, makes its line bad.
 - Of two `depot`, `bag` or `handling` lines, the second is the bad one, even if they agree.
+- The message for a malformed jobs line lists `[urgent]` in a parcel's form, even if the file has no urgent parcel.
 - `tour` reports a bad hierarchy before a bad line, and a bad line before a missing depot.

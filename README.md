@@ -35,11 +35,13 @@ A jobs file has these lines, in any order. Numbers go from 0 to 2^32 - 1.
 | `depot J` | 1 | The tour starts at junction J, at 0 seconds with an empty bag, and ends there. |
 | `bag W` | 0 or 1 | At most this weight may be carried at once. Without it there's no limit. |
 | `handling S` | 0 or 1 | Each pickup and each drop takes S seconds. The default is 0. |
-| `parcel FROM TO WEIGHT` | 0 to 12 | With `by SECONDS` after it, its drop has to end by then. Parcels are numbered from 1. |
+| `parcel FROM TO WEIGHT` | 0 to 12 | With `by SECONDS` after it, its drop has to end by then. The line may end in `urgent`. Parcels are numbered from 1. |
 
-`tour` chooses the tour that delivers the most parcels, then the one that's back soonest, and then
-the one with the lower parcel number at the first stop where they differ. It has to take under 2^62
-seconds. Each stop is printed with the time at which it ends, after the roads that `route` gives to it:
+`tour` takes every urgent parcel, as in `parcel 0 4 1 by 70 urgent`, or as many as it can if no tour
+takes them all. Of those tours, it chooses the one that delivers the most parcels, then the one that's
+back soonest, and then the one with the lower parcel number at the first stop where they differ. So
+an urgent parcel gets no earlier place in the order. A tour has to take under 2^62 seconds. Each stop
+is printed with the time at which it ends, after the roads that `route` gives to it:
 
     160 seconds, 1 parcels, 4 roads
     0 1 40
@@ -51,7 +53,7 @@ seconds. Each stop is printed with the time at which it ends, after the roads th
     left 2: too heavy
 
 A parcel is left with `no route` if an end of it can't be reached from the depot, `too heavy` if it
-alone overfills the bag, or else `no time`.
+alone overfills the bag, or else `no time`, which includes giving way to an urgent one.
 
 Twelve parcels on a continent of four million junctions take 0.5 to 1 s and 220 MB, most of it to
 order the stops (src/stop_order.stet). A tour is held in memory before it's printed, so on a
@@ -118,13 +120,18 @@ between is only tested.
 - The tour's roads are the map's, and join up from the depot through each stop and back. Its times
   add up, to under 2^62 seconds. Each parcel that it takes is picked up once and later dropped on
   time, and the bag is never overfull.
-- No tour that keeps those rules, by any roads of the map, delivers more parcels, or as many and is
-  back sooner, or ties and has a lower parcel at the first difference.
-- Any two such tours have the same stops at the same times, so cores and witness limits can't change
+- No tour that keeps those rules, by any roads of the map, delivers more urgent parcels. Of those
+  with as many, none delivers more parcels in all, or as many and is back sooner, or ties and has a
+  lower parcel at the first difference.
+- Leaving ordinary parcels would never make room for one more urgent parcel, and if any tour takes
+  all the urgent ones, this one does (`urgent_parcels_never_give_way`).
+- Jobs with no urgent parcel are ranked by parcels, time and parcel numbers alone
+  (`ordinary_jobs_keep_their_tour`).
+- Any two best tours have the same stops at the same times, so cores and witness limits can't change
   them (`best_tours_agree`).
 - Each parcel that's left gets the first reason that fits.
 
-Reading the jobs and printing the tour are only tested.
+Reading the jobs, including which are urgent, and printing the tour are only tested.
 
 **Bad files**
 - No file can make the readers of maps or of hierarchies panic, or the `route` and `tour` commands,
