@@ -217,7 +217,6 @@ fn best_finished(jobs: Jobs, times: Times, layer: Layer, stop_count: ProofOnly<I
 
     if not visits.leave_bag_empty() { continue }
     plan = first_to_reach(times, plans, depot_place) else continue
-    proof bag_is_empty(jobs, times, plan.order())
     proof first_back_is_best(jobs, times, visits, plans, plan)
     if plan.arrival(times, depot_place) < too_long { finished.push(plan) }
   }

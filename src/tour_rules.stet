@@ -103,8 +103,6 @@ pub proof fn ordinary_jobs_keep_their_tour(jobs: Jobs, map: [Road], best: Tour, 
   require is_best(jobs, map, best), can_be_ridden(jobs, map, other)
   require every parcel in jobs.parcels { not parcel.is_urgent }
   claim is_no_worse(order_of(best.stops), best.seconds, order_of(other.stops), other.seconds)
-
-  prove urgent_in(jobs, order_of(best.stops)) == 0 and urgent_in(jobs, order_of(other.stops)) == 0
 }
 
 proof fn order_decides_stops(jobs: Jobs, map: [Road], one: [Stop], other: [Stop]) {
