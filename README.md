@@ -91,56 +91,54 @@ At four million junctions, `route` takes 0.05 s and 140 MB, nearly all of it to 
 whole hierarchy. slow/load.sh times that load.
 
 ## What's proved
-A route passes through four stages. Reading the map, building and querying are proved. The file in
-between is only tested.
+Reading a map, building its hierarchy, finding a route and planning a tour are proved to give right
+answers. Four gaps apply throughout:
+- That the bytes are the same on any number of threads is tested, and not proved.
+- The proofs of routes and tours assume that the hierarchy is the one that was built from your map.
+  Saving it and reading it back are only tested. `route` and `tour` never see the map, so they can't
+  tell if a hierarchy is out of date, and `check` only tries a sample of routes.
+- Reading the jobs, including which are urgent, and printing a route or a tour are only tested.
+- The proofs are about runs that finish. None says how long a run takes, or that a build can't crash.
 
 **Reading a map** (src/road_map.stet, src/tidy_map.stet)
-- The plain reader accepts just the texts that src/map_text.stet describes, and gives their roads.
-- Any map that the quick reader gives is the one that the plain reader would, if the file doesn't
-  change meanwhile.
+- Every well-formed map is accepted with just the roads that it lists, and any other text is refused.
+  src/map_text.stet says what's well formed.
+- Reading it on several cores gives the same map, if the file doesn't change meanwhile.
 
 **Building,** for every map and witness limit (`build` in src/contraction.stet)
-- Every link has its twin. A round always contracts something, and never two neighbors.
-- A witness is a real detour that's quick enough and passes through no chosen junction, whether a
-  quick search or a full one finds it. Each pair of a chosen junction's links has one, or a shortcut,
-  unless the two take 2^62 seconds or more.
-- A merge keeps each pair's quickest link, and makes none up.
-- Each junction ends up with one row, whose links lead to different later junctions. Each link is a
-  road of the map, or takes as long as its two halves.
-- No link, in any round, takes 2^62 seconds or more, which a hierarchy's file can't hold.
-- No quickest ride is lost: one from any junction to a later one can start with a link in its row.
+- Each round contracts at least one junction, and never two neighbors. Each junction is contracted once.
+- A round leaves out a shortcut only if a real detour is at least as quick and avoids every junction
+  chosen in that round, or if the shortcut would take 2^62 seconds or more.
+- Each link in the hierarchy is a road of the map, or a shortcut that takes as long as its two halves.
+  None takes 2^62 seconds or more, which the file can't hold.
+- Contracting never changes the quickest time between the junctions that are left, even if a witness
+  search gives up early.
 
-**Querying** (`find` in src/routing.stet)
-- If a hierarchy has the rows that were built from a map, a query gives a route of that map's roads,
-  which join up from its start to its end and add up to its total. No ride is quicker, and it finds
-  none only if there's none of under 2^62 seconds, which any that repeats no junction is.
-  src/rides.stet says what a ride is, and `built_is_exact` in src/exactness.stet joins the stages.
+**Finding a route** (`find` in src/routing.stet, and `built_is_exact` in src/exactness.stet)
+- A route's roads are the map's. They join up from its start to its end, and add up to its total.
+- No way along the map's roads is quicker.
+- A route is found whenever there's one of under 2^62 seconds. No map is large enough to need longer.
 
-**Planning a tour,** on such a hierarchy (`plan` in src/tour.stet, in the terms of src/tour_rules.stet)
+**Planning a tour** (`plan` in src/tour.stet, and the rules in src/tour_rules.stet)
 - The tour's roads are the map's, and join up from the depot through each stop and back. Its times
   add up, to under 2^62 seconds. Each parcel that it takes is picked up once and later dropped on
   time, and the bag is never overfull.
-- No tour that keeps those rules, by any roads of the map, delivers more urgent parcels. Of those
-  with as many, none delivers more parcels in all, or as many and is back sooner, or ties and has a
-  lower parcel at the first difference.
-- Leaving ordinary parcels would never make room for one more urgent parcel, and if any tour takes
-  all the urgent ones, this one does (`urgent_parcels_never_give_way`).
-- Jobs with no urgent parcel are ranked by parcels, time and parcel numbers alone
-  (`ordinary_jobs_keep_their_tour`).
-- Any two best tours have the same stops at the same times, so cores and witness limits can't change
-  them (`best_tours_agree`).
-- Each parcel that's left gets the first reason that fits.
-
-Reading the jobs, including which are urgent, and printing the tour are only tested.
+- It's the best of all the tours that keep those rules, by any roads of the map. That means the most
+  urgent parcels, then the most parcels, then the soonest back, and then the lower parcel number at
+  the first difference.
+- If any tour takes all the urgent parcels, this one does. If none does, leaving ordinary parcels
+  wouldn't make room for one more urgent one, though they can decide which of the urgent ones go.
+- Jobs with no urgent parcel are ranked by parcels, time and parcel numbers alone.
+- The same map and jobs give the same stops at the same times, whatever the cores or witness limit.
+  The roads between the stops may differ where routes tie.
+- Each parcel that's left gets the first reason that fits: no route, too heavy, or else no time.
 
 **Bad files**
-- No file can make the readers of maps or of hierarchies panic, or the `route` and `tour` commands,
-  short of running out of memory.
-- A hierarchy is accepted only if every junction has a rank, its links lead upward, and each shortcut
-  takes as long as its two halves.
+- No file can crash `route`, `tour` or the reading of a map, short of running out of memory.
+- A hierarchy is accepted only if it lists every junction, each link leads to a junction that was
+  contracted later, and each shortcut takes as long as its two halves.
 
-The claims about building, querying and tours are about runs that finish. None says how long that
-takes. src/proofs/ has the reasons for the modules of the same names.
+src/proofs/ has the longer proofs for the modules of the same names.
 
 ## What's checked on every run
 - A hierarchy is used only if its checksum matches.
