@@ -420,6 +420,78 @@ test "urgent parcels that no tour can take are left, and hold up no others" with
   })
 }
 
+test "a depot can see that an urgent parcel stayed behind" with scenarios {
+  with_tool(() => {
+    text = "depot 0\nparcel 0 1 1 by 39 urgent\nparcel 0 4 1 by 70\n"
+    stdout = """
+      140 seconds, 1 parcels, 2 roads
+      pick up 2 at 0 after 0 seconds
+      0 4 70
+      drop 2 at 4 after 70 seconds
+      4 0 70
+      left 1: no time, urgent
+
+      """
+    expect tour_of_town(text) == CommandResult { exit_code: 4, stdout }
+  })
+}
+
+test "an urgent parcel is marked after any reason, and an ordinary one isn't" with scenarios {
+  with_tool(() => {
+    text = """
+      depot 0
+      bag 5
+      parcel 0 1 1 by 39 urgent
+      parcel 0 4 1 by 70
+      parcel 6 7 1 urgent
+      parcel 1 2 6
+      parcel 1 2 6 urgent
+
+      """
+    stdout = """
+      140 seconds, 1 parcels, 2 roads
+      pick up 2 at 0 after 0 seconds
+      0 4 70
+      drop 2 at 4 after 70 seconds
+      4 0 70
+      left 1: no time, urgent
+      left 3: no route, urgent
+      left 4: too heavy
+      left 5: too heavy, urgent
+
+      """
+    expect tour_of_town(text) == CommandResult { exit_code: 4, stdout }
+  })
+}
+
+test "an ordinary parcel may decide which of two urgent ones is left" with scenarios {
+  with_tool(() => {
+    text = """
+      depot 0
+      bag 1
+      parcel 0 1 1 by 40 urgent
+      parcel 0 4 1 by 70 urgent
+      parcel 4 3 1 by 135
+
+      """
+    stdout = """
+      255 seconds, 2 parcels, 5 roads
+      pick up 2 at 0 after 0 seconds
+      0 4 70
+      drop 2 at 4 after 70 seconds
+      pick up 3 at 4 after 70 seconds
+      4 3 65
+      drop 3 at 3 after 135 seconds
+      3 2 50
+      2 1 30
+      1 0 40
+      left 1: no time, urgent
+
+      """
+    expect tour_of_town(text) == CommandResult { exit_code: 4, stdout }
+  })
+}
+
 test "a misplaced or repeated urgent makes its line bad" with scenarios {
   with_tool(() => {
     expected = jobs.Problem.unknown_line.message
