@@ -1,9 +1,11 @@
 // These tests run the real main on a simulated machine.
+import random
 import server/scenarios {
   CommandResult, check_all_or_nothing, check_concurrent, read_file, read_file_bytes, run_command,
   write_file,
 }
 import ./plain_hierarchy { doubling_back }
+import ./plain_tour { drawn_jobs }
 import ./small_maps { file_of }
 
 // A triangle whose long side is slower than the way round, a spur, and an island.
@@ -489,6 +491,40 @@ test "an ordinary parcel may decide which of two urgent ones is left" with scena
 
       """
     expect tour_of_town(text) == CommandResult { exit_code: 4, stdout }
+  })
+}
+
+fn text_of(drawn: Jobs) -> Text {
+  var text = "depot {drawn.depot}\nhandling {drawn.handling}\n"
+  if drawn.bag is some(bag) { text.add("bag {bag}\n") }
+  for parcel in drawn.parcels {
+    text.add("parcel {parcel.from} {parcel.to} {parcel.weight}")
+    if parcel.deadline is some(deadline) { text.add(" by {deadline}") }
+    text.add(if parcel.is_urgent { " urgent\n" } else { "\n" })
+  }
+
+  text
+}
+
+test "the marks and the exit code say whether each parcel that isn't dropped is urgent" (seed: u64)
+    with scenarios {
+  var rng = random.new(seed)
+  parcel_count = rng.below(7)
+  drawn = drawn_jobs(edit rng, 8, parcel_count)
+  with_tool(() => {
+    CommandResult { exit_code, stdout, .. } = tour_of_town(text_of(drawn))
+    var expected_code: u8 = 0, marks = 0
+    for index, parcel in drawn.parcels {
+      if stdout.contains("\ndrop {index + 1} at ") { continue }
+      mark = if parcel.is_urgent { ", urgent" } else { "" }
+      expect ["no route", "too heavy", "no time"].any(
+        reason => stdout.contains("\nleft {index + 1}: {reason}{mark}\n")
+      )
+      expected_code = max(expected_code, if parcel.is_urgent { 4 } else { 1 })
+      marks += Int(parcel.is_urgent)
+    }
+
+    expect exit_code == expected_code and stdout.count("urgent") == marks
   })
 }
 
