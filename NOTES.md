@@ -1,7 +1,7 @@
 # Notes
 
 ## Open questions about the spec
-- What should `tour` do when no tour can take every urgent parcel? The ticket says that it takes them all, but one may be too heavy, out of reach or due too soon, or two may clash. Rule 8 comes first, so it takes as many urgent parcels as it can, lists the others with the usual reasons, and exits 1. Between tours with equally many, it chooses as usual, so ordinary parcels can decide which of two clashing urgent ones goes, but never how many.
+None.
 
 ## Rules that must always hold
 1. Two depots that start from the same map and options get the same bytes, however many threads they use and however those are timed.
@@ -14,8 +14,9 @@
 8. A tour can be ridden as printed: its roads are real and join up from the depot back to it, its times add up, each parcel taken is picked up and later dropped on time, and the bag is never overfull.
 9. No tour on the original map that keeps those rules, and takes under 2^62 seconds, delivers more urgent parcels, or as many and more parcels in all, or as many of both and is back sooner.
 10. Depots with the same map and jobs get the same stops, in the same order at the same times, whatever their cores or witness limits.
-11. An urgent parcel is never left for the sake of ordinary ones, however many of them would fit in its place.
+11. A tour takes as many urgent parcels as any tour can. Ordinary parcels may decide which of them go, but never how many.
 12. Jobs with no urgent parcel get exactly the output that they got before parcels could be urgent.
+13. `tour` marks every urgent parcel that it leaves, and no other, and then exits 4.
 
 ## Other rules
 - Each road can be ridden both ways in the same time, which is a whole number of seconds, from 1 up.

@@ -20,9 +20,15 @@ It also plans a courier's tour with up to twelve parcels.
     2 3 57
 
 `check` compares random routes with plain Dijkstra's on the map. `build --witness-limit N` sets how
-many links each witness search may look at. The exit code is 1 if there's no route, a tour leaves a
-parcel or a check fails, 2 for a bad option or input file, and 3 if the output can't be written. It's
-141 if the output is a pipe that closes early.
+many links each witness search may look at.
+
+| Exit code | Why |
+|-:|-|
+| 1 | There's no route, a check fails, or a tour leaves only ordinary parcels. |
+| 2 | An option or an input file is bad. |
+| 3 | The output can't be written. |
+| 4 | A tour leaves an urgent parcel. |
+| 141 | The output is a pipe that closes early. |
 
 A map is text, and you can write your own. The formats are described at the top of
 src/road_map.stet and src/hierarchy_file.stet.
@@ -53,7 +59,8 @@ is printed with the time at which it ends, after the roads that `route` gives to
     left 2: too heavy
 
 A parcel is left with `no route` if an end of it can't be reached from the depot, `too heavy` if it
-alone overfills the bag, or else `no time`, which includes giving way to an urgent one.
+alone overfills the bag, or else `no time`, which includes giving way to an urgent one. An urgent
+parcel has `, urgent` after its reason, as in `left 1: no time, urgent`, and the exit code is then 4.
 
 Twelve parcels on a continent of four million junctions take 0.5 to 1 s and 220 MB, most of it to
 order the stops (src/stop_order.stet). A tour is held in memory before it's printed, so on a
@@ -132,6 +139,8 @@ answers. Four gaps apply throughout:
 - The same map and jobs give the same stops at the same times, whatever the cores or witness limit.
   The roads between the stops may differ where routes tie.
 - Each parcel that's left gets the first reason that fits: no route, too heavy, or else no time.
+- Each urgent parcel that's left is marked, and no other. Once a tour is printed, the exit code is 4
+  just if it leaves an urgent parcel (`plan_tour` in src/main.stet). Printing the mark is only tested.
 
 **Bad files**
 - No file can crash `route`, `tour` or the reading of a map, short of running out of memory.

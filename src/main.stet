@@ -14,6 +14,7 @@ import ./road_map { JunctionCount, RoadMap }
 import ./routing
 import ./tidy_map
 import ./tour
+import ./tour_rules
 
 // Prepares routing data for cycle couriers, with the same bytes on any number of cores.
 type Command =
@@ -89,9 +90,14 @@ fn route(file: Path, from: Int, to: Int) {
   print(text)
 }
 
-// Returns the exit code, which is 1 if a parcel is left.
+// Returns the exit code, which is 4 if an urgent parcel is left, or else 1 if any is.
 fn plan_tour(file: Path, jobs_file: Path) -> u8 {
   claim never panics
+  claim if succeeds {
+    any tour.plan(jobs: given) returned planned {
+      (result == 4) == tour_rules.leaves_urgent_parcel(given, planned.tour)
+    }
+  }
 
   loaded = load_hierarchy(file)
   jobs = load_jobs(jobs_file, loaded.junction_count())
@@ -100,7 +106,7 @@ fn plan_tour(file: Path, jobs_file: Path) -> u8 {
   }
 
   print(outcome.to_text())
-  if outcome.leaves_any() { 1 } else { 0 }
+  if outcome.leaves_urgent() { 4 } else if outcome.leaves_any() { 1 } else { 0 }
 }
 
 fn check(map_file: Path, file: Path, options: Check) {

@@ -413,12 +413,12 @@ test "urgent parcels that no tour can take are left, and hold up no others" with
       0 1 40
       drop 4 at 1 after 40 seconds
       1 0 40
-      left 1: no route
-      left 2: too heavy
-      left 3: no time
+      left 1: no route, urgent
+      left 2: too heavy, urgent
+      left 3: no time, urgent
 
       """
-    expect tour_of_town(text) == CommandResult { exit_code: 1, stdout }
+    expect tour_of_town(text) == CommandResult { exit_code: 4, stdout }
   })
 }
 

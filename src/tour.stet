@@ -12,7 +12,7 @@ import ./routing
 import ./stop_order { Times }
 import ./tour_rules {
   can_be_made, can_be_ridden, has_quickest_legs, is_best, junction_after, order_of, reason_for,
-  seconds_after,
+  seconds_after, takes,
 }
 
 part proofs/tour
@@ -33,8 +33,10 @@ pub table Reason | words: Str {
   no_time        | "no time"
 }
 
+pub data LeftParcel { reason: Reason, is_urgent: Bool }
+
 // `left` has an item for each parcel, which is none if the tour takes it.
-pub data Outcome { tour: Tour, left: List<Reason?> }
+pub data Outcome { tour: Tour, left: List<LeftParcel?> }
 
 // The hierarchy's routes aren't any map's quickest, so `contraction.build` didn't make it.
 pub type Forged {}
@@ -53,8 +55,16 @@ pub fn plan(
   }
 
   claim if is_exact(hierarchy, map) and succeeds {
-    result.left.size == jobs.parcels.size and every parcel, reason in result.left {
-      reason == reason_for(jobs, map, result.tour, parcel)
+    result.left.size == jobs.parcels.size and every parcel, left in result.left {
+      left?.reason == reason_for(jobs, map, result.tour, parcel)
+    }
+  }
+
+  // Every urgent parcel that's left is marked, and no other.
+  claim if succeeds {
+    result.left.size == jobs.parcels.size and every index, parcel in jobs.parcels {
+      result.left[index]?.is_urgent
+        == if takes(result.tour, index) { none } else { parcel.is_urgent }
     }
   }
 
@@ -66,8 +76,9 @@ pub fn plan(
     best_order_is_best_tour(jobs, map, times, tour)
   }
 
-  left = List<Reason?>.filled_by(jobs.parcels.size, parcel => {
-    if order.has(u8(parcel)) { none } else { why_left(jobs, times, parcel) }
+  left = List<LeftParcel?>.filled_by(jobs.parcels.size, parcel => {
+    if order.has(u8(parcel)) { return none }
+    LeftParcel { reason: why_left(jobs, times, parcel), is_urgent: jobs.parcels[parcel].is_urgent }
   })
 
   Outcome { tour, left }
@@ -87,10 +98,10 @@ fn follow(
   proved require is_table_for(jobs, times), is_complete(jobs, times, order)
   claim never panics
   claim if is_real { succeeds }
+  claim if succeeds { order_of(result.stops) == order }
   claim if is_real and succeeds {
     can_be_ridden(jobs, map, result)
       and has_quickest_legs(jobs, map, result.stops)
-      and order_of(result.stops) == order
       and result.seconds == time_back(jobs, times, order)
   }
 
@@ -142,7 +153,9 @@ fn why_left(jobs: Jobs, times: Times, parcel: Size) -> Reason {
   if jobs.can_carry(jobs.parcels[parcel].weight) { :no_time } else { :too_heavy }
 }
 
-pub fn Outcome.leaves_any(self) -> Bool { @left.any(reason => reason is not none) }
+pub fn Outcome.leaves_any(self) -> Bool { @left.any(left => left is not none) }
+
+pub fn Outcome.leaves_urgent(self) -> Bool { @left.any(left => left?.is_urgent == true) }
 
 pub fn Outcome.to_text(self) -> Text {
   Tour { stops, way_back, seconds } = @tour
@@ -157,7 +170,9 @@ pub fn Outcome.to_text(self) -> Text {
 
   routing.add_roads(edit text, way_back)
   for parcel, left in @left {
-    if left is some(reason) { text.add("left {parcel + 1}: {reason.words}\n") }
+    LeftParcel { reason, is_urgent } = left else continue
+    mark = if is_urgent { ", urgent" } else { "" }
+    text.add("left {parcel + 1}: {reason.words}{mark}\n")
   }
 
   text

@@ -20,17 +20,21 @@ fn Tour.without_roads(self) -> PlainTour {
 fn expect_best_tour(map: RoadMap, jobs: Jobs) {
   times = List.filled_by(map.junction_count, from => plain_times(map, from))
   best = best_plain_tour(jobs, times)
-  reasons = List<Reason?>.filled_by(jobs.parcels.size, index => {
-    Parcel { from, to, weight, .. } = jobs.parcels[index]
+  expected_left = List<LeftParcel?>.filled_by(jobs.parcels.size, index => {
+    Parcel { from, to, weight, is_urgent, .. } = jobs.parcels[index]
     if best.stops.any(stop => stop.parcel == index) { return none }
-    if times[jobs.depot][from] is none or times[jobs.depot][to] is none { return :no_route }
-    if jobs.bag is some(bag) and weight > bag { :too_heavy } else { :no_time }
+    if times[jobs.depot][from] is none or times[jobs.depot][to] is none {
+      return LeftParcel { reason: :no_route, is_urgent }
+    }
+
+    is_too_heavy = jobs.bag is some(bag) and weight > bag
+    LeftParcel { reason: if is_too_heavy { :too_heavy } else { :no_time }, is_urgent }
   })
 
   for witness_limit in [0, 2, default_witness_limit] {
     built = hierarchy_of(map, witness_limit)
     Outcome { tour, left } = plan(built, jobs)
-    expect tour.without_roads() == best and left == reasons
+    expect tour.without_roads() == best and left == expected_left
 
     junctions = [jobs.depot] + best.stops.map(stop => stop.junction) + [jobs.depot]
     for i, roads in tour.stops.map(stop => stop.roads) + [tour.way_back] {

@@ -83,6 +83,10 @@ pub proof fn best_tours_agree(jobs: Jobs, map: [Road], one: Tour, other: Tour) {
 
 pub spec fn takes(tour: Tour, parcel: Int) -> Bool { stops_for(order_of(tour.stops), parcel) > 0 }
 
+pub spec fn leaves_urgent_parcel(jobs: Jobs, tour: Tour) -> Bool {
+  any index, parcel in jobs.parcels { parcel.is_urgent and not takes(tour, index) }
+}
+
 pub spec fn takes_urgent_parcels_of(jobs: Jobs, tour: Tour, other: Tour) -> Bool {
   every index, parcel in jobs.parcels {
     if parcel.is_urgent and takes(other, index) { takes(tour, index) }
