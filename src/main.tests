@@ -135,6 +135,33 @@ fn tour_of_town(jobs_text: Str) -> CommandResult {
   run_command("tour town.ch a.jobs")
 }
 
+test "check fails once a road is slower, new or closed, whichever routes it tries" with scenarios {
+  with_tool(() => {
+    write_file("town.map", town)
+    expect run_command("build town.map town.ch").exit_code == 0
+    (was, now, message) = each(
+      ("7/10", "7/11", "from 6 to 7: the hierarchy has a road or a time that the map doesn't"),
+      ("5:", "5: 6/900", "from 5 to 6: the map has a road or a time that the hierarchy doesn't"),
+      (" 2/30", "", "from 1 to 2: the hierarchy has a road or a time that the map doesn't"),
+    )
+
+    write_file("town.map", town.replace(was, now))
+    expect run_command("check town.map town.ch --routes 1") == refusal(1, message)
+  })
+}
+
+test "check passes the same roads, listed at their other ends" with scenarios {
+  with_tool(() => {
+    write_file("town.map", town)
+    expect run_command("build town.map town.ch").exit_code == 0
+    turned = "junctions 8\n0:\n1: 0/40\n2: 1/30\n3: 2/50\n4: 3/65 1/55 0/70\n5: 3/20\n6:\n7: 6/10\n"
+    write_file("town.map", turned)
+    expect run_command("check town.map town.ch --routes 1") == CommandResult {
+      stdout: "1 routes match plain Dijkstra\njunctions visited: 5 on average, 5 at most\n",
+    }
+  })
+}
+
 test "a tour prints its roads and stops in order" with scenarios {
   with_tool(() => {
     text = "depot 0\nhandling 10\nparcel 1 2 3\n"
