@@ -2,6 +2,7 @@
 import graph { Network }
 import parallel
 import random
+import ./exactness { is_exact }
 import ./hierarchy { Hierarchy }
 import ./road_map { Road, RoadMap }
 import ./routing { Route }
@@ -34,9 +35,19 @@ pub fn random_trips(junction_count: Size, trip_count: Size, seed: u64) -> List<T
 }
 
 // Returns how many junctions each trip's query visited, or fails with the first wrong route.
-pub fn check(map: RoadMap, hierarchy: Hierarchy, trips: [Trip]) -> List<Int> {
+// `built_from` is only there for the claim, which holds for any list of roads.
+pub fn check(
+  map: RoadMap,
+  hierarchy: Hierarchy,
+  trips: [Trip],
+  built_from: ProofOnly<List<Road>> = routing.no_roads(),
+) -> List<Int> {
   proved require hierarchy.is_well_formed()
   proved require every trip in trips { trip.is_on(map.junction_count) }
+
+  // Whichever map a hierarchy was built from, it passes only if all its routes are right on this
+  // one.
+  claim if succeeds and is_exact(hierarchy, built_from) { is_exact(hierarchy, map.roads) }
 
   if hierarchy.junction_count() != map.junction_count { fail Mismatch.junction_count }
   ends = map.roads.map(road => (Int(road.from), Int(road.to)))

@@ -1,5 +1,6 @@
+import random
 import ./contraction { default_witness_limit }
-import ./small_maps { Sketch, hierarchy_of, map_of }
+import ./small_maps { Pace, Sketch, hierarchy_of, map_of, plain_times }
 
 fn check_against(map: RoadMap, built_from: RoadMap, trips: [Trip]) -> List<Int> {
   check(map, hierarchy_of(built_from, default_witness_limit), trips)
@@ -8,6 +9,67 @@ fn check_against(map: RoadMap, built_from: RoadMap, trips: [Trip]) -> List<Int> 
 test "a map's own hierarchy passes" (sketch: Sketch, seed: u64) {
   map = sketch.road_map()
   expect check_against(map, map, random_trips(map.junction_count, 20, seed)).size == 20
+}
+
+fn passes(map: RoadMap, hierarchy: Hierarchy, seed: u64) -> Bool {
+  _ = check(map, hierarchy, random_trips(map.junction_count, 1, seed)) catch _ { return false }
+  true
+}
+
+test "a hierarchy passes against its own roads, in any order and at either end" (
+  sketch: Sketch,
+  limit: u8,
+  seed: u64,
+) {
+  var rng = random.new(seed), relisted = sketch.road_map()
+  rng.shuffle(edit relisted.roads)
+  for edit road in relisted.roads {
+    if rng.below(2) == 0 { road = Road { ..road, from: road.to, to: road.from } }
+  }
+
+  expect passes(relisted, hierarchy_of(sketch.road_map(), limit % 16), seed)
+}
+
+// Each u8 picks a road or a junction.
+type Roadwork = open(u8, u8, Pace) | close(u8) | retime(u8, Pace) | divert(u8, u8)
+
+fn Sketch.after(self, work: Roadwork) -> Sketch {
+  var roads = copy @roads
+  match work {
+    :open(a, b, pace) => roads.push((a, b, pace))
+    :close(at) => if roads.size > 0 { _ = roads.remove(at % roads.size) }
+    :retime(at, pace) => if roads.size > 0 { roads[at % roads.size].2 = pace }
+    :divert(at, end) => if roads.size > 0 { roads[at % roads.size].1 = end }
+  }
+
+  Sketch { ..self, roads }
+}
+
+fn expect_right_routes(map: RoadMap, hierarchy: Hierarchy) {
+  for from in 0..map.junction_count {
+    for to, quickest in plain_times(map, from) {
+      found = routing.find(hierarchy, from, to).route
+      expect found?.seconds == quickest
+      for road in (found else continue).roads {
+        expect map.roads.has(road) or map.roads.has(Road { ..road, from: road.to, to: road.from })
+      }
+    }
+  }
+}
+
+test "after any roadworks, the old hierarchy passes only if every route is still right" (
+  sketch: Sketch,
+  works: [Roadwork; 3],
+  limit: u8,
+  seed: u64,
+) {
+  hierarchy = hierarchy_of(sketch.road_map(), limit % 16)
+  var changed = sketch
+  for work in works {
+    changed = changed.after(work)
+    map = changed.road_map()
+    if passes(map, hierarchy, seed) { expect_right_routes(map, hierarchy) }
+  }
 }
 
 test "another map's hierarchy doesn't" {
