@@ -17,6 +17,8 @@ None.
 11. A tour takes as many urgent parcels as any tour can. Ordinary parcels may decide which of them go, but never how many.
 12. Jobs with no urgent parcel get exactly the output that they got before parcels could be urgent.
 13. `tour` marks every urgent parcel that it leaves, and no other, and then exits 4.
+14. If `check` passes a hierarchy that `build` wrote, every route from it is right on that map, whatever `--routes` and `--seed` are.
+15. A hierarchy always passes `check` against the roads that it was built from, however they're listed and whatever its witness limit was.
 
 ## Other rules
 - Each road can be ridden both ways in the same time, which is a whole number of seconds, from 1 up.
@@ -26,6 +28,7 @@ None.
 - A shortcut of 2^62 seconds or more is never proposed, even if no witness was found, since no quickest route takes that long.
 - A map that's written by hand may have islands, loops and doubled roads. Loops are ignored, and the quickest of doubled roads is used.
 - A map has no checksum, so a change that leaves it well formed just makes it another map.
+- `check` names the first road of the map for which the hierarchy has no link that's as quick, or else a road of the hierarchy that the map doesn't have with that time. It does so before it tries any route.
 - Of equally quick links between two junctions, the older one stays, or else the one that was proposed first.
 - "Junctions visited" counts each junction that a query's two searches reach, twice if both do.
 - `generate` and `build` replace an existing file, but `build` refuses to replace its own map. Both print a summary on standard error.

@@ -19,8 +19,11 @@ It also plans a courier's tour with up to twelve parcels.
     1 2 51
     2 3 57
 
-`check` compares random routes with plain Dijkstra's on the map. `build --witness-limit N` sets how
-many links each witness search may look at.
+`check` tells whether a hierarchy is still right for a map. It compares all their roads, and names
+two junctions between which they disagree. It then compares `--routes` random routes with plain
+Dijkstra's on the map. A change to the map that no route depends on may pass or fail.
+
+`build --witness-limit N` sets how many links each witness search may look at.
 
 | Exit code | Why |
 |-:|-|
@@ -98,12 +101,12 @@ At four million junctions, `route` takes 0.05 s and 140 MB, nearly all of it to 
 whole hierarchy. slow/load.sh times that load.
 
 ## What's proved
-Reading a map, building its hierarchy, finding a route and planning a tour are proved to give right
-answers. Four gaps apply throughout:
+Reading a map, building its hierarchy, finding a route, planning a tour and checking a hierarchy are
+proved to give right answers. Four gaps apply throughout:
 - That the bytes are the same on any number of threads is tested, and not proved.
-- The proofs of routes and tours assume that the hierarchy is the one that was built from your map.
-  Saving it and reading it back are only tested. `route` and `tour` never see the map, so they can't
-  tell if a hierarchy is out of date, and `check` only tries a sample of routes.
+- The proofs of routes and tours assume that the hierarchy was built from your map, or that it was
+  built from another and passes `check` against yours. Saving it and reading it back are only tested.
+  `route` and `tour` never see the map, so only `check` can tell if a hierarchy is out of date.
 - Reading the jobs, including which are urgent, and printing a route or a tour are only tested.
 - The proofs are about runs that finish. None says how long a run takes, or that a build can't crash.
 
@@ -141,6 +144,12 @@ answers. Four gaps apply throughout:
 - Each parcel that's left gets the first reason that fits: no route, too heavy, or else no time.
 - Each urgent parcel that's left is marked, and no other. Once a tour is printed, the exit code is 4
   just if it leaves an urgent parcel (`plan_tour` in src/main.stet). Printing the mark is only tested.
+
+**Checking a hierarchy** (`check` in src/audit.stet, and src/agreement.stet)
+- If a hierarchy that `build` wrote passes, whichever map it was built from, then all that's said
+  above of routes and tours holds on the map that it was checked against. That doesn't depend on
+  which routes were tried. A file that `build` didn't write gets no such promise.
+- A road that's named as a difference is in one of the files. The other lacks it, or has another time.
 
 **Bad files**
 - No file can crash `route`, `tour` or the reading of a map, short of running out of memory.

@@ -1,7 +1,9 @@
-// Checks a hierarchy's routes against the original map, with the graph library's plain Dijkstra.
+// Checks a hierarchy against a map. It compares all their roads, and then some routes with those
+// that the graph library's plain Dijkstra finds.
 import graph { Network }
 import parallel
 import random
+import ./agreement { Difference }
 import ./exactness { is_exact }
 import ./hierarchy { Hierarchy }
 import ./road_map { Road, RoadMap }
@@ -9,7 +11,7 @@ import ./routing { Route }
 
 pub data Trip { from: Int, to: Int }
 
-pub spec fn Trip.is_on(self, junction_count: Int) -> Bool {
+spec fn Trip.is_on(self, junction_count: Int) -> Bool {
   0 <= @from < junction_count and 0 <= @to < junction_count
 }
 
@@ -18,14 +20,14 @@ pub table Fault | message: Str {
   not_a_ride    | "it doesn't unpack into roads of the map that join up and add up"
 }
 
-pub type Mismatch = junction_count | route(Trip, Fault)
+pub type Mismatch = junction_count | road(Difference) | route(Trip, Fault)
 
 // The library's graphs hold no more than 2^30 edges.
 pub type TooManyRoads {}
 
 data Finding { fault: Fault?, visited: Int }
 
-pub fn random_trips(junction_count: Size, trip_count: Size, seed: u64) -> List<Trip> {
+fn random_trips(junction_count: Size, trip_count: Size, seed: u64) -> List<Trip> {
   claim every trip in result { trip.is_on(junction_count) }
 
   var rng = random.new(seed)
@@ -34,22 +36,35 @@ pub fn random_trips(junction_count: Size, trip_count: Size, seed: u64) -> List<T
   })
 }
 
-// Returns how many junctions each trip's query visited, or fails with the first wrong route.
+// Returns how many junctions each trip's query visited, or fails with the first mismatch.
 // `built_from` is only there for the claim, which holds for any list of roads.
 pub fn check(
   map: RoadMap,
   hierarchy: Hierarchy,
-  trips: [Trip],
+  trip_count: Size,
+  seed: u64,
   built_from: ProofOnly<List<Road>> = routing.no_roads(),
 ) -> List<Int> {
   proved require hierarchy.is_well_formed()
-  proved require every trip in trips { trip.is_on(map.junction_count) }
 
   // Whichever map a hierarchy was built from, it passes only if all its routes are right on this
   // one.
   claim if succeeds and is_exact(hierarchy, built_from) { is_exact(hierarchy, map.roads) }
 
   if hierarchy.junction_count() != map.junction_count { fail Mismatch.junction_count }
+  if agreement.first_difference(map, hierarchy) is some(found) { fail Mismatch.road(found) }
+  prove if is_exact(hierarchy, built_from) { is_exact(hierarchy, map.roads) } by {
+    agreement.agreeing_is_exact(hierarchy, built_from, map.roads)
+  }
+
+  // The trips are drawn last, so that a mismatch is reported even if they wouldn't fit in memory.
+  check_routes(map, hierarchy, random_trips(map.junction_count, trip_count, seed))
+}
+
+fn check_routes(map: RoadMap, hierarchy: Hierarchy, trips: [Trip]) -> List<Int> {
+  proved require hierarchy.is_well_formed(), hierarchy.junction_count() == map.junction_count
+  proved require every trip in trips { trip.is_on(map.junction_count) }
+
   ends = map.roads.map(road => (Int(road.from), Int(road.to)))
   network = Network.undirected(map.junction_count, ends) else fail TooManyRoads {}
   costs = map.roads.map(road => u32(road.seconds))

@@ -2,17 +2,21 @@ import random
 import ./contraction { default_witness_limit }
 import ./small_maps { Pace, Sketch, hierarchy_of, map_of, plain_times }
 
-fn check_against(map: RoadMap, built_from: RoadMap, trips: [Trip]) -> List<Int> {
-  check(map, hierarchy_of(built_from, default_witness_limit), trips)
+fn check_against(map: RoadMap, built_from: RoadMap, trip_count: Size, seed: u64) -> List<Int> {
+  check(map, hierarchy_of(built_from, default_witness_limit), trip_count, seed)
+}
+
+fn try_routes(map: RoadMap, built_from: RoadMap, trips: [Trip]) -> List<Int> {
+  check_routes(map, hierarchy_of(built_from, default_witness_limit), trips)
 }
 
 test "a map's own hierarchy passes" (sketch: Sketch, seed: u64) {
   map = sketch.road_map()
-  expect check_against(map, map, random_trips(map.junction_count, 20, seed)).size == 20
+  expect check_against(map, map, 20, seed).size == 20
 }
 
 fn passes(map: RoadMap, hierarchy: Hierarchy, seed: u64) -> Bool {
-  _ = check(map, hierarchy, random_trips(map.junction_count, 1, seed)) catch _ { return false }
+  _ = check(map, hierarchy, 1, seed) catch _ { return false }
   true
 }
 
@@ -74,15 +78,25 @@ test "after any roadworks, the old hierarchy passes only if every route is still
 
 test "another map's hierarchy doesn't" {
   map = map_of(3, [(0, 1, 4), (1, 2, 5)])
+  expect check_against(map, map_of(2, []), 1, 1) fails Mismatch.junction_count
+  expect check_against(map, map_of(3, [(0, 1, 4), (1, 2, 4)]), 1, 1) fails Mismatch.road(
+    :only_in_hierarchy(Road { from: 1, to: 2, seconds: 4 })
+  )
+  expect check_against(map, map_of(3, [(0, 1, 4), (1, 2, 6)]), 1, 1) fails Mismatch.road(
+    :only_in_map(Road { from: 1, to: 2, seconds: 5 })
+  )
+}
+
+test "a route that's tried has to be the quickest, and to ride the map's roads" {
+  map = map_of(3, [(0, 1, 4), (1, 2, 5)])
   trips = [Trip { from: 1, to: 1 }, Trip { from: 0, to: 2 }, Trip { from: 2, to: 0 }]
-  expect check_against(map, map_of(2, []), trips) fails Mismatch.junction_count
-  expect check_against(map, map_of(3, [(0, 1, 4), (1, 2, each(4, 6))]), trips) fails Mismatch.route(
+  expect try_routes(map, map_of(3, [(0, 1, 4), (1, 2, each(4, 6))]), trips) fails Mismatch.route(
     Trip { from: 0, to: 2 },
     :wrong_time,
   )
-  expect check_against(map, map_of(3, []), trips) fails Mismatch.route(_, :wrong_time)
-  expect check_against(map_of(3, []), map, trips) fails Mismatch.route(_, :wrong_time)
-  expect check_against(map, map_of(3, [(0, 2, 9)]), trips) fails Mismatch.route(_, :not_a_ride)
+  expect try_routes(map, map_of(3, []), trips) fails Mismatch.route(_, :wrong_time)
+  expect try_routes(map_of(3, []), map, trips) fails Mismatch.route(_, :wrong_time)
+  expect try_routes(map, map_of(3, [(0, 2, 9)]), trips) fails Mismatch.route(_, :not_a_ride)
 }
 
 test "a ride's roads are real, join up and add up" {

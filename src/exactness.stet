@@ -13,13 +13,20 @@ import ./rows { Entry }
 pub spec fn is_exact(hierarchy: Hierarchy, roads: [Road]) -> Bool {
   opaque
 
-  claim if result { hierarchy.is_well_formed() }
+  claim if result {
+    hierarchy.is_well_formed() and has_only_real_roads(hierarchy, roads)
+  }
 
   hierarchy.is_well_formed()
-    and (every rank in 0..hierarchy.junction_count() { has_real_roads(hierarchy, roads, rank) })
+    and has_only_real_roads(hierarchy, roads)
     and every high in 0..hierarchy.junction_count() {
       every low in 0..high { has_first_step(hierarchy, roads, low, high) }
     }
+}
+
+pub spec fn has_only_real_roads(hierarchy: Hierarchy, roads: [Road]) -> Bool {
+  opaque
+  every rank in 0..hierarchy.junction_count() { has_real_roads(hierarchy, roads, rank) }
 }
 
 pub spec fn has_real_roads(hierarchy: Hierarchy, roads: [Road], rank: Int) -> Bool {
@@ -33,6 +40,20 @@ pub spec fn has_first_step(hierarchy: Hierarchy, roads: [Road], low: Int, high: 
   gap(hierarchy, roads, low, high) == too_long or any link in hierarchy.row(low) {
     link.seconds + gap(hierarchy, roads, link.to, high) <= gap(hierarchy, roads, low, high)
   }
+}
+
+pub spec fn first_step(hierarchy: Hierarchy, roads: [Road], low: u32, high: u32) -> Link {
+  require is_exact(hierarchy, roads), low < high < hierarchy.junction_count()
+  require gap(hierarchy, roads, low, high) < too_long
+  claim hierarchy.row(low).has(result) and result.to > low and result.seconds > 0
+  claim result.seconds + gap(hierarchy, roads, result.to, high) <= gap(hierarchy, roads, low, high)
+
+  prove has_first_step(hierarchy, roads, low, high)
+  proof hierarchy.links_are_sound(low)
+
+  hierarchy.row(low).first_where(link => {
+    link.seconds + gap(hierarchy, roads, link.to, high) <= gap(hierarchy, roads, low, high)
+  }) else Link { to: 0, via: 0, seconds: 0 }
 }
 
 // Whether a hierarchy has just these rows, by rank. It's what writing a file and reading it back is
@@ -96,7 +117,9 @@ pub proof fn gaps_are_distances(hierarchy: Hierarchy, roads: [Road], a: Int, b: 
 
 // No link is quicker than the roads allow, since a shortcut takes as long as its halves.
 pub proof fn link_is_a_ride(hierarchy: Hierarchy, roads: [Road], a: Int, b: Int) {
-  require is_exact(hierarchy, roads), hierarchy.link_time(a, b) > 0
+  require hierarchy.is_well_formed(),
+    has_only_real_roads(hierarchy, roads),
+    hierarchy.link_time(a, b) > 0
   require 0 <= a < hierarchy.junction_count(), 0 <= b < hierarchy.junction_count()
   decreases min(a, b)
   claim gap(hierarchy, roads, a, b) <= hierarchy.link_time(a, b)

@@ -92,6 +92,21 @@ pub proof fn Hierarchy.row_is_in_section(self, rank: Int) {
   claim every at in start..end { @row(rank)[at - start] == section.link_at(at) }
 }
 
+// Whether the link at this index of a rank's section is one of that rank's.
+pub spec fn Hierarchy.is_in_row(self, rank: Int, at: Int) -> Bool {
+  if not (@is_laid_out() and 0 <= rank < @junction_count()) { return false }
+  starts = @sections[rank / section_size].starts
+  starts.at(rank % section_size) <= at < starts.at(rank % section_size + 1)
+}
+
+pub proof fn Section.starts_rise(self, first: Int, last: Int) {
+  require @has_rows(), 0 <= first <= last <= @junctions.size
+  decreases last
+  claim @starts.at(first) <= @starts.at(last)
+
+  if first < last { @starts_rise(first, last - 1) }
+}
+
 pub spec fn Hierarchy.has_sound_row(self, rank: Int) -> Bool {
   (every link in @row(rank) { @is_sound_link(rank, link) }) and every j in 0..@row(rank).size {
     every i in 0..j { @row(rank)[i].to < @row(rank)[j].to }
@@ -187,6 +202,40 @@ pub fn Hierarchy.rank_of(self, junction: Int) -> u32 {
   panic("every junction has a rank")
 }
 
+// Returns each junction's rank.
+pub fn Hierarchy.ranks(self) -> List<u32> {
+  proved require @is_well_formed()
+  claim @has_ranks(result)
+
+  var ranks = List.filled(@junction_count(), u32(0))
+  for rank in 0..@junction_count() {
+    invariant every done in 0..rank {
+      ranks.get(@place(done)) is some(found) and found < rank and @place(found) == @place(done)
+    }
+
+    ranks[@junction_at(rank)] = u32(rank)
+  }
+
+  prove every junction, rank in ranks { rank < ranks.size and @place(rank) == junction } by {
+    prove @place(@rank_of(junction)) == junction
+  }
+
+  ranks
+}
+
+pub spec fn Hierarchy.has_ranks(self, ranks: [u32]) -> Bool {
+  ranks.size == @junction_count()
+    and every junction, rank in ranks { rank < @junction_count() and @place(rank) == junction }
+}
+
+// There are as many ranks as junctions, so no junction has a second one.
+pub proof fn Hierarchy.ranks_are_all(self, ranks: [u32]) {
+  require @has_ranks(ranks)
+  claim every rank in 0..ranks.size { ranks.get(@place(rank)) is some(same) and same == rank }
+
+  pigeonhole_in_range(ranks, rank => Int(rank), 0, ranks.size)
+}
+
 pub fn Hierarchy.links_of(self, rank: Int) -> List<Link> {
   proved require @is_laid_out(), 0 <= rank < @junction_count()
   claim never panics
@@ -205,11 +254,23 @@ pub fn Hierarchy.link_between(self, low: Int, high: Int) -> Link? {
   claim result is not none or every link in @row(low) { link.to != high }
 
   proof @row_is_in_section(low)
+  @sections[low / section_size].link_at(try @find_link(low, high))
+}
+
+// Returns where the link between two ranks is in the lower one's section.
+pub inline fn Hierarchy.find_link(self, low: Int, high: Int) -> Int? {
+  proved require @is_well_formed(), 0 <= low < @junction_count()
+  claim never panics
+  claim every at: Int {
+    (result == at) == (@is_in_row(low, at) and @sections[low / section_size].tos[at] == high)
+  }
+
+  proof @row_is_in_section(low)
   section = @sections[low / section_size]
   (start, end) = section.span(low % section_size)
 
   index = start + section.tos[start..end].partition_point(to => to < high)
-  if index < end and section.tos[index] == high { section.link_at(index) } else { none }
+  if index < end and section.tos[index] == high { index } else { none }
 }
 
 // Returns where a row's links start and end.

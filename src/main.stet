@@ -112,11 +112,16 @@ fn plan_tour(file: Path, jobs_file: Path) -> u8 {
 fn check(map_file: Path, file: Path, options: Check) {
   map = load_map(map_file)
   loaded = load_hierarchy(file)
-  trips = audit.random_trips(map.junction_count, options.routes, options.seed)
-  visits = audit.check(map, loaded, trips) catch e {
+  visits = audit.check(map, loaded, options.routes, options.seed) catch e {
     fail match e {
       audit.Mismatch(:junction_count) =>
         Failure.mismatch("the files have different numbers of junctions")
+      audit.Mismatch(:road(:only_in_map(road))) => Failure.mismatch(
+        "from {road.from} to {road.to}: the map has a road or a time that the hierarchy doesn't"
+      )
+      audit.Mismatch(:road(:only_in_hierarchy(road))) => Failure.mismatch(
+        "from {road.from} to {road.to}: the hierarchy has a road or a time that the map doesn't"
+      )
       audit.Mismatch(:route(trip, fault)) =>
         Failure.mismatch("from {trip.from} to {trip.to}: {fault.message}")
       audit.TooManyRoads(_) => Failure.bad_input("{map_file}: it has too many roads to check")

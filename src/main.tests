@@ -73,9 +73,8 @@ test "check passes a map's own hierarchy, and no other" with scenarios {
     expect run_command("build village.map v.ch").exit_code == 0
     expect run_command("check village.map v.ch").exit_code == 0
     write_file("village.map", village.replace("3/5", "3/6"))
-    changed = run_command("check village.map v.ch")
-    expect changed.exit_code == 1
-      and changed.stderr.ends_with(": its time isn't what Dijkstra finds\n")
+    expect run_command("check village.map v.ch")
+      == refusal(1, "from 2 to 3: the hierarchy has a road or a time that the map doesn't")
   })
 }
 

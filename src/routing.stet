@@ -2,7 +2,7 @@
 //
 // One search climbs from each end of the route, along links that lead up, and the quickest route
 // passes through a junction that both reach. Its shortcuts are then unpacked into roads.
-import ./exactness { gap, gaps_are_distances, is_exact }
+import ./exactness { first_step, gap, gaps_are_distances, is_exact }
 import ./hierarchy { Hierarchy, Link, too_long }
 import ./page { no_junction }
 import ./rides { distance, is_ride, time_of }

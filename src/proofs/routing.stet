@@ -156,20 +156,6 @@ proof fn climbs_meet(
   }
 }
 
-spec fn first_step(hierarchy: Hierarchy, roads: [Road], low: u32, high: u32) -> Link {
-  require is_exact(hierarchy, roads), low < high < hierarchy.junction_count()
-  require gap(hierarchy, roads, low, high) < too_long
-  claim hierarchy.row(low).has(result) and result.to > low and result.seconds > 0
-  claim result.seconds + gap(hierarchy, roads, result.to, high) <= gap(hierarchy, roads, low, high)
-
-  prove exactness.has_first_step(hierarchy, roads, low, high)
-  proof hierarchy.links_are_sound(low)
-
-  hierarchy.row(low).first_where(link => {
-    link.seconds + gap(hierarchy, roads, link.to, high) <= gap(hierarchy, roads, low, high)
-  }) else Link { to: 0, via: 0, seconds: 0 }
-}
-
 // Whether the link from `a` to `b` is part of a quickest ride from `start` to `end`.
 spec fn is_on_the_way(
   hierarchy: Hierarchy,
