@@ -121,6 +121,7 @@ proved to give right answers. Four gaps apply throughout:
   chosen in that round, or if the shortcut would take 2^62 seconds or more.
 - Each link in the hierarchy is a road of the map, or a shortcut that takes as long as its two halves.
   None takes 2^62 seconds or more, which the file can't hold.
+- Each road between two junctions keeps a link between them that's at least as quick.
 - Contracting never changes the quickest time between the junctions that are left, even if a witness
   search gives up early.
 
@@ -149,6 +150,9 @@ proved to give right answers. Four gaps apply throughout:
 - If a hierarchy that `build` wrote passes, whichever map it was built from, then all that's said
   above of routes and tours holds on the map that it was checked against. That doesn't depend on
   which routes were tried. A file that `build` didn't write gets no such promise.
+- A hierarchy gets through the comparison of roads against those that it was built from, in any order
+  and at either end, whatever its witness limit was. That the routes which are tried next then match
+  the graph library's Dijkstra is only tested.
 - A road that's named as a difference is in one of the files. The other lacks it, or has another time.
 
 **Bad files**

@@ -5,7 +5,9 @@
 // on them, and its file needs no record of the map.
 import parallel
 import ./exactness { gap, gaps_are_distances, has_only_real_roads, has_real_roads, is_exact }
+import ./graphs { Retired }
 import ./hierarchy { Hierarchy, section_size, too_long }
+import ./kept_roads
 import ./page { no_junction }
 import ./rides { distance, has_road }
 import ./road_map { Road, RoadMap }
@@ -24,6 +26,26 @@ pub spec fn has_link_for(hierarchy: Hierarchy, road: Road) -> Bool {
     any link in hierarchy.row(rank) {
       road.joins(hierarchy.place(rank), hierarchy.place(link.to)) and link.seconds <= road.seconds
     }
+  }
+}
+
+// This joins what `contraction.build` claims to what `first_difference` asks for. `relisted` has
+// the same roads, in any order and at either end.
+pub proof fn built_agrees(
+  hierarchy: Hierarchy,
+  retired: [Retired],
+  roads: [Road],
+  relisted: [Road],
+) {
+  require is_exact(hierarchy, roads),
+    exactness.stores(hierarchy, retired),
+    kept_roads.are_kept(retired, roads)
+  require every road in roads { has_road(relisted, road.from, road.to, road.seconds) }
+  require every road in relisted { has_road(roads, road.from, road.to, road.seconds) }
+  claim agrees(hierarchy, relisted)
+
+  prove every road in relisted { has_link_for(hierarchy, road) } by {
+    prove kept_roads.is_kept(retired, road)
   }
 }
 

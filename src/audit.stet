@@ -51,6 +51,12 @@ pub fn check(
   // one.
   claim if succeeds and is_exact(hierarchy, built_from) { is_exact(hierarchy, map.roads) }
 
+  // Only a route that's tried, or a lack of room, can fail one that agrees with the map.
+  claim if hierarchy.junction_count() == map.junction_count
+      and agreement.agrees(hierarchy, map.roads) {
+    check_routes called
+  }
+
   if hierarchy.junction_count() != map.junction_count { fail Mismatch.junction_count }
   if agreement.first_difference(map, hierarchy) is some(found) { fail Mismatch.road(found) }
   prove if is_exact(hierarchy, built_from) { is_exact(hierarchy, map.roads) } by {

@@ -9,6 +9,7 @@ import ./first_steps
 import ./graphs { Graph, all_retired }
 import ./hierarchy { Section }
 import ./importance { Estimate }
+import ./kept_roads
 import ./overlay { Overlay, Proposals, proposed_graph }
 import ./page { Width, no_junction }
 import ./road_map { RoadMap }
@@ -50,6 +51,9 @@ pub fn build(take map: RoadMap, witness_limit: Size) -> Outcome uses nothing {
     (old map).junction_count,
   )
 
+  // Nor is any road, unless to a link that's as quick. `check` relies on that.
+  claim kept_roads.are_kept(all_retired(result.sections), (old map).roads)
+
   var narrow = Builder<u32>.new(map, witness_limit)
   while narrow.overlay.node_count > 0 and narrow.overlay.will_stay_narrow() {
     invariant narrow.is_in_order()  // This is what every round keeps, and all the claims rest on.
@@ -72,6 +76,11 @@ pub fn build(take map: RoadMap, witness_limit: Size) -> Outcome uses nothing {
     wide.map.roads,
     wide.map.junction_count,
   )
+  proof kept_roads.ends_with_every_road(
+    wide.overlay.graph(),
+    all_retired(wide.contracted),
+    wide.map.roads,
+  )
   Outcome { rounds: wide.rounds, sections: take wide.contracted }
 }
 
@@ -90,6 +99,7 @@ fn Builder.new<W: Width>(take map: RoadMap, witness_limit: Size) -> Builder<W> {
   overlay = Overlay<W>.of(map)
   proof rounds.starts_under_way(overlay.graph(), given.roads, given.junction_count)
   proof first_steps.starts_exact(overlay.graph(), given.roads, given.junction_count)
+  proof kept_roads.starts_with_every_road(overlay.graph(), given.roads, given.junction_count)
   estimates = List.filled(overlay.node_count, Estimate {})
   Builder { overlay, witness_limit, estimates, contracted: [], map: proof_only(given) }
 }
@@ -121,6 +131,7 @@ fn Builder.run_round<W: Width>(edit self) {
   spec round = Round { before, is_chosen, proposed, after: @overlay.graph() }
   proof first_steps.stays_exact(round, @map.roads)
   proof first_steps.retires_exact_rows(round, retired, @map.roads, @map.junction_count)
+  proof kept_roads.round_loses_no_road(round, retired, @map.roads)
   proof round.stays_under_way(retired, @map.roads, @map.junction_count)
 }
 

@@ -7,6 +7,7 @@ spec fn Builder.is_in_order<W: Width>(self) -> Bool {
     and rounds.is_under_way(@overlay.graph(), retired, @map.roads, @map.junction_count)
     and first_steps.is_exact(@overlay.graph(), @map.roads)
     and first_steps.are_exact_rows(retired, @map.roads, @map.junction_count)
+    and kept_roads.loses_no_road(@overlay.graph(), retired, @map.roads)
 }
 
 proof fn are_all_paired<W: Width>(proposals: [Proposals<W>], graph: Graph, is_chosen: [Bool]) {
