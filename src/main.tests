@@ -89,6 +89,12 @@ test "build passes its witness limit on" with scenarios {
   })
 }
 
+test "the help gives the default witness limit" with scenarios {
+  with_tool(() => {
+    expect run_command("build --help").stdout.contains("may look at (100000 by default)\n")
+  })
+}
+
 test "bad files are refused, and a map is never overwritten by its hierarchy" with scenarios {
   with_tool(() => {
     write_file("short.map", "junctions 2\n0: 1/5\n")
