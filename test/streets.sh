@@ -13,9 +13,26 @@ make_map() {
     }' > city.map
 }
 
+# At these sizes, the default has to do just as well as no limit at all.
+compare() {
+  echo "$1"
+  make_map "$2" "$3"
+  "$PROGRAM" build city.map default.ch
+  "$PROGRAM" build city.map unlimited.ch --witness-limit 4294967295
+  cmp default.ch unlimited.ch
+  "$PROGRAM" check city.map default.ch --routes 20
+}
+
+compare "blocks with both diagonals" 100 'if (i % s) printf " %d/100", i - 1
+  if (i >= s) printf " %d/100", i - s
+  if (i >= s && i % s) printf " %d/141", i - s - 1
+  if (i >= s && i % s < s - 1) printf " %d/141", i - s + 1'
+compare "ring roads and spokes" 150 'printf " %d/%d", i - i % s + (i + 1) % s, drawn()
+  if (i >= s) printf " %d/%d", i - s, drawn()'
+compare "blocks" 150 'if (i % s) printf " %d/%d", i - 1, drawn()
+  if (i >= s) printf " %d/%d", i - s, drawn()'
+
 # The checksums are those that the version whose default was 4000 wrote with each limit.
-make_map 150 'if (i % s) printf " %d/%d", i - 1, drawn(); if (i >= s) printf " %d/%d", i - s, drawn()'
-"$PROGRAM" build city.map default.ch
 "$PROGRAM" build city.map 4000.ch --witness-limit 4000
 cksum default.ch 4000.ch > sums
 diff - sums <<END
