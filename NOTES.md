@@ -23,7 +23,7 @@ None.
 ## Other rules
 - Each road can be ridden both ways in the same time, which is a whole number of seconds, from 1 up.
 - The same seed and junction count give the same map on every machine, and it's all in one piece.
-- The witness limit, 4,000 by default, affects the bytes, so depots have to agree on it. `--threads` doesn't, and gives no more threads than there are cores.
+- The witness limit, 100,000 by default, affects the bytes, so depots have to agree on it. `--threads` doesn't, and gives no more threads than there are cores.
 - The formats hold up to 2^30 junctions, and roads of up to 2^32 - 1 seconds. Memory runs out long before the first of those.
 - A shortcut of 2^62 seconds or more is never proposed, even if no witness was found, since no quickest route takes that long.
 - A map that's written by hand may have islands, loops and doubled roads. Loops are ignored, and the quickest of doubled roads is used.

@@ -23,7 +23,9 @@ It also plans a courier's tour with up to twelve parcels.
 two junctions between which they disagree. It then compares `--routes` random routes with plain
 Dijkstra's on the map. A change to the map that no route depends on may pass or fail.
 
-`build --witness-limit N` sets how many links each witness search may look at.
+`build --witness-limit N` sets how many links each witness search may look at, which is 100000 by
+default. It affects the bytes, so depots have to agree on it. The earlier version's default was 4000,
+so `--witness-limit 4000` matches a depot with that version.
 
 | Exit code | Why |
 |-:|-|
@@ -82,20 +84,24 @@ Most searches are small, and run on a copy of part of the graph that's laid out 
 (src/window.stet, src/quick_search.stet). One that comes near the witness limit, a hub, a very long
 time or a distant number is run again in full (src/full_search.stet), so the bytes don't depend on
 which ran. Maps build fastest if junctions that are close together have close numbers. Some
-that are nothing like a continent cost far more than their size, and three such shapes are known:
+cost far more than a continent of their size, and five such shapes are known:
+- A street grid of 500 by 500 junctions, with roads of 55 to 65 seconds, takes 30 to 40 s, for a 32 MB
+  file. With `--witness-limit 4000` it takes five minutes, for 136 MB.
+- A wheel of 100,000 junctions, whose hub has a road to each, takes 20 to 25 s. Here a lower limit
+  helps, and 4000 takes 2 s. slow/shapes.sh times the grid and the wheel.
 - A road of 20,000 equal steps, numbered in the order of the hash that breaks ties, takes 10,008
   rounds and 10 s.
-- A sparse map with no geography, whose 10,000 junctions are joined at random, takes 19 s.
+- A sparse map with no geography, whose 10,000 junctions are joined at random, takes 13 s.
 - Two groups of 300 junctions, with a road from each of one to each of the other, take 1.2 GB.
 
 These are from a four-core machine, and include reading and writing the files.
 
 | Junctions | Build, 1 thread | 2 threads | 4 threads | Memory | Junctions that a query visits, on average |
 |-:|-:|-:|-:|-:|-:|
-| 100,000 | 0.16 s | 0.09 s | 0.07 s | 22 MB | 119 |
-| 1,000,000 | 1.5 s | 0.85 s | 0.53 s | 105 MB | 219 |
-| 4,000,000 | 6.5 s | | 2.3 s | 285 MB | 322 |
-| 20,000,000 | | | 12 s | 1.2 GB | 544 |
+| 100,000 | 0.16 s | 0.09 s | 0.07 s | 22 MB | 121 |
+| 1,000,000 | 1.5 s | 0.85 s | 0.53 s | 105 MB | 212 |
+| 4,000,000 | 6.5 s | | 2.3 s | 285 MB | 317 |
+| 20,000,000 | | | 12 s | 1.2 GB | 574 |
 
 At four million junctions, `route` takes 0.05 s and 140 MB, nearly all of it to read and check the
 whole hierarchy. slow/load.sh times that load.
@@ -182,6 +188,7 @@ src/proofs/ has the longer proofs for the modules of the same names.
   and low witness limits.
 - The builder writes the same bytes as the plain one in src/plain_contraction.tests. That covers which
   junctions are chosen, which link wins a tie, and that a quick search finds just what a full one does.
+- On the small cities in test/streets.sh, the default witness limit gives the same bytes as no limit.
 - A full witness search proposes no shortcut that isn't needed.
 - Routes also match the graph library's Dijkstra, on continents and on the shapes in test/odd_maps.sh.
 - The quick reader takes tidy maps itself, and a hierarchy with a changed byte is refused.

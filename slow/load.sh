@@ -1,6 +1,7 @@
 #!/bin/sh
 # Times the load that the tool is tuned for: four million junctions, built on one thread and on all
-# cores, and then ten routes. The checksums are those of the first, untuned version.
+# cores, and then ten routes. The checksum of 4000.ch is that of the first, untuned version. The
+# others are what the version whose default was 4000 gave with --witness-limit 100000.
 #
 #   PROGRAM=tmp/main slow/load.sh
 set -eu
@@ -21,11 +22,13 @@ measure "ten routes" sh -ec '
   for to in 2000007 2004500 2020000 2100000 2400000 3000000; do "$0" route "$1" 2000000 $to; done
   for from in 1000000 500000 100000 0; do "$0" route "$1" $from $((3999999 - from)); done
 ' "$PROGRAM" "$folder/all.ch" > "$folder/routes"
+"$PROGRAM" build "$folder/map" "$folder/4000.ch" --witness-limit 4000
 
 cd "$folder"
 cmp one.ch all.ch
-cksum all.ch routes > sums
+cksum 4000.ch all.ch routes > sums
 diff - sums <<END
-725400917 190560344 all.ch
-3016102639 231192 routes
+725400917 190560344 4000.ch
+1293306320 190558456 all.ch
+2723481803 231192 routes
 END

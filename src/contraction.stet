@@ -19,7 +19,9 @@ import ./witness { Searcher, are_paired, can_be_searched, has_bypassed }
 
 part proofs/contraction
 
-pub const default_witness_limit = 4000
+// On a street grid, a lower limit adds spare shortcuts, which then slow every later round. A higher
+// one costs more around a hub, whose links a search may look at up to the limit.
+pub const default_witness_limit = 100_000
 
 // The sections have a row for each junction, in the order of contraction, with the links that it
 // had then. Those lead to junctions, and not to nodes or ranks.

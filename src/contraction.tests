@@ -88,21 +88,24 @@ test "so has a tangle, whatever the size of its times" (seed: u64, limit: u8) {
   expect_plain_bytes(map_of(40, roads), limit)
 }
 
+const hub_size = 4000
+
 // The search around 0, from 1, queues the hub 6. Then it finds 2, after which the hub is too far to
-// matter. The hub's links still use up the limit, before the detour by 4 and 5 has reached 3.
+// matter. The hub's links still use up a limit of `hub_size`, before the detour by 4 and 5 has
+// reached 3.
 fn map_with_a_passed_hub(more: [(Int, Int, Int)]) -> RoadMap {
   middle = [(0, 1, 100), (0, 2, 50), (0, 3, 1)]
   around = [(1, 2, 130), (2, 3, 51), (1, 4, 1), (4, 5, 1), (5, 3, 1), (1, 6, 120)]
-  spokes = List.filled_by(default_witness_limit, i => (6, 7 + i, 1))
+  spokes = List.filled_by(hub_size, i => (6, 7 + i, 1))
   map_of(7 + spokes.size, spokes + middle + around + more)
 }
 
 test "so has a map with a hub that a search no longer needs" {
-  expect_plain_bytes(map_with_a_passed_hub([]), default_witness_limit)
+  expect_plain_bytes(map_with_a_passed_hub([]), hub_size)
 }
 
 test "so has one with a quicker way to that hub, which is still too far" {
-  expect_plain_bytes(map_with_a_passed_hub([(4, 6, 109)]), default_witness_limit)
+  expect_plain_bytes(map_with_a_passed_hub([(4, 6, 109)]), hub_size)
 }
 
 test "so has a continent" {

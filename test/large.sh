@@ -1,14 +1,17 @@
 #!/bin/sh
 # A million junctions are more than one window serves, and their files are read in many pieces. The
-# checksums are those of the first, untuned version.
+# checksums of a.map and 4000.ch are those of the first, untuned version. That of a.ch is what the
+# version whose default was 4000 wrote with --witness-limit 100000.
 set -eu
 
 "$PROGRAM" generate a.map --junctions 1000000
 "$PROGRAM" build a.map a.ch
-cksum a.map a.ch > sums
+"$PROGRAM" build a.map 4000.ch --witness-limit 4000
+cksum a.map 4000.ch a.ch > sums
 diff - sums <<END
 2459051670 21280288 a.map
-2755531303 47187512 a.ch
+2755531303 47187512 4000.ch
+3850926736 47188376 a.ch
 END
 
 "$PROGRAM" check a.map a.ch --routes 5
