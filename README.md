@@ -31,8 +31,9 @@ so `--witness-limit 4000` matches a depot with that version.
 |-:|-|
 | 1 | There's no route, a check fails, or a tour leaves only ordinary parcels. |
 | 2 | An option or an input file is bad. |
-| 3 | The output can't be written. |
+| 3 | The output can't be written, which includes the help. |
 | 4 | A tour leaves an urgent parcel. |
+| 102 | Memory runs out. |
 | 141 | The output is a pipe that closes early. |
 
 A map is text, and you can write your own. The formats are described at the top of
@@ -192,6 +193,7 @@ src/proofs/ has the longer proofs for the modules of the same names.
 - A full witness search proposes no shortcut that isn't needed.
 - Routes also match the graph library's Dijkstra, on continents and on the shapes in test/odd_maps.sh.
 - The quick reader takes tidy maps itself, and a hierarchy with a changed byte is refused.
+- Each command and each form of help exits 3 on a full disk (test/full_disk.sh).
 - A crash or a power cut leaves the old file or the new one.
 - A query visits under 0.5% of 100,000 junctions. slow/scaling.sh, which is run by hand, checks that
   four threads are at least twice as fast as one.

@@ -184,7 +184,14 @@ fn print(text: Str) {
 }
 
 // Returns the exit code.
-fn run(command: Command) -> u8 {
+fn run() -> u8 {
+  // If the library printed the help, a full disk would exit 101.
+  command = cli.read<Command>("shortcuts", prints_help: false) catch e {
+    if e.reason != :help { return cli.report(e) }
+    print(e.help.map(line => "{line}\n").join(""))
+    return 0
+  }
+
   match command {
     :generate(map, options) => generate(map.path(), options)
     :build(map, out, options) => build(map.path(), out.path(), options)
@@ -198,8 +205,7 @@ fn run(command: Command) -> u8 {
 
 fn main() -> u8 {
   cores.use_huge_pages()
-  command = cli.read<Command>("shortcuts") catch e { return cli.report(e) }
-  run(command) catch failure {
+  run() catch failure {
     match failure {
       :no_route(message) | :mismatch(message) => report_error(1, message)
       :bad_input(message) => report_error(2, message)
