@@ -39,6 +39,11 @@ so `--witness-limit 4000` matches a depot with that version.
 A map is text, and you can write your own. The formats are described at the top of
 src/road_map.stet and src/hierarchy_file.stet.
 
+A map or a jobs file needs no last line feed, since many editors write none. So if one is cut short
+and what's left is well formed, the cut goes unnoticed. A map that ends in `1: 0/4` and not `1: 0/45`
+builds with a 4-second road, a parcel that loses its `urgent` is an ordinary one, and parcels whose
+whole lines are lost are never planned.
+
 ## Planning a tour
 A jobs file has these lines, in any order. Numbers go from 0 to 2^32 - 1.
 

@@ -6,7 +6,7 @@ import server/scenarios {
 }
 import ./plain_hierarchy { doubling_back }
 import ./plain_tour { drawn_jobs }
-import ./small_maps { file_of }
+import ./small_maps { file_of, map_of }
 
 // A triangle whose long side is slower than the way round, a spur, and an island.
 const village = "junctions 5\n0: 1/40 2/95\n1: 2/30\n2: 3/5\n3:\n4:\n"
@@ -557,6 +557,30 @@ test "the marks and the exit code say whether each parcel that isn't dropped is 
     }
 
     expect exit_code == expected_code and stdout.count("urgent") == marks
+  })
+}
+
+test "jobs need no last line feed" with scenarios {
+  with_tool(() => {
+    text = "depot 0\nparcel 0 1 1 by 40\nparcel 0 4 1 by 70 urgent"
+    stdout = """
+      140 seconds, 1 parcels, 2 roads
+      pick up 2 at 0 after 0 seconds
+      0 4 70
+      drop 2 at 4 after 70 seconds
+      4 0 70
+      left 1: no time
+
+      """
+    expect tour_of_town(text) == CommandResult { exit_code: 1, stdout }
+  })
+}
+
+test "a map needs no last line feed" with scenarios {
+  with_tool(() => {
+    write_file("a.map", "junctions 2\n0:\n1: 0/4")
+    expect run_command("build a.map a.ch").exit_code == 0
+    expect read_file_bytes("a.ch") == file_of(map_of(2, [(1, 0, 4)]), 0)
   })
 }
 
