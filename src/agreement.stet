@@ -43,15 +43,12 @@ pub proof fn built_agrees(
   require every road in roads { has_road(relisted, road.from, road.to, road.seconds) }
   require every road in relisted { has_road(roads, road.from, road.to, road.seconds) }
   claim agrees(hierarchy, relisted)
-
-  prove every road in relisted { has_link_for(hierarchy, road) } by {
-    prove kept_roads.is_kept(retired, road)
-  }
 }
 
 pub type Difference = only_in_map(Road) | only_in_hierarchy(Road)
 
 // What a hierarchy has for one of the map's roads. `at` is a link's index in its rank's section.
+// Staying put is quicker than any loop.
 type Match = same_time(rank: u32, at: Int) | quicker | missing
 
 pub fn first_difference(map: RoadMap, hierarchy: Hierarchy) -> Difference? {

@@ -78,11 +78,6 @@ pub fn build(take map: RoadMap, witness_limit: Size) -> Outcome uses nothing {
     wide.map.roads,
     wide.map.junction_count,
   )
-  proof kept_roads.ends_with_every_road(
-    wide.overlay.graph(),
-    all_retired(wide.contracted),
-    wide.map.roads,
-  )
   Outcome { rounds: wide.rounds, sections: take wide.contracted }
 }
 

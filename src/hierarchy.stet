@@ -99,14 +99,6 @@ pub spec fn Hierarchy.is_in_row(self, rank: Int, at: Int) -> Bool {
   starts.at(rank % section_size) <= at < starts.at(rank % section_size + 1)
 }
 
-pub proof fn Section.starts_rise(self, first: Int, last: Int) {
-  require @has_rows(), 0 <= first <= last <= @junctions.size
-  decreases last
-  claim @starts.at(first) <= @starts.at(last)
-
-  if first < last { @starts_rise(first, last - 1) }
-}
-
 pub spec fn Hierarchy.has_sound_row(self, rank: Int) -> Bool {
   (every link in @row(rank) { @is_sound_link(rank, link) }) and every j in 0..@row(rank).size {
     every i in 0..j { @row(rank)[i].to < @row(rank)[j].to }

@@ -1,5 +1,5 @@
 // Why building leaves each of the map's roads a link that's as quick. Nothing here is ever run.
-import ./graphs { Graph, Retired, nodes_with }
+import ./graphs { Graph, Retired }
 import ./road_map { Road }
 import ./rounds { Round }
 import ./rows { Entry }
@@ -95,14 +95,4 @@ proof fn retires_a_link(round: Round, node: Int, entry: Entry, road: Road) {
   require round.is_lawful(), round.is_chosen.get(node) == true, round.before.row(node).has(entry)
   require stands_for(round.before, node, entry, road)
   claim is_kept(round.retired(), road)
-
-  graphs.is_listed(round.is_chosen, true, node)
-  row = round.before.retired(node)
-  prove round.retired()[nodes_with(round.is_chosen, true, node).size] == row
-  prove row.links.has(rows.moved(entry, round.before.junctions))
-}
-
-pub proof fn ends_with_every_road(graph: Graph, retired: [Retired], roads: [Road]) {
-  require loses_no_road(graph, retired, roads), graph.rows.size == 0
-  claim are_kept(retired, roads)
 }

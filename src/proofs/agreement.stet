@@ -37,11 +37,6 @@ proof fn shares_no_link(hierarchy: Hierarchy, rank: Int, at: Int) {
     other == rank
       or other / section_size != rank / section_size
       or not hierarchy.is_in_row(other, at)
-  } by {
-    if other / section_size == rank / section_size and other != rank {
-      (a, b) = (min(rank, other) % section_size, max(rank, other) % section_size)
-      hierarchy.sections[rank / section_size].starts_rise(a + 1, b)
-    }
   }
 }
 
@@ -58,7 +53,6 @@ proof fn has_one_link(hierarchy: Hierarchy, ranks: [u32], road: Road, low: Int, 
     }
   } by {
     hierarchy.ranks_are_all(ranks)
-    hierarchy.links_are_sound(rank)
   }
 
   claim every rank: Int {
@@ -67,11 +61,7 @@ proof fn has_one_link(hierarchy: Hierarchy, ranks: [u32], road: Road, low: Int, 
         or (rank == low and low < high and hierarchy.sections[rank / section_size].tos[at] == high)
     }
   } by {
-    if is_like(hierarchy, rank, at, road) {
-      hierarchy.ranks_are_all(ranks)
-      hierarchy.row_is_in_section(rank)
-      hierarchy.links_are_sound(rank)
-    }
+    if is_like(hierarchy, rank, at, road) { hierarchy.row_is_in_section(rank) }
   }
 }
 
@@ -93,7 +83,6 @@ pub proof fn agreeing_is_exact(hierarchy: Hierarchy, built_from: [Road], roads: 
     every low in 0..high { exactness.has_first_step(hierarchy, roads, low, high) }
   } by {
     hierarchy.links_are_sound(low)
-    prove exactness.has_first_step(hierarchy, built_from, low, high)
   }
 }
 
@@ -110,6 +99,8 @@ proof fn is_no_quicker(
   claim distance(built_from, from, to) <= distance(roads, from, to)
 
   if from == to or distance(roads, from, to) == too_long { return }
+
+  // A quickest ride has a first road, and the rest of it is a shorter ride.
   rides.starts_with_a_road(roads, from, to)
   if roads.first_where(road => {
     (road.from == from or road.to == from)
@@ -143,8 +134,6 @@ proof fn is_no_slower(hierarchy: Hierarchy, built_from: [Road], roads: [Road], a
   claim gap(hierarchy, roads, a, b) <= gap(hierarchy, built_from, a, b)
 
   (low, high) = (min(a, b), max(a, b))
-  gaps_are_distances(hierarchy, roads, a, b, b)
-  gaps_are_distances(hierarchy, built_from, a, b, b)
   if a == b or gap(hierarchy, built_from, a, b) == too_long { return }
   link = exactness.first_step(hierarchy, built_from, u32(low), u32(high))
   hierarchy.links_are_sound(low)
