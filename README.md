@@ -36,8 +36,10 @@ so `--witness-limit 4000` matches a depot with that version.
 | 102 | Memory runs out. |
 | 141 | The output is a pipe that closes early. |
 
-A map is text, and you can write your own. The formats are described at the top of
-src/road_map.stet and src/hierarchy_file.stet.
+A map is text, and you can write your own. Each road can be ridden both ways in the same time, which
+is a whole number of seconds, from 1 up. A map has no checksum, so a change that leaves it well formed
+just makes it another map. The formats are described at the top of src/road_map.stet and
+src/hierarchy_file.stet.
 
 A map or a jobs file needs no last line feed, since many editors write none. So if one is cut short
 and what's left is well formed, the cut goes unnoticed. A map that ends in `1: 0/4` and not `1: 0/45`
