@@ -10,8 +10,9 @@ import ./graphs { Graph, all_retired }
 import ./hierarchy { Section }
 import ./importance { Estimate }
 import ./kept_roads
-import ./overlay { Overlay, Proposals, proposed_graph }
+import ./overlay { Overlay }
 import ./page { Width, no_junction }
+import ./proposed_links { Proposals, proposed_at, proposed_graph }
 import ./road_map { RoadMap }
 import ./rounds { Round }
 import ./window { Window }

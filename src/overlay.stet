@@ -9,14 +9,14 @@ import ./graphs { Graph, Retired, all_retired, nodes_with, numbering, retired_in
 import ./hierarchy { Section }
 import ./merging { Draft, Offer }
 import ./numbers { Numbers }
-import ./page { Link, Page, Width, no_junction, widened_links }
+import ./page { Link, Page, Width, no_junction, page_bits, page_size, widened_links }
+import ./proposed_links {
+  Proposal, Proposals, discard_page, ends_in, proposed_at, proposed_graph, still_propose,
+}
 import ./road_map { Road, RoadMap, max_junctions }
 import ./rows { Entry, entries_of, entry_of, is_best_of, is_tidy, renumbered }
 
 part proofs/overlay
-
-const page_bits = 12
-pub const page_size = 1 << page_bits
 
 // How many pages a merge makes before it frees the old ones that they replace.
 const pages_at_once = 32
@@ -59,48 +59,6 @@ data LinkPage<W> { start: W, links: List<Link<W>>, vias: List<u32>, extremes: Ex
 // that any one node has.
 data Extremes { lowest: u32, highest: u32, longest_time: Int, most_links: Int }
 
-// A link to add, from both of its ends. Its `via` is a junction of the map, and its ends are nodes.
-pub data Proposal<W> { from: u32, via: u32, link: Link<W> }
-
-// One batch's proposals. Each is listed, in order, under the pages that its ends are on.
-pub type Proposals<W> { pub readonly by_page: List<List<Proposal<W>>> }
-
-// The links that are proposed for a node.
-pub spec fn Proposals.at<W: Width>(self, node: Int) -> [Entry] {
-  if node < 0 { return [] }
-  ends_in(@by_page.get(node / page_size) else [], node)
-}
-
-pub spec fn proposed_at<W: Width>(proposals: [Proposals<W>], node: Int) -> [Entry] {
-  proposals.flat_map(batch => batch.at(node))
-}
-
-pub spec fn proposed_graph<W: Width>(proposals: [Proposals<W>], node_count: Int) -> Graph {
-  Graph { junctions: [], rows: range_list(0, node_count).map(node => proposed_at(proposals, node)) }
-}
-
-pub spec fn ends_in<W: Width>(proposals: [Proposal<W>], node: Int) -> [Entry] {
-  proposals.flat_map(proposal => proposal.at(node))
-}
-
-pub spec fn Proposal.at<W: Width>(self, node: Int) -> [Entry] {
-  graphs.ends_at(node, @from, entry_of(@link, @via))
-}
-
-pub fn Proposals.new<W: Width>(node_count: Size) -> Proposals<W> {
-  claim every node: Int { result.at(node) == [] }
-
-  Proposals { by_page: List.filled(node_count.ceil_div(page_size), List<Proposal<W>>()) }
-}
-
-pub inline fn Proposals.add<W: Width>(edit self, proposal: Proposal<W>) {
-  claim every node: Int { @at(node) == (old self).at(node) + proposal.at(node) }
-
-  (near, far) = (proposal.from >> page_bits, proposal.link.to >> page_bits)
-  @by_page[near].push(proposal)
-  if far != near { @by_page[far].push(proposal) }
-}
-
 pub fn Overlay.of<W: Width>(take map: RoadMap) -> Overlay<W> {
   claim result.is_laid_out() and result.graph().is_tidy()
   claim result.graph().is_of((old map).roads, (old map).junction_count)
@@ -129,7 +87,7 @@ pub fn Overlay.of<W: Width>(take map: RoadMap) -> Overlay<W> {
     for index in pages.size - count..pages.size {
       invariant still_propose(roads, proposed, wave + pages_at_once * page_size, node_count)
 
-      free_page(edit roads, index)
+      discard_page(edit roads, index)
     }
   }
 
@@ -448,7 +406,7 @@ pub fn Overlay.merge<W: Width>(
 
     for index in bounds[wave] >> page_bits..bounds[wave + count] >> page_bits {
       @free_page(index)
-      free_page(edit proposals, index)
+      discard_page(edit proposals, index)
     }
   }
 
@@ -761,12 +719,4 @@ inline fn add_offer<W: Width>(edit offers: List<Offer<W>>, offer: Offer<W>) {
 
 inline fn new_number(new_numbers: [u32]?, node: u32) -> u32 {
   if new_numbers is some(numbers) { numbers[node] } else { node }
-}
-
-fn free_page<W: Width>(edit proposals: [Proposals<W>], index: Int) {
-  claim every node in max((index + 1) * page_size, 0)..max_junctions {
-    proposed_at(proposals, node) == proposed_at(old proposals, node)
-  }
-
-  for edit batch in proposals { batch.by_page[index] = [] }
 }

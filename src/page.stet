@@ -2,6 +2,9 @@
 // can make its own, and so that old ones can be freed while new ones are being made.
 import ./rows { Entry }
 
+pub const page_bits = 12
+pub const page_size = 1 << page_bits
+
 // The `via` of a link that's a real road.
 pub const no_junction: u32 = 0xffff_ffff
 

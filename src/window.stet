@@ -5,8 +5,8 @@ import parallel
 import ./batches
 import ./graphs { Graph }
 import ./layout { Layout, block_count_for, slot_at }
-import ./overlay { Overlay, is_view, page_size }
-import ./page { Link, Width }
+import ./overlay { Overlay, is_view }
+import ./page { Link, Width, page_size }
 import ./rows
 
 part proofs/window

@@ -10,8 +10,9 @@ import ./detours { are_avoided, none_avoided, is_witnessed }
 import ./full_search { FullSearch }
 import ./graphs { Graph }
 import ./hierarchy { too_long }
-import ./overlay { Overlay, Proposal, Proposals }
+import ./overlay { Overlay }
 import ./page { Link, Width }
+import ./proposed_links { Proposal, Proposals }
 import ./quick_search { QuickSearch }
 import ./rounds
 import ./rows { Entry }

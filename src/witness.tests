@@ -1,6 +1,6 @@
 import random
 import ./continent
-import ./overlay { page_size }
+import ./page { page_size }
 import ./plain_contraction
 import ./road_map { RoadMap }
 import ./small_maps { Sketch, map_of, plain_times, window_onto }

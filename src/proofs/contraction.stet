@@ -15,17 +15,17 @@ proof fn are_all_paired<W: Width>(proposals: [Proposals<W>], graph: Graph, is_ch
   claim rounds.are_paired_shortcuts(proposed_graph(proposals, is_chosen.size), graph, is_chosen)
 
   prove every node in 0..is_chosen.size {
-    proposed_graph(proposals, is_chosen.size).row(node) == overlay.proposed_at(proposals, node)
+    proposed_graph(proposals, is_chosen.size).row(node) == proposed_at(proposals, node)
   }
 
   prove every batch in proposals {
     every node in 0..is_chosen.size {
-      every entry in batch.at(node) { overlay.proposed_at(proposals, node).has(entry) }
+      every entry in batch.at(node) { proposed_at(proposals, node).has(entry) }
     }
   }
 
   prove every node in 0..is_chosen.size {
-    every entry in overlay.proposed_at(proposals, node) {
+    every entry in proposed_at(proposals, node) {
       any batch in proposals { batch.at(node).has(entry) }
     }
   }

@@ -165,15 +165,6 @@ spec fn Overlay.still_has<W: Width>(self, before: Graph, first: Int) -> Bool {
     }
 }
 
-spec fn still_propose<W: Width>(
-  proposals: [Proposals<W>],
-  proposed: Graph,
-  first: Int,
-  end: Int,
-) -> Bool {
-  every node in first..end { proposed_at(proposals, node) == proposed.row(node) }
-}
-
 spec fn are_bounds(bounds: [Int], is_removed: [Bool], node_count: Int) -> Bool {
   opaque
 
