@@ -7,14 +7,14 @@ import parallel
 import ./batches
 import ./graphs { Graph, Retired, all_retired, nodes_with, numbering, retired_in }
 import ./hierarchy { Section }
-import ./merging { Draft, Offer }
 import ./numbers { Numbers }
 import ./page { Link, Page, Width, no_junction, page_bits, page_size, widened_links }
+import ./page_maker { Offer, Survivors }
 import ./proposed_links {
   Proposal, Proposals, discard_page, ends_in, proposed_at, proposed_graph, still_propose,
 }
 import ./road_map { Road, RoadMap, max_junctions }
-import ./rows { Entry, entries_of, entry_of, is_best_of, is_tidy, renumbered }
+import ./rows { Entry, entries_of, entry_of, is_best_of, is_tidy }
 
 part proofs/overlay
 
@@ -274,7 +274,7 @@ fn page_of_roads<W: Width>(
 
   junctions = List.filled_by(end - first, row => u32(first + row))
   offers = offers_for(roads, first, end, none)
-  page = merging.make_page(junctions, offers, none)
+  page = page_maker.make_page(junctions, offers, none)
   prove every row in 0..end - first {
     is_best_of(Page { ..page, vias: [] }.rows()[row], proposed.row(first + row))
   } by {
@@ -350,7 +350,7 @@ pub inline fn Overlay.link_count<W: Width>(self, node: u32) -> Int {
 }
 
 // Calls `visit` with each of a node's links, and its `via`.
-inline fn Overlay.each_link<W: Width>(self, node: u32, visit: fn(Link<W>, u32)) {
+pub inline fn Overlay.each_link<W: Width>(self, node: u32, visit: fn(Link<W>, u32)) {
   page = @pages[node >> page_bits]
   (start, end) = @span(node, page)
   if page.vias.is_empty() {
@@ -523,39 +523,7 @@ fn Overlay.merged_page<W: Width>(
     rows.stays_tidy(@row(kept[row]), new_numbers)
   }
 
-  merging.make_page(kept.map(node => @junctions[node]), offers, survivors)
-}
-
-// The nodes whose rows make a new page.
-pub data Survivors<W> { overlay: read Overlay<W>, nodes: [u32], new_numbers: [u32] }
-
-pub spec fn Survivors.row<W: Width>(self, row: Int) -> [Entry] {
-  node = @nodes.get(row) else return []
-  renumbered(@overlay.row(node), @new_numbers)
-}
-
-pub inline fn Survivors.link_count<W: Width>(self, first: Int, end: Int) -> Size {
-  @nodes[first..end].sum(node => @overlay.link_count(node))
-}
-
-// Adds the links of a row that stay, in order.
-pub inline fn Survivors.add_row<W: Width>(self, row: Int, edit draft: Draft<W>) {
-  proved require draft.is_open(), draft.row() == []
-  claim draft.is_open() and draft.goes_on_from(old draft) and draft.row() == @row(row)
-  claim 0 <= row < @nodes.size
-
-  node = @nodes[row]
-  spec entries = @overlay.row(node)
-  spec var done = 0
-  @overlay.each_link(node, (link, via) => {
-    invariant draft.is_open() and draft.goes_on_from(old draft)
-    invariant 0 <= done <= entries.size and draft.row() == renumbered(entries[..done], @new_numbers)
-
-    prove entries[done] == entry_of(link, via)
-    spec done += 1
-    to = @new_numbers[link.to]
-    draft.keep(Link { ..link, to }, via, stays: to != no_junction)
-  })
+  page_maker.make_page(kept.map(node => @junctions[node]), offers, survivors)
 }
 
 fn Overlay.retired_section<W: Width>(self, nodes: [u32], before: ProofOnly<Graph>) -> Section {
@@ -708,10 +676,11 @@ inline fn add_offers<W: Width>(
 
 inline fn add_offer<W: Width>(edit offers: List<Offer<W>>, offer: Offer<W>) {
   claim every row: Int {
-    merging.offered(offers, row, 0)
-      == merging.offered(old offers, row, 0) + if offer.row == row { [offer.entry()] } else { [] }
+    page_maker.offered(offers, row, 0)
+      == page_maker.offered(old offers, row, 0)
+        + if offer.row == row { [offer.entry()] } else { [] }
   } by {
-    merging.one_more_offer(old offers, offer, row, 0)
+    page_maker.one_more_offer(old offers, offer, row, 0)
   }
 
   offers.push(offer)

@@ -92,7 +92,7 @@ spec fn offers_at<W: Width>(
   first: Int,
   node: Int,
 ) -> [Entry] {
-  merging.offered(offers, number_of(new_numbers, node) - number_of(new_numbers, first), 0)
+  page_maker.offered(offers, number_of(new_numbers, node) - number_of(new_numbers, first), 0)
 }
 
 spec fn are_distinct(new_numbers: [u32]?) -> Bool {

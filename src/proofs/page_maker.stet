@@ -1,5 +1,5 @@
 // Why inserting links one at a time, or merging them by way of a Map, keeps the quickest.
-part of merging
+part of page_maker
 
 // What's offered to a row, from the offer numbered `from` on.
 pub spec fn offered<W: Width>(offers: [Offer<W>], row: Int, from: Int) -> [Entry] {
@@ -53,11 +53,11 @@ proof fn Chains.follows<W: Width>(self, row: Int, at: Int) {
 spec fn Draft.all<W: Width>(self) -> [Entry] { entries_of(@links, @vias) }
 
 // The row that's being made.
-pub spec fn Draft.row<W: Width>(self) -> [Entry] {
+spec fn Draft.row<W: Width>(self) -> [Entry] {
   if @start <= @end <= @links.size { @all()[@start..@end] } else { [] }
 }
 
-pub spec fn Draft.is_open<W: Width>(self) -> Bool {
+spec fn Draft.is_open<W: Width>(self) -> Bool {
   @start <= @end <= @links.size == @vias.size
     and every at in @start..@end { has_bit(@seen, @links[at].to) }
 }
@@ -75,7 +75,7 @@ proof fn keeps_its_bits(seen: u64, to: u32) {
 }
 
 // Whether only the row that's being made has changed.
-pub spec fn Draft.goes_on_from<W: Width>(self, earlier: Draft<W>) -> Bool {
+spec fn Draft.goes_on_from<W: Width>(self, earlier: Draft<W>) -> Bool {
   @start == earlier.start
     and @ends == earlier.ends
     and @start <= @links.size == earlier.links.size

@@ -1,12 +1,13 @@
-// Makes a page of the next round's graph from the links that stay and those that were proposed.
+// Makes one page of a new overlay from the links that stay and those that are offered.
 import parallel
-import ./overlay { Survivors }
-import ./page { Link, Page, Width }
+import ./overlay { Overlay }
+import ./page { Link, Page, Width, no_junction }
 import ./rows {
-  Entry, entries_of, entry_of, is_best_of, is_by_time, is_tidy, leads_to, rows_of, are_ends,
+  Entry, entries_of, entry_of, is_best_of, is_by_time, is_tidy, leads_to, renumbered, rows_of,
+  are_ends,
 }
 
-part proofs/merging
+part proofs/page_maker
 
 // Longer rows are merged by way of a Map, instead of having each link inserted.
 const max_inserted = 32
@@ -17,13 +18,21 @@ const links_per_part = 50_000
 // A link that's proposed for one row of a page.
 pub data Offer<W> { row: u32, via: u32, link: Link<W> }
 
+// The nodes of the last overlay whose rows make a new page. The first overlay has none.
+pub data Survivors<W> { overlay: read Overlay<W>, nodes: [u32], new_numbers: [u32] }
+
+pub spec fn Survivors.row<W: Width>(self, row: Int) -> [Entry] {
+  node = @nodes.get(row) else return []
+  renumbered(@overlay.row(node), @new_numbers)
+}
+
 // Each row's offers, chained together in order. A chain ends with an index that's past the last.
 data Chains<W> { offers: [Offer<W>], firsts: List<Int>, nexts: List<Int> }
 
 // Some rows that are being made, of which the last runs from `start` to `end`. `seen` has a bit for
 // the low six bits of each node that this row leads to, which saves most searches for a doubled
 // link.
-pub type Draft<W> {
+type Draft<W> {
   links: List<Link<W>>,
   vias: List<u32>,
   ends: List<Int>,
@@ -153,6 +162,30 @@ inline fn make_draft<W: Width>(
   draft
 }
 
+inline fn Survivors.link_count<W: Width>(self, first: Int, end: Int) -> Size {
+  @nodes[first..end].sum(node => @overlay.link_count(node))
+}
+
+// Adds the links of a row that stay, in order.
+inline fn Survivors.add_row<W: Width>(self, row: Int, edit draft: Draft<W>) {
+  proved require draft.is_open(), draft.row() == []
+  claim draft.is_open() and draft.goes_on_from(old draft) and draft.row() == @row(row)
+  claim 0 <= row < @nodes.size
+
+  node = @nodes[row]
+  spec entries = @overlay.row(node)
+  spec var done = 0
+  @overlay.each_link(node, (link, via) => {
+    invariant draft.is_open() and draft.goes_on_from(old draft)
+    invariant 0 <= done <= entries.size and draft.row() == renumbered(entries[..done], @new_numbers)
+
+    prove entries[done] == entry_of(link, via)
+    spec done += 1
+    to = @new_numbers[link.to]
+    draft.keep(Link { ..link, to }, via, stays: to != no_junction)
+  })
+}
+
 inline fn Draft.add_offers<W: Width>(edit self, chains: Chains<W>, row: Int) {
   proved require chains.is_linked(), @is_open(), is_tidy(@row())
   claim @start <= @end <= @links.size == @vias.size and @goes_on_from(old self)
@@ -217,7 +250,7 @@ simd fn join<W: Width>(take junctions: List<u32>, drafts: [Draft<W>]) -> Page<W>
 }
 
 // Adds an old link if it stays. That's hard to predict, so this doesn't branch on it.
-pub inline fn Draft.keep<W: Width>(edit self, link: Link<W>, via: u32, stays: Bool) {
+inline fn Draft.keep<W: Width>(edit self, link: Link<W>, via: u32, stays: Bool) {
   proved require @is_open()
   claim @is_open() and @goes_on_from(old self)
   claim @row() == (old self).row() + if stays { [entry_of(link, via)] } else { [] }
