@@ -9,9 +9,10 @@ import ./graphs { Graph, Retired, all_retired, nodes_with, numbering, retired_in
 import ./hierarchy { Section }
 import ./numbers { Numbers }
 import ./page { Link, Page, Width, no_junction, page_bits, page_size, widened_links }
-import ./page_maker { Offer, Survivors }
+import ./page_maker { Survivors }
+import ./page_offers { offers_for }
 import ./proposed_links {
-  Proposal, Proposals, discard_page, ends_in, proposed_at, proposed_graph, still_propose,
+  Proposal, Proposals, discard_page, proposed_at, proposed_graph, still_propose,
 }
 import ./road_map { Road, RoadMap, max_junctions }
 import ./rows { Entry, entries_of, entry_of, is_best_of, is_tidy }
@@ -586,106 +587,4 @@ fn Overlay.retired_section<W: Width>(self, nodes: [u32], before: ProofOnly<Graph
   }
 
   section
-}
-
-// Returns what's proposed for a range of nodes, the first of which starts a new page. With no
-// `new_numbers`, the nodes keep their own.
-inline fn offers_for<W: Width>(
-  proposals: [Proposals<W>],
-  first: Int,
-  end: Int,
-  new_numbers: [u32]?,
-) -> List<Offer<W>> {
-  proved require are_distinct(new_numbers), 0 <= first <= end <= max_junctions
-  claim every node in first..end {
-    number_of(new_numbers, node) == no_junction
-      or offers_at(result, new_numbers, first, node)
-        == with_numbers(proposed_at(proposals, node), new_numbers)
-  }
-
-  var offers = List<Offer<W>>()
-  for index in first >> page_bits..end.ceil_div(page_size) {
-    invariant every node in first..end {
-      number_of(new_numbers, node) == no_junction
-        or offers_at(offers, new_numbers, first, node)
-          == if node < index * page_size {
-            with_numbers(proposed_at(proposals, node), new_numbers)
-          } else {
-            []
-          }
-    }
-
-    (low, high) = (max(first, index * page_size), min(end, (index + 1) * page_size))
-    spec earlier = offers
-    spec var seen: [Proposal<W>] = []
-    for count, batch in proposals {
-      invariant has_offered(offers, earlier, new_numbers, first, low, high, seen)
-      invariant every node in low..high {
-        ends_in(seen, node) == proposed_at(proposals[..count], node)
-      }
-
-      offers.reserve(2 * batch.by_page[index].size)
-      for done, proposal in batch.by_page[index] {
-        spec middle = offers
-        add_offers(edit offers, proposal, new_numbers, first, low, high)
-        proof offers_more(
-          offers,
-          middle,
-          earlier,
-          new_numbers,
-          first,
-          low,
-          high,
-          seen + batch.by_page[index][..done],
-          [proposal],
-        )
-      }
-
-      spec seen = seen + batch.by_page[index]
-    }
-  }
-
-  offers
-}
-
-// Offers a proposal to those of its ends that are from `low` up to `high`.
-inline fn add_offers<W: Width>(
-  edit offers: List<Offer<W>>,
-  proposal: Proposal<W>,
-  new_numbers: [u32]?,
-  first: Int,
-  low: Int,
-  high: Int,
-) {
-  proved require are_distinct(new_numbers)
-  claim has_offered(offers, old offers, new_numbers, first, low, high, [proposal])
-
-  Proposal { from, via, link } = proposal
-  base = new_number(new_numbers, u32(first))
-  (near, far) = (new_number(new_numbers, from), new_number(new_numbers, link.to))
-  if low <= from < high {
-    add_offer(edit offers, Offer { row: near - base, via, link: Link { ..link, to: far } })
-  }
-
-  if low <= link.to < high {
-    add_offer(edit offers, Offer { row: far - base, via, link: Link { ..link, to: near } })
-  }
-
-  prove every node in 0..max_junctions { ends_in([proposal], node) == proposal.at(node) }
-}
-
-inline fn add_offer<W: Width>(edit offers: List<Offer<W>>, offer: Offer<W>) {
-  claim every row: Int {
-    page_maker.offered(offers, row, 0)
-      == page_maker.offered(old offers, row, 0)
-        + if offer.row == row { [offer.entry()] } else { [] }
-  } by {
-    page_maker.one_more_offer(old offers, offer, row, 0)
-  }
-
-  offers.push(offer)
-}
-
-inline fn new_number(new_numbers: [u32]?, node: u32) -> u32 {
-  if new_numbers is some(numbers) { numbers[node] } else { node }
 }

@@ -2,6 +2,7 @@
 import parallel
 import ./overlay { Overlay }
 import ./page { Link, Page, Width, no_junction }
+import ./page_offers { Offer, offered }
 import ./rows {
   Entry, entries_of, entry_of, is_best_of, is_by_time, is_tidy, leads_to, renumbered, rows_of,
   are_ends,
@@ -14,9 +15,6 @@ const max_inserted = 32
 
 // A page with many more links than this is made in parts, since a dense graph may be a single page.
 const links_per_part = 50_000
-
-// A link that's proposed for one row of a page.
-pub data Offer<W> { row: u32, via: u32, link: Link<W> }
 
 // The nodes of the last overlay whose rows make a new page. The first overlay has none.
 pub data Survivors<W> { overlay: read Overlay<W>, nodes: [u32], new_numbers: [u32] }

@@ -1,23 +1,6 @@
 // Why inserting links one at a time, or merging them by way of a Map, keeps the quickest.
 part of page_maker
 
-// What's offered to a row, from the offer numbered `from` on.
-pub spec fn offered<W: Width>(offers: [Offer<W>], row: Int, from: Int) -> [Entry] {
-  decreases offers.size - from
-  claim every entry in result {
-    any at in max(from, 0)..offers.size { offers[at].row == row and offers[at].entry() == entry }
-  }
-
-  claim from < 0
-    or every at in from..offers.size { offers[at].row != row or result.has(offers[at].entry()) }
-
-  if not 0 <= from < offers.size { return [] }
-  (if offers[from].row == row { [offers[from].entry()] } else { [] })
-    + offered(offers, row, from + 1)
-}
-
-pub spec fn Offer.entry<W: Width>(self) -> Entry { entry_of(@link, @via) }
-
 // Whether `next` is a row's first offer from `from` on.
 spec fn is_next<W: Width>(offers: [Offer<W>], row: Int, from: Int, next: Int) -> Bool {
   0 <= from <= next <= offers.size
@@ -237,13 +220,4 @@ proof fn parts_join_up<W: Width>(
   if count > 0 {
     parts_join_up(drafts, count - 1, part_size, row_count, survivors, offers)
   }
-}
-
-pub proof fn one_more_offer<W: Width>(offers: [Offer<W>], offer: Offer<W>, row: Int, from: Int) {
-  require 0 <= from <= offers.size
-  decreases offers.size - from
-  claim offered(offers + [offer], row, from)
-    == offered(offers, row, from) + if offer.row == row { [offer.entry()] } else { [] }
-
-  if from < offers.size { one_more_offer(offers, offer, row, from + 1) }
 }
