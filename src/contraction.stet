@@ -5,6 +5,7 @@
 // result.
 import parallel
 import ./batches
+import ./first_overlay { overlay_of }
 import ./first_steps
 import ./graphs { Graph, all_retired }
 import ./hierarchy { Section }
@@ -94,7 +95,7 @@ fn Builder.new<W: Width>(take map: RoadMap, witness_limit: Size) -> Builder<W> {
   claim result.is_in_order() and result.map == old map
 
   spec given = map
-  overlay = Overlay<W>.of(map)
+  overlay = overlay_of<W>(map)
   proof rounds.starts_under_way(overlay.graph(), given.roads, given.junction_count)
   proof first_steps.starts_exact(overlay.graph(), given.roads, given.junction_count)
   proof kept_roads.starts_with_every_road(overlay.graph(), given.roads, given.junction_count)

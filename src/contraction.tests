@@ -41,7 +41,7 @@ test "no round changes the time between two junctions that are left" (sketch: Sk
 }
 
 test "opposite corners of a square both propose the diagonal" {
-  square = Overlay<Int>.of(map_of(4, [(0, 1, 5), (1, 2, 5), (2, 3, 5), (3, 0, 5)]))
+  square = overlay_of<Int>(map_of(4, [(0, 1, 5), (1, 2, 5), (2, 3, 5), (3, 0, 5)]))
   var estimates = List.filled(4, Estimate {})
   is_chosen = [false, true, false, true]
   (proposals, _) =

@@ -1,7 +1,8 @@
+import ./first_overlay { overlay_of }
 import ./small_maps { map_of }
 
 test "labels start again when they run out of room" {
-  overlay = Overlay<u32>.of(map_of(4, [(0, 1, 5), (1, 2, 5), (2, 3, 5), (3, 0, 5)]))
+  overlay = overlay_of<u32>(map_of(4, [(0, 1, 5), (1, 2, 5), (2, 3, 5), (3, 0, 5)]))
   links = overlay.links_of(1)
   var search = FullSearch.new()
   search.origin = Int.min_value() + each(0..60)

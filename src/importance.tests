@@ -1,10 +1,11 @@
 import ./continent
+import ./first_overlay { overlay_of }
 import ./plain_contraction
 import ./road_map { RoadMap }
 import ./small_maps { Sketch, map_of, window_onto }
 
 fn estimate_at(map: RoadMap, node: u32, depth: u32) -> Int {
-  overlay = Overlay<Int>.of(map)
+  overlay = overlay_of<Int>(map)
   window = window_onto(overlay)
   var searcher = Searcher.new(window, 100), estimate = Estimate { depth }
   estimate.make_exact(overlay, node, edit searcher)
@@ -38,7 +39,7 @@ test "no road joins two chosen junctions, and a least important one is chosen" (
     List.filled_by(map.junction_count, node => Estimate { depth: (bits >> (2 * node)) & 3 })
   importances =
     List.filled_by(estimates.size, node => estimate_at(map, u32(node), estimates[node].depth))
-  is_chosen = choice(Overlay<Int>.of(map), edit estimates)
+  is_chosen = choice(overlay_of<Int>(map), edit estimates)
   for road in map.roads {
     expect road.from == road.to or not (is_chosen[road.from] and is_chosen[road.to])
   }
@@ -49,7 +50,7 @@ test "no road joins two chosen junctions, and a least important one is chosen" (
 }
 
 test "a long road of equal junctions loses many in one round" {
-  road = Overlay<Int>.of(map_of(1000, List.filled_by(999, i => (i, i + 1, 1))))
+  road = overlay_of<Int>(map_of(1000, List.filled_by(999, i => (i, i + 1, 1))))
   var estimates = List.filled(1000, Estimate {})
   expect choice(road, edit estimates).count(is_chosen => is_chosen) > 250
 }
@@ -64,7 +65,7 @@ test "multiplying by a share is the same as dividing" {
 
 test "ranges choose the nodes that exact importances would, with fewer searches" {
   map = continent.generate(5000, 5)
-  (overlay, graph) = (Overlay<u32>.of(map), plain_contraction.graph_of(map))
+  (overlay, graph) = (overlay_of<u32>(map), plain_contraction.graph_of(map))
   var estimates = List.filled_by(graph.size, node => Estimate { depth: u32(node % 5 / 3) })
   keys = List.filled_by(graph.size, node => {
     (

@@ -1,3 +1,5 @@
+import ./first_overlay { overlay_of }
+import ./proposed_links { Proposal }
 import ./small_maps { Pace, Sketch, map_of }
 
 // The plain version has the time and the `via` of the link between each pair of junctions.
@@ -38,7 +40,7 @@ test "merging agrees with a plain table of links" (
   offers: List<(u8, u8, Pace)>,
 ) {
   map = sketch.road_map()
-  var overlay = Overlay<Int>.of(map)
+  var overlay = overlay_of<Int>(map)
   var table = Table()
   for road in map.roads {
     offer(edit table, road.from, road.to, road.seconds, no_junction)
@@ -66,7 +68,7 @@ test "merging agrees with a plain table of links" (
 }
 
 test "a tie goes to the old link, or else to the first proposal" {
-  var overlay = Overlay<Int>.of(map_of(3, [(0, 1, 5)]))
+  var overlay = overlay_of<Int>(map_of(3, [(0, 1, 5)]))
   proposals = [(1, 7), (2, 9), (2, 8)].map(((to, via)) => Proposal {
     from: 0,
     via: u32(via),
@@ -81,7 +83,7 @@ test "a tie goes to the old link, or else to the first proposal" {
 test "a hub's long row agrees with the table too, and so do links between pages" {
   count = 2 * page_size + 9
   ends = List.filled_by(150, i => u32(count - 1 - i % 50 * 160))
-  var overlay = Overlay<Int>.of(map_of(count, ends[..40].map(end => (0, Int(end), 2))))
+  var overlay = overlay_of<Int>(map_of(count, ends[..40].map(end => (0, Int(end), 2))))
   var table = Table(), proposals = List<Proposal<Int>>(), retired = List<Section>()
   for end in ends[..40] { offer(edit table, 0, end, 2, no_junction) }
   for via, end in ends {
@@ -99,7 +101,7 @@ test "a dense page, which is made in parts, keeps each pair's quickest link" {
   set_time_limit(120s)
   count = 170
   roads = List.filled_by(count * count, i => (i / count, i % count, 1 + i % 97))
-  var overlay = Overlay<Int>.of(map_of(count, roads)), table = Table(), retired = List<Section>()
+  var overlay = overlay_of<Int>(map_of(count, roads)), table = Table(), retired = List<Section>()
   for (a, b, seconds) in roads { offer(edit table, u32(a), u32(b), seconds, no_junction) }
   expect_links(overlay, table)
 

@@ -5,6 +5,9 @@ import ./rows { Entry }
 pub const page_bits = 12
 pub const page_size = 1 << page_bits
 
+// How many new pages are made before what they were made from is freed.
+pub const pages_at_once = 32
+
 // The `via` of a link that's a real road.
 pub const no_junction: u32 = 0xffff_ffff
 
@@ -54,4 +57,21 @@ pub spec fn Page.is_laid_out<W: Width>(self) -> Bool {
 
 pub spec fn Page.rows<W: Width>(self) -> [[Entry]] {
   rows.rows_of(rows.entries_of(@links, @vias), rows.ends_of(@starts))
+}
+
+// Whether some pages are the first of those for this many nodes.
+pub spec fn are_pages<W: Width>(pages: [Page<W>], node_count: Int) -> Bool {
+  every index, page in pages {
+    page.is_laid_out() and page.junctions.size == min(page_size, node_count - index * page_size)
+  }
+}
+
+pub spec fn row_on<W: Width>(pages: [Page<W>], node: Int) -> [Entry] {
+  page = pages.get(node / page_size) else return []
+  page.rows().get(node % page_size) else []
+}
+
+pub spec fn junction_on<W: Width>(pages: [Page<W>], node: Int) -> Int {
+  page = pages.get(node / page_size) else return -1
+  page.junctions.get(node % page_size) else no_junction
 }

@@ -1,11 +1,11 @@
-import ./overlay { Overlay }
+import ./first_overlay { overlay_of }
 import ./small_maps { map_of, window_onto }
 
 // Tests don't keep the graph that the claims are about.
 fn unused() -> ProofOnly<Graph> { proof_only(Graph { junctions: [], rows: [] }) }
 
 test "labels start again when they run out of room" {
-  window = window_onto(Overlay<u32>.of(map_of(4, [(0, 1, 5), (1, 2, 5), (2, 3, 5), (3, 0, 5)])))
+  window = window_onto(overlay_of<u32>(map_of(4, [(0, 1, 5), (1, 2, 5), (2, 3, 5), (3, 0, 5)])))
   var search = QuickSearch.new()
   search.origin = i32(max_origin - each(0..30))
   for avoided in [1, 3, 1, 3] {
@@ -16,7 +16,7 @@ test "labels start again when they run out of room" {
 
 // Searches around junction 1, from the second of its two roads.
 fn finishes(roads: [(Int, Int, Int)], link_limit: Size = 1_000_000) -> Bool {
-  overlay = Overlay<u32>.of(map_of(1 + (roads.map(road => road.1).max() else 0), roads))
+  overlay = overlay_of<u32>(map_of(1 + (roads.map(road => road.1).max() else 0), roads))
   var search = QuickSearch.new()
   search.run(window_onto(overlay), 1, 1, link_limit, _ => false, unused()) is not none
 }
@@ -44,7 +44,7 @@ test "it gives up before two nodes can share a label" {
 
 test "a node that's off limits isn't mistaken for one to avoid" {
   hub = List.filled_by(max_links, i => (4, i + 5, 1))
-  window = window_onto(Overlay<u32>.of(map_of(70, [(1, 2, 5), (2, 3, 6), (3, 4, 1)] + hub)))
+  window = window_onto(overlay_of<u32>(map_of(70, [(1, 2, 5), (2, 3, 6), (3, 4, 1)] + hub)))
   var search = QuickSearch.new()
   expect search.run(window, 2, 1, 1000, node => node == 0, unused()) is none
   expect search.run(window, 2, 1, 1000, node => node == 4, unused()) == 1

@@ -1,8 +1,9 @@
+import ./first_overlay { overlay_of }
 import ./small_maps { map_of, window_onto }
 
 test "a node's blocks, worked by hand" {
   spokes = List.filled_by(5, i => (0, i + 1, 10 + i))
-  window = window_onto(Overlay<u32>.of(map_of(6, spokes + [(1, 2, 3), (5, 4, 70_000)])))
+  window = window_onto(overlay_of<u32>(map_of(6, spokes + [(1, 2, 3), (5, 4, 70_000)])))
   expect window.block_of(0) == 0 and window.block_of(1) == 2
   expect window.blocks[0] == Block {
     tos: [2, 3, 4, 5],
@@ -20,7 +21,7 @@ test "a node's blocks, worked by hand" {
 
 test "every node is in one batch, and is served, whichever way the stages are taken" {
   count = each(0, 5, 2 * page_size + 5)
-  overlay = Overlay<u32>.of(map_of(count + 1, []))
+  overlay = overlay_of<u32>(map_of(count + 1, []))
   var window = Window.new(1), visits = List.filled(count + 1, 0)
   for turn in 1..=2 {
     var nodes = List<List<u16>>(), stages = window.stages(count + 1)

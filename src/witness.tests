@@ -1,5 +1,6 @@
 import random
 import ./continent
+import ./first_overlay { overlay_of }
 import ./page { page_size }
 import ./plain_contraction
 import ./road_map { RoadMap }
@@ -40,7 +41,7 @@ fn Searcher.slow_pairs(
 }
 
 fn pairs_at(map: RoadMap, node: Int, avoided: [u32], limit: Size) -> List<(u32, u32)> {
-  overlay = Overlay<Int>.of(map)
+  overlay = overlay_of<Int>(map)
   window = window_onto(overlay)
   var searcher = Searcher.new(window, limit)
   searcher.pairs(overlay, node, avoided)
@@ -49,7 +50,7 @@ fn pairs_at(map: RoadMap, node: Int, avoided: [u32], limit: Size) -> List<(u32, 
 // The spec's rule: a shortcut is needed where there's no detour at least as quick.
 fn needed_pairs(map: RoadMap, node: Int, avoided: [u32]) -> List<(u32, u32)> {
   open_roads = map.roads.filter(road => not avoided.has(road.from) and not avoided.has(road.to))
-  links = Overlay<Int>.of(map).links_of(u32(node)).list()
+  links = overlay_of<Int>(map).links_of(u32(node)).list()
   var pairs = List<(u32, u32)>()
   for a in links {
     detours = plain_times(RoadMap { ..map, roads: open_roads }, a.to)
@@ -68,7 +69,7 @@ test "a full search proposes just the needed shortcuts, and a short one at least
   limit: u8,
 ) {
   map = sketch.road_map()
-  overlay = Overlay<Int>.of(map)
+  overlay = overlay_of<Int>(map)
   window = window_onto(overlay)
   var full = Searcher.new(window, no_limit), short = Searcher.new(window, limit % 8)
   for node in 0..map.junction_count {
@@ -108,7 +109,7 @@ test "a search gives up at its limit" {
 
 test "pruning never changes where a search gives up" {
   map = continent.generate(150, 4)
-  (overlay, graph) = (Overlay<Int>.of(map), plain_contraction.graph_of(map))
+  (overlay, graph) = (overlay_of<Int>(map), plain_contraction.graph_of(map))
   window = window_onto(overlay)
   for limit in 0..120 {
     var searcher = Searcher.new(window, limit)
@@ -121,7 +122,7 @@ test "pruning never changes where a search gives up" {
 }
 
 test "a search that's cut short in its last node's links isn't complete" {
-  overlay = Overlay<Int>.of(square(5))
+  overlay = overlay_of<Int>(square(5))
   window = window_onto(overlay)
   var searcher = Searcher.new(window, each(0, 1, 2))
   expect searcher.search(overlay, 1, 1, _ => false)
@@ -146,7 +147,7 @@ test "quick searches agree with full ones among hubs, at any limit" (seed: u64) 
     }
   }
 
-  overlay = Overlay<Int>.of(map_of(count, roads))
+  overlay = overlay_of<Int>(map_of(count, roads))
   window = window_onto(overlay)
   for limit in rng.below(10)..400 by 10 {
     var searcher = Searcher.new(window, limit)
@@ -170,7 +171,7 @@ test "quick searches agree with full ones, wherever the window is on a large map
     }
   }
 
-  overlay = Overlay<Int>.of(map_of(count, roads))
+  overlay = overlay_of<Int>(map_of(count, roads))
   var window = Window.new(), quick_count = 0
   for (first, end) in [(0, 20_000), (30_000, 30_100), (50_000, count)] {
     window.serve(overlay, first, end)

@@ -16,23 +16,6 @@ spec fn Extremes.cover<W: Width>(self, links: [Link<W>]) -> Bool {
   every link in links { @lowest <= link.to <= @highest }
 }
 
-// Whether some pages are the first of those for this many nodes.
-spec fn are_pages<W: Width>(pages: [Page<W>], node_count: Int) -> Bool {
-  every index, page in pages {
-    page.is_laid_out() and page.junctions.size == min(page_size, node_count - index * page_size)
-  }
-}
-
-spec fn row_on<W: Width>(pages: [Page<W>], node: Int) -> [Entry] {
-  page = pages.get(node / page_size) else return []
-  page.rows().get(node % page_size) else []
-}
-
-spec fn junction_on<W: Width>(pages: [Page<W>], node: Int) -> Int {
-  page = pages.get(node / page_size) else return -1
-  page.junctions.get(node % page_size) else no_junction
-}
-
 // Whether `starts` and `junctions` are filled in for the nodes of one page.
 spec fn is_surveyed<W: Width>(
   page: Page<W>,
@@ -152,50 +135,6 @@ proof fn pages_are_the_merge<W: Width>(
   }
 
   claim after.is_merge_of(before, is_removed, proposed)
-}
-
-spec fn is_page_of_roads<W: Width>(page: Page<W>, first: Int, proposed: Graph) -> Bool {
-  opaque
-
-  claim if result { page.is_laid_out() }
-
-  page.is_laid_out() and every row, junction in page.junctions {
-    junction == first + row and is_best_of(page.rows()[row], proposed.row(first + row))
-  }
-}
-
-spec fn roads_graph(roads: [Road], node_count: Int) -> Graph {
-  Graph { junctions: [], rows: range_list(0, node_count).map(node => graphs.roads_at(roads, node)) }
-}
-
-proof fn are_roads(roads: [Road], node: Int) {
-  claim every entry in graphs.roads_at(roads, node) { entry.via == no_junction }
-}
-
-proof fn needs_no_vias<W: Width>(page: Page<W>, row: Int) {
-  require page.is_laid_out(), 0 <= row < page.junctions.size
-  require every entry in page.rows()[row] { entry.via == no_junction }
-  claim Page { ..page, vias: [] }.rows()[row] == page.rows()[row]
-}
-
-proof fn batches_join_up<W: Width>(
-  made: [Proposals<W>],
-  count: Int,
-  starts: [Int],
-  roads: [Road],
-  node: Int,
-) {
-  require 0 <= count <= made.size == starts.size - 1, starts[0] == 0
-  require every at, batch in made {
-    0 <= starts[at] <= starts[at + 1] <= roads.size
-      and batch.at(node) == graphs.roads_at(roads[starts[at]..starts[at + 1]], node)
-  }
-
-  decreases count
-  claim 0 <= starts[count] <= roads.size
-  claim proposed_at(made[..count], node) == graphs.roads_at(roads[..starts[count]], node)
-
-  if count > 0 { batches_join_up(made, count - 1, starts, roads, node) }
 }
 
 spec fn are_stored<W: Width>(
