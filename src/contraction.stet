@@ -11,6 +11,7 @@ import ./graphs { Graph, all_retired }
 import ./hierarchy { Section }
 import ./importance { Estimate }
 import ./kept_roads
+import ./merging
 import ./overlay { Overlay }
 import ./page { Width, no_junction }
 import ./proposed_links { Proposals, proposed_at, proposed_graph }
@@ -124,7 +125,7 @@ fn Builder.run_round<W: Width>(edit self) {
   }
 
   remove_chosen(edit @estimates, is_chosen)
-  @overlay.merge(is_chosen, proposals, edit @contracted)
+  merging.merge(edit @overlay, is_chosen, proposals, edit @contracted)
   @rounds += 1
 
   spec round = Round { before, is_chosen, proposed, after: @overlay.graph() }

@@ -1,22 +1,16 @@
 // The graph of the junctions that haven't been contracted yet, with the roads and shortcuts between
-// them. It's frozen while a round reads it, and is then merged into a smaller one for the next.
+// them. It's frozen while a round reads it, and merging.stet then makes a smaller one for the next.
 //
 // Its junctions are called nodes, and are numbered afresh from 0 each time, in the map's order.
 // That keeps the tables of later rounds small enough for the cache.
 import parallel
-import ./batches
-import ./graphs { Graph, Retired, all_retired, nodes_with, numbering, retired_in }
-import ./hierarchy { Section }
-import ./numbers { Numbers }
+import ./graphs { Graph }
 import ./page {
-  Link, Page, Width, are_pages, junction_on, no_junction, page_bits, page_size, pages_at_once,
-  row_on, widened_links,
+  Link, Page, Width, are_pages, junction_on, no_junction, page_bits, page_size, row_on,
+  widened_links,
 }
-import ./page_maker { Survivors }
-import ./page_offers { offers_for }
-import ./proposed_links { Proposals, discard_page, proposed_at, proposed_graph, still_propose }
 import ./road_map { max_junctions }
-import ./rows { Entry, entries_of, entry_of, is_best_of, is_tidy }
+import ./rows { Entry, entries_of }
 
 part proofs/overlay
 
@@ -36,6 +30,29 @@ pub spec fn Overlay.graph<W: Width>(self) -> Graph {
   claim every node in 0..@node_count { result.rows[node] == @row(node) }
 
   Graph { junctions: @junctions, rows: range_list(0, @node_count).map(node => @row(node)) }
+}
+
+// A node's links, as the claims see them.
+pub spec fn Overlay.row<W: Width>(self, node: Int) -> [Entry] {
+  opaque
+  if not 0 <= node < @starts.size - 1 { return [] }
+  page = @pages.get(node / page_size) else return []
+  rows.part_of(
+    entries_of(page.links, page.vias),
+    @starts[node].int() - page.start.int(),
+    @starts[node + 1].int() - page.start.int(),
+  )
+}
+
+// Whether a node's links are all on its page.
+pub spec fn Overlay.has_row<W: Width>(self, node: Int) -> Bool {
+  if not 0 <= node < @starts.size - 1 { return false }
+  page = @pages.get(node / page_size) else return false
+  page.start.int() == @starts[node - node % page_size].int()
+    and page.start.int()
+      <= @starts[node].int()
+      <= @starts[node + 1].int()
+      <= page.start.int() + page.links.size
 }
 
 pub spec fn Overlay.is_laid_out<W: Width>(self) -> Bool {
@@ -176,18 +193,6 @@ pub fn Overlay.widened<W: Width>(take self) -> Overlay<Int> {
   wide
 }
 
-// A node's links, as the claims see them.
-pub spec fn Overlay.row<W: Width>(self, node: Int) -> [Entry] {
-  opaque
-  if not 0 <= node < @starts.size - 1 { return [] }
-  page = @pages.get(node / page_size) else return []
-  rows.part_of(
-    entries_of(page.links, page.vias),
-    @starts[node].int() - page.start.int(),
-    @starts[node + 1].int() - page.start.int(),
-  )
-}
-
 pub inline fn Overlay.links_of<W: Width>(self, node: u32) -> [Link<W>] {
   claim rows.is_copy_of(result, @row(node))
 
@@ -252,62 +257,17 @@ pub inline fn Overlay.each_link<W: Width>(self, node: u32, visit: fn(Link<W>, u3
   }
 }
 
-// Removes some nodes, and adds the proposed links, in the order of their batches. The removed
-// nodes' rows are added to `retired`, where their links lead to junctions.
-pub fn Overlay.merge<W: Width>(
-  edit self,
-  is_removed: [Bool],
-  take proposals: List<Proposals<W>>,
-  edit retired: List<Section>,
-) {
-  require is_removed.size == @node_count
-  proved require @is_laid_out(), @graph().is_tidy()
-  claim @is_laid_out() and @graph().is_tidy()
-  claim @graph()
-    .is_merge_of((old self).graph(), is_removed, proposed_graph(old proposals, is_removed.size))
-  claim all_retired(retired)
-    == all_retired(old retired) + retiring((old self).graph(), is_removed, is_removed.size)
-
-  before: ProofOnly<Graph> = proof_only(@graph())
-  proposed: ProofOnly<Graph> = proof_only(proposed_graph(proposals, is_removed.size))
-  var Numbering { node_count, new_numbers, bounds } = renumber(is_removed)
-  var pages = List<Page<W>>()
-  for wave in 0..bounds.size - 1 by pages_at_once {
-    invariant pages.size == min(wave, bounds.size - 1)
-    invariant @still_has(before, bounds[pages.size])
-      and still_propose(proposals, proposed, bounds[pages.size], is_removed.size)
-    invariant every index, page in pages {
-      is_page_of(page, kept_on(is_removed, index), before, proposed, new_numbers)
+// Whether the nodes from `first` on are as they were before any pages were freed.
+pub spec fn Overlay.still_has<W: Width>(self, before: Graph, first: Int) -> Bool {
+  @junctions == before.junctions
+    and @starts.size == before.rows.size + 1
+    and every node in max(first, 0)..before.rows.size {
+      @row(node) == before.rows[node] and @has_row(node)
     }
-
-    count = min(pages_at_once, bounds.size - 1 - wave)
-    made = parallel.filled_by(count, k => {
-      @divided(is_removed, bounds, wave + k, proposals, new_numbers, before, proposed)
-    })
-
-    for k, (kept, removed) in take made {
-      invariant pages.size == wave + k
-
-      invariant all_retired(retired)
-        == all_retired(old retired) + retiring(before, is_removed, bounds[pages.size])
-
-      pages.push(kept)
-      retired.push(removed)
-    }
-
-    for index in bounds[wave] >> page_bits..bounds[wave + count] >> page_bits {
-      @free_page(index)
-      discard_page(edit proposals, index)
-    }
-  }
-
-  (@junctions, @starts, new_numbers) = ([], [], [])
-  spec made_pages = pages
-  self = Overlay.of_pages(node_count, pages)
-  proof pages_are_the_merge(@graph(), made_pages, before, is_removed, proposed)
 }
 
-fn Overlay.free_page<W: Width>(edit self, index: Int) {
+// Frees a page's links, once a merge has no more use for them.
+pub fn Overlay.free_page<W: Width>(edit self, index: Int) {
   claim @junctions == old @junctions and @starts == old @starts
   claim every node in max((index + 1) * page_size, 0)..@starts.size - 1 {
     @row(node) == (old self).row(node) and @has_row(node) == (old self).has_row(node)
@@ -317,164 +277,5 @@ fn Overlay.free_page<W: Width>(edit self, index: Int) {
   @pages[index].vias = []
 }
 
-// `bounds` has the old number at which each new page starts, and then where the last one ends.
-data Numbering { node_count: Size, new_numbers: List<u32>, bounds: List<Int> }
-
-// A removed node's new number is no_junction.
-fn renumber(is_removed: [Bool]) -> Numbering {
-  proved require is_removed.size <= max_junctions
-  claim result.node_count == nodes_with(is_removed, false, is_removed.size).size
-  claim result.new_numbers == numbering(is_removed)
-    and are_bounds(result.bounds, is_removed, result.node_count)
-
-  var new_numbers = List.filled(is_removed.size, u32(0)), bounds: List<Int> = [0]
-  var node_count = u32(0), page_end = page_size
-  for node, is_gone in is_removed {
-    invariant node_count == nodes_with(is_removed, false, node).size
-    invariant every each in 0..node { new_numbers[each] == graphs.new_number(is_removed, each) }
-    invariant bounds.size == max(Int(node_count).ceil_div(page_size), 1)
-      and page_end == bounds.size * page_size
-      and bounds[0] == 0
-
-    new_numbers[node] = node_count | (no_junction * u32(Int(is_gone)))
-    node_count += u32(Int(not is_gone))
-    if node_count > page_end {
-      bounds.push(node)
-      page_end += page_size
-    }
-  }
-
-  bounds.push(is_removed.size)
-  Numbering { node_count, new_numbers, bounds }
-}
-
-// Returns one of the new pages, and a section of the nodes that are removed from among its own.
-fn Overlay.divided<W: Width>(
-  self,
-  is_removed: [Bool],
-  bounds: [Int],
-  index: Int,
-  proposals: [Proposals<W>],
-  new_numbers: [u32],
-  before: ProofOnly<Graph>,
-  proposed: ProofOnly<Graph>,
-) -> (Page<W>, Section) {
-  proved require before.rows.size == is_removed.size <= max_junctions,
-    new_numbers == numbering(is_removed)
-  proved require are_bounds(
-    bounds,
-    is_removed,
-    nodes_with(is_removed, false, is_removed.size).size,
-  ),
-    0 <= index < bounds.size - 1
-  proved require @still_has(before, bounds[index]),
-    still_propose(proposals, proposed, bounds[index], is_removed.size)
-  proved require every row in before.rows { is_tidy(row) }
-  claim is_page_of(result.0, kept_on(is_removed, index), before, proposed, new_numbers)
-  claim retiring(before, is_removed, bounds[index + 1])
-    == retiring(before, is_removed, bounds[index]) + retired_in(result.1)
-
-  (first, end) = (bounds[index], bounds[index + 1])
-  kept = batches.nodes_where(first, end, node => not is_removed[node])
-  removed = batches.nodes_where(first, end, node => is_removed[node])
-  proof graphs.is_next_part(kept, is_removed, false, first, end)
-  proof graphs.is_next_part(removed, is_removed, true, first, end)
-  proof graphs.lists_grow(is_removed, false, end, is_removed.size)
-  proof graphs.numbers_match(is_removed)
-
-  (@merged_page(kept, proposals, new_numbers, before, proposed), @retired_section(removed, before))
-}
-
-fn Overlay.merged_page<W: Width>(
-  self,
-  kept: [u32],
-  proposals: [Proposals<W>],
-  new_numbers: [u32],
-  before: ProofOnly<Graph>,
-  proposed: ProofOnly<Graph>,
-) -> Page<W> {
-  proved require rows.is_one_to_one(new_numbers),
-    graphs.is_rising(kept),
-    @junctions == before.junctions
-  proved require every row, node in kept {
-    node < new_numbers.size <= max_junctions
-      and new_numbers[node] == (new_numbers.get(kept[0]) else 0) + row
-      and new_numbers[node] != no_junction
-      and @row(node) == before.row(node)
-      and is_tidy(@row(node))
-      and proposed_at(proposals, node) == proposed.row(node)
-  }
-
-  claim is_page_of(result, kept, before, proposed, new_numbers)
-
-  last = kept.last() else return Page { junctions: [], starts: [W.from(0)], links: [], vias: [] }
-  offers = offers_for(proposals, kept[0], last + 1, new_numbers)
-  survivors = Survivors { overlay: self, nodes: kept, new_numbers }
-  prove every row in 0..kept.size { is_tidy(survivors.row(row)) } by {
-    rows.stays_tidy(@row(kept[row]), new_numbers)
-  }
-
-  page_maker.make_page(kept.map(node => @junctions[node]), offers, survivors)
-}
-
-fn Overlay.retired_section<W: Width>(self, nodes: [u32], before: ProofOnly<Graph>) -> Section {
-  proved require @junctions == before.junctions
-  proved require every node in nodes {
-    node < @starts.size - 1 and @has_row(node) and @row(node) == before.row(node)
-  }
-
-  claim retired_in(result) == nodes.map(node => before.retired(node))
-
-  var starts = List.filled(nodes.size + 1, 0), size = 0
-  for row, node in nodes {
-    invariant starts[0] == 0 and starts[row] == size >= 0
-    invariant every r in 0..row { starts[r + 1] == starts[r] + @row(nodes[r]).size }
-    invariant every j in 0..=row {
-      every i in 0..=j { 0 <= starts[i] <= starts[j] }
-    }
-
-    size += @link_count(node)
-    starts[row + 1] = size
-  }
-
-  var tos = List.filled(size, u32(0)), vias = List.filled(size, u32(0))
-  var times = List.filled(size, W.from(0)), at = 0
-  for row, node in nodes {
-    invariant at == starts[row]
-    invariant every r in 0..row {
-      are_stored(before.retired(nodes[r]).links, starts[r], tos, vias, times)
-    }
-
-    spec links = before.retired(node).links
-    @each_link(node, (link, via) => {
-      invariant starts[row] <= at <= starts[row + 1]
-        and are_stored(links[..at - starts[row]], starts[row], tos, vias, times)
-      invariant every r in 0..row {
-        are_stored(before.retired(nodes[r]).links, starts[r], tos, vias, times)
-      }
-
-      prove @row(node).get(at - starts[row]) == entry_of(link, via)
-      (tos[at], vias[at], times[at]) = (@junctions[link.to], via, link.seconds)
-      at += 1
-    })
-  }
-
-  spec all_vias = vias
-  if vias.all(via => via == no_junction) { vias = [] }
-  section = Section {
-    junctions: nodes.map(node => @junctions[node]),
-    starts: Numbers.of(starts),
-    tos,
-    vias,
-    times: Numbers.filled_by(size, index => times[index].int()),
-  }
-
-  prove section.has_rows()
-  prove every index in 0..size { section.via_at(index) == all_vias[index] }
-  prove every row, node in nodes { retired_in(section)[row] == before.retired(node) } by {
-    prove are_stored(before.retired(node).links, starts[row], section.tos, all_vias, times)
-    prove retired_in(section)[row].links == before.retired(node).links
-  }
-
-  section
-}
+// Frees the tables of nodes, to make room for the next overlay's. This one is then unusable.
+pub fn Overlay.free_nodes<W: Width>(edit self) { (@junctions, @starts) = ([], []) }

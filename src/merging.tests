@@ -1,4 +1,5 @@
 import ./first_overlay { overlay_of }
+import ./page { Link }
 import ./proposed_links { Proposal }
 import ./small_maps { Pace, Sketch, map_of }
 
@@ -60,7 +61,7 @@ test "merging agrees with a plain table of links" (
 
   before = overlay.junctions
   var retired = List<Section>()
-  overlay.merge(is_removed, batched(proposals, before.size, each(false, true)), edit retired)
+  merge(edit overlay, is_removed, batched(proposals, before.size, each(false, true)), edit retired)
   expect overlay.junctions == before.filter(junction => not is_removed[junction])
   expect retired.flat_map(section => section.junctions)
     == before.filter(junction => is_removed[junction])
@@ -76,8 +77,10 @@ test "a tie goes to the old link, or else to the first proposal" {
   })
 
   var retired = List<Section>()
-  overlay.merge([false, false, false], batched(proposals, 3, each(false, true)), edit retired)
-  expect overlay.pages[0].vias[..2] == [no_junction, 9]
+  merge(edit overlay, [false, false, false], batched(proposals, 3, each(false, true)), edit retired)
+  var vias = List<u32>()
+  overlay.each_link(0, (_, via) => vias.push(via))
+  expect vias == [no_junction, 9]
 }
 
 test "a hub's long row agrees with the table too, and so do links between pages" {
@@ -93,7 +96,7 @@ test "a hub's long row agrees with the table too, and so do links between pages"
   }
 
   is_removed = List.filled_by(count, node => node % 4 == 1)
-  overlay.merge(is_removed, batched(proposals, count, each(false, true)), edit retired)
+  merge(edit overlay, is_removed, batched(proposals, count, each(false, true)), edit retired)
   expect_links(overlay, table)
 }
 
@@ -115,6 +118,6 @@ test "a dense page, which is made in parts, keeps each pair's quickest link" {
 
   table.retain(((a, b), _) => a != 0 and b != 0)
   is_removed = List.filled_by(count, node => node == 0)
-  overlay.merge(is_removed, batched(proposals, count, false), edit retired)
+  merge(edit overlay, is_removed, batched(proposals, count, false), edit retired)
   expect_links(overlay, table)
 }
