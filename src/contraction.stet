@@ -28,9 +28,9 @@ pub const default_witness_limit = 100_000
 
 // The sections have a row for each junction, in the order of contraction, with the links that it
 // had then. Those lead to junctions, and not to nodes or ranks.
-pub data Outcome { sections: List<Section>, rounds: Int }
+pub data Built { sections: List<Section>, rounds: Int }
 
-pub fn Outcome.shortcut_count(self) -> Int {
+pub fn Built.shortcut_count(self) -> Int {
   @sections.sum(section => section.vias.count(via => via != no_junction))
 }
 
@@ -46,7 +46,7 @@ type Builder<W> {
 
 // Each witness search looks at no more than `witness_limit` links. With no port, a build can't ask
 // how many cores there are, or what time it is.
-pub fn build(take map: RoadMap, witness_limit: Size) -> Outcome uses nothing {
+pub fn build(take map: RoadMap, witness_limit: Size) -> Built uses nothing {
   claim rounds.is_sound(all_retired(result.sections), (old map).roads, (old map).junction_count)
 
   // Whatever the witness limit is, no quickest ride is lost.
@@ -81,7 +81,7 @@ pub fn build(take map: RoadMap, witness_limit: Size) -> Outcome uses nothing {
     wide.map.roads,
     wide.map.junction_count,
   )
-  Outcome { rounds: wide.rounds, sections: take wide.contracted }
+  Built { rounds: wide.rounds, sections: take wide.contracted }
 }
 
 fn Builder.widened<W: Width>(take self) -> Builder<Int> {

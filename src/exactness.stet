@@ -1,7 +1,7 @@
 // What it takes for a hierarchy to give a map's quickest routes. Nothing here is ever run.
 import ./first_steps
 import ./graphs { Retired }
-import ./hierarchy { Hierarchy, Link, too_long }
+import ./hierarchy { Hierarchy, SectionLink, too_long }
 import ./page { no_junction }
 import ./rides { distance }
 import ./road_map { Road }
@@ -42,7 +42,7 @@ pub spec fn has_first_step(hierarchy: Hierarchy, roads: [Road], low: Int, high: 
   }
 }
 
-pub spec fn first_step(hierarchy: Hierarchy, roads: [Road], low: u32, high: u32) -> Link {
+pub spec fn first_step(hierarchy: Hierarchy, roads: [Road], low: u32, high: u32) -> SectionLink {
   require is_exact(hierarchy, roads), low < high < hierarchy.junction_count()
   require gap(hierarchy, roads, low, high) < too_long
   claim hierarchy.row(low).has(result) and result.to > low and result.seconds > 0
@@ -53,7 +53,7 @@ pub spec fn first_step(hierarchy: Hierarchy, roads: [Road], low: u32, high: u32)
 
   hierarchy.row(low).first_where(link => {
     link.seconds + gap(hierarchy, roads, link.to, high) <= gap(hierarchy, roads, low, high)
-  }) else Link { to: 0, via: 0, seconds: 0 }
+  }) else SectionLink { to: 0, via: 0, seconds: 0 }
 }
 
 // Whether a hierarchy has just these rows, by rank. It's what writing a file and reading it back is
@@ -70,7 +70,7 @@ pub spec fn stores(hierarchy: Hierarchy, retired: [Retired]) -> Bool {
   }
 }
 
-pub spec fn is_same(hierarchy: Hierarchy, link: Link, entry: Entry) -> Bool {
+pub spec fn is_same(hierarchy: Hierarchy, link: SectionLink, entry: Entry) -> Bool {
   hierarchy.place(link.to) == entry.to
     and link.seconds == entry.seconds
     and (link.via == no_junction) == (entry.via == no_junction)

@@ -5,9 +5,9 @@ import ./hierarchy { too_long }
 import ./overlay { Overlay }
 import ./page { Link, Width }
 
-data Stop { label: Int, node: u32 }
+data QueuedNode { label: Int, node: u32 }
 
-const blank_stop = Stop { label: 0, node: 0 }
+const blank_item = QueuedNode { label: 0, node: 0 }
 
 type Ending = finished | at_limit | left_window
 
@@ -16,7 +16,7 @@ type Ending = finished | at_limit | left_window
 //
 // On most maps, nodes that are close together have close numbers. So there are only labels for a
 // window of nodes from `first_node` on, and it's widened if a search leaves it.
-pub type FullSearch { labels: List<Int>, first_node: Int, origin: Int, queue: List<Stop> }
+pub type FullSearch { labels: List<Int>, first_node: Int, origin: Int, queue: List<QueuedNode> }
 
 // Whether the old labels will all look too slow, once the origin is lowered.
 pub spec fn FullSearch.is_ready(self) -> Bool {
@@ -40,10 +40,16 @@ spec fn FullSearch.has_true_labels(
   }
 }
 
-spec fn is_true_stop(stop: Stop, origin: Int, graph: Graph, is_avoided: [Bool], from: Int) -> Bool {
-  stop.node < graph.rows.size
-    and has_detour(graph, is_avoided, from, stop.node, stop.label - origin)
-    and (stop.node == from or is_avoided.get(stop.node) != true)
+spec fn is_truly_queued(
+  queued: QueuedNode,
+  origin: Int,
+  graph: Graph,
+  is_avoided: [Bool],
+  from: Int,
+) -> Bool {
+  queued.node < graph.rows.size
+    and has_detour(graph, is_avoided, from, queued.node, queued.label - origin)
+    and (queued.node == from or is_avoided.get(queued.node) != true)
 }
 
 pub spec fn FullSearch.found(self, to: Int, seconds: Int) -> Bool {
@@ -53,7 +59,7 @@ pub spec fn FullSearch.found(self, to: Int, seconds: Int) -> Bool {
 pub fn FullSearch.new() -> FullSearch {
   claim result.is_ready()
 
-  FullSearch { labels: [0], first_node: 0, origin: 0, queue: [blank_stop] }
+  FullSearch { labels: [0], first_node: 0, origin: 0, queue: [blank_item] }
 }
 
 // Whether the last search found a witness for one of its targets.
@@ -142,31 +148,31 @@ inline fn FullSearch.explore<W: Width>(
 
   if not 0 <= source.to - @first_node < @labels.size { return :left_window }
   @labels[source.to - @first_node] = @origin
-  @queue[0] = Stop { label: @origin, node: source.to }
+  @queue[0] = QueuedNode { label: @origin, node: source.to }
 
   var farthest = targets.size - 1, links_left = link_limit, head = 0, tail = 1
   while head < tail and links_left > 0 {
     invariant @has_true_labels(graph, is_avoided, middle, source.to, 2 * source.time())
     invariant head >= 0 and tail <= @queue.size and every at in 0..tail {
-      is_true_stop(@queue[at], @origin, graph, is_avoided, source.to)
+      is_truly_queued(@queue[at], @origin, graph, is_avoided, source.to)
     }
 
-    Stop { label, node } = @queue[head]
+    QueuedNode { label, node } = @queue[head]
     head += 1
     if label > @labels[node - @first_node] { continue }
 
     links = overlay.links_of(node).first_items(links_left)
     links_left -= links.size
-    if @queue.size < tail + links.size { @queue.grow_to(2 * (tail + links.size), blank_stop) }
+    if @queue.size < tail + links.size { @queue.grow_to(2 * (tail + links.size), blank_item) }
 
     // Nothing matters beyond the farthest target that still has no witness.
     horizon = @origin + source.time() + targets[farthest].time()
     for index, link in links {
       invariant tail <= @queue.size and every at in 0..tail {
-        is_true_stop(@queue[at], @origin, graph, is_avoided, source.to)
+        is_truly_queued(@queue[at], @origin, graph, is_avoided, source.to)
       }
 
-      invariant is_true_stop(Stop { label, node }, @origin, graph, is_avoided, source.to)
+      invariant is_truly_queued(QueuedNode { label, node }, @origin, graph, is_avoided, source.to)
 
       prove node < overlay.node_count and graph.has_twin(node, graph.row(node)[index])
       proof detours.goes_on(
@@ -186,7 +192,7 @@ inline fn FullSearch.explore<W: Width>(
       // gets a label too, but the search never goes on from it.
       known = @labels[at]
       @labels[at] = min(known, arrival)
-      @queue[tail] = Stop { label: arrival, node: link.to }
+      @queue[tail] = QueuedNode { label: arrival, node: link.to }
       tail += Int((arrival < known) & (not avoids(link.to)))
     }
 

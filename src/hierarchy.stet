@@ -10,12 +10,18 @@ pub const too_long = max_junctions << 32
 pub const section_bits = 12
 pub const section_size = 1 << section_bits
 
-// A road, or a shortcut that stands for two links that meet at `via`. `to` and `via` are ranks.
-pub data Link { to: u32, via: u32, seconds: Int }
+// A road, or a shortcut that stands for two links that meet at `via`. `to` and `via` are numbered
+// as in the section that it comes from.
+pub data SectionLink { to: u32, via: u32, seconds: Int }
 
 // Some junctions, each with a row of links. `starts` says where each row begins, and then where the
 // last one ends. The other lists hold the links' fields, but a section of roads alone has no
 // `vias`.
+//
+// What `tos` and `vias` hold depends on where a section comes from. In a Hierarchy, they're ranks.
+// From `contraction.build`, they're junctions, since a row is made before its neighbors have ranks,
+// and a row's links aren't in order of rank. `hierarchy_file.write` turns those into ranks, so the
+// only way from built sections to a Hierarchy is through a file.
 pub data Section {
   junctions: List<u32>,
   starts: Numbers,
@@ -25,7 +31,7 @@ pub data Section {
 }
 
 // It's kept in sections, so that they can be read and checked in parallel. All but the last have
-// `section_size` ranks.
+// `section_size` ranks. Their links' `to` and `via` are ranks too.
 pub data Hierarchy { sections: List<Section> }
 
 // All that a query relies on. Whether the links are those of any one map is another matter.
@@ -70,13 +76,13 @@ pub spec fn Hierarchy.has_rank(self, junction: Int) -> Bool {
 }
 
 // A rank's links, or none if there's no such rank.
-pub spec fn Hierarchy.row(self, rank: Int) -> [Link] {
+pub spec fn Hierarchy.row(self, rank: Int) -> [SectionLink] {
   opaque
   if not 0 <= rank / section_size < @sections.size or rank < 0 { return [] }
   @sections[rank / section_size].row(rank % section_size)
 }
 
-pub spec fn Section.row(self, row: Int) -> [Link] {
+pub spec fn Section.row(self, row: Int) -> [SectionLink] {
   if not (@has_rows() and 0 <= row < @junctions.size) { return [] }
   range_list(@starts.at(row), @starts.at(row + 1)).map(index => @link_at(index))
 }
@@ -105,7 +111,7 @@ pub spec fn Hierarchy.has_sound_row(self, rank: Int) -> Bool {
   }
 }
 
-pub spec fn Hierarchy.is_sound_link(self, rank: Int, link: Link) -> Bool {
+pub spec fn Hierarchy.is_sound_link(self, rank: Int, link: SectionLink) -> Bool {
   rank < link.to < @junction_count()
     and 0 < link.seconds < too_long
     and if link.via == no_junction {
@@ -116,7 +122,7 @@ pub spec fn Hierarchy.is_sound_link(self, rank: Int, link: Link) -> Bool {
 }
 
 // Whether a shortcut takes as long as two links from its `via` to its ends.
-pub spec fn Hierarchy.has_halves(self, rank: Int, link: Link) -> Bool {
+pub spec fn Hierarchy.has_halves(self, rank: Int, link: SectionLink) -> Bool {
   any first in @row(link.via) {
     any second in @row(link.via) {
       first.to == rank and second.to == link.to and first.seconds + second.seconds == link.seconds
@@ -141,7 +147,7 @@ pub spec fn Hierarchy.has_road(self, road: Road) -> Bool {
   }
 }
 
-pub spec fn Hierarchy.is_road(self, rank: Int, link: Link, road: Road) -> Bool {
+pub spec fn Hierarchy.is_road(self, rank: Int, link: SectionLink, road: Road) -> Bool {
   @is_laid_out()
     and 0 <= rank < link.to < @junction_count()
     and link.via == no_junction
@@ -228,7 +234,7 @@ pub proof fn Hierarchy.ranks_are_all(self, ranks: [u32]) {
   pigeonhole_in_range(ranks, rank => Int(rank), 0, ranks.size)
 }
 
-pub fn Hierarchy.links_of(self, rank: Int) -> List<Link> {
+pub fn Hierarchy.links_of(self, rank: Int) -> List<SectionLink> {
   proved require @is_laid_out(), 0 <= rank < @junction_count()
   claim never panics
   claim result == @row(rank)
@@ -239,7 +245,7 @@ pub fn Hierarchy.links_of(self, rank: Int) -> List<Link> {
   List.filled_by(end - start, index => @sections[section].link_at(start + index))
 }
 
-pub fn Hierarchy.link_between(self, low: Int, high: Int) -> Link? {
+pub fn Hierarchy.link_between(self, low: Int, high: Int) -> SectionLink? {
   proved require @is_well_formed(), 0 <= low < @junction_count()
   claim never panics
   claim if result is some(link) { link.to == high and @row(low).has(link) }
@@ -272,6 +278,6 @@ pub inline fn Section.via_at(self, index: Int) -> u32 {
   if @vias.is_empty() { no_junction } else { @vias[index] }
 }
 
-pub fn Section.link_at(self, index: Int) -> Link {
-  Link { to: @tos[index], via: @via_at(index), seconds: @times.at(index) }
+pub fn Section.link_at(self, index: Int) -> SectionLink {
+  SectionLink { to: @tos[index], via: @via_at(index), seconds: @times.at(index) }
 }

@@ -132,7 +132,7 @@ pub fn decode(file: [u8]) -> Hierarchy fails Damage {
   claim never panics
   claim if succeeds { soundness.is_sound(result) and result.is_well_formed() }
 
-  _ = layout_of(file.first_items(header_size), file.size)
+  _ = offsets_of(file.first_items(header_size), file.size)
   if read_pieces(:in_memory(file)) is some(hierarchy) { return hierarchy }
   checksum_at = file.size - checksum_size
   if file.load_le32(checksum_at) != crc.crc32(0, file[..checksum_at]) { fail :wrong_checksum }
@@ -147,7 +147,7 @@ pub fn read_pieces(file: Source) -> Hierarchy? {
   }
 
   header = try file.piece(Span { at: 0, end: header_size })
-  Layout { links_at, checksum_at } = layout_of(header, file.byte_count()) catch _ { return none }
+  Offsets { links_at, checksum_at } = offsets_of(header, file.byte_count()) catch _ { return none }
   footer = try file.piece(Span { at: checksum_at, end: file.byte_count() })
   var unmatched = (try footer.le32(0)) ^ checksum.share(header, checksum_at - header_size)
 
@@ -177,16 +177,16 @@ pub fn read_pieces(file: Source) -> Hierarchy? {
   if soundness.is_sound(hierarchy) { hierarchy } else { none }
 }
 
-data Layout { links_at: Size, checksum_at: Size }
+data Offsets { links_at: Size, checksum_at: Size }
 
-fn layout_of(header: [u8], file_size: Size) -> Layout fails Damage {
+fn offsets_of(header: [u8], file_size: Size) -> Offsets fails Damage {
   if not header.starts_with(magic) { fail :wrong_kind }
   if header.size < header_size { fail :wrong_size }
   junction_count = JunctionCount.of(header.load_le32(8)) else fail :wrong_size
   link_count = Size.of(header.load_le64(12)) else fail :wrong_size
   links_at = header_size + junction_count * rank_size
   if file_size != links_at + link_count * link_size + checksum_size { fail :wrong_size }
-  Layout { links_at, checksum_at: file_size - checksum_size }
+  Offsets { links_at, checksum_at: file_size - checksum_size }
 }
 
 type Unreadable {}

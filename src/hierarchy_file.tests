@@ -2,7 +2,7 @@ import codec
 import random
 import ./continent
 import ./contraction { default_witness_limit }
-import ./hierarchy { Link }
+import ./hierarchy { SectionLink }
 import ./plain_contraction
 import ./plain_hierarchy { PlainHierarchy }
 import ./road_map { RoadMap }
@@ -55,7 +55,7 @@ fn expect_stored(map: RoadMap, witness_limit: Size) {
     for row, junction in section.junctions {
       (start, end) = section.span(row)
       built = List.filled_by(end - start, at => section.link_at(start + at))
-      stored = loaded.links_of(rank).map(link => Link {
+      stored = loaded.links_of(rank).map(link => SectionLink {
         to: loaded.junction_at(link.to),
         via: if link.via == no_junction { no_junction } else { loaded.junction_at(link.via) },
         seconds: link.seconds,

@@ -94,19 +94,19 @@ fn route(file: Path, from: Int, to: Int) {
 fn plan_tour(file: Path, jobs_file: Path) -> u8 {
   claim never panics
   claim if succeeds {
-    any tour.plan(jobs: given) returned planned {
-      (result == 4) == tour_rules.leaves_urgent_parcel(given, planned.tour)
+    any tour.plan(jobs: given) returned answer {
+      (result == 4) == tour_rules.leaves_urgent_parcel(given, answer.tour)
     }
   }
 
   loaded = load_hierarchy(file)
   jobs = load_jobs(jobs_file, loaded.junction_count())
-  outcome = tour.plan(loaded, jobs) catch _ {
+  planned = tour.plan(loaded, jobs) catch _ {
     fail Failure.bad_input("{file}: its route doubles back")
   }
 
-  print(outcome.to_text())
-  if outcome.leaves_urgent() { 4 } else if outcome.leaves_any() { 1 } else { 0 }
+  print(planned.to_text())
+  if planned.leaves_urgent() { 4 } else if planned.leaves_any() { 1 } else { 0 }
 }
 
 fn check(map_file: Path, file: Path, options: Check) {

@@ -1,29 +1,29 @@
 // The plain version of the builder, which says what every byte of a hierarchy has to be. It runs
 // every search in full, on one thread, and shares no code with the builder that it checks.
 import splitmix
-import ./hierarchy { Link }
+import ./hierarchy { SectionLink }
 import ./plain_hierarchy { PlainHierarchy, no_via }
 import ./road_map { RoadMap }
 
 // Each junction's links, in order of time and then of where they lead.
-pub type PlainGraph = List<List<Link>>
+pub type PlainGraph = List<List<SectionLink>>
 
 pub fn graph_of(map: RoadMap) -> PlainGraph {
-  var graph = List.filled(map.junction_count, List<Link>())
+  var graph = List.filled(map.junction_count, List<SectionLink>())
   for road in map.roads {
-    offer(edit graph, road.from, Link { to: road.to, via: no_via, seconds: road.seconds })
+    offer(edit graph, road.from, SectionLink { to: road.to, via: no_via, seconds: road.seconds })
   }
 
   graph
 }
 
-fn offer(edit graph: PlainGraph, from: u32, link: Link) {
+fn offer(edit graph: PlainGraph, from: u32, link: SectionLink) {
   for (near, far) in [(from, link.to), (link.to, from)] {
     edit row = graph[near]
     if near == far or row.any(had => had.to == far and had.seconds <= link.seconds) { return }
     row.retain(had => had.to != far)
     at = row.count(had => (had.seconds, had.to) < (link.seconds, far))
-    row.insert(at, Link { ..link, to: far })
+    row.insert(at, SectionLink { ..link, to: far })
   }
 }
 
@@ -60,7 +60,7 @@ pub fn build(map: RoadMap, limit: Size) -> (PlainHierarchy, Int) {
   for rank, junction in order { ranks[junction] = u32(rank) }
   rows = order.map(junction => {
     graph[junction]
-      .map(link => Link { ..link, to: ranks[link.to], via: ranks[link.via] })
+      .map(link => SectionLink { ..link, to: ranks[link.to], via: ranks[link.via] })
       .sorted_by(link => link.to)
   })
 
@@ -74,11 +74,16 @@ pub fn estimate(graph: PlainGraph, junction: u32, depth: Int, limit: Size) -> In
 }
 
 // Returns each shortcut by way of the junction for which no witness was found, with its start.
-pub fn shortcuts(graph: PlainGraph, via: u32, avoided: Set<u32>, limit: Size) -> List<(u32, Link)> {
-  var found = List<(u32, Link)>()
+pub fn shortcuts(
+  graph: PlainGraph,
+  via: u32,
+  avoided: Set<u32>,
+  limit: Size,
+) -> List<(u32, SectionLink)> {
+  var found = List<(u32, SectionLink)>()
   for i, source in graph[via] {
     wanted = graph[via][..i].map(link => {
-      Link { to: link.to, via, seconds: source.seconds + link.seconds }
+      SectionLink { to: link.to, via, seconds: source.seconds + link.seconds }
     })
 
     for link in search(graph, source.to, wanted, avoided, limit) { found.push((source.to, link)) }
@@ -91,10 +96,10 @@ pub fn shortcuts(graph: PlainGraph, via: u32, avoided: Set<u32>, limit: Size) ->
 fn search(
   graph: PlainGraph,
   start: u32,
-  take wanted: List<Link>,
+  take wanted: List<SectionLink>,
   avoided: Set<u32>,
   limit: Size,
-) -> List<Link> {
+) -> List<SectionLink> {
   var times = Map.of_pairs([(start, 0)]), queue = Deque<(u32, Int)>(), links_left = limit
   queue.push_back((start, 0))
   while queue.pop_front() is some((here, time)) {

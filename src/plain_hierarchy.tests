@@ -1,13 +1,13 @@
 // The plain version of a hierarchy, which says which ones are sound. Its checks share no code with
 // those in soundness.stet.
 import crc
-import ./hierarchy { Hierarchy, Link, Section, section_size }
+import ./hierarchy { Hierarchy, SectionLink, Section, section_size }
 import ./numbers { Numbers }
 
 pub const no_via: u32 = 0xffff_ffff
 
 // Both lists are indexed by rank.
-pub data PlainHierarchy { junctions: List<u32>, rows: List<List<Link>> }
+pub data PlainHierarchy { junctions: List<u32>, rows: List<List<SectionLink>> }
 
 pub fn PlainHierarchy.is_sound(self) -> Bool {
   if @junctions.sorted() != List.filled_by(@rows.size, junction => u32(junction)) { return false }
@@ -22,7 +22,7 @@ pub fn PlainHierarchy.is_sound(self) -> Bool {
   true
 }
 
-fn PlainHierarchy.adds_up(self, rank: Int, link: Link) -> Bool {
+fn PlainHierarchy.adds_up(self, rank: Int, link: SectionLink) -> Bool {
   if link.via == no_via { return 0 < link.seconds < 1 << 32 }
   if link.via >= rank or not 0 < link.seconds < 1 << 62 { return false }
   first = @rows[link.via].first_where(half => half.to == rank) else return false
@@ -54,8 +54,11 @@ pub fn bend() -> PlainHierarchy {
   PlainHierarchy {
     junctions: [1, 0, 2],
     rows: [
-      [Link { to: 1, via: no_via, seconds: 4 }, Link { to: 2, via: no_via, seconds: 5 }],
-      [Link { to: 2, via: 0, seconds: 9 }],
+      [
+        SectionLink { to: 1, via: no_via, seconds: 4 },
+        SectionLink { to: 2, via: no_via, seconds: 5 },
+      ],
+      [SectionLink { to: 2, via: 0, seconds: 9 }],
       [],
     ],
   }
@@ -65,11 +68,14 @@ pub fn bend() -> PlainHierarchy {
 pub fn ring(count: Size, seconds: Int) -> PlainHierarchy {
   last = u32(count - 1)
   rows = List.filled_by(count, rank => {
-    var row = List<Link>()
-    if rank + 1 < last { row.push(Link { to: u32(rank + 1), via: no_via, seconds }) }
+    var row = List<SectionLink>()
+    if rank + 1 < last {
+      row.push(SectionLink { to: u32(rank + 1), via: no_via, seconds })
+    }
+
     via = if rank == 0 { no_via } else { u32(rank - 1) }
     if rank < last {
-      row.push(Link { to: last, via, seconds: (rank + 1) * seconds })
+      row.push(SectionLink { to: last, via, seconds: (rank + 1) * seconds })
     }
 
     row
@@ -88,7 +94,7 @@ pub fn doubling_back() -> PlainHierarchy {
   ]
   PlainHierarchy {
     junctions: [0, 1, 2, 3],
-    rows: rows.map(row => row.map(((to, via, seconds)) => Link { to, via, seconds })),
+    rows: rows.map(row => row.map(((to, via, seconds)) => SectionLink { to, via, seconds })),
   }
 }
 

@@ -3,7 +3,7 @@
 // One search climbs from each end of the route, along links that lead up, and the quickest route
 // passes through a junction that both reach. Its shortcuts are then unpacked into roads.
 import ./exactness { first_step, gap, gaps_are_distances, is_exact }
-import ./hierarchy { Hierarchy, Link, too_long }
+import ./hierarchy { Hierarchy, SectionLink, too_long }
 import ./page { no_junction }
 import ./rides { distance, is_ride, time_of }
 import ./road_map { Road, joins_up }
@@ -19,13 +19,15 @@ pub data Answer { route: Route?, visited: Int }
 // The hierarchy's best route passes some junction twice, so `contraction.build` didn't make it.
 pub type Circuitous {}
 
-data Stop { seconds: Int, rank: u32 }
+// A rank in a search's queue, or the one at which two searches meet, and the time that goes with
+// it.
+data TimedRank { seconds: Int, rank: u32 }
 
 // The quickest way that a search has found to a junction.
 data Arrival { seconds: Int, parent: u32 }
 
 // One of the two searches. It reaches so few ranks that a table of them all would be wasted.
-type Climb { reached: Map<u32, Arrival>, queue: Heap<Stop>, start: u32 }
+type Climb { reached: Map<u32, Arrival>, queue: Heap<TimedRank>, start: u32 }
 
 // `map` is only there for the claims, which hold for any list of roads.
 pub fn find(
@@ -56,7 +58,7 @@ pub fn find(
 
   (start, end) = (hierarchy.rank_of(from), hierarchy.rank_of(to))
   var outward = Climb.new(start), inward = Climb.new(end)
-  var best = Stop { seconds: too_long, rank: no_junction }
+  var best = TimedRank { seconds: too_long, rank: no_junction }
   while min(outward.next_time(), inward.next_time()) < best.seconds {
     invariant outward.is_from(hierarchy, start) and inward.is_from(hierarchy, end)
     invariant outward.is_thorough(hierarchy, best.seconds, no_junction)
@@ -126,7 +128,7 @@ fn meeting_time(hierarchy: Hierarchy, one: Climb, other: Climb, map: ProofOnly<L
   claim 0 <= result <= too_long
   claim if is_exact(hierarchy, map) { result == gap(hierarchy, map, one.start, other.start) }
 
-  var best = Stop { seconds: too_long, rank: no_junction }
+  var best = TimedRank { seconds: too_long, rank: no_junction }
   for rank, arrival in one.reached {
     invariant is_meeting(best, one, other)
     invariant every done, _ in one.reached {
@@ -134,7 +136,7 @@ fn meeting_time(hierarchy: Hierarchy, one: Climb, other: Climb, map: ProofOnly<L
     }
 
     total = arrival.seconds + other.time_to(rank)
-    if total < best.seconds { best = Stop { seconds: total, rank } }
+    if total < best.seconds { best = TimedRank { seconds: total, rank } }
   }
 
   proof meeting_is_quickest(hierarchy, map, best, one, other)
@@ -222,7 +224,7 @@ fn Climb.to_the_top(hierarchy: Hierarchy, start: u32) -> Climb {
   claim result.start == start and result.has_ended(hierarchy, too_long)
 
   var climb = Climb.new(start)
-  while climb.queue.pop(is_sooner) is some(Stop { seconds, rank }) {
+  while climb.queue.pop(is_sooner) is some(TimedRank { seconds, rank }) {
     invariant climb.is_from(hierarchy, start)
       and climb.is_thorough(hierarchy, too_long, no_junction)
 
@@ -241,15 +243,15 @@ fn Climb.reach(edit self, rank: u32, seconds: Int, parent: u32) {
     other == rank or @reached.get(other) == (old @reached).get(other)
   }
 
-  claim every stop in @queue.items() {
-    stop == Stop { seconds, rank } or (old @queue).items().has(stop)
+  claim every queued in @queue.items() {
+    queued == TimedRank { seconds, rank } or (old @queue).items().has(queued)
   }
 
-  claim every stop in (old @queue).items() { @queue.items().has(stop) }
+  claim every queued in (old @queue).items() { @queue.items().has(queued) }
   claim if is_heap((old @queue).items(), is_sooner) { is_heap(@queue.items(), is_sooner) }
 
   @reached[rank] = Arrival { seconds, parent }
-  @queue.push(Stop { seconds, rank }, is_sooner)
+  @queue.push(TimedRank { seconds, rank }, is_sooner)
 }
 
 fn Climb.time_to(self, rank: u32) -> Int { @reached.get(rank)?.seconds else too_long }
@@ -257,7 +259,7 @@ fn Climb.time_to(self, rank: u32) -> Int { @reached.get(rank)?.seconds else too_
 fn Climb.next_time(self) -> Int { @queue.peek()?.seconds else too_long }
 
 // Settles the nearest junction. `best` is the quickest meeting with the other search so far.
-fn Climb.step(edit self, hierarchy: Hierarchy, other: Climb, edit best: Stop) {
+fn Climb.step(edit self, hierarchy: Hierarchy, other: Climb, edit best: TimedRank) {
   proved require hierarchy.is_well_formed(), @next_time() < too_long
   proved require @is_from(hierarchy, @start), other.is_from(hierarchy, other.start)
   proved require is_meeting(best, self, other), misses_no_meeting(best, self, other)
@@ -267,10 +269,11 @@ fn Climb.step(edit self, hierarchy: Hierarchy, other: Climb, edit best: Stop) {
   claim @is_thorough(hierarchy, best.seconds, no_junction) and misses_no_meeting(best, self, other)
   claim best.seconds <= old best.seconds
 
-  Stop { seconds, rank } = @queue.pop(is_sooner) else panic("a search that has ended isn't stepped")
+  TimedRank { seconds, rank } =
+    @queue.pop(is_sooner) else panic("a search that has ended isn't stepped")
   if seconds > @time_to(rank) { return }
   total = seconds + other.time_to(rank)
-  if total < best.seconds { best = Stop { seconds: total, rank } }
+  if total < best.seconds { best = TimedRank { seconds: total, rank } }
   spec unsettled = self
   @settle(hierarchy, rank, seconds, best.seconds)
   proof still_misses_no_meeting(best, unsettled, self, other)
@@ -323,4 +326,4 @@ fn Climb.way_down(self, top: u32, hierarchy: ProofOnly<Hierarchy>) -> List<u32> 
   ranks
 }
 
-inline fn is_sooner(a: Stop, b: Stop) -> Bool { a.seconds < b.seconds }
+inline fn is_sooner(a: TimedRank, b: TimedRank) -> Bool { a.seconds < b.seconds }

@@ -3,7 +3,7 @@
 // Rows are short, and where they end is hard to predict. So the loops here run over all of a
 // section's links at once, and seldom branch.
 import parallel
-import ./hierarchy { Hierarchy, Link, Section, section_bits, section_size, too_long }
+import ./hierarchy { Hierarchy, SectionLink, Section, section_bits, section_size, too_long }
 import ./page { no_junction }
 import ./road_map { Seconds, max_junctions }
 

@@ -1,5 +1,5 @@
 import random
-import ./hierarchy { Link }
+import ./hierarchy { SectionLink }
 import ./numbers { Numbers }
 import ./plain_contraction
 import ./plain_hierarchy { PlainHierarchy, bend, ring }

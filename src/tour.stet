@@ -36,7 +36,7 @@ pub table Reason | words: Str {
 pub data LeftParcel { reason: Reason, is_urgent: Bool }
 
 // `left` has an item for each parcel, which is none if the tour takes it.
-pub data Outcome { tour: Tour, left: List<LeftParcel?> }
+pub data PlannedTour { tour: Tour, left: List<LeftParcel?> }
 
 // The hierarchy's routes aren't any map's quickest, so `contraction.build` didn't make it.
 pub type Forged {}
@@ -46,7 +46,7 @@ pub fn plan(
   hierarchy: Hierarchy,
   jobs: Jobs,
   map: ProofOnly<List<Road>> = routing.no_roads(),
-) -> Outcome fails Forged uses nothing {
+) -> PlannedTour fails Forged uses nothing {
   proved require hierarchy.is_well_formed(), jobs.are_on(hierarchy.junction_count())
   claim never panics
   claim if is_exact(hierarchy, map) { succeeds }
@@ -81,7 +81,7 @@ pub fn plan(
     LeftParcel { reason: why_left(jobs, times, parcel), is_urgent: jobs.parcels[parcel].is_urgent }
   })
 
-  Outcome { tour, left }
+  PlannedTour { tour, left }
 }
 
 // Returns the tour that makes these stops.
@@ -153,11 +153,11 @@ fn why_left(jobs: Jobs, times: Times, parcel: Size) -> Reason {
   if jobs.can_carry(jobs.parcels[parcel].weight) { :no_time } else { :too_heavy }
 }
 
-pub fn Outcome.leaves_any(self) -> Bool { @left.any(left => left is not none) }
+pub fn PlannedTour.leaves_any(self) -> Bool { @left.any(left => left is not none) }
 
-pub fn Outcome.leaves_urgent(self) -> Bool { @left.any(left => left?.is_urgent == true) }
+pub fn PlannedTour.leaves_urgent(self) -> Bool { @left.any(left => left?.is_urgent == true) }
 
-pub fn Outcome.to_text(self) -> Text {
+pub fn PlannedTour.to_text(self) -> Text {
   Tour { stops, way_back, seconds } = @tour
   road_count = stops.sum(stop => i128(stop.roads.size)) + way_back.size
   var text = "{seconds} seconds, {stops.size / 2} parcels, {road_count} roads\n"

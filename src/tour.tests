@@ -33,7 +33,7 @@ fn expect_best_tour(map: RoadMap, jobs: Jobs) {
 
   for witness_limit in [0, 2, default_witness_limit] {
     built = hierarchy_of(map, witness_limit)
-    Outcome { tour, left } = plan(built, jobs)
+    PlannedTour { tour, left } = plan(built, jobs)
     expect tour.without_roads() == best and left == expected_left
 
     junctions = [jobs.depot] + best.stops.map(stop => stop.junction) + [jobs.depot]

@@ -23,10 +23,10 @@ spec fn Climb.is_from(self, hierarchy: Hierarchy, start: u32) -> Bool {
             <= arrival.seconds
       }
     })
-    and every stop in @queue.items() { @time_to(stop.rank) <= stop.seconds < too_long }
+    and every queued in @queue.items() { @time_to(queued.rank) <= queued.seconds < too_long }
 }
 
-spec fn is_meeting(best: Stop, one: Climb, other: Climb) -> Bool {
+spec fn is_meeting(best: TimedRank, one: Climb, other: Climb) -> Bool {
   if best.rank == no_junction { return best.seconds == too_long }
   one.reached.has(best.rank)
     and other.reached.has(best.rank)
@@ -34,7 +34,7 @@ spec fn is_meeting(best: Stop, one: Climb, other: Climb) -> Bool {
 }
 
 spec fn Climb.is_waiting(self, rank: u32) -> Bool {
-  @queue.items().has(Stop { seconds: @time_to(rank), rank })
+  @queue.items().has(TimedRank { seconds: @time_to(rank), rank })
 }
 
 // Whether a rank is stalled, or else has had its links followed as far as they matter.
@@ -61,7 +61,7 @@ spec fn Climb.improves_on(self, before: Climb) -> Bool {
   }
 }
 
-spec fn misses_no_meeting(best: Stop, one: Climb, other: Climb) -> Bool {
+spec fn misses_no_meeting(best: TimedRank, one: Climb, other: Climb) -> Bool {
   every rank, _ in one.reached {
     one.is_waiting(rank)
       or other.is_waiting(rank)
@@ -69,7 +69,7 @@ spec fn misses_no_meeting(best: Stop, one: Climb, other: Climb) -> Bool {
   }
 }
 
-proof fn still_misses_no_meeting(best: Stop, before: Climb, after: Climb, other: Climb) {
+proof fn still_misses_no_meeting(best: TimedRank, before: Climb, after: Climb, other: Climb) {
   require misses_no_meeting(best, before, other), after.improves_on(before)
   require every _, arrival in after.reached { arrival.seconds < too_long }
   claim misses_no_meeting(best, after, other)
@@ -122,7 +122,7 @@ proof fn Climb.goes_on(self, hierarchy: Hierarchy, roads: [Road], limit: Int, ra
 proof fn climbs_meet(
   hierarchy: Hierarchy,
   roads: [Road],
-  best: Stop,
+  best: TimedRank,
   one: Climb,
   other: Climb,
   a: u32,
@@ -208,7 +208,7 @@ spec fn is_quickest(hierarchy: Hierarchy, roads: [Road], ranks: [u32]) -> Bool {
 proof fn meeting_is_quickest(
   hierarchy: Hierarchy,
   roads: [Road],
-  best: Stop,
+  best: TimedRank,
   one: Climb,
   other: Climb,
 ) {

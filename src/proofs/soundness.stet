@@ -16,11 +16,11 @@ spec fn is_sound_section(sections: [Section], index: Int, count: Int) -> Bool {
   }
 }
 
-spec fn is_possible(link: Link) -> Bool {
+spec fn is_possible(link: SectionLink) -> Bool {
   0 < link.seconds < too_long and (link.via != no_junction or link.seconds <= u32.max_value())
 }
 
-spec fn adds_up(sections: [Section], from: Int, link: Link) -> Bool {
+spec fn adds_up(sections: [Section], from: Int, link: SectionLink) -> Bool {
   opaque
   if link.via == no_junction { return true }
   if link.via >= from or link.via / section_size >= sections.size { return false }
@@ -46,7 +46,7 @@ proof fn row_is_sound(hierarchy: Hierarchy, rank: Int) {
   }
 }
 
-proof fn halves_are_in_row(hierarchy: Hierarchy, rank: Int, link: Link) {
+proof fn halves_are_in_row(hierarchy: Hierarchy, rank: Int, link: SectionLink) {
   require hierarchy.is_laid_out(), 0 <= rank < hierarchy.junction_count()
   require adds_up(hierarchy.sections, rank, link)
   claim if link.via != no_junction { link.via < rank and hierarchy.has_halves(rank, link) }
