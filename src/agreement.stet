@@ -24,7 +24,8 @@ pub spec fn has_link_for(hierarchy: Hierarchy, road: Road) -> Bool {
   opaque
   road.from == road.to or any rank in 0..hierarchy.junction_count() {
     any link in hierarchy.row(rank) {
-      road.joins(hierarchy.place(rank), hierarchy.place(link.to)) and link.seconds <= road.seconds
+      road.joins(hierarchy.junction_of(rank), hierarchy.junction_of(link.to))
+        and link.seconds <= road.seconds
     }
   }
 }

@@ -98,7 +98,7 @@ fn Builder.new<W: Width>(take map: RoadMap, witness_limit: Size) -> Builder<W> {
   spec given = map
   overlay = overlay_of<W>(map)
   proof rounds.starts_under_way(overlay.graph(), given.roads, given.junction_count)
-  proof first_steps.starts_exact(overlay.graph(), given.roads, given.junction_count)
+  proof first_steps.starts_with_distances(overlay.graph(), given.roads, given.junction_count)
   proof kept_roads.starts_with_every_road(overlay.graph(), given.roads, given.junction_count)
   estimates = List.filled(overlay.node_count, Estimate {})
   Builder { overlay, witness_limit, estimates, contracted: [], map: proof_only(given) }
@@ -129,7 +129,7 @@ fn Builder.run_round<W: Width>(edit self) {
   @rounds += 1
 
   spec round = Round { before, is_chosen, proposed, after: @overlay.graph() }
-  proof first_steps.stays_exact(round, @map.roads)
+  proof first_steps.round_keeps_distances(round, @map.roads)
   proof first_steps.retires_exact_rows(round, retired, @map.roads, @map.junction_count)
   proof kept_roads.round_loses_no_road(round, retired, @map.roads)
   proof round.stays_under_way(retired, @map.roads, @map.junction_count)
@@ -223,8 +223,8 @@ simd fn contract_batch<W: Width>(
 
   // A node whose links don't change keeps its importance, which only this round's graph can give.
   to_search = batches.nodes_where(first, end, node => {
-    is_exact = estimates[node - first].is_exact(overlay.link_count(u32(node)))
-    is_chosen[node] | (not (will_change[node - first] | is_exact))
+    is_pinned_down = estimates[node - first].is_pinned_down(overlay.link_count(u32(node)))
+    is_chosen[node] | (not (will_change[node - first] | is_pinned_down))
   })
 
   var searcher = Searcher.new(window, witness_limit)
@@ -245,7 +245,7 @@ simd fn contract_batch<W: Width>(
     if is_chosen[node] {
       propose(overlay, node, estimates[node - first], is_chosen, edit searcher, edit proposals)
     } else {
-      estimates[node - first].make_exact(overlay, node, edit searcher)
+      estimates[node - first].pin_down(overlay, node, edit searcher)
     }
   }
 

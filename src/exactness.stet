@@ -32,7 +32,12 @@ pub spec fn has_only_real_roads(hierarchy: Hierarchy, roads: [Road]) -> Bool {
 pub spec fn has_real_roads(hierarchy: Hierarchy, roads: [Road], rank: Int) -> Bool {
   every link in hierarchy.row(rank) {
     link.via != no_junction
-      or rides.has_road(roads, hierarchy.place(rank), hierarchy.place(link.to), link.seconds)
+      or rides.has_road(
+        roads,
+        hierarchy.junction_of(rank),
+        hierarchy.junction_of(link.to),
+        link.seconds,
+      )
   }
 }
 
@@ -60,7 +65,7 @@ pub spec fn first_step(hierarchy: Hierarchy, roads: [Road], low: u32, high: u32)
 // meant to give, which only tests check.
 pub spec fn stores(hierarchy: Hierarchy, retired: [Retired]) -> Bool {
   hierarchy.junction_count() == retired.size and every rank, row in retired {
-    hierarchy.place(rank) == row.junction
+    hierarchy.junction_of(rank) == row.junction
       and (every link in hierarchy.row(rank) {
         any entry in row.links { is_same(hierarchy, link, entry) }
       })
@@ -71,7 +76,7 @@ pub spec fn stores(hierarchy: Hierarchy, retired: [Retired]) -> Bool {
 }
 
 pub spec fn is_same(hierarchy: Hierarchy, link: SectionLink, entry: Entry) -> Bool {
-  hierarchy.place(link.to) == entry.to
+  hierarchy.junction_of(link.to) == entry.to
     and link.seconds == entry.seconds
     and (link.via == no_junction) == (entry.via == no_junction)
 }
@@ -103,7 +108,7 @@ pub proof fn built_is_exact(
 
 // The distance between two ranks.
 pub spec fn gap(hierarchy: Hierarchy, roads: [Road], a: Int, b: Int) -> Int {
-  distance(roads, hierarchy.place(a), hierarchy.place(b))
+  distance(roads, hierarchy.junction_of(a), hierarchy.junction_of(b))
 }
 
 pub proof fn gaps_are_distances(hierarchy: Hierarchy, roads: [Road], a: Int, b: Int, c: Int) {
@@ -111,8 +116,13 @@ pub proof fn gaps_are_distances(hierarchy: Hierarchy, roads: [Road], a: Int, b: 
   claim gap(hierarchy, roads, a, b) == gap(hierarchy, roads, b, a)
     and gap(hierarchy, roads, a, a) == 0
 
-  rides.no_detour_is_quicker(roads, hierarchy.place(a), hierarchy.place(b), hierarchy.place(c))
-  rides.is_the_same_back(roads, hierarchy.place(a), hierarchy.place(b))
+  rides.no_detour_is_quicker(
+    roads,
+    hierarchy.junction_of(a),
+    hierarchy.junction_of(b),
+    hierarchy.junction_of(c),
+  )
+  rides.is_the_same_back(roads, hierarchy.junction_of(a), hierarchy.junction_of(b))
 }
 
 // No link is quicker than the roads allow, since a shortcut takes as long as its halves.
@@ -129,7 +139,12 @@ pub proof fn link_is_a_ride(hierarchy: Hierarchy, roads: [Road], a: Int, b: Int)
   prove has_real_roads(hierarchy, roads, low)
   if hierarchy.row(low).first_where(link => link.to == high) is some(link) {
     if link.via == no_junction {
-      rides.road_is_a_ride(roads, hierarchy.place(low), hierarchy.place(high), link.seconds)
+      rides.road_is_a_ride(
+        roads,
+        hierarchy.junction_of(low),
+        hierarchy.junction_of(high),
+        link.seconds,
+      )
     } else {
       hierarchy.links_are_sound(link.via)
       link_is_a_ride(hierarchy, roads, low, link.via)

@@ -32,7 +32,7 @@ pub spec fn is_exact_row(
 }
 
 // Whether the quickest way between any two nodes takes just as long as it does on the map.
-pub spec fn is_exact(graph: Graph, roads: [Road]) -> Bool {
+pub spec fn keeps_distances(graph: Graph, roads: [Road]) -> Bool {
   opaque
   (every node, row in graph.rows {
     every entry in row { gap(graph, roads, node, entry.to) <= entry.seconds }
@@ -97,12 +97,15 @@ proof fn gaps_are_distances(graph: Graph, roads: [Road], a: Int, b: Int, c: Int)
 }
 
 proof fn link_is_a_ride(graph: Graph, roads: [Road], node: Int, entry: Entry) {
-  require is_exact(graph, roads), graph.row(node).has(entry)
+  require keeps_distances(graph, roads), graph.row(node).has(entry)
   claim gap(graph, roads, node, entry.to) <= entry.seconds
 }
 
 spec fn first_step(graph: Graph, roads: [Road], from: Int, to: Int) -> Entry {
-  require is_exact(graph, roads), 0 <= from < graph.rows.size, 0 <= to < graph.rows.size, from != to
+  require keeps_distances(graph, roads),
+    0 <= from < graph.rows.size,
+    0 <= to < graph.rows.size,
+    from != to
   require gap(graph, roads, from, to) < too_long
   claim graph.row(from).has(result)
     and result.seconds + gap(graph, roads, result.to, to) <= gap(graph, roads, from, to)
@@ -122,7 +125,7 @@ proof fn detour_is_a_ride(
   to: Int,
   seconds: Int,
 ) {
-  require is_exact(graph, roads), has_detour(graph, is_avoided, from, to, seconds)
+  require keeps_distances(graph, roads), has_detour(graph, is_avoided, from, to, seconds)
   decreases seconds
   claim gap(graph, roads, from, to) <= seconds
 
@@ -177,7 +180,7 @@ proof fn heads_farther(
 // A witness passes through no chosen node, so both of its end links stay.
 proof fn detour_stays(round: Round, roads: [Road], from: Int, to: Int, seconds: Int) {
   require round.is_lawful(),
-    is_exact(round.before, roads),
+    keeps_distances(round.before, roads),
     round.stays(from),
     round.stays(to),
     from != to
@@ -206,7 +209,7 @@ proof fn detour_stays(round: Round, roads: [Road], from: Int, to: Int, seconds: 
 proof fn goes_round(round: Round, roads: [Road], middle: Int, source: Int, target: Int) {
   spec row = round.before.row(middle)
 
-  require round.is_lawful(), loses_no_way(round), is_exact(round.before, roads)
+  require round.is_lawful(), loses_no_way(round), keeps_distances(round.before, roads)
   require round.is_chosen.get(middle) == true, 0 <= target < source < row.size
   require row[source].seconds + row[target].seconds < too_long
 
@@ -245,7 +248,7 @@ proof fn goes_round(round: Round, roads: [Road], middle: Int, source: Int, targe
 proof fn keeps_a_first_step(round: Round, roads: [Road], from: Int, to: Int) {
   spec graph = round.before
 
-  require round.is_lawful(), loses_no_way(round), is_exact(graph, roads)
+  require round.is_lawful(), loses_no_way(round), keeps_distances(graph, roads)
   require round.stays(from), round.stays(to), from != to, gap(graph, roads, from, to) < too_long
 
   claim can_head_for(round, roads, from, to, gap(graph, roads, from, to))
@@ -269,7 +272,7 @@ proof fn keeps_a_first_step(round: Round, roads: [Road], from: Int, to: Int) {
 }
 
 proof fn shortcut_is_a_ride(round: Round, roads: [Road], node: Int, entry: Entry) {
-  require round.is_lawful(), is_exact(round.before, roads), round.offers(node, entry)
+  require round.is_lawful(), keeps_distances(round.before, roads), round.offers(node, entry)
   claim gap(round.before, roads, node, entry.to) <= entry.seconds
 
   graph = round.before
@@ -280,9 +283,9 @@ proof fn shortcut_is_a_ride(round: Round, roads: [Road], node: Int, entry: Entry
   gaps_are_distances(graph, roads, node, middle, entry.to)
 }
 
-pub proof fn stays_exact(round: Round, roads: [Road]) {
-  require round.is_lawful(), loses_no_way(round), is_exact(round.before, roads)
-  claim is_exact(round.after, roads)
+pub proof fn round_keeps_distances(round: Round, roads: [Road]) {
+  require round.is_lawful(), loses_no_way(round), keeps_distances(round.before, roads)
+  claim keeps_distances(round.after, roads)
 
   prove every at, row in round.after.rows {
     every entry in row { gap(round.after, roads, at, entry.to) <= entry.seconds }
@@ -300,7 +303,7 @@ pub proof fn stays_exact(round: Round, roads: [Road]) {
 }
 
 proof fn keeps_true_times(round: Round, roads: [Road], at: Int) {
-  require round.is_lawful(), is_exact(round.before, roads), 0 <= at < round.after.rows.size
+  require round.is_lawful(), keeps_distances(round.before, roads), 0 <= at < round.after.rows.size
   claim every entry in round.after.rows[at] {
     gap(round.after, roads, at, entry.to) <= entry.seconds
   }
@@ -315,7 +318,7 @@ proof fn keeps_true_times(round: Round, roads: [Road], at: Int) {
 }
 
 proof fn has_a_new_first_step(round: Round, roads: [Road], from: Int, to: Int) {
-  require round.is_lawful(), loses_no_way(round), is_exact(round.before, roads)
+  require round.is_lawful(), loses_no_way(round), keeps_distances(round.before, roads)
   require 0 <= from < round.after.rows.size, 0 <= to < round.after.rows.size, from != to
   claim has_first_step(round.after, roads, from, to)
 
@@ -334,7 +337,7 @@ pub proof fn retires_exact_rows(
   junction_count: Int,
 ) {
   require round.is_lawful(),
-    is_exact(round.before, roads),
+    keeps_distances(round.before, roads),
     are_exact_rows(retired, roads, junction_count)
   require rounds.is_under_way(round.before, retired, roads, junction_count)
   claim are_exact_rows(retired + round.retired(), roads, junction_count)
@@ -362,7 +365,7 @@ proof fn row_is_exact(
   junction_count: Int,
   node: Int,
 ) {
-  require is_exact(graph, roads),
+  require keeps_distances(graph, roads),
     rounds.is_under_way(graph, retired, roads, junction_count),
     0 <= node < graph.rows.size
   claim is_exact_row(graph.retired(node), retired + more, roads, junction_count)
@@ -385,10 +388,10 @@ proof fn row_is_exact(
   }
 }
 
-pub proof fn starts_exact(graph: Graph, roads: [Road], junction_count: Int) {
+pub proof fn starts_with_distances(graph: Graph, roads: [Road], junction_count: Int) {
   require graph.is_of(roads, junction_count)
   require every road in roads { road.from < junction_count and road.to < junction_count }
-  claim is_exact(graph, roads)
+  claim keeps_distances(graph, roads)
 
   prove every node, row in graph.rows {
     every entry in row { gap(graph, roads, node, entry.to) <= entry.seconds }

@@ -1,4 +1,4 @@
-// A finished contraction hierarchy. A junction's rank is its place in the order of contraction, and
+// A finished contraction hierarchy. A junction's rank is its index in the order of contraction, and
 // it keeps the links that it had then, which all lead up to higher ranks, and are in their order.
 import ./numbers { Numbers }
 import ./page { no_junction }
@@ -130,8 +130,8 @@ pub spec fn Hierarchy.has_halves(self, rank: Int, link: SectionLink) -> Bool {
   }
 }
 
-// The junction at a rank, or -1 if there's none.
-pub spec fn Hierarchy.place(self, rank: Int) -> Int {
+// The junction at a rank, or -1 if there's none. Unlike `junction_at`, it takes any number.
+pub spec fn Hierarchy.junction_of(self, rank: Int) -> Int {
   opaque
 
   claim if @is_laid_out() and 0 <= rank < @junction_count() { result == @junction_at(rank) }
@@ -208,28 +208,31 @@ pub fn Hierarchy.ranks(self) -> List<u32> {
   var ranks = List.filled(@junction_count(), u32(0))
   for rank in 0..@junction_count() {
     invariant every done in 0..rank {
-      ranks.get(@place(done)) is some(found) and found < rank and @place(found) == @place(done)
+      ranks.get(@junction_of(done)) is some(found)
+        and found < rank
+        and @junction_of(found) == @junction_of(done)
     }
 
     ranks[@junction_at(rank)] = u32(rank)
   }
 
-  prove every junction, rank in ranks { rank < ranks.size and @place(rank) == junction } by {
-    prove @place(@rank_of(junction)) == junction
+  prove every junction, rank in ranks { rank < ranks.size and @junction_of(rank) == junction } by {
+    prove @junction_of(@rank_of(junction)) == junction
   }
 
   ranks
 }
 
 pub spec fn Hierarchy.has_ranks(self, ranks: [u32]) -> Bool {
-  ranks.size == @junction_count()
-    and every junction, rank in ranks { rank < @junction_count() and @place(rank) == junction }
+  ranks.size == @junction_count() and every junction, rank in ranks {
+    rank < @junction_count() and @junction_of(rank) == junction
+  }
 }
 
 // There are as many ranks as junctions, so no junction has a second one.
 pub proof fn Hierarchy.ranks_are_all(self, ranks: [u32]) {
   require @has_ranks(ranks)
-  claim every rank in 0..ranks.size { ranks.get(@place(rank)) is some(same) and same == rank }
+  claim every rank in 0..ranks.size { ranks.get(@junction_of(rank)) is some(same) and same == rank }
 
   pigeonhole_in_range(ranks, rank => Int(rank), 0, ranks.size)
 }

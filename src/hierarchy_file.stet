@@ -104,8 +104,8 @@ simd fn link_entries(section: Section, ranks: [u32]) -> List<u8> {
   for row in 0..section.junctions.size {
     (start, end) = section.span(row)
     for index in start..end {
-      place = start + count_below(tos[start..], end - start, tos[index])
-      edit entry = piece.chunk(place, link_size)
+      position = start + count_below(tos[start..], end - start, tos[index])
+      edit entry = piece.chunk(position, link_size)
       entry.store_le32(0, tos[index])
       entry.store_le32(4, vias[index])
       entry.store_le64(8, u64(section.times.at(index)))

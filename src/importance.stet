@@ -43,7 +43,8 @@ pub inline fn Estimate.is_hopeless(self, source: Int) -> Bool {
   source <= 8 and (@hopeless >> (source - 1)) & 1 == 1
 }
 
-pub inline fn Estimate.is_exact(self, link_count: Int) -> Bool {
+// Whether no search is left to run, so that the least and the most are the same.
+pub inline fn Estimate.is_pinned_down(self, link_count: Int) -> Bool {
   (@searched >= link_count - 1) | (link_count > max_tried_links)
 }
 
@@ -103,7 +104,7 @@ inline fn Estimate.narrow<W: Width>(
   }
 }
 
-pub inline fn Estimate.make_exact<W: Width>(
+pub inline fn Estimate.pin_down<W: Width>(
   edit self,
   overlay: Overlay<W>,
   node: u32,
@@ -112,7 +113,7 @@ pub inline fn Estimate.make_exact<W: Width>(
   proved require searcher.serves(overlay, node, node + 1)
   claim @is_within(old self) and searcher.is_as_ready_as(old searcher)
 
-  while not @is_exact(overlay.link_count(node)) { @narrow(overlay, node, edit searcher) }
+  while not @is_pinned_down(overlay.link_count(node)) { @narrow(overlay, node, edit searcher) }
 }
 
 // Returns whether each node is chosen, which it is if it goes before all of its neighbors.
@@ -189,7 +190,7 @@ fn choose_in_stage<W: Width>(
   })
 }
 
-// Both ends of a link between batches have exact estimates.
+// Both ends of a link between batches have estimates that are pinned down.
 fn settle_borders<W: Width>(
   overlay: Overlay<W>,
   estimates: [Estimate],
@@ -304,7 +305,7 @@ simd fn choose_in_batch<W: Width>(
     // Another batch can't ask for more about this node.
     if is_on_border {
       spec earlier = estimates[at]
-      estimates[at].make_exact(overlay, node, edit searcher)
+      estimates[at].pin_down(overlay, node, edit searcher)
       proof estimates[at].narrows(earlier, links.size)
       ranges[at] = estimates[at].range(links.size)
     }

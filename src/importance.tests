@@ -8,7 +8,7 @@ fn estimate_at(map: RoadMap, node: u32, depth: u32) -> Int {
   overlay = overlay_of<Int>(map)
   window = window_onto(overlay)
   var searcher = Searcher.new(window, 100), estimate = Estimate { depth }
-  estimate.make_exact(overlay, node, edit searcher)
+  estimate.pin_down(overlay, node, edit searcher)
   expect estimate.least(overlay.link_count(node)) == estimate.most(overlay.link_count(node))
   estimate.least(overlay.link_count(node))
 }
@@ -76,5 +76,5 @@ test "ranges choose the nodes that exact importances would, with fewer searches"
 
   expect choice(overlay, edit estimates)
     == List.filled_by(graph.size, node => graph[node].all(link => keys[node] < keys[link.to]))
-  expect any node in 0..graph.size { not estimates[node].is_exact(graph[node].size) }
+  expect any node in 0..graph.size { not estimates[node].is_pinned_down(graph[node].size) }
 }

@@ -11,36 +11,44 @@ pub spec fn block_count_for(link_count: Int) -> Int {
 }
 
 // The index of a node's first block.
-pub spec fn Layout.place(self, node: Int) -> Int {
+pub spec fn Layout.first_block(self, node: Int) -> Int {
   opaque
 
   decreases node - @first
   claim result >= 0
 
   if node <= @first { return 0 }
-  @place(node - 1) + block_count_for(@graph.row(node - 1).size)
+  @first_block(node - 1) + block_count_for(@graph.row(node - 1).size)
 }
 
 pub proof fn Layout.steps(self, node: Int) {
   require node >= @first
-  claim @place(@first) == 0
-    and @place(node + 1) == @place(node) + block_count_for(@graph.row(node).size)
+  claim @first_block(@first) == 0
+    and @first_block(node + 1) == @first_block(node) + block_count_for(@graph.row(node).size)
 }
 
 pub proof fn Layout.spaces_out(self, a: Int, b: Int) {
   require @first <= a <= b
   decreases b - a
-  claim @place(b) - @place(a) >= b - a
+  claim @first_block(b) - @first_block(a) >= b - a
 
   if a < b { @spaces_out(a, b - 1) }
 }
 
-pub spec fn slot_at(place: Int) -> Int { place.floor_mod(1 << 16) }
+pub spec fn slot_at(block: Int) -> Int { block.floor_mod(1 << 16) }
 
 pub spec fn Layout.describes(self, blocks: [Block], start: Int, end: Int) -> Bool {
   every node in start..end {
-    @place(start) <= @place(node) <= @place(node + 1) <= @place(start) + blocks.size
-      and @is_node(blocks[@place(node) - @place(start)..@place(node + 1) - @place(start)], node)
+    @first_block(start)
+        <= @first_block(node)
+        <= @first_block(node + 1)
+        <= @first_block(start) + blocks.size
+      and @is_node(
+        blocks[
+          @first_block(node) - @first_block(start)..@first_block(node + 1) - @first_block(start)
+        ],
+        node,
+      )
   }
 }
 
@@ -64,7 +72,7 @@ pub spec fn Layout.is_open(self, blocks: [Block], node: Int) -> Bool {
 
 pub spec fn Layout.has_near_ends(self, node: Int) -> Bool {
   every entry in @graph.row(node) {
-    @first <= entry.to < @end and (@place(entry.to) - @place(node)).abs() <= max_span
+    @first <= entry.to < @end and (@first_block(entry.to) - @first_block(node)).abs() <= max_span
   }
 }
 
@@ -84,16 +92,17 @@ pub spec fn Layout.is_block(self, block: Block, node: Int, index: Int) -> Bool {
 }
 
 pub spec fn Layout.is_link(self, slot: Int, time: Int, entry: Entry) -> Bool {
-  slot == slot_at(@place(entry.to)) and time == min(entry.seconds, too_far)
+  slot == slot_at(@first_block(entry.to)) and time == min(entry.seconds, too_far)
 }
 
 // Blocks for two runs of nodes make the blocks for both.
 pub proof fn Layout.joins(self, blocks: [Block], start: Int, middle: Int, end: Int) {
-  spec split = @place(middle) - @place(start)
+  spec split = @first_block(middle) - @first_block(start)
 
-  require @first <= start <= middle <= end, 0 <= split <= @place(end) - @place(start) <= blocks.size
+  require @first <= start <= middle <= end,
+    0 <= split <= @first_block(end) - @first_block(start) <= blocks.size
   require @describes(blocks[..split], start, middle)
-  require @describes(blocks[split..@place(end) - @place(start)], middle, end)
+  require @describes(blocks[split..@first_block(end) - @first_block(start)], middle, end)
 
-  claim @describes(blocks[..@place(end) - @place(start)], start, end)
+  claim @describes(blocks[..@first_block(end) - @first_block(start)], start, end)
 }

@@ -152,7 +152,7 @@ inline fn explore(
   require labels.size == 1 << 16, queue.size == queue_size
   proved require scene.is_set(), scene.has_blocks(all_blocks), scene.has_labels(labels)
   proved require scene.middle == middle,
-    center == scene.layout.place(middle),
+    center == scene.layout.first_block(middle),
     center < all_blocks.size
   proved require are_avoided(scene.is_avoided, avoids)
   proved require scene.is_row(all_blocks[center..], source),
@@ -187,7 +187,7 @@ inline fn explore(
       and head % 2 == 0
     invariant 0 <= farthest < source and horizon >= scene.floor
     invariant scene.can_leave(here, label)
-      and scene.has_block(all_blocks, here, lowest + at - scene.layout.place(here))
+      and scene.has_block(all_blocks, here, lowest + at - scene.layout.first_block(here))
 
     // These keep an overflow guard off `seen`, which would slow a build by a seventh.
     invariant 0 <= tail <= 2 * lanes * steps and steps <= max_steps
@@ -197,11 +197,11 @@ inline fn explore(
       invariant 0 <= tail <= 2 * lanes * steps and steps <= max_steps
       invariant every k in 0..lanes { 0 <= seen[k] <= 0xff * steps }
       invariant scene.has_labels(labels) and scene.has_queue(queue, tail)
-      invariant scene.has_block(all_blocks, here, lowest + at - scene.layout.place(here))
+      invariant scene.has_block(all_blocks, here, lowest + at - scene.layout.first_block(here))
 
       block = try blocks.get(at)
-      proof scene.reads_block(all_blocks, here, lowest + at - scene.layout.place(here))
-      proof scene.follows_links(block, here, lowest + at - scene.layout.place(here), label)
+      proof scene.reads_block(all_blocks, here, lowest + at - scene.layout.first_block(here))
+      proof scene.follows_links(block, here, lowest + at - scene.layout.first_block(here), label)
 
       // Adding up `seen` takes a while, so it's only done now and then.
       if steps % 32 == max_steps % 32 and (steps == max_steps or total(seen) > link_limit) {

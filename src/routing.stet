@@ -117,7 +117,7 @@ pub fn times_between(
   }
 
   climbs = junctions.map(junction => Climb.to_the_top(hierarchy, hierarchy.rank_of(junction)))
-  prove every i, climb in climbs { hierarchy.place(climb.start) == junctions[i] }
+  prove every i, climb in climbs { hierarchy.junction_of(climb.start) == junctions[i] }
   climbs.map(outward => climbs.map(inward => meeting_time(hierarchy, outward, inward, map)))
 }
 

@@ -68,10 +68,10 @@ fn off_limits_block(slot: Slot, node: Int) -> Block {
   }
 }
 
-// What a link needs to know about its far end. `place` has the index of the node's first block, and
-// then six bits for its number of links. `exits` has lower bounds on the times of its two quickest
-// links, with the first in the low half.
-data Landing { place: u32, exits: u32 }
+// What a link needs to know about its far end. `block_and_count` has the index of the node's first
+// block, and then six bits for its number of links. `exits` has lower bounds on the times of its
+// two quickest links, with the first in the low half.
+data Landing { block_and_count: u32, exits: u32 }
 
 const count_bits = 6
 
@@ -117,10 +117,10 @@ pub fn Window.new(pages_served: Size = default_pages_served) -> Window {
 // Returns the index of a node's first block. The window has to serve that node.
 pub inline fn Window.block_of(self, node: u32) -> Int {
   claim every graph: Graph {
-    not @serves(graph, node, node + 1) or result == @layout(graph).place(node)
+    not @serves(graph, node, node + 1) or result == @layout(graph).first_block(node)
   }
 
-  @landings[node - @first_node].place >> count_bits
+  @landings[node - @first_node].block_and_count >> count_bits
 }
 
 // Divides the nodes into stages that the window can serve, and returns where each starts, and then
@@ -155,16 +155,16 @@ pub fn Window.serve<W: Width>(edit self, overlay: Overlay<W>, first: Int, end: I
   proof whole.steps(first_node)
   for k, count in counts {
     invariant bounds.size == k + 1
-      and every at, bound in bounds { bound == whole.place(page_end(whole, at)) }
+      and every at, bound in bounds { bound == whole.first_block(page_end(whole, at)) }
 
     bounds.push(bounds[k] + count)
   }
 
-  @landings.grow_to(@node_count, Landing { place: 0, exits: 0 })
+  @landings.grow_to(@node_count, Landing { block_and_count: 0, exits: 0 })
   edit landings = @landings[..@node_count]
   parallel.each_index(counts.size, k => {
     invariant every at in 0..min(k * page_size, landings.size) {
-      landings[at].place >> count_bits == whole.place(first_node + at)
+      landings[at].block_and_count >> count_bits == whole.first_block(first_node + at)
     }
 
     (starts, links) = overlay.view_of_page(first_page + k)
@@ -198,7 +198,7 @@ fn lay_out_pages<W: Width>(
     == Layout { graph: overlay.graph(), first: first_node, end: first_node + landings.size }
   proved require whole.end == overlay.node_count
     or (whole.end < overlay.node_count and whole.end % page_size == 0)
-  proved require every k, bound in bounds { bound == whole.place(page_end(whole, k)) }
+  proved require every k, bound in bounds { bound == whole.first_block(page_end(whole, k)) }
   proved require bounds.size == landings.size.ceil_div(page_size) + 1
   claim every k in 0..bounds.size - 1 {
     0 <= bounds[k] <= bounds[k + 1] <= blocks.size
@@ -229,7 +229,7 @@ fn block_count<W: Width>(
   whole: ProofOnly<Layout>,
 ) -> Int {
   proved require is_view(starts, links, whole.graph, first), first >= whole.first
-  claim result == whole.place(first + starts.size - 1) - whole.place(first)
+  claim result == whole.first_block(first + starts.size - 1) - whole.first_block(first)
 
   var count = 0
   for row in 1..starts.size {
@@ -251,16 +251,17 @@ fn survey<W: Width>(
   require starts.size == landings.size + 1
   proved require is_view(starts, links, whole.graph, first),
     first >= whole.first,
-    first_block == whole.place(first)
+    first_block == whole.first_block(first)
   claim are_landings(landings, whole, first)
 
   var block = first_block
   for row, edit landing in landings {
-    invariant block == whole.place(first + row) and are_landings(landings[..row], whole, first)
+    invariant block == whole.first_block(first + row)
+      and are_landings(landings[..row], whole, first)
 
     (start, end) = (starts[row].int() - starts[0].int(), starts[row + 1].int() - starts[0].int())
     landing = Landing {
-      place: u32((block << count_bits) | min(end - start, max_links)),
+      block_and_count: u32((block << count_bits) | min(end - start, max_links)),
       exits: exit_time(links, start, end) | (exit_time(links, start + 1, end) << 16),
     }
 
@@ -290,16 +291,17 @@ simd fn lay_out<W: Width>(
   proved require is_view(starts, links, whole.graph, first),
     are_landings(landings, whole, first_node)
   proved require whole.first == first_node, whole.end == first_node + landings.size
-  proved require blocks.size == whole.place(first + starts.size - 1) - whole.place(first)
+  proved require blocks.size
+    == whole.first_block(first + starts.size - 1) - whole.first_block(first)
   claim whole.describes(blocks, first, first + starts.size - 1)
 
-  first_block = Int(landings[first_row].place >> count_bits)
+  first_block = Int(landings[first_row].block_and_count >> count_bits)
   is_crowded = links.size > max_links * starts.size  // Few searches could finish here.
   columns = columns_of(if is_crowded { [] } else { links }, landings, first_node, whole)
   is_closed = columns.highest < no_block  // No link leads out of the window.
   var at = 0
   for row in 0..starts.size - 1 {
-    invariant 0 <= at <= blocks.size and at == whole.place(first + row) - first_block
+    invariant 0 <= at <= blocks.size and at == whole.first_block(first + row) - first_block
     invariant whole.describes(blocks[..at], first, first + row)
 
     (start, end) = (starts[row].int() - starts[0].int(), starts[row + 1].int() - starts[0].int())
@@ -336,7 +338,7 @@ simd fn lay_out<W: Width>(
 }
 
 inline fn is_near(landing: Landing?, block: Int) -> Bool {
-  landing is some(far) and (Int(far.place >> count_bits) - block).abs() <= max_span
+  landing is some(far) and (Int(far.block_and_count >> count_bits) - block).abs() <= max_span
 }
 
 // The fields of a page's links, with room after them to read a whole block, and the lowest and the
@@ -351,8 +353,8 @@ data Columns {
 }
 
 // Stands for a node that's outside the window.
-const nowhere = Landing { place: 0xffff_ffff, exits: 0 }
-const no_block = Int(nowhere.place >> count_bits)
+const nowhere = Landing { block_and_count: 0xffff_ffff, exits: 0 }
+const no_block = Int(nowhere.block_and_count >> count_bits)
 
 simd fn columns_of<W: Width>(
   links: [Link<W>],
@@ -366,28 +368,29 @@ simd fn columns_of<W: Width>(
   claim result.are_of(links, whole)
 
   size = links.size + lanes + 1
-  var places = List.filled(size, u32(0)), exits = List.filled(size, u32(0))
+  var packed = List.filled(size, u32(0)), exits = List.filled(size, u32(0))
   var times = List.filled(size, u16(0))
   for at, link in links {
     invariant every i in 0..at {
       times[i] == min(links[i].time(), too_far)
-        and places[i] == (landings.get(links[i].to - first_node) else nowhere).place
+        and packed[i] == (landings.get(links[i].to - first_node) else nowhere).block_and_count
     }
 
     far = landings.get(link.to - first_node) else nowhere
-    (places[at], exits[at], times[at]) = (far.place, far.exits, u16(min(link.time(), too_far)))
+    (packed[at], exits[at], times[at]) =
+      (far.block_and_count, far.exits, u16(min(link.time(), too_far)))
   }
 
-  var lowest = nowhere.place, highest = u32(0)
-  for place in places[..links.size] {
-    lowest = min(lowest, place)
-    highest = max(highest, place)
+  var lowest = nowhere.block_and_count, highest = u32(0)
+  for each in packed[..links.size] {
+    lowest = min(lowest, each)
+    highest = max(highest, each)
   }
 
   Columns {
-    tos: places.map(place => Slot.wrap(place >> count_bits)),
+    tos: packed.map(each => Slot.wrap(each >> count_bits)),
     reaches: List.filled_by(size, at => reach(times[at], exits[at])),
-    link_counts: places.map(place => u8(place & max_links)),
+    link_counts: packed.map(each => u8(each & max_links)),
     times,
     lowest: lowest >> count_bits,
     highest: highest >> count_bits,

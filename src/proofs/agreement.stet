@@ -6,7 +6,8 @@ part of agreement
 spec fn is_like(hierarchy: Hierarchy, rank: Int, at: Int, road: Road) -> Bool {
   if not hierarchy.is_in_row(rank, at) { return false }
   link = hierarchy.sections[rank / section_size].link_at(at)
-  road.joins(hierarchy.place(rank), hierarchy.place(link.to)) and link.seconds == road.seconds
+  road.joins(hierarchy.junction_of(rank), hierarchy.junction_of(link.to))
+    and link.seconds == road.seconds
 }
 
 spec fn is_match(found: Match, hierarchy: Hierarchy, road: Road) -> Bool {
@@ -48,7 +49,7 @@ proof fn has_one_link(hierarchy: Hierarchy, ranks: [u32], road: Road, low: Int, 
     high == max(ranks[road.from], ranks[road.to])
   claim every rank in 0..hierarchy.junction_count() {
     every link in hierarchy.row(rank) {
-      road.joins(hierarchy.place(rank), hierarchy.place(link.to))
+      road.joins(hierarchy.junction_of(rank), hierarchy.junction_of(link.to))
         == (rank == low and link.to == high)
     }
   } by {
@@ -75,7 +76,7 @@ pub proof fn agreeing_is_exact(hierarchy: Hierarchy, built_from: [Road], roads: 
       gap(hierarchy, roads, a, b) == gap(hierarchy, built_from, a, b)
     }
   } by {
-    is_no_quicker(hierarchy, built_from, roads, hierarchy.place(a), hierarchy.place(b))
+    is_no_quicker(hierarchy, built_from, roads, hierarchy.junction_of(a), hierarchy.junction_of(b))
     is_no_slower(hierarchy, built_from, roads, a, b)
   }
 

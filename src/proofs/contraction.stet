@@ -5,7 +5,7 @@ spec fn Builder.is_in_order<W: Width>(self) -> Bool {
   retired = all_retired(@contracted)
   @overlay.is_laid_out()
     and rounds.is_under_way(@overlay.graph(), retired, @map.roads, @map.junction_count)
-    and first_steps.is_exact(@overlay.graph(), @map.roads)
+    and first_steps.keeps_distances(@overlay.graph(), @map.roads)
     and first_steps.are_exact_rows(retired, @map.roads, @map.junction_count)
     and kept_roads.loses_no_road(@overlay.graph(), retired, @map.roads)
 }

@@ -11,11 +11,11 @@ spec data Scene {
   floor: Int,
 }
 
-spec fn Scene.slot(self, node: Int) -> Int { slot_at(@layout.place(node)) }
+spec fn Scene.slot(self, node: Int) -> Int { slot_at(@layout.first_block(node)) }
 
 spec fn Scene.is_within(self, node: Int, reach: Int) -> Bool {
   @layout.first <= node < @layout.end
-    and (@layout.place(node) - @layout.place(@middle)).abs() <= reach
+    and (@layout.first_block(node) - @layout.first_block(@middle)).abs() <= reach
 }
 
 spec fn Scene.is_near(self, node: Int) -> Bool { @is_within(node, max_reach + max_span) }
@@ -94,7 +94,7 @@ spec fn Scene.has_block(self, blocks: [Block], node: Int, index: Int) -> Bool {
 
   claim if result { index >= 0 }
 
-  (start, end) = (@layout.place(node), @layout.place(node + 1))
+  (start, end) = (@layout.first_block(node), @layout.first_block(node + 1))
   0 <= start <= start + index < end <= blocks.size
     and end - start == layout.block_count_for(@layout.graph.row(node).size)
     and (@layout.is_open(blocks[start..end], node)
@@ -112,7 +112,7 @@ proof fn Scene.has_first_block(self, blocks: [Block], node: Int) {
 }
 
 proof fn Scene.reads_block(self, blocks: [Block], node: Int, index: Int) {
-  spec at = @layout.place(node) + index
+  spec at = @layout.first_block(node) + index
 
   require @has_block(blocks, node, index)
 
@@ -171,7 +171,7 @@ proof fn Scene.reads_link(self, row: [Block], source: Int, index: Int) {
 }
 
 proof fn Scene.reads_the_row(self, blocks: [Block], source: Int) {
-  spec center = @layout.place(@middle)
+  spec center = @layout.first_block(@middle)
   spec links = @layout.graph.row(@middle)
 
   require @layout.graph.is_two_way(), @layout.graph.is_tidy(), @has_blocks(blocks)
@@ -181,7 +181,7 @@ proof fn Scene.reads_the_row(self, blocks: [Block], source: Int) {
     and (blocks[center].next_time == 0 or @is_row(blocks[center..], source))
 
   if blocks[center].next_time == 0 { return }
-  own = blocks[center..@layout.place(@middle + 1)]
+  own = blocks[center..@layout.first_block(@middle + 1)]
   prove @layout.is_open(own, @middle)
     and rows.is_by_time(links)
     and own.size == layout.block_count_for(links.size)
@@ -247,18 +247,18 @@ proof fn Scene.queues_more(self, queue: [i32], earlier: [i32], tail: Int) {
 
 // A slot that falls among the blocks that a search may use is that of the node that was queued.
 proof fn Scene.comes_to(self, blocks: [Block], node: Int, lowest: Int, at: Int) {
-  spec center = @layout.place(@middle)
+  spec center = @layout.first_block(@middle)
 
   require @is_set(), @has_blocks(blocks), @is_near(node), lowest == max(center - max_reach, 0)
   require at == slot_at(@slot(node) - slot_at(lowest)), lowest + at < center + max_reach
 
-  claim lowest + at == @layout.place(node)
+  claim lowest + at == @layout.first_block(node)
     and @is_within(node, max_reach)
     and @has_block(blocks, node, 0)
   claim (node - @middle).abs() <= max_reach
     and lowest + at < blocks.size
     and blocks[lowest + at].node_bits == slot_at(node)
 
-  prove lowest + at == @layout.place(node)
+  prove lowest + at == @layout.first_block(node)
   @layout.spaces_out(min(node, @middle), max(node, @middle))
 }

@@ -1,7 +1,7 @@
-// Why checks that go by a link's place in its section show that each row is sound.
+// Why checks that go by a link's index in its section show that each row is sound.
 part of soundness
 
-// What `has_sound_links` finds, by each link's place in its section.
+// What `has_sound_links` finds, by each link's index in its section.
 spec fn is_sound_section(sections: [Section], index: Int, count: Int) -> Bool {
   require 0 <= index < sections.size
 

@@ -2,7 +2,9 @@
 part of window
 
 spec fn are_landings(landings: [Landing], layout: Layout, first: Int) -> Bool {
-  every at, landing in landings { landing.place >> count_bits == layout.place(first + at) }
+  every at, landing in landings {
+    landing.block_and_count >> count_bits == layout.first_block(first + at)
+  }
 }
 
 spec fn page_end(layout: Layout, page: Int) -> Int {
@@ -18,8 +20,8 @@ spec fn Columns.are_of<W: Width>(self, links: [Link<W>], layout: Layout) -> Bool
     and every at, link in links {
       @times[at] == min(link.time(), too_far)
         and if layout.first <= link.to < layout.end {
-          @tos[at] == slot_at(layout.place(link.to))
-            and @lowest <= layout.place(link.to) <= @highest
+          @tos[at] == slot_at(layout.first_block(link.to))
+            and @lowest <= layout.first_block(link.to) <= @highest
         } else {
           @highest == no_block
         }
@@ -28,7 +30,7 @@ spec fn Columns.are_of<W: Width>(self, links: [Link<W>], layout: Layout) -> Bool
 
 proof fn pages_join_up(layout: Layout, blocks: [Block], bounds: [Int], count: Int) {
   require 0 <= count < bounds.size, layout.first <= layout.end
-  require every k, bound in bounds { bound == layout.place(page_end(layout, k)) }
+  require every k, bound in bounds { bound == layout.first_block(page_end(layout, k)) }
   require every k in 0..count {
     0 <= bounds[k] <= bounds[k + 1] <= blocks.size
       and layout.describes(
