@@ -104,16 +104,16 @@ fn match_for(hierarchy: Hierarchy, ranks: [u32], road: Road) -> Match {
 fn first_unmarked_road(
   hierarchy: Hierarchy,
   marks: [List<Bool>],
-  map: ProofOnly<List<Road>>,
+  roads: ProofOnly<List<Road>>,
 ) -> Road? {
-  proved require hierarchy.is_well_formed(), are_marks_for(marks, hierarchy, map)
-  claim (result is none) == has_only_real_roads(hierarchy, map)
+  proved require hierarchy.is_well_formed(), are_marks_for(marks, hierarchy, roads)
+  claim (result is none) == has_only_real_roads(hierarchy, roads)
   claim if result is some(road) {
-    hierarchy.has_road(road) and not has_road(map, road.from, road.to, road.seconds)
+    hierarchy.has_road(road) and not has_road(roads, road.from, road.to, road.seconds)
   }
 
   for rank in 0..hierarchy.junction_count() {
-    invariant every done in 0..rank { has_real_roads(hierarchy, map, done) }
+    invariant every done in 0..rank { has_real_roads(hierarchy, roads, done) }
 
     proof hierarchy.row_is_in_section(rank)
     proof hierarchy.links_are_sound(rank)

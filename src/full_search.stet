@@ -78,7 +78,7 @@ pub inline fn FullSearch.run<W: Width>(
   middle: u32,
   source: Link<W>,
   targets: [Link<W>],
-  link_limit: Size,
+  witness_limit: Size,
   avoids: fn(u32) -> Bool,
   is_avoided: ProofOnly<List<Bool>> = none_avoided(),
 ) -> Bool {
@@ -120,7 +120,7 @@ pub inline fn FullSearch.run<W: Width>(
     @lower_origin(2 * source.time())
     @first_node = (Int(middle) - @labels.size / 2).clamp(0, overlay.node_count - @labels.size)
     @labels[middle - @first_node] = @origin  // Nothing improves on this, so it's never queued.
-    match @explore(overlay, middle, source, targets, link_limit, avoids, is_avoided) {
+    match @explore(overlay, middle, source, targets, witness_limit, avoids, is_avoided) {
       :finished => return true
       :at_limit => return false
       :left_window => @labels.grow_to(min(4 * @labels.size, overlay.node_count), 0)
@@ -136,7 +136,7 @@ inline fn FullSearch.explore<W: Width>(
   middle: u32,
   source: Link<W>,
   targets: [Link<W>],
-  link_limit: Size,
+  witness_limit: Size,
   avoids: fn(u32) -> Bool,
   is_avoided: ProofOnly<List<Bool>>,
 ) -> Ending {
@@ -150,7 +150,7 @@ inline fn FullSearch.explore<W: Width>(
   @labels[source.to - @first_node] = @origin
   @queue[0] = QueuedNode { label: @origin, node: source.to }
 
-  var farthest = targets.size - 1, links_left = link_limit, head = 0, tail = 1
+  var farthest = targets.size - 1, links_left = witness_limit, head = 0, tail = 1
   while head < tail and links_left > 0 {
     invariant @has_true_labels(graph, is_avoided, middle, source.to, 2 * source.time())
     invariant head >= 0 and tail <= @queue.size and every at in 0..tail {

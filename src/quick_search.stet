@@ -53,7 +53,7 @@ pub inline fn QuickSearch.run(
   window: Window,
   middle: u32,
   source: Int,
-  link_limit: Size,
+  witness_limit: Size,
   avoids: fn(u32) -> Bool,
   graph: ProofOnly<Graph>,
   is_avoided: ProofOnly<List<Bool>> = detours.none_avoided(),
@@ -88,7 +88,7 @@ pub inline fn QuickSearch.run(
   center = window.block_of(middle)
   window.blocks.prefetch(center + lookahead)
   row = window.blocks[center..]
-  if row[0].is_off_limits() or link_limit < max_links { return none }
+  if row[0].is_off_limits() or witness_limit < max_links { return none }
   (start, source_time) = link_in(row, source)
   if 2 * i32(source_time) >= too_far { return none }
   if @origin > max_origin {
@@ -113,14 +113,14 @@ pub inline fn QuickSearch.run(
     middle,
     center,
     source,
-    link_limit - max_links,
+    witness_limit - max_links,
     edit labels,
     edit @queue[..queue_size],
     avoids,
     scene,
   )
 
-  if max_links + seen > link_limit { return none }
+  if max_links + seen > witness_limit { return none }
   bits = unwitnessed(row, source, labels, @origin - source_time)
   prove every target in 0..source {
     has_bit(bits, target) or is_witnessed(graph, is_avoided, middle, source, target)
@@ -137,13 +137,14 @@ inline fn link_in(row: [Block], index: Int) -> (Slot, u16) {
 }
 
 // Labels the nodes that the search reaches, and returns how many links they have, apart from the
-// first. `center` is the index of the middle's first block.
+// first. `center` is the index of the middle's first block, and `links_allowed` is the witness
+// limit, less the most that the first can have.
 inline fn explore(
   all_blocks: [Block],
   middle: u32,
   center: Int,
   source: Int,
-  link_limit: Size,
+  links_allowed: Size,
   edit labels: [Label],
   edit queue: [i32],
   avoids: fn(u32) -> Bool,
@@ -204,7 +205,7 @@ inline fn explore(
       proof scene.follows_links(block, here, lowest + at - scene.layout.first_block(here), label)
 
       // Adding up `seen` takes a while, so it's only done now and then.
-      if steps % 32 == max_steps % 32 and (steps == max_steps or total(seen) > link_limit) {
+      if steps % 32 == max_steps % 32 and (steps == max_steps or total(seen) > links_allowed) {
         return none
       }
 

@@ -15,10 +15,10 @@ test "labels start again when they run out of room" {
 }
 
 // Searches around junction 1, from the second of its two roads.
-fn finishes(roads: [(Int, Int, Int)], link_limit: Size = 1_000_000) -> Bool {
+fn finishes(roads: [(Int, Int, Int)], witness_limit: Size = 1_000_000) -> Bool {
   overlay = overlay_of<u32>(map_of(1 + (roads.map(road => road.1).max() else 0), roads))
   var search = QuickSearch.new()
-  search.run(window_onto(overlay), 1, 1, link_limit, _ => false, unused()) is not none
+  search.run(window_onto(overlay), 1, 1, witness_limit, _ => false, unused()) is not none
 }
 
 const bend: List<(Int, Int, Int)> = [(0, 1, 5000), (1, 2, 6000)]

@@ -29,12 +29,12 @@ data Arrival { seconds: Int, parent: u32 }
 // One of the two searches. It reaches so few ranks that a table of them all would be wasted.
 type Climb { reached: Map<u32, Arrival>, queue: Heap<TimedRank>, start: u32 }
 
-// `map` is only there for the claims, which hold for any list of roads.
+// `roads` are the map's. They're only there for the claims, which hold for any list of roads.
 pub fn find(
   hierarchy: Hierarchy,
   from: Int,
   to: Int,
-  map: ProofOnly<List<Road>> = no_roads(),
+  roads: ProofOnly<List<Road>> = no_roads(),
 ) -> Answer fails Circuitous {
   proved require hierarchy.is_well_formed()
   proved require 0 <= from < hierarchy.junction_count(), 0 <= to < hierarchy.junction_count()
@@ -47,13 +47,13 @@ pub fn find(
 
   // On an exact hierarchy, it finds a ride along the map's roads, if there is one, and none is
   // quicker.
-  claim if is_exact(hierarchy, map) { succeeds }
-  claim if is_exact(hierarchy, map) and succeeds {
-    (result.route?.seconds else too_long) == distance(map, from, to)
+  claim if is_exact(hierarchy, roads) { succeeds }
+  claim if is_exact(hierarchy, roads) and succeeds {
+    (result.route?.seconds else too_long) == distance(roads, from, to)
   }
 
-  claim if is_exact(hierarchy, map) and succeeds and result.route is some(route) {
-    is_ride(map, route.roads, from, to) and time_of(route.roads) == route.seconds < too_long
+  claim if is_exact(hierarchy, roads) and succeeds and result.route is some(route) {
+    is_ride(roads, route.roads, from, to) and time_of(route.roads) == route.seconds < too_long
   }
 
   (start, end) = (hierarchy.rank_of(from), hierarchy.rank_of(to))
@@ -72,23 +72,23 @@ pub fn find(
     }
   }
 
-  proof meeting_is_quickest(hierarchy, map, best, outward, inward)
+  proof meeting_is_quickest(hierarchy, roads, best, outward, inward)
   visited = outward.reached.size + inward.reached.size
   if best.rank == no_junction { return Answer { route: none, visited } }
 
   up = outward.way_down(best.rank, proof_only(hierarchy))
   down = inward.way_down(best.rank, proof_only(hierarchy))
   ranks = up.reversed() + down[1..]
-  prove if is_exact(hierarchy, map) { is_quickest(hierarchy, map, ranks) } by {
-    ways_down_are_quickest(hierarchy, map, outward, inward, up, down)
+  prove if is_exact(hierarchy, roads) { is_quickest(hierarchy, roads, ranks) } by {
+    ways_down_are_quickest(hierarchy, roads, outward, inward, up, down)
   }
 
-  roads = unpack(hierarchy, ranks, map)
-  prove if is_exact(hierarchy, map) { is_ride(map, roads, from, to) } by {
-    exactness.roads_are_real(hierarchy, map, roads)
+  ride = unpack(hierarchy, ranks, roads)
+  prove if is_exact(hierarchy, roads) { is_ride(roads, ride, from, to) } by {
+    exactness.roads_are_real(hierarchy, roads, ride)
   }
 
-  Answer { route: Route { seconds: best.seconds, roads }, visited }
+  Answer { route: Route { seconds: best.seconds, roads: ride }, visited }
 }
 
 // Adds a line for each road, with its start, its end and its time.
@@ -101,7 +101,7 @@ pub fn add_roads(edit text: Text, roads: [Road]) {
 pub fn times_between(
   hierarchy: Hierarchy,
   junctions: [u32],
-  map: ProofOnly<List<Road>> = no_roads(),
+  roads: ProofOnly<List<Road>> = no_roads(),
 ) -> List<List<Int>> {
   proved require hierarchy.is_well_formed()
   proved require every junction in junctions { junction < hierarchy.junction_count() }
@@ -110,23 +110,28 @@ pub fn times_between(
     row.size == junctions.size and every seconds in row { 0 <= seconds <= too_long }
   }
 
-  claim if is_exact(hierarchy, map) {
+  claim if is_exact(hierarchy, roads) {
     every i, from in junctions {
-      every j, to in junctions { result[i][j] == distance(map, from, to) }
+      every j, to in junctions { result[i][j] == distance(roads, from, to) }
     }
   }
 
   climbs = junctions.map(junction => Climb.to_the_top(hierarchy, hierarchy.rank_of(junction)))
   prove every i, climb in climbs { hierarchy.junction_of(climb.start) == junctions[i] }
-  climbs.map(outward => climbs.map(inward => meeting_time(hierarchy, outward, inward, map)))
+  climbs.map(outward => climbs.map(inward => meeting_time(hierarchy, outward, inward, roads)))
 }
 
-fn meeting_time(hierarchy: Hierarchy, one: Climb, other: Climb, map: ProofOnly<List<Road>>) -> Int {
+fn meeting_time(
+  hierarchy: Hierarchy,
+  one: Climb,
+  other: Climb,
+  roads: ProofOnly<List<Road>>,
+) -> Int {
   proved require hierarchy.is_well_formed()
   proved require one.has_ended(hierarchy, too_long), other.has_ended(hierarchy, too_long)
   claim never panics
   claim 0 <= result <= too_long
-  claim if is_exact(hierarchy, map) { result == gap(hierarchy, map, one.start, other.start) }
+  claim if is_exact(hierarchy, roads) { result == gap(hierarchy, roads, one.start, other.start) }
 
   var best = TimedRank { seconds: too_long, rank: no_junction }
   for rank, arrival in one.reached {
@@ -139,14 +144,14 @@ fn meeting_time(hierarchy: Hierarchy, one: Climb, other: Climb, map: ProofOnly<L
     if total < best.seconds { best = TimedRank { seconds: total, rank } }
   }
 
-  proof meeting_is_quickest(hierarchy, map, best, one, other)
+  proof meeting_is_quickest(hierarchy, roads, best, one, other)
   best.seconds
 }
 
 pub fn no_roads() -> ProofOnly<List<Road>> { proof_only([]) }
 
 // Returns the roads along a list of ranks, each of which has a link with the next.
-fn unpack(hierarchy: Hierarchy, ranks: [u32], map: ProofOnly<List<Road>>) -> List<Road>
+fn unpack(hierarchy: Hierarchy, ranks: [u32], roads: ProofOnly<List<Road>>) -> List<Road>
     fails Circuitous {
   proved require hierarchy.is_well_formed(), ranks.size > 0, is_chain(hierarchy, ranks)
   claim never panics
@@ -155,60 +160,60 @@ fn unpack(hierarchy: Hierarchy, ranks: [u32], map: ProofOnly<List<Road>>) -> Lis
       and every road in result { hierarchy.has_road(road) }
   }
 
-  claim if is_quickest(hierarchy, map, ranks) {
-    succeeds and time_of(result) == gap(hierarchy, map, ranks[0], ranks[ranks.size - 1])
+  claim if is_quickest(hierarchy, roads, ranks) {
+    succeeds and time_of(result) == gap(hierarchy, roads, ranks[0], ranks[ranks.size - 1])
   }
 
   spec start = ranks[0]
   spec end = ranks[ranks.size - 1]
-  spec is_best = is_quickest(hierarchy, map, ranks)
+  spec is_best = is_quickest(hierarchy, roads, ranks)
   spec var passed: [u32] = [start]
-  proof gaps_are_distances(hierarchy, map, start, start, start)
-  var roads = List<Road>(), here = ranks[0], ahead = ranks[1..].reversed()
+  proof gaps_are_distances(hierarchy, roads, start, start, start)
+  var ride = List<Road>(), here = ranks[0], ahead = ranks[1..].reversed()
   while ahead.last() is some(next) {
     invariant here < hierarchy.junction_count() and is_chain(hierarchy, ahead)
     invariant ahead.is_empty() or hierarchy.link_time(here, ahead[ahead.size - 1]) > 0
     invariant (ahead.first() else here) == ranks[ranks.size - 1]
-    invariant joins_up(roads, hierarchy.junction_at(ranks[0]), hierarchy.junction_at(here))
-    invariant every road in roads { hierarchy.has_road(road) }
-    invariant not is_best or time_of(roads) == gap(hierarchy, map, start, here)
+    invariant joins_up(ride, hierarchy.junction_at(ranks[0]), hierarchy.junction_at(here))
+    invariant every road in ride { hierarchy.has_road(road) }
+    invariant not is_best or time_of(ride) == gap(hierarchy, roads, start, here)
     invariant not is_best
       or ahead.is_empty()
-      or is_on_the_way(hierarchy, map, start, here, ahead[ahead.size - 1], end)
+      or is_on_the_way(hierarchy, roads, start, here, ahead[ahead.size - 1], end)
     invariant not is_best or every i in 1..ahead.size {
-      is_on_the_way(hierarchy, map, start, ahead[i], ahead[i - 1], end)
+      is_on_the_way(hierarchy, roads, start, ahead[i], ahead[i - 1], end)
     }
 
-    invariant passed.size == roads.size + 1
+    invariant passed.size == ride.size + 1
     invariant not is_best
-      or are_passed(hierarchy, map, start, passed, gap(hierarchy, map, start, here))
+      or are_passed(hierarchy, roads, start, passed, gap(hierarchy, roads, start, here))
 
     proof hierarchy.links_are_sound(min(here, next))
     link = hierarchy.link_between(min(here, next), max(here, next))
       else panic("a search follows links, and a shortcut has both of its halves")
     if link.via != no_junction {
       proof hierarchy.links_are_sound(link.via)
-      proof halves_are_on_the_way(hierarchy, map, start, here, link.via, next, end)
+      proof halves_are_on_the_way(hierarchy, roads, start, here, link.via, next, end)
       ahead.push(link.via)
       continue
     }
 
-    proof makes_headway(hierarchy, map, start, here, next, end)
-    proof passes_another(hierarchy, map, start, passed, gap(hierarchy, map, start, here), next)
+    proof makes_headway(hierarchy, roads, start, here, next, end)
+    proof passes_another(hierarchy, roads, start, passed, gap(hierarchy, roads, start, here), next)
     spec passed = passed + [next]
 
     // Shortcuts nest, so a small forged file could otherwise unpack into more roads than memory
     // holds.
-    if roads.size == hierarchy.junction_count() - 1 { fail Circuitous {} }
+    if ride.size == hierarchy.junction_count() - 1 { fail Circuitous {} }
     (from, to) = (hierarchy.junction_at(here), hierarchy.junction_at(next))
     road = Road { from, to, seconds: u32(link.seconds) }
     prove hierarchy.is_road(min(here, next), link, road)
-    roads.push(road)
+    ride.push(road)
     here = next
     ahead.pop()
   }
 
-  roads
+  ride
 }
 
 fn Climb.new(start: u32) -> Climb {

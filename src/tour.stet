@@ -41,22 +41,22 @@ pub data PlannedTour { tour: Tour, left: List<LeftParcel?> }
 // The hierarchy's routes aren't any map's quickest, so `contraction.build` didn't make it.
 pub type Forged {}
 
-// `map` is only there for the claims, which hold for any list of roads.
+// `roads` are the map's. They're only there for the claims, which hold for any list of roads.
 pub fn plan(
   hierarchy: Hierarchy,
   jobs: Jobs,
-  map: ProofOnly<List<Road>> = routing.no_roads(),
+  roads: ProofOnly<List<Road>> = routing.no_roads(),
 ) -> PlannedTour fails Forged uses nothing {
   proved require hierarchy.is_well_formed(), jobs.are_on(hierarchy.junction_count())
   claim never panics
-  claim if is_exact(hierarchy, map) { succeeds }
-  claim if is_exact(hierarchy, map) and succeeds {
-    can_be_ridden(jobs, map, result.tour) and is_best(jobs, map, result.tour)
+  claim if is_exact(hierarchy, roads) { succeeds }
+  claim if is_exact(hierarchy, roads) and succeeds {
+    can_be_ridden(jobs, roads, result.tour) and is_best(jobs, roads, result.tour)
   }
 
-  claim if is_exact(hierarchy, map) and succeeds {
+  claim if is_exact(hierarchy, roads) and succeeds {
     result.left.size == jobs.parcels.size and every parcel, left in result.left {
-      left?.reason == reason_for(jobs, map, result.tour, parcel)
+      left?.reason == reason_for(jobs, roads, result.tour, parcel)
     }
   }
 
@@ -68,12 +68,12 @@ pub fn plan(
     }
   }
 
-  times = routing.times_between(hierarchy, jobs.places(), map)
-  prove if is_exact(hierarchy, map) { is_table_of(jobs, map, times) }
+  times = routing.times_between(hierarchy, jobs.places(), roads)
+  prove if is_exact(hierarchy, roads) { is_table_of(jobs, roads, times) }
   order = stop_order.best_order(jobs, times)
-  tour = follow(hierarchy, jobs, times, order, map)
-  prove if is_exact(hierarchy, map) { is_best(jobs, map, tour) } by {
-    best_order_is_best_tour(jobs, map, times, tour)
+  tour = follow(hierarchy, jobs, times, order, roads)
+  prove if is_exact(hierarchy, roads) { is_best(jobs, roads, tour) } by {
+    best_order_is_best_tour(jobs, roads, times, tour)
   }
 
   left = List<LeftParcel?>.filled_by(jobs.parcels.size, parcel => {
@@ -90,9 +90,9 @@ fn follow(
   jobs: Jobs,
   times: Times,
   order: [u8],
-  map: ProofOnly<List<Road>>,
+  roads: ProofOnly<List<Road>>,
 ) -> Tour fails Forged {
-  spec is_real = is_exact(hierarchy, map) and is_table_of(jobs, map, times)
+  spec is_real = is_exact(hierarchy, roads) and is_table_of(jobs, roads, times)
 
   proved require hierarchy.is_well_formed(), jobs.are_on(hierarchy.junction_count())
   proved require is_table_for(jobs, times), is_complete(jobs, times, order)
@@ -100,8 +100,8 @@ fn follow(
   claim if is_real { succeeds }
   claim if succeeds { order_of(result.stops) == order }
   claim if is_real and succeeds {
-    can_be_ridden(jobs, map, result)
-      and has_quickest_legs(jobs, map, result.stops)
+    can_be_ridden(jobs, roads, result)
+      and has_quickest_legs(jobs, roads, result.stops)
       and result.seconds == time_back(jobs, times, order)
   }
 
@@ -112,35 +112,36 @@ fn follow(
     invariant here == place_after(order[..at]) and 0 <= here < places.size
     invariant seconds == time_after(jobs, times, order[..at]) and 0 <= seconds < too_long
     invariant places[here] == junction_after(jobs, stops) and seconds == seconds_after(stops)
-    invariant not is_real or (can_be_made(jobs, map, stops) and has_quickest_legs(jobs, map, stops))
+    invariant not is_real
+      or (can_be_made(jobs, roads, stops) and has_quickest_legs(jobs, roads, stops))
 
     proof every_start_is_allowed(jobs, times, order, at + 1)
     prove order[..at + 1] == order[..at] + [parcel] and before_last(order[..at + 1]) == order[..at]
     action: Action = if order[..at].has(parcel) { :drop } else { :pickup }
     place = if action == :pickup { pickup_place(parcel) } else { drop_place(parcel) }
     prove place == place_after(order[..at + 1]) and parcel < jobs.parcels.size
-    roads = ride(hierarchy, places[here], places[place], map)
+    leg = ride(hierarchy, places[here], places[place], roads)
     seconds = seconds + times[here][place] + jobs.handling
     spec earlier = stops
-    stops.push(Stop { roads, action, parcel, junction: places[place], seconds })
+    stops.push(Stop { roads: leg, action, parcel, junction: places[place], seconds })
     prove stops[..stops.size - 1] == earlier and order_of(stops) == order[..at + 1]
     here = place
   }
 
-  way_back = ride(hierarchy, places[here], jobs.depot, map)
+  way_back = ride(hierarchy, places[here], jobs.depot, roads)
   Tour { stops, way_back, seconds: seconds + times[here][depot_place] }
 }
 
-fn ride(hierarchy: Hierarchy, from: u32, to: u32, map: ProofOnly<List<Road>>) -> List<Road>
+fn ride(hierarchy: Hierarchy, from: u32, to: u32, roads: ProofOnly<List<Road>>) -> List<Road>
     fails Forged {
   proved require hierarchy.is_well_formed()
   proved require from < hierarchy.junction_count(), to < hierarchy.junction_count()
   claim never panics
-  claim if is_exact(hierarchy, map) and distance(map, from, to) < too_long {
-    succeeds and is_ride(map, result, from, to) and time_of(result) == distance(map, from, to)
+  claim if is_exact(hierarchy, roads) and distance(roads, from, to) < too_long {
+    succeeds and is_ride(roads, result, from, to) and time_of(result) == distance(roads, from, to)
   }
 
-  answer = routing.find(hierarchy, from, to, map) catch _ { fail Forged {} }
+  answer = routing.find(hierarchy, from, to, roads) catch _ { fail Forged {} }
   answer.route?.roads else fail Forged {}
 }
 

@@ -16,54 +16,54 @@ pub spec fn seconds_after(stops: [Stop]) -> Int { stops.last()?.seconds else 0 }
 
 // Whether each stop is within the rules, is at the right end of its parcel, and ends when its roads
 // and its handling say.
-pub spec fn can_be_made(jobs: Jobs, map: [Road], stops: [Stop]) -> Bool {
+pub spec fn can_be_made(jobs: Jobs, roads: [Road], stops: [Stop]) -> Bool {
   decreases stops.size
 
   stop = stops.last() else return true
   earlier = stops[..stops.size - 1]
   is_first = stops_for(order_of(stops), stop.parcel) == 1
-  can_be_made(jobs, map, earlier)
+  can_be_made(jobs, roads, earlier)
     and may_stop(jobs, order_of(stops), stop.seconds)
     and (stop.action == :pickup) == is_first
     and stop.junction
       == (if is_first { jobs.parcels[stop.parcel].from } else { jobs.parcels[stop.parcel].to })
-    and is_ride(map, stop.roads, junction_after(jobs, earlier), stop.junction)
+    and is_ride(roads, stop.roads, junction_after(jobs, earlier), stop.junction)
     and stop.seconds == seconds_after(earlier) + time_of(stop.roads) + jobs.handling
 }
 
-pub spec fn can_be_ridden(jobs: Jobs, map: [Road], tour: Tour) -> Bool {
-  can_be_made(jobs, map, tour.stops)
+pub spec fn can_be_ridden(jobs: Jobs, roads: [Road], tour: Tour) -> Bool {
+  can_be_made(jobs, roads, tour.stops)
     and drops_all_it_takes(jobs, order_of(tour.stops))
-    and is_ride(map, tour.way_back, junction_after(jobs, tour.stops), jobs.depot)
+    and is_ride(roads, tour.way_back, junction_after(jobs, tour.stops), jobs.depot)
     and tour.seconds == seconds_after(tour.stops) + time_of(tour.way_back)
     and tour.seconds < too_long
 }
 
 // The other tours may take any roads, and not only the quickest.
-pub spec fn is_best(jobs: Jobs, map: [Road], tour: Tour) -> Bool {
-  has_quickest_legs(jobs, map, tour.stops) and every other: Tour {
-    not can_be_ridden(jobs, map, other)
+pub spec fn is_best(jobs: Jobs, roads: [Road], tour: Tour) -> Bool {
+  has_quickest_legs(jobs, roads, tour.stops) and every other: Tour {
+    not can_be_ridden(jobs, roads, other)
       or is_as_good(jobs, order_of(tour.stops), tour.seconds, order_of(other.stops), other.seconds)
   }
 }
 
-pub spec fn has_quickest_legs(jobs: Jobs, map: [Road], stops: [Stop]) -> Bool {
+pub spec fn has_quickest_legs(jobs: Jobs, roads: [Road], stops: [Stop]) -> Bool {
   decreases stops.size
 
   stop = stops.last() else return true
   earlier = stops[..stops.size - 1]
-  has_quickest_legs(jobs, map, earlier)
-    and time_of(stop.roads) == distance(map, junction_after(jobs, earlier), stop.junction)
+  has_quickest_legs(jobs, roads, earlier)
+    and time_of(stop.roads) == distance(roads, junction_after(jobs, earlier), stop.junction)
 }
 
 // Why a parcel is left, or none if the tour takes it.
-pub spec fn reason_for(jobs: Jobs, map: [Road], tour: Tour, index: Int) -> Reason? {
+pub spec fn reason_for(jobs: Jobs, roads: [Road], tour: Tour, index: Int) -> Reason? {
   require 0 <= index < jobs.parcels.size
 
   parcel = jobs.parcels[index]
   if stops_for(order_of(tour.stops), index) > 0 { return none }
-  if distance(map, jobs.depot, parcel.from) == too_long { return :no_route }
-  if distance(map, jobs.depot, parcel.to) == too_long { return :no_route }
+  if distance(roads, jobs.depot, parcel.from) == too_long { return :no_route }
+  if distance(roads, jobs.depot, parcel.to) == too_long { return :no_route }
   if jobs.bag is some(bag) and parcel.weight > bag { :too_heavy } else { :no_time }
 }
 
@@ -73,12 +73,12 @@ pub spec fn differ_only_in_roads(one: [Stop], other: [Stop]) -> Bool {
 }
 
 // The rules leave no choice of stops, so it doesn't matter how a depot built its hierarchy.
-pub proof fn best_tours_agree(jobs: Jobs, map: [Road], one: Tour, other: Tour) {
-  require can_be_ridden(jobs, map, one), is_best(jobs, map, one)
-  require can_be_ridden(jobs, map, other), is_best(jobs, map, other)
+pub proof fn best_tours_agree(jobs: Jobs, roads: [Road], one: Tour, other: Tour) {
+  require can_be_ridden(jobs, roads, one), is_best(jobs, roads, one)
+  require can_be_ridden(jobs, roads, other), is_best(jobs, roads, other)
   claim one.seconds == other.seconds and differ_only_in_roads(one.stops, other.stops)
 
-  order_decides_stops(jobs, map, one.stops, other.stops)
+  order_decides_stops(jobs, roads, one.stops, other.stops)
 }
 
 pub spec fn takes(tour: Tour, parcel: Int) -> Bool { stops_for(order_of(tour.stops), parcel) > 0 }
@@ -95,28 +95,28 @@ pub spec fn takes_urgent_parcels_of(jobs: Jobs, tour: Tour, other: Tour) -> Bool
 
 // Leaving ordinary parcels, however many, would never make room for one more urgent parcel. So if
 // any tour takes all the urgent ones, the best does.
-pub proof fn urgent_parcels_never_give_way(jobs: Jobs, map: [Road], best: Tour, other: Tour) {
-  require is_best(jobs, map, best), can_be_ridden(jobs, map, other)
+pub proof fn urgent_parcels_never_give_way(jobs: Jobs, roads: [Road], best: Tour, other: Tour) {
+  require is_best(jobs, roads, best), can_be_ridden(jobs, roads, other)
   require takes_urgent_parcels_of(jobs, other, best)
   claim takes_urgent_parcels_of(jobs, best, other)
 }
 
 // With no urgent parcel, the best tour is the one with the most parcels, then the soonest back, and
 // then the lower parcel at the first difference.
-pub proof fn ordinary_jobs_keep_their_tour(jobs: Jobs, map: [Road], best: Tour, other: Tour) {
-  require is_best(jobs, map, best), can_be_ridden(jobs, map, other)
+pub proof fn ordinary_jobs_keep_their_tour(jobs: Jobs, roads: [Road], best: Tour, other: Tour) {
+  require is_best(jobs, roads, best), can_be_ridden(jobs, roads, other)
   require every parcel in jobs.parcels { not parcel.is_urgent }
   claim is_no_worse(order_of(best.stops), best.seconds, order_of(other.stops), other.seconds)
 }
 
-proof fn order_decides_stops(jobs: Jobs, map: [Road], one: [Stop], other: [Stop]) {
-  require can_be_made(jobs, map, one), has_quickest_legs(jobs, map, one)
-  require can_be_made(jobs, map, other), has_quickest_legs(jobs, map, other)
+proof fn order_decides_stops(jobs: Jobs, roads: [Road], one: [Stop], other: [Stop]) {
+  require can_be_made(jobs, roads, one), has_quickest_legs(jobs, roads, one)
+  require can_be_made(jobs, roads, other), has_quickest_legs(jobs, roads, other)
   require order_of(one) == order_of(other)
   decreases one.size
   claim differ_only_in_roads(one, other)
 
   if one.size > 0 {
-    order_decides_stops(jobs, map, one[..one.size - 1], other[..other.size - 1])
+    order_decides_stops(jobs, roads, one[..one.size - 1], other[..other.size - 1])
   }
 }

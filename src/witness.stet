@@ -28,7 +28,7 @@ pub type Searcher {
   quick: QuickSearch,
   full: FullSearch,
   unwitnessed: u64?,
-  link_limit: Size,
+  witness_limit: Size,
 }
 
 // Whether it can search around the nodes from `first` up to `end`.
@@ -51,8 +51,8 @@ pub spec fn Searcher.is_on(self, window: Window) -> Bool {
   @quick.is_ready() and @full.is_ready() and @window == window
 }
 
-// Each search will look at no more than `link_limit` links.
-pub fn Searcher.new(window: Window, link_limit: Size) -> Searcher {
+// Each search will look at no more than `witness_limit` links.
+pub fn Searcher.new(window: Window, witness_limit: Size) -> Searcher {
   claim result.is_on(window)
 
   Searcher {
@@ -60,7 +60,7 @@ pub fn Searcher.new(window: Window, link_limit: Size) -> Searcher {
     quick: QuickSearch.new(),
     full: FullSearch.new(),
     unwitnessed: none,
-    link_limit,
+    witness_limit,
   }
 }
 
@@ -197,8 +197,15 @@ pub simd fn Searcher.search<W: Width>(
       or is_witnessed(overlay.graph(), is_avoided, node, source, target)
   }
 
-  @unwitnessed =
-    @quick.run(@window, node, source, @link_limit, avoids, proof_only(overlay.graph()), is_avoided)
+  @unwitnessed = @quick.run(
+    @window,
+    node,
+    source,
+    @witness_limit,
+    avoids,
+    proof_only(overlay.graph()),
+    is_avoided,
+  )
   bits = @unwitnessed else return @search_in_full(overlay, node, source, avoids, is_avoided)
   Findings { unwitnessed: bits.count_ones(), is_complete: true }
 }
@@ -223,7 +230,7 @@ fn Searcher.search_in_full<W: Width>(
   }
 
   (link, targets) = (overlay.links_of(node)[source], overlay.links_of(node)[..source])
-  is_complete = @full.run(overlay, node, link, targets, @link_limit, avoids, is_avoided)
+  is_complete = @full.run(overlay, node, link, targets, @witness_limit, avoids, is_avoided)
   Findings {
     unwitnessed: targets.count(target => not @full.has_witness(link, target)),
     is_complete,
