@@ -90,13 +90,13 @@ fn Draft.add(edit self, line: [u8], junction_count: Size) fails Problem {
     ["handling", seconds] => set_once(edit @handling, parse_number(seconds))
     ["parcel", from, to, weight, ..] => {
       if @parcels.size == max_parcels { fail Problem.too_many_parcels }
-      @parcels.push(Parcel {
+      parcel = Parcel {
         from: parse_junction(from, junction_count),
         to: parse_junction(to, junction_count),
         weight: parse_number(weight),
-        deadline: parse_deadline(words[4..]),
-        is_urgent: words is [.., "urgent"],
-      })
+      }
+
+      @parcels.push(parcel.with_options(words[4..]))
     }
     else => fail Problem.unknown_line
   }
@@ -108,10 +108,12 @@ fn set_once(edit setting: u32?, value: u32) {
 }
 
 // `words` is all that follows a parcel's weight.
-fn parse_deadline(words: [[u8]]) -> u32? {
+fn Parcel.with_options(self, words: [[u8]]) -> Parcel {
   match words {
-    [] | ["urgent"] => none
-    ["by", seconds] | ["by", seconds, "urgent"] => parse_number(seconds)
+    [] => self
+    ["urgent"] => Parcel { ..self, is_urgent: true }
+    ["by", seconds] => Parcel { ..self, deadline: parse_number(seconds) }
+    ["by", seconds, "urgent"] => Parcel { ..self, deadline: parse_number(seconds), is_urgent: true }
     else => fail Problem.unknown_line
   }
 }
