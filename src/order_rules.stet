@@ -51,12 +51,17 @@ pub spec fn is_as_good(
     return urgent_in(jobs, order) > urgent_in(jobs, other)
   }
 
-  is_no_worse(order, seconds, other, other_seconds)
+  is_as_good_ignoring_urgency(order, seconds, other, other_seconds)
 }
 
-// The same, for orders with equally many urgent parcels: longer, or else sooner, or else not higher
-// at the first difference.
-pub spec fn is_no_worse(order: [u8], seconds: Int, other: [u8], other_seconds: Int) -> Bool {
+// The same, as if no parcel were urgent: longer, or else sooner, or else not higher at the first
+// difference.
+pub spec fn is_as_good_ignoring_urgency(
+  order: [u8],
+  seconds: Int,
+  other: [u8],
+  other_seconds: Int,
+) -> Bool {
   if order.size != other.size { return order.size > other.size }
   if seconds != other_seconds { return seconds < other_seconds }
   not other.less(order)

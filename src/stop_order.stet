@@ -7,8 +7,8 @@ import ./hierarchy { too_long }
 import ./jobs { Jobs, depot_place, drop_place, max_parcels, pickup_place }
 import ./order_rules {
   before_last, drops_all_it_takes, is_allowed, is_as_good_by_table, is_best_order, is_complete,
-  is_no_worse, is_table_for, leg_time, load_after, place_after, stops_for, time_after, time_back,
-  urgent_in,
+  is_as_good_ignoring_urgency, is_table_for, leg_time, load_after, place_after, stops_for,
+  time_after, time_back, urgent_in,
 }
 
 part proofs/stop_order
@@ -41,14 +41,13 @@ pub fn best_order(jobs: Jobs, times: Times) -> List<u8> uses nothing {
   for stop_count in 0..2 * jobs.parcels.size {
     invariant is_layer(jobs, times, layer, stop_count)
     invariant is_complete(jobs, times, best.order())
+    invariant best.stop_count <= stop_count and best.place < times.size
     invariant covers_all(jobs, times, layer, stop_count)
     invariant is_best_up_to(jobs, times, best.order(), stop_count)
 
     layer = next_layer(jobs, times, layer, proof_only(stop_count))
     tour = best_finished(jobs, times, layer, proof_only(stop_count + 1)) else continue
-
-    // This tour has more parcels than any before it, so only urgent ones can outweigh that.
-    if tour.urgent_count(jobs) >= best.urgent_count(jobs) { best = tour }
+    if tour.ranking(jobs, times) < best.ranking(jobs, times) { best = tour }
   }
 
   prove every other: List<u8> {
@@ -186,7 +185,7 @@ fn best_finished(jobs: Jobs, times: Times, layer: Layer, stop_count: ProofOnly<I
   proved require covers_all(jobs, times, layer, stop_count)
   claim never panics
   claim if result is some(plan) {
-    plan.stop_count == stop_count and is_complete(jobs, times, plan.order())
+    is_plan(jobs, times, plan, stop_count) and is_complete(jobs, times, plan.order())
   }
 
   claim every order: List<u8> {
@@ -221,9 +220,15 @@ fn best_finished(jobs: Jobs, times: Times, layer: Layer, stop_count: ProofOnly<I
     if plan.arrival(times, depot_place) < too_long { finished.push(plan) }
   }
 
-  finished.min_by(
-    plan => (-plan.urgent_count(jobs), plan.arrival(times, depot_place), plan.order())
-  )
+  finished.min_by(plan => plan.ranking(jobs, times))
+}
+
+// Of two finished plans, the one with the lower ranking is the better tour. It has more urgent
+// parcels, or else more parcels, or else is back sooner, or else has the lower parcel first.
+fn Plan.ranking(self, jobs: Jobs, times: Times) -> (Int, Int, Int, [u8]) {
+  proved require has_leg(times, @place, depot_place)
+
+  (-@urgent_count(jobs), -Int(@stop_count), @arrival(times, depot_place), @order())
 }
 
 // A tie goes to the plan with the lower parcel at the first difference.

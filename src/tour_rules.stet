@@ -1,7 +1,9 @@
 // What a tour has to be, in terms of the jobs and a map's roads alone. Nothing here is ever run.
 import ./hierarchy { too_long }
 import ./jobs { Jobs }
-import ./order_rules { drops_all_it_takes, is_as_good, is_no_worse, may_stop, stops_for, urgent_in }
+import ./order_rules {
+  drops_all_it_takes, is_as_good, is_as_good_ignoring_urgency, may_stop, stops_for, urgent_in,
+}
 import ./rides { distance, is_ride, time_of }
 import ./road_map { Road }
 import ./tour { Reason, Stop, Tour }
@@ -103,10 +105,20 @@ pub proof fn urgent_parcels_never_give_way(jobs: Jobs, roads: [Road], best: Tour
 
 // With no urgent parcel, the best tour is the one with the most parcels, then the soonest back, and
 // then the lower parcel at the first difference.
-pub proof fn ordinary_jobs_keep_their_tour(jobs: Jobs, roads: [Road], best: Tour, other: Tour) {
+pub proof fn most_parcels_win_if_none_is_urgent(
+  jobs: Jobs,
+  roads: [Road],
+  best: Tour,
+  other: Tour,
+) {
   require is_best(jobs, roads, best), can_be_ridden(jobs, roads, other)
   require every parcel in jobs.parcels { not parcel.is_urgent }
-  claim is_no_worse(order_of(best.stops), best.seconds, order_of(other.stops), other.seconds)
+  claim is_as_good_ignoring_urgency(
+    order_of(best.stops),
+    best.seconds,
+    order_of(other.stops),
+    other.seconds,
+  )
 }
 
 proof fn order_decides_stops(jobs: Jobs, roads: [Road], one: [Stop], other: [Stop]) {

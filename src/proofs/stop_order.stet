@@ -95,7 +95,12 @@ spec fn stands_for(jobs: Jobs, times: Times, plan: Plan, order: [u8]) -> Bool {
   opaque
   plan.stop_count == order.size
     and plan.place == place_after(order)
-    and is_no_worse(plan.order(), plan.seconds, order, time_after(jobs, times, order))
+    and is_as_good_ignoring_urgency(
+      plan.order(),
+      plan.seconds,
+      order,
+      time_after(jobs, times, order),
+    )
 }
 
 spec fn has_stand_in(jobs: Jobs, times: Times, plans: [Plan], order: [u8]) -> Bool {
@@ -127,7 +132,7 @@ spec fn follows(jobs: Jobs, times: Times, visits: Visits, plans: [Plan], order: 
 spec fn is_first(times: Times, plans: [Plan], first: Plan, place: Int) -> Bool {
   every plan in plans {
     plan.stop_count != first.stop_count
-      or is_no_worse(
+      or is_as_good_ignoring_urgency(
         first.order(),
         first.seconds + leg_time(times, first.place, place),
         plan.order(),
@@ -174,7 +179,7 @@ proof fn is_ahead_of_all(jobs: Jobs, times: Times, plans: [Plan], first: Plan, p
   claim every order: List<u8> {
     if has_stand_in(jobs, times, plans, order) {
       order.size == first.stop_count
-        and is_no_worse(
+        and is_as_good_ignoring_urgency(
           first.order(),
           first.seconds + leg_time(times, first.place, place),
           order,
