@@ -45,6 +45,14 @@ data Check {
 
 Command is cli.Cli
 
+table Exit           | code: u8 {
+  success            | 0
+  shortfall          | 1  // There's no route, a check fails, or a tour leaves only ordinary parcels.
+  bad_input          | 2  // `cli.report` gives this for a bad option too.
+  write_failed       | 3
+  urgent_parcel_left | 4
+}
+
 // Each case holds the message for the user.
 type Failure = no_route(Text) | mismatch(Text) | bad_input(Text) | write_failed(Text)
 
@@ -90,12 +98,11 @@ fn route(file: Path, from: Int, to: Int) {
   print(text)
 }
 
-// Returns the exit code, which is 4 if an urgent parcel is left, or else 1 if any is.
-fn plan_tour(file: Path, jobs_file: Path) -> u8 {
+fn plan_tour(file: Path, jobs_file: Path) -> Exit {
   claim never panics
   claim if succeeds {
     any tour.plan(jobs: given) returned answer {
-      (result == 4) == tour_rules.leaves_urgent_parcel(given, answer.tour)
+      (result.code == 4) == tour_rules.leaves_urgent_parcel(given, answer.tour)
     }
   }
 
@@ -106,7 +113,8 @@ fn plan_tour(file: Path, jobs_file: Path) -> u8 {
   }
 
   print(planned.to_text())
-  if planned.leaves_urgent() { 4 } else if planned.leaves_any() { 1 } else { 0 }
+  if planned.leaves_urgent() { return :urgent_parcel_left }
+  if planned.leaves_any() { :shortfall } else { :success }
 }
 
 fn check(map_file: Path, file: Path, options: Check) {
@@ -189,31 +197,31 @@ fn run() -> u8 {
   command = cli.read<Command>("shortcuts", prints_help: false) catch e {
     if e.reason != :help { return cli.report(e) }
     print(e.help.map(line => "{line}\n").join(""))
-    return 0
+    return Exit.success.code
   }
 
   match command {
     :generate(map, options) => generate(map.path(), options)
     :build(map, out, options) => build(map.path(), out.path(), options)
     :route(file, from, to) => route(file.path(), from, to)
-    :tour(file, jobs_file) => return plan_tour(file.path(), jobs_file.path())
+    :tour(file, jobs_file) => return plan_tour(file.path(), jobs_file.path()).code
     :check(map, file, options) => check(map.path(), file.path(), options)
   }
 
-  0
+  Exit.success.code
 }
 
 fn main() -> u8 {
   cores.use_huge_pages()
   run() catch failure {
     match failure {
-      :no_route(message) | :mismatch(message) => report_error(1, message)
-      :bad_input(message) => report_error(2, message)
-      :write_failed(message) => report_error(3, message)
+      :no_route(message) | :mismatch(message) => report_error(:shortfall, message)
+      :bad_input(message) => report_error(:bad_input, message)
+      :write_failed(message) => report_error(:write_failed, message)
     }
   }
 }
 
-fn report_error(exit_code: u8, message: Str) -> u8 {
-  io.report(exit_code, "shortcuts: {system.unquoted_line(message)}")
+fn report_error(exit: Exit, message: Str) -> u8 {
+  io.report(exit.code, "shortcuts: {system.unquoted_line(message)}")
 }
