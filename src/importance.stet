@@ -129,14 +129,7 @@ pub fn choose<W: Width>(
   claim window.is_onto(overlay.graph())
   claim result.size == overlay.node_count
 
-  // No two neighbors are both chosen, whatever their importances are.
-  claim every a in 0..result.size {
-    every b in 0..result.size {
-      not (result[a] and result[b] and has_link(overlay, a, b) and has_link(overlay, b, a))
-    }
-  }
-
-  // Every link has its twin, so no link at all joins two chosen nodes. And something is chosen.
+  // No link joins two chosen nodes, whatever their importances are. And something is chosen.
   claim overlay.graph().keeps_apart(result)
   claim result.size == 0 or result.has(true)
 
@@ -263,10 +256,6 @@ inline fn wins_tie<W: Width>(overlay: Overlay<W>, a: u32, b: u32) -> Bool {
   claim result == (tie_key(overlay, a) < tie_key(overlay, b))
 
   splitmix.mix(overlay.junctions[a]) < splitmix.mix(overlay.junctions[b])
-}
-
-spec fn has_link<W: Width>(overlay: Overlay<W>, from: Int, to: Int) -> Bool {
-  any entry in overlay.row(from) { entry.to == to }
 }
 
 // Which of a batch's nodes go before all their neighbors in that batch, and which of those have

@@ -3,7 +3,7 @@
 // One search climbs from each end of the route, along links that lead up, and the quickest route
 // passes through a junction that both reach. Its shortcuts are then unpacked into roads.
 import ./exactness { first_step, gap, gaps_are_distances, is_exact }
-import ./hierarchy { Hierarchy, SectionLink, too_long }
+import ./hierarchy { Hierarchy, too_long }
 import ./page { no_junction }
 import ./rides { distance, is_ride, time_of }
 import ./road_map { Road, joins_up }

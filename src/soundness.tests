@@ -1,5 +1,4 @@
 import random
-import ./hierarchy { SectionLink }
 import ./numbers { Numbers }
 import ./plain_contraction
 import ./plain_hierarchy { PlainHierarchy, bend, ring }

@@ -32,7 +32,6 @@ type Layer = Map<Visits, List<Plan>>
 pub fn best_order(jobs: Jobs, times: Times) -> List<u8> uses nothing {
   proved require is_table_for(jobs, times)
   claim never panics
-  claim is_complete(jobs, times, result)
   claim is_best_order(jobs, times, result)
 
   var best = Plan { parcels: [0; max_stops], stop_count: 0, place: depot_place, seconds: 0 }

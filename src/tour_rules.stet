@@ -2,7 +2,7 @@
 import ./hierarchy { too_long }
 import ./jobs { Jobs }
 import ./order_rules {
-  drops_all_it_takes, is_as_good, is_as_good_ignoring_urgency, may_stop, stops_for, urgent_in,
+  drops_all_it_takes, is_as_good, is_as_good_ignoring_urgency, may_stop, stops_for,
 }
 import ./rides { distance, is_ride, time_of }
 import ./road_map { Road }

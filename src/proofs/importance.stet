@@ -1,6 +1,10 @@
 // Why comparing ranges, a batch at a time, chooses no two neighbors and yet chooses something.
 part of importance
 
+spec fn has_link<W: Width>(overlay: Overlay<W>, from: Int, to: Int) -> Bool {
+  any entry in overlay.row(from) { entry.to == to }
+}
+
 spec fn are_neighbors<W: Width>(overlay: Overlay<W>, a: Int, b: Int) -> Bool {
   has_link(overlay, a, b) and has_link(overlay, b, a)
 }
