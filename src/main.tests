@@ -8,6 +8,8 @@ import ./plain_hierarchy { doubling_back }
 import ./plain_tour { drawn_jobs }
 import ./small_maps { file_of, map_of }
 
+with scenarios
+
 // A triangle whose long side is slower than the way round, a spur, and an island.
 const village = "junctions 5\n0: 1/40 2/95\n1: 2/30\n2: 3/5\n3:\n4:\n"
 
@@ -15,7 +17,7 @@ fn with_tool(scene: fn()) {
   scenarios.run(main, autostart: false, files: [("village.map", village)], scene)
 }
 
-test "generate writes the continent that was asked for" with scenarios {
+test "generate writes the continent that was asked for" {
   with_tool(() => {
     map = continent.generate(50, 9)
     expect run_command("generate a.map --junctions 50 --seed 9")
@@ -24,7 +26,7 @@ test "generate writes the continent that was asked for" with scenarios {
   })
 }
 
-test "generate refuses a bad count, and reports a file that it can't write" with scenarios {
+test "generate refuses a bad count, and reports a file that it can't write" {
   with_tool(() => {
     expect run_command("generate a.map --junctions 0").exit_code == 2
     expect run_command("generate a.map --junctions 1073741825").exit_code == 2
@@ -33,7 +35,7 @@ test "generate refuses a bad count, and reports a file that it can't write" with
   })
 }
 
-test "whatever fails, a map is the old one or the new one" with scenarios {
+test "whatever fails, a map is the old one or the new one" {
   with_tool(() => check_all_or_nothing("generate village.map --junctions 5"))
 }
 
@@ -41,7 +43,7 @@ fn refusal(exit_code: u8, message: Str) -> CommandResult {
   CommandResult { exit_code, stderr: "shortcuts: {message}\n" }
 }
 
-test "build, and then route" with scenarios {
+test "build, and then route" {
   with_tool(() => {
     expect run_command("build village.map v.ch")
       == CommandResult { stderr: "5 junctions, 0 shortcuts, 3 rounds\n" }
@@ -58,7 +60,7 @@ test "build, and then route" with scenarios {
   })
 }
 
-test "check passes a map's own hierarchy, and no other" with scenarios {
+test "check passes a map's own hierarchy, and no other" {
   with_tool(() => {
     write_file("one.map", "junctions 1\n0:\n")
     expect run_command("build one.map one.ch").exit_code == 0
@@ -78,7 +80,7 @@ test "check passes a map's own hierarchy, and no other" with scenarios {
   })
 }
 
-test "build passes its witness limit on" with scenarios {
+test "build passes its witness limit on" {
   with_tool(() => {
     map = continent.generate(60, 1)
     write_file("a.map", map.to_text())
@@ -89,13 +91,13 @@ test "build passes its witness limit on" with scenarios {
   })
 }
 
-test "the help gives the default witness limit" with scenarios {
+test "the help gives the default witness limit" {
   with_tool(() => {
     expect run_command("build --help").stdout.contains("may look at (100000 by default)\n")
   })
 }
 
-test "bad files are refused, and a map is never overwritten by its hierarchy" with scenarios {
+test "bad files are refused, and a map is never overwritten by its hierarchy" {
   with_tool(() => {
     write_file("short.map", "junctions 2\n0: 1/5\n")
     expect run_command("build short.map a.ch")
@@ -112,7 +114,7 @@ test "bad files are refused, and a map is never overwritten by its hierarchy" wi
   })
 }
 
-test "a damaged hierarchy is refused with the reason" with scenarios {
+test "a damaged hierarchy is refused with the reason" {
   with_tool(() => {
     var file = file_of(continent.generate(12, 1), 0)
     write_file("a.ch", file[..file.size - 1])
@@ -124,7 +126,7 @@ test "a damaged hierarchy is refused with the reason" with scenarios {
   })
 }
 
-test "whatever fails, a hierarchy is the old one or the new one" with scenarios {
+test "whatever fails, a hierarchy is the old one or the new one" {
   with_tool(() => {
     write_file("a.ch", "an older file")
     check_all_or_nothing("build village.map a.ch")
@@ -133,17 +135,28 @@ test "whatever fails, a hierarchy is the old one or the new one" with scenarios 
 
 const town = "junctions 8\n0: 1/40 4/70\n1: 2/30 4/55\n2: 3/50\n3: 4/65 5/20\n4:\n5:\n6: 7/10\n7:\n"
 
-fn tour_of_town(jobs_text: Str) -> CommandResult {
-  write_file("town.map", town)
-  write_file("a.jobs", jobs_text)
-  expect run_command("build town.map town.ch").exit_code == 0
-  run_command("tour town.ch a.jobs")
-}
-
-test "check fails once a road is slower, new or closed, whichever routes it tries" with scenarios {
+// The machine also has town.map, and town.ch, which is built from it.
+fn with_town(scene: fn()) {
   with_tool(() => {
     write_file("town.map", town)
     expect run_command("build town.map town.ch").exit_code == 0
+    scene()
+  })
+}
+
+fn tour_of_town(jobs_text: Str) -> CommandResult {
+  write_file("a.jobs", jobs_text)
+  run_command("tour town.ch a.jobs")
+}
+
+fn expect_tour(jobs_text: Str, stdout: Str, exit_code: u8 = 0) {
+  with_town(() => {
+    expect tour_of_town(jobs_text) == CommandResult { exit_code, stdout }
+  })
+}
+
+test "check fails once a road is slower, new or closed, whichever routes it tries" {
+  with_town(() => {
     (was, now, message) = each(
       ("7/10", "7/11", "from 6 to 7: the hierarchy has a road or a time that the map doesn't"),
       ("5:", "5: 6/900", "from 5 to 6: the map has a road or a time that the hierarchy doesn't"),
@@ -155,10 +168,8 @@ test "check fails once a road is slower, new or closed, whichever routes it trie
   })
 }
 
-test "check passes the same roads, listed at their other ends" with scenarios {
-  with_tool(() => {
-    write_file("town.map", town)
-    expect run_command("build town.map town.ch").exit_code == 0
+test "check passes the same roads, listed at their other ends" {
+  with_town(() => {
     turned = "junctions 8\n0:\n1: 0/40\n2: 1/30\n3: 2/50\n4: 3/65 1/55 0/70\n5: 3/20\n6:\n7: 6/10\n"
     write_file("town.map", turned)
     expect run_command("check town.map town.ch --routes 1") == CommandResult {
@@ -167,363 +178,330 @@ test "check passes the same roads, listed at their other ends" with scenarios {
   })
 }
 
-test "a tour prints its roads and stops in order" with scenarios {
-  with_tool(() => {
-    text = "depot 0\nhandling 10\nparcel 1 2 3\n"
-    stdout = """
-      160 seconds, 1 parcels, 4 roads
-      0 1 40
-      pick up 1 at 1 after 50 seconds
-      1 2 30
-      drop 1 at 2 after 90 seconds
-      2 1 30
-      1 0 40
+test "a tour prints its roads and stops in order" {
+  text = "depot 0\nhandling 10\nparcel 1 2 3\n"
+  stdout = """
+    160 seconds, 1 parcels, 4 roads
+    0 1 40
+    pick up 1 at 1 after 50 seconds
+    1 2 30
+    drop 1 at 2 after 90 seconds
+    2 1 30
+    1 0 40
 
-      """
-    expect tour_of_town(text) == CommandResult { stdout }
-  })
+    """
+  expect_tour(text, stdout)
 }
 
-test "a courier carries several parcels at once" with scenarios {
-  with_tool(() => {
-    text = "depot 0\nparcel 3 1 2\nparcel 4 2 3\nparcel 0 5 2\n"
-    stdout = """
-      295 seconds, 3 parcels, 7 roads
-      pick up 3 at 0 after 0 seconds
-      0 4 70
-      pick up 2 at 4 after 70 seconds
-      4 3 65
-      pick up 1 at 3 after 135 seconds
-      3 5 20
-      drop 3 at 5 after 155 seconds
-      5 3 20
-      3 2 50
-      drop 2 at 2 after 225 seconds
-      2 1 30
-      drop 1 at 1 after 255 seconds
-      1 0 40
+test "a courier carries several parcels at once" {
+  text = "depot 0\nparcel 3 1 2\nparcel 4 2 3\nparcel 0 5 2\n"
+  stdout = """
+    295 seconds, 3 parcels, 7 roads
+    pick up 3 at 0 after 0 seconds
+    0 4 70
+    pick up 2 at 4 after 70 seconds
+    4 3 65
+    pick up 1 at 3 after 135 seconds
+    3 5 20
+    drop 3 at 5 after 155 seconds
+    5 3 20
+    3 2 50
+    drop 2 at 2 after 225 seconds
+    2 1 30
+    drop 1 at 1 after 255 seconds
+    1 0 40
 
-      """
-    expect tour_of_town(text) == CommandResult { stdout }
-  })
+    """
+  expect_tour(text, stdout)
 }
 
-test "a small bag makes a tour longer" with scenarios {
-  with_tool(() => {
-    text = "depot 0\nbag 4\nparcel 3 1 2\nparcel 4 2 3\nparcel 0 5 2\n"
-    stdout = """
-      450 seconds, 3 parcels, 12 roads
-      pick up 3 at 0 after 0 seconds
-      0 1 40
-      1 2 30
-      2 3 50
-      pick up 1 at 3 after 120 seconds
-      3 5 20
-      drop 3 at 5 after 140 seconds
-      5 3 20
-      3 2 50
-      2 1 30
-      drop 1 at 1 after 240 seconds
-      1 4 55
-      pick up 2 at 4 after 295 seconds
-      4 1 55
-      1 2 30
-      drop 2 at 2 after 380 seconds
-      2 1 30
-      1 0 40
+test "a small bag makes a tour longer" {
+  text = "depot 0\nbag 4\nparcel 3 1 2\nparcel 4 2 3\nparcel 0 5 2\n"
+  stdout = """
+    450 seconds, 3 parcels, 12 roads
+    pick up 3 at 0 after 0 seconds
+    0 1 40
+    1 2 30
+    2 3 50
+    pick up 1 at 3 after 120 seconds
+    3 5 20
+    drop 3 at 5 after 140 seconds
+    5 3 20
+    3 2 50
+    2 1 30
+    drop 1 at 1 after 240 seconds
+    1 4 55
+    pick up 2 at 4 after 295 seconds
+    4 1 55
+    1 2 30
+    drop 2 at 2 after 380 seconds
+    2 1 30
+    1 0 40
 
-      """
-    expect tour_of_town(text) == CommandResult { stdout }
-  })
+    """
+  expect_tour(text, stdout)
 }
 
-test "a deadline changes the order of the stops" with scenarios {
-  with_tool(() => {
-    text = "depot 0\nhandling 5\nparcel 3 1 2\nparcel 4 2 3\nparcel 0 5 2 by 150\n"
-    stdout = """
-      410 seconds, 3 parcels, 10 roads
-      pick up 3 at 0 after 5 seconds
-      0 1 40
-      1 2 30
-      2 3 50
-      3 5 20
-      drop 3 at 5 after 150 seconds
-      5 3 20
-      pick up 1 at 3 after 175 seconds
-      3 4 65
-      pick up 2 at 4 after 245 seconds
-      4 1 55
-      drop 1 at 1 after 305 seconds
-      1 2 30
-      drop 2 at 2 after 340 seconds
-      2 1 30
-      1 0 40
+test "a deadline changes the order of the stops" {
+  text = "depot 0\nhandling 5\nparcel 3 1 2\nparcel 4 2 3\nparcel 0 5 2 by 150\n"
+  stdout = """
+    410 seconds, 3 parcels, 10 roads
+    pick up 3 at 0 after 5 seconds
+    0 1 40
+    1 2 30
+    2 3 50
+    3 5 20
+    drop 3 at 5 after 150 seconds
+    5 3 20
+    pick up 1 at 3 after 175 seconds
+    3 4 65
+    pick up 2 at 4 after 245 seconds
+    4 1 55
+    drop 1 at 1 after 305 seconds
+    1 2 30
+    drop 2 at 2 after 340 seconds
+    2 1 30
+    1 0 40
 
-      """
-    expect tour_of_town(text) == CommandResult { stdout }
-  })
+    """
+  expect_tour(text, stdout)
 }
 
-test "parcels that are left are listed with their reasons" with scenarios {
-  with_tool(() => {
-    text = """
-      depot 0
-      bag 5
-      parcel 0 4 1 by 70
-      parcel 6 7 9
-      parcel 1 2 6 by 0
-      parcel 0 1 5 by 40
-      parcel 1 2 1
+test "parcels that are left are listed with their reasons" {
+  text = """
+    depot 0
+    bag 5
+    parcel 0 4 1 by 70
+    parcel 6 7 9
+    parcel 1 2 6 by 0
+    parcel 0 1 5 by 40
+    parcel 1 2 1
 
-      """
-    stdout = """
-      140 seconds, 2 parcels, 4 roads
-      pick up 4 at 0 after 0 seconds
-      0 1 40
-      drop 4 at 1 after 40 seconds
-      pick up 5 at 1 after 40 seconds
-      1 2 30
-      drop 5 at 2 after 70 seconds
-      2 1 30
-      1 0 40
-      left 1: no time
-      left 2: no route
-      left 3: too heavy
+    """
+  stdout = """
+    140 seconds, 2 parcels, 4 roads
+    pick up 4 at 0 after 0 seconds
+    0 1 40
+    drop 4 at 1 after 40 seconds
+    pick up 5 at 1 after 40 seconds
+    1 2 30
+    drop 5 at 2 after 70 seconds
+    2 1 30
+    1 0 40
+    left 1: no time
+    left 2: no route
+    left 3: too heavy
 
-      """
-    expect tour_of_town(text) == CommandResult { exit_code: 1, stdout }
-  })
+    """
+  expect_tour(text, stdout, exit_code: 1)
 }
 
-test "of tours that tie, the one with the lower parcel first wins" with scenarios {
-  with_tool(() => {
-    text = "depot 0\nparcel 4 4 0\nparcel 0 1 1\nparcel 0 0 1 by 0\n"
-    stdout = """
-      165 seconds, 3 parcels, 3 roads
-      pick up 2 at 0 after 0 seconds
-      pick up 3 at 0 after 0 seconds
-      drop 3 at 0 after 0 seconds
-      0 4 70
-      pick up 1 at 4 after 70 seconds
-      drop 1 at 4 after 70 seconds
-      4 1 55
-      drop 2 at 1 after 125 seconds
-      1 0 40
+test "of tours that tie, the one with the lower parcel first wins" {
+  text = "depot 0\nparcel 4 4 0\nparcel 0 1 1\nparcel 0 0 1 by 0\n"
+  stdout = """
+    165 seconds, 3 parcels, 3 roads
+    pick up 2 at 0 after 0 seconds
+    pick up 3 at 0 after 0 seconds
+    drop 3 at 0 after 0 seconds
+    0 4 70
+    pick up 1 at 4 after 70 seconds
+    drop 1 at 4 after 70 seconds
+    4 1 55
+    drop 2 at 1 after 125 seconds
+    1 0 40
 
-      """
-    expect tour_of_town(text) == CommandResult { stdout }
-  })
+    """
+  expect_tour(text, stdout)
 }
 
-test "a tour with no parcels stays at the depot" with scenarios {
-  with_tool(() => {
-    expect tour_of_town("depot 6\nhandling 9\n")
-      == CommandResult { stdout: "0 seconds, 0 parcels, 0 roads\n" }
-  })
+test "a tour with no parcels stays at the depot" {
+  expect_tour("depot 6\nhandling 9\n", "0 seconds, 0 parcels, 0 roads\n")
 }
 
-test "an urgent parcel is taken, even if the tour then delivers fewer" with scenarios {
-  with_tool(() => {
-    text = "depot 0\nparcel 0 1 1 by 40\nparcel 0 2 1 by 70\nparcel 0 4 1 by 70 urgent\n"
-    stdout = """
-      140 seconds, 1 parcels, 2 roads
-      pick up 3 at 0 after 0 seconds
-      0 4 70
-      drop 3 at 4 after 70 seconds
-      4 0 70
-      left 1: no time
-      left 2: no time
+test "an urgent parcel is taken, even if the tour then delivers fewer" {
+  text = "depot 0\nparcel 0 1 1 by 40\nparcel 0 2 1 by 70\nparcel 0 4 1 by 70 urgent\n"
+  stdout = """
+    140 seconds, 1 parcels, 2 roads
+    pick up 3 at 0 after 0 seconds
+    0 4 70
+    drop 3 at 4 after 70 seconds
+    4 0 70
+    left 1: no time
+    left 2: no time
 
-      """
-    expect tour_of_town(text) == CommandResult { exit_code: 1, stdout }
-  })
+    """
+  expect_tour(text, stdout, exit_code: 1)
 }
 
-test "an urgent parcel is taken, even if the tour is then back later" with scenarios {
-  with_tool(() => {
-    text = "depot 0\nparcel 0 1 1 by 40\nparcel 0 4 1 by 70 urgent\n"
-    stdout = """
-      140 seconds, 1 parcels, 2 roads
-      pick up 2 at 0 after 0 seconds
-      0 4 70
-      drop 2 at 4 after 70 seconds
-      4 0 70
-      left 1: no time
+test "an urgent parcel is taken, even if the tour is then back later" {
+  text = "depot 0\nparcel 0 1 1 by 40\nparcel 0 4 1 by 70 urgent\n"
+  stdout = """
+    140 seconds, 1 parcels, 2 roads
+    pick up 2 at 0 after 0 seconds
+    0 4 70
+    drop 2 at 4 after 70 seconds
+    4 0 70
+    left 1: no time
 
-      """
-    expect tour_of_town(text) == CommandResult { exit_code: 1, stdout }
-  })
+    """
+  expect_tour(text, stdout, exit_code: 1)
 }
 
-test "an urgent parcel isn't picked up or dropped any sooner" with scenarios {
-  with_tool(() => {
-    text = "depot 0\nhandling 10\nparcel 0 1 1\nparcel 0 2 1 urgent\n"
-    stdout = """
-      180 seconds, 2 parcels, 4 roads
-      pick up 1 at 0 after 10 seconds
-      pick up 2 at 0 after 20 seconds
-      0 1 40
-      drop 1 at 1 after 70 seconds
-      1 2 30
-      drop 2 at 2 after 110 seconds
-      2 1 30
-      1 0 40
+test "an urgent parcel isn't picked up or dropped any sooner" {
+  text = "depot 0\nhandling 10\nparcel 0 1 1\nparcel 0 2 1 urgent\n"
+  stdout = """
+    180 seconds, 2 parcels, 4 roads
+    pick up 1 at 0 after 10 seconds
+    pick up 2 at 0 after 20 seconds
+    0 1 40
+    drop 1 at 1 after 70 seconds
+    1 2 30
+    drop 2 at 2 after 110 seconds
+    2 1 30
+    1 0 40
 
-      """
-    expect tour_of_town(text) == CommandResult { stdout }
-  })
+    """
+  expect_tour(text, stdout)
 }
 
-test "of two parcels that are otherwise alike, the urgent one is taken" with scenarios {
-  with_tool(() => {
-    text = "depot 0\nbag 1\nparcel 0 1 1 by 40\nparcel 0 1 1 by 40 urgent\n"
-    stdout = """
-      80 seconds, 1 parcels, 2 roads
-      pick up 2 at 0 after 0 seconds
-      0 1 40
-      drop 2 at 1 after 40 seconds
-      1 0 40
-      left 1: no time
+test "of two parcels that are otherwise alike, the urgent one is taken" {
+  text = "depot 0\nbag 1\nparcel 0 1 1 by 40\nparcel 0 1 1 by 40 urgent\n"
+  stdout = """
+    80 seconds, 1 parcels, 2 roads
+    pick up 2 at 0 after 0 seconds
+    0 1 40
+    drop 2 at 1 after 40 seconds
+    1 0 40
+    left 1: no time
 
-      """
-    expect tour_of_town(text) == CommandResult { exit_code: 1, stdout }
-  })
+    """
+  expect_tour(text, stdout, exit_code: 1)
 }
 
-test "ordinary parcels fit in around two urgent ones" with scenarios {
-  with_tool(() => {
-    text = """
-      depot 0
-      bag 4
-      handling 5
-      parcel 0 1 2 by 60
-      parcel 0 4 3 by 80 urgent
-      parcel 4 3 4 by 155 urgent
-      parcel 3 2 1
-      parcel 0 1 5
-      parcel 0 6 1
-      parcel 1 2 1 by 95
+test "ordinary parcels fit in around two urgent ones" {
+  text = """
+    depot 0
+    bag 4
+    handling 5
+    parcel 0 1 2 by 60
+    parcel 0 4 3 by 80 urgent
+    parcel 4 3 4 by 155 urgent
+    parcel 3 2 1
+    parcel 0 1 5
+    parcel 0 6 1
+    parcel 1 2 1 by 95
 
-      """
-    stdout = """
-      285 seconds, 3 parcels, 5 roads
-      pick up 2 at 0 after 5 seconds
-      0 4 70
-      drop 2 at 4 after 80 seconds
-      pick up 3 at 4 after 85 seconds
-      4 3 65
-      drop 3 at 3 after 155 seconds
-      pick up 4 at 3 after 160 seconds
-      3 2 50
-      drop 4 at 2 after 215 seconds
-      2 1 30
-      1 0 40
-      left 1: no time
-      left 5: too heavy
-      left 6: no route
-      left 7: no time
+    """
+  stdout = """
+    285 seconds, 3 parcels, 5 roads
+    pick up 2 at 0 after 5 seconds
+    0 4 70
+    drop 2 at 4 after 80 seconds
+    pick up 3 at 4 after 85 seconds
+    4 3 65
+    drop 3 at 3 after 155 seconds
+    pick up 4 at 3 after 160 seconds
+    3 2 50
+    drop 4 at 2 after 215 seconds
+    2 1 30
+    1 0 40
+    left 1: no time
+    left 5: too heavy
+    left 6: no route
+    left 7: no time
 
-      """
-    expect tour_of_town(text) == CommandResult { exit_code: 1, stdout }
-  })
+    """
+  expect_tour(text, stdout, exit_code: 1)
 }
 
-test "urgent parcels that no tour can take are left, and hold up no others" with scenarios {
-  with_tool(() => {
-    text = """
-      depot 0
-      bag 4
-      parcel 0 6 1 urgent
-      parcel 0 1 5 urgent
-      parcel 0 4 1 by 69 urgent
-      parcel 0 1 1
+test "urgent parcels that no tour can take are left, and hold up no others" {
+  text = """
+    depot 0
+    bag 4
+    parcel 0 6 1 urgent
+    parcel 0 1 5 urgent
+    parcel 0 4 1 by 69 urgent
+    parcel 0 1 1
 
-      """
-    stdout = """
-      80 seconds, 1 parcels, 2 roads
-      pick up 4 at 0 after 0 seconds
-      0 1 40
-      drop 4 at 1 after 40 seconds
-      1 0 40
-      left 1: no route, urgent
-      left 2: too heavy, urgent
-      left 3: no time, urgent
+    """
+  stdout = """
+    80 seconds, 1 parcels, 2 roads
+    pick up 4 at 0 after 0 seconds
+    0 1 40
+    drop 4 at 1 after 40 seconds
+    1 0 40
+    left 1: no route, urgent
+    left 2: too heavy, urgent
+    left 3: no time, urgent
 
-      """
-    expect tour_of_town(text) == CommandResult { exit_code: 4, stdout }
-  })
+    """
+  expect_tour(text, stdout, exit_code: 4)
 }
 
-test "a depot can see that an urgent parcel stayed behind" with scenarios {
-  with_tool(() => {
-    text = "depot 0\nparcel 0 1 1 by 39 urgent\nparcel 0 4 1 by 70\n"
-    stdout = """
-      140 seconds, 1 parcels, 2 roads
-      pick up 2 at 0 after 0 seconds
-      0 4 70
-      drop 2 at 4 after 70 seconds
-      4 0 70
-      left 1: no time, urgent
+test "a depot can see that an urgent parcel stayed behind" {
+  text = "depot 0\nparcel 0 1 1 by 39 urgent\nparcel 0 4 1 by 70\n"
+  stdout = """
+    140 seconds, 1 parcels, 2 roads
+    pick up 2 at 0 after 0 seconds
+    0 4 70
+    drop 2 at 4 after 70 seconds
+    4 0 70
+    left 1: no time, urgent
 
-      """
-    expect tour_of_town(text) == CommandResult { exit_code: 4, stdout }
-  })
+    """
+  expect_tour(text, stdout, exit_code: 4)
 }
 
-test "an urgent parcel is marked after any reason, and an ordinary one isn't" with scenarios {
-  with_tool(() => {
-    text = """
-      depot 0
-      bag 5
-      parcel 0 1 1 by 39 urgent
-      parcel 0 4 1 by 70
-      parcel 6 7 1 urgent
-      parcel 1 2 6
-      parcel 1 2 6 urgent
+test "an urgent parcel is marked after any reason, and an ordinary one isn't" {
+  text = """
+    depot 0
+    bag 5
+    parcel 0 1 1 by 39 urgent
+    parcel 0 4 1 by 70
+    parcel 6 7 1 urgent
+    parcel 1 2 6
+    parcel 1 2 6 urgent
 
-      """
-    stdout = """
-      140 seconds, 1 parcels, 2 roads
-      pick up 2 at 0 after 0 seconds
-      0 4 70
-      drop 2 at 4 after 70 seconds
-      4 0 70
-      left 1: no time, urgent
-      left 3: no route, urgent
-      left 4: too heavy
-      left 5: too heavy, urgent
+    """
+  stdout = """
+    140 seconds, 1 parcels, 2 roads
+    pick up 2 at 0 after 0 seconds
+    0 4 70
+    drop 2 at 4 after 70 seconds
+    4 0 70
+    left 1: no time, urgent
+    left 3: no route, urgent
+    left 4: too heavy
+    left 5: too heavy, urgent
 
-      """
-    expect tour_of_town(text) == CommandResult { exit_code: 4, stdout }
-  })
+    """
+  expect_tour(text, stdout, exit_code: 4)
 }
 
-test "an ordinary parcel may decide which of two urgent ones is left" with scenarios {
-  with_tool(() => {
-    text = """
-      depot 0
-      bag 1
-      parcel 0 1 1 by 40 urgent
-      parcel 0 4 1 by 70 urgent
-      parcel 4 3 1 by 135
+test "an ordinary parcel may decide which of two urgent ones is left" {
+  text = """
+    depot 0
+    bag 1
+    parcel 0 1 1 by 40 urgent
+    parcel 0 4 1 by 70 urgent
+    parcel 4 3 1 by 135
 
-      """
-    stdout = """
-      255 seconds, 2 parcels, 5 roads
-      pick up 2 at 0 after 0 seconds
-      0 4 70
-      drop 2 at 4 after 70 seconds
-      pick up 3 at 4 after 70 seconds
-      4 3 65
-      drop 3 at 3 after 135 seconds
-      3 2 50
-      2 1 30
-      1 0 40
-      left 1: no time, urgent
+    """
+  stdout = """
+    255 seconds, 2 parcels, 5 roads
+    pick up 2 at 0 after 0 seconds
+    0 4 70
+    drop 2 at 4 after 70 seconds
+    pick up 3 at 4 after 70 seconds
+    4 3 65
+    drop 3 at 3 after 135 seconds
+    3 2 50
+    2 1 30
+    1 0 40
+    left 1: no time, urgent
 
-      """
-    expect tour_of_town(text) == CommandResult { exit_code: 4, stdout }
-  })
+    """
+  expect_tour(text, stdout, exit_code: 4)
 }
 
 fn text_of(drawn: Jobs) -> Text {
@@ -538,12 +516,13 @@ fn text_of(drawn: Jobs) -> Text {
   text
 }
 
-test "the marks and the exit code say whether each parcel that isn't dropped is urgent" (seed: u64)
-    with scenarios {
+test "the marks and the exit code say whether each parcel that isn't dropped is urgent" (
+  seed: u64,
+) {
   var rng = random.new(seed)
   parcel_count = rng.below(7)
   drawn = drawn_jobs(edit rng, 8, parcel_count)
-  with_tool(() => {
+  with_town(() => {
     CommandResult { exit_code, stdout, .. } = tour_of_town(text_of(drawn))
     var expected_code: u8 = 0, marks = 0
     for index, parcel in drawn.parcels {
@@ -560,23 +539,21 @@ test "the marks and the exit code say whether each parcel that isn't dropped is 
   })
 }
 
-test "jobs need no last line feed" with scenarios {
-  with_tool(() => {
-    text = "depot 0\nparcel 0 1 1 by 40\nparcel 0 4 1 by 70 urgent"
-    stdout = """
-      140 seconds, 1 parcels, 2 roads
-      pick up 2 at 0 after 0 seconds
-      0 4 70
-      drop 2 at 4 after 70 seconds
-      4 0 70
-      left 1: no time
+test "jobs need no last line feed" {
+  text = "depot 0\nparcel 0 1 1 by 40\nparcel 0 4 1 by 70 urgent"
+  stdout = """
+    140 seconds, 1 parcels, 2 roads
+    pick up 2 at 0 after 0 seconds
+    0 4 70
+    drop 2 at 4 after 70 seconds
+    4 0 70
+    left 1: no time
 
-      """
-    expect tour_of_town(text) == CommandResult { exit_code: 1, stdout }
-  })
+    """
+  expect_tour(text, stdout, exit_code: 1)
 }
 
-test "a map needs no last line feed" with scenarios {
+test "a map needs no last line feed" {
   with_tool(() => {
     write_file("a.map", "junctions 2\n0:\n1: 0/4")
     expect run_command("build a.map a.ch").exit_code == 0
@@ -584,8 +561,8 @@ test "a map needs no last line feed" with scenarios {
   })
 }
 
-test "a misplaced or repeated urgent makes its line bad" with scenarios {
-  with_tool(() => {
+test "a misplaced or repeated urgent makes its line bad" {
+  with_town(() => {
     expected = jobs.Problem.unknown_line.message
     expect tour_of_town("depot 0\nparcel 0 1 1 urgent\nparcel 0 4 1 urgent by 70\n")
       == refusal(2, "a.jobs: line 3: {expected}")
@@ -594,8 +571,8 @@ test "a misplaced or repeated urgent makes its line bad" with scenarios {
   })
 }
 
-test "tour refuses bad jobs and bad files, and prints nothing" with scenarios {
-  with_tool(() => {
+test "tour refuses bad jobs and bad files, and prints nothing" {
+  with_town(() => {
     expect tour_of_town("parcel 0 1 1\n\nparcel 2 8 1\ndepot 0\n")
       == refusal(2, "a.jobs: line 3: it names a junction that isn't on the map")
     expect tour_of_town("parcel 0 1 1\n") == refusal(2, "a.jobs: it names no depot")
@@ -610,7 +587,7 @@ test "tour refuses bad jobs and bad files, and prints nothing" with scenarios {
   })
 }
 
-test "tour refuses a forged hierarchy whose route doubles back" with scenarios {
+test "tour refuses a forged hierarchy whose route doubles back" {
   with_tool(() => {
     write_file("a.ch", doubling_back().file())
     write_file("a.jobs", "depot 0\nparcel 2 3 1\n")
@@ -627,6 +604,6 @@ table Concurrent | arguments: Str {
 test "two commands at once act as if one ran after the other" (
   first: Concurrent,
   second: Concurrent,
-) with scenarios {
+) {
   with_tool(() => check_concurrent(first.arguments, second.arguments))
 }
