@@ -14,11 +14,24 @@ pub fn with_tool(scene: fn()) {
 pub const town =
   "junctions 8\n0: 1/40 4/70\n1: 2/30 4/55\n2: 3/50\n3: 4/65 5/20\n4:\n5:\n6: 7/10\n7:\n"
 
+// It has a doubled road, a loop, two of the longest roads, an island and CR LF line ends.
+pub const odd_map = "junctions 6\r\n0: 1/50 1/40 0/7\r\n1: 2/4294967295 0/45\r\n2: 3/4294967295\r\n3:\r\n4: 5/9\r\n5:\r\n"
+
 // The machine also has town.map, and town.ch, which is built from it.
 pub fn with_town(scene: fn()) {
   with_tool(() => {
     write_file("town.map", town)
     expect run_command("build town.map town.ch").exit_code == 0
+    scene()
+  })
+}
+
+// The same, with odd.map and odd.ch.
+pub fn with_odd_map(scene: fn()) {
+  with_tool(() => {
+    write_file("odd.map", odd_map)
+    CommandResult { exit_code, stdout, .. } = run_command("build odd.map odd.ch --threads 2")
+    expect exit_code == 0 and stdout == ""
     scene()
   })
 }

@@ -3,7 +3,7 @@ import server/scenarios {
   check_all_or_nothing, read_file, read_file_bytes, run_command, write_file,
 }
 import ../continent
-import ../main { refusal, village, with_tool }
+import ../main { odd_map, refusal, village, with_odd_map, with_tool }
 import ../small_maps { file_of, map_of }
 
 with scenarios
@@ -45,6 +45,22 @@ test "bad files are refused, and a map is never overwritten by its hierarchy" {
     expect run_command("build village.map ./village.map")
       == refusal(2, "the hierarchy would overwrite its own map")
     expect read_file("village.map") == village
+  })
+}
+
+test "a map that has been built once still isn't overwritten" {
+  with_odd_map(() => {
+    expect run_command("build odd.map ./odd.map")
+      == refusal(2, "the hierarchy would overwrite its own map")
+    expect read_file("odd.map") == odd_map
+  })
+}
+
+test "a road can't take no time" {
+  with_tool(() => {
+    write_file("zero.map", "junctions 3\n0: 1/40\n1: 2/0\n2:\n")
+    expect run_command("build zero.map zero.ch")
+      == refusal(2, "zero.map: line 3: a road has to take from 1 to 4294967295 seconds")
   })
 }
 

@@ -1,6 +1,6 @@
 // The `check` command.
 import server/scenarios { CommandResult, run_command, write_file }
-import ../main { refusal, town, village, with_tool, with_town }
+import ../main { refusal, town, village, with_odd_map, with_tool, with_town }
 
 with scenarios
 
@@ -21,6 +21,14 @@ test "check passes a map's own hierarchy, and no other" {
     write_file("village.map", village.replace("3/5", "3/6"))
     expect run_command("check village.map v.ch")
       == refusal(1, "from 2 to 3: the hierarchy has a road or a time that the map doesn't")
+  })
+}
+
+test "check fails a map that has only some of the hierarchy's junctions" {
+  with_odd_map(() => {
+    write_file("pair.map", "junctions 2\n0: 1/40\n1:\n")
+    expect run_command("check pair.map odd.ch")
+      == refusal(1, "the files have different numbers of junctions")
   })
 }
 

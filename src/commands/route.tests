@@ -1,7 +1,7 @@
 // The `route` command.
 import server/scenarios { CommandResult, run_command, write_file }
 import ../continent
-import ../main { refusal, with_tool }
+import ../main { refusal, with_odd_map, with_tool }
 import ../small_maps { file_of }
 
 with scenarios
@@ -20,6 +20,20 @@ test "build, and then route" {
     expect run_command("route v.ch 0 5") == refusal(2, "there's no junction 5: they go from 0 to 4")
     expect run_command("route v.ch -1 0")
       == refusal(2, "there's no junction -1: they go from 0 to 4")
+  })
+}
+
+test "a route takes the quickest of doubled roads, and its time may outgrow 32 bits" {
+  with_odd_map(() => {
+    stdout = """
+      8589934630 seconds, 3 roads, 5 junctions visited
+      3 2 4294967295
+      2 1 4294967295
+      1 0 40
+
+      """
+    expect run_command("route odd.ch 3 0") == CommandResult { stdout }
+    expect run_command("route odd.ch 0 5") == refusal(1, "there's no route from 0 to 5")
   })
 }
 

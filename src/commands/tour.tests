@@ -3,7 +3,7 @@ import random
 import server/scenarios { CommandResult, run_command, write_file }
 import ../continent
 import ../jobs { Jobs }
-import ../main { refusal, with_tool, with_town }
+import ../main { refusal, with_odd_map, with_tool, with_town }
 import ../plain_hierarchy { doubling_back }
 import ../plain_tour { drawn_jobs }
 import ../small_maps { file_of }
@@ -402,6 +402,38 @@ test "jobs need no last line feed" {
 
     """
   expect_tour(text, stdout, exit_code: 1)
+}
+
+test "jobs may have tabs, CR LF and leading zeros, and a tour may outgrow 32 bits" {
+  text =
+    "parcel 1 0 2\tby 040\turgent \r\n\r\nparcel 2 3 1\r\n\tdepot 001\r\nparcel 4 5 1 urgent\r\n"
+  stdout = """
+    17179869260 seconds, 2 parcels, 6 roads
+    pick up 1 at 1 after 0 seconds
+    1 0 40
+    drop 1 at 0 after 40 seconds
+    0 1 40
+    1 2 4294967295
+    pick up 2 at 2 after 4294967375 seconds
+    2 3 4294967295
+    drop 2 at 3 after 8589934670 seconds
+    3 2 4294967295
+    2 1 4294967295
+    left 3: no route, urgent
+
+    """
+  with_odd_map(() => {
+    write_file("far.jobs", text)
+    expect run_command("tour odd.ch far.jobs") == CommandResult { exit_code: 4, stdout }
+  })
+}
+
+test "a second bag line is bad even if it agrees, and is reported before a missing depot" {
+  with_odd_map(() => {
+    write_file("bags.jobs", "bag 5\nparcel 0 1 1 urgent\nbag 5\n")
+    expect run_command("tour odd.ch bags.jobs")
+      == refusal(2, "bags.jobs: line 3: an earlier line has set this already")
+  })
 }
 
 test "a misplaced or repeated urgent makes its line bad" {
