@@ -1,6 +1,6 @@
 import random
 import ./contraction { default_witness_limit }
-import ./small_maps { Pace, Sketch, hierarchy_of, map_of, plain_times }
+import ./small_maps { Pace, Sketch, expect_exact_routes, hierarchy_of, map_of }
 
 fn check_against(map: RoadMap, built_from: RoadMap, trip_count: Size, seed: u64) -> List<Int> {
   check(map, hierarchy_of(built_from, default_witness_limit), trip_count, seed)
@@ -49,18 +49,6 @@ fn Sketch.after(self, work: Roadwork) -> Sketch {
   Sketch { ..self, roads }
 }
 
-fn expect_right_routes(map: RoadMap, hierarchy: Hierarchy) {
-  for from in 0..map.junction_count {
-    for to, quickest in plain_times(map, from) {
-      found = routing.find(hierarchy, from, to).route
-      expect found?.seconds == quickest
-      for road in (found else continue).roads {
-        expect map.roads.has(road) or map.roads.has(Road { ..road, from: road.to, to: road.from })
-      }
-    }
-  }
-}
-
 test "after any roadworks, the old hierarchy passes only if every route is still right" (
   sketch: Sketch,
   works: [Roadwork; 3],
@@ -72,7 +60,7 @@ test "after any roadworks, the old hierarchy passes only if every route is still
   for work in works {
     changed = changed.after(work)
     map = changed.road_map()
-    if passes(map, hierarchy, seed) { expect_right_routes(map, hierarchy) }
+    if passes(map, hierarchy, seed) { expect_exact_routes(map, hierarchy, 1) }
   }
 }
 

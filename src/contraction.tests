@@ -2,7 +2,7 @@ import random
 import ./continent
 import ./page { no_junction }
 import ./plain_contraction
-import ./small_maps { Sketch, encode, hierarchy_of, map_of, window_onto }
+import ./small_maps { Sketch, encode, hierarchy_of, map_of, square, tangle, window_onto }
 import ./soundness
 
 // Returns the quickest time between every two nodes, by Floyd and Warshall's algorithm.
@@ -41,11 +41,17 @@ test "no round changes the time between two junctions that are left" (sketch: Sk
 }
 
 test "opposite corners of a square both propose the diagonal" {
-  square = overlay_of<Int>(map_of(4, [(0, 1, 5), (1, 2, 5), (2, 3, 5), (3, 0, 5)]))
+  overlay = overlay_of<Int>(square())
   var estimates = List.filled(4, Estimate {})
   is_chosen = [false, true, false, true]
-  (proposals, _) =
-    contract_batch(square, window_onto(square), is_chosen, 0, edit estimates, default_witness_limit)
+  (proposals, _) = contract_batch(
+    overlay,
+    window_onto(overlay),
+    is_chosen,
+    0,
+    edit estimates,
+    default_witness_limit,
+  )
   expect proposals.by_page[0].map(proposal => (proposal.via, proposal.link.seconds))
     == [(1, 10), (3, 10)]
 }
@@ -83,9 +89,7 @@ test "a small map has the plain version's bytes" (sketch: Sketch, limit: u8) {
 
 test "so has a tangle, whatever the size of its times" (seed: u64, limit: u8) {
   var rng = random.new(seed)
-  longest = (2 << rng.below(32)) - 1
-  roads = List.filled_by(90, _ => (rng.below(40), rng.below(40), 1 + rng.below(longest)))
-  expect_plain_bytes(map_of(40, roads), limit)
+  expect_plain_bytes(tangle(edit rng, 40, 90), limit)
 }
 
 const hub_size = 4000

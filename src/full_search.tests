@@ -1,8 +1,8 @@
 import ./first_overlay { overlay_of }
-import ./small_maps { map_of }
+import ./small_maps { square }
 
 test "labels start again when they run out of room" {
-  overlay = overlay_of<u32>(map_of(4, [(0, 1, 5), (1, 2, 5), (2, 3, 5), (3, 0, 5)]))
+  overlay = overlay_of<u32>(square())
   links = overlay.links_of(1)
   var search = FullSearch.new()
   search.origin = Int.min_value() + each(0..60)

@@ -7,7 +7,7 @@ import ./plain_contraction
 import ./plain_hierarchy { PlainHierarchy }
 import ./road_map { RoadMap }
 import ./routing
-import ./small_maps { Sketch, encode, file_of, map_of }
+import ./small_maps { Sketch, encode, file_of, tangle }
 
 fn sample() -> List<u8> { file_of(continent.generate(12, 1), 0) }
 
@@ -75,10 +75,8 @@ test "a file has just the rows that were built, however long they and their time
   limit: u8,
 ) {
   var rng = random.new(seed)
-  longest = (2 << rng.below(32)) - 1
-  roads =
-    List.filled_by(rng.below(150), _ => (rng.below(30), rng.below(30), 1 + rng.below(longest)))
-  expect_stored(map_of(30, roads), limit)
+  road_count = rng.below(150)
+  expect_stored(tangle(edit rng, 30, road_count), limit)
 }
 
 test "so has one that's written in several batches, and read in other sections" {

@@ -1,11 +1,11 @@
 import ./first_overlay { overlay_of }
-import ./small_maps { map_of, window_onto }
+import ./small_maps { map_of, square, window_onto }
 
 // Tests don't keep the graph that the claims are about.
 fn unused() -> ProofOnly<Graph> { proof_only(Graph { junctions: [], rows: [] }) }
 
 test "labels start again when they run out of room" {
-  window = window_onto(overlay_of<u32>(map_of(4, [(0, 1, 5), (1, 2, 5), (2, 3, 5), (3, 0, 5)])))
+  window = window_onto(overlay_of<u32>(square()))
   var search = QuickSearch.new()
   search.origin = i32(max_origin - each(0..30))
   for avoided in [1, 3, 1, 3] {

@@ -1,10 +1,13 @@
-// Maps for other modules' tests.
+// Maps and helpers for other modules' tests.
+import random
 import ./contraction
 import ./hierarchy { Hierarchy, Section }
 import ./hierarchy_file
 import ./overlay { Overlay }
 import ./page { Width }
 import ./road_map { Road, RoadMap, Seconds }
+import ./routing
+import ./soundness
 import ./window { Window }
 
 // With so few junctions and times, generated maps are full of ties, loops, doubled roads and
@@ -33,6 +36,32 @@ pub fn map_of(junction_count: Int, roads: [(Int, Int, Int)]) -> RoadMap {
   }
 }
 
+// Four junctions in a ring. The road from 3 to 0 takes `last_side` seconds, and the others take 5.
+pub fn square(last_side: Int = 5) -> RoadMap {
+  map_of(4, [(0, 1, 5), (1, 2, 5), (2, 3, 5), (3, 0, last_side)])
+}
+
+// A grid of `side` by `side` junctions, on which every road takes a second, so many routes tie.
+pub fn tied_grid(side: Int) -> RoadMap {
+  var roads = List<(Int, Int, Int)>()
+  for junction in 0..side * side {
+    if junction % side < side - 1 { roads.push((junction, junction + 1, 1)) }
+    if junction < side * (side - 1) { roads.push((junction, junction + side, 1)) }
+  }
+
+  map_of(side * side, roads)
+}
+
+// Roads between random junctions. Their times have up to some number of bits, from 1 to 32.
+pub fn tangle(edit rng: random.Rng, junction_count: Size, road_count: Size) -> RoadMap {
+  longest = (2 << rng.below(32)) - 1
+  roads = List.filled_by(road_count, _ => {
+    (rng.below(junction_count), rng.below(junction_count), 1 + rng.below(longest))
+  })
+
+  map_of(junction_count, roads)
+}
+
 // Returns the quickest time from one junction to each of the others, by trying every road until
 // nothing improves. It shares no code with the searches that it checks.
 pub fn plain_times(map: RoadMap, from: Int) -> List<Int?> {
@@ -51,6 +80,28 @@ pub fn plain_times(map: RoadMap, from: Int) -> List<Int?> {
   }
 
   times
+}
+
+// Checks the routes from every `step`th junction to every junction against a map.
+pub fn expect_exact_routes(map: RoadMap, built: Hierarchy, step: Int) {
+  expect soundness.is_sound(built)
+  real_roads =
+    Set.of(map.roads + map.roads.map(road => Road { ..road, from: road.to, to: road.from }))
+  for from in 0..map.junction_count by step {
+    for to, expected in plain_times(map, from) {
+      answer = routing.find(built, from, to)
+      expect answer.route?.seconds == expected
+      route = answer.route else continue
+
+      var here = from
+      for road in route.roads {
+        expect road.from == here and real_roads.has(road)
+        here = road.to
+      }
+
+      expect here == to and route.roads.sum(road => Int(road.seconds)) == route.seconds
+    }
+  }
 }
 
 pub fn window_onto<W: Width>(overlay: Overlay<W>) -> Window {

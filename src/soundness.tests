@@ -2,7 +2,7 @@ import random
 import ./numbers { Numbers }
 import ./plain_contraction
 import ./plain_hierarchy { PlainHierarchy, bend, ring }
-import ./small_maps { map_of }
+import ./small_maps { tangle }
 
 fn is_sound_after(change: fn(edit Section)) -> Bool {
   var changed = bend().in_sections()
@@ -52,9 +52,7 @@ test "a section that isn't the last has to be full" {
 // With no witness searches, a tangle has rows that are too long for one vector.
 test "it agrees with the plain version, whichever link is changed" (seed: u64) {
   var rng = random.new(seed)
-  longest = (2 << rng.below(32)) - 1
-  roads = List.filled_by(60, _ => (rng.below(16), rng.below(16), 1 + rng.below(longest)))
-  (built, _) = plain_contraction.build(map_of(16, roads), 0)
+  (built, _) = plain_contraction.build(tangle(edit rng, 16, 60), 0)
   expect is_sound(built.in_sections())
   for _ in 0..20 {
     var changed = copy built

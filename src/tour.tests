@@ -3,7 +3,7 @@ import ./contraction { default_witness_limit }
 import ./jobs { Parcel }
 import ./plain_tour { PlainStop, PlainTour, best_plain_tour, drawn_jobs }
 import ./road_map { RoadMap }
-import ./small_maps { Sketch, hierarchy_of, map_of, plain_times }
+import ./small_maps { Sketch, hierarchy_of, map_of, plain_times, tied_grid }
 
 fn Tour.without_roads(self) -> PlainTour {
   stops = @stops.map(stop => PlainStop {
@@ -54,13 +54,8 @@ test "a tour is the best on the original map, whatever the witness limit" (
 }
 
 test "a tour is the best on a grid where everything ties" (seed: u64) {
-  var rng = random.new(seed), roads = List<(Int, Int, Int)>()
-  for junction in 0..16 {
-    if junction % 4 < 3 { roads.push((junction, junction + 1, 1)) }
-    if junction < 12 { roads.push((junction, junction + 4, 1)) }
-  }
-
-  expect_best_tour(map_of(16, roads), drawn_jobs(edit rng, 16, 4))
+  var rng = random.new(seed)
+  expect_best_tour(tied_grid(4), drawn_jobs(edit rng, 16, 4))
 }
 
 test "a parcel that's left gets the first reason that fits" {

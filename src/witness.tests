@@ -4,7 +4,7 @@ import ./first_overlay { overlay_of }
 import ./page { page_size }
 import ./plain_contraction
 import ./road_map { RoadMap }
-import ./small_maps { Sketch, map_of, plain_times, window_onto }
+import ./small_maps { Sketch, map_of, plain_times, square, window_onto }
 
 const no_limit = 1_000_000
 
@@ -87,10 +87,6 @@ test "a full search proposes just the needed shortcuts, and a short one at least
     expect needed.all(pair => proposed.has(pair))
     expect proposed == pairs_at(map, node, avoided, limit % 8)  // A new searcher agrees.
   }
-}
-
-fn square(last_side: Int) -> RoadMap {
-  map_of(4, [(0, 1, 5), (1, 2, 5), (2, 3, 5), (3, 0, last_side)])
 }
 
 test "a detour that ties is a witness, and a slower one isn't" {
