@@ -1,10 +1,10 @@
 #!/bin/sh
 # Times the load that the tool is tuned for: four million junctions, built on one thread and on all
-# cores, and then ten routes. The checksum of 4000.ch is that of the first, untuned version. The
-# others are what the version whose default was 4000 gave with --witness-limit 100000.
+# cores, and then ten routes.
 #
 #   PROGRAM=tmp/main slow/load.sh
 set -eu
+. "$(dirname "$0")/../test/helpers.sh"
 
 folder=$(mktemp -d)
 trap 'rm -r "$folder"' EXIT
@@ -26,8 +26,7 @@ measure "ten routes" sh -ec '
 
 cd "$folder"
 cmp one.ch all.ch
-cksum 4000.ch all.ch routes > sums
-diff - sums <<END
+expect_checksums 4000.ch all.ch routes <<END
 725400917 190560344 4000.ch
 1293306320 190558456 all.ch
 2723481803 231192 routes

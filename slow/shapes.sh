@@ -1,32 +1,25 @@
 #!/bin/sh
-# Times two maps that each take about half a minute with the default witness limit. The checksums are
-# those that the version whose default was 4000 wrote with --witness-limit 100000.
+# Times two maps that each take about half a minute with the default witness limit.
 #
 #   PROGRAM=tmp/main slow/shapes.sh
 set -eu
+. "$(dirname "$0")/../test/helpers.sh"
 
 folder=$(mktemp -d)
 trap 'rm -r "$folder"' EXIT
 
-# Makes a map called $1 of $2 junctions, in which the awk code $3 prints the roads of junction i.
+# Builds and checks the map on standard input, and calls it $1.
 measure() {
-  awk -v n="$2" '
-    function drawn() { x = x * 16807 % 2147483647; return 55 + x % 11 }
-    BEGIN {
-      x = 1; print "junctions " n
-      for (i = 0; i < n; i++) { printf "%d:", i; '"$3"'; print "" }
-    }' > "$folder/map"
+  cat > "$folder/map"
   env time -f "$1: %e s, %M KB" "$PROGRAM" build "$folder/map" "$folder/$1.ch"
   "$PROGRAM" check "$folder/map" "$folder/$1.ch"
 }
 
-measure grid 250000 'if (i % 500) printf " %d/%d", i - 1, drawn()
-  if (i >= 500) printf " %d/%d", i - 500, drawn()'
-measure wheel 100000 'if (i > 0) printf " 0/%d %d/%d", 50 + i % 7, i % (n - 1) + 1, 1 + i % 5'
+print_grid 500 'drawn()' | measure grid
+print_wheel 100000 | measure wheel
 
 cd "$folder"
-cksum grid.ch wheel.ch > sums
-diff - sums <<END
+expect_checksums grid.ch wheel.ch <<END
 831287105 31709624 grid.ch
 2148255305 5523080 wheel.ch
 END

@@ -1,14 +1,12 @@
 #!/bin/sh
-# A million junctions are more than one window serves, and their files are read in many pieces. The
-# checksums of a.map and 4000.ch are those of the first, untuned version. That of a.ch is what the
-# version whose default was 4000 wrote with --witness-limit 100000.
+# A million junctions are more than one window serves, and their files are read in many pieces.
 set -eu
+. "$(dirname "$0")/helpers.sh"
 
 "$PROGRAM" generate a.map --junctions 1000000
 "$PROGRAM" build a.map a.ch
 "$PROGRAM" build a.map 4000.ch --witness-limit 4000
-cksum a.map 4000.ch a.ch > sums
-diff - sums <<END
+expect_checksums a.map 4000.ch a.ch <<END
 2459051670 21280288 a.map
 2755531303 47187512 4000.ch
 3850926736 47188376 a.ch
