@@ -136,7 +136,6 @@ pub proof fn link_is_a_ride(hierarchy: Hierarchy, roads: [Road], a: Int, b: Int)
 
   (low, high) = (min(a, b), max(a, b))
   hierarchy.links_are_sound(low)
-  prove has_real_roads(hierarchy, roads, low)
   if hierarchy.row(low).first_where(link => link.to == high) is some(link) {
     if link.via == no_junction {
       rides.road_is_a_ride(

@@ -230,14 +230,12 @@ proof fn goes_round(round: Round, roads: [Road], middle: Int, source: Int, targe
 
   // Both ends stay, and have either a shortcut, which is offered to each, or a witness.
   (a, b, seconds) = (row[source].to, row[target].to, row[source].seconds + row[target].seconds)
-  prove round.stays(a) and round.stays(b) and a != b
-  prove is_bypassed(round.before, round.is_chosen, round.proposed, middle)
-  prove has_way_round(round.before, round.is_chosen, round.proposed, middle, source, target)
   if round.proposed.row(a).first_where(entry => entry.to == b and entry.seconds <= seconds)
       is some(shortcut) {
-    round.shortcut_stays(a, shortcut)
     gaps_are_distances(round.before, roads, a, a, a)
     gaps_are_distances(round.before, roads, b, b, b)
+
+    // The shortcut is the first step from each end to the other.
     heads_for(round, roads, a, shortcut, b, seconds)
     heads_for(round, roads, b, Entry { ..shortcut, to: a }, a, seconds)
   } else {
@@ -369,23 +367,6 @@ proof fn row_is_exact(
     rounds.is_under_way(graph, retired, roads, junction_count),
     0 <= node < graph.rows.size
   claim is_exact_row(graph.retired(node), retired + more, roads, junction_count)
-
-  row = graph.retired(node)
-  prove every to in 0..junction_count {
-    to == row.junction
-      or not is_left(retired + more, to, junction_count)
-      or distance(roads, row.junction, to) == too_long
-      or any link in row.links {
-        link.seconds + distance(roads, link.to, to) <= distance(roads, row.junction, to)
-      }
-  } by {
-    if to != row.junction
-        and is_left(retired + more, to, junction_count)
-        and distance(roads, row.junction, to) < too_long {
-      other = graph.junctions.find_where(junction => junction == to) else 0
-      prove row.links.has(rows.moved(first_step(graph, roads, node, other), graph.junctions))
-    }
-  }
 }
 
 pub proof fn starts_with_distances(graph: Graph, roads: [Road], junction_count: Int) {

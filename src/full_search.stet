@@ -172,8 +172,6 @@ inline fn FullSearch.explore<W: Width>(
         is_truly_queued(@queue[at], @origin, graph, is_avoided, source.to)
       }
 
-      invariant is_truly_queued(QueuedNode { label, node }, @origin, graph, is_avoided, source.to)
-
       prove node < overlay.node_count and graph.has_twin(node, graph.row(node)[index])
       proof detours.goes_on(
         graph,

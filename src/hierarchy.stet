@@ -242,7 +242,6 @@ pub fn Hierarchy.links_of(self, rank: Int) -> List<SectionLink> {
   claim never panics
   claim result == @row(rank)
 
-  proof @row_is_in_section(rank)
   (section, row) = (rank / section_size, rank % section_size)
   (start, end) = @sections[section].span(row)
   List.filled_by(end - start, index => @sections[section].link_at(start + index))

@@ -78,16 +78,15 @@ proof fn keeps_a_link(round: Round, node: Int, entry: Entry, road: Road) {
   require stands_for(round.before, node, entry, road)
   claim is_kept(round.retired(), road) or is_in_graph(round.after, road)
 
-  twin = round.before.twin(node, entry)
   if not round.stays(node) {
     retires_a_link(round, node, entry, road)
   } else if not round.stays(entry.to) {
-    retires_a_link(round, entry.to, twin, road)
+    // Its twin retires with the far end.
+    retires_a_link(round, entry.to, round.before.twin(node, entry), road)
   } else {
     round.keeps(node, entry)
     round.renumbers(node)
     round.renumbers(entry.to)
-    prove is_in_graph(round.after, road)
   }
 }
 

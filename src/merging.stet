@@ -46,6 +46,8 @@ pub fn merge<W: Width>(
     invariant pages.size == min(wave, bounds.size - 1)
     invariant overlay.still_has(before, bounds[pages.size])
       and still_propose(proposals, proposed, bounds[pages.size], is_removed.size)
+
+    // Each page so far is the merge of its nodes. Without this line, the proof takes a long search.
     invariant every index, page in pages {
       is_page_of(page, kept_on(is_removed, index), before, proposed, new_numbers)
     }
@@ -91,8 +93,6 @@ fn renumber(is_removed: [Bool]) -> Numbering {
   var new_numbers = List.filled(is_removed.size, u32(0)), bounds: List<Int> = [0]
   var node_count = u32(0), page_end = page_size
   for node, is_gone in is_removed {
-    invariant node_count == nodes_with(is_removed, false, node).size
-    invariant every each in 0..node { new_numbers[each] == graphs.new_number(is_removed, each) }
     invariant bounds.size == max(Int(node_count).ceil_div(page_size), 1)
       and page_end == bounds.size * page_size
       and bounds[0] == 0

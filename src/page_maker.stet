@@ -359,9 +359,7 @@ fn merge_long_row<W: Width>(
       old_count += 1
       prove entries_of(links, vias)[..old_count] == kept + [winner.entry()]
     } else {
-      spec earlier = winners(added)
       added.push(winner)
-      prove winners(added) == earlier + [winner.entry()]
     }
   }
 

@@ -23,12 +23,6 @@ proof fn are_all_paired<W: Width>(proposals: [Proposals<W>], graph: Graph, is_ch
       every entry in batch.at(node) { proposed_at(proposals, node).has(entry) }
     }
   }
-
-  prove every node in 0..is_chosen.size {
-    every entry in proposed_at(proposals, node) {
-      any batch in proposals { batch.at(node).has(entry) }
-    }
-  }
 }
 
 spec fn has_bypassed_all<W: Width>(

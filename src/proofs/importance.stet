@@ -278,9 +278,6 @@ proof fn is_compared_again<W: Width>(
   batch = batches.batch_of(bounds, a)
   (choice, first, end) = (choices[batch], bounds[batch], bounds[batch + 1])
   prove choice.is_candidate(first, a)
-  if first <= b < end {
-    prove choice.ends_as(overlay, estimates, first, b, true) and choice.is_candidate(first, b)
-  }
 }
 
 proof fn something_is_chosen<W: Width>(
@@ -362,7 +359,6 @@ proof fn scrambles_apart(a: u64, b: u64) {
   shifts_are_undone(b2)
   products_differ(a3, b3)
   shifts_are_undone(a4)
-  shifts_are_undone(b4)
 }
 
 const first_factor: u64 = 0xbf58_476d_1ce4_e5b9

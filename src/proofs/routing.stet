@@ -221,7 +221,6 @@ proof fn meeting_is_quickest(
   if not is_exact(hierarchy, roads) { return }
   climbs_meet(hierarchy, roads, best, one, other, one.start, other.start)
   one.is_no_quicker_than_roads(hierarchy, roads, best.rank)
-  other.is_no_quicker_than_roads(hierarchy, roads, best.rank)
   gaps_are_distances(hierarchy, roads, one.start, best.rank, other.start)
   gaps_are_distances(hierarchy, roads, other.start, best.rank, best.rank)
 }

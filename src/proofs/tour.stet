@@ -50,7 +50,6 @@ proof fn best_order_beats(jobs: Jobs, roads: [Road], times: Times, order: [u8], 
 
     // The other tour's order is one that the search had to beat, even with the quickest roads.
     prove time_back(jobs, times, order_of(other.stops)) <= other.seconds
-    prove is_complete(jobs, times, order_of(other.stops))
   }
 }
 
