@@ -1,4 +1,4 @@
-// What a witness is.
+// What a witness is. Nothing here is ever run.
 import ./graphs { Graph }
 import ./rows { Entry }
 

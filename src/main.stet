@@ -47,7 +47,7 @@ Command is cli.Cli
 
 table Exit           | code: u8 {
   success            | 0
-  shortfall          | 1  // There's no route, a check fails, or a tour leaves only ordinary parcels.
+  shortfall          | 1  // There's no route, a check fails, or only ordinary parcels are left.
   bad_input          | 2  // `cli.report` gives this for a bad option too.
   write_failed       | 3
   urgent_parcel_left | 4
